@@ -1,0 +1,40 @@
+// A panel, the stages that it goes through, and the leaf of veneer on its face.
+import json { Json }
+
+pub table Stage | label: Str  | verb: Str {
+  drawn         | "Drawn"     | "Draw"
+  approved      | "Approved"  | "Approve"
+  measured      | "Measured"  | "Confirm"
+  cut           | "Cut"       | "Cut"
+  finished      | "Finished"  | "Finish"
+  installed     | "Installed" | "Install"
+}
+
+pub fn Stage.next(self) -> Stage? { Stage.all.get(Int(self) + 1) }
+
+// Every length is in whole millimeters.
+pub type Length = Int where 1 <= it <= 100_000, "Enter whole millimeters, from 1 to 100,000."
+
+// A flitch is the stack of leaves from one log. They're numbered from 1, in the order of slicing.
+pub data Leaf is Json { flitch: Int, number: Int }
+
+pub data Panel is Json {
+  width: Length,
+  stage: Stage = :drawn,
+  leaf: Leaf? = none,
+  is_remake: Bool = false,
+}
+
+pub fn Panel.has_reached(self, stage: Stage) -> Bool { Int(@stage) >= Int(stage) }
+
+pub fn Panel.is_cut(self) -> Bool {
+  claim result == (@stage is :cut | :finished | :installed)
+
+  @has_reached(:cut)
+}
+
+pub fn Panel.is_finished(self) -> Bool {
+  claim result == (@stage is :finished | :installed)
+
+  @has_reached(:finished)
+}

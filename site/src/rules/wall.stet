@@ -1,0 +1,202 @@
+// A wall and its panels, from left to right. The panels of one wall are one matched set.
+import json { Json }
+import ./drawing { Drawing, Layout, max_panels }
+import ./panel { Leaf, Length, Panel, Stage }
+import ./refusal { Refusal }
+
+pub type Wall {
+  pub readonly name: Text,
+  pub readonly layout: Layout,
+  pub readonly panels: List<Panel>,
+  pub readonly measured: Length? = none,
+}
+  claim 1 <= @panels.size <= max_panels
+  // No panel gets past Approved on a wall that hasn't been measured.
+  claim every panel in @panels {
+    if panel.has_reached(:measured) { @measured is not none }
+  }
+  // A panel waits at the saw only while the drawing and the site agree.
+  claim if @panels.any(panel => panel.stage == :measured) {
+    is_within_tolerance(@panels, @layout, @measured)
+  }
+  claim every panel in @panels {
+    if panel.is_cut() { panel.leaf is not none }
+  }
+  // The set is finished together or not at all.
+  // allow(slow-guard): A wall has at most max_panels.
+  claim every a in @panels {
+    every b in @panels { a.is_finished() == b.is_finished() }
+  }
+  // The leaves are from one log, and keep their order from left to right.
+  // allow(slow-guard): A wall has at most max_panels.
+  claim every right in 0..@panels.size {
+    every left in 0..right { are_in_order(@panels[left].leaf, @panels[right].leaf) }
+  }
+  claim every method { cuts_only_when_cleared(old self, self) }
+
+pub Wall is Json
+
+fn are_in_order(left: Leaf?, right: Leaf?) -> Bool {
+  (some(a), some(b)) = (left, right) else return true
+  a.flitch == b.flitch and a.number < b.number
+}
+
+// A cut panel keeps its size and its leaf. If it wasn't cut before, it had been approved at that
+// size, and its wall had been measured and agreed with the drawing.
+pub spec fn cuts_only_when_cleared(before: Wall, after: Wall) -> Bool {
+  every at in 0..after.panels.size {
+    if after.panels[at].stage != :drawn {
+      at < before.panels.size
+        and after.panels[at].width == before.panels[at].width
+        and after.layout.height == before.layout.height
+        and Int(after.panels[at].stage) <= Int(before.panels[at].stage) + 1
+        and if after.panels[at].is_cut() {
+          after.panels[at].leaf == before.panels[at].leaf
+            and (before.panels[at].is_cut()
+              or is_within_tolerance(before.panels, before.layout, before.measured))
+        }
+    }
+  }
+}
+
+spec fn widths(panels: [Panel]) -> [Int] { panels.map(panel => Int(panel.width)) }
+
+spec fn is_within_tolerance(panels: [Panel], layout: Layout, measured: Length?) -> Bool {
+  drawn = widths(panels).sum() + (panels.size - 1) * layout.reveal
+  measured is some(site) and site - layout.tolerance <= drawn <= site + layout.tolerance
+}
+
+fn span(panels: [Panel], layout: Layout) -> Int {
+  panels.map(panel => Int(panel.width)).sum() + layout.reveal * (panels.size - 1)
+}
+
+fn agree(panels: [Panel], layout: Layout, measured: Length?) -> Bool {
+  claim result == is_within_tolerance(panels, layout, measured)
+
+  measured is some(width) and (span(panels, layout) - width).abs() <= layout.tolerance
+}
+
+pub fn Wall.new(name: Str, drawing: Drawing) -> Wall {
+  claim every panel in result.panels { panel.stage == :drawn and panel.leaf is none }
+
+  Wall { name, layout: drawing.layout, panels: drawing.widths.map(width => Panel { width }) }
+}
+
+pub fn Wall.drawing(self) -> Drawing {
+  Drawing { layout: @layout, widths: @panels.map(panel => panel.width) }
+}
+
+pub fn Wall.drawn_width(self) -> Int { span(@panels, @layout) }
+
+// How much wider the drawing is than the site. It's negative if the panels fall short.
+pub fn Wall.excess(self) -> Int? { @drawn_width() - (try @measured) }
+
+pub fn Wall.fits(self) -> Bool { agree(@panels, @layout, @measured) }
+
+// Why this panel can't move to that stage, or none if it can.
+pub fn Wall.hold(self, at: Int, to: Stage) -> Refusal? {
+  panel = @panels.get(at) else return :gone
+  if panel.has_reached(to) {
+    if panel.is_cut() and Int(to) < Int(Stage.cut) { return :already_cut(at) }
+    return if panel.is_finished() and to == :cut { :already_finished } else { none }
+  }
+
+  if Int(to) > Int(panel.stage) + 1 { return :skips(panel.stage.next() else to) }
+  match to {
+    :measured if not @fits() => :misfit(@excess() else return :not_measured)
+    :cut if panel.leaf is none => :no_leaf
+    :finished if not @panels.all(other => other.is_cut()) => :set_not_cut
+    else => none
+  }
+}
+
+// A panel that enters finishing takes the rest of its set along.
+pub fn Wall.move(edit self, at: Int, to: Stage) {
+  claim succeeds == (old @hold(at, to) is none)
+  claim if fails { identical(self, old self) } else { @panels[at].stage == to }
+
+  if @hold(at, to) is some(refusal) { fail refusal }
+  if to == :finished and @panels[at].stage == :cut {
+    @panels = @panels.map(panel => Panel { ..panel, stage: :finished })
+  } else {
+    @panels[at].stage = to
+  }
+}
+
+// A measurement is a fact, so it's recorded even if it comes too late for panels that are cut.
+pub fn Wall.measure(edit self, width: Length) {
+  claim @measured == width
+
+  if not agree(@panels, @layout, width) { @panels = @panels.map(called_back) }
+  @measured = width
+}
+
+fn called_back(panel: Panel) -> Panel {
+  Panel { ..panel, stage: if panel.stage == :measured { :approved } else { panel.stage } }
+}
+
+// Panels are added and removed at the right end, so each keeps its position and its leaf.
+pub fn Wall.redraw(edit self, name: Str, drawing: Drawing) {
+  claim if fails { identical(self, old self) }
+  claim if succeeds {
+    @layout == drawing.layout and @panels.size == drawing.widths.size
+  }
+
+  claim if succeeds {
+    every at in 0..@panels.size { @panels[at].width == drawing.widths[at] }
+  }
+
+  is_same_face =
+    drawing.layout.height == @layout.height and drawing.layout.matching == @layout.matching
+  for at, panel in @panels {
+    is_kept = is_same_face and drawing.widths.get(at) == panel.width
+    if panel.is_cut() and not is_kept { fail Refusal.already_cut(at) }
+  }
+
+  is_growing = drawing.widths.size > @panels.size
+  if is_growing and @panels[0].is_finished() { fail Refusal.already_finished }
+
+  var panels = List.filled_by(drawing.widths.size, at => @redrawn(at, drawing))
+  if not agree(panels, drawing.layout, @measured) { panels = panels.map(called_back) }
+  self = Wall { name, layout: drawing.layout, panels, measured: @measured }
+}
+
+// An approval is for one drawing, so a panel whose drawing changes needs a new one.
+fn Wall.redrawn(self, at: Int, drawing: Drawing) -> Panel {
+  width = drawing.widths[at]
+  panel = @panels.get(at) else return Panel { width }
+  is_unchanged = panel.is_cut() or (width == panel.width and drawing.layout == @layout)
+  Panel { ..panel, width, stage: if is_unchanged { panel.stage } else { :drawn } }
+}
+
+// Gives each panel a leaf, or none. A cut panel whose leaf changes has to be made again, and then
+// the rest of a finished set goes back to be finished with it.
+pub fn Wall.reface(edit self, leaves: [Leaf?]) {
+  require leaves.size == @panels.size
+  require every right in 0..leaves.size {
+    every left in 0..right { are_in_order(leaves[left], leaves[right]) }
+  }
+
+  claim @panels.size == leaves.size
+  claim every at in 0..leaves.size { @panels[at].leaf == leaves[at] }
+  claim every at in 0..leaves.size {
+    @panels[at].is_cut() == (old @panels[at].is_cut() and old @panels[at].leaf == leaves[at])
+  }
+
+  restart = if @fits() { Stage.measured } else { Stage.approved }
+  is_set_broken = any at in 0..leaves.size {
+    @panels[at].is_cut() and @panels[at].leaf != leaves[at]
+  }
+
+  @panels =
+    List.filled_by(leaves.size, at => refaced(@panels[at], leaves[at], restart, is_set_broken))
+}
+
+fn refaced(panel: Panel, leaf: Leaf?, restart: Stage, is_set_broken: Bool) -> Panel {
+  if not panel.is_cut() { return Panel { ..panel, leaf } }
+  if panel.leaf != leaf {
+    return Panel { ..panel, leaf, stage: restart, is_remake: true }
+  }
+
+  Panel { ..panel, stage: if is_set_broken { :cut } else { panel.stage } }
+}
