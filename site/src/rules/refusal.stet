@@ -10,3 +10,8 @@ pub type Refusal =
   | set_not_cut
   | already_cut(position: Int)
   | already_finished
+  | out_of_order
+  | too_far_apart
+  | no_such_leaf(number: Int)
+  | leaf_taken(number: Int)
+  | flitch_in_use

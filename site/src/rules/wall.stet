@@ -36,7 +36,7 @@ pub type Wall {
 
 pub Wall is Json
 
-fn are_in_order(left: Leaf?, right: Leaf?) -> Bool {
+pub fn are_in_order(left: Leaf?, right: Leaf?) -> Bool {
   (some(a), some(b)) = (left, right) else return true
   a.flitch == b.flitch and a.number < b.number
 }
@@ -84,6 +84,14 @@ pub fn Wall.new(name: Str, drawing: Drawing) -> Wall {
 
 pub fn Wall.drawing(self) -> Drawing {
   Drawing { layout: @layout, widths: @panels.map(panel => panel.width) }
+}
+
+pub fn Wall.leaves(self) -> List<Leaf?> { @panels.map(panel => panel.leaf) }
+
+pub fn Wall.has_leaf(self, leaf: Leaf) -> Bool { @panels.any(panel => panel.leaf == leaf) }
+
+pub fn Wall.has_cut(self, leaf: Leaf) -> Bool {
+  @panels.any(panel => panel.leaf == leaf and panel.is_cut())
 }
 
 pub fn Wall.drawn_width(self) -> Int { span(@panels, @layout) }
@@ -173,7 +181,7 @@ fn Wall.redrawn(self, at: Int, drawing: Drawing) -> Panel {
 // the rest of a finished set goes back to be finished with it.
 pub fn Wall.reface(edit self, leaves: [Leaf?]) {
   require leaves.size == @panels.size
-  require every right in 0..leaves.size {
+  proved require every right in 0..leaves.size {
     every left in 0..right { are_in_order(leaves[left], leaves[right]) }
   }
 

@@ -1,0 +1,28 @@
+// A flitch is the stack of leaves that was sliced from one log.
+import json { Json }
+
+pub table Species | label: Str {
+  walnut          | "Walnut"
+  oak             | "White oak"
+  cherry          | "Cherry"
+  maple           | "Maple"
+  sapele          | "Sapele"
+}
+
+pub table Slicing | label: Str {
+  plain           | "Plain sliced"
+  quarter         | "Quarter sliced"
+}
+
+pub type LeafCount = Int where 1 <= it <= 300, "Enter from 1 to 300 leaves."
+pub type Skip = Int where 0 <= it <= 9, "Enter from 0 to 9 leaves."
+
+// The figure drifts a little from each leaf to the next. `max_skip` is how many leaves may be
+// missing between two neighboring panels before that shows.
+pub data Flitch is Json {
+  name: Text,
+  species: Species = :walnut,
+  slicing: Slicing = :plain,
+  leaf_count: LeafCount,
+  max_skip: Skip,
+}

@@ -1,0 +1,241 @@
+// A job is its walls and the veneer that they share. The rules that span walls are kept here.
+import json { Json }
+import ./drawing { Drawing }
+import ./flitch { Flitch }
+import ./panel { Leaf, Length, Stage }
+import ./refusal { Refusal }
+import ./wall { Wall, are_in_order, cuts_only_when_cleared }
+
+// `spent` has the leaves that are gone for good, because they were flawed or their panel was
+// scrapped. An id is never given out twice.
+pub type Job {
+  pub readonly name: Text,
+  pub readonly walls: Map<Int, Wall> = Map(),
+  pub readonly flitches: Map<Int, Flitch> = Map(),
+  pub readonly spent: Set<Leaf> = Set(),
+  next_wall: Size = 0,
+  next_flitch: Size = 0,
+}
+  claim every id, _ in @walls { 0 <= id < @next_wall }
+  claim every id, _ in @flitches { 0 <= id < @next_flitch }
+  // No two walls share a leaf.
+  // allow(slow-guard): A job has some tens of walls at most.
+  claim every i, a in @walls {
+    every j, b in @walls { i == j or share_no_leaf(a, b) }
+  }
+  // allow(slow-guard): It looks at each panel once.
+  claim every _, wall in @walls { has_sound_leaves(wall, @flitches, @spent) }
+  // Neighbors are never further apart in their log than its figure allows.
+  claim every _, wall in @walls { has_close_neighbors(wall, @flitches) }
+  claim every method { never_reuses_a_leaf(old self, self) }
+  claim every method { never_cuts_early(old self, self) }
+
+pub Job is Json
+
+spec fn share_no_leaf(a: Wall, b: Wall) -> Bool {
+  every panel in a.panels {
+    if panel.leaf is some(leaf) { not b.has_leaf(leaf) }
+  }
+}
+
+fn has_sound_leaves(wall: Wall, flitches: Map<Int, Flitch>, spent: Set<Leaf>) -> Bool {
+  wall.panels.all(panel => {
+    leaf = panel.leaf else return true
+    exists(leaf, flitches) and not spent.has(leaf)
+  })
+}
+
+fn has_close_neighbors(wall: Wall, flitches: Map<Int, Flitch>) -> Bool {
+  every at in 1..wall.panels.size {
+    are_close(wall.panels[at - 1].leaf, wall.panels[at].leaf, flitches)
+  }
+}
+
+fn exists(leaf: Leaf, flitches: Map<Int, Flitch>) -> Bool {
+  flitches.get(leaf.flitch) is some(flitch) and 1 <= leaf.number <= flitch.leaf_count
+}
+
+fn are_close(left: Leaf?, right: Leaf?, flitches: Map<Int, Flitch>) -> Bool {
+  (some(a), some(b)) = (left, right) else return true
+  flitches.get(a.flitch) is some(flitch) and i128(b.number) - i128(a.number) <= flitch.max_skip + 1
+}
+
+// A leaf that has been cut stays on that very panel until it's spent, and then it stays spent.
+spec fn never_reuses_a_leaf(before: Job, after: Job) -> Bool {
+  (every leaf in before.spent { after.spent.has(leaf) }) and every id, wall in before.walls {
+    every at in 0..wall.panels.size {
+      if wall.panels[at].is_cut() and wall.panels[at].leaf is some(leaf) {
+        after.spent.has(leaf)
+          or (after.walls.get(id) is some(now)
+            and at < now.panels.size
+            and now.panels[at].is_cut()
+            and now.panels[at].leaf == leaf)
+      }
+    }
+  }
+}
+
+spec fn never_cuts_early(before: Job, after: Job) -> Bool {
+  every id, wall in after.walls {
+    match before.walls.get(id) {
+      some(earlier) => cuts_only_when_cleared(earlier, wall)
+      none => every panel in wall.panels { panel.stage == :drawn }
+    }
+  }
+}
+
+pub fn Job.new(name: Str) -> Job { Job { name } }
+
+pub fn Job.rename(edit self, name: Str) { @name = name }
+
+pub fn Job.add_wall(edit self, name: Str, drawing: Drawing) -> Int {
+  @walls[@next_wall] = Wall(name, drawing)
+  @next_wall += 1
+  @next_wall - 1
+}
+
+pub fn Job.remove_wall(edit self, id: Int) {
+  wall = @walls.get(id) else fail Refusal.gone
+  if wall.panels.find_where(panel => panel.is_cut()) is some(at) { fail Refusal.already_cut(at) }
+  @walls.retain((other, _) => other != id)
+}
+
+pub fn Job.redraw(edit self, id: Int, name: Str, drawing: Drawing) {
+  edit wall = @walls.get(id) else fail Refusal.gone
+  wall.redraw(name, drawing)
+}
+
+pub fn Job.measure(edit self, id: Int, width: Length) {
+  edit wall = @walls.get(id) else fail Refusal.gone
+  wall.measure(width)
+}
+
+pub fn Job.move(edit self, id: Int, at: Int, to: Stage) {
+  edit wall = @walls.get(id) else fail Refusal.gone
+  wall.move(at, to)
+}
+
+pub fn Job.add_flitch(edit self, take flitch: Flitch) -> Int {
+  @flitches[@next_flitch] = flitch
+  @next_flitch += 1
+  @next_flitch - 1
+}
+
+// Replaces a flitch's details, or removes it if there are none, as long as no wall's run suffers.
+pub fn Job.revise_flitch(edit self, id: Int, details: Flitch?) {
+  if not @flitches.has(id) { fail Refusal.gone }
+  var flitches = copy @flitches
+  match details {
+    some(flitch) => flitches[id] = flitch
+    none => flitches.retain((other, _) => other != id)
+  }
+
+  is_harmless = @walls.all((_, wall) => {
+    has_sound_leaves(wall, flitches, @spent) and has_close_neighbors(wall, flitches)
+  })
+
+  if not is_harmless { fail Refusal.flitch_in_use }
+  @flitches = flitches
+}
+
+pub fn Job.is_spare(self, leaf: Leaf) -> Bool {
+  exists(leaf, @flitches)
+    and not @spent.has(leaf)
+    and not @walls.any((_, wall) => wall.has_leaf(leaf))
+}
+
+// A wall may take any spare leaf, and may shuffle those of its own that it hasn't cut yet.
+pub fn Job.is_free_for(self, wall: Wall, leaf: Leaf) -> Bool {
+  @is_spare(leaf) or (wall.has_leaf(leaf) and not wall.has_cut(leaf))
+}
+
+// Throws away a spare leaf that's split or stained.
+pub fn Job.discard(edit self, leaf: Leaf) {
+  if not @is_spare(leaf) { fail Refusal.leaf_taken(leaf.number) }
+  @spent.add(leaf)
+}
+
+// Gives each of a wall's panels a leaf, or none. A cut panel whose leaf changes is scrapped.
+pub fn Job.reface(edit self, id: Int, leaves: [Leaf?]) {
+  claim if fails { identical(self, old self) }
+  claim if succeeds { @walls.get(id) is some(now) and now.leaves() == leaves }
+
+  var wall = copy (@walls.get(id) else fail Refusal.gone)
+  if leaves.size != wall.panels.size { fail Refusal.gone }
+  @check_leaves_are_free(wall, leaves)
+  @check_leaves_match(leaves)
+  prove every other_id, other in @walls {
+    every at in 0..leaves.size {
+      if other_id != id and leaves[at] is some(leaf) { not other.has_leaf(leaf) }
+    }
+  }
+
+  spend_replaced(edit @spent, wall, leaves)
+  wall.reface(leaves)
+  prove every other_id, other in @walls {
+    other_id == id or (share_no_leaf(wall, other) and share_no_leaf(other, wall))
+  }
+
+  @walls[id] = wall
+}
+
+spec fn is_replaced(leaf: Leaf, wall: Wall, leaves: [Leaf?], up_to: Int) -> Bool {
+  any at in 0..up_to {
+    wall.panels[at].is_cut() and wall.panels[at].leaf == leaf and leaves[at] != leaf
+  }
+}
+
+fn spend_replaced(edit spent: Set<Leaf>, wall: Wall, leaves: [Leaf?]) {
+  require leaves.size == wall.panels.size
+  claim every leaf: Leaf {
+    spent.has(leaf) == ((old spent).has(leaf) or is_replaced(leaf, wall, leaves, leaves.size))
+  }
+
+  for at, panel in wall.panels {
+    invariant every leaf: Leaf {
+      spent.has(leaf) == ((old spent).has(leaf) or is_replaced(leaf, wall, leaves, at))
+    }
+
+    if panel.is_cut() and panel.leaf is some(leaf) and leaves[at] != leaf { spent.add(leaf) }
+  }
+}
+
+fn Job.check_leaves_are_free(self, wall: Wall, leaves: [Leaf?]) {
+  require leaves.size == wall.panels.size
+  claim if succeeds {
+    every at in 0..leaves.size {
+      if leaves[at] is some(leaf) { wall.panels[at].leaf == leaf or @is_free_for(wall, leaf) }
+    }
+  }
+
+  for at, wanted in leaves {
+    leaf = wanted else continue
+    if wall.panels[at].leaf == leaf or @is_free_for(wall, leaf) { continue }
+    fail if exists(leaf, @flitches) {
+      Refusal.leaf_taken(leaf.number)
+    } else {
+      Refusal.no_such_leaf(leaf.number)
+    }
+  }
+}
+
+fn Job.check_leaves_match(self, leaves: [Leaf?]) {
+  is_ordered = every right in 0..leaves.size {
+    every left in 0..right { are_in_order(leaves[left], leaves[right]) }
+  }
+
+  if not is_ordered { fail Refusal.out_of_order }
+  is_close = every at in 1..leaves.size { are_close(leaves[at - 1], leaves[at], @flitches) }
+  if not is_close { fail Refusal.too_far_apart }
+}
+
+// Writes off a damaged panel and its leaf. The panel then waits for another.
+pub fn Job.scrap(edit self, id: Int, at: Int) {
+  wall = @walls.get(id) else fail Refusal.gone
+  panel = wall.panels.get(at) else fail Refusal.gone
+  leaf = panel.leaf else fail Refusal.no_leaf
+  var leaves = wall.leaves()
+  leaves[at] = none
+  @reface(id, leaves)
+  if not @spent.has(leaf) { @discard(leaf) }
+}

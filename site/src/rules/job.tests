@@ -1,0 +1,81 @@
+import ./helpers { add_bare_wall, add_faced_wall, leaf, run, spent_numbers, stocked }
+
+test "a run has to be free, real, in order and close together" {
+  var job = stocked(10, 1)
+  add_faced_wall(edit job, [1, 2], :drawn)
+  job.discard(leaf(4))
+  id = add_bare_wall(edit job, 2)
+  expect job.reface(id, run([2, 3])) fails Refusal.leaf_taken(2)
+  expect job.reface(id, run([3, 4])) fails Refusal.leaf_taken(4)
+  expect job.reface(id, run([10, 11])) fails Refusal.no_such_leaf(11)
+  expect job.reface(id, run([6, 5])) fails Refusal.out_of_order
+  expect job.reface(id, run([5, 5])) fails Refusal.out_of_order
+  expect job.reface(id, run([5, 8])) fails Refusal.too_far_apart
+  job.reface(id, run([3, 5]))
+}
+
+test "one wall can't mix two logs" {
+  var job = stocked(10, 1)
+  other = job.add_flitch(Flitch { name: "W-2", leaf_count: 10, max_skip: 1 })
+  id = add_bare_wall(edit job, 2)
+  mixed = [some(leaf(1)), some(Leaf { flitch: other, number: 2 })]
+  expect job.reface(id, mixed) fails Refusal.out_of_order
+}
+
+test "a leaf that's given up is spare again, unless it had been cut" {
+  var job = stocked(10, 1)
+  id = add_faced_wall(edit job, [1, 2], :measured)
+  job.move(id, 0, :cut)
+  job.reface(id, run([5, 6]))
+  expect spent_numbers(job) == [1]
+  expect job.is_spare(leaf(2)) and not job.is_spare(leaf(1))
+}
+
+test "a cut leaf can't slide over to its neighbor" {
+  var job = stocked(10, 1)
+  id = add_faced_wall(edit job, [1, 2], :cut)
+  expect job.reface(id, run([2, 3])) fails Refusal.leaf_taken(2)
+}
+
+test "a damaged leaf is spent whether or not it had been cut" {
+  var job = stocked(10, 1)
+  id = add_faced_wall(edit job, [1, 2, 3], each(Stage.drawn, :installed))
+  job.scrap(id, 1)
+  expect spent_numbers(job) == [2]
+  expect job.scrap(id, 1) fails Refusal.no_leaf
+}
+
+test "removing a wall frees its leaves, and is refused once one is cut" {
+  var job = stocked(10, 1)
+  planned = add_faced_wall(edit job, [1, 2], :measured)
+  made = add_faced_wall(edit job, [3, 4], :cut)
+  job.remove_wall(planned)
+  expect job.is_spare(leaf(1))
+  expect job.remove_wall(made) fails Refusal.already_cut(0)
+}
+
+test "a flitch can't be changed from under a wall" {
+  var job = stocked(10, 1)
+  add_faced_wall(edit job, [4, 6], :drawn)
+  just_enough = Flitch { name: "W-9", leaf_count: 6, max_skip: 1 }
+  expect job.revise_flitch(0, none) fails Refusal.flitch_in_use
+  expect job.revise_flitch(0, Flitch { ..just_enough, leaf_count: 5 }) fails Refusal.flitch_in_use
+  expect job.revise_flitch(0, Flitch { ..just_enough, max_skip: 0 }) fails Refusal.flitch_in_use
+  job.revise_flitch(0, just_enough)
+  expect job.flitches.get(0) == just_enough
+}
+
+test "a saved job reads back, unless it has been edited to break a rule" {
+  var job = stocked(10, 1)
+  add_faced_wall(edit job, [1, 2], :cut)
+  add_faced_wall(edit job, [3, 4], :drawn)
+  saved = json.encode(job)
+  expect json.try_decode<Job>(saved) == job
+  (sound, broken) = each(
+    (`"number":3`, `"number":2`),
+    (`"number":3`, `"number":5`),
+    (`"measured":1206`, `"measured":null`),
+    (`"cut","leaf":{"flitch":0,"number":1}`, `"finished","leaf":{"flitch":0,"number":1}`),
+  )
+  expect json.try_decode<Job>(saved.replace(sound, broken)) is none
+}
