@@ -1,5 +1,6 @@
 // A flitch is the stack of leaves that was sliced from one log.
 import json { Json }
+import ./panel { Leaf }
 
 pub table Species | label: Str {
   walnut          | "Walnut"
@@ -25,4 +26,9 @@ pub data Flitch is Json {
   slicing: Slicing = :plain,
   leaf_count: LeafCount,
   max_skip: Skip,
+}
+
+// A flitch doesn't know its own id, which is its key in the job.
+pub fn Flitch.leaves(self, id: Int) -> List<Leaf> {
+  List.filled_by(@leaf_count, index => Leaf { flitch: id, number: index + 1 })
 }

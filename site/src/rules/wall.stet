@@ -88,6 +88,8 @@ pub fn Wall.drawing(self) -> Drawing {
 
 pub fn Wall.leaves(self) -> List<Leaf?> { @panels.map(panel => panel.leaf) }
 
+pub fn Wall.flitch_id(self) -> Int? { @panels.filter_map(panel => panel.leaf).first()?.flitch }
+
 pub fn Wall.has_leaf(self, leaf: Leaf) -> Bool { @panels.any(panel => panel.leaf == leaf) }
 
 pub fn Wall.has_cut(self, leaf: Leaf) -> Bool {

@@ -1,0 +1,89 @@
+// Works out the cheapest way to give a leaf to each panel that has lost or never had one.
+//
+// This only proposes. `Job.reface` checks whatever it's given, so a mistake here could waste
+// veneer, but couldn't break a rule.
+import ./flitch { Flitch }
+import ./job { Job }
+import ./panel { Leaf, Panel }
+import ./wall { Wall }
+
+// `remade` has the positions of the sound, cut panels that must be scrapped to keep the match, and
+// `moved` those of the uncut ones that only have to change leaves.
+pub data Repair { leaves: List<Leaf>, remade: List<Int>, moved: List<Int> }
+
+// What a repair costs. Each field matters more than all those after it.
+data Cost { remade: Int = 0, is_other_log: Bool = false, moved: Int = 0, skipped: Int = 0 }
+Cost is Ordered
+
+// The leaves for the first few panels of a wall.
+data Path { cost: Cost, leaves: List<Leaf> = [] }
+
+// What it would take if this panel were damaged, or none if there isn't the veneer for it.
+pub fn for_damage(take job: Job, id: Int, at: Int) -> Repair? {
+  lost = try (try job.walls.get(id)).panels.get(at)?.leaf
+  job.scrap(id, at) catch _ { return none }
+  cheapest(job, try job.walls.get(id), lost.flitch)
+}
+
+// What it would take to complete a wall's run. It's none for a wall that has no run at all.
+pub fn for_gaps(job: Job, id: Int) -> Repair? {
+  wall = try job.walls.get(id)
+  cheapest(job, wall, try wall.flitch_id())
+}
+
+fn cheapest(job: Job, wall: Wall, own_id: Int) -> Repair? {
+  own = try job.flitches.get(own_id)
+  var paths = List<Path>()
+  for id, flitch in job.flitches {
+    if flitch.species != own.species or flitch.slicing != own.slicing { continue }
+    start = Path { cost: Cost { is_other_log: id != own_id } }
+    paths.append(paths_through(job, wall, id, flitch, start))
+  }
+
+  best = try paths.min_by(path => path.cost)
+  var repair = Repair { leaves: best.leaves, remade: [], moved: [] }
+  for at, panel in wall.panels {
+    if not gives_up_leaf(panel, best.leaves[at]) { continue }
+    if panel.is_cut() { repair.remade.push(at) } else { repair.moved.push(at) }
+  }
+
+  repair
+}
+
+// Goes along the wall a panel at a time, keeping only the cheapest path that ends at each leaf.
+fn paths_through(job: Job, wall: Wall, id: Int, flitch: Flitch, start: Path) -> List<Path> {
+  leaves = flitch.leaves(id)
+  is_free = leaves.map(leaf => job.is_free_for(wall, leaf))
+  var paths: List<Path> = [start]
+  for panel in wall.panels {
+    usable = leaves.filter(leaf => panel.leaf == leaf or is_free[leaf.number - 1])
+    paths = usable.filter_map(leaf => cheapest_to(leaf, panel, paths, flitch.max_skip))
+  }
+
+  paths
+}
+
+fn cheapest_to(leaf: Leaf, panel: Panel, paths: [Path], max_skip: Int) -> Path? {
+  var best: (Cost, Int)? = none
+  for index, path in paths {
+    skipped = if path.leaves.last() is some(last) { leaf.number - last.number - 1 } else { 0 }
+    if not 0 <= skipped <= max_skip { continue }
+    cost = path.cost.plus(panel, leaf, skipped)
+    if best is some((least, _)) and least <= cost { continue }
+    best = (cost, index)
+  }
+
+  (cost, index) = try best
+  Path { cost, leaves: paths[index].leaves + [leaf] }
+}
+
+fn Cost.plus(self, panel: Panel, leaf: Leaf, skipped: Int) -> Cost {
+  var cost = Cost { ..self, skipped: @skipped + skipped }
+  if gives_up_leaf(panel, leaf) {
+    if panel.is_cut() { cost.remade += 1 } else { cost.moved += 1 }
+  }
+
+  cost
+}
+
+fn gives_up_leaf(panel: Panel, new: Leaf) -> Bool { panel.leaf is some(leaf) and leaf != new }

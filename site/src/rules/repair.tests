@@ -1,0 +1,109 @@
+import ./helpers { add_faced_wall, leaf, stocked }
+
+// The new leaves, the neighbors that are remade, and those that only change leaves.
+fn outcome(job: Job, damaged: Int) -> (List<Int>, List<Int>, List<Int>)? {
+  repair = try for_damage(job, 0, damaged)
+  (repair.leaves.map(it => it.number), repair.remade, repair.moved)
+}
+
+test "a spare that was held inside the run will do" {
+  var job = stocked(20, 2)
+  add_faced_wall(edit job, [1, 2, 4, 5], :installed)
+  expect outcome(job, 1) == ([1, 3, 4, 5], [], [])
+  expect outcome(job, 2) == ([1, 2, 3, 5], [], [])
+}
+
+test "an end panel takes the nearest spare beyond the run" {
+  var job = stocked(20, 3)
+  add_faced_wall(edit job, [5, 6, 7], :cut)
+  expect outcome(job, 0) == ([4, 6, 7], [], [])
+  expect outcome(job, 2) == ([5, 6, 8], [], [])
+}
+
+test "with no spare between its neighbors, the shorter side is remade" {
+  var job = stocked(20, 3)
+  add_faced_wall(edit job, [6, 7, 8, 9, 10], :cut)
+  expect outcome(job, 1) == ([4, 5, 8, 9, 10], [0], [])
+  expect outcome(job, 3) == ([6, 7, 8, 11, 12], [4], [])
+}
+
+test "any number of uncut panels change leaves before one cut panel is lost" {
+  var job = stocked(20, 3)
+  add_faced_wall(edit job, [6, 7, 8, 9, 10], :measured)
+  job.move(0, 0, :cut)
+  job.move(0, 1, :cut)
+  expect outcome(job, 1) == ([6, 8, 9, 10, 11], [], [2, 3, 4])
+}
+
+test "if the jump would show, the whole wall is remade" {
+  var job = stocked(6, 0)
+  add_faced_wall(edit job, [1, 2, 3], :cut)
+  expect outcome(job, 2) == ([4, 5, 6], [0, 1], [])
+}
+
+test "when the log runs out, only another of the same species and slicing will do" {
+  var job = stocked(3, 2)
+  add_faced_wall(edit job, [1, 2, 3], :cut)
+  walnut = Flitch { name: "W-2", leaf_count: 9, max_skip: 2 }
+  _ = job.add_flitch(Flitch { ..walnut, species: :oak })
+  _ = job.add_flitch(Flitch { ..walnut, slicing: :quarter })
+  expect for_damage(job, 0, 1) is none
+  id = job.add_flitch(walnut)
+  expect for_damage(job, 0, 1)?.leaves == walnut.leaves(id)[..3]
+}
+
+// Every way to pick `count` more leaves after those in `chosen`, in rising order.
+fn rising_runs(chosen: [Leaf?], from: Int, count: Int) -> List<List<Leaf?>> {
+  if count == 0 { return [chosen] }
+  var runs = List<List<Leaf?>>()
+  for number in from..=12 {
+    runs.append(rising_runs(chosen + [some(leaf(number))], number + 1, count - 1))
+  }
+
+  runs
+}
+
+// The cut panels lost, the leaves changed and the length of the run, or none if it's refused. This
+// asks the job's own rules, and shares nothing with the search.
+fn price(take job: Job, leaves: [Leaf?]) -> (Int, Int, Int)? {
+  before = copy try job.walls.get(0)
+  job.reface(0, leaves) catch _ { return none }
+  after = try job.walls.get(0)
+  lost = before.panels.count(it => it.is_cut()) - after.panels.count(it => it.is_cut())
+  var changed = 0
+  for at, panel in before.panels {
+    if panel.leaf != leaves[at] { changed += 1 }
+  }
+
+  (lost, changed, (try leaves[leaves.size - 1]).number - (try leaves[0]).number)
+}
+
+test "no run that the rules allow is cheaper than the repair" (
+  gaps: [u8; 4],
+  is_cut: [Bool; 4],
+  flaws: [u8; 2],
+  skip: u8,
+  damaged: u8,
+) {
+  max_skip = Int(skip % 4)
+  var job = stocked(12, max_skip)
+  var numbers: List<Int> = [1 + gaps[0] % 5]
+  for at in 1..4 {
+    numbers.push(numbers[at - 1] + 1 + min(Int(gaps[at] % 2), max_skip))
+  }
+
+  add_faced_wall(edit job, numbers, :measured)
+  for at in 0..4 {
+    if is_cut[at] { job.move(0, at, :cut) }
+  }
+
+  (flawed, elsewhere) = (leaf(1 + flaws[0] % 12), leaf(1 + flaws[1] % 12))
+  if job.is_spare(flawed) { job.discard(flawed) }
+  if job.is_spare(elsewhere) { add_faced_wall(edit job, [elsewhere.number], :drawn) }
+
+  repair = for_damage(job, 0, damaged % 4)
+  job.scrap(0, damaged % 4)
+  least = rising_runs([], 1, 4).filter_map(leaves => price(job, leaves)).min()
+  expect (repair is none) == (least is none)
+  if repair is some(found) { expect price(job, found.leaves.map(it => some(it))) == least }
+}
