@@ -1,0 +1,58 @@
+// Lays a run of consecutive leaves along a wall.
+import ./job { Job }
+import ./panel { Leaf }
+import ./refusal { Refusal }
+
+// With `spare_every`, one leaf is left in the stack after each so many panels. That's insurance,
+// since a panel in the middle of a run can only be replaced by a leaf between its neighbors'.
+pub data Run { first: Leaf, spare_every: Int? = none }
+
+// A run steps over the leaves that are spent.
+pub fn Run.leaves(self, job: Job, panel_count: Int) -> List<Leaf?> {
+  var leaves = List<Leaf?>(), leaf = copy @first
+  for faced in 1..=panel_count {
+    while job.spent.has(leaf) { leaf.number += 1 }
+    leaves.push(leaf)
+    holds_spare = @spare_every is some(period) and faced % period == 0
+    leaf.number += if holds_spare { 2 } else { 1 }
+  }
+
+  leaves
+}
+
+// This never scraps a panel. Once one is cut, only a repair changes the wall's leaves.
+pub fn Run.assign(self, edit job: Job, id: Int) {
+  job.reface(id, @leaves(job, uncut_panel_count(job, id)))
+}
+
+// Puts a wall's leaves back in the stack.
+pub fn release(edit job: Job, id: Int) {
+  job.reface(id, List<Leaf?>.filled(uncut_panel_count(job, id), none))
+}
+
+fn uncut_panel_count(job: Job, id: Int) -> Size {
+  wall = job.walls.get(id) else fail Refusal.gone
+  if wall.panels.find_where(panel => panel.is_cut()) is some(at) { fail Refusal.already_cut(at) }
+  wall.panels.size
+}
+
+pub fn Run.refusal(self, take job: Job, id: Int) -> Refusal? {
+  @assign(edit job, id) catch refusal { return refusal }
+  none
+}
+
+// The earliest run in a flitch that the wall could have. It doesn't weave between the leaves of
+// another wall, since that would use up the other's spares.
+pub fn first_clear(job: Job, id: Int, flitch_id: Int, spare_every: Int?) -> Run? {
+  wall = try job.walls.get(id)
+  stack = (try job.flitches.get(flitch_id)).leaves(flitch_id)
+  for first in stack.filter(leaf => job.is_free_for(wall, leaf)) {
+    run = Run { first, spare_every }
+    if run.refusal(job, id) is not none { continue }
+    last = try run.leaves(job, wall.panels.size)[wall.panels.size - 1]
+    covered = stack[first.number - 1..last.number]
+    if covered.all(leaf => job.is_free_for(wall, leaf) or job.spent.has(leaf)) { return run }
+  }
+
+  none
+}
