@@ -138,6 +138,8 @@ pub fn Job.revise_flitch(edit self, id: Int, details: Flitch?) {
   @flitches = flitches
 }
 
+pub fn Job.flitch_of(self, wall: Wall) -> Flitch? { @flitches.get(try wall.flitch_id()) }
+
 pub fn Job.is_spare(self, leaf: Leaf) -> Bool {
   exists(leaf, @flitches)
     and not @spent.has(leaf)

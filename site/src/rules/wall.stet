@@ -90,6 +90,8 @@ pub fn Wall.leaves(self) -> List<Leaf?> { @panels.map(panel => panel.leaf) }
 
 pub fn Wall.flitch_id(self) -> Int? { @panels.filter_map(panel => panel.leaf).first()?.flitch }
 
+pub fn Wall.is_flipped(self, at: Int) -> Bool { @layout.matching == :book and at % 2 == 1 }
+
 pub fn Wall.has_leaf(self, leaf: Leaf) -> Bool { @panels.any(panel => panel.leaf == leaf) }
 
 pub fn Wall.has_cut(self, leaf: Leaf) -> Bool {
