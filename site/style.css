@@ -5,6 +5,7 @@
 
 :root {
   --radius: 6px;
+  --margin: max(clamp(0.6rem, 1.6vw, 1.5rem), 50vw - 48rem);
   --font-heading: "Iowan Old Style", "Palatino Linotype", Charter, "Bitstream Charter", Georgia, serif;
   --bench: light-dark(#f1eadd, #191511);
   --paper: light-dark(#fffdf8, #25201a);
@@ -16,3 +17,5 @@
 }
 
 body { background: var(--bench) }
+main { display: grid; grid-template-columns: minmax(0, 1fr); gap: 1.1rem; padding: 1rem var(--margin) 3rem }
+h2 { font-family: var(--font-heading); font-size: 1.3rem; overflow-wrap: anywhere }

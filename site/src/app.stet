@@ -1,14 +1,44 @@
-import ./sample
+// A shop board for grain-matched wall panels. The rules are in rules/, the saved state is in
+// shop.stet, and the parts of the page are in views/.
+import widgets/shortcuts
+import widgets/toasts
+import widgets/tooltips
+import ./shop
+import ./views/board { Board }
 import ./views/elevation { Elevation }
+import ./views/top_bar { TopBar }
 
-const job = sample.lobby()
+type Shortcut = undo | redo
+
+const commands = [
+  shortcuts.Command { id: Shortcut.undo, label: "Undo", keys: "mod+z" },
+  shortcuts.Command { id: Shortcut.redo, label: "Redo", keys: "mod+shift+z" },
+]
 
 view Page() {
-  <main class="flow">
-    <h1>{job.name}</h1>
-    for id, wall in job.walls key id {
-      <h2>{wall.name}</h2>
-      <Elevation id={id} wall={wall} flitch={job.flitch_of(wall)}/>
+  var listener = shortcuts.Listener()
+
+  fn press(key: KeyEvent) {
+    match @listener.press(key, commands) else return {
+      :undo => shop.step_back()
+      :redo => shop.step_forward()
     }
-  </main>
+  }
+
+  <div on.keydown={press(event)}>
+    <TopBar/>
+    <main>
+      if shop.is_unreadable {
+        <p class="alert warning" role="alert">
+          "The job that was saved here is damaged or breaks a shop rule, so this is the sample."
+        </p>
+      }
+      for id, wall in shop.job.walls key id {
+        <Elevation id={id} wall={wall} flitch={shop.job.flitch_of(wall)}/>
+      }
+      <Board/>
+    </main>
+    <toasts.ToastList/>
+    <tooltips.Tooltips/>
+  </div>
 }

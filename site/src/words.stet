@@ -1,4 +1,5 @@
 // How the page names things.
+import ./rules/refusal { Refusal }
 
 // Walls are lettered A to Z, and then AA, AB and so on.
 pub fn wall_mark(id: Int) -> Text {
@@ -11,3 +12,37 @@ expect [0, 25, 26, 27, 702].map(wall_mark) == ["A", "Z", "AA", "AB", "AAA"]
 pub fn panel_mark(wall_id: Int, at: Int) -> Text { "{wall_mark(wall_id)}{at + 1}" }
 
 pub fn mm(length: Int) -> Text { "{length.with_commas()} mm" }
+
+pub fn misfit(excess: Int) -> Text {
+  if excess > 0 { "{mm(excess)} too wide" } else { "{mm(-excess)} too narrow" }
+}
+
+pub fn explain(refusal: Refusal) -> Text {
+  match refusal {
+    :gone => "That's no longer part of this job."
+    :skips(stage) => "A panel can't skip a stage. It has to be {stage.name} first."
+    :not_measured => "Cutting is held until this wall has been measured on site."
+    :misfit(excess) => "Cutting is held, since the drawing is {misfit(excess)} for the wall."
+    :no_leaf => "A panel needs a leaf of veneer before it's cut."
+    :set_not_cut => "A matched set enters finishing together, and this one isn't all cut yet."
+    :already_cut(at) => "Panel {at + 1} is already cut. To make it again, report it as damaged."
+    :already_finished =>
+      "This set has already been finished together, so no panel can join or leave it."
+    :out_of_order => "A wall's leaves have to come from one log, in order."
+    :too_far_apart => "That skips more leaves between two panels than this flitch's figure allows."
+    :no_such_leaf(number) => "The flitch runs out before leaf {number}."
+    :leaf_taken(number) => "Leaf {number} is already taken."
+    :flitch_in_use => "A wall's run depends on this flitch, and wouldn't survive that change."
+  }
+}
+
+// The few words on a card that can't move on.
+pub fn hold(refusal: Refusal) -> Text {
+  match refusal {
+    :not_measured => "Wall not measured"
+    :misfit(excess) => "Set {misfit(excess)}"
+    :no_leaf => "Needs a leaf"
+    :set_not_cut => "Waits for its set"
+    else => explain(refusal)
+  }
+}

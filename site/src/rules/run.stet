@@ -48,7 +48,7 @@ pub fn first_clear(job: Job, id: Int, flitch_id: Int, spare_every: Int?) -> Run?
   stack = (try job.flitches.get(flitch_id)).leaves(flitch_id)
   for first in stack.filter(leaf => job.is_free_for(wall, leaf)) {
     run = Run { first, spare_every }
-    if run.refusal(job, id) is not none { continue }
+    if run.refusal(copy job, id) is not none { continue }
     last = try run.leaves(job, wall.panels.size)[wall.panels.size - 1]
     covered = stack[first.number - 1..last.number]
     if covered.all(leaf => job.is_free_for(wall, leaf) or job.spent.has(leaf)) { return run }

@@ -1,0 +1,57 @@
+// The job that's open, which is saved in the browser after every change.
+import json { Json }
+import storage
+import extra/undo
+import widgets/toasts
+import ./rules/job { Job }
+import ./rules/panel { Stage }
+import ./rules/progress { Place }
+import ./rules/refusal { Refusal }
+import ./sample
+import ./words
+
+data Saved is Json { job: Job }
+
+var history = undo.History<Saved>.new(max_steps: 100)
+
+live store =
+  storage.slot("millwork", Saved { job: sample.lobby() }, on.outside_change: @history.clear())
+
+pub live job = @store.value.job
+pub live cards = progress.cards(@job)
+pub live can_undo = @history.can_undo()
+pub live can_redo = @history.can_redo()
+pub live is_unreadable = @store.is_unreadable
+
+// Makes a change as one step of Undo. If any part of it is refused, none of it is kept.
+pub fn change(make: pure fn(edit Job) fails Refusal) {
+  before = @store.change(saved => {
+    var changed = copy saved
+    make(edit changed.job)
+    replace(edit saved, changed)
+  })
+
+  if before != @store.value { @history.record(before) }
+}
+
+// The same, for a control that has nowhere of its own to show a refusal.
+pub fn attempt(make: pure fn(edit Job) fails Refusal) -> ignorable Bool {
+  change(make) catch refusal {
+    toasts.show(words.explain(refusal), kind: :warning)
+    return false
+  }
+
+  true
+}
+
+pub fn step_back() {
+  var saved = copy @store.value
+  if @history.undo(edit saved) { @store.set(saved) }
+}
+
+pub fn step_forward() {
+  var saved = copy @store.value
+  if @history.redo(edit saved) { @store.set(saved) }
+}
+
+pub fn move(place: Place, to: Stage) { attempt(it => it.move(place.wall, place.at, to)) }

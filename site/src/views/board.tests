@@ -1,0 +1,63 @@
+import test_tabs { css, open_tab }
+import ./reading { column }
+
+with test_tabs
+
+test "each card is in its column, and says what holds it" {
+  tab = open_tab("/")
+  expect Stage.all.map(stage => column(tab, stage))
+    == ["D1 D2 D3 D4", "B1 B2 B3 B4 B5", "C5 C6 C7", "C1 C2 C3 C4", "A5 A6 A7 A8", "A1 A2 A3 A4"]
+  expect tab.texts(css(".stage .count")) == ["4", "5", "3", "4", "4", "4"]
+  expect tab.texts(css("#stage-finished .leaf-number"))
+    == ["leaf 8", "leaf 9", "leaf 10", "leaf 11"]
+  expect tab.texts(css("#stage-cut small"))[0] == "600 × 2100"
+  expect tab.texts(css("#stage-approved .hold"))[0] == "Set 18 mm too wide"
+  expect tab.texts(css("#stage-cut .hold"))[0] == "Waits for its set"
+}
+
+test "one press sends a whole set to finishing, once its last panel is cut" {
+  tab = open_tab("/")
+  tab.click("Cut C5")
+  tab.click("Cut C6")
+  expect not tab.is_visible("Finish set C1")
+  tab.click("Cut C7")
+  tab.click("Finish set C1")
+  expect column(tab, :finished) == "A5 A6 A7 A8 C1 C2 C3 C4 C5 C6 C7"
+}
+
+test "a dragged card moves on, or goes back with a reason" {
+  set_time_limit(120s)
+  tab = open_tab("/")
+  tab.resize(1400, 2600)
+  tab.drag(css(".panel-card strong", text: "C5"), css("#stage-cut ul"))
+  expect column(tab, :cut) == "C1 C2 C3 C4 C5"
+  tab.drag(css(".panel-card strong", text: "B1"), css("#stage-cut ul"))
+  expect tab.is_visible("A panel can't skip a stage. It has to be measured first.")
+  expect column(tab, :approved) == "B1 B2 B3 B4 B5"
+}
+
+test "a move can be undone and redone, and outlasts a reload" {
+  tab = open_tab("/")
+  expect tab.is_disabled("Undo")
+  tab.click("Cut C6")
+  tab.press("ctrl+z")
+  expect column(tab, :measured) == "C5 C6 C7"
+  tab.click("Redo")
+  tab.reload()
+  expect column(tab, :measured) == "C5 C7"
+}
+
+test "two tabs share the job, and neither can undo the other's work" {
+  (office, floor) = (open_tab("/"), open_tab("/"))
+  office.click("Approve D1")
+  floor.click("Cut C5")
+  expect column(floor, :drawn) == "D2 D3 D4" and column(office, :measured) == "C6 C7"
+  expect office.is_disabled("Undo")
+}
+
+test "a saved job that can't be read is reported" {
+  tab = open_tab("/")
+  tab.store(:local, "millwork", "sawdust")
+  tab.reload()
+  expect tab.has_text(css(".alert"), "is damaged")
+}

@@ -1,0 +1,8 @@
+// Ways for the page tests to read the page back.
+import test_tabs { BrowserTab, css }
+import ../rules/panel { Stage }
+
+// The marks of the cards in one column.
+pub fn column(tab: BrowserTab, stage: Stage) -> Text {
+  tab.texts(css("#stage-{stage.name} .panel-card strong")).join(" ")
+}

@@ -1,0 +1,28 @@
+import icons { Icon }
+import ../shop
+
+pub view TopBar() {
+  <header class="top-bar dark">
+    <hgroup><p>"Matched Millwork Board"</p><h1>{shop.job.name}</h1></hgroup>
+    <div class="tools">
+      <button
+        class="ghost icon"
+        aria-label="Undo"
+        data-tip="Undo"
+        disabled={not shop.can_undo}
+        on.click={shop.step_back()}
+      >
+        <Icon name={icons.undo_2}/>
+      </button>
+      <button
+        class="ghost icon"
+        aria-label="Redo"
+        data-tip="Redo"
+        disabled={not shop.can_redo}
+        on.click={shop.step_forward()}
+      >
+        <Icon name={icons.redo_2}/>
+      </button>
+    </div>
+  </header>
+}
