@@ -19,3 +19,16 @@
 body { background: var(--bench) }
 main { display: grid; grid-template-columns: minmax(0, 1fr); gap: 1.1rem; padding: 1rem var(--margin) 3rem }
 h2 { font-family: var(--font-heading); font-size: 1.3rem; overflow-wrap: anywhere }
+
+.paper { border: 1px solid var(--rule); border-radius: 10px; background: var(--paper) }
+.good { color: var(--good) }
+.wary { color: var(--wary) }
+.bad { color: var(--bad) }
+
+/* On a phone, a drawing scrolls sideways before it gets too small to read. */
+.scroller { overflow-x: auto }
+.to-scale { min-width: 34rem; padding: 2px }
+
+.check { display: grid; gap: 0.5rem; padding: 0.9rem 1rem; font-size: 0.86rem; overflow-wrap: anywhere }
+.check + .check { border-top: 1px solid var(--rule) }
+.check h3 { color: var(--muted-foreground); font-size: 0.72rem; letter-spacing: 0.07em; text-transform: uppercase }

@@ -5,7 +5,8 @@ import widgets/toasts
 import widgets/tooltips
 import ./shop
 import ./views/board { Board }
-import ./views/elevation { Elevation }
+import ./views/walls { Walls }
+import ./screen
 import ./views/top_bar { TopBar }
 
 type Shortcut = undo | redo
@@ -33,9 +34,7 @@ view Page() {
           "The job that was saved here is damaged or breaks a shop rule, so this is the sample."
         </p>
       }
-      for id, wall in shop.job.walls key id {
-        <Elevation id={id} wall={wall} flitch={shop.job.flitch_of(wall)}/>
-      }
+      if screen.wall_id is some(id) { <Walls id={id}/> }
       <Board/>
     </main>
     <toasts.ToastList/>

@@ -55,3 +55,9 @@ pub fn step_forward() {
 }
 
 pub fn move(place: Place, to: Stage) { attempt(it => it.move(place.wall, place.at, to)) }
+
+pub fn move_all(id: Int, positions: [Int], to: Stage) {
+  attempt(it => {
+    for at in positions { it.move(id, at, to) }
+  })
+}

@@ -1,4 +1,6 @@
 // How the page names things.
+import ./rules/flitch { Flitch }
+import ./rules/progress { NextStep }
 import ./rules/refusal { Refusal }
 
 // Walls are lettered A to Z, and then AA, AB and so on.
@@ -45,4 +47,28 @@ pub fn hold(refusal: Refusal) -> Text {
     :set_not_cut => "Waits for its set"
     else => explain(refusal)
   }
+}
+
+pub fn next_step(step: NextStep) -> Text {
+  match step {
+    :advance(:approved, ready) => "Approve {ready.size.with_noun("drawing", "drawings")}"
+    :advance(:measured, ready) => "Confirm {ready.size.with_noun("size", "sizes")}"
+    :advance(:finished, _) => "Finish the set"
+    :advance(to, ready) => "{to.verb} {panels(ready.size)}"
+    :held(refusal) => hold(refusal)
+    :done => "All installed"
+  }
+}
+
+pub fn panels(count: Int) -> Text { count.with_noun("panel", "panels") }
+
+pub fn leaves(count: Int) -> Text { count.with_noun("leaf", "leaves") }
+
+pub fn timber(flitch: Flitch) -> Text {
+  "{flitch.species.label}, {flitch.slicing.label.lower_ascii()}"
+}
+
+pub fn skip_rule(flitch: Flitch) -> Text {
+  if flitch.max_skip == 0 { return "No leaf may be skipped between neighbors." }
+  "Neighbors still match with up to {leaves(flitch.max_skip)} skipped between them."
 }

@@ -1,7 +1,8 @@
 // Where each panel of a job has got to.
 import ./job { Job }
-import ./panel { Panel }
+import ./panel { Panel, Stage }
 import ./refusal { Refusal }
+import ./wall { Wall }
 
 // A panel's wall, and its position on that wall.
 pub data Place { wall: Int, at: Int }
@@ -20,4 +21,19 @@ pub fn cards(job: Job) -> List<Card> {
   }
 
   all
+}
+
+pub type NextStep = advance(to: Stage, positions: List<Int>) | held(Refusal) | done
+
+// What the panels that are furthest behind need, since a set only gets anywhere together.
+pub fn next_step(wall: Wall) -> NextStep {
+  slowest = wall.panels.min_by(panel => Int(panel.stage)) else return :done
+  to = slowest.stage.next() else return :done
+  var ready = List<Int>(), held: Refusal? = none
+  for at, panel in wall.panels {
+    if panel.stage != slowest.stage { continue }
+    if wall.hold(at, to) is some(refusal) { held = refusal } else { ready.push(at) }
+  }
+
+  if ready.is_empty() and held is some(refusal) { :held(refusal) } else { :advance(to, ready) }
 }

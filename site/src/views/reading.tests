@@ -6,3 +6,7 @@ import ../rules/panel { Stage }
 pub fn column(tab: BrowserTab, stage: Stage) -> Text {
   tab.texts(css("#stage-{stage.name} .panel-card strong")).join(" ")
 }
+
+pub fn open_wall(tab: BrowserTab, title: Str) { tab.click(css(".caption strong", text: title)) }
+
+pub fn text(tab: BrowserTab, selector: Str) -> Text { tab.texts(css(selector)).join(" | ") }

@@ -1,0 +1,13 @@
+// What the person is looking at. None of this is saved.
+import ./shop
+
+var chosen_wall = 0
+
+// If the chosen wall has gone, the first one stands in for it.
+pub live wall_id: Int? = if shop.job.walls.has(@chosen_wall) {
+  @chosen_wall
+} else {
+  shop.job.walls.keys().first()
+}
+
+pub fn choose_wall(id: Int) { @chosen_wall = id }

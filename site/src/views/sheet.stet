@@ -1,0 +1,62 @@
+// One wall: its elevation, the veneer that it draws on, and what it needs next.
+import icons { Icon }
+import ../rules/progress
+import ../rules/stock
+import ../rules/wall { Wall }
+import ../shop
+import ../words { mm }
+import ./elevation { Elevation }
+import ./stack { RunStack, Tally }
+
+pub view Sheet(id: Int, wall: Wall) {
+  <section class="wall-sheet paper">
+    <div class="drawing">
+      <header>
+        <hgroup>
+          <h2>{wall.name}</h2>
+          <p>
+            "{words.panels(wall.panels.size)} · {wall.layout.matching.label} · {mm(wall.layout.height)} high"
+          </p>
+        </hgroup>
+        <NextStepButton id={id} wall={wall}/>
+      </header>
+      <div class="scroller">
+        <div class="to-scale">
+          <Elevation id={id} wall={wall} flitch={shop.job.flitch_of(wall)}/>
+          <RunStack job={shop.job} id={id}/>
+        </div>
+      </div>
+    </div>
+    <aside>
+      <VeneerCheck wall={wall}/>
+    </aside>
+  </section>
+}
+
+view NextStepButton(id: Int, wall: Wall) {
+  step = progress.next_step(wall)
+  label = words.next_step(step)
+
+  match step {
+    :advance(to, ready) => {
+      <button class="primary next" on.click={shop.move_all(id, ready, to)}>
+        {label}<Icon name={icons.arrow_right}/>
+      </button>
+    }
+    :held(_) => <span class="next wary"><Icon name={icons.lock}/>"Cutting is held"</span>
+    :done => <span class="next good"><Icon name={icons.check}/>{label}</span>
+  }
+}
+
+view VeneerCheck(wall: Wall) {
+  <section class="check" id="veneer-check">
+    <h3>"Veneer"</h3>
+    if wall.flitch_id() is some(flitch_id) and shop.job.flitch_of(wall) is some(flitch) {
+      <p><strong>{flitch.name}</strong>" {words.timber(flitch)}"</p>
+      <Tally stack={stock.of(shop.job, flitch_id)}/>
+      <p class="muted">{words.skip_rule(flitch)}</p>
+    } else {
+      <p class="wary">"No leaves are assigned yet."</p>
+    }
+  </section>
+}

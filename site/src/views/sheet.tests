@@ -1,0 +1,40 @@
+import test_tabs { css, open_tab }
+import ./reading { column, open_wall, text }
+
+with test_tabs
+
+test "each wall's tab says what it needs next" {
+  tab = open_tab("/")
+  expect text(tab, ".caption small")
+    == "Install 4 panels | Set 18 mm too wide | Cut 3 panels | Approve 4 drawings"
+}
+
+test "the stack shows which panel has each leaf" {
+  tab = open_tab("/")
+  expect text(tab, "[data-fate=cut] .ordinal") == "3 | 4 | 5 | 6 | 8 | 9 | 10 | 11"
+  expect text(tab, "[data-fate=reserved] .owner") == "B1 | B2 | B3 | B4 | B5"
+  expect text(tab, ".tally li") == "17 spare | 5 reserved | 8 cut | 0 spent"
+
+  // A1 covers 8.4% to 18.7% of the sheet, and leaf 3 of 30 covers 6.7% to 10%.
+  expect tab.attribute(css(".ribbons path:first-child"), "d")
+    == "M9.4 0C9.4 6 7.0 4 7.0 10H9.7C9.7 4 17.7 6 17.7 0Z"
+}
+
+test "a wall is drawn with its width, and only a book match turns every other leaf" {
+  tab = open_tab("/")
+  expect text(tab, ".dimension") == "6,442 mm drawn"
+  expect text(tab, ".elevation .face:has(.flipped) .mark") == "A2 | A4 | A6 | A8"
+  open_wall(tab, "C · Lounge")
+  expect tab.count(css(".elevation .flipped")) == 0
+}
+
+test "the wall's button takes its set to the end" {
+  tab = open_tab("/")
+  open_wall(tab, "C · Lounge")
+  for label in ["Cut 3 panels", "Finish the set", "Install 7 panels"] {
+    tab.click(css("button.next", text: label))
+  }
+
+  expect text(tab, ".next") == "All installed"
+  expect column(tab, :installed) == "A1 A2 A3 A4 C1 C2 C3 C4 C5 C6 C7"
+}

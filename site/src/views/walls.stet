@@ -1,0 +1,47 @@
+// The list of walls, and the sheet for the one that's chosen.
+import widgets/tabs
+import ../rules/progress
+import ../screen
+import ../shop
+import ../words
+import ./elevation { Faces }
+import ./sheet { Sheet }
+
+pub view Walls(id: Int) {
+  <div class="walls">
+    <div class="rail">
+      <tabs.Tabs
+        id="walls"
+        class="wall-tabs"
+        aria-label="Walls"
+        is_vertical
+        items={shop.job.walls.keys()}
+        selected={id}
+        on.select={screen.choose_wall(value)}
+      >
+        view label(each) { <WallTab id={each}/> }
+      </tabs.Tabs>
+    </div>
+    <tabs.Panel id="walls" class="wall-panel">
+      if shop.job.walls.get(id) is some(wall) { <Sheet key={id} id={id} wall={wall}/> }
+    </tabs.Panel>
+  </div>
+}
+
+view WallTab(id: Int) {
+  wall = shop.job.walls.get(id) else return
+  step = progress.next_step(wall)
+
+  <div class="thumbnail"><Faces wall={wall} flitch={shop.job.flitch_of(wall)}/></div>
+  <div class="caption">
+    <strong>"{words.wall_mark(id)} · {wall.name}"</strong>
+    // A misfit matters more than the next step, even if it was found after the cutting.
+    if wall.excess() is some(excess) and not wall.fits() {
+      <small class="bad">{words.hold(:misfit(excess))}</small>
+    } else {
+      <small class.wary={step is :held(_)} class.good={step is :done}>
+        {words.next_step(step)}
+      </small>
+    }
+  </div>
+}
