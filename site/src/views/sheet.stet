@@ -39,7 +39,11 @@ view NextStepButton(id: Int, wall: Wall) {
 
   match step {
     :advance(to, ready) => {
-      <button class="primary next" on.click={shop.move_all(id, ready, to)}>
+      // The button turns into the step after, which a double click mustn't take as well.
+      <button
+        class="primary next"
+        on.click={if event.click_count < 2 { shop.move_all(id, ready, to) }}
+      >
         {label}<Icon name={icons.arrow_right}/>
       </button>
     }

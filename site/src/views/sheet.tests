@@ -38,3 +38,12 @@ test "the wall's button takes its set to the end" {
   expect text(tab, ".next") == "All installed"
   expect column(tab, :installed) == "A1 A2 A3 A4 C1 C2 C3 C4 C5 C6 C7"
 }
+
+test "a double click takes only one step" {
+  tab = open_tab("/")
+  open_wall(tab, "C · Lounge")
+  tab.double_click("Cut C5")
+  expect column(tab, :measured) == "C6 C7"
+  tab.double_click(css("button.next"))
+  expect column(tab, :cut) == "C1 C2 C3 C4 C5 C6 C7"
+}
