@@ -4,7 +4,8 @@ import storage
 import extra/undo
 import widgets/toasts
 import ./rules/job { Job }
-import ./rules/panel { Stage }
+import ./rules/panel { Length, Stage }
+import ./rules/easing { Easing }
 import ./rules/progress { Place }
 import ./rules/refusal { Refusal }
 import ./sample
@@ -59,5 +60,14 @@ pub fn move(place: Place, to: Stage) { attempt(it => it.move(place.wall, place.a
 pub fn move_all(id: Int, positions: [Int], to: Stage) {
   attempt(it => {
     for at in positions { it.move(id, at, to) }
+  })
+}
+
+pub fn measure(id: Int, width: Length) { attempt(it => it.measure(id, width)) }
+
+pub fn ease(id: Int, way: Easing) {
+  attempt(it => {
+    wall = copy (it.walls.get(id) else fail Refusal.gone)
+    if easing.eased(wall, way) is some(drawing) { it.redraw(id, wall.name, drawing) }
   })
 }

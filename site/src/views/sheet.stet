@@ -6,6 +6,7 @@ import ../rules/wall { Wall }
 import ../shop
 import ../words { mm }
 import ./elevation { Elevation }
+import ./site_check { SiteCheck }
 import ./stack { RunStack, Tally }
 
 pub view Sheet(id: Int, wall: Wall) {
@@ -28,6 +29,7 @@ pub view Sheet(id: Int, wall: Wall) {
       </div>
     </div>
     <aside>
+      <SiteCheck id={id} wall={wall}/>
       <VeneerCheck wall={wall}/>
     </aside>
   </section>

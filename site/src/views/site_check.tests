@@ -1,0 +1,51 @@
+import test_tabs { css, open_tab }
+import ./reading { column, open_wall, text }
+
+with test_tabs
+
+test "a wall that doesn't fit is redrawn, approved again and released" {
+  tab = open_tab("/")
+  open_wall(tab, "B · Elevator hall")
+  expect text(tab, ".verdict") == "The set is 18 mm too wide, beyond the 3 mm allowed."
+  expect text(tab, ".next") == "Cutting is held"
+  tab.click("Redraw the ends")
+  expect text(tab, ".widths span") == "741 | 750 | 750 | 750 | 741"
+  expect text(tab, ".verdict") == "The drawing and the site agree exactly."
+  tab.click(css(".next", text: "Approve 2 drawings"))
+  tab.click(css(".next", text: "Confirm 5 sizes"))
+  expect column(tab, :measured) == "B1 B2 B3 B4 B5 C5 C6 C7"
+}
+
+test "a new measurement pulls panels back from the saw, and Undo restores the old one" {
+  tab = open_tab("/")
+  open_wall(tab, "C · Lounge")
+  tab.type("Measured width (mm)", "4240")
+  tab.click("Record")
+  expect text(tab, ".verdict") == "The set is 4 mm too narrow, beyond the 3 mm allowed."
+  expect tab.attribute(css(".needle"), "style") == "left: 31%;"
+  expect column(tab, :measured) == ""
+  tab.click("Undo")
+  expect tab.value("Measured width (mm)") == "4234"
+  expect text(tab, ".verdict") == "The set is 2 mm too wide, within the 3 mm allowed."
+}
+
+test "a width that isn't one is never recorded, and doesn't follow to the next wall" {
+  tab = open_tab("/")
+  open_wall(tab, "D · Mail alcove")
+  for entry in ["", "0", "-5", "wide"] {
+    tab.type("Measured width (mm)", entry)
+    tab.click("Record")
+    expect text(tab, ".verdict") == "Nothing is cut until this wall is measured."
+  }
+
+  open_wall(tab, "A · Reception")
+  expect tab.value("Measured width (mm)") == "6443"
+}
+
+test "a wall that's all cut can't be redrawn to fit" {
+  tab = open_tab("/")
+  tab.type("Measured width (mm)", "6400")
+  tab.click("Record")
+  expect tab.has_text(css("#site-check"), "No uncut panel can take that up.")
+  expect tab.texts(css(".caption small"))[0] == "Set 42 mm too wide"
+}
