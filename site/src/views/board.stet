@@ -62,13 +62,7 @@ view PanelCard(card: Card) {
         </p>
       } else if card.panel.stage.next() is some(next) {
         verb = if next == :finished { "Finish set" } else { next.verb }
-
-        // The next card slides under the pointer, where a double click would move it too.
-        <button
-          class="small"
-          aria-label="{verb} {mark}"
-          on.click={if event.click_count < 2 { shop.move(card.place, next) }}
-        >
+        <button class="small" aria-label="{verb} {mark}" on.click={shop.move(card.place, next)}>
           {verb}<Icon name={icons.arrow_right}/>
         </button>
       } else {
