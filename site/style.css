@@ -30,5 +30,13 @@ h2 { font-family: var(--font-heading); font-size: 1.3rem; overflow-wrap: anywher
 .to-scale { min-width: 34rem; padding: 2px }
 
 .check { display: grid; gap: 0.5rem; padding: 0.9rem 1rem; font-size: 0.86rem; overflow-wrap: anywhere }
+.check > * { margin-bottom: 0 }
 .check + .check { border-top: 1px solid var(--rule) }
 .check h3 { color: var(--muted-foreground); font-size: 0.72rem; letter-spacing: 0.07em; text-transform: uppercase }
+
+dialog.roomy { width: min(52rem, 100vw - 1rem); max-width: none }
+dialog footer { display: flex; flex-wrap: wrap; justify-content: end; gap: 0.5rem }
+:root:has(:modal) { overflow: hidden }
+
+/* A preview shows every leaf in its true color, so that the match can be judged by eye. */
+.preview { --veil: 0; flex: none }

@@ -7,6 +7,7 @@ import ./shop
 import ./views/board { Board }
 import ./views/walls { Walls }
 import ./screen
+import ./views/repair_dialog { RepairDialog }
 import ./views/top_bar { TopBar }
 
 type Shortcut = undo | redo
@@ -37,7 +38,15 @@ view Page() {
       if screen.wall_id is some(id) { <Walls id={id}/> }
       <Board/>
     </main>
+    if screen.dialog is some(dialog) { <OpenDialog dialog={dialog}/> }
     <toasts.ToastList/>
     <tooltips.Tooltips/>
   </div>
+}
+
+view OpenDialog(dialog: screen.Dialog) {
+  match dialog {
+    :damage(place) => <RepairDialog id={place.wall} damaged={place.at}/>
+    :gaps(id) => <RepairDialog id={id} damaged={none}/>
+  }
 }

@@ -8,6 +8,7 @@ import ./rules/panel { Length, Stage }
 import ./rules/easing { Easing }
 import ./rules/progress { Place }
 import ./rules/refusal { Refusal }
+import ./rules/repair { Repair }
 import ./sample
 import ./words
 
@@ -71,3 +72,7 @@ pub fn ease(id: Int, way: Easing) {
     if easing.eased(wall, way) is some(drawing) { it.redraw(id, wall.name, drawing) }
   })
 }
+
+pub fn make_repair(id: Int, plan: Repair) -> Bool { attempt(it => plan.apply(edit it, id)) }
+
+pub fn scrap(place: Place) -> Bool { attempt(it => it.scrap(place.wall, place.at)) }

@@ -72,3 +72,10 @@ pub fn skip_rule(flitch: Flitch) -> Text {
   if flitch.max_skip == 0 { return "No leaf may be skipped between neighbors." }
   "Neighbors still match with up to {leaves(flitch.max_skip)} skipped between them."
 }
+
+// As in "A1, A2 and A3".
+pub fn panel_marks(wall_id: Int, positions: [Int], conjunction: Str = "and") -> Text {
+  var marks = positions.map(at => panel_mark(wall_id, at))
+  last = marks.pop() else return ""
+  if marks.is_empty() { last } else { "{marks.join(", ")} {conjunction} {last}" }
+}

@@ -9,7 +9,7 @@ import ./wall { Wall }
 
 // `remade` has the positions of the sound, cut panels that must be scrapped to keep the match, and
 // `moved` those of the uncut ones that only have to change leaves.
-pub data Repair { leaves: List<Leaf>, remade: List<Int>, moved: List<Int> }
+pub data Repair { leaves: List<Leaf>, remade: List<Int>, moved: List<Int>, damaged: Int? = none }
 
 // What a repair costs. Each field matters more than all those after it.
 data Cost { remade: Int = 0, is_other_log: Bool = false, moved: Int = 0, skipped: Int = 0 }
@@ -22,13 +22,39 @@ data Path { cost: Cost, leaves: List<Leaf> = [] }
 pub fn for_damage(take job: Job, id: Int, at: Int) -> Repair? {
   lost = try (try job.walls.get(id)).panels.get(at)?.leaf
   job.scrap(id, at) catch _ { return none }
-  cheapest(job, try job.walls.get(id), lost.flitch)
+  repair = try cheapest(job, try job.walls.get(id), lost.flitch)
+  Repair { ..repair, damaged: at }
 }
 
 // What it would take to complete a wall's run. It's none for a wall that has no run at all.
 pub fn for_gaps(job: Job, id: Int) -> Repair? {
   wall = try job.walls.get(id)
   cheapest(job, wall, try wall.flitch_id())
+}
+
+pub fn Repair.apply(self, edit job: Job, id: Int) {
+  if @damaged is some(at) { job.scrap(id, at) }
+  job.reface(id, @leaves.map(leaf => some(leaf)))
+}
+
+// The panels that a spare leaf could replace without touching a neighbor.
+pub fn covered(job: Job, wall: Wall) -> List<Int> {
+  flitch = job.flitch_of(wall) else return []
+  spares = flitch.leaves(wall.flitch_id() else return []).filter(leaf => job.is_spare(leaf))
+  var positions = List<Int>()
+  for at in 0..wall.panels.size {
+    (left, right) = (wall.panels.get(at - 1)?.leaf, wall.panels.get(at + 1)?.leaf)
+    if spares.any(spare => can_follow(left, spare, flitch) and can_follow(spare, right, flitch)) {
+      positions.push(at)
+    }
+  }
+
+  positions
+}
+
+fn can_follow(left: Leaf?, right: Leaf?, flitch: Flitch) -> Bool {
+  (some(a), some(b)) = (left, right) else return true
+  0 < b.number - a.number <= flitch.max_skip + 1
 }
 
 fn cheapest(job: Job, wall: Wall, own_id: Int) -> Repair? {

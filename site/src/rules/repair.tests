@@ -102,6 +102,8 @@ test "no run that the rules allow is cheaper than the repair" (
   if job.is_spare(elsewhere) { add_faced_wall(edit job, [elsewhere.number], :drawn) }
 
   repair = for_damage(job, 0, damaged % 4)
+  is_spare_enough = repair is some(found) and found.remade.is_empty() and found.moved.is_empty()
+  expect covered(job, job.walls[0]).has(damaged % 4) == is_spare_enough
   job.scrap(0, damaged % 4)
   least = rising_runs([], 1, 4).filter_map(leaves => price(job, leaves)).min()
   expect (repair is none) == (least is none)

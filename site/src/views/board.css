@@ -7,7 +7,8 @@ h3 { display: flex; justify-content: space-between; padding: 0.25rem 0.35rem 0.5
 .cards { flex: 1; align-content: start; gap: 0.35rem; min-height: 5rem }
 .cards > :global(li) { gap: 0.1rem; padding: 0.35rem 0.35rem 0.35rem 0; border: 1px solid var(--rule); border-radius: 7px; background: var(--paper) }
 
-.panel-card { display: flex; flex: 1; gap: 0.55rem; min-width: 0 }
+.more { position: absolute; inset-block-start: -0.2rem; inset-inline-end: -0.2rem }
+.panel-card { position: relative; display: flex; flex: 1; gap: 0.55rem; min-width: 0 }
 .swatch {
   position: relative; flex: none; width: 1.5rem; overflow: hidden; border-radius: 2px;
   background: repeating-linear-gradient(135deg, var(--muted) 0 4px, var(--rule) 4px 5px);
@@ -15,7 +16,6 @@ h3 { display: flex; justify-content: space-between; padding: 0.25rem 0.35rem 0.5
 .facts { display: grid; flex: 1; justify-items: start; gap: 0.1rem; min-width: 0; line-height: 1.25 }
 .title { display: flex; flex-wrap: wrap; align-items: baseline; gap: 0 0.4rem }
 .leaf-number, small { color: var(--muted-foreground); font-size: 0.76rem }
-.badge { padding-block: 0; font-size: 0.66rem }
 .facts button { height: 1.5rem; min-height: 0; padding-inline: 0.5rem; font-size: 0.76rem }
 .hold, .done { display: flex; align-items: center; gap: 0.25rem; min-height: 1.5rem; font-size: 0.74rem }
 .hold { color: var(--wary) }

@@ -5,6 +5,7 @@ import ../rules/panel { Stage }
 import ../rules/progress { Card, Place }
 import ../shop
 import ../words { panel_mark }
+import ./panel_menu { PanelMenu }
 import ./veneer { Veneer }
 
 pub view Board() {
@@ -53,9 +54,11 @@ view PanelCard(card: Card) {
       <div class="title">
         <strong>{mark}</strong>
         if card.panel.leaf is some(leaf) { <span class="leaf-number">"leaf {leaf.number}"</span> }
-        if card.panel.is_remake { <span class="badge warning">"Remake"</span> }
       </div>
-      <small>"{card.panel.width} × {wall.layout.height}"</small>
+      <small>
+        "{card.panel.width} × {wall.layout.height}"
+        if card.panel.is_remake { <b class="wary">" Remake"</b> }
+      </small>
       if card.hold is some(refusal) {
         <p class="hold" class.misfit={refusal is :misfit(_)}>
           <Icon name={icons.lock}/>{words.hold(refusal)}
@@ -69,5 +72,8 @@ view PanelCard(card: Card) {
         <p class="done"><Icon name={icons.check}/>"On the wall"</p>
       }
     </div>
+    <PanelMenu class="ghost icon small more" purpose="More for" place={card.place}>
+      <Icon name={icons.ellipsis}/>
+    </PanelMenu>
   </article>
 }

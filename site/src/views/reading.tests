@@ -10,3 +10,8 @@ pub fn column(tab: BrowserTab, stage: Stage) -> Text {
 pub fn open_wall(tab: BrowserTab, title: Str) { tab.click(css(".caption strong", text: title)) }
 
 pub fn text(tab: BrowserTab, selector: Str) -> Text { tab.texts(css(selector)).join(" | ") }
+
+pub fn report_damage(tab: BrowserTab, mark: Str) {
+  tab.click("More for {mark}")
+  tab.click("Report damage…")
+}

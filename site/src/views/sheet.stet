@@ -1,13 +1,14 @@
 // One wall: its elevation, the veneer that it draws on, and what it needs next.
 import icons { Icon }
-import ../rules/progress
-import ../rules/stock
+import ../rules/progress { Place }
 import ../rules/wall { Wall }
 import ../shop
 import ../words { mm }
 import ./elevation { Elevation }
 import ./site_check { SiteCheck }
-import ./stack { RunStack, Tally }
+import ./stack { RunStack }
+import ./veneer_check { VeneerCheck }
+import ./panel_menu { PanelMenu }
 
 pub view Sheet(id: Int, wall: Wall) {
   <section class="wall-sheet paper">
@@ -23,14 +24,21 @@ pub view Sheet(id: Int, wall: Wall) {
       </header>
       <div class="scroller">
         <div class="to-scale">
-          <Elevation id={id} wall={wall} flitch={shop.job.flitch_of(wall)}/>
+          <Elevation id={id} wall={wall} flitch={shop.job.flitch_of(wall)}>
+            view over(at) {
+              panel = wall.panels.get(at) else return
+              <PanelMenu class="plain face-button" purpose="Panel" place={Place { wall: id, at }}>
+                <span class="stage-tag" data-stage={panel.stage}>{panel.stage.label}</span>
+              </PanelMenu>
+            }
+          </Elevation>
           <RunStack job={shop.job} id={id}/>
         </div>
       </div>
     </div>
     <aside>
       <SiteCheck id={id} wall={wall}/>
-      <VeneerCheck wall={wall}/>
+      <VeneerCheck id={id} wall={wall}/>
     </aside>
   </section>
 }
@@ -52,17 +60,4 @@ view NextStepButton(id: Int, wall: Wall) {
     :held(_) => <span class="next wary"><Icon name={icons.lock}/>"Cutting is held"</span>
     :done => <span class="next good"><Icon name={icons.check}/>{label}</span>
   }
-}
-
-view VeneerCheck(wall: Wall) {
-  <section class="check" id="veneer-check">
-    <h3>"Veneer"</h3>
-    if wall.flitch_id() is some(flitch_id) and shop.job.flitch_of(wall) is some(flitch) {
-      <p><strong>{flitch.name}</strong>" {words.timber(flitch)}"</p>
-      <Tally stack={stock.of(shop.job, flitch_id)}/>
-      <p class="muted">{words.skip_rule(flitch)}</p>
-    } else {
-      <p class="wary">"No leaves are assigned yet."</p>
-    }
-  </section>
 }

@@ -1,5 +1,5 @@
 .measure { display: grid; grid-template-columns: minmax(0, 1fr) auto; align-items: end; gap: 0.4rem }
-.measure > * { margin: 0 }
+.measure > * { align-self: end; margin: 0 }
 .remedies { display: flex; flex-wrap: wrap; gap: 0.4rem }
 .verdict { font-weight: 600 }
 

@@ -1,0 +1,77 @@
+import test_tabs { open_tab }
+import ./reading { column, report_damage, text }
+
+with test_tabs
+
+// Wall A has leaves 3 to 6 and 8 to 11, and wall B has 16 to 20. Three may be skipped.
+
+test "a spare replaces an installed panel, and the set goes back to be finished with it" {
+  tab = open_tab("/")
+  expect text(tab, ".cover") == "There's a spare near enough for A1, A4, A5 or A8."
+  tab.click("Panel A4")
+  tab.click("Report damage…")
+  expect text(tab, ".outcome h3") == "A spare leaf will do"
+  expect text(tab, ".recall").contains("The rest of the set returns to Cut")
+  expect text(tab, ".changes li") == "A4 leaf 6 → 7"
+  tab.click("Go ahead")
+  expect column(tab, :measured) == "A4 C5 C6 C7"
+  expect column(tab, :cut) == "A1 A2 A3 A5 A6 A7 A8 C1 C2 C3 C4"
+  expect text(tab, "[data-fate=spent] .ordinal") == "6"
+  expect text(tab, ".cover") == "There's a spare near enough for A1 or A8."
+}
+
+test "with no spare between them, neighbors are remade" {
+  tab = open_tab("/")
+  report_damage(tab, "A6")
+  expect text(tab, ".outcome h3") == "A7 and A8 must go back and be remade too"
+  expect text(tab, ".changes li") == "A6 leaf 9 → 12 | A7 leaf 10 → 13 | A8 leaf 11 → 14"
+  expect text(tab, ".flag") == "Damaged | Remake | Remake"
+  tab.click("Go ahead")
+  expect column(tab, :measured) == "A6 A7 A8 C5 C6 C7"
+  expect text(tab, ".tally li") == "14 spare | 8 reserved | 5 cut | 3 spent"
+}
+
+test "uncut neighbors only change leaves, and looking costs nothing" {
+  tab = open_tab("/")
+  report_damage(tab, "C4")
+  expect text(tab, ".outcome h3")
+    == "No neighbor is lost, since C5, C6 and C7 can still change leaves"
+  expect text(tab, ".recall") == ""
+  tab.press("escape")
+  expect text(tab, ".outcome h3") == "" and tab.is_disabled("Undo")
+}
+
+test "a panel can be scrapped now and given a leaf later" {
+  tab = open_tab("/")
+  report_damage(tab, "C1")
+  tab.click("Scrap it and decide later")
+  expect text(tab, "#stage-measured .hold") == "Needs a leaf"
+  expect text(tab, ".cover") == "The run is short of 1 leaf."
+  tab.click("Complete the run…")
+  expect text(tab, ".changes li") == "C1 no leaf → 1"
+  tab.click("Go ahead")
+  expect tab.is_visible("Cut C1")
+}
+
+test "an open plan follows what's cut in another tab" {
+  (office, floor) = (open_tab("/"), open_tab("/"))
+  report_damage(office, "C4")
+  floor.click("Cut C5")
+  expect text(office, ".outcome h3") == "C5 must go back and be remade too"
+}
+
+test "a panel's menu has only the moves that are allowed" {
+  tab = open_tab("/")
+  tab.click("More for B2")
+  expect text(tab, "[role=menuitem]") == "Back to Drawn | Report damage…"
+  tab.click("Back to Drawn")
+  expect column(tab, :approved) == "B1 B3 B4 B5"
+}
+
+test "two tabs can't both write off the same damage" {
+  (office, floor) = (open_tab("/"), open_tab("/"))
+  report_damage(office, "C1")
+  report_damage(floor, "C1")
+  floor.click("Go ahead")
+  expect text(office, ".outcome h3") == ""
+}
