@@ -40,3 +40,6 @@ dialog footer { display: flex; flex-wrap: wrap; justify-content: end; gap: 0.5re
 
 /* A preview shows every leaf in its true color, so that the match can be judged by eye. */
 .preview { --veil: 0; flex: none }
+
+.fields { display: grid; grid-template-columns: repeat(auto-fit, minmax(9rem, 1fr)); align-items: start; gap: 0.75rem }
+.fields > * { margin: 0 }

@@ -8,6 +8,7 @@ import ./views/board { Board }
 import ./views/walls { Walls }
 import ./screen
 import ./views/repair_dialog { RepairDialog }
+import ./views/run_dialog { RunDialog }
 import ./views/top_bar { TopBar }
 
 type Shortcut = undo | redo
@@ -47,6 +48,7 @@ view Page() {
 view OpenDialog(dialog: screen.Dialog) {
   match dialog {
     :damage(place) => <RepairDialog id={place.wall} damaged={place.at}/>
+    :run(id) => <RunDialog id={id}/>
     :gaps(id) => <RepairDialog id={id} damaged={none}/>
   }
 }

@@ -9,6 +9,7 @@ import ./rules/easing { Easing }
 import ./rules/progress { Place }
 import ./rules/refusal { Refusal }
 import ./rules/repair { Repair }
+import ./rules/run { Run }
 import ./sample
 import ./words
 
@@ -76,3 +77,7 @@ pub fn ease(id: Int, way: Easing) {
 pub fn make_repair(id: Int, plan: Repair) -> Bool { attempt(it => plan.apply(edit it, id)) }
 
 pub fn scrap(place: Place) -> Bool { attempt(it => it.scrap(place.wall, place.at)) }
+
+pub fn assign(id: Int, chosen: Run) -> Bool { attempt(it => chosen.assign(edit it, id)) }
+
+pub fn release(id: Int) -> Bool { attempt(it => run.release(edit it, id)) }

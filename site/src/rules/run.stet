@@ -36,23 +36,24 @@ fn uncut_panel_count(job: Job, id: Int) -> Size {
   wall.panels.size
 }
 
-pub fn Run.refusal(self, take job: Job, id: Int) -> Refusal? {
-  @assign(edit job, id) catch refusal { return refusal }
-  none
+// The job as it would be with this run, or none if the rules refuse it.
+pub fn Run.tried(self, take job: Job, id: Int) -> Job? {
+  @assign(edit job, id) catch _ { return none }
+  job
 }
 
-// The earliest run in a flitch that the wall could have. It doesn't weave between the leaves of
-// another wall, since that would use up the other's spares.
-pub fn first_clear(job: Job, id: Int, flitch_id: Int, spare_every: Int?) -> Run? {
-  wall = try job.walls.get(id)
-  stack = (try job.flitches.get(flitch_id)).leaves(flitch_id)
-  for first in stack.filter(leaf => job.is_free_for(wall, leaf)) {
-    run = Run { first, spare_every }
-    if run.refusal(copy job, id) is not none { continue }
-    last = try run.leaves(job, wall.panels.size)[wall.panels.size - 1]
-    covered = stack[first.number - 1..last.number]
-    if covered.all(leaf => job.is_free_for(wall, leaf) or job.spent.has(leaf)) { return run }
-  }
+pub data Offer { run: Run, last: Leaf }
 
-  none
+// The runs in a flitch that the wall could have. None weaves between the leaves of another wall,
+// since that would use up the other's spares.
+pub fn offers(job: Job, id: Int, flitch_id: Int, spare_every: Int?) -> List<Offer> {
+  wall = job.walls.get(id) else return []
+  stack = (job.flitches.get(flitch_id) else return []).leaves(flitch_id)
+  stack.filter(leaf => job.is_free_for(wall, leaf)).filter_map(first => {
+    run = Run { first, spare_every }
+    last = try (try run.tried(job, id)).walls[id].panels.last()?.leaf
+    covered = stack[first.number - 1..last.number]
+    is_clear = covered.all(leaf => job.is_free_for(wall, leaf) or job.spent.has(leaf))
+    if is_clear { Offer { run, last } } else { none }
+  })
 }

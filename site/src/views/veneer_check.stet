@@ -17,6 +17,11 @@ pub view VeneerCheck(id: Int, wall: Wall) {
     } else {
       <p class="wary">"No leaves are assigned yet."</p>
     }
+    if not wall.panels.any(panel => panel.is_cut()) {
+      <button on.click={screen.open(:run(id))}>
+        if wall.flitch_id() is none { "Assign leaves…" } else { "Change leaves…" }
+      </button>
+    }
   </section>
 }
 

@@ -1,0 +1,93 @@
+// Picks a run of leaves for a wall, from among those that the rules allow.
+import widgets/dialog
+import ../rules/job { Job }
+import ../rules/run
+import ../screen
+import ../shop
+import ../words
+import ./elevation { Elevation }
+import ./stack { RunStack }
+
+pub view RunDialog(id: Int) {
+  live own_first = shop.job.walls.get(id)?.panels.filter_map(panel => panel.leaf).first()
+  var flitch_id = @own_first?.flitch else first_with_room(shop.job, id)
+  var first = @own_first?.number else 1
+  var spare_every: Int? = none
+  live offers = run.offers(shop.job, id, @flitch_id, @spare_every)
+
+  // Another flitch or spacing may rule out the run that was picked, and then the nearest stands in.
+  live chosen = @offers.min_by(offer => (offer.run.first.number - @first).abs())?.run
+
+  <dialog.Dialog class="roomy" aria-label="Choose a run" on.close={screen.close()}>
+    <h2>"Choose a run for wall {words.wall_mark(id)}"</h2>
+    <div class="fields">
+      <label>
+        "Flitch"
+        <select value={edit @flitch_id}>
+          for each, flitch in shop.job.flitches key each {
+            <option value={each}>"{flitch.name}, {flitch.species.label}"</option>
+          }
+        </select>
+      </label>
+      <label>
+        "Hold back a spare"
+        <select value={edit @spare_every}>
+          <option value="">"Never"</option>
+          for period in 1..=6 {
+            <option value={period}>"After every {words.panels(period)}"</option>
+          }
+        </select>
+      </label>
+      <label>
+        "Leaves"
+        <select value={@chosen?.first.number else 0} on.change={@first = value}>
+          for offer in @offers key offer.run.first {
+            <option value={offer.run.first.number}>
+              "{offer.run.first.number} to {offer.last.number}"
+            </option>
+          }
+        </select>
+      </label>
+    </div>
+    if @chosen?.tried(shop.job, id) is some(job) {
+      <Preview job={job} id={id}/>
+    } else {
+      <p class="alert warning">
+        "There's no run long enough here. Hold back fewer spares, pick another flitch, or add one under Veneer."
+      </p>
+    }
+    <footer>
+      <button class="ghost" on.click={screen.close()}>"Cancel"</button>
+      if @own_first is not none {
+        <button on.click={if shop.release(id) { screen.close() }}>
+          "Release its leaves"
+        </button>
+      }
+      <button
+        class="primary"
+        disabled={@chosen is none}
+        on.click={if shop.assign(id, @chosen else return) { screen.close() }}
+      >
+        "Assign"
+      </button>
+    </footer>
+  </dialog.Dialog>
+}
+
+fn first_with_room(job: Job, id: Int) -> Int {
+  ids = job.flitches.keys()
+  ids.first_where(flitch_id => not run.offers(job, id, flitch_id, none).is_empty())
+    else ids.first()
+    else 0
+}
+
+view Preview(job: Job, id: Int) {
+  wall = job.walls.get(id) else return
+
+  <div class="scroller preview">
+    <div class="to-scale">
+      <Elevation id={id} wall={wall} flitch={job.flitch_of(wall)}/>
+      <RunStack job={job} id={id}/>
+    </div>
+  </div>
+}
