@@ -9,6 +9,7 @@ import ./views/walls { Walls }
 import ./screen
 import ./views/repair_dialog { RepairDialog }
 import ./views/run_dialog { RunDialog }
+import ./views/drawing_dialog { DrawingDialog }
 import ./views/top_bar { TopBar }
 
 type Shortcut = undo | redo
@@ -49,6 +50,7 @@ view OpenDialog(dialog: screen.Dialog) {
   match dialog {
     :damage(place) => <RepairDialog id={place.wall} damaged={place.at}/>
     :run(id) => <RunDialog id={id}/>
+    :drawing(id) => <DrawingDialog id={id}/>
     :gaps(id) => <RepairDialog id={id} damaged={none}/>
   }
 }

@@ -3,7 +3,7 @@ import ./rules/progress { Place }
 import ./shop
 
 // The number in each case is a wall's id.
-pub type Dialog = damage(Place) | gaps(Int) | run(Int)
+pub type Dialog = damage(Place) | gaps(Int) | run(Int) | drawing(Int?)
 
 pub var dialog: Dialog? = none
 var chosen_wall = 0

@@ -10,6 +10,7 @@ import ./rules/progress { Place }
 import ./rules/refusal { Refusal }
 import ./rules/repair { Repair }
 import ./rules/run { Run }
+import ./rules/drawing { Drawing }
 import ./sample
 import ./words
 
@@ -81,3 +82,11 @@ pub fn scrap(place: Place) -> Bool { attempt(it => it.scrap(place.wall, place.at
 pub fn assign(id: Int, chosen: Run) -> Bool { attempt(it => chosen.assign(edit it, id)) }
 
 pub fn release(id: Int) -> Bool { attempt(it => run.release(edit it, id)) }
+
+// Revises the wall that has this id, or adds one if there's none.
+pub fn draw(id: Int?, name: Str, wanted: Drawing) -> Bool {
+  key = id else return attempt(it => _ = it.add_wall(name, wanted))
+  attempt(it => it.redraw(key, name, wanted))
+}
+
+pub fn remove_wall(id: Int) -> Bool { attempt(it => it.remove_wall(id)) }

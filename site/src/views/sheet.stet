@@ -2,6 +2,7 @@
 import icons { Icon }
 import ../rules/progress { Place }
 import ../rules/wall { Wall }
+import ../screen
 import ../shop
 import ../words { mm }
 import ./elevation { Elevation }
@@ -20,6 +21,9 @@ pub view Sheet(id: Int, wall: Wall) {
             "{words.panels(wall.panels.size)} · {wall.layout.matching.label} · {mm(wall.layout.height)} high"
           </p>
         </hgroup>
+        <button class="ghost" on.click={screen.open(:drawing(id))}>
+          <Icon name={icons.pencil_ruler}/>"Edit drawing"
+        </button>
         <NextStepButton id={id} wall={wall}/>
       </header>
       <div class="scroller">

@@ -1,4 +1,5 @@
 // The list of walls, and the sheet for the one that's chosen.
+import icons { Icon }
 import widgets/tabs
 import ../rules/progress
 import ../screen
@@ -21,6 +22,9 @@ pub view Walls(id: Int) {
       >
         view label(each) { <WallTab id={each}/> }
       </tabs.Tabs>
+      <button class="ghost add" on.click={screen.open(:drawing(none))}>
+        <Icon name={icons.plus}/>"Add a wall"
+      </button>
     </div>
     <tabs.Panel id="walls" class="wall-panel">
       if shop.job.walls.get(id) is some(wall) { <Sheet key={id} id={id} wall={wall}/> }

@@ -1,0 +1,111 @@
+// Draws a new wall, or revises one.
+import unicode
+import widgets/dialog
+import ../dimensions
+import ../rules/drawing { Drawing, Gap, Layout, Matching, max_panels }
+import ../rules/panel { Length }
+import ../rules/wall { Wall }
+import ../screen
+import ../shop
+import ../words { mm }
+
+// `id` is none for a new wall.
+pub view DrawingDialog(id: Int?) {
+  live original = if id is some(key) { shop.job.walls.get(key) } else { none }
+  live start = @original?.drawing() else Drawing { widths: [600, 600, 600, 600] }
+  var name: Text = @original?.name else ""
+  var widths = dimensions.write(@start.widths)
+  var height: Length? = @start.layout.height
+  var reveal_width: Gap? = @start.layout.reveal
+  var tolerance: Gap? = @start.layout.tolerance
+  var matching = @start.layout.matching
+  live draft = read_drawing(@widths, @height, @reveal_width, @tolerance, @matching)
+  live title = if id is some(key) { "Drawing of wall {words.wall_mark(key)}" } else { "New wall" }
+
+  fn save() {
+    wanted = @draft else return
+    if not shop.draw(id, unicode.trim(@name), wanted) { return }
+    screen.choose_wall(id else shop.job.walls.keys().max() else 0)
+    screen.close()
+  }
+
+  <dialog.AlertDialog aria-label={@title} on.close={screen.close()}>
+    <h2>{@title}</h2>
+    <form on.submit={save()}>
+      <label>"Name" <input required pattern=`.*\S.*` value={edit @name}/></label>
+      <label>
+        "Panel widths (mm)"
+        <input id="widths" required value={edit @widths}/>
+        <small>"From left to right, as in 400 + 6 x 750 + 400"</small>
+      </label>
+      <div class="fields">
+        <label>"Height (mm)" <input inputmode="numeric" required value={edit @height}/></label>
+        <label>
+          "Match"
+          <select value={edit @matching}>
+            for choice in Matching.all { <option value={choice.name}>{choice.label}</option> }
+          </select>
+        </label>
+        <label>
+          "Reveal (mm)" <input inputmode="numeric" required value={edit @reveal_width}/>
+        </label>
+        <label>
+          "Tolerance (± mm)" <input inputmode="numeric" required value={edit @tolerance}/>
+        </label>
+      </div>
+      <p class="alert" role="status">{forecast(id, @original, @draft)}</p>
+      <footer>
+        if id is some(key) and @original is some(wall) and not wall.panels.any(it => it.is_cut()) {
+          <button
+            type="button"
+            class="ghost danger"
+            on.click={if shop.remove_wall(key) { screen.close() }}
+          >
+            "Remove wall"
+          </button>
+        }
+        <button type="button" class="ghost" on.click={screen.close()}>"Cancel"</button>
+        <button class="primary" disabled={@draft is none}>"Save"</button>
+      </footer>
+    </form>
+  </dialog.AlertDialog>
+}
+
+fn read_drawing(
+  widths: Str,
+  height: Length?,
+  gap: Gap?,
+  tolerance: Gap?,
+  matching: Matching,
+) -> Drawing? {
+  layout = Layout { height: try height, reveal: try gap, tolerance: try tolerance, matching }
+  Drawing { layout, widths: try dimensions.parse(widths) }
+}
+
+// What saving would do.
+fn forecast(id: Int?, original: Wall?, draft: Drawing?) -> Text {
+  wanted = draft
+    else return "Give every size in whole millimeters, for up to {max_panels} panels. A reveal or a tolerance is at most 100."
+  total = "With its reveals, that's {mm(wanted.width())}."
+  (some(key), some(before)) = (id, original) else return total
+  var after = copy before
+  after.redraw(before.name, wanted) catch refusal { return words.explain(refusal) }
+
+  var sentences: List<Text> = [total]
+  if after.excess() is some(excess) {
+    sentences.push(
+      if after.fits() { "It fits the site." } else { "It's {words.misfit(excess)} for the site." }
+    )
+  }
+
+  var lapsed = List<Int>()
+  for at, panel in before.panels {
+    if panel.stage != :drawn and after.panels.get(at)?.stage == :drawn { lapsed.push(at) }
+  }
+
+  if not lapsed.is_empty() {
+    sentences.push("{words.panel_marks(key, lapsed)} will need approving again.")
+  }
+
+  sentences.join(" ")
+}

@@ -1,0 +1,53 @@
+import test_tabs { css, open_tab }
+import ./reading { column, open_wall, text }
+
+with test_tabs
+
+test "a new wall is drawn, and its cards join the board" {
+  tab = open_tab("/")
+  tab.click("Add a wall")
+  tab.type(css("#widths"), "400 + 2 x")
+  expect tab.is_disabled("Save")
+  tab.type(css("#widths"), "400 + 2 x 750")
+  tab.type("Reveal (mm)", "10")
+  tab.type("Height (mm)", "2700")
+  tab.type("Name", "  ")
+  tab.click("Save")
+  expect text(tab, "dialog .alert") == "With its reveals, that's 1,920 mm."
+  tab.type("Name", " Stair ")
+  tab.click("Save")
+  expect text(tab, ".wall-sheet hgroup > *") == "Stair | 3 panels · Book match · 2,700 mm high"
+  expect column(tab, :drawn) == "D1 D2 D3 D4 E1 E2 E3"
+}
+
+test "a revision says which approvals it will cost" {
+  tab = open_tab("/")
+  open_wall(tab, "B · Elevator hall")
+  tab.click("Edit drawing")
+  expect tab.value(css("#widths")) == "5 x 750"
+  tab.type(css("#widths"), "4 x 750 + 732")
+  expect text(tab, "dialog .alert")
+    == "With its reveals, that's 3,756 mm. It fits the site. B5 will need approving again."
+  tab.click("Save")
+  expect column(tab, :approved) == "B1 B2 B3 B4"
+}
+
+test "a cut panel can't be redrawn, and a canceled form is forgotten" {
+  tab = open_tab("/")
+  tab.click("Edit drawing")
+  expect not tab.is_visible("Remove wall")
+  tab.type(css("#widths"), "7 x 800 + 790")
+  expect text(tab, "dialog .alert").starts_with("Panel 8 is already cut.")
+  tab.click("Save")
+  tab.click("Cancel")
+  tab.click("Edit drawing")
+  expect tab.value(css("#widths")) == "8 x 800"
+}
+
+test "removing a wall takes its cards away" {
+  tab = open_tab("/")
+  open_wall(tab, "B · Elevator hall")
+  tab.click("Edit drawing")
+  tab.click("Remove wall")
+  expect column(tab, :approved) == "" and text(tab, ".wall-sheet h2") == "Reception"
+}
