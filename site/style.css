@@ -17,7 +17,10 @@
 }
 
 body { background: var(--bench) }
-main { display: grid; grid-template-columns: minmax(0, 1fr); gap: 1.1rem; padding: 1rem var(--margin) 3rem }
+main, .room { display: grid; grid-template-columns: minmax(0, 1fr); gap: 1rem; padding: 0 }
+main { padding: 1rem var(--margin) 3rem }
+.heading { display: flex; flex-wrap: wrap; align-items: baseline; gap: 0.25rem 0.9rem }
+.heading p { margin: 0 auto 0 0 }
 h2 { font-family: var(--font-heading); font-size: 1.3rem; overflow-wrap: anywhere }
 
 .paper { border: 1px solid var(--rule); border-radius: 10px; background: var(--paper) }

@@ -1,16 +1,20 @@
 // A shop board for grain-matched wall panels. The rules are in rules/, the saved state is in
 // shop.stet, and the parts of the page are in views/.
+import widgets/dialog
 import widgets/shortcuts
+import widgets/tabs
 import widgets/toasts
 import widgets/tooltips
+import ./screen
 import ./shop
 import ./views/board { Board }
-import ./views/walls { Walls }
-import ./screen
+import ./views/drawing_dialog { DrawingDialog }
+import ./views/flitch_dialog { FlitchDialog }
+import ./views/flitches { Flitches }
 import ./views/repair_dialog { RepairDialog }
 import ./views/run_dialog { RunDialog }
-import ./views/drawing_dialog { DrawingDialog }
 import ./views/top_bar { TopBar }
+import ./views/walls { Walls }
 
 type Shortcut = undo | redo
 
@@ -37,20 +41,31 @@ view Page() {
           "The job that was saved here is damaged or breaks a shop rule, so this is the sample."
         </p>
       }
-      if screen.wall_id is some(id) { <Walls id={id}/> }
-      <Board/>
+      <tabs.Panel id="rooms" class="room">
+        match screen.room {
+          :shop => <ShopFloor/>
+          :veneer => <Flitches/>
+        }
+      </tabs.Panel>
     </main>
-    if screen.dialog is some(dialog) { <OpenDialog dialog={dialog}/> }
+    if screen.dialog is some(wanted) { <OpenDialog wanted={wanted}/> }
+    <dialog.ConfirmDialog/>
     <toasts.ToastList/>
     <tooltips.Tooltips/>
   </div>
 }
 
-view OpenDialog(dialog: screen.Dialog) {
-  match dialog {
+view ShopFloor() {
+  if screen.wall_id is some(id) { <Walls id={id}/> }
+  <Board/>
+}
+
+view OpenDialog(wanted: screen.Dialog) {
+  match wanted {
     :damage(place) => <RepairDialog id={place.wall} damaged={place.at}/>
     :run(id) => <RunDialog id={id}/>
     :drawing(id) => <DrawingDialog id={id}/>
+    :flitch(id) => <FlitchDialog id={id}/>
     :gaps(id) => <RepairDialog id={id} damaged={none}/>
   }
 }

@@ -2,9 +2,15 @@
 import ./rules/progress { Place }
 import ./shop
 
-// The number in each case is a wall's id.
-pub type Dialog = damage(Place) | gaps(Int) | run(Int) | drawing(Int?)
+pub table Room | label: Str {
+  shop         | "Shop"
+  veneer       | "Veneer"
+}
 
+// Each number is the id of a wall or a flitch, and is none for a new one.
+pub type Dialog = damage(Place) | gaps(Int) | run(Int) | drawing(Int?) | flitch(Int?)
+
+pub var room = Room.shop
 pub var dialog: Dialog? = none
 var chosen_wall = 0
 
@@ -15,7 +21,9 @@ pub live wall_id: Int? = if shop.job.walls.has(@chosen_wall) {
   shop.job.walls.keys().first()
 }
 
-pub fn choose_wall(id: Int) { @chosen_wall = id }
+pub fn enter(wanted: Room) { @room = wanted }
+
+pub fn choose_wall(id: Int) { (@room, @chosen_wall) = (:shop, id) }
 
 pub fn open(wanted: Dialog) { @dialog = wanted }
 

@@ -3,14 +3,15 @@ import json { Json }
 import storage
 import extra/undo
 import widgets/toasts
-import ./rules/job { Job }
-import ./rules/panel { Length, Stage }
+import ./rules/drawing { Drawing }
 import ./rules/easing { Easing }
+import ./rules/flitch { Flitch }
+import ./rules/job { Job }
+import ./rules/panel { Leaf, Length, Stage }
 import ./rules/progress { Place }
 import ./rules/refusal { Refusal }
 import ./rules/repair { Repair }
 import ./rules/run { Run }
-import ./rules/drawing { Drawing }
 import ./sample
 import ./words
 
@@ -90,3 +91,13 @@ pub fn draw(id: Int?, name: Str, wanted: Drawing) -> Bool {
 }
 
 pub fn remove_wall(id: Int) -> Bool { attempt(it => it.remove_wall(id)) }
+
+// Revises the flitch that has this id, or adds one if there's none.
+pub fn save_flitch(id: Int?, details: Flitch) -> Bool {
+  key = id else return attempt(it => _ = it.add_flitch(details))
+  attempt(it => it.revise_flitch(key, details))
+}
+
+pub fn remove_flitch(id: Int) -> Bool { attempt(it => it.revise_flitch(id, none)) }
+
+pub fn discard(leaf: Leaf) { attempt(it => it.discard(leaf)) }

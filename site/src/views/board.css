@@ -1,4 +1,4 @@
-.board > header { display: flex; flex-wrap: wrap; align-items: baseline; gap: 0.25rem 0.9rem; margin-bottom: 0.6rem }
+.heading { margin-bottom: 0.6rem }
 .stages { display: grid; grid-template-columns: repeat(6, minmax(12.2rem, 1fr)); gap: 0.5rem; overflow-x: auto; outline: none; position: relative }
 .stage { display: flex; flex-direction: column; padding: 0.4rem; border-radius: 10px; background: var(--tray) }
 h3 { display: flex; justify-content: space-between; padding: 0.25rem 0.35rem 0.5rem; font-size: 0.74rem; letter-spacing: 0.07em; text-transform: uppercase }

@@ -18,7 +18,7 @@ pub view Board() {
   )
 
   <section class="board" aria-label="Board">
-    <header>
+    <header class="heading">
       <h2>"Board"</h2>
       <p class="muted">"Drag a card to its next stage, or press its button."</p>
     </header>

@@ -6,10 +6,10 @@ import ../screen
 import ../shop
 import ../words { mm }
 import ./elevation { Elevation }
+import ./panel_menu { PanelMenu }
 import ./site_check { SiteCheck }
 import ./stack { RunStack }
 import ./veneer_check { VeneerCheck }
-import ./panel_menu { PanelMenu }
 
 pub view Sheet(id: Int, wall: Wall) {
   <section class="wall-sheet paper">

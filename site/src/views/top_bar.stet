@@ -1,9 +1,21 @@
 import icons { Icon }
+import widgets/tabs
+import ../screen { Room }
 import ../shop
 
 pub view TopBar() {
   <header class="top-bar dark">
     <hgroup><p>"Matched Millwork Board"</p><h1>{shop.job.name}</h1></hgroup>
+    <tabs.Tabs
+      id="rooms"
+      class="rooms"
+      aria-label="Views"
+      items={Room.all}
+      selected={screen.room}
+      on.select={screen.enter(value)}
+    >
+      view label(room) { {room.label} }
+    </tabs.Tabs>
     <div class="tools">
       <button
         class="ghost icon"

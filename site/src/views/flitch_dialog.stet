@@ -1,0 +1,69 @@
+import unicode
+import widgets/dialog
+import ../rules/flitch { Flitch, LeafCount, Skip, Slicing, Species }
+import ../screen
+import ../shop
+
+const blank = Flitch { name: "", leaf_count: 24, max_skip: 2 }
+
+// `id` is none for a new flitch.
+pub view FlitchDialog(id: Int?) {
+  live start = if id is some(key) { shop.job.flitches.get(key) else blank } else { blank }
+  live title = if id is none { "New flitch" } else { "Edit flitch" }
+  var name = @start.name
+  var species = @start.species
+  var slicing = @start.slicing
+  var leaf_count: LeafCount? = @start.leaf_count
+  var max_skip: Skip? = @start.max_skip
+
+  fn save() {
+    details = Flitch {
+      name: unicode.trim(@name),
+      species: @species,
+      slicing: @slicing,
+      leaf_count: @leaf_count else return,
+      max_skip: @max_skip else return,
+    }
+
+    if shop.save_flitch(id, details) { screen.close() }
+  }
+
+  <dialog.AlertDialog aria-label={@title} on.close={screen.close()}>
+    <h2>{@title}</h2>
+    <form on.submit={save()}>
+      <label>"Name or log number" <input required pattern=`.*\S.*` value={edit @name}/></label>
+      <div class="fields">
+        <label>
+          "Species"
+          <select value={edit @species}>
+            for choice in Species.all { <option value={choice.name}>{choice.label}</option> }
+          </select>
+        </label>
+        <label>
+          "Slicing"
+          <select value={edit @slicing}>
+            for choice in Slicing.all { <option value={choice.name}>{choice.label}</option> }
+          </select>
+        </label>
+        <label>"Leaves" <input inputmode="numeric" required value={edit @leaf_count}/></label>
+        <label>"Longest skip" <input inputmode="numeric" required value={edit @max_skip}/></label>
+      </div>
+      <p class="muted">
+        "The longest skip is how many leaves can be missing between two neighbors before the jump in the figure shows. Straight grain forgives more."
+      </p>
+      <footer>
+        if id is some(key) {
+          <button
+            type="button"
+            class="ghost danger"
+            on.click={if shop.remove_flitch(key) { screen.close() }}
+          >
+            "Remove flitch"
+          </button>
+        }
+        <button type="button" class="ghost" on.click={screen.close()}>"Cancel"</button>
+        <button class="primary">"Save"</button>
+      </footer>
+    </form>
+  </dialog.AlertDialog>
+}

@@ -1,0 +1,55 @@
+import test_tabs { open_tab, role }
+import ./reading { open_wall, report_damage, text }
+
+with test_tabs
+
+test "a flawed leaf is no longer counted on as a spare" {
+  tab = open_tab("/")
+  tab.click(role(:tab, "Veneer"))
+  tab.click("W-214 leaf 2, spare")
+  tab.click("Cancel")
+  tab.click("W-214 leaf 7, spare")
+  tab.click("Discard it")
+  expect text(tab, "#flitch-0 .tally li") == "16 spare | 5 reserved | 8 cut | 1 spent"
+  expect text(tab, "#flitch-1 .tally li") == "9 spare | 3 reserved | 4 cut | 0 spent"
+  tab.click("W-214 leaf 3, cut")
+  expect text(tab, ".cover") == "There's a spare near enough for A1 or A8."
+}
+
+test "when a log runs out, a new one lets the whole wall be remade" {
+  tab = open_tab("/")
+  tab.click(role(:tab, "Veneer"))
+  tab.click("Edit O-88")
+  tab.type("Leaves", "8")
+  tab.click("Save")
+  tab.click(role(:tab, "Shop"))
+  report_damage(tab, "C3")
+  expect text(tab, ".outcome h3") == "There isn't the veneer for it"
+  tab.click("Scrap it and decide later")
+
+  tab.click(role(:tab, "Veneer"))
+  tab.click("Add a flitch")
+  tab.type("Name or log number", "O-89")
+  tab.type("Species", "White oak")
+  tab.type("Slicing", "Quarter sliced")
+  tab.click("Save")
+  tab.click(role(:tab, "Shop"))
+  open_wall(tab, "C · Lounge")
+  tab.click("Complete the run…")
+  expect text(tab, ".outcome h3") == "C1, C2 and C4 must go back and be remade too"
+  expect text(tab, ".outcome p").ends_with("The whole wall moves to O-89.")
+}
+
+test "only a flitch that no wall uses can be removed" {
+  tab = open_tab("/")
+  tab.click(role(:tab, "Veneer"))
+  for name in ["C-31", "O-88"] {
+    tab.click("Edit {name}")
+    tab.click("Remove flitch")
+  }
+
+  expect text(tab, ".toast").contains("A wall's run depends on this flitch")
+  tab.click("Cancel")
+  expect text(tab, ".flitch h3")
+    == "W-214 · Walnut, plain sliced | O-88 · White oak, quarter sliced"
+}
