@@ -13,6 +13,7 @@ import ./views/flitch_dialog { FlitchDialog }
 import ./views/flitches { Flitches }
 import ./views/repair_dialog { RepairDialog }
 import ./views/run_dialog { RunDialog }
+import ./views/schedule { Schedule }
 import ./views/top_bar { TopBar }
 import ./views/walls { Walls }
 
@@ -45,6 +46,7 @@ view Page() {
         match screen.room {
           :shop => <ShopFloor/>
           :veneer => <Flitches/>
+          :schedule => <Schedule/>
         }
       </tabs.Panel>
     </main>

@@ -5,6 +5,7 @@ import ./shop
 pub table Room | label: Str {
   shop         | "Shop"
   veneer       | "Veneer"
+  schedule     | "Schedule"
 }
 
 // Each number is the id of a wall or a flitch, and is none for a new one.

@@ -37,3 +37,8 @@ pub fn next_step(wall: Wall) -> NextStep {
 
   if ready.is_empty() and held is some(refusal) { :held(refusal) } else { :advance(to, ready) }
 }
+
+// The panels that may go to the saw now.
+pub fn cleared(job: Job) -> List<Card> {
+  cards(job).filter(card => card.panel.stage == :measured and card.hold is none)
+}

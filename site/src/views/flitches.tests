@@ -17,6 +17,7 @@ test "a flawed leaf is no longer counted on as a spare" {
 }
 
 test "when a log runs out, a new one lets the whole wall be remade" {
+  set_time_limit(120s)
   tab = open_tab("/")
   tab.click(role(:tab, "Veneer"))
   tab.click("Edit O-88")

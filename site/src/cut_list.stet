@@ -1,0 +1,25 @@
+import csv
+import ./rules/job { Job }
+import ./rules/progress
+import ./words
+
+// The list that goes to the saw. A panel that's held is left off, so it can't be cut by mistake.
+pub fn as_csv(job: Job) -> Text {
+  var sheet = csv.Writer.for_people(',')
+  sheet.write_row(["Panel", "Wall", "Width (mm)", "Height (mm)", "Flitch", "Leaf", "Face"])
+  for card in progress.cleared(job) {
+    wall = job.walls[card.place.wall]
+    leaf = card.panel.leaf else panic("a panel that's cleared has a leaf")
+    sheet.write_row([
+      words.panel_mark(card.place.wall, card.place.at),
+      wall.name,
+      "{card.panel.width}",
+      "{wall.layout.height}",
+      job.flitches[leaf.flitch].name,
+      "{leaf.number}",
+      if wall.is_flipped(card.place.at) { "Turned over" } else { "As sliced" },
+    ])
+  }
+
+  sheet.take_text()
+}

@@ -1,0 +1,28 @@
+import test_tabs { open_tab, role }
+import ./reading { report_damage, text }
+
+with test_tabs
+
+test "the schedule lists each panel with its size, leaf and hold" {
+  tab = open_tab("/")
+  tab.click(role(:tab, "Schedule"))
+  expect text(tab, "tbody tr:nth-child(10) > *")
+    == "B2 | Elevator hall | 750 | 2400 | W-214 | 17 | Approved | Set 18 mm too wide"
+}
+
+test "the cut list leaves off every panel that's held or already cut" {
+  set_time_limit(120s)
+  tab = open_tab("/")
+  report_damage(tab, "A4")
+  tab.click("Go ahead")
+  report_damage(tab, "C6")
+  tab.click("Scrap it and decide later")
+  tab.click(role(:tab, "Schedule"))
+  expect text(tab, ".heading p").starts_with("Cleared for the saw: 3 panels.")
+  tab.click("Download cut list")
+  expect tab.downloads()[0].text().lines()[1..] == [
+    "A4,Reception,800,2400,W-214,7,Turned over",
+    "C5,Lounge,600,2100,O-88,6,As sliced",
+    "C7,Lounge,600,2100,O-88,8,As sliced",
+  ]
+}
