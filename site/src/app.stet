@@ -11,6 +11,7 @@ import ./views/board { Board }
 import ./views/drawing_dialog { DrawingDialog }
 import ./views/flitch_dialog { FlitchDialog }
 import ./views/flitches { Flitches }
+import ./views/job_menu { OpenFileDialog, RenameDialog }
 import ./views/repair_dialog { RepairDialog }
 import ./views/run_dialog { RunDialog }
 import ./views/schedule { Schedule }
@@ -58,16 +59,28 @@ view Page() {
 }
 
 view ShopFloor() {
-  if screen.wall_id is some(id) { <Walls id={id}/> }
-  <Board/>
+  if screen.wall_id is some(id) {
+    <Walls id={id}/>
+    <Board/>
+  } else {
+    <div class="empty paper">
+      <h2>"Start with a wall"</h2>
+      <p>
+        "Draw its panels, record its width on site, and give it a run of leaves. Cutting is held until you have."
+      </p>
+      <button class="primary" on.click={screen.open(:drawing(none))}>"Add a wall"</button>
+    </div>
+  }
 }
 
 view OpenDialog(wanted: screen.Dialog) {
   match wanted {
     :damage(place) => <RepairDialog id={place.wall} damaged={place.at}/>
+    :gaps(id) => <RepairDialog id={id} damaged={none}/>
     :run(id) => <RunDialog id={id}/>
     :drawing(id) => <DrawingDialog id={id}/>
     :flitch(id) => <FlitchDialog id={id}/>
-    :gaps(id) => <RepairDialog id={id} damaged={none}/>
+    :rename => <RenameDialog/>
+    :open_file => <OpenFileDialog/>
   }
 }

@@ -9,7 +9,14 @@ pub table Room | label: Str {
 }
 
 // Each number is the id of a wall or a flitch, and is none for a new one.
-pub type Dialog = damage(Place) | gaps(Int) | run(Int) | drawing(Int?) | flitch(Int?)
+pub type Dialog =
+  | damage(Place)
+  | gaps(Int)
+  | run(Int)
+  | drawing(Int?)
+  | flitch(Int?)
+  | rename
+  | open_file
 
 pub var room = Room.shop
 pub var dialog: Dialog? = none

@@ -29,7 +29,7 @@ pub live can_redo = @history.can_redo()
 pub live is_unreadable = @store.is_unreadable
 
 // Makes a change as one step of Undo. If any part of it is refused, none of it is kept.
-pub fn change(make: pure fn(edit Job) fails Refusal) {
+fn change(make: pure fn(edit Job) fails Refusal) {
   before = @store.change(saved => {
     var changed = copy saved
     make(edit changed.job)
@@ -39,8 +39,8 @@ pub fn change(make: pure fn(edit Job) fails Refusal) {
   if before != @store.value { @history.record(before) }
 }
 
-// The same, for a control that has nowhere of its own to show a refusal.
-pub fn attempt(make: pure fn(edit Job) fails Refusal) -> ignorable Bool {
+// Returns whether the change was made. If it wasn't, the person is told why.
+fn attempt(make: pure fn(edit Job) fails Refusal) -> ignorable Bool {
   change(make) catch refusal {
     toasts.show(words.explain(refusal), kind: :warning)
     return false
@@ -101,3 +101,7 @@ pub fn save_flitch(id: Int?, details: Flitch) -> Bool {
 pub fn remove_flitch(id: Int) -> Bool { attempt(it => it.revise_flitch(id, none)) }
 
 pub fn discard(leaf: Leaf) { attempt(it => it.discard(leaf)) }
+
+pub fn rename(name: Str) { attempt(it => it.rename(name)) }
+
+pub fn switch_to(other: Job) { attempt(it => it = copy other) }

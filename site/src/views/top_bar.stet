@@ -2,6 +2,7 @@ import icons { Icon }
 import widgets/tabs
 import ../screen { Room }
 import ../shop
+import ./job_menu { JobMenu }
 
 pub view TopBar() {
   <header class="top-bar dark">
@@ -35,6 +36,7 @@ pub view TopBar() {
       >
         <Icon name={icons.redo_2}/>
       </button>
+      <JobMenu/>
     </div>
   </header>
 }

@@ -1,0 +1,95 @@
+// What can be done with the job as a whole.
+import browser
+import icons { Icon }
+import json
+import unicode
+import uploads
+import widgets/dialog
+import widgets/menus
+import widgets/toasts
+import ../rules/job { Job }
+import ../sample
+import ../screen
+import ../shop
+
+pub view JobMenu() {
+  <menus.Menu class="ghost" aria-label="Job">
+    view label() { "Job"<Icon name={icons.chevron_down}/> }
+    <menus.MenuItem on.click={screen.open(:rename)}>"Rename…"</menus.MenuItem>
+    <menus.MenuItem on.click={download()}>"Save to a file"</menus.MenuItem>
+    <menus.MenuItem on.click={screen.open(:open_file)}>"Open a file…"</menus.MenuItem>
+    <menus.MenuItem on.click={switch_to(Job("New job"))}>"Start an empty job"</menus.MenuItem>
+    <menus.MenuItem on.click={switch_to(sample.lobby())}>"Open the sample lobby"</menus.MenuItem>
+  </menus.Menu>
+}
+
+fn download() {
+  Files.download(File([json.encode(shop.job)], "{shop.job.name}.json"))
+}
+
+action switch_to(other: Job) {
+  skip if running
+
+  is_sure = await dialog.confirm(
+    "Replace {shop.job.name}?",
+    detail: "This browser holds one job at a time. To keep this one, save it to a file first.",
+    accept: "Replace",
+    is_destructive: true,
+  )
+  if is_sure {
+    shop.switch_to(other)
+    screen.choose_wall(0)
+  }
+}
+
+action open_file(file: File) {
+  skip if running
+
+  text = await Files.read_text(file)
+  if text is some(contents) and json.try_decode<Job>(contents) is some(opened) {
+    screen.close()
+    switch_to(opened)
+  } else {
+    toasts.show(
+      "That isn't a saved job, or it breaks a shop rule. Nothing was changed.",
+      kind: :error,
+    )
+  }
+}
+
+pub view OpenFileDialog() {
+  <dialog.Dialog aria-label="Open a job" on.close={screen.close()}>
+    <h2>"Open a job"</h2>
+    <uploads.DropZone class="empty" on.files={open_file(value.first() else return)}>
+      <p>"Drop a file that was saved from this page."</p>
+      <uploads.FileButton
+        accept=".json"
+        multiple={false}
+        on.files={open_file(value.first() else return)}
+      >
+        "Choose a file"
+      </uploads.FileButton>
+    </uploads.DropZone>
+    <footer><button class="ghost" on.click={screen.close()}>"Cancel"</button></footer>
+  </dialog.Dialog>
+}
+
+pub view RenameDialog() {
+  var name = shop.job.name
+
+  fn save() {
+    shop.rename(unicode.trim(@name))
+    screen.close()
+  }
+
+  <dialog.Dialog aria-label="Rename the job" on.close={screen.close()}>
+    <h2>"Rename the job"</h2>
+    <form on.submit={save()}>
+      <label>"Name" <input required pattern=`.*\S.*` value={edit @name}/></label>
+      <footer>
+        <button type="button" class="ghost" on.click={screen.close()}>"Cancel"</button>
+        <button class="primary">"Save"</button>
+      </footer>
+    </form>
+  </dialog.Dialog>
+}

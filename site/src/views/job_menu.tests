@@ -1,0 +1,52 @@
+import test_tabs { BrowserTab, css, open_tab }
+import ./reading { column, text }
+
+with test_tabs
+
+fn choose(tab: BrowserTab, item: Str) {
+  tab.click("Job")
+  tab.click(item)
+}
+
+fn drop_file(tab: BrowserTab, contents: Str) {
+  choose(tab, "Open a file…")
+  tab.add_file("job.json", "application/json", contents.bytes)
+  tab.drop_files(css(".drop-zone"), ["job.json"])
+}
+
+test "a job that's saved to a file opens as it was" {
+  set_time_limit(120s)
+  tab = open_tab("/")
+  tab.click("Cut C6")
+  choose(tab, "Rename…")
+  tab.type("Name", "Pier 9")
+  tab.click("Save")
+  choose(tab, "Save to a file")
+  choose(tab, "Open the sample lobby")
+  tab.click("Replace")
+  expect column(tab, :measured) == "C5 C6 C7"
+  drop_file(tab, tab.downloads()[0].text())
+  tab.click("Replace")
+  expect text(tab, "h1") == "Pier 9" and column(tab, :measured) == "C5 C7"
+}
+
+test "a file that uses a leaf twice is refused" {
+  tab = open_tab("/")
+  sound = json.encode(sample.lobby())
+  drop_file(tab, sound.replace(`"flitch":1`, `"flitch":0`))
+  expect text(tab, ".toast").contains("breaks a shop rule")
+  tab.click("Cancel")
+  expect tab.is_disabled("Undo")
+}
+
+test "replacing the job asks first, and can be undone" {
+  tab = open_tab("/")
+  choose(tab, "Start an empty job")
+  tab.click("Cancel")
+  expect text(tab, "h1") == "Harbor Tower lobby"
+  choose(tab, "Start an empty job")
+  tab.click("Replace")
+  expect text(tab, "h1") == "New job" and text(tab, "h2") == "Start with a wall"
+  tab.click("Undo")
+  expect text(tab, "h1") == "Harbor Tower lobby"
+}
