@@ -7,6 +7,7 @@ pub type Refusal =
   | not_measured
   | misfit(excess: Int)
   | no_leaf
+  | run_incomplete
   | set_not_cut
   | already_cut(position: Int)
   | already_finished

@@ -41,22 +41,30 @@ pub fn are_in_order(left: Leaf?, right: Leaf?) -> Bool {
   a.flitch == b.flitch and a.number < b.number
 }
 
-// A cut panel keeps its size and its leaf. If it wasn't cut before, it had been approved at that
-// size, and its wall had been measured and agreed with the drawing.
+// A panel never skips a stage, and keeps its approval only at the size that was approved. It's cut
+// only while its wall's drawing agrees with the site and its run is complete, and then it keeps
+// its leaf.
 pub spec fn cuts_only_when_cleared(before: Wall, after: Wall) -> Bool {
   every at in 0..after.panels.size {
     if after.panels[at].stage != :drawn {
       at < before.panels.size
-        and after.panels[at].width == before.panels[at].width
         and after.layout.height == before.layout.height
-        and Int(after.panels[at].stage) <= Int(before.panels[at].stage) + 1
-        and if after.panels[at].is_cut() {
-          after.panels[at].leaf == before.panels[at].leaf
-            and (before.panels[at].is_cut()
-              or is_within_tolerance(before.panels, before.layout, before.measured))
-        }
+        and may_become(before.panels[at], after.panels[at], before)
     }
   }
+}
+
+spec fn may_become(was: Panel, now: Panel, wall: Wall) -> Bool {
+  now.width == was.width
+    and Int(now.stage) <= Int(was.stage) + 1
+    and if now.is_cut() {
+      now.leaf == was.leaf and (was.is_cut() or is_ready_to_cut(wall))
+    }
+}
+
+spec fn is_ready_to_cut(wall: Wall) -> Bool {
+  is_within_tolerance(wall.panels, wall.layout, wall.measured)
+    and every panel in wall.panels { panel.leaf is not none }
 }
 
 spec fn widths(panels: [Panel]) -> [Int] { panels.map(panel => Int(panel.width)) }
@@ -107,6 +115,15 @@ pub fn Wall.fits(self) -> Bool { agree(@panels, @layout, @measured) }
 
 // Why this panel can't move to that stage, or none if it can.
 pub fn Wall.hold(self, at: Int, to: Stage) -> Refusal? {
+  // The saw and the finishing room are never held without cause.
+  claim if to == :cut and @panels.get(at)?.stage == :measured {
+    (result is none) == is_ready_to_cut(self)
+  }
+
+  claim if to == :finished and @panels.get(at)?.stage == :cut {
+    (result is none) == every other in @panels { other.is_cut() }
+  }
+
   panel = @panels.get(at) else return :gone
   if panel.has_reached(to) {
     if panel.is_cut() and Int(to) < Int(Stage.cut) { return :already_cut(at) }
@@ -117,6 +134,8 @@ pub fn Wall.hold(self, at: Int, to: Stage) -> Refusal? {
   match to {
     :measured if not @fits() => :misfit(@excess() else return :not_measured)
     :cut if panel.leaf is none => :no_leaf
+    // Filling a gap may shift the neighbors' leaves, which is only free while they're uncut.
+    :cut if @panels.any(other => other.leaf is none) => :run_incomplete
     :finished if not @panels.all(other => other.is_cut()) => :set_not_cut
     else => none
   }

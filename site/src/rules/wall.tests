@@ -112,3 +112,9 @@ test "a finished set can't gain a panel" {
   var wall = wall_at(:finished)
   expect wall.redraw("North", Drawing { widths: [500, 600, 700, 1] }) fails Refusal.already_finished
 }
+
+test "nothing is cut while the run has a gap" {
+  var wall = wall_at(:measured)
+  wall.reface(leaves([2, 3]) + [none])
+  expect wall.move(0, :cut) fails Refusal.run_incomplete
+}

@@ -45,7 +45,8 @@ test "a panel can be scrapped now and given a leaf later" {
   tab = open_tab("/")
   report_damage(tab, "C1")
   tab.click("Scrap it and decide later")
-  expect text(tab, "#stage-measured .hold") == "Needs a leaf"
+  expect text(tab, "#stage-measured .hold")
+    == "Needs a leaf | Gap in the run | Gap in the run | Gap in the run"
   expect text(tab, ".cover") == "The run is short of 1 leaf."
   tab.click("Complete the run…")
   expect text(tab, ".changes li") == "C1 no leaf → 1"

@@ -13,7 +13,7 @@ test "the schedule lists each panel with its size, leaf and hold" {
 test "the cut list leaves off every panel that's held or already cut" {
   set_time_limit(120s)
   tab = open_tab("/")
-  report_damage(tab, "A4")
+  report_damage(tab, "A6")
   tab.click("Go ahead")
   report_damage(tab, "C6")
   tab.click("Scrap it and decide later")
@@ -21,8 +21,8 @@ test "the cut list leaves off every panel that's held or already cut" {
   expect text(tab, ".heading p").starts_with("Cleared for the saw: 3 panels.")
   tab.click("Download cut list")
   expect tab.downloads()[0].text().lines()[1..] == [
-    "A4,Reception,800,2400,W-214,7,Turned over",
-    "C5,Lounge,600,2100,O-88,6,As sliced",
-    "C7,Lounge,600,2100,O-88,8,As sliced",
+    "A6,Reception,800,2400,W-214,12,Turned over",
+    "A7,Reception,800,2400,W-214,13,As sliced",
+    "A8,Reception,800,2400,W-214,14,Turned over",
   ]
 }
