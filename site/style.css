@@ -11,6 +11,7 @@
   --paper: light-dark(#fffdf8, #25201a);
   --tray: light-dark(#e7decd, #1f1a15);
   --rule: light-dark(#dccfb9, #3c3329);
+  --bare: light-dark(#f1eee8, #4a4136);
   --good: light-dark(#2b6a3e, #86cf9a);
   --wary: light-dark(#875800, #e9bb5e);
   --bad: light-dark(#b0301f, #f59a8b);
@@ -28,10 +29,6 @@ h2 { font-family: var(--font-heading); font-size: 1.3rem; overflow-wrap: anywher
 .wary { color: var(--wary) }
 .bad { color: var(--bad) }
 
-/* On a phone, a drawing scrolls sideways before it gets too small to read. */
-.scroller { overflow-x: auto }
-.to-scale { min-width: 34rem; padding: 2px }
-
 .check { display: grid; gap: 0.5rem; padding: 0.9rem 1rem; font-size: 0.86rem; overflow-wrap: anywhere }
 .check > * { margin-bottom: 0 }
 .check + .check { border-top: 1px solid var(--rule) }
@@ -40,9 +37,6 @@ h2 { font-family: var(--font-heading); font-size: 1.3rem; overflow-wrap: anywher
 dialog.roomy { width: min(52rem, 100vw - 1rem); max-width: none }
 dialog footer { display: flex; flex-wrap: wrap; justify-content: end; gap: 0.5rem }
 :root:has(:modal) { overflow: hidden }
-
-/* A preview shows every leaf in its true color, so that the match can be judged by eye. */
-.preview { --veil: 0; flex: none }
 
 .fields { display: grid; grid-template-columns: repeat(auto-fit, minmax(9rem, 1fr)); align-items: start; gap: 0.75rem }
 .fields > * { margin: 0 }

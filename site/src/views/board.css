@@ -8,10 +8,10 @@ h3 { display: flex; justify-content: space-between; padding: 0.25rem 0.35rem 0.5
 .cards > :global(li) { gap: 0.1rem; padding: 0.35rem 0.35rem 0.35rem 0; border: 1px solid var(--rule); border-radius: 7px; background: var(--paper) }
 
 .more { position: absolute; inset-block-start: -0.2rem; inset-inline-end: -0.2rem }
-.panel-card { position: relative; display: flex; flex: 1; gap: 0.55rem; min-width: 0 }
+.panel-card { position: relative; display: flex; flex: 1; gap: 0.45rem; min-width: 0 }
 .swatch {
-  position: relative; flex: none; width: 1.5rem; overflow: hidden; border-radius: 2px;
-  background: repeating-linear-gradient(135deg, var(--muted) 0 4px, var(--rule) 4px 5px);
+  position: relative; flex: none; width: 1.2rem; margin-inline-start: -0.3rem; overflow: hidden; border-radius: 2px;
+  background: repeating-linear-gradient(135deg, var(--bare) 0 4px, var(--rule) 4px 5px);
 }
 .facts { display: grid; flex: 1; justify-items: start; gap: 0.1rem; min-width: 0; line-height: 1.25 }
 .title { display: flex; flex-wrap: wrap; align-items: baseline; gap: 0 0.4rem }

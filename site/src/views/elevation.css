@@ -13,7 +13,7 @@
 .faces { display: flex; justify-content: space-between; gap: 1px; width: 100%; background: #2a1c12 }
 .face {
   position: relative; container-type: inline-size;
-  background: repeating-linear-gradient(135deg, var(--muted) 0 7px, var(--border) 7px 8px);
+  background: repeating-linear-gradient(135deg, var(--bare) 0 7px, var(--rule) 7px 8px);
 }
 .elevation .faces { outline: 1px solid #2a1c12; box-shadow: 0 8px 18px -10px #000a }
 

@@ -12,3 +12,4 @@
 .changes { display: flex; flex-wrap: wrap; justify-content: center; gap: 0.4rem; padding: 0; list-style: none; font-size: 0.84rem }
 .changes li { margin: 0; padding: 0.15rem 0.6rem; border: 1px solid var(--rule); border-radius: 1rem }
 .recall { font-size: 0.86rem; text-align: center }
+@container (width < 3.2rem) { .flag span { justify-self: center; padding: 0.2rem 0; writing-mode: vertical-rl } }

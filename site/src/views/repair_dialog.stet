@@ -8,8 +8,7 @@ import ../rules/wall { Wall }
 import ../screen
 import ../shop
 import ../words { panel_mark, panel_marks }
-import ./elevation { Elevation }
-import ./stack { RunStack }
+import ./spread { Spread }
 
 pub view RepairDialog(id: Int, damaged: Int?) {
   live plan = if damaged is some(at) {
@@ -75,17 +74,12 @@ view Outcome(id: Int, wall: Wall, plan: Repair) {
     <h3>{headline(id, plan)}</h3>
     <p>{reasons(job, wall, repaired).join(" ")}</p>
   </div>
-  <div class="scroller preview">
-    <div class="to-scale">
-      <Elevation id={id} wall={repaired} flitch={job.flitch_of(repaired)}>
-        view over(at) {
-          if wall.panels.get(at)?.leaf == plan.leaves.get(at) { return }
-          <div class="flag" class.damaged={plan.damaged == at}><span>{role(plan, at)}</span></div>
-        }
-      </Elevation>
-      <RunStack job={job} id={id}/>
-    </div>
-  </div>
+  <Spread job={job} id={id} is_preview>
+    view over(at) {
+      if wall.panels.get(at)?.leaf == plan.leaves.get(at) { return }
+      <div class="flag" class.damaged={plan.damaged == at}><span>{role(plan, at)}</span></div>
+    }
+  </Spread>
   <ul class="changes">
     for at, panel in wall.panels key at {
       leaf = plan.leaves.get(at) else continue

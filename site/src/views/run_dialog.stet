@@ -5,8 +5,7 @@ import ../rules/run
 import ../screen
 import ../shop
 import ../words
-import ./elevation { Elevation }
-import ./stack { RunStack }
+import ./spread { Spread }
 
 pub view RunDialog(id: Int) {
   live own_first = shop.job.walls.get(id)?.panels.filter_map(panel => panel.leaf).first()
@@ -50,7 +49,7 @@ pub view RunDialog(id: Int) {
       </label>
     </div>
     if @chosen?.tried(shop.job, id) is some(job) {
-      <Preview job={job} id={id}/>
+      <Spread job={job} id={id} is_preview/>
     } else {
       <p class="alert warning">
         "There's no run long enough here. Hold back fewer spares, pick another flitch, or add one under Veneer."
@@ -79,15 +78,4 @@ fn first_with_room(job: Job, id: Int) -> Int {
   ids.first_where(flitch_id => not run.offers(job, id, flitch_id, none).is_empty())
     else ids.first()
     else 0
-}
-
-view Preview(job: Job, id: Int) {
-  wall = job.walls.get(id) else return
-
-  <div class="scroller preview">
-    <div class="to-scale">
-      <Elevation id={id} wall={wall} flitch={job.flitch_of(wall)}/>
-      <RunStack job={job} id={id}/>
-    </div>
-  </div>
 }

@@ -5,10 +5,9 @@ import ../rules/wall { Wall }
 import ../screen
 import ../shop
 import ../words { mm }
-import ./elevation { Elevation }
 import ./panel_menu { PanelMenu }
 import ./site_check { SiteCheck }
-import ./stack { RunStack }
+import ./spread { Spread }
 import ./veneer_check { VeneerCheck }
 
 pub view Sheet(id: Int, wall: Wall) {
@@ -26,19 +25,14 @@ pub view Sheet(id: Int, wall: Wall) {
         </button>
         <NextStepButton id={id} wall={wall}/>
       </header>
-      <div class="scroller">
-        <div class="to-scale">
-          <Elevation id={id} wall={wall} flitch={shop.job.flitch_of(wall)}>
-            view over(at) {
-              panel = wall.panels.get(at) else return
-              <PanelMenu class="plain face-button" purpose="Panel" place={Place { wall: id, at }}>
-                <span class="stage-tag" data-stage={panel.stage}>{panel.stage.label}</span>
-              </PanelMenu>
-            }
-          </Elevation>
-          <RunStack job={shop.job} id={id}/>
-        </div>
-      </div>
+      <Spread job={shop.job} id={id}>
+        view over(at) {
+          panel = wall.panels.get(at) else return
+          <PanelMenu class="plain face-button" purpose="Panel" place={Place { wall: id, at }}>
+            <span class="stage-tag" data-stage={panel.stage}>{panel.stage.label}</span>
+          </PanelMenu>
+        }
+      </Spread>
     </div>
     <aside>
       <SiteCheck id={id} wall={wall}/>

@@ -3,7 +3,7 @@ import ../rules/easing { Easing }
 import ../rules/panel { Length }
 import ../rules/wall { Wall }
 import ../shop
-import ../words { mm }
+import ../words
 
 pub view SiteCheck(id: Int, wall: Wall) {
   <section class="check" id="site-check">
@@ -24,7 +24,7 @@ pub view SiteCheck(id: Int, wall: Wall) {
 fn verdict(wall: Wall, excess: Int) -> Text {
   if excess == 0 { return "The drawing and the site agree exactly." }
   side = if wall.fits() { "within" } else { "beyond" }
-  "The set is {words.misfit(excess)}, {side} the {mm(wall.layout.tolerance)} allowed."
+  "The set is {words.misfit(excess)}, which is {side} tolerance."
 }
 
 view MeasureForm(id: Int, measured: Length?) {

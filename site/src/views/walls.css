@@ -20,4 +20,6 @@
 @media (width < 75rem) {
   .walls { grid-template-columns: minmax(0, 1fr) }
   .rail, .wall-tabs { flex-direction: row; align-items: center }
+  .rail { overflow-x: auto }
+  .wall-tabs { flex: none; max-width: none }
 }
