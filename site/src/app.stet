@@ -61,7 +61,7 @@ view Page() {
 view ShopFloor() {
   if screen.wall_id is some(id) {
     <Walls id={id}/>
-    <Board/>
+    <Board wall_id={id}/>
   } else {
     <div class="empty paper">
       <h2>"Start with a wall"</h2>

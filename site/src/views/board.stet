@@ -8,8 +8,10 @@ import ../words { panel_mark }
 import ./panel_menu { PanelMenu }
 import ./veneer { Veneer }
 
-pub view Board() {
-  live columns = Stage.all.map(stage => shop.cards.filter(card => card.panel.stage == stage))
+pub view Board(wall_id: Int) {
+  var is_one_wall = false
+  live cards = shop.cards.filter(card => not @is_one_wall or card.place.wall == wall_id)
+  live columns = Stage.all.map(stage => @cards.filter(card => card.panel.stage == stage))
   live board = sortable.board(
     @columns,
     card => card.place,
@@ -21,6 +23,10 @@ pub view Board() {
     <header class="heading">
       <h2>"Board"</h2>
       <p class="muted">"Drag a card to its next stage, or press its button."</p>
+      <label>
+        <input type="checkbox" role="switch" checked={edit @is_one_wall}/>
+        "Only wall {words.wall_mark(wall_id)}"
+      </label>
     </header>
     <div class="stages" tabindex="-1">
       for index, stage in Stage.all key stage {

@@ -1,5 +1,5 @@
 import test_tabs { css, open_tab }
-import ./reading { column }
+import ./reading { column, open_wall }
 
 with test_tabs
 
@@ -60,4 +60,11 @@ test "a saved job that can't be read is reported" {
   tab.store(:local, "millwork", "sawdust")
   tab.reload()
   expect tab.has_text(css(".alert"), "is damaged")
+}
+
+test "the board can follow just the wall that's open" {
+  tab = open_tab("/")
+  tab.click("Only wall A")
+  open_wall(tab, "C · Lounge")
+  expect tab.texts(css(".stage .count")) == ["0", "0", "3", "4", "0", "0"]
 }
