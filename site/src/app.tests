@@ -1,4 +1,7 @@
+import json
 import test_tabs { css, open_tab, role }
+import ./rules/helpers
+import ./views/reading { column, report_damage, text }
 
 with test_tabs
 
@@ -11,4 +14,46 @@ test "every room fits a phone" {
     tab.click(role(:tab, room.label))
     expect not tab.overflows_horizontally(css("html"))
   }
+}
+
+test "an empty job is taken all the way to the wall" {
+  set_time_limit(120s)
+  tab = open_tab("/")
+  for label in ["Job", "Start an empty job", "Replace", "Add a wall"] { tab.click(label) }
+  tab.type("Name", "North")
+  tab.click("Save")
+  tab.click(css("button.next"))
+  expect text(tab, ".caption small") == "Wall not measured"
+  tab.type("Measured width (mm)", "2420")
+  tab.click("Record")
+  tab.click(css("button.next"))
+  expect text(tab, ".caption small") == "Needs a leaf"
+  tab.click("Assign leaves…")
+  expect tab.is_disabled("Assign")
+  tab.click("Cancel")
+
+  tab.click(role(:tab, "Veneer"))
+  tab.click("Add a flitch")
+  tab.type("Name or log number", "M-1")
+  tab.click("Save")
+  tab.click(role(:tab, "Shop"))
+  tab.click("Assign leaves…")
+  tab.click("Assign")
+  for _ in 0..3 { tab.click(css("button.next")) }
+  expect column(tab, :installed) == "A1 A2 A3 A4"
+}
+
+test "the longest wall is repaired from the deepest flitch" {
+  set_time_limit(120s)
+  var job = helpers.stocked(300, 9)
+  helpers.add_faced_wall(edit job, List.filled_by(40, at => 101 + at), :cut)
+  tab = open_tab("/")
+  tab.store(:local, "millwork", "\{\"job\":{json.encode(job)}}")
+  report_damage(tab, "A38")
+  expect text(tab, ".changes li") == "A38 leaf 138 → 141 | A39 leaf 139 → 142 | A40 leaf 140 → 143"
+}
+
+test "no run of random presses makes the page panic" {
+  set_time_limit(300s)
+  open_tab("/").run_random_steps(150)
 }
