@@ -51,7 +51,7 @@ pub fn offers(job: Job, id: Int, flitch_id: Int, spare_every: Int?) -> List<Offe
   stack = (job.flitches.get(flitch_id) else return []).leaves(flitch_id)
   stack.filter(leaf => job.is_free_for(wall, leaf)).filter_map(first => {
     run = Run { first, spare_every }
-    last = try (try run.tried(job, id)).walls[id].panels.last()?.leaf
+    last = try (try run.tried(copy job, id)).walls[id].panels.last()?.leaf
     covered = stack[first.number - 1..last.number]
     is_clear = covered.all(leaf => job.is_free_for(wall, leaf) or job.spent.has(leaf))
     if is_clear { Offer { run, last } } else { none }
