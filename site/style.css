@@ -17,7 +17,7 @@
   --bad: light-dark(#b0301f, #f59a8b);
 }
 
-body { background: var(--bench) }
+html, body { background: var(--bench) }
 main, .room { display: grid; grid-template-columns: minmax(0, 1fr); gap: 1rem; padding: 0 }
 main { padding: 1rem var(--margin) 3rem }
 .heading { display: flex; flex-wrap: wrap; align-items: baseline; gap: 0.25rem 0.9rem }
@@ -34,7 +34,7 @@ h2 { font-family: var(--font-heading); font-size: 1.3rem; overflow-wrap: anywher
 .check + .check { border-top: 1px solid var(--rule) }
 .check h3 { color: var(--muted-foreground); font-size: 0.72rem; letter-spacing: 0.07em; text-transform: uppercase }
 
-dialog.roomy { width: min(52rem, 100vw - 1rem); max-width: none }
+dialog.roomy { width: min(52rem, 100vw - 1rem); max-width: none; background: var(--paper) }
 dialog footer { display: flex; flex-wrap: wrap; justify-content: end; gap: 0.5rem }
 :root:has(:modal) { overflow: hidden }
 

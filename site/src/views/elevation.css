@@ -5,6 +5,7 @@
   margin-block: 0.25rem 0.4rem; border-inline: 1px solid; color: var(--muted-foreground);
   font-size: 0.78rem; white-space: nowrap;
 }
+.dimension span { position: sticky; inset-inline: 0; padding-inline: 0.2rem; background: var(--paper) }
 .dimension::before, .dimension::after { content: ""; flex: 1; border-top: 1px solid }
 
 .widths { display: flex; color: var(--muted-foreground); font-size: 0.7rem; text-align: center }

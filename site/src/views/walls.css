@@ -1,5 +1,5 @@
 .walls { display: grid; grid-template-columns: 14rem minmax(0, 1fr); gap: 0.75rem }
-.rail { display: flex; flex-direction: column; gap: 0.4rem; min-width: 0; max-height: 33rem }
+.rail { display: flex; flex-direction: column; gap: 0.4rem; min-width: 0; max-height: 29rem }
 .add { flex: none; border: 1px dashed color-mix(in srgb, currentColor 35%, transparent) }
 .wall-panel { padding: 0 }
 
