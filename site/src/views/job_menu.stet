@@ -42,11 +42,19 @@ action switch_to(other: Job) {
   }
 }
 
+// This is strict, or any JSON that had a name in it would open as an empty job.
+fn read_job(contents: Str) -> Job? {
+  json.decode_strict<Job>(contents) catch _ { return none }
+}
+
+expect read_job(`{"name":"left-pad","version":"1.3.0"}`) is none
+expect read_job(json.encode(Job("Empty"))) == Job("Empty")
+
 action open_file(file: File) {
   skip if running
 
   text = await Files.read_text(file)
-  if text is some(contents) and json.try_decode<Job>(contents) is some(opened) {
+  if text is some(contents) and read_job(contents) is some(opened) {
     screen.close()
     switch_to(opened)
   } else {
