@@ -52,6 +52,13 @@ test "when the log runs out, only another of the same species and slicing will d
   expect for_damage(job, 0, 1)?.leaves == walnut.leaves(id)[..3]
 }
 
+test "a wall stays with its own log while that has room" {
+  var job = stocked(6, 0)
+  add_faced_wall(edit job, [1, 2, 3], :cut)
+  _ = job.add_flitch(Flitch { name: "W-2", leaf_count: 9, max_skip: 0 })
+  expect for_damage(job, 0, 1)?.leaves == [leaf(4), leaf(5), leaf(6)]
+}
+
 // Every way to pick `count` more leaves after those in `chosen`, in rising order.
 fn rising_runs(chosen: [Leaf?], from: Int, count: Int) -> List<List<Leaf?>> {
   if count == 0 { return [chosen] }

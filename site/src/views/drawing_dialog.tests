@@ -11,13 +11,18 @@ test "a new wall is drawn, and its cards join the board" {
   tab.type(css("#widths"), "400 + 2 x 750")
   tab.type("Reveal (mm)", "10")
   tab.type("Height (mm)", "2700")
+  tab.type("Match", "Slip match")
+  tab.type("Tolerance (± mm)", "8")
   tab.type("Name", "  ")
   tab.click("Save")
   expect text(tab, "dialog .alert") == "With its reveals, that's 1,920 mm."
   tab.type("Name", " Stair ")
   tab.click("Save")
-  expect text(tab, ".wall-sheet hgroup > *") == "Stair | 3 panels · Book match · 2,700 mm high"
+  expect text(tab, ".wall-sheet hgroup > *") == "Stair | 3 panels · Slip match · 2,700 mm high"
   expect column(tab, :drawn) == "D1 D2 D3 D4 E1 E2 E3"
+  tab.type("Measured width (mm)", "1928")
+  tab.click("Record")
+  expect text(tab, ".verdict") == "The set is 8 mm too narrow, which is within tolerance."
 }
 
 test "a revision says which approvals it will cost" {
