@@ -10,6 +10,9 @@ pub table Stage | label: Str  | verb: Str {
   installed     | "Installed" | "Install"
 }
 
+// The claims compare stages by their place in that table, so it has to be in the brief's order.
+claim Stage.all == [:drawn, :approved, :measured, :cut, :finished, :installed]
+
 pub fn Stage.next(self) -> Stage? { Stage.all.get(Int(self) + 1) }
 
 // Every length is in whole millimeters.

@@ -41,14 +41,16 @@ pub fn are_in_order(left: Leaf?, right: Leaf?) -> Bool {
   a.flitch == b.flitch and a.number < b.number
 }
 
-// A panel never skips a stage, and keeps its approval only at the size that was approved. It's cut
-// only while its wall's drawing agrees with the site and its run is complete, and then it keeps
-// its leaf.
+// A panel never skips a stage, and keeps its approval only for the drawing that was approved. It's
+// cut only while that drawing agrees with the site and its wall's run is complete. From then on it
+// keeps its size, its match and its leaf, though the reveal and the tolerance may change around it.
 pub spec fn cuts_only_when_cleared(before: Wall, after: Wall) -> Bool {
   every at in 0..after.panels.size {
     if after.panels[at].stage != :drawn {
       at < before.panels.size
         and after.layout.height == before.layout.height
+        and after.layout.matching == before.layout.matching
+        and (before.panels[at].is_cut() or after.layout == before.layout)
         and may_become(before.panels[at], after.panels[at], before)
     }
   }
@@ -58,7 +60,7 @@ spec fn may_become(was: Panel, now: Panel, wall: Wall) -> Bool {
   now.width == was.width
     and Int(now.stage) <= Int(was.stage) + 1
     and if now.is_cut() {
-      now.leaf == was.leaf and (was.is_cut() or is_ready_to_cut(wall))
+      now.leaf == was.leaf and (was.is_cut() or (was.stage == :measured and is_ready_to_cut(wall)))
     }
 }
 

@@ -79,6 +79,21 @@ test "only the panels whose drawing changed need a new approval" {
   expect stages(wall) == [:drawn, :drawn]
 }
 
+test "a change to any one part of the layout needs a new approval, but a new name doesn't" {
+  stage = each(Stage.approved, :measured)
+  var wall = wall_at(stage)
+  wall.redraw("South", wall.drawing())
+  expect stages(wall) == [stage, stage, stage]
+  layout = each(
+    Layout { matching: :slip },
+    Layout { height: 2401 },
+    Layout { reveal: 7 },
+    Layout { tolerance: 4 },
+  )
+  wall.redraw("South", Drawing { layout, widths: [500, 600, 700] })
+  expect stages(wall) == [:drawn, :drawn, :drawn]
+}
+
 test "a cut panel can't be resized or removed, though the reveals around it can change" {
   var wall = wall_at(:measured)
   wall.move(2, :cut)
