@@ -1,6 +1,7 @@
 // A wall and its panels, from left to right. The panels of one wall are one matched set.
 import json { Json }
 import ./drawing { Drawing, Layout, max_panels }
+import ./effects
 import ./panel { Leaf, Length, Panel, Stage }
 import ./refusal { Refusal }
 
@@ -65,8 +66,11 @@ spec fn may_become(was: Panel, now: Panel, wall: Wall) -> Bool {
 }
 
 spec fn is_ready_to_cut(wall: Wall) -> Bool {
+  agrees_with_site(wall) and every panel in wall.panels { panel.leaf is not none }
+}
+
+pub spec fn agrees_with_site(wall: Wall) -> Bool {
   is_within_tolerance(wall.panels, wall.layout, wall.measured)
-    and every panel in wall.panels { panel.leaf is not none }
 }
 
 spec fn widths(panels: [Panel]) -> [Int] { panels.map(panel => Int(panel.width)) }
@@ -88,6 +92,8 @@ fn agree(panels: [Panel], layout: Layout, measured: Length?) -> Bool {
 
 pub fn Wall.new(name: Str, drawing: Drawing) -> Wall {
   claim every panel in result.panels { panel.stage == :drawn and panel.leaf is none }
+  claim result.name == name and result.layout == drawing.layout and result.measured is none
+  claim result.panels.map(panel => panel.width) == drawing.widths
 
   Wall { name, layout: drawing.layout, panels: drawing.widths.map(width => Panel { width }) }
 }
@@ -115,8 +121,23 @@ pub fn Wall.excess(self) -> Int? { @drawn_width() - (try @measured) }
 
 pub fn Wall.fits(self) -> Bool { agree(@panels, @layout, @measured) }
 
+// Every move that a card may make.
+pub spec fn may_move(wall: Wall, at: Int, to: Stage) -> Bool {
+  0 <= at < wall.panels.size and match (wall.panels[at].stage, to) {
+    (:drawn | :approved | :measured, :drawn | :approved) => true
+    (:approved | :measured, :measured) => agrees_with_site(wall)
+    (:measured, :cut) => is_ready_to_cut(wall)
+    (:cut, :cut) => true
+    (:cut, :finished) => every panel in wall.panels { panel.is_cut() }
+    (:finished | :installed, :finished | :installed) => true
+    else => false
+  }
+}
+
 // Why this panel can't move to that stage, or none if it can.
 pub fn Wall.hold(self, at: Int, to: Stage) -> Refusal? {
+  claim (result is none) == may_move(self, at, to)
+
   // The saw and the finishing room are never held without cause.
   claim if to == :cut and @panels.get(at)?.stage == :measured {
     (result is none) == is_ready_to_cut(self)
@@ -147,6 +168,7 @@ pub fn Wall.hold(self, at: Int, to: Stage) -> Refusal? {
 pub fn Wall.move(edit self, at: Int, to: Stage) {
   claim succeeds == (old @hold(at, to) is none)
   claim if fails { identical(self, old self) } else { @panels[at].stage == to }
+  claim if succeeds { effects.is_moved(old self, self, at, to) }
 
   if @hold(at, to) is some(refusal) { fail refusal }
   if to == :finished and @panels[at].stage == :cut {
@@ -158,7 +180,7 @@ pub fn Wall.move(edit self, at: Int, to: Stage) {
 
 // A measurement is a fact, so it's recorded even if it comes too late for panels that are cut.
 pub fn Wall.measure(edit self, width: Length) {
-  claim @measured == width
+  claim effects.is_measured(old self, self, width)
 
   if not agree(@panels, @layout, width) { @panels = @panels.map(called_back) }
   @measured = width
@@ -168,9 +190,23 @@ fn called_back(panel: Panel) -> Panel {
   Panel { ..panel, stage: if panel.stage == :measured { :approved } else { panel.stage } }
 }
 
+// A drawing is only refused if it would alter a cut panel, or add to a finished set.
+pub spec fn may_redraw(wall: Wall, drawing: Drawing) -> Bool {
+  every at in 0..wall.panels.size {
+    if wall.panels[at].is_cut() {
+      drawing.widths.get(at) == wall.panels[at].width
+        and drawing.layout.height == wall.layout.height
+        and drawing.layout.matching == wall.layout.matching
+        and if wall.panels[at].is_finished() { drawing.widths.size <= wall.panels.size }
+    }
+  }
+}
+
 // Panels are added and removed at the right end, so each keeps its position and its leaf.
 pub fn Wall.redraw(edit self, name: Str, drawing: Drawing) {
+  claim succeeds == may_redraw(old self, drawing)
   claim if fails { identical(self, old self) }
+  claim if succeeds { effects.is_redrawn(old self, self, name, drawing) }
   claim if succeeds {
     @layout == drawing.layout and @panels.size == drawing.widths.size
   }
@@ -210,6 +246,7 @@ pub fn Wall.reface(edit self, leaves: [Leaf?]) {
     every left in 0..right { are_in_order(leaves[left], leaves[right]) }
   }
 
+  claim effects.is_refaced(old self, self, leaves)
   claim @panels.size == leaves.size
   claim every at in 0..leaves.size { @panels[at].leaf == leaves[at] }
   claim every at in 0..leaves.size {

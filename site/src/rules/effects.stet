@@ -1,0 +1,77 @@
+// What each change does, and what it leaves alone. Only claims use these.
+import ./drawing { Drawing }
+import ./panel { Leaf, Length, Panel, Stage }
+import ./wall { Wall, agrees_with_site }
+
+// One panel changes its stage. The others only follow it into finishing.
+pub spec fn is_moved(before: Wall, after: Wall, moved: Int, to: Stage) -> Bool {
+  changes_only_panels(before, after) and every at in 0..before.panels.size {
+    was = before.panels[at]
+    goes = at == moved or (to == :finished and was.stage == :cut)
+    after.panels[at] == Panel { ..was, stage: if goes { to } else { was.stage } }
+  }
+}
+
+// If the new width disagrees, the panels that were waiting at the saw go back to Approved.
+pub spec fn is_measured(before: Wall, after: Wall, width: Length) -> Bool {
+  after.name == before.name
+    and after.layout == before.layout
+    and after.measured == width
+    and after.panels.size == before.panels.size
+    and every at in 0..before.panels.size {
+      after.panels[at] == rechecked(before.panels[at], after)
+    }
+}
+
+// Every panel that remains keeps its leaf, and only an uncut one whose drawing changed is back in
+// Drawn.
+pub spec fn is_redrawn(before: Wall, after: Wall, name: Str, drawing: Drawing) -> Bool {
+  after.name == name
+    and after.layout == drawing.layout
+    and after.measured == before.measured
+    and after.panels.size == drawing.widths.size
+    and every at in 0..after.panels.size {
+      width = drawing.widths[at]
+      after.panels[at] == match before.panels.get(at) {
+        none => Panel { width, stage: :drawn, leaf: none, is_remake: false }
+        some(was) if was.is_cut() => was
+        some(was) if was.width == width and before.layout == after.layout => rechecked(was, after)
+        some(was) => Panel { ..was, width, stage: :drawn }
+      }
+    }
+}
+
+// Only a cut panel that loses its leaf is remade, and only then does the rest of its set come back.
+pub spec fn is_refaced(before: Wall, after: Wall, leaves: [Leaf?]) -> Bool {
+  changes_only_panels(before, after)
+    and leaves.size == before.panels.size
+    and every at in 0..leaves.size {
+      (was, leaf) = (before.panels[at], leaves[at])
+      after.panels[at]
+        == if is_scrapped(was, leaf) {
+          stage = if agrees_with_site(before) { Stage.measured } else { Stage.approved }
+          Panel { ..was, leaf, stage, is_remake: true }
+        } else if was.is_cut()
+            and any other in 0..leaves.size { is_scrapped(before.panels[other], leaves[other]) } {
+              Panel { ..was, stage: :cut }
+            } else {
+              Panel { ..was, leaf }
+            }
+    }
+}
+
+spec fn is_scrapped(panel: Panel, new_leaf: Leaf?) -> Bool {
+  panel.is_cut() and panel.leaf != new_leaf
+}
+
+spec fn rechecked(panel: Panel, wall: Wall) -> Panel {
+  is_held = panel.stage == :measured and not agrees_with_site(wall)
+  if is_held { Panel { ..panel, stage: :approved } } else { panel }
+}
+
+spec fn changes_only_panels(before: Wall, after: Wall) -> Bool {
+  after.name == before.name
+    and after.layout == before.layout
+    and after.measured == before.measured
+    and after.panels.size == before.panels.size
+}
