@@ -38,7 +38,13 @@ spec fn share_no_leaf(a: Wall, b: Wall) -> Bool {
   }
 }
 
+// The code shares the next four with the claims above, so one slip would change both. That's why
+// each has a claim of its own.
 fn has_sound_leaves(wall: Wall, flitches: Map<Int, Flitch>, spent: Set<Leaf>) -> Bool {
+  claim result == every panel in wall.panels {
+    if panel.leaf is some(leaf) { was_sliced(leaf, flitches) and not spent.has(leaf) }
+  }
+
   wall.panels.all(panel => {
     leaf = panel.leaf else return true
     exists(leaf, flitches) and not spent.has(leaf)
@@ -46,18 +52,44 @@ fn has_sound_leaves(wall: Wall, flitches: Map<Int, Flitch>, spent: Set<Leaf>) ->
 }
 
 fn has_close_neighbors(wall: Wall, flitches: Map<Int, Flitch>) -> Bool {
+  claim result == every right in 1..wall.panels.size {
+    shows_no_jump(wall.panels[right - 1].leaf, wall.panels[right].leaf, flitches)
+  }
+
   every at in 1..wall.panels.size {
     are_close(wall.panels[at - 1].leaf, wall.panels[at].leaf, flitches)
   }
 }
 
 fn exists(leaf: Leaf, flitches: Map<Int, Flitch>) -> Bool {
+  claim result == was_sliced(leaf, flitches)
+
   flitches.get(leaf.flitch) is some(flitch) and 1 <= leaf.number <= flitch.leaf_count
 }
 
 fn are_close(left: Leaf?, right: Leaf?, flitches: Map<Int, Flitch>) -> Bool {
+  claim result == shows_no_jump(left, right, flitches)
+
   (some(a), some(b)) = (left, right) else return true
   flitches.get(a.flitch) is some(flitch) and i128(b.number) - i128(a.number) <= flitch.max_skip + 1
+}
+
+spec fn was_sliced(leaf: Leaf, flitches: Map<Int, Flitch>) -> Bool {
+  sliced_before = leaf.number - 1
+  flitches.has(leaf.flitch) and 0 <= sliced_before < flitches[leaf.flitch].leaf_count
+}
+
+spec fn shows_no_jump(left: Leaf?, right: Leaf?, flitches: Map<Int, Flitch>) -> Bool {
+  if left is some(a) and right is some(b) {
+    skipped = b.number - a.number - 1
+    flitches.has(a.flitch) and skipped <= flitches[a.flitch].max_skip
+  }
+}
+
+spec fn is_in_stack(job: Job, leaf: Leaf) -> Bool {
+  was_sliced(leaf, job.flitches)
+    and not job.spent.has(leaf)
+    and every _, wall in job.walls { not wall.has_leaf(leaf) }
 }
 
 // A leaf that has been cut stays on that very panel until it's spent, and then it stays spent.
@@ -81,6 +113,21 @@ spec fn never_cuts_early(before: Job, after: Job) -> Bool {
       some(earlier) => cuts_only_when_cleared(earlier, wall)
       none => every panel in wall.panels { panel.stage == :drawn }
     }
+  }
+}
+
+// The shop never goes to face a panel and finds that its leaf is missing, spent or on another.
+pub proof fn each_panel_has_its_leaf_to_itself(job: Job, id: Int, at: Int) {
+  require job.walls.has(id) and 0 <= at < job.walls[id].panels.size
+
+  claim if job.walls[id].panels[at].leaf is some(leaf) {
+    was_sliced(leaf, job.flitches)
+      and not job.spent.has(leaf)
+      and every other_id, other in job.walls {
+        every other_at in 0..other.panels.size {
+          if other.panels[other_at].leaf == leaf { other_id == id and other_at == at }
+        }
+      }
   }
 }
 
@@ -141,6 +188,8 @@ pub fn Job.revise_flitch(edit self, id: Int, details: Flitch?) {
 pub fn Job.flitch_of(self, wall: Wall) -> Flitch? { @flitches.get(try wall.flitch_id()) }
 
 pub fn Job.is_spare(self, leaf: Leaf) -> Bool {
+  claim result == is_in_stack(self, leaf)
+
   exists(leaf, @flitches)
     and not @spent.has(leaf)
     and not @walls.any((_, wall) => wall.has_leaf(leaf))

@@ -14,6 +14,16 @@ test "a run has to be free, real, in order and close together" {
   job.reface(id, run([3, 5]))
 }
 
+test "a flitch's leaves run from 1 to its count" {
+  var job = stocked(10, 1)
+  id = add_bare_wall(edit job, 1)
+  missing = each(leaf(-1), leaf(0), leaf(11), Leaf { flitch: 1, number: 1 })
+  expect not job.is_spare(missing)
+  expect job.reface(id, [some(missing)]) fails Refusal.no_such_leaf(_)
+  expect job.reface(id, run([1])) succeeds
+  expect job.reface(id, run([10])) succeeds
+}
+
 test "one wall can't mix two logs" {
   var job = stocked(10, 1)
   other = job.add_flitch(Flitch { name: "W-2", leaf_count: 10, max_skip: 1 })
@@ -74,6 +84,17 @@ test "a saved job reads back, unless it has been edited to break a rule" {
   (sound, broken) = each(
     (`"number":3`, `"number":2`),
     (`"number":3`, `"number":5`),
+    (`"number":1`, `"number":0`),
+    (`"number":4`, `"number":3`),
+    (`"number":4`, `"number":6`),
+    (`"number":4`, `"number":9223372036854775807`),
+    (`"leaf_count":10`, `"leaf_count":3`),
+    (`"flitch":0`, `"flitch":1`),
+    (`"spent":[]`, `"spent":[{"flitch":0,"number":4}]`),
+    (`"leaf":{"flitch":0,"number":1}`, `"leaf":null`),
+    (`"width":600,"stage":"drawn"`, `"width":700,"stage":"measured"`),
+    (`"next_wall":2`, `"next_wall":1`),
+    (`"next_flitch":1`, `"next_flitch":0`),
     (`"measured":1206`, `"measured":null`),
     (`"cut","leaf":{"flitch":0,"number":1}`, `"finished","leaf":{"flitch":0,"number":1}`),
   )

@@ -38,6 +38,8 @@ pub type Wall {
 pub Wall is Json
 
 pub fn are_in_order(left: Leaf?, right: Leaf?) -> Bool {
+  claim result == not (left is some(a) and right is some(b) and (a.flitch != b.flitch or b.number <= a.number))
+
   (some(a), some(b)) = (left, right) else return true
   a.flitch == b.flitch and a.number < b.number
 }
@@ -102,13 +104,22 @@ pub fn Wall.drawing(self) -> Drawing {
   Drawing { layout: @layout, widths: @panels.map(panel => panel.width) }
 }
 
-pub fn Wall.leaves(self) -> List<Leaf?> { @panels.map(panel => panel.leaf) }
+pub fn Wall.leaves(self) -> List<Leaf?> {
+  claim result.size == @panels.size
+  claim every at in 0..result.size { result[at] == @panels[at].leaf }
+
+  @panels.map(panel => panel.leaf)
+}
 
 pub fn Wall.flitch_id(self) -> Int? { @panels.filter_map(panel => panel.leaf).first()?.flitch }
 
 pub fn Wall.is_flipped(self, at: Int) -> Bool { @layout.matching == :book and at % 2 == 1 }
 
-pub fn Wall.has_leaf(self, leaf: Leaf) -> Bool { @panels.any(panel => panel.leaf == leaf) }
+pub fn Wall.has_leaf(self, leaf: Leaf) -> Bool {
+  claim result == any panel in @panels { panel.leaf == leaf }
+
+  @panels.any(panel => panel.leaf == leaf)
+}
 
 pub fn Wall.has_cut(self, leaf: Leaf) -> Bool {
   @panels.any(panel => panel.leaf == leaf and panel.is_cut())
