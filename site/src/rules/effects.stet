@@ -1,5 +1,6 @@
 // What each change does, and what it leaves alone. Only claims use these.
 import ./drawing { Drawing }
+import ./job { Job }
 import ./panel { Leaf, Length, Panel, Stage }
 import ./wall { Wall, agrees_with_site }
 
@@ -74,4 +75,30 @@ spec fn changes_only_panels(before: Wall, after: Wall) -> Bool {
     and after.layout == before.layout
     and after.measured == before.measured
     and after.panels.size == before.panels.size
+}
+
+// The other walls and the flitches stay as they were. This doesn't say which leaves are spent.
+pub spec fn changes_only_wall(before: Job, after: Job, id: Int) -> Bool {
+  after.name == before.name and identical(after.flitches, before.flitches) and every other: Int {
+    other == id or after.walls.get(other) == before.walls.get(other)
+  }
+}
+
+pub spec fn changes_only_flitch(before: Job, after: Job, id: Int) -> Bool {
+  after.name == before.name
+    and identical(after.walls, before.walls)
+    and spends_nothing(before, after)
+    and every other: Int {
+      other == id or after.flitches.get(other) == before.flitches.get(other)
+    }
+}
+
+pub spec fn spends_nothing(before: Job, after: Job) -> Bool {
+  every leaf: Leaf { after.spent.has(leaf) == before.spent.has(leaf) }
+}
+
+pub spec fn spends_just(before: Job, after: Job, lost: Leaf?) -> Bool {
+  every leaf: Leaf {
+    after.spent.has(leaf) == (before.spent.has(leaf) or lost == leaf)
+  }
 }

@@ -31,7 +31,9 @@ pub data Flitch is Json {
 // A flitch doesn't know its own id, which is its key in the job.
 pub fn Flitch.leaves(self, id: Int) -> List<Leaf> {
   claim result.size == @leaf_count
-  claim every number in 1..=@leaf_count { result[number - 1].flitch == id and result[number - 1].number == number }
+  claim every number in 1..=@leaf_count {
+    result[number - 1].flitch == id and result[number - 1].number == number
+  }
 
   List.filled_by(@leaf_count, index => Leaf { flitch: id, number: index + 1 })
 }

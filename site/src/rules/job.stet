@@ -1,10 +1,11 @@
 // A job is its walls and the veneer that they share. The rules that span walls are kept here.
 import json { Json }
 import ./drawing { Drawing }
+import ./effects { changes_only_flitch, changes_only_wall, spends_just, spends_nothing }
 import ./flitch { Flitch }
 import ./panel { Leaf, Length, Stage }
 import ./refusal { Refusal }
-import ./wall { Wall, are_in_order, cuts_only_when_cleared }
+import ./wall { Wall, are_in_order, cuts_only_when_cleared, may_move, may_redraw }
 
 // `spent` has the leaves that are gone for good, because they were flawed or their panel was
 // scrapped. An id is never given out twice.
@@ -29,6 +30,9 @@ pub type Job {
   claim every _, wall in @walls { has_close_neighbors(wall, @flitches) }
   claim every method { never_reuses_a_leaf(old self, self) }
   claim every method { never_cuts_early(old self, self) }
+  claim every method { never_reuses_an_id(old self, self) }
+  // Each of these three claims just which leaves it spends.
+  claim every method except [discard, reface, scrap] { spends_nothing(old self, self) }
 
 pub Job is Json
 
@@ -116,6 +120,14 @@ spec fn never_cuts_early(before: Job, after: Job) -> Bool {
   }
 }
 
+// A wall's id is in its panels' marks, and a flitch's is in the record of its spent leaves.
+spec fn never_reuses_an_id(before: Job, after: Job) -> Bool {
+  after.next_wall >= before.next_wall
+    and after.next_flitch >= before.next_flitch
+    and (every id, _ in after.walls { before.walls.has(id) or id >= before.next_wall })
+    and every id, _ in after.flitches { before.flitches.has(id) or id >= before.next_flitch }
+}
+
 // The shop never goes to face a panel and finds that its leaf is missing, spent or on another.
 pub proof fn each_panel_has_its_leaf_to_itself(job: Job, id: Int, at: Int) {
   require job.walls.has(id) and 0 <= at < job.walls[id].panels.size
@@ -133,48 +145,107 @@ pub proof fn each_panel_has_its_leaf_to_itself(job: Job, id: Int, at: Int) {
 
 pub fn Job.new(name: Str) -> Job { Job { name } }
 
-pub fn Job.rename(edit self, name: Str) { @name = name }
+pub fn Job.rename(edit self, name: Str) {
+  claim @name == name and identical(self, Job { ..old self, name: @name })
+
+  @name = name
+}
 
 pub fn Job.add_wall(edit self, name: Str, drawing: Drawing) -> Int {
+  claim not (old @walls).has(result) and @walls.get(result) == Wall(name, drawing)
+  claim changes_only_wall(old self, self, result)
+
   @walls[@next_wall] = Wall(name, drawing)
   @next_wall += 1
   @next_wall - 1
 }
 
 pub fn Job.remove_wall(edit self, id: Int) {
+  claim succeeds
+    == ((old @walls).get(id) is some(was) and every panel in was.panels { not panel.is_cut() })
+  claim if fails { identical(self, old self) } else { not @walls.has(id) }
+  claim changes_only_wall(old self, self, id)
+
   wall = @walls.get(id) else fail Refusal.gone
   if wall.panels.find_where(panel => panel.is_cut()) is some(at) { fail Refusal.already_cut(at) }
   @walls.retain((other, _) => other != id)
 }
 
 pub fn Job.redraw(edit self, id: Int, name: Str, drawing: Drawing) {
+  claim succeeds == ((old @walls).get(id) is some(was) and may_redraw(was, drawing))
+  claim if fails { identical(self, old self) }
+  claim if succeeds {
+    effects.is_redrawn((old @walls)[id], @walls[id], name, drawing)
+  }
+
+  claim changes_only_wall(old self, self, id)
+
   edit wall = @walls.get(id) else fail Refusal.gone
   wall.redraw(name, drawing)
 }
 
 pub fn Job.measure(edit self, id: Int, width: Length) {
+  claim succeeds == (old @walls).has(id)
+  claim if fails { identical(self, old self) }
+  claim if succeeds { effects.is_measured((old @walls)[id], @walls[id], width) }
+  claim changes_only_wall(old self, self, id)
+
   edit wall = @walls.get(id) else fail Refusal.gone
   wall.measure(width)
 }
 
 pub fn Job.move(edit self, id: Int, at: Int, to: Stage) {
+  claim succeeds == ((old @walls).get(id) is some(was) and may_move(was, at, to))
+  claim if fails { identical(self, old self) }
+  claim if succeeds { effects.is_moved((old @walls)[id], @walls[id], at, to) }
+  claim changes_only_wall(old self, self, id)
+
   edit wall = @walls.get(id) else fail Refusal.gone
   wall.move(at, to)
 }
 
 pub fn Job.add_flitch(edit self, take flitch: Flitch) -> Int {
+  claim not (old @flitches).has(result) and @flitches.get(result) == flitch
+  claim changes_only_flitch(old self, self, result)
+
   @flitches[@next_flitch] = flitch
   @next_flitch += 1
   @next_flitch - 1
 }
 
+spec fn would_survive(wall: Wall, flitch_id: Int, details: Flitch?) -> Bool {
+  every at in 0..wall.panels.size {
+    if wall.panels[at].leaf is some(leaf) and leaf.flitch == flitch_id {
+      details is some(flitch)
+        and leaf.number <= flitch.leaf_count
+        and if at > 0 and wall.panels[at - 1].leaf is some(left) {
+          leaf.number - left.number - 1 <= flitch.max_skip
+        }
+    }
+  }
+}
+
 // Replaces a flitch's details, or removes it if there are none, as long as no wall's run suffers.
 pub fn Job.revise_flitch(edit self, id: Int, details: Flitch?) {
+  claim succeeds
+    == ((old @flitches).has(id)
+      and every _, wall in old @walls { would_survive(wall, id, details) })
+  claim if fails { identical(self, old self) } else { @flitches.get(id) == details }
+  claim changes_only_flitch(old self, self, id)
+
   if not @flitches.has(id) { fail Refusal.gone }
   var flitches = copy @flitches
   match details {
     some(flitch) => flitches[id] = flitch
     none => flitches.retain((other, _) => other != id)
+  }
+
+  prove every _, wall in @walls {
+    if would_survive(wall, id, details) { has_sound_leaves(wall, flitches, @spent) }
+  }
+
+  prove every _, wall in @walls {
+    if would_survive(wall, id, details) { has_close_neighbors(wall, flitches) }
   }
 
   is_harmless = @walls.all((_, wall) => {
@@ -197,19 +268,47 @@ pub fn Job.is_spare(self, leaf: Leaf) -> Bool {
 
 // A wall may take any spare leaf, and may shuffle those of its own that it hasn't cut yet.
 pub fn Job.is_free_for(self, wall: Wall, leaf: Leaf) -> Bool {
+  claim result == may_take(self, wall, leaf)
+
   @is_spare(leaf) or (wall.has_leaf(leaf) and not wall.has_cut(leaf))
 }
 
 // Throws away a spare leaf that's split or stained.
 pub fn Job.discard(edit self, leaf: Leaf) {
+  claim succeeds == is_in_stack(old self, leaf)
+  claim if fails { identical(self, old self) } else { spends_just(old self, self, leaf) }
+  claim @name == old @name and identical(@walls, old @walls) and identical(@flitches, old @flitches)
+
   if not @is_spare(leaf) { fail Refusal.leaf_taken(leaf.number) }
   @spent.add(leaf)
 }
 
+// A panel may keep its leaf, take a spare, or take one from an uncut panel of its own wall.
+spec fn may_reface(job: Job, wall: Wall, leaves: [Leaf?]) -> Bool {
+  leaves.size == wall.panels.size and every at in 0..leaves.size {
+    (every left in 0..at { are_in_order(leaves[left], leaves[at]) })
+      and (at == 0 or shows_no_jump(leaves[at - 1], leaves[at], job.flitches))
+      and if leaves[at] is some(leaf) { wall.panels[at].leaf == leaf or may_take(job, wall, leaf) }
+  }
+}
+
+spec fn may_take(job: Job, wall: Wall, leaf: Leaf) -> Bool {
+  is_in_stack(job, leaf) or any panel in wall.panels { panel.leaf == leaf and not panel.is_cut() }
+}
+
 // Gives each of a wall's panels a leaf, or none. A cut panel whose leaf changes is scrapped.
 pub fn Job.reface(edit self, id: Int, leaves: [Leaf?]) {
+  claim succeeds == ((old @walls).get(id) is some(was) and may_reface(old self, was, leaves))
   claim if fails { identical(self, old self) }
   claim if succeeds { @walls.get(id) is some(now) and now.leaves() == leaves }
+  claim if succeeds { effects.is_refaced((old @walls)[id], @walls[id], leaves) }
+  claim changes_only_wall(old self, self, id)
+  claim if succeeds {
+    every leaf: Leaf {
+      @spent.has(leaf)
+        == ((old @spent).has(leaf) or is_replaced(leaf, (old @walls)[id], leaves, leaves.size))
+    }
+  }
 
   var wall = copy (@walls.get(id) else fail Refusal.gone)
   if leaves.size != wall.panels.size { fail Refusal.gone }
@@ -282,6 +381,21 @@ fn Job.check_leaves_match(self, leaves: [Leaf?]) {
 
 // Writes off a damaged panel and its leaf. The panel then waits for another.
 pub fn Job.scrap(edit self, id: Int, at: Int) {
+  spec damaged = (old @walls).get(id)?.panels.get(at)?.leaf
+  claim succeeds == (damaged is not none)
+  claim if fails { identical(self, old self) } else { spends_just(old self, self, damaged) }
+  claim changes_only_wall(old self, self, id)
+  claim if succeeds {
+    effects.is_refaced((old @walls)[id], @walls[id], @walls[id].leaves())
+  }
+
+  claim if succeeds {
+    every other in 0..@walls[id].panels.size {
+      @walls[id].panels[other].leaf
+        == if other == at { none } else { (old @walls)[id].panels[other].leaf }
+    }
+  }
+
   wall = @walls.get(id) else fail Refusal.gone
   panel = wall.panels.get(at) else fail Refusal.gone
   leaf = panel.leaf else fail Refusal.no_leaf

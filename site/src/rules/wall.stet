@@ -38,7 +38,8 @@ pub type Wall {
 pub Wall is Json
 
 pub fn are_in_order(left: Leaf?, right: Leaf?) -> Bool {
-  claim result == not (left is some(a) and right is some(b) and (a.flitch != b.flitch or b.number <= a.number))
+  claim result
+    == not (left is some(a) and right is some(b) and (a.flitch != b.flitch or b.number <= a.number))
 
   (some(a), some(b)) = (left, right) else return true
   a.flitch == b.flitch and a.number < b.number
