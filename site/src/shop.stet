@@ -62,9 +62,7 @@ pub fn step_forward() {
 pub fn move(place: Place, to: Stage) { attempt(it => it.move(place.wall, place.at, to)) }
 
 pub fn move_all(id: Int, positions: [Int], to: Stage) {
-  attempt(it => {
-    for at in positions { it.move(id, at, to) }
-  })
+  attempt(it => progress.move_all(edit it, id, positions, to))
 }
 
 pub fn measure(id: Int, width: Length) { attempt(it => it.measure(id, width)) }

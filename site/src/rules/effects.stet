@@ -70,7 +70,7 @@ spec fn rechecked(panel: Panel, wall: Wall) -> Panel {
   if is_held { Panel { ..panel, stage: :approved } } else { panel }
 }
 
-spec fn changes_only_panels(before: Wall, after: Wall) -> Bool {
+pub spec fn changes_only_panels(before: Wall, after: Wall) -> Bool {
   after.name == before.name
     and after.layout == before.layout
     and after.measured == before.measured

@@ -31,6 +31,7 @@ pub type Job {
   claim every method { never_reuses_a_leaf(old self, self) }
   claim every method { never_cuts_early(old self, self) }
   claim every method { never_reuses_an_id(old self, self) }
+  claim every method { changes_one_wall_at_most(old self, self) }
   // Each of these three claims just which leaves it spends.
   claim every method except [discard, reface, scrap] { spends_nothing(old self, self) }
 
@@ -126,6 +127,24 @@ spec fn never_reuses_an_id(before: Job, after: Job) -> Bool {
     and after.next_flitch >= before.next_flitch
     and (every id, _ in after.walls { before.walls.has(id) or id >= before.next_wall })
     and every id, _ in after.flitches { before.flitches.has(id) or id >= before.next_flitch }
+}
+
+spec fn changes_one_wall_at_most(before: Job, after: Job) -> Bool {
+  every a: Int {
+    every b: Int {
+      a == b
+        or after.walls.get(a) == before.walls.get(a)
+        or after.walls.get(b) == before.walls.get(b)
+    }
+  }
+}
+
+// What every change has to keep to, even one that's made of several methods.
+pub spec fn may_follow(before: Job, after: Job) -> Bool {
+  never_reuses_a_leaf(before, after)
+    and never_cuts_early(before, after)
+    and never_reuses_an_id(before, after)
+    and changes_one_wall_at_most(before, after)
 }
 
 // The shop never goes to face a panel and finds that its leaf is missing, spent or on another.

@@ -1,5 +1,6 @@
 // Where each panel of a job has got to.
-import ./job { Job }
+import ./effects { changes_only_wall, spends_nothing }
+import ./job { Job, may_follow }
 import ./panel { Panel, Stage }
 import ./refusal { Refusal }
 import ./wall { Wall }
@@ -36,6 +37,28 @@ pub fn next_step(wall: Wall) -> NextStep {
   }
 
   if ready.is_empty() and held is some(refusal) { :held(refusal) } else { :advance(to, ready) }
+}
+
+// Moves several panels of one wall. None of them gets further than one move could take it.
+pub fn move_all(edit job: Job, id: Int, positions: [Int], to: Stage) {
+  claim may_follow(old job, job)
+  claim changes_only_wall(old job, job, id) and spends_nothing(old job, job)
+
+  for at in positions {
+    invariant may_follow(old job, job)
+    invariant changes_only_wall(old job, job, id) and spends_nothing(old job, job)
+    invariant job.walls.has(id) == (old job).walls.has(id)
+    invariant if job.walls.has(id) { only_moves_to((old job).walls[id], job.walls[id], to) }
+
+    job.move(id, at, to)
+  }
+}
+
+spec fn only_moves_to(before: Wall, after: Wall, stage: Stage) -> Bool {
+  effects.changes_only_panels(before, after) and every at in 0..before.panels.size {
+    after.panels[at] == before.panels[at]
+      or after.panels[at] == Panel { ..before.panels[at], stage }
+  }
 }
 
 // The panels that may go to the saw now.

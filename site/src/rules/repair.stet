@@ -2,8 +2,9 @@
 //
 // This only proposes. `Job.reface` checks whatever it's given, so a mistake here could waste
 // veneer, but couldn't break a rule.
+import ./effects { changes_only_wall }
 import ./flitch { Flitch }
-import ./job { Job }
+import ./job { Job, may_follow }
 import ./panel { Leaf, Panel }
 import ./wall { Wall }
 
@@ -20,6 +21,10 @@ data Path { cost: Cost, leaves: List<Leaf> = [] }
 
 // What it would take if this panel were damaged, or none if there isn't the veneer for it.
 pub fn for_damage(take job: Job, id: Int, at: Int) -> Repair? {
+  claim if result is some(found) {
+    found.damaged == at and names_its_remakes(found, job.walls[id])
+  }
+
   lost = try (try job.walls.get(id)).panels.get(at)?.leaf
   job.scrap(id, at) catch _ { return none }
   repair = try cheapest(job, try job.walls.get(id), lost.flitch)
@@ -28,13 +33,40 @@ pub fn for_damage(take job: Job, id: Int, at: Int) -> Repair? {
 
 // What it would take to complete a wall's run. It's none for a wall that has no run at all.
 pub fn for_gaps(job: Job, id: Int) -> Repair? {
+  claim if result is some(found) {
+    found.damaged is none and names_its_remakes(found, job.walls[id])
+  }
+
   wall = try job.walls.get(id)
   cheapest(job, wall, try wall.flitch_id())
 }
 
 pub fn Repair.apply(self, edit job: Job, id: Int) {
+  claim may_follow(old job, job) and changes_only_wall(old job, job, id)
+  claim if succeeds {
+    every leaf: Leaf {
+      job.spent.has(leaf) == ((old job).spent.has(leaf) or is_lost(leaf, (old job).walls[id], self))
+    }
+  }
+
   if @damaged is some(at) { job.scrap(id, at) }
   job.reface(id, @leaves.map(leaf => some(leaf)))
+}
+
+// A repair writes off the damaged panel's leaf, and those of the cut panels that get another.
+spec fn is_lost(leaf: Leaf, wall: Wall, repair: Repair) -> Bool {
+  any at in 0..wall.panels.size {
+    wall.panels[at].leaf == leaf
+      and (repair.damaged == at or (wall.panels[at].is_cut() and repair.leaves.get(at) != leaf))
+  }
+}
+
+// Nobody loses a sound, cut panel without being told, or is told so wrongly.
+spec fn names_its_remakes(repair: Repair, wall: Wall) -> Bool {
+  every at in 0..wall.panels.size {
+    is_replaced = wall.panels[at].is_cut() and wall.panels[at].leaf != repair.leaves.get(at)
+    repair.remade.has(at) == (is_replaced and repair.damaged != at)
+  }
 }
 
 // The panels that a spare leaf could replace without touching a neighbor.
@@ -58,6 +90,8 @@ fn can_follow(left: Leaf?, right: Leaf?, flitch: Flitch) -> Bool {
 }
 
 fn cheapest(job: Job, wall: Wall, own_id: Int) -> Repair? {
+  claim if result is some(found) { found.damaged is none and names_its_remakes(found, wall) }
+
   own = try job.flitches.get(own_id)
   var paths = List<Path>()
   for id, flitch in job.flitches {
@@ -69,6 +103,14 @@ fn cheapest(job: Job, wall: Wall, own_id: Int) -> Repair? {
   best = try paths.min_by(path => path.cost)
   var repair = Repair { leaves: best.leaves, remade: [], moved: [] }
   for at, panel in wall.panels {
+    invariant repair.leaves == best.leaves and repair.damaged is none
+    invariant every other in 0..wall.panels.size {
+      repair.remade.has(other)
+        == (other < at
+          and wall.panels[other].is_cut()
+          and wall.panels[other].leaf != best.leaves.get(other))
+    }
+
     if not gives_up_leaf(panel, best.leaves[at]) { continue }
     if panel.is_cut() { repair.remade.push(at) } else { repair.moved.push(at) }
   }

@@ -1,5 +1,6 @@
 // Lays a run of consecutive leaves along a wall.
-import ./job { Job }
+import ./effects { changes_only_wall, spends_nothing }
+import ./job { Job, may_follow }
 import ./panel { Leaf }
 import ./refusal { Refusal }
 
@@ -22,11 +23,17 @@ pub fn Run.leaves(self, job: Job, panel_count: Int) -> List<Leaf?> {
 
 // This never scraps a panel. Once one is cut, only a repair changes the wall's leaves.
 pub fn Run.assign(self, edit job: Job, id: Int) {
+  claim may_follow(old job, job)
+  claim changes_only_wall(old job, job, id) and spends_nothing(old job, job)
+
   job.reface(id, @leaves(job, uncut_panel_count(job, id)))
 }
 
 // Puts a wall's leaves back in the stack.
 pub fn release(edit job: Job, id: Int) {
+  claim may_follow(old job, job)
+  claim changes_only_wall(old job, job, id) and spends_nothing(old job, job)
+
   job.reface(id, List<Leaf?>.filled(uncut_panel_count(job, id), none))
 }
 
