@@ -5,6 +5,7 @@ import widgets/shortcuts
 import widgets/tabs
 import widgets/toasts
 import widgets/tooltips
+import ./rules/job { may_follow }
 import ./screen
 import ./shop
 import ./views/board { Board }
@@ -17,6 +18,13 @@ import ./views/run_dialog { RunDialog }
 import ./views/schedule { Schedule }
 import ./views/top_bar { TopBar }
 import ./views/walls { Walls }
+
+// Whatever a handler does to the job keeps the rules about what may change.
+claim before shop.keep(saved, changed) { may_follow(saved, changed) }
+
+// Only Undo, Redo and opening another job can save without that, and the last has to ask first.
+claim never uses Storage.set except [shop.change, shop.step_back, shop.step_forward, shop.switch_to]
+claim before shop.switch_to(_) { dialog.confirm returned true }
 
 type Shortcut = undo | redo
 

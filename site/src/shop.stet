@@ -31,11 +31,18 @@ pub live is_unreadable = @store.is_unreadable
 // Makes a change as one step of Undo. If any part of it is refused, none of it is kept.
 fn change(make: pure fn(edit Job) fails Refusal) {
   before = @store.change(saved => {
-    var changed = copy saved
-    make(edit changed.job)
-    replace(edit saved, changed)
+    var changed = copy saved.job
+    make(edit changed)
+    Saved { job: keep(edit saved.job, changed) }
   })
 
+  remember(before)
+}
+
+// Returns the job that was there. A claim in app.stet compares the two, for every change.
+fn keep(edit saved: Job, take changed: Job) -> Job { replace(edit saved, changed) }
+
+fn remember(take before: Saved) {
   if before != @store.value { @history.record(before) }
 }
 
@@ -102,4 +109,7 @@ pub fn discard(leaf: Leaf) { attempt(it => it.discard(leaf)) }
 
 pub fn rename(name: Str) { attempt(it => it.rename(name)) }
 
-pub fn switch_to(other: Job) { attempt(it => it = copy other) }
+// This isn't a change to the job but another in its place, so no rule compares the two.
+pub fn switch_to(other: Job) {
+  remember(@store.change(saved => replace(edit saved, Saved { job: other })))
+}
