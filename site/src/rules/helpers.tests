@@ -1,4 +1,5 @@
 // Small jobs for the tests of the rules.
+import random
 import ./drawing { Drawing }
 import ./flitch { Flitch, LeafCount, Skip }
 import ./job { Job }
@@ -20,11 +21,15 @@ pub fn add_bare_wall(edit job: Job, panel_count: Size) -> Int {
 
 // Adds a wall that fits and has these leaves, with every panel at this stage.
 pub fn add_faced_wall(edit job: Job, numbers: [Int], stage: Stage) -> ignorable Int {
-  id = add_bare_wall(edit job, numbers.size)
-  job.measure(id, 606 * numbers.size - 6)
-  job.reface(id, run(numbers))
+  add_wall_of(edit job, run(numbers), stage)
+}
+
+fn add_wall_of(edit job: Job, leaves: [Leaf?], stage: Stage) -> ignorable Int {
+  id = add_bare_wall(edit job, leaves.size)
+  job.measure(id, 606 * leaves.size - 6)
+  job.reface(id, leaves)
   for step in Stage.all[..Int(stage) + 1] {
-    for at in 0..numbers.size { job.move(id, at, step) }
+    for at in 0..leaves.size { job.move(id, at, step) }
   }
 
   id
@@ -34,4 +39,44 @@ pub fn spent_numbers(job: Job) -> List<Int> {
   var numbers = List<Int>()
   for spent in job.spent { numbers.push(spent.number) }
   numbers.sorted()
+}
+
+// A job that's well under way, and short of veneer. Wall 0 has up to six panels, of which some are
+// cut and some have lost their leaves. Flaws and other walls take leaves from all three flitches.
+pub fn crowded(seed: u64) -> Job {
+  var dice = random.new(seed), job = Job("Crowded")
+  own = dice.below(3)
+  for id in 0..3 {
+    _ = job.add_flitch(Flitch {
+      name: "F-{id}",
+      species: if dice.below(6) == 0 { :oak } else { :walnut },
+      slicing: if dice.below(6) == 0 { :quarter } else { :plain },
+      leaf_count: if id == own { 7 + dice.below(5) } else { 1 + dice.below(8) },
+      max_skip: dice.below(4),
+    })
+  }
+
+  var leaves = List<Leaf?>(), number = 1 + dice.below(4)
+  for _ in 0..=dice.below(6) {
+    if number <= job.flitches[own].leaf_count { leaves.push(Leaf { flitch: own, number }) }
+    number += 1 + if dice.below(3) == 0 { dice.below(job.flitches[own].max_skip + 1) } else { 0 }
+  }
+
+  add_wall_of(edit job, leaves, :measured)
+  cut_in_three = dice.below(4)
+  for at in 0..leaves.size {
+    if dice.below(3) < cut_in_three { job.move(0, at, :cut) }
+  }
+
+  for at in 0..leaves.size {
+    if dice.below(6) == 0 { job.scrap(0, at) }
+  }
+
+  for _ in 0..dice.below(9) {
+    taken = Leaf { flitch: dice.below(3), number: 1 + dice.below(11) }
+    if not job.is_spare(taken) { continue }
+    if dice.below(2) == 0 { job.discard(taken) } else { add_wall_of(edit job, [some(taken)], :drawn) }
+  }
+
+  job
 }

@@ -16,6 +16,14 @@ pub data Repair { leaves: List<Leaf>, remade: List<Int>, moved: List<Int>, damag
 data Cost { remade: Int = 0, is_other_log: Bool = false, moved: Int = 0, skipped: Int = 0 }
 Cost is Ordered
 
+claim every a: Cost {
+  every b: Cost { (a < b) == (priorities(a) < priorities(b)) }
+}
+
+spec fn priorities(cost: Cost) -> (Int, Bool, Int, Int) {
+  (cost.remade, cost.is_other_log, cost.moved, cost.skipped)
+}
+
 // The leaves for the first few panels of a wall.
 data Path { cost: Cost, leaves: List<Leaf> = [] }
 

@@ -1,4 +1,5 @@
-import ./helpers { add_faced_wall, leaf, stocked }
+import ./helpers { add_faced_wall, crowded, leaf, stocked }
+import ./panel { Stage }
 
 // The new leaves, the neighbors that are remade, and those that only change leaves.
 fn outcome(job: Job, damaged: Int) -> (List<Int>, List<Int>, List<Int>)? {
@@ -59,6 +60,15 @@ test "a wall stays with its own log while that has room" {
   expect for_damage(job, 0, 1)?.leaves == [leaf(4), leaf(5), leaf(6)]
 }
 
+test "a wall skips a leaf in its own log before it takes a perfect run from another" {
+  var job = stocked(6, 1)
+  add_faced_wall(edit job, [1, 2], each(Stage.measured, :cut))
+  job.discard(leaf(3))
+  job.discard(leaf(5))
+  _ = job.add_flitch(Flitch { name: "W-2", leaf_count: 9, max_skip: 0 })
+  expect for_damage(job, 0, 1)?.leaves == [leaf(4), leaf(6)]
+}
+
 // Every way to pick `count` more leaves after those in `chosen`, in rising order.
 fn rising_runs(chosen: [Leaf?], from: Int, count: Int) -> List<List<Leaf?>> {
   if count == 0 { return [chosen] }
@@ -115,4 +125,65 @@ test "no run that the rules allow is cheaper than the repair" (
   least = rising_runs([], 1, 4).filter_map(leaves => price(job, leaves)).min()
   expect (repair is none) == (least is none)
   if repair is some(found) { expect price(job, found.leaves.map(it => some(it))) == least }
+}
+
+// Every way to pick `count` of these leaves, in their order.
+fn picks(leaves: [Leaf], count: Int) -> List<List<Leaf?>> {
+  if count == 0 { return [[]] }
+  if leaves.size < count { return [] }
+  (rest, last) = (leaves[..leaves.size - 1], leaves[leaves.size - 1])
+  picks(rest, count) + picks(rest, count - 1).map(chosen => chosen + [some(last)])
+}
+
+// A run's price, in the order that README.md gives.
+fn rank(job: Job, own: Int, leaves: [Leaf?]) -> (Int, Bool, Int, Int)? {
+  (lost, changed, length) = try price(job, leaves)
+  (lost, leaves[0]?.flitch != own, changed, length)
+}
+
+// `job` has already lost the damaged leaf.
+fn expect_best(job: Job, own: Int, repair: Repair?) {
+  wall = job.walls[0]
+  var runs = List<List<Leaf?>>()
+  for id, flitch in job.flitches {
+    is_alike =
+      (flitch.species, flitch.slicing) == (job.flitches[own].species, job.flitches[own].slicing)
+    if is_alike { runs.append(picks(flitch.leaves(id), wall.panels.size)) }
+  }
+
+  best = runs.filter_map(leaves => rank(job, own, leaves)).min()
+  expect (repair is none) == (best is none)
+  found = repair else return
+  expect rank(job, own, found.leaves.map(it => some(it))) == best
+  var remade = List<Int>(), moved = List<Int>()
+  for at, panel in wall.panels {
+    if panel.leaf is none or panel.leaf == found.leaves[at] { continue }
+    if panel.stage == :cut { remade.push(at) } else { moved.push(at) }
+  }
+
+  expect found.remade == remade and found.moved == moved
+}
+
+test "damage gets the best run of any matching flitch, even on a wall that has gaps" {
+  job = crowded(u64(each(0..1000)))
+  for at, panel in job.walls[0].panels {
+    lost = panel.leaf else continue
+    repair = for_damage(job, 0, at)
+    var scrapped = copy job
+    scrapped.scrap(0, at)
+    expect_best(scrapped, lost.flitch, repair)
+
+    found = repair else continue
+    var repaired = copy job
+    found.apply(edit repaired, 0)
+    expect repaired.walls[0].leaves() == found.leaves.map(it => some(it))
+  }
+}
+
+test "completing a run gets the best of any matching flitch" {
+  job = crowded(u64(each(0..1000)))
+  match job.walls[0].panels.filter_map(panel => panel.leaf).last() {
+    some(kept) => expect_best(job, kept.flitch, for_gaps(job, 0))
+    none => expect for_gaps(job, 0) is none
+  }
 }
