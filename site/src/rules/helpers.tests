@@ -75,7 +75,11 @@ pub fn crowded(seed: u64) -> Job {
   for _ in 0..dice.below(9) {
     taken = Leaf { flitch: dice.below(3), number: 1 + dice.below(11) }
     if not job.is_spare(taken) { continue }
-    if dice.below(2) == 0 { job.discard(taken) } else { add_wall_of(edit job, [some(taken)], :drawn) }
+    if dice.below(2) == 0 {
+      job.discard(taken)
+    } else {
+      add_wall_of(edit job, [some(taken)], :drawn)
+    }
   }
 
   job

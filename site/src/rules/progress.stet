@@ -3,7 +3,7 @@ import ./effects { changes_only_wall, spends_nothing }
 import ./job { Job, may_follow }
 import ./panel { Panel, Stage }
 import ./refusal { Refusal }
-import ./wall { Wall }
+import ./wall { Wall, may_move }
 
 // A panel's wall, and its position on that wall.
 pub data Place { wall: Int, at: Int }
@@ -11,11 +11,38 @@ pub data Place { wall: Int, at: Int }
 // `hold` is what keeps the panel from its next stage.
 pub data Card { place: Place, panel: Panel, hold: Refusal? }
 
+spec fn is_true_to(card: Card, job: Job) -> Bool {
+  job.walls.get(card.place.wall) is some(wall)
+    and wall.panels.get(card.place.at) == card.panel
+    and if card.panel.stage.next() is some(next) {
+      (card.hold is none) == may_move(wall, card.place.at, next)
+    }
+}
+
+spec fn lists(listed: [Card], id: Int, at: Int) -> Bool {
+  any card in listed { card.place.wall == id and card.place.at == at }
+}
+
 // Every panel, wall by wall and from left to right.
 pub fn cards(job: Job) -> List<Card> {
+  claim every card in result { is_true_to(card, job) }
+  claim every id, wall in job.walls {
+    every at in 0..wall.panels.size { lists(result, id, at) }
+  }
+
   var all = List<Card>()
   for id, wall in job.walls {
+    invariant every card in all { is_true_to(card, job) }
+    invariant every done_id, done in job.walls {
+      _rest.has(done_id) or every at in 0..done.panels.size { lists(all, done_id, at) }
+    }
+
+    spec earlier = all
     for at, panel in wall.panels {
+      invariant every card in all { is_true_to(card, job) }
+      invariant every card in earlier { all.has(card) }
+      invariant every left in 0..at { lists(all, id, left) }
+
       hold = if panel.stage.next() is some(next) { wall.hold(at, next) } else { none }
       all.push(Card { place: Place { wall: id, at }, panel, hold })
     }
@@ -63,5 +90,19 @@ spec fn only_moves_to(before: Wall, after: Wall, stage: Stage) -> Bool {
 
 // The panels that may go to the saw now.
 pub fn cleared(job: Job) -> List<Card> {
+  claim every card in result {
+    is_true_to(card, job) and is_for_the_saw(job.walls[card.place.wall], card.place.at)
+  }
+
+  claim every id, wall in job.walls {
+    every at in 0..wall.panels.size {
+      if is_for_the_saw(wall, at) { lists(result, id, at) }
+    }
+  }
+
   cards(job).filter(card => card.panel.stage == :measured and card.hold is none)
+}
+
+spec fn is_for_the_saw(wall: Wall, at: Int) -> Bool {
+  may_move(wall, at, :cut) and not wall.panels[at].is_cut()
 }
