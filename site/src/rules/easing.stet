@@ -7,8 +7,17 @@ pub type Easing = evenly | at_ends
 
 // Only uncut panels can change. Returns none if there are none to, or if one would vanish.
 pub fn eased(wall: Wall, easing: Easing) -> Drawing? {
+  claim if result is some(new) { new.layout == wall.layout and fills_exactly(new, wall) }
+  claim if result is some(new) {
+    new.widths.size == wall.panels.size and every at in 0..wall.panels.size {
+      may_ease(wall, at, easing) or new.widths[at] == wall.panels[at].width
+    }
+  }
+
   var positions = List<Int>()
   for at, panel in wall.panels {
+    invariant every chosen in positions { may_ease(wall, chosen, easing) }
+
     is_end = at == 0 or at == wall.panels.size - 1
     if not panel.is_cut() and (easing == :evenly or is_end) { positions.push(at) }
   }
@@ -19,15 +28,28 @@ pub fn eased(wall: Wall, easing: Easing) -> Drawing? {
   }
 }
 
+spec fn fills_exactly(drawing: Drawing, wall: Wall) -> Bool {
+  reveals = (drawing.widths.size - 1) * drawing.layout.reveal
+  wall.measured is some(site) and total(drawing.widths) + reveals == site
+}
+
+spec fn may_ease(wall: Wall, at: Int, easing: Easing) -> Bool {
+  wall.panels.get(at) is some(panel)
+    and not panel.is_cut()
+    and not (easing == :at_ends and 0 < at < wall.panels.size - 1)
+}
+
 fn trimmed(widths: [Length], positions: [Int], excess: Int) -> List<Length>? {
   // Not a millimeter is lost to rounding.
   claim if result is some(new) { total(new) == total(widths) - excess }
+  claim if result is some(new) { differ_only_at(positions, widths, new) }
 
   if positions.is_empty() { return none }
   var new: List<Length> = widths, left = excess
   for done, at in positions {
     invariant total(new) - left == total(widths) - excess
     invariant done < positions.size or left == 0
+    invariant differ_only_at(positions, widths, new)
 
     share = left / (positions.size - done)
     new[at] = try Length.of(new[at] - share)
@@ -38,3 +60,7 @@ fn trimmed(widths: [Length], positions: [Int], excess: Int) -> List<Length>? {
 }
 
 spec fn total(widths: [Length]) -> Int { widths.sum(width => Int(width)) }
+
+spec fn differ_only_at(positions: [Int], a: [Length], b: [Length]) -> Bool {
+  a.size == b.size and every at in 0..a.size { positions.has(at) or a[at] == b[at] }
+}
