@@ -1,4 +1,4 @@
-import ./helpers { add_bare_wall, add_faced_wall, leaf, stocked }
+import ./helpers { add_bare_wall, add_faced_wall, crowded, leaf, stocked }
 
 fn ranges(job: Job, id: Int, spare_every: Int?) -> List<(Int, Int)> {
   offers(job, id, 0, spare_every).map(offer => (offer.run.first.number, offer.last.number))
@@ -35,4 +35,42 @@ test "a run can be changed or released until a panel is cut" {
   job.move(id, 1, :cut)
   expect Run { first: leaf(7) }.assign(edit job, id) fails Refusal.already_cut(1)
   expect release(edit job, id) fails Refusal.already_cut(1)
+}
+
+// Deals leaves off the stack one at a time, as the shop would. It's none if the stack runs out, the
+// figure would jump, or another wall's leaf turns up.
+fn dealt(job: Job, id: Int, first: Leaf, spare_every: Int?) -> List<Leaf?>? {
+  flitch = job.flitches[first.flitch]
+  var leaves = List<Leaf?>(), skipped = 0, is_spare_due = false
+  for number in first.number..=flitch.leaf_count {
+    top = Leaf { ..first, number }
+    if job.walls.any((other, wall) => other != id and wall.has_leaf(top)) { return none }
+    if is_spare_due or job.spent.has(top) {
+      (skipped, is_spare_due) = (skipped + 1, false)
+      if leaves.is_empty() or skipped > flitch.max_skip { return none }
+      continue
+    }
+
+    leaves.push(top)
+    if leaves.size == job.walls[id].panels.size { return leaves }
+    skipped = 0
+    is_spare_due = spare_every is some(period) and leaves.size % period == 0
+  }
+
+  none
+}
+
+test "the runs on offer are those that could be dealt from the stack" {
+  (job, spare_every) = (crowded(u64(each(0..300))), each(none, some(1), some(2)))
+  for flitch_id, flitch in job.flitches {
+    offered = offers(job, 0, flitch_id, spare_every)
+    if job.walls[0].panels.any(panel => panel.is_cut()) {
+      expect offered.is_empty()
+      continue
+    }
+
+    expected = flitch.leaves(flitch_id).filter_map(first => dealt(job, 0, first, spare_every))
+    expect offered.filter_map(offer => offer.run.tried(job, 0)?.walls[0].leaves()) == expected
+    expect offered.map(offer => some(offer.last)) == expected.map(run => run[run.size - 1])
+  }
 }

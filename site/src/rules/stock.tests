@@ -1,4 +1,4 @@
-import ./helpers { add_faced_wall, stocked }
+import ./helpers { add_faced_wall, crowded, stocked }
 
 test "the part of a long stack that's shown has the whole run in it" {
   (first, room, shown) =
@@ -7,4 +7,20 @@ test "the part of a long stack that's shown has the whole run in it" {
   id = add_faced_wall(edit job, [first, first + 1, first + 2], :drawn)
   part = around(of(job, 0), id, room)
   expect (part[0].leaf.number, part[part.size - 1].leaf.number) == shown
+}
+
+test "the stock says where every leaf is" {
+  job = crowded(u64(each(0..100)))
+  for id, flitch in job.flitches {
+    stack = of(job, id)
+    expect stack.map(it => it.leaf) == flitch.leaves(id)
+    for item in stack {
+      expect (item.fate == :spare) == job.is_spare(item.leaf)
+      expect (item.fate == :spent) == job.spent.has(item.leaf)
+      expect (item.fate is :reserved | :cut) == (item.place is not none)
+      place = item.place else continue
+      panel = job.walls[place.wall].panels[place.at]
+      expect panel.leaf == item.leaf and (item.fate == :cut) == panel.is_cut()
+    }
+  }
 }
