@@ -47,6 +47,17 @@ test "a move can be undone and redone, and outlasts a reload" {
   expect column(tab, :measured) == "C5 C7"
 }
 
+test "Undo goes back a change at a time, and a press that changed nothing isn't one" {
+  tab = open_tab("/")
+  tab.click("Approve D1")
+  tab.click("Cut C6")
+  tab.click("Record")
+  tab.click("Undo")
+  expect column(tab, :measured) == "C5 C6 C7" and column(tab, :drawn) == "D2 D3 D4"
+  tab.press("ctrl+z")
+  expect column(tab, :drawn) == "D1 D2 D3 D4" and tab.is_disabled("Undo")
+}
+
 test "two tabs share the job, and neither can undo the other's work" {
   (office, floor) = (open_tab("/"), open_tab("/"))
   office.click("Approve D1")

@@ -56,3 +56,19 @@ test "removing a wall takes its cards away" {
   tab.click("Remove wall")
   expect column(tab, :approved) == "" and text(tab, ".wall-sheet h2") == "Reception"
 }
+
+test "renaming a wall leaves the rest of its drawing, and so its approvals" {
+  tab = open_tab("/")
+  open_wall(tab, "D · Mail alcove")
+  tab.click("Edit drawing")
+  tab.type("Match", "Slip match")
+  tab.type("Reveal (mm)", "10")
+  tab.type("Tolerance (± mm)", "8")
+  tab.click("Save")
+  tab.click("Approve D2")
+  tab.click("Edit drawing")
+  tab.type("Name", "Post room")
+  tab.click("Save")
+  expect text(tab, ".wall-sheet hgroup > *") == "Post room | 4 panels · Slip match · 2,100 mm high"
+  expect column(tab, :drawn) == "D1 D3 D4"
+}

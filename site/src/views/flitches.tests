@@ -54,3 +54,16 @@ test "only a flitch that no wall uses can be removed" {
   expect text(tab, ".flitch h3")
     == "W-214 · Walnut, plain sliced | O-88 · White oak, quarter sliced"
 }
+
+test "editing a flitch changes just what was typed" {
+  tab = open_tab("/")
+  tab.click(role(:tab, "Veneer"))
+  tab.click("Edit O-88")
+  expect tab.value("Longest skip") == "4"
+  tab.type("Longest skip", "1")
+  tab.click("Save")
+  expect text(tab, "#flitch-1 h3") == "O-88 · White oak, quarter sliced"
+  expect text(tab, "#flitch-1 hgroup p")
+    == "Neighbors still match with up to 1 leaf skipped between them."
+  expect text(tab, "#flitch-1 .tally li") == "9 spare | 3 reserved | 4 cut | 0 spent"
+}

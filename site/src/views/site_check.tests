@@ -49,3 +49,10 @@ test "a wall that's all cut can't be redrawn to fit" {
   expect tab.has_text(css("#site-check"), "No uncut panel can take that up.")
   expect tab.texts(css(".caption small"))[0] == "Set 42 mm too wide"
 }
+
+test "redrawing to fit keeps the wall's name" {
+  tab = open_tab("/")
+  open_wall(tab, "B · Elevator hall")
+  tab.click("Redraw evenly")
+  expect text(tab, ".wall-sheet h2") == "Elevator hall"
+}

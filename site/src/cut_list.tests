@@ -1,0 +1,17 @@
+import ./rules/repair
+import ./sample
+
+test "each row has its own wall's sizes, flitch and match, under the right heading" {
+  var job = sample.lobby()
+  plan = repair.for_damage(job, 0, 3) else panic("A4 has a spare")
+  plan.apply(edit job, 0)
+  sheet = as_csv(job)
+  lines = sheet.lines()
+  expect lines[0].ends_with("Panel,Wall,Width (mm),Height (mm),Flitch,Leaf,Face")
+  expect lines[1..] == [
+    "A4,Reception,800,2400,W-214,7,Turned over",
+    "C5,Lounge,600,2100,O-88,6,As sliced",
+    "C6,Lounge,600,2100,O-88,7,As sliced",
+    "C7,Lounge,600,2100,O-88,8,As sliced",
+  ]
+}
