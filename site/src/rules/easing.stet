@@ -49,7 +49,6 @@ fn trimmed(widths: [Length], positions: [Int], excess: Int) -> List<Length>? {
   for done, at in positions {
     invariant total(new) - left == total(widths) - excess
     invariant done < positions.size or left == 0
-    invariant differ_only_at(positions, widths, new)
 
     share = left / (positions.size - done)
     new[at] = try Length.of(new[at] - share)

@@ -46,19 +46,22 @@ pub spec fn is_redrawn(before: Wall, after: Wall, name: Str, drawing: Drawing) -
 pub spec fn is_refaced(before: Wall, after: Wall, leaves: [Leaf?]) -> Bool {
   changes_only_panels(before, after)
     and leaves.size == before.panels.size
-    and every at in 0..leaves.size {
-      (was, leaf) = (before.panels[at], leaves[at])
-      after.panels[at]
-        == if is_scrapped(was, leaf) {
-          stage = if agrees_with_site(before) { Stage.measured } else { Stage.approved }
-          Panel { ..was, leaf, stage, is_remake: true }
-        } else if was.is_cut()
-            and any other in 0..leaves.size { is_scrapped(before.panels[other], leaves[other]) } {
-              Panel { ..was, stage: :cut }
-            } else {
-              Panel { ..was, leaf }
-            }
-    }
+    and every at in 0..leaves.size { after.panels.get(at) == once_refaced(before, leaves, at) }
+}
+
+spec fn once_refaced(wall: Wall, leaves: [Leaf?], at: Int) -> Panel {
+  require 0 <= at < leaves.size and leaves.size == wall.panels.size
+
+  (was, leaf) = (wall.panels[at], leaves[at])
+  has_remake = any other in 0..leaves.size { is_scrapped(wall.panels[other], leaves[other]) }
+  if is_scrapped(was, leaf) {
+    stage = if agrees_with_site(wall) { Stage.measured } else { Stage.approved }
+    Panel { ..was, leaf, stage, is_remake: true }
+  } else if was.is_cut() and has_remake {
+    Panel { ..was, stage: :cut }
+  } else {
+    Panel { ..was, leaf }
+  }
 }
 
 spec fn is_scrapped(panel: Panel, new_leaf: Leaf?) -> Bool {

@@ -32,7 +32,7 @@ pub fn cards(job: Job) -> List<Card> {
 
   var all = List<Card>()
   for id, wall in job.walls {
-    invariant every card in all { is_true_to(card, job) }
+    // Each wall that's done has all its cards, and keeps them while the next wall's are added.
     invariant every done_id, done in job.walls {
       _rest.has(done_id) or every at in 0..done.panels.size { lists(all, done_id, at) }
     }

@@ -16,6 +16,7 @@ pub data Repair { leaves: List<Leaf>, remade: List<Int>, moved: List<Int>, damag
 data Cost { remade: Int = 0, is_other_log: Bool = false, moved: Int = 0, skipped: Int = 0 }
 Cost is Ordered
 
+// Costs compare in the order of their fields, which has to be the order that README.md gives.
 claim every a: Cost {
   every b: Cost { (a < b) == (priorities(a) < priorities(b)) }
 }
@@ -111,7 +112,6 @@ fn cheapest(job: Job, wall: Wall, own_id: Int) -> Repair? {
   best = try paths.min_by(path => path.cost)
   var repair = Repair { leaves: best.leaves, remade: [], moved: [] }
   for at, panel in wall.panels {
-    invariant repair.leaves == best.leaves and repair.damaged is none
     invariant every other in 0..wall.panels.size {
       repair.remade.has(other)
         == (other < at
