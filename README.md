@@ -24,25 +24,42 @@ It opens on a sample lobby, where each wall has something to try.
 - **Must a finished set come back for one remake?** "Together or not at all" is taken strictly. When a finished panel is scrapped, the rest of its set returns to Cut, even from the wall, to be finished again with the remake. Those panels keep their leaves.
 - **Is a matched set one wall?** It is here. To match around a corner, give the next wall the next run. The two are then finished separately.
 - **How near is "nearby"?** Each flitch says how many leaves may be skipped between neighbors. A spare also has to keep the order, so one from past the end of a run can't go in its middle.
+- **Does a remake need a new approval if the reveal or the tolerance changed after it was first cut?** It doesn't here, since its own size and match are still those that were approved. It's held if the wall no longer fits.
 
 ## What's proved
 
-These hold for every job, and through every change that `Job` offers. The claims are in [wall.stet](site/src/rules/wall.stet) and [job.stet](site/src/rules/job.stet).
+The claims are in [wall.stet](site/src/rules/wall.stet), [job.stet](site/src/rules/job.stet) and the files beside them. Those about the page are in [app.stet](site/src/app.stet).
 
-- **No panel is cut early.** A panel never skips a stage, and loses its approval if its width or height changes. It's cut only while its wall is measured, the panels and reveals add up to that width within the tolerance, and every panel of the wall has a leaf.
-- **Each leaf is used once.** No two panels share one. A leaf that's been cut stays on its panel until it's written off, and is never on a panel again.
+These hold for every job, and through every change that `Job` offers or the page makes, including any that's added later.
+
+- **No panel is cut early.** A panel never skips a stage. Until it's cut, it loses its approval if its width changes, or its wall's height, reveal, tolerance or match. It's cut only while its wall is measured, the panels and reveals add up to that width within the tolerance, and every panel of the wall has a leaf.
+- **Each leaf is used once.** A panel's leaf is one that its flitch has, counting from 1, and no two panels share one. A leaf that's been cut stays on its panel until it's written off, and is never on a panel again.
 - **Leaves keep their order.** A wall's leaves come from one flitch and rise from left to right, and no two neighbors skip more than that flitch allows.
 - **A set is finished together.** Either all of a wall's panels have been through finishing, or none has.
-- **Nothing else holds the work.** A panel in Measured can be cut once its wall has all its leaves, and a set that's all cut can be finished.
+- **A change touches one wall at most,** and never gives out the id of a wall or a flitch that was removed.
 
-Undo and opening another job replace the whole job, so Undo can take back a cut that was entered by mistake. A saved job is checked as it's read, and refused if it breaks a rule as it stands. Its history can't be checked.
+These hold for the changes that there are today.
+
+- **Each change that `Job` offers does what was asked and no more.** [effects.stet](site/src/rules/effects.stet) says what becomes of every panel. One that's refused changes nothing.
+- **Nothing else holds the work.** Each of those changes is proved to be accepted unless a rule on this page forbids it. So a panel in Measured can be cut once its wall has all its leaves, and a set that's all cut can be finished.
+- **No leaf is written off without cause.** It was discarded, or reported damaged, or on a cut panel that was given another. Assigning or releasing a run writes off none.
+- **A repair scraps just the panels that its plan names,** besides the damaged one, if it's made on the job that it was planned for.
+- **The panels that are cleared for the saw are those that may be cut now,** and none is left out.
+- **A drawing that's offered to fit a wall fills its measured width exactly.** It leaves the cut panels alone, and the middle ones too if only the ends are redrawn.
+
+### Where the proofs stop
+
+- Undo, Redo and opening another job replace the whole job, so Undo can take back a cut that was entered by mistake. The compiler checks that nothing else saves except `change` in shop.stet, and it's proved that another job only opens after a yes.
+- The page's proof is about each job that `change` keeps. That it's then stored is only tested, and so is that a control asks for the change on its label. The proof assumes that Stet's experimental pages behave as Stet says.
+- A saved job is checked at run time, as it's read, and refused if it breaks a rule as it stands. Its history can't be checked.
+- A browser doesn't lock its storage, so if two tabs save within a few milliseconds, one change may be lost.
 
 ## What's only tested
 
-- That a repair is the cheapest, and is found whenever there is one. On generated walls of four panels and one flitch, it's compared with trying every run. Whatever it proposes goes through the proved rules.
-- Which runs are offered, and which panels a spare covers.
-- Redrawing to fit. It's proved that sharing out the difference loses no millimeter, but choosing the panels and the difference is only tested.
-- The rules in the next section, the cut list, saving, Undo, and what the page shows.
+- That a repair is the cheapest, and is found whenever there is one. The order in which costs rank is proved, but the search isn't. It's compared with trying every run on 1,000 generated jobs, which have three flitches and a wall of up to six panels that may have lost several leaves.
+- Which runs are offered, which panels a spare covers, and what the stock says of each leaf. These are tried on generated jobs too.
+- That a drawing to fit is offered when there is one, and shares out the difference evenly.
+- A wall's next step, writing the cleared panels out as a cut list, saving, Undo, tabs, and what the page shows.
 
 ## Other rules
 
@@ -51,6 +68,8 @@ Undo and opening another job replace the whole job, so Undo can take back a cut 
 - A remake keeps its approval. It restarts at Measured, or at Approved if the wall no longer fits.
 - A new measurement is always recorded. If it disagrees, panels in Measured go back to Approved. Those already cut can carry on, and the wall is flagged.
 - Changing a wall's reveal, tolerance or match sends its uncut panels back to Drawn.
+- A card can go back among Drawn, Approved and Measured, or from Installed to Finished. Cutting and finishing can't be taken back that way.
+- A flitch can't be removed, shortened or given a smaller skip if that would break a wall's run. Its name, species and slicing can always be corrected. Only a spare leaf can be discarded.
 - Panels are added and removed at the right end. A cut panel can't be resized, rematched or removed, and nor can its wall be removed. A finished set can't gain a panel.
 - Tabs of one browser share the job. A change in one clears Undo in the others.
 
