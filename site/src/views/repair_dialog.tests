@@ -76,3 +76,16 @@ test "two tabs can't both write off the same damage" {
   floor.click("Go ahead")
   expect text(office, ".outcome h3") == ""
 }
+
+test "a remake isn't cleared for the saw by a tolerance that nobody approved" {
+  tab = open_tab("/")
+  tab.type("Measured width (mm)", "6400")
+  tab.click("Record")
+  tab.click("Edit drawing")
+  tab.type("Tolerance (± mm)", "50")
+  tab.click("Save")
+  report_damage(tab, "A6")
+  tab.click("Go ahead")
+  expect column(tab, :measured) == "C5 C6 C7"
+  expect column(tab, :drawn) == "A6 A7 A8 D1 D2 D3 D4"
+}
