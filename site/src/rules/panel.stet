@@ -21,11 +21,14 @@ pub type Length = Int where 1 <= it <= 100_000, "Enter whole millimeters, from 1
 // A flitch is the stack of leaves from one log. They're numbered from 1, in the order of slicing.
 pub data Leaf is Json { flitch: Int, number: Int }
 
+// A cut panel `is_outdated` once its wall's reveal or tolerance has changed. It can carry on, but
+// it has no approval to pass on to a remake.
 pub data Panel is Json {
   width: Length,
   stage: Stage = :drawn,
   leaf: Leaf? = none,
   is_remake: Bool = false,
+  is_outdated: Bool = false,
 }
 
 pub fn Panel.has_reached(self, stage: Stage) -> Bool { Int(@stage) >= Int(stage) }

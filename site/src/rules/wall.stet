@@ -48,6 +48,7 @@ pub fn are_in_order(left: Leaf?, right: Leaf?) -> Bool {
 // A panel never skips a stage, and keeps its approval only for the drawing that was approved. It's
 // cut only while that drawing agrees with the site and its wall's run is complete. From then on it
 // keeps its size, its match and its leaf, though the reveal and the tolerance may change around it.
+// An approval that has lapsed only comes back by way of Drawn.
 pub spec fn cuts_only_when_cleared(before: Wall, after: Wall) -> Bool {
   every at in 0..after.panels.size {
     if after.panels[at].stage != :drawn {
@@ -56,8 +57,17 @@ pub spec fn cuts_only_when_cleared(before: Wall, after: Wall) -> Bool {
         and after.layout.matching == before.layout.matching
         and (before.panels[at].is_cut() or after.layout == before.layout)
         and may_become(before.panels[at], after.panels[at], before)
+        and if has_approval(after.panels[at]) {
+          after.layout == before.layout
+            and (has_approval(before.panels[at]) or before.panels[at].stage == :drawn)
+        }
     }
   }
+}
+
+// Whether this panel, or a remake of it, could reach the saw without being approved again.
+spec fn has_approval(panel: Panel) -> Bool {
+  if panel.is_cut() { not panel.is_outdated } else { panel.stage != :drawn }
 }
 
 spec fn may_become(was: Panel, now: Panel, wall: Wall) -> Bool {
