@@ -24,7 +24,6 @@ It opens on a sample lobby, where each wall has something to try.
 - **Must a finished set come back for one remake?** "Together or not at all" is taken strictly. When a finished panel is scrapped, the rest of its set returns to Cut, even from the wall, to be finished again with the remake. Those panels keep their leaves.
 - **Is a matched set one wall?** It is here. To match around a corner, give the next wall the next run. The two are then finished separately.
 - **How near is "nearby"?** Each flitch says how many leaves may be skipped between neighbors. A spare also has to keep the order, so one from past the end of a run can't go in its middle.
-- **Does a remake need a new approval if the reveal or the tolerance changed after it was first cut?** It doesn't here, since its own size and match are still those that were approved. It's held if the wall no longer fits.
 
 ## What's proved
 
@@ -32,7 +31,7 @@ The claims are in [wall.stet](site/src/rules/wall.stet), [job.stet](site/src/rul
 
 These hold for every job, and through every change that `Job` offers or the page makes, including any that's added later.
 
-- **No panel is cut early.** A panel never skips a stage. Until it's cut, it loses its approval if its width changes, or its wall's height, reveal, tolerance or match. It's cut only while its wall is measured, the panels and reveals add up to that width within the tolerance, and every panel of the wall has a leaf.
+- **No panel is cut early.** A panel never skips a stage. Until it's cut, it loses its approval if its width changes, or its wall's height, reveal, tolerance or match. If the reveal or tolerance changes after that, its remake needs a new approval. It's cut only while its wall is measured, the panels and reveals add up to that width within the tolerance, and every panel of the wall has a leaf.
 - **Each leaf is used once.** A panel's leaf is one that its flitch has, counting from 1, and no two panels share one. A leaf that's been cut stays on its panel until it's written off, and is never on a panel again.
 - **Leaves keep their order.** A wall's leaves come from one flitch and rise from left to right, and no two neighbors skip more than that flitch allows.
 - **A set is finished together.** Either all of a wall's panels have been through finishing, or none has.
@@ -65,7 +64,7 @@ These hold for the changes that there are today.
 
 - Sizes are whole millimeters. A wall has up to 40 panels, and a flitch up to 300 leaves. A panel takes one leaf, which is assumed to be large enough.
 - A repair remakes as few cut panels as it can. After that it prefers the same log, then the fewest uncut panels changing leaves, then the fewest skipped leaves. It may move the whole wall to a flitch of the same species and slicing, but never takes another wall's leaves.
-- A remake keeps its approval. It restarts at Measured, or at Approved if the wall no longer fits.
+- A remake restarts at Measured, or at Approved if the wall no longer fits, or at Drawn if the reveal or tolerance has changed since it was cut.
 - A new measurement is always recorded. If it disagrees, panels in Measured go back to Approved. Those already cut can carry on, and the wall is flagged.
 - Changing a wall's reveal, tolerance or match sends its uncut panels back to Drawn.
 - A card can go back among Drawn, Approved and Measured, or from Installed to Finished. Cutting and finishing can't be taken back that way.

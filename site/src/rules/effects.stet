@@ -25,7 +25,7 @@ pub spec fn is_measured(before: Wall, after: Wall, width: Length) -> Bool {
 }
 
 // Every panel that remains keeps its leaf, and only an uncut one whose drawing changed is back in
-// Drawn.
+// Drawn. A cut one is outdated by a new layout.
 pub spec fn is_redrawn(before: Wall, after: Wall, name: Str, drawing: Drawing) -> Bool {
   after.name == name
     and after.layout == drawing.layout
@@ -35,7 +35,8 @@ pub spec fn is_redrawn(before: Wall, after: Wall, name: Str, drawing: Drawing) -
       width = drawing.widths[at]
       after.panels[at] == match before.panels.get(at) {
         none => Panel { width, stage: :drawn, leaf: none, is_remake: false }
-        some(was) if was.is_cut() => was
+        some(was) if was.is_cut() and before.layout == after.layout => was
+        some(was) if was.is_cut() => Panel { ..was, is_outdated: true }
         some(was) if was.width == width and before.layout == after.layout => rechecked(was, after)
         some(was) => Panel { ..was, width, stage: :drawn }
       }
@@ -55,8 +56,8 @@ spec fn once_refaced(wall: Wall, leaves: [Leaf?], at: Int) -> Panel {
   (was, leaf) = (wall.panels[at], leaves[at])
   has_remake = any other in 0..leaves.size { is_scrapped(wall.panels[other], leaves[other]) }
   if is_scrapped(was, leaf) {
-    stage = if agrees_with_site(wall) { Stage.measured } else { Stage.approved }
-    Panel { ..was, leaf, stage, is_remake: true }
+    stage = if was.is_outdated { Stage.drawn } else { Stage.measured }
+    rechecked(Panel { ..was, leaf, stage, is_remake: true, is_outdated: false }, wall)
   } else if was.is_cut() and has_remake {
     Panel { ..was, stage: :cut }
   } else {

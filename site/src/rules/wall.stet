@@ -256,7 +256,11 @@ pub fn Wall.redraw(edit self, name: Str, drawing: Drawing) {
 fn Wall.redrawn(self, at: Int, drawing: Drawing) -> Panel {
   width = drawing.widths[at]
   panel = @panels.get(at) else return Panel { width }
-  is_unchanged = panel.is_cut() or (width == panel.width and drawing.layout == @layout)
+  is_unchanged = width == panel.width and drawing.layout == @layout
+  if panel.is_cut() {
+    return Panel { ..panel, is_outdated: panel.is_outdated or not is_unchanged }
+  }
+
   Panel { ..panel, width, stage: if is_unchanged { panel.stage } else { :drawn } }
 }
 
@@ -287,7 +291,8 @@ pub fn Wall.reface(edit self, leaves: [Leaf?]) {
 fn refaced(panel: Panel, leaf: Leaf?, restart: Stage, is_set_broken: Bool) -> Panel {
   if not panel.is_cut() { return Panel { ..panel, leaf } }
   if panel.leaf != leaf {
-    return Panel { ..panel, leaf, stage: restart, is_remake: true }
+    stage = if panel.is_outdated { Stage.drawn } else { restart }
+    return Panel { ..panel, leaf, stage, is_remake: true, is_outdated: false }
   }
 
   Panel { ..panel, stage: if is_set_broken { :cut } else { panel.stage } }

@@ -123,6 +123,18 @@ test "a remake is held if the wall no longer agrees with its drawing" {
   expect stages(wall) == [:approved, :cut, :cut]
 }
 
+test "a remake of an outdated panel needs one new approval, which the next remake keeps" {
+  var wall = wall_at(:cut)
+  revised = Drawing { layout: Layout { reveal: 7 }, widths: [500, 600, 700] }
+  wall.redraw("North", revised)
+  wall.redraw("South", revised)
+  wall.reface(leaves([2, 3, 5]))
+  expect stages(wall) == [:cut, :cut, :drawn]
+  for stage in [Stage.approved, :measured, :cut] { wall.move(2, stage) }
+  wall.reface(leaves([2, 3, 6]))
+  expect stages(wall) == [:cut, :cut, :measured]
+}
+
 test "a finished set can't gain a panel" {
   var wall = wall_at(:finished)
   expect wall.redraw("North", Drawing { widths: [500, 600, 700, 1] }) fails Refusal.already_finished

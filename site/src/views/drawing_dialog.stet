@@ -107,5 +107,9 @@ fn forecast(id: Int?, original: Wall?, draft: Drawing?) -> Text {
     sentences.push("{words.panel_marks(key, lapsed)} will need approving again.")
   }
 
+  if after.layout != before.layout and after.panels.any(panel => panel.is_cut()) {
+    sentences.push("If a cut panel is remade, it will need approving again.")
+  }
+
   sentences.join(" ")
 }

@@ -83,7 +83,9 @@ test "a remake isn't cleared for the saw by a tolerance that nobody approved" {
   tab.click("Record")
   tab.click("Edit drawing")
   tab.type("Tolerance (± mm)", "50")
+  expect text(tab, "dialog .alert").ends_with("is remade, it will need approving again.")
   tab.click("Save")
+  tab.reload()
   report_damage(tab, "A6")
   tab.click("Go ahead")
   expect column(tab, :measured) == "C5 C6 C7"
