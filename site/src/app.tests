@@ -48,7 +48,7 @@ test "the longest wall is repaired from the deepest flitch" {
   var job = helpers.stocked(300, 9)
   helpers.add_faced_wall(edit job, List.filled_by(40, at => 101 + at), :cut)
   tab = open_tab("/")
-  tab.store(:local, "millwork", "\{\"job\":{json.encode(job)}}")
+  tab.store(:unsent, "millwork", "\{\"job\":{json.encode(job)}}")
   report_damage(tab, "A38")
   expect text(tab, ".changes li") == "A38 leaf 138 → 141 | A39 leaf 139 → 142 | A40 leaf 140 → 143"
 }

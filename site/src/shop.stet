@@ -19,14 +19,18 @@ data Saved is Json { job: Job }
 
 var history = undo.History<Saved>.new(max_steps: 100)
 
+// Earlier builds saved here. Their job stands in until the first change, and is never written.
+live earlier = storage.slot("millwork", Saved { job: sample.lobby() })
+
+// Only :unsent keeps the last minute's work when a browser is killed.
 live store =
-  storage.slot("millwork", Saved { job: sample.lobby() }, on.outside_change: @history.clear())
+  storage.slot("millwork", @earlier.value, area: :unsent, on.outside_change: @history.clear())
 
 pub live job = @store.value.job
 pub live cards = progress.cards(@job)
 pub live can_undo = @history.can_undo()
 pub live can_redo = @history.can_redo()
-pub live is_unreadable = @store.is_unreadable
+pub live is_unreadable = @store.is_unreadable or (@store.found is none and @earlier.is_unreadable)
 
 // Makes a change as one step of Undo. If any part of it is refused, none of it is kept.
 fn change(make: pure fn(edit Job) fails Refusal) {

@@ -1,5 +1,5 @@
-import test_tabs { open_tab }
-import ./views/reading { column }
+import test_tabs { open_blank_tab, open_tab }
+import ./views/reading { column, text }
 
 with test_tabs
 
@@ -12,4 +12,44 @@ test "a cut outlasts a crash of the browser" {
   tab.store(:local, "millwork", on_disk, is_heard: false)
   tab.reload()
   expect column(tab, :measured) == "C5 C7"
+}
+
+const earlier_job = """
+  \{"job":\{"name":"Pier 9","walls":[[0,\{"name":"North",
+  "layout":\{"height":2400,"reveal":6,"tolerance":3,"matching":"book"},
+  "panels":[\{"width":600,"stage":"measured","leaf":\{"flitch":0,"number":2},"is_remake":false}],
+  "measured":600}]],
+  "flitches":[[0,\{"name":"W-1","species":"walnut","slicing":"plain","leaf_count":3,"max_skip":1}]],
+  "spent":[\{"flitch":0,"number":1}],"next_wall":1,"next_flitch":1}}
+  """
+
+test "a job that an earlier build saved opens, and can be carried on" {
+  tab = open_blank_tab()
+  tab.store(:local, "millwork", earlier_job)
+  tab.visit("/")
+  tab.click("Cut A1")
+  tab.reload()
+  expect text(tab, "h1") == "Pier 9" and column(tab, :cut) == "A1"
+}
+
+test "a saved job that can't be read is reported, until another is saved" {
+  tab = open_tab("/")
+  tab.store(each(test_tabs.TabStorageArea.local, :unsent), "millwork", "sawdust")
+  tab.reload()
+  expect text(tab, ".alert").contains("is damaged")
+  tab.click("Cut C6")
+  expect text(tab, ".alert") == ""
+}
+
+test "while storage is full the page says so, and its changes are saved once there's room" {
+  tab = open_tab("/")
+  tab.click("Approve D1")
+  tab.set_storage_full(true)
+  tab.click("Cut C5")
+  tab.click("Install A5")
+  expect tab.screen().contains("couldn't be saved")
+  tab.set_storage_full(false)
+  tab.click("Cut C7")
+  tab.reload()
+  expect column(tab, :measured) == "C6" and column(tab, :finished) == "A6 A7 A8"
 }

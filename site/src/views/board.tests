@@ -66,13 +66,6 @@ test "two tabs share the job, and neither can undo the other's work" {
   expect office.is_disabled("Undo")
 }
 
-test "a saved job that can't be read is reported" {
-  tab = open_tab("/")
-  tab.store(:local, "millwork", "sawdust")
-  tab.reload()
-  expect tab.has_text(css(".alert"), "is damaged")
-}
-
 test "the board can follow just the wall that's open" {
   tab = open_tab("/")
   tab.click("Only wall A")
