@@ -1,5 +1,5 @@
-import test_tabs { open_blank_tab, open_tab }
-import ./views/reading { column, text }
+import test_tabs { BrowserTab, open_blank_tab, open_tab }
+import ./views/reading { column, report_damage, text }
 
 with test_tabs
 
@@ -52,4 +52,30 @@ test "while storage is full the page says so, and its changes are saved once the
   tab.click("Cut C7")
   tab.reload()
   expect column(tab, :measured) == "C6" and column(tab, :finished) == "A6 A7 A8"
+}
+
+// As another tab's save is to this one, for a moment, or for as long as it's frozen.
+fn save_unheard(tab: BrowserTab, other: Job) {
+  tab.store(:unsent, "millwork", json.encode(Saved { job: other }), is_heard: false)
+}
+
+test "damage that another tab has dealt with doesn't scrap its replacement" {
+  tab = open_tab("/")
+  report_damage(tab, "A8")
+  var other = sample.lobby()
+  (repair.for_damage(other, 0, 7) else panic("A8 has a spare")).apply(edit other, 0)
+  other.move(0, 7, :cut)
+  save_unheard(tab, other)
+  tab.click("Scrap it and decide later")
+  expect text(tab, "[data-fate=spent] .ordinal") == "11"
+}
+
+test "Undo doesn't erase a cut that this tab hasn't heard of" {
+  tab = open_tab("/")
+  tab.click("Approve D1")
+  var other = sample.lobby()
+  other.move(2, 4, :cut)
+  save_unheard(tab, other)
+  tab.press("ctrl+z")
+  expect column(tab, :measured) == "C6 C7" and tab.is_disabled("Undo")
 }
