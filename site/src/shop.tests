@@ -79,3 +79,30 @@ test "Undo doesn't erase a cut that this tab hasn't heard of" {
   tab.press("ctrl+z")
   expect column(tab, :measured) == "C6 C7" and tab.is_disabled("Undo")
 }
+
+test "no press changes a job that the page hasn't shown" {
+  set_time_limit(120s)
+  presses = each(
+    "Approve D3",
+    "Cut C6",
+    "Install 4 panels",
+    "Undo",
+    "Undo > Redo",
+    "More for A8 > Report damage… > Go ahead",
+    "Veneer > W-214 leaf 7, spare > Discard it",
+    "Veneer > Edit C-31 > Remove flitch",
+    "Job > Start an empty job > Replace",
+  )
+    .split_text(" > ")
+    .list()
+  tab = open_tab("/")
+  tab.click("Approve D1")
+  for label in presses[..presses.size - 1] { tab.click(label) }
+
+  var other = sample.lobby()
+  other.measure(3, 2618)
+  save_unheard(tab, other)
+  tab.click(presses[presses.size - 1])
+  expect json.try_decode<Saved>(tab.stored(:unsent, "millwork") else "")?.job == other
+  expect text(tab, ".toast").contains("another tab")
+}
