@@ -26,6 +26,9 @@ claim before shop.keep(saved, changed) { may_follow(saved, changed) }
 claim never uses Storage.set except [shop.change, shop.step_back, shop.step_forward, shop.switch_to]
 claim before shop.switch_to(_) { dialog.confirm returned true }
 
+// Whatever saves has first looked for a newer job than the one that's shown.
+claim before Storage.set(_, _, _) { shop.is_up_to_date returned true }
+
 type Shortcut = undo | redo
 
 const commands = [

@@ -50,8 +50,18 @@ fn remember(take before: Saved) {
   if before != @store.value { @history.record(before) }
 }
 
+// A press is meant for the job that's shown. If another tab has saved a newer one, this shows that,
+// and says so.
+fn is_up_to_date() -> Bool {
+  shown = copy @job
+  @store.read_again()
+  if @job != shown { toasts.show(words.overtaken, kind: :warning) }
+  @job == shown
+}
+
 // Returns whether the change was made. If it wasn't, the person is told why.
 fn attempt(make: pure fn(edit Job) fails Refusal) -> ignorable Bool {
+  if not is_up_to_date() { return false }
   change(make) catch refusal {
     toasts.show(words.explain(refusal), kind: :warning)
     return false
@@ -61,11 +71,13 @@ fn attempt(make: pure fn(edit Job) fails Refusal) -> ignorable Bool {
 }
 
 pub fn step_back() {
+  if not is_up_to_date() { return }
   var saved = copy @store.value
   if @history.undo(edit saved) { @store.set(saved) }
 }
 
 pub fn step_forward() {
+  if not is_up_to_date() { return }
   var saved = copy @store.value
   if @history.redo(edit saved) { @store.set(saved) }
 }
@@ -115,5 +127,6 @@ pub fn rename(name: Str) { attempt(it => it.rename(name)) }
 
 // This isn't a change to the job but another in its place, so no rule compares the two.
 pub fn switch_to(other: Job) {
+  if not is_up_to_date() { return }
   remember(@store.change(saved => replace(edit saved, Saved { job: other })))
 }
