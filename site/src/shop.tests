@@ -1,5 +1,5 @@
 import test_tabs { BrowserTab, open_blank_tab, open_tab }
-import ./views/reading { column, report_damage, text }
+import ./views/reading { column, open_wall, report_damage, text }
 
 with test_tabs
 
@@ -105,4 +105,40 @@ test "no press changes a job that the page hasn't shown" {
   tab.click(presses[presses.size - 1])
   expect json.try_decode<Saved>(tab.stored(:unsent, "millwork") else "")?.job == other
   expect text(tab, ".toast").contains("another tab")
+}
+
+test "a form or a question acts only if what it was opened on hasn't changed" {
+  set_time_limit(120s)
+  presses = each(
+    "Edit drawing > Save",
+    "Edit drawing > Remove wall",
+    "Veneer > Edit C-31 > Save",
+    "Veneer > Edit C-31 > Remove flitch",
+    "Veneer > C-31 leaf 7, spare > Discard it",
+    "Job > Rename… > Save",
+    "Job > Start an empty job > Replace",
+  )
+    .split_text(" > ")
+    .list()
+  tab = open_tab("/")
+  open_wall(tab, "D · Mail alcove")
+  for label in presses[..presses.size - 1] { tab.click(label) }
+
+  // A card that moves meanwhile is no reason to refuse.
+  var other = sample.lobby()
+  other.move(3, 0, :approved)
+  is_overtaken = each(true, false)
+  if is_overtaken {
+    other.rename("Pier 9")
+    other.redraw(3, "Stair", Drawing { widths: [900] })
+    other.revise_flitch(2, Flitch { name: "M-5", leaf_count: 40, max_skip: 1 })
+  }
+
+  tab.store(:unsent, "millwork", json.encode(Saved { job: other }))
+  tab.click(presses[presses.size - 1])
+  if is_overtaken {
+    expect json.try_decode<Saved>(tab.stored(:unsent, "millwork") else "")?.job == other
+  }
+
+  expect text(tab, ".toast").contains("another tab") == is_overtaken
 }
