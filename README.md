@@ -70,7 +70,7 @@ These hold for the changes that there are today.
 - A card can go back among Drawn, Approved and Measured, or from Installed to Finished. Cutting and finishing can't be taken back that way.
 - A flitch can't be removed, shortened or given a smaller skip if that would break a wall's run. Its name, species and slicing can always be corrected. Only a spare leaf can be discarded.
 - Panels are added and removed at the right end. A cut panel can't be resized, rematched or removed, and nor can its wall be removed. A finished set can't gain a panel.
-- Tabs of one browser share the job. A change in one clears Undo in the others. A press in a tab that has fallen behind only brings it up to date.
+- Tabs of one browser share the job. A change in one clears Undo in the others. A press in a tab that has fallen behind only brings it up to date, and a form won't save over what another tab has changed since it was opened.
 
 ## The code
 

@@ -55,8 +55,17 @@ fn remember(take before: Saved) {
 fn is_up_to_date() -> Bool {
   shown = copy @job
   @store.read_again()
-  if @job != shown { toasts.show(words.overtaken, kind: :warning) }
-  @job == shown
+  is_still(shown, @job)
+}
+
+// Whether something is still as the person saw it. If it isn't, they're told.
+pub fn is_still<T: Equal>(seen: T, now: T) -> Bool {
+  if seen == now { return true }
+  toasts.show(
+    "Nothing was saved, since that has changed in another tab. Close any form, and start again.",
+    kind: :warning,
+  )
+  false
 }
 
 // Returns whether the change was made. If it wasn't, the person is told why.
@@ -123,7 +132,7 @@ pub fn remove_flitch(id: Int) -> Bool { attempt(it => it.revise_flitch(id, none)
 
 pub fn discard(leaf: Leaf) { attempt(it => it.discard(leaf)) }
 
-pub fn rename(name: Str) { attempt(it => it.rename(name)) }
+pub fn rename(name: Str) -> Bool { attempt(it => it.rename(name)) }
 
 // This isn't a change to the job but another in its place, so no rule compares the two.
 pub fn switch_to(other: Job) {

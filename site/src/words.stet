@@ -19,8 +19,6 @@ pub fn misfit(excess: Int) -> Text {
   if excess > 0 { "{mm(excess)} too wide" } else { "{mm(-excess)} too narrow" }
 }
 
-pub const overtaken = "The job has just changed in another tab. Look it over, and try again."
-
 pub fn explain(refusal: Refusal) -> Text {
   match refusal {
     :gone => "That's no longer part of this job."

@@ -13,6 +13,7 @@ import ../words { mm }
 pub view DrawingDialog(id: Int?) {
   live original = if id is some(key) { shop.job.walls.get(key) } else { none }
   live start = @original?.drawing() else Drawing { widths: [600, 600, 600, 600] }
+  var opened_on = (@original?.name, @start)
   var name: Text = @original?.name else ""
   var widths = dimensions.write(@start.widths)
   var height: Length? = @start.layout.height
@@ -22,9 +23,11 @@ pub view DrawingDialog(id: Int?) {
   live draft = read_drawing(@widths, @height, @reveal_width, @tolerance, @matching)
   live title = if id is some(key) { "Drawing of wall {words.wall_mark(key)}" } else { "New wall" }
 
+  fn is_current() -> Bool { shop.is_still(@opened_on, (@original?.name, @start)) }
+
   fn save() {
     wanted = @draft else return
-    if not shop.draw(id, unicode.trim(@name), wanted) { return }
+    if not is_current() or not shop.draw(id, unicode.trim(@name), wanted) { return }
     screen.choose_wall(id else shop.job.walls.keys().max() else 0)
     screen.close()
   }
@@ -59,7 +62,7 @@ pub view DrawingDialog(id: Int?) {
           <button
             type="button"
             class="ghost danger"
-            on.click={if shop.remove_wall(key) { screen.close() }}
+            on.click={if is_current() and shop.remove_wall(key) { screen.close() }}
           >
             "Remove wall"
           </button>

@@ -10,11 +10,14 @@ const blank = Flitch { name: "", leaf_count: 24, max_skip: 2 }
 pub view FlitchDialog(id: Int?) {
   live start = if id is some(key) { shop.job.flitches.get(key) else blank } else { blank }
   live title = if id is none { "New flitch" } else { "Edit flitch" }
+  var opened_on = @start
   var name = @start.name
   var species = @start.species
   var slicing = @start.slicing
   var leaf_count: LeafCount? = @start.leaf_count
   var max_skip: Skip? = @start.max_skip
+
+  fn is_current() -> Bool { shop.is_still(@opened_on, @start) }
 
   fn save() {
     details = Flitch {
@@ -25,7 +28,7 @@ pub view FlitchDialog(id: Int?) {
       max_skip: @max_skip else return,
     }
 
-    if shop.save_flitch(id, details) { screen.close() }
+    if is_current() and shop.save_flitch(id, details) { screen.close() }
   }
 
   <dialog.AlertDialog aria-label={@title} on.close={screen.close()}>
@@ -56,7 +59,7 @@ pub view FlitchDialog(id: Int?) {
           <button
             type="button"
             class="ghost danger"
-            on.click={if shop.remove_flitch(key) { screen.close() }}
+            on.click={if is_current() and shop.remove_flitch(key) { screen.close() }}
           >
             "Remove flitch"
           </button>

@@ -30,13 +30,14 @@ fn download() {
 action switch_to(other: Job) {
   skip if running
 
+  name = copy shop.job.name
   is_sure = await dialog.confirm(
-    "Replace {shop.job.name}?",
+    "Replace {name}?",
     detail: "This browser holds one job at a time. To keep this one, save it to a file first.",
     accept: "Replace",
     is_destructive: true,
   )
-  if is_sure {
+  if is_sure and shop.is_still(name, shop.job.name) {
     shop.switch_to(other)
     screen.choose_wall(0)
   }
@@ -83,11 +84,12 @@ pub view OpenFileDialog() {
 }
 
 pub view RenameDialog() {
+  var opened_on = shop.job.name
   var name = shop.job.name
 
   fn save() {
-    shop.rename(unicode.trim(@name))
-    screen.close()
+    if not shop.is_still(@opened_on, shop.job.name) { return }
+    if shop.rename(unicode.trim(@name)) { screen.close() }
   }
 
   <dialog.Dialog aria-label="Rename the job" on.close={screen.close()}>
