@@ -10,6 +10,12 @@ test "a run holds back spares, and steps over a spent leaf" {
   expect Run { first: leaf(2), spare_every: 2 }.leaves(job, 5) == helpers.run([2, 4, 6, 7, 9])
 }
 
+test "a flawed leaf doesn't count as the spare that's held back" {
+  var job = stocked(20, 2)
+  job.discard(leaf(3))
+  expect Run { first: leaf(1), spare_every: 2 }.leaves(job, 4) == helpers.run([1, 2, 5, 6])
+}
+
 test "an offered run avoids a gap that's too short, and a flaw that would show" {
   var job = stocked(10, 0)
   add_faced_wall(edit job, [3, 4], :drawn)
