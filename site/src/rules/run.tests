@@ -80,3 +80,17 @@ test "the runs on offer are those that could be dealt from the stack" {
     expect offered.map(offer => some(offer.last)) == expected.map(run => run[run.size - 1])
   }
 }
+
+test "wherever a spare was asked for, there's a sound leaf in the stack between the two panels" {
+  (job, period) = (crowded(u64(each(0..300))), each(1..=3))
+  for flitch_id, flitch in job.flitches {
+    for offer in offers(job, 0, flitch_id, period) {
+      assigned = offer.run.tried(job, 0) else panic("it was offered")
+      numbers = assigned.walls[0].leaves().filter_map(it => it?.number)
+      for right in period..numbers.size by period {
+        between = flitch.leaves(flitch_id)[numbers[right - 1]..numbers[right] - 1]
+        expect between.any(it => assigned.is_spare(it))
+      }
+    }
+  }
+}
