@@ -8,17 +8,21 @@ import ./refusal { Refusal }
 // since a panel in the middle of a run can only be replaced by a leaf between its neighbors'.
 pub data Run { first: Leaf, spare_every: Int? = none }
 
-// A run steps over the leaves that are spent.
+// A run steps over the leaves that are spent, for its spares as well as its panels.
 pub fn Run.leaves(self, job: Job, panel_count: Int) -> List<Leaf?> {
-  var leaves = List<Leaf?>(), leaf = copy @first
+  var leaves = List<Leaf?>(), top = copy @first
   for faced in 1..=panel_count {
-    while job.spent.has(leaf) { leaf.number += 1 }
-    leaves.push(leaf)
-    holds_spare = @spare_every is some(period) and faced % period == 0
-    leaf.number += if holds_spare { 2 } else { 1 }
+    leaves.push(deal(edit top, job))
+    if @spare_every is some(period) and faced % period == 0 { _ = deal(edit top, job) }
   }
 
   leaves
+}
+
+// Takes the next sound leaf off the stack.
+fn deal(edit top: Leaf, job: Job) -> Leaf {
+  while job.spent.has(top) { top.number += 1 }
+  replace(edit top, Leaf { ..top, number: top.number + 1 })
 }
 
 // This never scraps a panel. Once one is cut, only a repair changes the wall's leaves.

@@ -52,7 +52,7 @@ fn dealt(job: Job, id: Int, first: Leaf, spare_every: Int?) -> List<Leaf?>? {
     top = Leaf { ..first, number }
     if job.walls.any((other, wall) => other != id and wall.has_leaf(top)) { return none }
     if is_spare_due or job.spent.has(top) {
-      (skipped, is_spare_due) = (skipped + 1, false)
+      (skipped, is_spare_due) = (skipped + 1, is_spare_due and job.spent.has(top))
       if leaves.is_empty() or skipped > flitch.max_skip { return none }
       continue
     }
