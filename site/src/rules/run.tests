@@ -32,6 +32,13 @@ test "an offered run leaves another wall's spares alone" {
   expect ranges(job, long, 1).is_empty()
 }
 
+test "a wall of one panel isn't offered the spare inside another wall's run" {
+  var job = stocked(6, 1)
+  add_faced_wall(edit job, [1, 2, 4, 5], :cut)
+  id = add_bare_wall(edit job, 1)
+  expect ranges(job, id, none) == [(6, 6)]
+}
+
 test "a run can be changed or released until a panel is cut" {
   var job = stocked(10, 1)
   id = add_faced_wall(edit job, [1, 2], :measured)
