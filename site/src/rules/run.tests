@@ -101,3 +101,16 @@ test "wherever a spare was asked for, there's a sound leaf in the stack between 
     }
   }
 }
+
+test "a new wall is offered just the runs that lie wholly before or after another wall's" {
+  var job = crowded(u64(each(0..300)))
+  taken = job.walls[0].panels.filter_map(panel => panel.leaf)
+  (some(low), some(high)) = (taken.first(), taken.last()) else return
+  id = add_bare_wall(edit job, each(1..=3))
+  expected = job.flitches[low.flitch].leaves(low.flitch).filter(first => {
+    leaves = dealt(job, id, first, none) else return false
+    leaves.filter_map(it => it?.number).all(number => number < low.number or number > high.number)
+  })
+
+  expect offers(job, id, low.flitch, none).map(offer => offer.run.first) == expected
+}
