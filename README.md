@@ -63,6 +63,7 @@ These hold for the changes that there are today.
 ## Other rules
 
 - Sizes are whole millimeters. A wall has up to 40 panels, and a flitch up to 300 leaves. A panel takes one leaf, which is assumed to be large enough.
+- A run steps over flawed leaves, also to hold back a spare. None is offered that lies among another wall's leaves.
 - A repair remakes as few cut panels as it can. After that it prefers the same log, then the fewest uncut panels changing leaves, then the fewest skipped leaves. It may move the whole wall to a flitch of the same species and slicing, but never takes another wall's leaves.
 - A remake restarts at Measured, or at Approved if the wall no longer fits, or at Drawn if the reveal or tolerance has changed since it was cut.
 - A new measurement is always recorded. If it disagrees, panels in Measured go back to Approved. Those already cut can carry on, and the wall is flagged.

@@ -1,3 +1,4 @@
+import ./flitch { Flitch }
 import ./helpers { add_bare_wall, add_faced_wall, crowded, leaf, stocked }
 
 fn ranges(job: Job, id: Int, spare_every: Int?) -> List<(Int, Int)> {
@@ -37,6 +38,8 @@ test "a wall of one panel isn't offered the spare inside another wall's run" {
   add_faced_wall(edit job, [1, 2, 4, 5], :cut)
   id = add_bare_wall(edit job, 1)
   expect ranges(job, id, none) == [(6, 6)]
+  untouched = job.add_flitch(Flitch { name: "W-2", leaf_count: 6, max_skip: 1 })
+  expect offers(job, id, untouched, none).size == 6
 }
 
 test "a run can be changed or released until a panel is cut" {
