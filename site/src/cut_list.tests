@@ -1,3 +1,4 @@
+import ./rules/flitch { Flitch }
 import ./rules/repair
 import ./sample
 
@@ -14,4 +15,14 @@ test "each row has its own wall's sizes, flitch and match, under the right headi
     "C6,Lounge,600,2100,O-88,7,As sliced",
     "C7,Lounge,600,2100,O-88,8,As sliced",
   ]
+}
+
+test "a spreadsheet shows a wall's name and a log's number as they were typed" {
+  var job = sample.lobby()
+  (typed, cell) = each(("3-14", "'3-14"), ("007", "'007"), ("12E4", "'12E4"), ("Café", "Café"))
+  job.redraw(2, typed, job.walls[2].drawing())
+  job.revise_flitch(1, Flitch { ..job.flitches[1], name: typed })
+  sheet = as_csv(job)
+  expect sheet.lines()[1] == "C5,{cell},600,2100,{cell},6,As sliced"
+  expect sheet.starts_with("\u{feff}Panel,")
 }
