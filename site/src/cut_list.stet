@@ -5,7 +5,8 @@ import ./words
 
 // The list that goes to the saw. A panel that's held is left off, so it can't be cut by mistake.
 pub fn as_csv(job: Job) -> Text {
-  var sheet = csv.Writer.for_people(',')
+  // Names are :words, or a spreadsheet would take log 3-14 for a date.
+  var sheet = csv.Writer.for_people(',', [:words, :words, :general, :general, :words])
   sheet.write_row(["Panel", "Wall", "Width (mm)", "Height (mm)", "Flitch", "Leaf", "Face"])
   for card in progress.cleared(job) {
     wall = job.walls[card.place.wall]
@@ -21,5 +22,6 @@ pub fn as_csv(job: Job) -> Text {
     ])
   }
 
-  sheet.take_text()
+  // Excel needs the byte-order mark to show accents.
+  "\u{feff}{sheet.take_text()}"
 }

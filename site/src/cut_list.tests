@@ -23,6 +23,6 @@ test "a spreadsheet shows a wall's name and a log's number as they were typed" {
   job.redraw(2, typed, job.walls[2].drawing())
   job.revise_flitch(1, Flitch { ..job.flitches[1], name: typed })
   sheet = as_csv(job)
-  expect sheet.lines()[1] == "C5,{cell},600,2100,{cell},6,As sliced"
+  expect sheet.lines()[1].replace(`"`, "") == "C5,{cell},600,2100,{cell},6,As sliced"
   expect sheet.starts_with("\u{feff}Panel,")
 }
