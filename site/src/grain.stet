@@ -88,3 +88,7 @@ test "each leaf has its own figure, which is the same every time" {
   expect figure != of(Leaf { flitch: 0, number: 299 }, slicing, :full)
   expect not (figure.fine + figure.bold).contains("NaN")
 }
+
+test "a leaf has a figure whatever id a job's file gives its flitch" {
+  expect not of(Leaf { flitch: (1 << 56) - 1, number: 1 }, :plain, :thumbnail).fine.is_empty()
+}
