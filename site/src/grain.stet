@@ -32,7 +32,7 @@ pub fn of(leaf: Leaf, slicing: Slicing, detail: Detail) -> Grain {
     if ring.floor_mod(detail.ring_step) != 0 { continue }
 
     // A ring is one year's growth, so it's seeded alike in every leaf of its log.
-    var year = random.new(u64.wrap(leaf.flitch * 1009 + ring))
+    var year = random.new(u64.wrap(leaf.flitch *% 1009 +% ring))
     age = F64(ring) + year.float() * 0.7 + climb / ring_spacing
     points = match slicing {
       :plain => arch(bottom - age * ring_spacing, detail.points)
