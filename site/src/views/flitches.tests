@@ -1,4 +1,4 @@
-import test_tabs { open_tab, role }
+import test_tabs { css, open_tab, role }
 import ./reading { open_wall, report_damage, text }
 
 with test_tabs
@@ -66,4 +66,14 @@ test "editing a flitch changes just what was typed" {
   expect text(tab, "#flitch-1 hgroup p")
     == "Neighbors still match with up to 1 leaf skipped between them."
   expect text(tab, "#flitch-1 .tally li") == "9 spare | 3 reserved | 4 cut | 0 spent"
+}
+
+test "a log can't be entered twice" {
+  tab = open_tab("/")
+  tab.click(role(:tab, "Veneer"))
+  tab.click("Add a flitch")
+  tab.type("Name or log number", each("O-88", "o-88"))
+  tab.click("Save")
+  expect tab.count(css(".flitch")) == 3
+  expect text(tab, ".toast").contains("Another flitch has that name")
 }
