@@ -1,5 +1,6 @@
 // A job is its walls and the veneer that they share. The rules that span walls are kept here.
 import json { Json }
+import unicode
 import ./drawing { Drawing }
 import ./effects { changes_only_flitch, changes_only_wall, spends_just, spends_nothing }
 import ./flitch { Flitch }
@@ -31,6 +32,7 @@ pub type Job {
   claim every method { never_reuses_a_leaf(old self, self) }
   claim every method { never_cuts_early(old self, self) }
   claim every method { never_reuses_an_id(old self, self) }
+  claim every method { never_repeats_a_log(old self, self) }
   claim every method { changes_one_wall_at_most(old self, self) }
   // Each of these three claims just which leaves it spends.
   claim every method except [discard, reface, scrap] { spends_nothing(old self, self) }
@@ -129,6 +131,22 @@ spec fn never_reuses_an_id(before: Job, after: Job) -> Bool {
     and every id, _ in after.flitches { before.flitches.has(id) or id >= before.next_flitch }
 }
 
+// The shop knows a leaf by its flitch's name and its number, so two flitches of one name would send
+// it to the same leaf twice. This is about changes, so that a job that has such a pair still opens.
+spec fn never_repeats_a_log(before: Job, after: Job) -> Bool {
+  every a: Int {
+    every b: Int {
+      if a != b and share_a_name(after, a, b) { share_a_name(before, a, b) }
+    }
+  }
+}
+
+spec fn share_a_name(job: Job, a: Int, b: Int) -> Bool {
+  job.flitches.get(a) is some(one)
+    and job.flitches.get(b) is some(other)
+    and unicode.name_key(one.name) == unicode.name_key(other.name)
+}
+
 spec fn changes_one_wall_at_most(before: Job, after: Job) -> Bool {
   every a: Int {
     every b: Int {
@@ -144,6 +162,7 @@ pub spec fn may_follow(before: Job, after: Job) -> Bool {
   never_reuses_a_leaf(before, after)
     and never_cuts_early(before, after)
     and never_reuses_an_id(before, after)
+    and never_repeats_a_log(before, after)
     and changes_one_wall_at_most(before, after)
 }
 
