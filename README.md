@@ -32,7 +32,7 @@ The claims are in [wall.stet](site/src/rules/wall.stet), [job.stet](site/src/rul
 These hold for every job, and through every change that `Job` offers or the page makes, including any that's added later.
 
 - **No panel is cut early.** A panel never skips a stage. Until it's cut, it loses its approval if its width changes, or its wall's height, reveal, tolerance or match. If the reveal or tolerance changes after that, its remake needs a new approval. It's cut only while its wall is measured, the panels and reveals add up to that width within the tolerance, and every panel of the wall has a leaf.
-- **Each leaf is used once.** A panel's leaf is one that its flitch has, counting from 1, and no two panels share one. A leaf that's been cut stays on its panel until it's written off, and is never on a panel again.
+- **Each leaf is used once.** A panel's leaf is one that its flitch has, counting from 1, and no two panels share one. A leaf that's been cut stays on its panel until it's written off, and is never on a panel again. No change gives two flitches one name, even in different capitals.
 - **Leaves keep their order.** A wall's leaves come from one flitch and rise from left to right, and no two neighbors skip more than that flitch allows.
 - **A set is finished together.** Either all of a wall's panels have been through finishing, or none has.
 - **A change touches one wall at most,** and never gives out the id of a wall or a flitch that was removed.
@@ -69,7 +69,7 @@ These hold for the changes that there are today.
 - A new measurement is always recorded. If it disagrees, panels in Measured go back to Approved. Those already cut can carry on, and the wall is flagged.
 - Changing a wall's reveal, tolerance or match sends its uncut panels back to Drawn.
 - A card can go back among Drawn, Approved and Measured, or from Installed to Finished. Cutting and finishing can't be taken back that way.
-- A flitch can't be removed, shortened or given a smaller skip if that would break a wall's run. Its name, species and slicing can always be corrected. Only a spare leaf can be discarded.
+- A flitch can't be removed, shortened or given a smaller skip if that would break a wall's run. Its species and slicing can always be corrected, and so can its name, unless another flitch has the new one. Only a spare leaf can be discarded.
 - Panels are added and removed at the right end. A cut panel can't be resized, rematched or removed, and nor can its wall be removed. A finished set can't gain a panel.
 - Tabs of one browser share the job. A change in one clears Undo in the others. A press in a tab that has fallen behind only brings it up to date, and a form won't save over what another tab has changed since it was opened.
 

@@ -36,6 +36,7 @@ pub fn explain(refusal: Refusal) -> Text {
     :no_such_leaf(number) => "The flitch runs out before leaf {number}."
     :leaf_taken(number) => "Leaf {number} is already taken."
     :flitch_in_use => "A wall's run depends on this flitch, and wouldn't survive that change."
+    :name_taken => "Another flitch has that name, so the cut list couldn't tell their leaves apart."
   }
 }
 

@@ -144,8 +144,10 @@ spec fn never_repeats_a_log(before: Job, after: Job) -> Bool {
 spec fn share_a_name(job: Job, a: Int, b: Int) -> Bool {
   job.flitches.get(a) is some(one)
     and job.flitches.get(b) is some(other)
-    and unicode.name_key(one.name) == unicode.name_key(other.name)
+    and is_same_name(one.name, other.name)
 }
+
+spec fn is_same_name(a: Str, b: Str) -> Bool { unicode.name_key(a) == unicode.name_key(b) }
 
 spec fn changes_one_wall_at_most(before: Job, after: Job) -> Bool {
   every a: Int {
@@ -242,10 +244,22 @@ pub fn Job.move(edit self, id: Int, at: Int, to: Stage) {
   wall.move(at, to)
 }
 
-pub fn Job.add_flitch(edit self, take flitch: Flitch) -> Int {
-  claim not (old @flitches).has(result) and @flitches.get(result) == flitch
-  claim changes_only_flitch(old self, self, result)
+fn Job.has_flitch_named(self, name: Str) -> Bool {
+  claim result == any _, flitch in @flitches { is_same_name(flitch.name, name) }
 
+  @flitches.any((_, flitch) => unicode.name_key(flitch.name) == unicode.name_key(name))
+}
+
+pub fn Job.add_flitch(edit self, take flitch: Flitch) -> Int {
+  claim fails == old @has_flitch_named(flitch.name)
+  claim if fails { identical(self, old self) }
+  claim if succeeds {
+    not (old @flitches).has(result) and @flitches.get(result) == flitch
+  }
+
+  claim if succeeds { changes_only_flitch(old self, self, result) }
+
+  if @has_flitch_named(flitch.name) { fail Refusal.name_taken }
   @flitches[@next_flitch] = flitch
   @next_flitch += 1
   @next_flitch - 1
@@ -266,12 +280,19 @@ spec fn would_survive(wall: Wall, flitch_id: Int, details: Flitch?) -> Bool {
 // Replaces a flitch's details, or removes it if there are none, as long as no wall's run suffers.
 pub fn Job.revise_flitch(edit self, id: Int, details: Flitch?) {
   claim succeeds
-    == ((old @flitches).has(id)
+    == ((old @flitches).get(id) is some(was)
+      and (if details is some(new) {
+        is_same_name(was.name, new.name) or not (old self).has_flitch_named(new.name)
+      })
       and every _, wall in old @walls { would_survive(wall, id, details) })
   claim if fails { identical(self, old self) } else { @flitches.get(id) == details }
   claim changes_only_flitch(old self, self, id)
 
-  if not @flitches.has(id) { fail Refusal.gone }
+  current = @flitches.get(id) else fail Refusal.gone
+  if details is some(wanted) and unicode.name_key(wanted.name) != unicode.name_key(current.name) {
+    if @has_flitch_named(wanted.name) { fail Refusal.name_taken }
+  }
+
   var flitches = copy @flitches
   match details {
     some(flitch) => flitches[id] = flitch

@@ -75,6 +75,16 @@ test "a flitch can't be changed from under a wall" {
   expect job.flitches.get(0) == just_enough
 }
 
+test "a flitch can't take another's name, but a saved pair that share one can still be edited" {
+  var job = stocked(10, 1)
+  second = Flitch { name: "W-2", leaf_count: 10, max_skip: 1 }
+  id = job.add_flitch(second)
+  expect job.revise_flitch(id, Flitch { ..second, name: "w-1" }) fails Refusal.name_taken
+  job = json.decode<Job>(json.encode(job).replace("W-2", "W-1"))
+  expect job.revise_flitch(id, Flitch { ..second, name: "W-1", max_skip: 2 }) succeeds
+  expect job.revise_flitch(id, second) succeeds
+}
+
 test "a saved job reads back, unless it has been edited to break a rule" {
   var job = stocked(10, 1)
   add_faced_wall(edit job, [1, 2], :cut)

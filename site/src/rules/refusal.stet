@@ -16,3 +16,4 @@ pub type Refusal =
   | no_such_leaf(number: Int)
   | leaf_taken(number: Int)
   | flitch_in_use
+  | name_taken

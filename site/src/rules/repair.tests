@@ -46,8 +46,8 @@ test "when the log runs out, only another of the same species and slicing will d
   var job = stocked(3, 2)
   add_faced_wall(edit job, [1, 2, 3], :cut)
   walnut = Flitch { name: "W-2", leaf_count: 9, max_skip: 2 }
-  _ = job.add_flitch(Flitch { ..walnut, species: :oak })
-  _ = job.add_flitch(Flitch { ..walnut, slicing: :quarter })
+  _ = job.add_flitch(Flitch { ..walnut, name: "O-1", species: :oak })
+  _ = job.add_flitch(Flitch { ..walnut, name: "W-3", slicing: :quarter })
   expect for_damage(job, 0, 1) is none
   id = job.add_flitch(walnut)
   expect for_damage(job, 0, 1)?.leaves == walnut.leaves(id)[..3]
