@@ -70,6 +70,14 @@ pub fn next_step(wall: Wall) -> NextStep {
 pub fn move_all(edit job: Job, id: Int, positions: [Int], to: Stage) {
   claim may_follow(old job, job)
   claim changes_only_wall(old job, job, id) and spends_nothing(old job, job)
+  claim if succeeds {
+    every at in positions { stage_of(job, id, at) == to }
+  }
+
+  // Nothing is approved or cut that wasn't asked for. Only finishing takes other panels along.
+  claim every at: Int {
+    positions.has(at) or to == :finished or stage_of(job, id, at) == stage_of(old job, id, at)
+  }
 
   for at in positions {
     invariant may_follow(old job, job)
@@ -80,6 +88,8 @@ pub fn move_all(edit job: Job, id: Int, positions: [Int], to: Stage) {
     job.move(id, at, to)
   }
 }
+
+spec fn stage_of(job: Job, id: Int, at: Int) -> Stage? { job.walls.get(id)?.panels.get(at)?.stage }
 
 spec fn only_moves_to(before: Wall, after: Wall, stage: Stage) -> Bool {
   effects.changes_only_panels(before, after) and every at in 0..before.panels.size {

@@ -52,6 +52,7 @@ pub fn for_gaps(job: Job, id: Int) -> Repair? {
 
 pub fn Repair.apply(self, edit job: Job, id: Int) {
   claim may_follow(old job, job) and changes_only_wall(old job, job, id)
+  claim if succeeds { job.walls[id].leaves() == @leaves.map(leaf => some(leaf)) }
   claim if succeeds {
     every leaf: Leaf {
       job.spent.has(leaf) == ((old job).spent.has(leaf) or is_lost(leaf, (old job).walls[id], self))

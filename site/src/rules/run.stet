@@ -30,6 +30,9 @@ fn deal(edit top: Leaf, job: Job) -> Leaf {
 pub fn Run.assign(self, edit job: Job, id: Int) {
   claim may_follow(old job, job)
   claim changes_only_wall(old job, job, id) and spends_nothing(old job, job)
+  claim if succeeds {
+    job.walls[id].leaves() == @leaves(old job, job.walls[id].panels.size)
+  }
 
   job.reface(id, @leaves(job, uncut_panel_count(job, id)))
 }
@@ -38,6 +41,9 @@ pub fn Run.assign(self, edit job: Job, id: Int) {
 pub fn release(edit job: Job, id: Int) {
   claim may_follow(old job, job)
   claim changes_only_wall(old job, job, id) and spends_nothing(old job, job)
+  claim if succeeds {
+    every panel in job.walls[id].panels { panel.leaf is none }
+  }
 
   job.reface(id, List<Leaf?>.filled(uncut_panel_count(job, id), none))
 }
