@@ -24,6 +24,12 @@ It opens on a sample lobby, where each wall has something to try.
 - **Must a finished set come back for one remake?** "Together or not at all" is taken strictly. When a finished panel is scrapped, the rest of its set returns to Cut, even from the wall, to be finished again with the remake. Those panels keep their leaves.
 - **Is a matched set one wall?** It is here. To match around a corner, give the next wall the next run. The two are then finished separately.
 - **How near is "nearby"?** Each flitch says how many leaves may be skipped between neighbors. A spare also has to keep the order, so one from past the end of a run can't go in its middle.
+- **Does an approval cover the veneer?** It doesn't here. Elevator hall can be moved from walnut to cherry, and stays approved. Otherwise a new species or slicing would send its panels back to Drawn.
+- **Is an approval for a panel, or for its whole wall?** It's for a panel here. Once Elevator hall's ends are redrawn to fit, B2 can be cut before anyone approves them. Otherwise cutting would wait until no panel of the wall is in Drawn.
+- **May a flitch's species or slicing change once it's been cut from?** It may here, to mend a slip. But if the oak is relabeled as plain walnut, a repair can offer to remake Lounge in walnut. Otherwise both would be locked at the first cut.
+- **May a repair take a spare from inside another wall's run?** It may here, and doesn't say so. Otherwise it would warn, or remake more of its own wall.
+- **May a set that no longer fits be finished and installed?** It may here, and its wall is flagged. Otherwise it would be held, as cutting is.
+- **Should Undo ask before it takes back a cut?** It doesn't here, even in Veneer, where no card is seen to move. The panel goes back on the cut list, and its leaf counts as uncut.
 
 ## What's proved
 
@@ -51,6 +57,7 @@ These hold for the changes that there are today.
 
 - Undo, Redo and opening another job replace the whole job, so Undo can take back a cut that was entered by mistake. The compiler checks that nothing else saves except `change` in shop.stet, and it's proved that another job only opens after a yes.
 - The page's proof is about each job that `change` keeps. That it's then stored is only tested, and so is that a control asks for the change on its label. The proof assumes that Stet's experimental pages behave as Stet says.
+- It's proved that the page looks for a newer job before it saves. That it notices one is only tested.
 - A saved job is checked at run time, as it's read, and refused if it breaks a rule as it stands. Its history can't be checked.
 - A browser doesn't lock its storage, so if two tabs save within a few milliseconds, one change may be lost.
 
@@ -72,6 +79,8 @@ These hold for the changes that there are today.
 - A card can go back among Drawn, Approved and Measured, or from Installed to Finished. Cutting and finishing can't be taken back that way.
 - A flitch can't be removed, shortened or given a smaller skip if that would break a wall's run. Its species and slicing can always be corrected, and so can its name, unless another flitch has the new one. Only a spare leaf can be discarded.
 - Panels are added and removed at the right end. A cut panel can't be resized, rematched or removed, and nor can its wall be removed. A finished set can't gain a panel.
+- The job outlasts a crash of the browser. If it can't be read, the page says so and opens the sample. The next change replaces it, and the page has no way to get it back.
+- On the cut list, a name that a spreadsheet would take for a number or a date has a ' before it.
 - Tabs of one browser share the job. A change in one clears Undo in the others. A press in a tab that has fallen behind only brings it up to date, and a form won't save over what another tab has changed since it was opened.
 
 ## The code
