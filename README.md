@@ -37,7 +37,7 @@ The claims are in [wall.stet](site/src/rules/wall.stet), [job.stet](site/src/rul
 
 These hold for every job, and through every change that `Job` offers or the page makes, including any that's added later.
 
-- **No panel is cut early.** A panel never skips a stage. Until it's cut, it loses its approval if its width changes, or its wall's height, reveal, tolerance or match. If the reveal or tolerance changes after that, its remake needs a new approval. It's cut only while its wall is measured, the panels and reveals add up to that width within the tolerance, and every panel of the wall has a leaf.
+- **No panel is cut early.** A panel never skips a stage. Until it's cut, it loses its approval if its width changes, or its wall's height, reveal, tolerance or match. If the reveal or tolerance changes after it's cut, its remake needs a new approval. It's cut only while its wall is measured, the panels and reveals add up to that width within the tolerance, and every panel of the wall has a leaf.
 - **Each leaf is used once.** A panel's leaf is one that its flitch has, counting from 1, and no two panels share one. A leaf that's been cut stays on its panel until it's written off, and is never on a panel again. No change gives two flitches one name, even in different capitals.
 - **Leaves keep their order.** A wall's leaves come from one flitch and rise from left to right, and no two neighbors skip more than that flitch allows.
 - **A set is finished together.** Either all of a wall's panels have been through finishing, or none has.
@@ -64,7 +64,7 @@ These hold for the changes that there are today.
 ## What's only tested
 
 - That a repair is the cheapest, and is found whenever there is one. The order in which costs rank is proved, but the search isn't. It's compared with trying every run on 1,000 generated jobs, which have three flitches and a wall of up to six panels that may have lost several leaves.
-- Which runs are offered, which panels a spare covers, and what the stock says of each leaf. These are tried on generated jobs too.
+- Which runs are offered, which leaves a run takes and holds back, which panels a spare covers, and what the stock says of each leaf. These are tried on generated jobs too.
 - That a drawing to fit is offered when there is one, and shares out the difference evenly.
 - A wall's next step, writing the cleared panels out as a cut list, saving, Undo, tabs, and what the page shows.
 
