@@ -21,14 +21,9 @@ It opens on a sample lobby, where each wall has something to try.
 
 ## Open questions
 
-- **Must a finished set come back for one remake?** "Together or not at all" is taken strictly. When a finished panel is scrapped, the rest of its set returns to Cut, even from the wall, to be finished again with the remake. Those panels keep their leaves.
-- **Is a matched set one wall?** It is here. To match around a corner, give the next wall the next run. The two are then finished separately.
-- **How near is "nearby"?** Each flitch says how many leaves may be skipped between neighbors. A spare also has to keep the order, so one from past the end of a run can't go in its middle.
 - **Does an approval cover the veneer?** It doesn't here. Elevator hall can be moved from walnut to cherry, and stays approved. Otherwise a new species or slicing would send its panels back to Drawn.
 - **Is an approval for a panel, or for its whole wall?** It's for a panel here. Once Elevator hall's ends are redrawn to fit, B2 can be cut before anyone approves them. Otherwise cutting would wait until no panel of the wall is in Drawn.
-- **May a flitch's species or slicing change once it's been cut from?** It may here, to mend a slip. But if the oak is relabeled as plain walnut, a repair can offer to remake Lounge in walnut. Otherwise both would be locked at the first cut.
 - **May a repair take a spare from inside another wall's run?** It may here, and doesn't say so. Otherwise it would warn, or remake more of its own wall.
-- **May a set that no longer fits be finished and installed?** It may here, and its wall is flagged. Otherwise it would be held, as cutting is.
 - **Should Undo ask before it takes back a cut?** It doesn't here, even in Veneer, where no card is seen to move. The panel goes back on the cut list, and its leaf counts as uncut.
 
 ## What's proved
@@ -71,13 +66,17 @@ These hold for the changes that there are today.
 ## Other rules
 
 - Sizes are whole millimeters. A wall has up to 40 panels, and a flitch up to 300 leaves. A panel takes one leaf, which is assumed to be large enough.
+- One wall is one matched set. To match around a corner, give the next wall the next run. The two are then finished separately.
+- A finished set comes back whole for one remake. The rest of it returns to Cut, even from the wall, to be finished again with the remake. Those panels keep their leaves.
+- A spare is "nearby" if it's within its flitch's skip, which is how many leaves may be missing between neighbors. It also has to keep the order, so one from past the end of a run can't go in its middle.
 - A run steps over flawed leaves, also to hold back a spare. None is offered that lies among another wall's leaves.
 - A repair remakes as few cut panels as it can. After that it prefers the same log, then the fewest uncut panels changing leaves, then the fewest skipped leaves. It may move the whole wall to a flitch of the same species and slicing, but never takes another wall's leaves.
 - A remake restarts at Measured, or at Approved if the wall no longer fits, or at Drawn if the reveal or tolerance has changed since it was cut.
-- A new measurement is always recorded. If it disagrees, panels in Measured go back to Approved. Those already cut can carry on, and the wall is flagged.
+- A new measurement is always recorded. If it disagrees, panels in Measured go back to Approved. A set that no longer fits may still be finished and installed, with its wall flagged.
 - Changing a wall's reveal, tolerance or match sends its uncut panels back to Drawn.
 - A card can go back among Drawn, Approved and Measured, or from Installed to Finished. Cutting and finishing can't be taken back that way.
-- A flitch can't be removed, shortened or given a smaller skip if that would break a wall's run. Its species and slicing can always be corrected, and so can its name, unless another flitch has the new one. Only a spare leaf can be discarded.
+- A flitch can't be removed, shortened or given a smaller skip if that would break a wall's run. Its name can be corrected, unless another flitch has the new one. Only a spare leaf can be discarded.
+- A flitch's species and slicing may always be corrected. That changes the label and not the wood, so approvals stand.
 - Panels are added and removed at the right end. A cut panel can't be resized, rematched or removed, and nor can its wall be removed. A finished set can't gain a panel.
 - The job outlasts a crash of the browser. If it can't be read, the page says so and opens the sample. The next change replaces it, and the page has no way to get it back.
 - On the cut list, a name that a spreadsheet would take for a number or a date has a ' before it.
