@@ -1,5 +1,6 @@
-import test_tabs { open_tab }
-import ./reading { open_wall, text }
+import test_tabs { BrowserTab, css, open_tab, role }
+import ../rules/panel { Stage }
+import ./reading { column, marks_to_cut, open_wall, text }
 
 with test_tabs
 
@@ -35,4 +36,95 @@ test "leaves can be released, but not from a wall with a cut panel" {
   open_wall(tab, "A · Reception")
   expect text(tab, ".tally li") == "22 spare | 0 reserved | 8 cut | 0 spent"
   expect not tab.is_visible("Change leaves…")
+}
+
+// Elevator hall is open, with its five panels in Measured on W-214.
+fn open_with_b_ready() -> BrowserTab {
+  tab = open_tab("/")
+  open_wall(tab, "B · Elevator hall")
+  tab.type("Measured width (mm)", "3774")
+  tab.click("Record")
+  tab.click(css(".next", text: "Confirm 5 sizes"))
+  tab
+}
+
+// Gives the open wall a run from this flitch, and returns what the page warned of first.
+fn assign(tab: BrowserTab, flitch: Str) -> Text {
+  tab.click(css("#veneer-check button"))
+  tab.type("Flitch", flitch)
+  warning = text(tab, "dialog .alert")
+  tab.click("Assign")
+  warning
+}
+
+test "a wall that was approved in walnut isn't cut in cherry" {
+  set_time_limit(120s)
+  tab = open_with_b_ready()
+  tab.click("Change leaves…")
+  tab.type("Flitch", "C-31, Cherry")
+  tab.type("Leaves", "1 to 5")
+  warning = text(tab, "dialog .alert")
+  tab.click("Assign")
+  expect marks_to_cut(tab) == "C5 C6 C7"
+  expect column(tab, :drawn) == "B1 B2 B3 B4 B5 D1 D2 D3 D4"
+  expect text(tab, "#stage-drawn .leaf-number") == "leaf 1 | leaf 2 | leaf 3 | leaf 4 | leaf 5"
+  expect warning
+    == "This changes the veneer from plain sliced walnut to plain sliced cherry. The wall will need approving again, so all its panels go back to Drawn."
+
+  tab.click("Undo")
+  expect column(tab, :measured) == "B1 B2 B3 B4 B5 C5 C6 C7"
+  expect text(tab, "#veneer-check strong") == "W-214"
+  expect text(tab, "[data-fate=reserved] .ordinal") == "16 | 17 | 18 | 19 | 20"
+}
+
+test "a wall remembers its veneer once its leaves are released, even after a reload" {
+  set_time_limit(120s)
+  tab = open_with_b_ready()
+  tab.click("Change leaves…")
+  tab.click("Release its leaves")
+  tab.reload()
+  expect column(tab, :measured) == "B1 B2 B3 B4 B5 C5 C6 C7"
+  open_wall(tab, "B · Elevator hall")
+  (flitch, stage) = each(("C-31, Cherry", Stage.drawn), ("W-214, Walnut", Stage.measured))
+  expect assign(tab, flitch).contains("will need approving again") == (stage == :drawn)
+  expect column(tab, stage).starts_with("B1 B2 B3 B4 B5")
+}
+
+test "another log or a first run keeps the approvals, but another slicing doesn't" {
+  set_time_limit(120s)
+  tab = open_with_b_ready()
+  tab.click(role(:tab, "Veneer"))
+  for (name, slicing) in [("W-300", "Plain sliced"), ("W-301", "Quarter sliced")] {
+    tab.click("Add a flitch")
+    tab.type("Name or log number", name)
+    tab.type("Slicing", slicing)
+    tab.type("Leaves", "10")
+    tab.click("Save")
+  }
+
+  tab.click(role(:tab, "Shop"))
+  expect assign(tab, "W-300, Walnut") == ""
+  expect column(tab, :measured) == "B1 B2 B3 B4 B5 C5 C6 C7"
+  expect assign(tab, "W-301, Walnut").contains("from plain sliced walnut to quarter sliced walnut")
+  expect column(tab, :drawn) == "B1 B2 B3 B4 B5 D1 D2 D3 D4"
+
+  open_wall(tab, "D · Mail alcove")
+  tab.click(css(".next", text: "Approve 4 drawings"))
+  expect assign(tab, "C-31, Cherry") == ""
+  expect column(tab, :approved) == "D1 D2 D3 D4"
+}
+
+test "correcting a flitch moves no card, and its walls then have the corrected veneer" {
+  set_time_limit(120s)
+  tab = open_with_b_ready()
+  board = Stage.all.map(stage => column(tab, stage))
+  tab.click(role(:tab, "Veneer"))
+  tab.click("Edit W-214")
+  tab.type("Species", "Cherry")
+  tab.click("Save")
+  tab.click(role(:tab, "Shop"))
+  expect Stage.all.map(stage => column(tab, stage)) == board
+  expect assign(tab, "C-31, Cherry") == ""
+  expect text(tab, "#veneer-check strong") == "C-31"
+  expect Stage.all.map(stage => column(tab, stage)) == board
 }
