@@ -15,6 +15,9 @@ pub table Slicing | label: Str {
   quarter         | "Quarter sliced"
 }
 
+// What an approval says of the wood. Any log of the same veneer will do.
+pub data Veneer is Json { species: Species, slicing: Slicing }
+
 pub type LeafCount = Int where 1 <= it <= 300, "Enter from 1 to 300 leaves."
 pub type Skip = Int where 0 <= it <= 9, "Enter from 0 to 9 leaves."
 
@@ -27,6 +30,8 @@ pub data Flitch is Json {
   leaf_count: LeafCount,
   max_skip: Skip,
 }
+
+pub fn Flitch.veneer(self) -> Veneer { Veneer { species: @species, slicing: @slicing } }
 
 // A flitch doesn't know its own id, which is its key in the job.
 pub fn Flitch.leaves(self, id: Int) -> List<Leaf> {

@@ -3,7 +3,7 @@ import json { Json }
 import unicode
 import ./drawing { Drawing }
 import ./effects { changes_only_flitch, changes_only_wall, spends_just, spends_nothing }
-import ./flitch { Flitch }
+import ./flitch { Flitch, Veneer }
 import ./panel { Leaf, Length, Stage }
 import ./refusal { Refusal }
 import ./wall { Wall, are_in_order, cuts_only_when_cleared, may_move, may_redraw }
@@ -31,6 +31,7 @@ pub type Job {
   claim every _, wall in @walls { has_close_neighbors(wall, @flitches) }
   claim every method { never_reuses_a_leaf(old self, self) }
   claim every method { never_cuts_early(old self, self) }
+  claim every method { never_swaps_an_approved_veneer(old self, self) }
   claim every method { never_reuses_an_id(old self, self) }
   claim every method { never_repeats_a_log(old self, self) }
   claim every method { changes_one_wall_at_most(old self, self) }
@@ -123,6 +124,18 @@ spec fn never_cuts_early(before: Job, after: Job) -> Bool {
   }
 }
 
+// A wall that moves to a flitch of another veneer is all in Drawn. Giving up its leaves first is no
+// way around that, since a wall without any keeps the veneer that it had.
+spec fn never_swaps_an_approved_veneer(before: Job, after: Job) -> Bool {
+  every id, wall in after.walls {
+    if before.walls.get(id) is some(earlier) and before.veneer_of(earlier) is some(approved) {
+      after.veneer_of(wall) == approved
+        or (wall.flitch_id() is some(log)
+          and (earlier.flitch_id() == log or every panel in wall.panels { panel.stage == :drawn }))
+    }
+  }
+}
+
 // A wall's id is in its panels' marks, and a flitch's is in the record of its spent leaves.
 spec fn never_reuses_an_id(before: Job, after: Job) -> Bool {
   after.next_wall >= before.next_wall
@@ -163,6 +176,7 @@ spec fn changes_one_wall_at_most(before: Job, after: Job) -> Bool {
 pub spec fn may_follow(before: Job, after: Job) -> Bool {
   never_reuses_a_leaf(before, after)
     and never_cuts_early(before, after)
+    and never_swaps_an_approved_veneer(before, after)
     and never_reuses_an_id(before, after)
     and never_repeats_a_log(before, after)
     and changes_one_wall_at_most(before, after)
@@ -316,6 +330,16 @@ pub fn Job.revise_flitch(edit self, id: Int, details: Flitch?) {
 }
 
 pub fn Job.flitch_of(self, wall: Wall) -> Flitch? { @flitches.get(try wall.flitch_id()) }
+
+// It's none for a wall that has never had leaves.
+pub fn Job.veneer_of(self, wall: Wall) -> Veneer? {
+  claim if wall.flitch_id() is none { result == wall.last_veneer }
+  claim if wall.flitch_id() is some(id) and @flitches.get(id) is some(flitch) {
+    result?.species == flitch.species and result?.slicing == flitch.slicing
+  }
+
+  if @flitch_of(wall) is some(flitch) { flitch.veneer() } else { wall.last_veneer }
+}
 
 pub fn Job.is_spare(self, leaf: Leaf) -> Bool {
   claim result == is_in_stack(self, leaf)

@@ -2,14 +2,17 @@
 import json { Json }
 import ./drawing { Drawing, Layout, max_panels }
 import ./effects
+import ./flitch { Veneer }
 import ./panel { Leaf, Length, Panel, Stage }
 import ./refusal { Refusal }
 
+// While a wall has no leaves, `last_veneer` is the veneer that it had as it lost them.
 pub type Wall {
   pub readonly name: Text,
   pub readonly layout: Layout,
   pub readonly panels: List<Panel>,
   pub readonly measured: Length? = none,
+  pub readonly last_veneer: Veneer? = none,
 }
   claim 1 <= @panels.size <= max_panels
   // No panel gets past Approved on a wall that hasn't been measured.
@@ -122,7 +125,14 @@ pub fn Wall.leaves(self) -> List<Leaf?> {
   @panels.map(panel => panel.leaf)
 }
 
-pub fn Wall.flitch_id(self) -> Int? { @panels.filter_map(panel => panel.leaf).first()?.flitch }
+pub fn Wall.flitch_id(self) -> Int? {
+  claim (result is none) == every panel in @panels { panel.leaf is none }
+  claim every panel in @panels {
+    if panel.leaf is some(leaf) { result == leaf.flitch }
+  }
+
+  @panels.filter_map(panel => panel.leaf).first()?.flitch
+}
 
 pub fn Wall.is_flipped(self, at: Int) -> Bool { @layout.matching == :book and at % 2 == 1 }
 
@@ -249,7 +259,7 @@ pub fn Wall.redraw(edit self, name: Str, drawing: Drawing) {
 
   var panels = List.filled_by(drawing.widths.size, at => @redrawn(at, drawing))
   if not agree(panels, drawing.layout, @measured) { panels = panels.map(called_back) }
-  self = Wall { name, layout: drawing.layout, panels, measured: @measured }
+  self = Wall { ..self, name, layout: drawing.layout, panels }
 }
 
 // An approval is for one drawing, so a panel whose drawing changes needs a new one.
