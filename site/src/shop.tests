@@ -32,6 +32,14 @@ test "a job that an earlier build saved opens, and can be carried on" {
   expect text(tab, "h1") == "Pier 9" and column(tab, :cut) == "A1"
 }
 
+test "in an earlier build's job, a wall has its flitch's veneer, or none if it has no leaves" {
+  (leaf, stage) = each((`{"flitch":0,"number":2}`, Stage.drawn), ("null", Stage.measured))
+  var opened = json.decode<Saved>(earlier_job.replace(`{"flitch":0,"number":2}`, leaf)).job
+  oak = opened.add_flitch(Flitch { name: "O-1", species: :oak, leaf_count: 3, max_skip: 1 })
+  Run { first: Leaf { flitch: oak, number: 1 } }.assign(edit opened, 0)
+  expect opened.walls[0].panels[0].stage == stage
+}
+
 test "a saved job that can't be read is reported, until another is saved" {
   tab = open_tab("/")
   tab.store(each(test_tabs.TabStorageArea.local, :unsent), "millwork", "sawdust")

@@ -1,5 +1,5 @@
 // How the page names things.
-import ./rules/flitch { Flitch }
+import ./rules/flitch { Flitch, Veneer }
 import ./rules/progress { NextStep }
 import ./rules/refusal { Refusal }
 
@@ -70,6 +70,9 @@ pub fn leaves(count: Int) -> Text { count.with_noun("leaf", "leaves") }
 pub fn timber(flitch: Flitch) -> Text {
   "{flitch.species.label}, {flitch.slicing.label.lower_ascii()}"
 }
+
+// As in "plain sliced walnut".
+pub fn veneer(kind: Veneer) -> Text { "{kind.slicing.label} {kind.species.label}".lower_ascii() }
 
 pub fn skip_rule(flitch: Flitch) -> Text {
   if flitch.max_skip == 0 { return "No leaf may be skipped between neighbors." }

@@ -1,5 +1,6 @@
 // What each change does, and what it leaves alone. Only claims use these.
 import ./drawing { Drawing }
+import ./flitch { Flitch }
 import ./job { Job }
 import ./panel { Leaf, Length, Panel, Stage }
 import ./wall { Wall, agrees_with_site }
@@ -44,10 +45,20 @@ pub spec fn is_redrawn(before: Wall, after: Wall, name: Str, drawing: Drawing) -
 }
 
 // Only a cut panel that loses its leaf is remade, and only then does the rest of its set come back.
-pub spec fn is_refaced(before: Wall, after: Wall, leaves: [Leaf?]) -> Bool {
+// Leaves of another veneer send every panel back to Drawn.
+pub spec fn is_refaced(
+  before: Wall,
+  after: Wall,
+  leaves: [Leaf?],
+  flitches: Map<Int, Flitch>,
+) -> Bool {
+  is_other_veneer = before.veneer(flitches) is some(had) and after.veneer(flitches) != had
   changes_only_panels(before, after)
     and leaves.size == before.panels.size
-    and every at in 0..leaves.size { after.panels.get(at) == once_refaced(before, leaves, at) }
+    and every at in 0..leaves.size {
+      panel = once_refaced(before, leaves, at)
+      after.panels.get(at) == if is_other_veneer { Panel { ..panel, stage: :drawn } } else { panel }
+    }
 }
 
 spec fn once_refaced(wall: Wall, leaves: [Leaf?], at: Int) -> Panel {

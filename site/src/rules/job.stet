@@ -3,7 +3,7 @@ import json { Json }
 import unicode
 import ./drawing { Drawing }
 import ./effects { changes_only_flitch, changes_only_wall, spends_just, spends_nothing }
-import ./flitch { Flitch, Veneer }
+import ./flitch { Flitch }
 import ./panel { Leaf, Length, Stage }
 import ./refusal { Refusal }
 import ./wall { Wall, are_in_order, cuts_only_when_cleared, may_move, may_redraw }
@@ -128,8 +128,8 @@ spec fn never_cuts_early(before: Job, after: Job) -> Bool {
 // way around that, since a wall without any keeps the veneer that it had.
 spec fn never_swaps_an_approved_veneer(before: Job, after: Job) -> Bool {
   every id, wall in after.walls {
-    if before.walls.get(id) is some(earlier) and before.veneer_of(earlier) is some(approved) {
-      after.veneer_of(wall) == approved
+    if before.walls.get(id) is some(earlier) and earlier.veneer(before.flitches) is some(approved) {
+      wall.veneer(after.flitches) == approved
         or (wall.flitch_id() is some(log)
           and (earlier.flitch_id() == log or every panel in wall.panels { panel.stage == :drawn }))
     }
@@ -235,7 +235,11 @@ pub fn Job.redraw(edit self, id: Int, name: Str, drawing: Drawing) {
   claim changes_only_wall(old self, self, id)
 
   edit wall = @walls.get(id) else fail Refusal.gone
+  had = wall.veneer(@flitches)
   wall.redraw(name, drawing)
+
+  // The panels that were removed may have had the last of its leaves.
+  wall.remember(had)
 }
 
 pub fn Job.measure(edit self, id: Int, width: Length) {
@@ -331,16 +335,6 @@ pub fn Job.revise_flitch(edit self, id: Int, details: Flitch?) {
 
 pub fn Job.flitch_of(self, wall: Wall) -> Flitch? { @flitches.get(try wall.flitch_id()) }
 
-// It's none for a wall that has never had leaves.
-pub fn Job.veneer_of(self, wall: Wall) -> Veneer? {
-  claim if wall.flitch_id() is none { result == wall.last_veneer }
-  claim if wall.flitch_id() is some(id) and @flitches.get(id) is some(flitch) {
-    result?.species == flitch.species and result?.slicing == flitch.slicing
-  }
-
-  if @flitch_of(wall) is some(flitch) { flitch.veneer() } else { wall.last_veneer }
-}
-
 pub fn Job.is_spare(self, leaf: Leaf) -> Bool {
   claim result == is_in_stack(self, leaf)
 
@@ -384,7 +378,10 @@ pub fn Job.reface(edit self, id: Int, leaves: [Leaf?]) {
   claim succeeds == ((old @walls).get(id) is some(was) and may_reface(old self, was, leaves))
   claim if fails { identical(self, old self) }
   claim if succeeds { @walls.get(id) is some(now) and now.leaves() == leaves }
-  claim if succeeds { effects.is_refaced((old @walls)[id], @walls[id], leaves) }
+  claim if succeeds {
+    effects.is_refaced((old @walls)[id], @walls[id], leaves, @flitches)
+  }
+
   claim changes_only_wall(old self, self, id)
   claim if succeeds {
     every leaf: Leaf {
@@ -404,7 +401,7 @@ pub fn Job.reface(edit self, id: Int, leaves: [Leaf?]) {
   }
 
   spend_replaced(edit @spent, wall, leaves)
-  wall.reface(leaves)
+  wall.reface(leaves, @flitches)
   prove every other_id, other in @walls {
     other_id == id or (share_no_leaf(wall, other) and share_no_leaf(other, wall))
   }
@@ -469,7 +466,7 @@ pub fn Job.scrap(edit self, id: Int, at: Int) {
   claim if fails { identical(self, old self) } else { spends_just(old self, self, damaged) }
   claim changes_only_wall(old self, self, id)
   claim if succeeds {
-    effects.is_refaced((old @walls)[id], @walls[id], @walls[id].leaves())
+    effects.is_refaced((old @walls)[id], @walls[id], @walls[id].leaves(), @flitches)
   }
 
   claim if succeeds {
@@ -482,8 +479,11 @@ pub fn Job.scrap(edit self, id: Int, at: Int) {
   wall = @walls.get(id) else fail Refusal.gone
   panel = wall.panels.get(at) else fail Refusal.gone
   leaf = panel.leaf else fail Refusal.no_leaf
+  prove every other_id, other in @walls { other_id == id or not other.has_leaf(leaf) }
+
   var leaves = wall.leaves()
   leaves[at] = none
   @reface(id, leaves)
+  prove not @walls[id].has_leaf(leaf)
   if not @spent.has(leaf) { @discard(leaf) }
 }

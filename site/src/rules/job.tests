@@ -110,3 +110,36 @@ test "a saved job reads back, unless it has been edited to break a rule" {
   )
   expect json.try_decode<Job>(saved.replace(sound, broken)) is none
 }
+
+type Loss = released | scrapped | scrapped_once_cut | redrawn
+
+test "however a wall loses its leaves, it remembers the veneer that it then had" {
+  var job = stocked(10, 1)
+  loss = Loss.all[each(0..4)]
+  id = add_faced_wall(edit job, [1, 2], if loss == :scrapped_once_cut { :cut } else { :approved })
+  if loss == :released { job.reface(id, [none, none]) } else { job.scrap(id, 0) }
+  if loss is :scrapped | :scrapped_once_cut { job.scrap(id, 1) }
+  if loss == :redrawn { job.redraw(id, "Wall", Drawing { widths: [600] }) }
+
+  // Nothing that happens meanwhile makes it forget.
+  walnut = copy job.flitches[0]
+  job.revise_flitch(0, each(none, some(Flitch { ..walnut, species: :cherry })))
+  job.redraw(id, "Renamed", job.walls[id].drawing())
+  job = json.decode_strict<Job>(json.encode(job))
+
+  species = each(walnut.species, :cherry)
+  other = job.add_flitch(Flitch { ..walnut, name: "F-2", species })
+  count = job.walls[id].panels.size
+  job.reface(id, walnut.leaves(other)[..count].map(it => some(it)))
+  expect job.walls[id].panels.all(panel => (panel.stage == :drawn) == (species == :cherry))
+}
+
+test "cut panels that are remade in another veneer start again at Drawn" {
+  var job = stocked(2, 0)
+  id = add_faced_wall(edit job, [1, 2], :installed)
+  oak = Flitch { name: "O-1", species: :oak, leaf_count: 2, max_skip: 0 }
+  other = job.add_flitch(oak)
+  job.reface(id, oak.leaves(other).map(it => some(it)))
+  expect job.walls[id].panels.all(panel => panel.stage == :drawn and panel.is_remake)
+  expect spent_numbers(job) == [1, 2]
+}

@@ -105,7 +105,7 @@ fn cheapest(job: Job, wall: Wall, own_id: Int) -> Repair? {
   own = try job.flitches.get(own_id)
   var paths = List<Path>()
   for id, flitch in job.flitches {
-    if flitch.species != own.species or flitch.slicing != own.slicing { continue }
+    if flitch.veneer() != own.veneer() { continue }
     start = Path { cost: Cost { is_other_log: id != own_id } }
     paths.append(paths_through(job, wall, id, flitch, start))
   }

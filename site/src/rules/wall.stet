@@ -2,7 +2,7 @@
 import json { Json }
 import ./drawing { Drawing, Layout, max_panels }
 import ./effects
-import ./flitch { Veneer }
+import ./flitch { Flitch, Veneer }
 import ./panel { Leaf, Length, Panel, Stage }
 import ./refusal { Refusal }
 
@@ -132,6 +132,21 @@ pub fn Wall.flitch_id(self) -> Int? {
   }
 
   @panels.filter_map(panel => panel.leaf).first()?.flitch
+}
+
+// It's none for a wall that has never had leaves.
+pub fn Wall.veneer(self, flitches: Map<Int, Flitch>) -> Veneer? {
+  claim if @flitch_id() is none { result == @last_veneer }
+  claim if @flitch_id() is some(id) and flitches.get(id) is some(flitch) {
+    result?.species == flitch.species and result?.slicing == flitch.slicing
+  }
+
+  flitches.get(@flitch_id() else return @last_veneer)?.veneer()
+}
+
+// Follows any change that may have taken the wall's last leaf, and is given the veneer from before.
+pub fn Wall.remember(edit self, veneer: Veneer?) {
+  @last_veneer = if @flitch_id() is none { veneer } else { none }
 }
 
 pub fn Wall.is_flipped(self, at: Int) -> Bool { @layout.matching == :book and at % 2 == 1 }
@@ -275,20 +290,22 @@ fn Wall.redrawn(self, at: Int, drawing: Drawing) -> Panel {
 }
 
 // Gives each panel a leaf, or none. A cut panel whose leaf changes has to be made again, and then
-// the rest of a finished set goes back to be finished with it.
-pub fn Wall.reface(edit self, leaves: [Leaf?]) {
+// the rest of a finished set goes back to be finished with it. Another veneer needs a new approval.
+pub fn Wall.reface(edit self, leaves: [Leaf?], flitches: Map<Int, Flitch>) {
   require leaves.size == @panels.size
   proved require every right in 0..leaves.size {
     every left in 0..right { are_in_order(leaves[left], leaves[right]) }
   }
 
-  claim effects.is_refaced(old self, self, leaves)
+  claim effects.is_refaced(old self, self, leaves, flitches)
+  claim if @flitch_id() is none { @last_veneer == old @veneer(flitches) }
   claim @panels.size == leaves.size
   claim every at in 0..leaves.size { @panels[at].leaf == leaves[at] }
   claim every at in 0..leaves.size {
     @panels[at].is_cut() == (old @panels[at].is_cut() and old @panels[at].leaf == leaves[at])
   }
 
+  had = @veneer(flitches)
   restart = if @fits() { Stage.measured } else { Stage.approved }
   is_set_broken = any at in 0..leaves.size {
     @panels[at].is_cut() and @panels[at].leaf != leaves[at]
@@ -296,6 +313,10 @@ pub fn Wall.reface(edit self, leaves: [Leaf?]) {
 
   @panels =
     List.filled_by(leaves.size, at => refaced(@panels[at], leaves[at], restart, is_set_broken))
+  @remember(had)
+  if had is not none and @veneer(flitches) != had {
+    @panels = @panels.map(panel => Panel { ..panel, stage: :drawn })
+  }
 }
 
 fn refaced(panel: Panel, leaf: Leaf?, restart: Stage, is_set_broken: Bool) -> Panel {

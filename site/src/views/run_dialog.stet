@@ -49,6 +49,9 @@ pub view RunDialog(id: Int) {
       </label>
     </div>
     if @chosen?.tried(shop.job, id) is some(job) {
+      if veneer_warning(shop.job, job, id) is some(warning) {
+        <p class="alert warning" role="status">{warning}</p>
+      }
       <Spread job={job} id={id} is_preview/>
     } else {
       <p class="alert warning">
@@ -78,4 +81,11 @@ fn first_with_room(job: Job, id: Int) -> Int {
   ids.first_where(flitch_id => not run.offers(job, id, flitch_id, none).is_empty())
     else ids.first()
     else 0
+}
+
+fn veneer_warning(before: Job, after: Job, id: Int) -> Text? {
+  had = try (try before.walls.get(id)).veneer(before.flitches)
+  has = try (try after.walls.get(id)).veneer(after.flitches)
+  if had == has { return none }
+  "This changes the veneer from {words.veneer(had)} to {words.veneer(has)}. The wall will need approving again, so all its panels go back to Drawn."
 }
