@@ -1,5 +1,5 @@
 import test_tabs { css, open_tab }
-import ./reading { column, open_wall, text }
+import ./reading { column, marks_to_cut, open_wall, text }
 
 with test_tabs
 
@@ -14,6 +14,26 @@ test "a wall that doesn't fit is redrawn, approved again and released" {
   tab.click(css(".next", text: "Approve 2 drawings"))
   tab.click(css(".next", text: "Confirm 5 sizes"))
   expect column(tab, :measured) == "B1 B2 B3 B4 B5 C5 C6 C7"
+}
+
+test "no panel of a wall is cut while another is in Drawn" {
+  set_time_limit(120s)
+  tab = open_tab("/")
+  open_wall(tab, "B · Elevator hall")
+  tab.click("Redraw the ends")
+  tab.click("Confirm B2")
+  for end in ["B1", "B5"] {
+    expect marks_to_cut(tab) == "C5 C6 C7" and not tab.is_visible("Cut B2")
+    expect text(tab, "#stage-measured .hold") == "Wall not approved"
+    tab.click("Approve {end}")
+  }
+
+  expect marks_to_cut(tab) == "B2 C5 C6 C7"
+  tab.click("More for C7")
+  tab.click("Back to Drawn")
+  expect marks_to_cut(tab) == "B2"
+  tab.click("Cut B2")
+  expect column(tab, :measured) == "C5 C6" and column(tab, :cut) == "B2 C1 C2 C3 C4"
 }
 
 test "a new measurement pulls panels back from the saw, and Undo restores the old one" {
