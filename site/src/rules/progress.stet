@@ -110,6 +110,11 @@ pub fn cleared(job: Job) -> List<Card> {
     }
   }
 
+  // Nothing goes to the saw that a neighbor's rejected drawing could still spoil.
+  claim every card in result {
+    every panel in job.walls[card.place.wall].panels { panel.has_reached(:approved) }
+  }
+
   cards(job).filter(card => card.panel.stage == :measured and card.hold is none)
 }
 

@@ -49,9 +49,9 @@ pub fn are_in_order(left: Leaf?, right: Leaf?) -> Bool {
 }
 
 // A panel never skips a stage, and keeps its approval only for the drawing that was approved. It's
-// cut only while that drawing agrees with the site and its wall's run is complete. From then on it
-// keeps its size, its match and its leaf, though the reveal and the tolerance may change around it.
-// An approval that has lapsed only comes back by way of Drawn.
+// cut only while its whole wall is approved, agrees with the site and has a complete run. From then
+// on it keeps its size, its match and its leaf, though the reveal and the tolerance may change
+// around it. An approval that has lapsed only comes back by way of Drawn.
 pub spec fn cuts_only_when_cleared(before: Wall, after: Wall) -> Bool {
   every at in 0..after.panels.size {
     if after.panels[at].stage != :drawn {
@@ -82,7 +82,8 @@ spec fn may_become(was: Panel, now: Panel, wall: Wall) -> Bool {
 }
 
 spec fn is_ready_to_cut(wall: Wall) -> Bool {
-  agrees_with_site(wall) and every panel in wall.panels { panel.leaf is not none }
+  agrees_with_site(wall)
+    and every panel in wall.panels { panel.stage != :drawn and panel.leaf is not none }
 }
 
 pub spec fn agrees_with_site(wall: Wall) -> Bool {
