@@ -22,7 +22,6 @@ It opens on a sample lobby, where each wall has something to try.
 ## Open questions
 
 - **Should a correction reach a wall that has given up that flitch's leaves?** It doesn't here, since the wall remembers the veneer that it then had. Release Elevator hall's leaves, correct W-214 to cherry, and give it W-214 again: it goes back to Drawn, after a warning, though the wood is the same. A walnut log would keep its approvals. Otherwise it would remember the flitch too, and follow its label.
-- **Is an approval for a panel, or for its whole wall?** It's for a panel here. Once Elevator hall's ends are redrawn to fit, B2 can be cut before anyone approves them. Otherwise cutting would wait until no panel of the wall is in Drawn.
 - **May a repair take a spare from inside another wall's run?** It may here, and doesn't say so. Otherwise it would warn, or remake more of its own wall.
 - **Should Undo ask before it takes back a cut?** It doesn't here, even in Veneer, where no card is seen to move. The panel goes back on the cut list, and its leaf counts as uncut.
 
@@ -32,7 +31,7 @@ The claims are in [wall.stet](site/src/rules/wall.stet), [job.stet](site/src/rul
 
 These hold for every job, and through every change that `Job` offers or the page makes, including any that's added later.
 
-- **No panel is cut early.** A panel never skips a stage. Until it's cut, it loses its approval if its width changes, or its wall's height, reveal, tolerance or match. If the reveal or tolerance changes after it's cut, its remake needs a new approval. It's cut only while its wall is measured, the panels and reveals add up to that width within the tolerance, and every panel of the wall has a leaf.
+- **No panel is cut early.** A panel never skips a stage. Until it's cut, it loses its approval if its width changes, or its wall's height, reveal, tolerance or match. If the reveal or tolerance changes after it's cut, its remake needs a new approval. It's cut, or cleared for the saw, only while no panel of its wall is in Drawn, the wall is measured, the panels and reveals add up to that width within the tolerance, and every panel of the wall has a leaf.
 - **No approval survives a move to another veneer.** A wall's veneer is the species and slicing of its flitch. If it loses all its leaves, by any means, it remembers the veneer that it then had. When it's given leaves of another, all its panels go back to Drawn.
 - **Each leaf is used once.** A panel's leaf is one that its flitch has, counting from 1, and no two panels share one. A leaf that's been cut stays on its panel until it's written off, and is never on a panel again. No change gives two flitches one name, even in different capitals.
 - **Leaves keep their order.** A wall's leaves come from one flitch and rise from left to right, and no two neighbors skip more than that flitch allows.
@@ -42,7 +41,7 @@ These hold for every job, and through every change that `Job` offers or the page
 These hold for the changes that there are today.
 
 - **Each change that `Job` offers does what was asked and no more.** [effects.stet](site/src/rules/effects.stet) says what becomes of every panel. Another log of the same veneer keeps the approvals, and so does a run for a wall that has no veneer yet. A change that's refused changes nothing.
-- **Nothing else holds the work.** Each of those changes is proved to be accepted unless a rule on this page forbids it. So a panel in Measured can be cut once its wall has all its leaves, and a set that's all cut can be finished.
+- **Nothing else holds the work.** Each of those changes is proved to be accepted unless a rule on this page forbids it. So a panel in Measured can be cut once its wall has all its leaves and approvals, a size can be confirmed while a neighbor is in Drawn, and a set that's all cut can be finished.
 - **A change of several steps does what was asked, if it's accepted.** Moving several panels moves just those, or their whole set into finishing. A repair lays the leaves of its plan, and releasing a run leaves none.
 - **No leaf is written off without cause.** It was discarded, or reported damaged, or on a cut panel that was given another. Assigning or releasing a run writes off none.
 - **A repair scraps just the panels that its plan names,** besides the damaged one, if it's made on the job that it was planned for.
@@ -77,6 +76,7 @@ These hold for the changes that there are today.
 - A new measurement is always recorded. If it disagrees, panels in Measured go back to Approved. A set that no longer fits may still be finished and installed, with its wall flagged.
 - Changing a wall's reveal, tolerance or match sends its uncut panels back to Drawn.
 - The page warns before a run changes a wall's veneer. In a job from before walls remembered theirs, a wall without leaves counts as never having had any.
+- A card says "Wall not approved" if all that holds it is another panel in Drawn. Panels that are already cut stay as they are.
 - A card can go back among Drawn, Approved and Measured, or from Installed to Finished. Cutting and finishing can't be taken back that way.
 - A flitch can't be removed, shortened or given a smaller skip if that would break a wall's run. Its name can be corrected, unless another flitch has the new one. Only a spare leaf can be discarded.
 - A flitch's species and slicing may always be corrected. That changes the label and not the wood, so approvals stand.

@@ -27,6 +27,7 @@ pub fn explain(refusal: Refusal) -> Text {
     :misfit(excess) => "Cutting is held, since the drawing is {misfit(excess)} for the wall."
     :no_leaf => "A panel needs a leaf of veneer before it's cut."
     :run_incomplete => "Cutting is held until every panel of this wall has a leaf."
+    :wall_not_approved => "Cutting is held until every panel of this wall is approved."
     :set_not_cut => "A matched set enters finishing together, and this one isn't all cut yet."
     :already_cut(at) => "Panel {at + 1} is already cut. To make it again, report it as damaged."
     :already_finished =>
@@ -47,6 +48,7 @@ pub fn hold(refusal: Refusal) -> Text {
     :misfit(excess) => "Set {misfit(excess)}"
     :no_leaf => "Needs a leaf"
     :run_incomplete => "Gap in the run"
+    :wall_not_approved => "Wall not approved"
     :set_not_cut => "Waits for its set"
     else => explain(refusal)
   }

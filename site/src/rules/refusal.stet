@@ -8,6 +8,7 @@ pub type Refusal =
   | misfit(excess: Int)
   | no_leaf
   | run_incomplete
+  | wall_not_approved
   | set_not_cut
   | already_cut(position: Int)
   | already_finished

@@ -207,6 +207,8 @@ pub fn Wall.hold(self, at: Int, to: Stage) -> Refusal? {
     :cut if panel.leaf is none => :no_leaf
     // Filling a gap may shift the neighbors' leaves, which is only free while they're uncut.
     :cut if @panels.any(other => other.leaf is none) => :run_incomplete
+    // The wall's fit depends on every panel's drawing, and one in Drawn may yet be rejected.
+    :cut if @panels.any(other => other.stage == :drawn) => :wall_not_approved
     :finished if not @panels.all(other => other.is_cut()) => :set_not_cut
     else => none
   }

@@ -20,7 +20,7 @@ fn wall_at(stage: Stage) -> Wall {
 
 fn stages(wall: Wall) -> List<Stage> { wall.panels.map(panel => panel.stage) }
 
-test "cutting waits for an approval, a measurement that agrees, and a leaf" {
+test "cutting waits for every approval, a measurement that agrees, and a leaf" {
   var wall = drawn_wall()
   expect wall.move(0, :cut) fails Refusal.skips(:approved)
   wall.move(0, :approved)
@@ -32,8 +32,13 @@ test "cutting waits for an approval, a measurement that agrees, and a leaf" {
   wall.move(0, :measured)
   expect wall.move(0, :cut) fails Refusal.no_leaf
   wall.reface(leaves([1, 2, 3]), flitches())
+  for other in [1, 2] {
+    expect wall.move(0, :cut) fails Refusal.wall_not_approved
+    wall.move(other, :approved)
+  }
+
   wall.move(0, :cut)
-  expect stages(wall) == [:cut, :drawn, :drawn]
+  expect stages(wall) == [:cut, :approved, :approved]
 }
 
 test "the tolerance counts in both directions, and includes its ends" {
@@ -147,5 +152,9 @@ test "a finished set can't gain a panel" {
 test "nothing is cut while the run has a gap" {
   var wall = wall_at(:measured)
   wall.reface(leaves([2, 3]) + [none], flitches())
+  expect wall.move(0, :cut) fails Refusal.run_incomplete
+
+  // A missing approval is only named if nothing else holds the panel.
+  wall.move(1, :drawn)
   expect wall.move(0, :cut) fails Refusal.run_incomplete
 }
