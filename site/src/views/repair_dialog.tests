@@ -1,5 +1,5 @@
-import test_tabs { open_tab }
-import ./reading { column, report_damage, text }
+import test_tabs { BrowserTab, open_tab }
+import ./reading { column, open_wall, report_damage, text }
 
 with test_tabs
 
@@ -90,4 +90,41 @@ test "a remake isn't cleared for the saw by a tolerance that nobody approved" {
   tab.click("Go ahead")
   expect column(tab, :measured) == "C5 C6 C7"
   expect column(tab, :drawn) == "A6 A7 A8 D1 D2 D3 D4"
+}
+
+// Wall B has leaves 12, 14, 16, 18 and 20.
+fn open_with_spares_in_b() -> BrowserTab {
+  tab = open_tab("/")
+  open_wall(tab, "B · Elevator hall")
+  tab.click("Change leaves…")
+  tab.type("Hold back a spare", "After every 1 panel")
+  tab.type("Leaves", "12 to 20")
+  tab.click("Assign")
+  tab
+}
+
+test "a repair says when it takes another wall's spare, and may still go ahead" {
+  set_time_limit(120s)
+  tab = open_with_spares_in_b()
+  report_damage(tab, "A4")
+  expect text(tab, ".changes li") == "A4 leaf 6 → 7" and text(tab, "dialog .alert") == ""
+  tab.click("Cancel")
+  report_damage(tab, "A8")
+  expect text(tab, ".changes li") == "A8 leaf 11 → 13"
+  expect text(tab, "dialog .alert")
+    == "Leaf 13 is a spare in Elevator hall's run. B1 will no longer have a spare near enough."
+  tab.click("Go ahead")
+  open_wall(tab, "B · Elevator hall")
+  expect text(tab, ".cover") == "There's a spare near enough for B2, B3, B4 or B5."
+}
+
+test "completing a run names each spare that it takes from another wall" {
+  set_time_limit(120s)
+  tab = open_with_spares_in_b()
+  report_damage(tab, "A7")
+  tab.click("Scrap it and decide later")
+  tab.click("Complete the run…")
+  expect text(tab, ".changes li") == "A7 no leaf → 13 | A8 leaf 11 → 15"
+  expect text(tab, "dialog .alert")
+    == "Leaves 13 and 15 are spares in Elevator hall's run. B1 and B2 will no longer have a spare near enough."
 }
