@@ -79,6 +79,13 @@ spec fn names_its_remakes(repair: Repair, wall: Wall) -> Bool {
   }
 }
 
+// `leaves` are the spares that a repair takes from between another wall's first and last leaves,
+// and `uncovered` has the positions on that wall that had a spare near enough and no longer will.
+pub data Inroad { key wall: Int, leaves: List<Leaf>, uncovered: List<Int> }
+
+// What the other walls lose by a repair to wall `id`, given the job before it and after.
+pub fn inroads(_before: Job, _after: Job, _id: Int) -> List<Inroad> { [] }
+
 // The panels that a spare leaf could replace without touching a neighbor.
 pub fn covered(job: Job, wall: Wall) -> List<Int> {
   flitch = job.flitch_of(wall) else return []

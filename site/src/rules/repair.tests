@@ -1,3 +1,4 @@
+import random
 import ./helpers { add_faced_wall, crowded, leaf, stocked }
 import ./panel { Stage }
 
@@ -185,5 +186,67 @@ test "completing a run gets the best of any matching flitch" {
   match job.walls[0].panels.filter_map(panel => panel.leaf).last() {
     some(kept) => expect_best(job, kept.flitch, for_gaps(job, 0))
     none => expect for_gaps(job, 0) is none
+  }
+}
+
+// Three walls share a flitch, with spares inside their runs. The runs may weave through each other,
+// and some have gaps. A repair may also move to a second flitch.
+fn woven(seed: u64) -> Job {
+  var dice = random.new(seed), job = stocked(18, 3)
+  _ = job.add_flitch(Flitch { name: "W-2", leaf_count: 4, max_skip: 0 })
+  while job.walls.size < 3 {
+    var numbers: List<Int> = [1 + dice.below(18)]
+    for at in 0..dice.below(5) { numbers.push(numbers[at] + 1 + dice.below(3)) }
+    if not numbers.all(number => job.is_spare(leaf(number))) { continue }
+    id = add_faced_wall(edit job, numbers, if dice.below(2) == 0 { :cut } else { :measured })
+    for at in 0..numbers.size {
+      if dice.below(6) == 0 { job.scrap(id, at) }
+    }
+  }
+
+  job
+}
+
+// Whether a run could go on from this leaf, a panel at a time, to the next that the wall has.
+fn joins_up(wall: Wall, at: Int, number: Int, way: Int) -> Bool {
+  next = wall.panels.get(at + way) else return true
+  [1, 2, 3, 4].any(step => match next.leaf {
+    some(had) => had.number == number + step * way
+    none => joins_up(wall, at + way, number + step * way, way)
+  })
+}
+
+fn has_cover(job: Job, wall: Wall, at: Int) -> Bool {
+  any number in 1..=18 {
+    job.is_spare(leaf(number)) and joins_up(wall, at, number, -1) and joins_up(wall, at, number, 1)
+  }
+}
+
+test "a repair owns up to each spare and each panel's cover that it takes from another wall" {
+  before = woven(u64(each(0..1000)))
+  for damaged in 0..before.walls[0].panels.size {
+    var after = copy before, expected = List<Inroad>()
+    (for_damage(before, 0, damaged) else for_gaps(before, 0) else continue).apply(edit after, 0)
+    for id in [1, 2] {
+      wall = before.walls[id]
+      numbers = wall.leaves().filter_map(it => it?.number)
+      var inroad = Inroad { wall: id, leaves: [], uncovered: [] }
+      (some(low), some(high)) = (numbers.min(), numbers.max()) else continue
+      for number in low..high {
+        if before.is_spare(leaf(number)) and not after.is_spare(leaf(number)) {
+          inroad.leaves.push(leaf(number))
+        }
+      }
+
+      for at in 0..wall.panels.size {
+        if has_cover(before, wall, at) and not has_cover(after, wall, at) {
+          inroad.uncovered.push(at)
+        }
+      }
+
+      if not inroad.leaves.is_empty() { expected.push(inroad) }
+    }
+
+    expect inroads(before, after, 0) == expected
   }
 }
