@@ -22,7 +22,6 @@ It opens on a sample lobby, where each wall has something to try.
 ## Open questions
 
 - **Should a correction reach a wall that has given up that flitch's leaves?** It doesn't here, since the wall remembers the veneer that it then had. Release Elevator hall's leaves, correct W-214 to cherry, and give it W-214 again: it goes back to Drawn, after a warning, though the wood is the same. A walnut log would keep its approvals. Otherwise it would remember the flitch too, and follow its label.
-- **May a repair take a spare from inside another wall's run?** It may here, and doesn't say so. Otherwise it would warn, or remake more of its own wall.
 - **Should Undo ask before it takes back a cut?** It doesn't here, even in Veneer, where no card is seen to move. The panel goes back on the cut list, and its leaf counts as uncut.
 
 ## What's proved
@@ -60,7 +59,7 @@ These hold for the changes that there are today.
 ## What's only tested
 
 - That a repair is the cheapest, and is found whenever there is one. The order in which costs rank is proved, but the search isn't. It's compared with trying every run on 1,000 generated jobs, which have three flitches and a wall of up to six panels that may have lost several leaves.
-- Which runs are offered, which leaves a run takes and holds back, which panels a spare covers, and what the stock says of each leaf. These are tried on generated jobs too.
+- Which runs are offered, which leaves a run takes and holds back, which panels a spare covers, what a repair takes from other walls, and what the stock says of each leaf. These are tried on generated jobs too.
 - That a drawing to fit is offered when there is one, and shares out the difference evenly.
 - A wall's next step, writing the cleared panels out as a cut list, saving, Undo, tabs, and what the page shows.
 
@@ -72,6 +71,7 @@ These hold for the changes that there are today.
 - A spare is "nearby" if it's within its flitch's skip, which is how many leaves may be missing between neighbors. It also has to keep the order, so one from past the end of a run can't go in its middle.
 - A run steps over flawed leaves, also to hold back a spare. None is offered that lies among another wall's leaves.
 - A repair remakes as few cut panels as it can. After that it prefers the same log, then the fewest uncut panels changing leaves, then the fewest skipped leaves. It may move the whole wall to a flitch of the same species and slicing, but never takes another wall's leaves.
+- A repair may take a spare from between another wall's first and last leaves. The page first names each such leaf, that wall, and any of its panels that had a spare near enough and no longer will. Beside a gap in a run, a spare is near enough if the run could go on from it to the wall's next leaf.
 - A remake restarts at Measured, or at Approved if the wall no longer fits, or at Drawn if the reveal or tolerance has changed since it was cut.
 - A new measurement is always recorded. If it disagrees, panels in Measured go back to Approved. A set that no longer fits may still be finished and installed, with its wall flagged.
 - Changing a wall's reveal, tolerance or match sends its uncut panels back to Drawn.

@@ -81,9 +81,12 @@ pub fn skip_rule(flitch: Flitch) -> Text {
   "Neighbors still match with up to {leaves(flitch.max_skip)} skipped between them."
 }
 
-// As in "A1, A2 and A3".
 pub fn panel_marks(wall_id: Int, positions: [Int], conjunction: Str = "and") -> Text {
-  var marks = positions.map(at => panel_mark(wall_id, at))
-  last = marks.pop() else return ""
-  if marks.is_empty() { last } else { "{marks.join(", ")} {conjunction} {last}" }
+  series(positions.map(at => panel_mark(wall_id, at)), conjunction: conjunction)
+}
+
+// As in "A1, A2 and A3".
+pub fn series(take items: List<Text>, conjunction: Str = "and") -> Text {
+  last = items.pop() else return ""
+  if items.is_empty() { last } else { "{items.join(", ")} {conjunction} {last}" }
 }

@@ -84,7 +84,20 @@ spec fn names_its_remakes(repair: Repair, wall: Wall) -> Bool {
 pub data Inroad { key wall: Int, leaves: List<Leaf>, uncovered: List<Int> }
 
 // What the other walls lose by a repair to wall `id`, given the job before it and after.
-pub fn inroads(_before: Job, _after: Job, _id: Int) -> List<Inroad> { [] }
+pub fn inroads(before: Job, after: Job, id: Int) -> List<Inroad> {
+  taken =
+    after.walls[id].panels.filter_map(panel => panel.leaf).filter(leaf => before.is_spare(leaf))
+  var found = List<Inroad>()
+  for other_id, other in before.walls {
+    leaves = taken.filter(leaf => other.surrounds(leaf))
+    if other_id == id or leaves.is_empty() { continue }
+    still_covered = covered(after, other)
+    uncovered = covered(before, other).filter(at => not still_covered.has(at))
+    found.push(Inroad { wall: other_id, leaves, uncovered })
+  }
+
+  found
+}
 
 // The panels that a spare leaf could replace without touching a neighbor.
 pub fn covered(job: Job, wall: Wall) -> List<Int> {
@@ -92,18 +105,28 @@ pub fn covered(job: Job, wall: Wall) -> List<Int> {
   spares = flitch.leaves(wall.flitch_id() else return []).filter(leaf => job.is_spare(leaf))
   var positions = List<Int>()
   for at in 0..wall.panels.size {
-    (left, right) = (wall.panels.get(at - 1)?.leaf, wall.panels.get(at + 1)?.leaf)
-    if spares.any(spare => can_follow(left, spare, flitch) and can_follow(spare, right, flitch)) {
-      positions.push(at)
-    }
+    (left, to_left) = nearest_leaf(wall, at, -1)
+    (right, to_right) = nearest_leaf(wall, at, 1)
+    is_covered = spares.any(spare => {
+      can_follow(left, spare, to_left, flitch) and can_follow(spare, right, to_right, flitch)
+    })
+
+    if is_covered { positions.push(at) }
   }
 
   positions
 }
 
-fn can_follow(left: Leaf?, right: Leaf?, flitch: Flitch) -> Bool {
+// The next leaf to one side of a panel, across any gap in the run, and how many panels away it is.
+fn nearest_leaf(wall: Wall, at: Int, side: Int) -> (Leaf?, Int) {
+  var apart = 1
+  while wall.panels.get(at + side * apart) is some(panel) and panel.leaf is none { apart += 1 }
+  (wall.panels.get(at + side * apart)?.leaf, apart)
+}
+
+fn can_follow(left: Leaf?, right: Leaf?, panels_apart: Int, flitch: Flitch) -> Bool {
   (some(a), some(b)) = (left, right) else return true
-  0 < b.number - a.number <= flitch.max_skip + 1
+  panels_apart <= b.number - a.number <= panels_apart * (flitch.max_skip + 1)
 }
 
 fn cheapest(job: Job, wall: Wall, own_id: Int) -> Repair? {

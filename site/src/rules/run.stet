@@ -68,9 +68,7 @@ pub fn offers(job: Job, id: Int, flitch_id: Int, spare_every: Int?) -> List<Offe
   wall = job.walls.get(id) else return []
   stack = (job.flitches.get(flitch_id) else return []).leaves(flitch_id)
   stack.filter(leaf => job.is_free_for(wall, leaf)).filter_map(first => {
-    if job.walls.any((other_id, other) => other_id != id and surrounds(other, first)) {
-      return none
-    }
+    if job.walls.any((other_id, other) => other_id != id and other.surrounds(first)) { return none }
 
     run = Run { first, spare_every }
     last = try (try run.tried(copy job, id)).walls[id].panels.last()?.leaf
@@ -78,10 +76,4 @@ pub fn offers(job: Job, id: Int, flitch_id: Int, spare_every: Int?) -> List<Offe
     is_clear = covered.all(leaf => job.is_free_for(wall, leaf) or job.spent.has(leaf))
     if is_clear { Offer { run, last } } else { none }
   })
-}
-
-fn surrounds(wall: Wall, leaf: Leaf) -> Bool {
-  taken = wall.panels.filter_map(panel => panel.leaf)
-  (some(low), some(high)) = (taken.first(), taken.last()) else return false
-  low.flitch == leaf.flitch and low.number < leaf.number < high.number
 }

@@ -3,7 +3,7 @@ import widgets/dialog
 import ../rules/job { Job }
 import ../rules/panel { Panel }
 import ../rules/progress { Place }
-import ../rules/repair { Repair }
+import ../rules/repair { Inroad, Repair }
 import ../rules/wall { Wall }
 import ../screen
 import ../shop
@@ -74,6 +74,9 @@ view Outcome(id: Int, wall: Wall, plan: Repair) {
     <h3>{headline(id, plan)}</h3>
     <p>{reasons(job, wall, repaired).join(" ")}</p>
   </div>
+  for inroad in repair.inroads(shop.job, job, id) {
+    <p class="alert warning">{inroad_warning(job, inroad)}</p>
+  }
   <Spread job={job} id={id} is_preview>
     view over(at) {
       if wall.panels.get(at)?.leaf == plan.leaves.get(at) { return }
@@ -118,4 +121,17 @@ fn reasons(job: Job, wall: Wall, repaired: Wall) -> List<Text> {
   }
 
   sentences
+}
+
+fn inroad_warning(job: Job, inroad: Inroad) -> Text {
+  numbers = words.series(inroad.leaves.map(leaf => "{leaf.number}"))
+  spares = if inroad.leaves.size == 1 {
+    "Leaf {numbers} is a spare"
+  } else {
+    "Leaves {numbers} are spares"
+  }
+
+  taken = "{spares} in {job.walls[inroad.wall].name}'s run."
+  if inroad.uncovered.is_empty() { return taken }
+  "{taken} {panel_marks(inroad.wall, inroad.uncovered)} will no longer have a spare near enough."
 }
