@@ -1,5 +1,5 @@
-import test_tabs { css, open_tab }
-import ./reading { column, open_wall }
+import test_tabs { css, open_tab, role }
+import ./reading { column, open_wall, text }
 
 with test_tabs
 
@@ -56,6 +56,25 @@ test "Undo goes back a change at a time, and a press that changed nothing isn't 
   expect column(tab, :measured) == "C5 C6 C7" and column(tab, :drawn) == "D2 D3 D4"
   tab.press("ctrl+z")
   expect column(tab, :drawn) == "D1 D2 D3 D4" and tab.is_disabled("Undo")
+}
+
+test "Undo asks before it takes back a cut, and Redo doesn't" {
+  set_time_limit(120s)
+  tab = open_tab("/")
+  open_wall(tab, "C · Lounge")
+  tab.click(css(".next", text: "Cut 3 panels"))
+  for (answer, cut) in [("Cancel", "C1 C2 C3 C4 C5 C6 C7"), ("Undo the cut", "C1 C2 C3 C4")] {
+    tab.click(role(:tab, "Veneer"))
+    tab.press("ctrl+z")
+    expect text(tab, "dialog h2") == "Undo the cutting of C5, C6 and C7?"
+    tab.click(answer)
+    tab.click(role(:tab, "Shop"))
+    expect column(tab, :cut) == cut
+  }
+
+  expect column(tab, :measured) == "C5 C6 C7"
+  tab.click("Redo")
+  expect column(tab, :cut) == "C1 C2 C3 C4 C5 C6 C7"
 }
 
 test "two tabs share the job, and neither can undo the other's work" {
