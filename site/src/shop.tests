@@ -1,4 +1,4 @@
-import test_tabs { BrowserTab, open_blank_tab, open_tab }
+import test_tabs { BrowserTab, css, open_blank_tab, open_tab }
 import ./views/reading { column, open_wall, report_damage, text }
 
 with test_tabs
@@ -149,4 +149,54 @@ test "a form or a question acts only if what it was opened on hasn't changed" {
   }
 
   expect text(tab, ".toast").contains("another tab") == is_overtaken
+}
+
+// Some presses, and the panels that were cut by the step that Undo would then take back.
+const undone_cuts: List<(Text, Text)> = [
+  ("Cut C5", "C5"),
+  ("More for C6 > Move to Cut", "C6"),
+  ("Cut C5 > Approve D1", ""),
+  ("Cut C5 > Record", "C5"),
+  ("Cut C5 > Approve D1 > Undo", "C5"),
+  ("Cut C5 > Undo > Undo the cut > Redo", "C5"),
+  ("Cut C5 > Cut C7 > Undo > Undo the cut", "C5"),
+  ("Approve D1 > Cut C5 > Undo > Undo the cut", ""),
+  ("Install A5", ""),
+  // The rest of the set returns to Cut here, without being cut.
+  ("More for A4 > Report damage… > Go ahead", ""),
+  ("More for A4 > Report damage… > Go ahead > Cut A4", "A4"),
+  // Opening a job cuts nothing, however many cut panels it has.
+  ("Job > Start an empty job > Replace > Job > Open the sample lobby > Replace", ""),
+  ("Cut C5 > Job > Open the sample lobby > Replace", ""),
+]
+
+test "Undo asks just if the step that it takes back cut panels, however that step was reached" {
+  set_time_limit(300s)
+  (presses, marks) = undone_cuts[each(0..undone_cuts.size)]
+  tab = open_tab("/")
+  for label in presses.split_text(" > ") { tab.click(label) }
+
+  saved = tab.stored(:unsent, "millwork")
+  if each(true, false) { tab.click("Undo") } else { tab.press("ctrl+z") }
+  if marks != "" {
+    expect text(tab, "dialog h2") == "Undo the cutting of {marks}?"
+    expect tab.stored(:unsent, "millwork") == saved
+    tab.click("Undo the cut")
+  }
+
+  expect tab.stored(:unsent, "millwork") != saved and tab.count(css("dialog")) == 0
+}
+
+test "a yes to Undo doesn't erase what another tab saved while it was asking" {
+  set_time_limit(120s)
+  tab = open_tab("/")
+  tab.click("Cut C5")
+  tab.click("Undo")
+  var other = sample.lobby()
+  progress.move_all(edit other, 2, [4, 5], :cut)
+  tab.store(:unsent, "millwork", json.encode(Saved { job: other }), is_heard: each(true, false))
+  tab.click("Undo the cut")
+  expect column(tab, :measured) == "C7" and text(tab, ".toast").contains("another tab")
+  tab.press("ctrl+z")
+  expect tab.count(css("dialog")) == 0
 }
