@@ -22,7 +22,6 @@ It opens on a sample lobby, where each wall has something to try.
 ## Open questions
 
 - **Should a correction reach a wall that has given up that flitch's leaves?** It doesn't here, since the wall remembers the veneer that it then had. Release Elevator hall's leaves, correct W-214 to cherry, and give it W-214 again: it goes back to Drawn, after a warning, though the wood is the same. A walnut log would keep its approvals. Otherwise it would remember the flitch too, and follow its label.
-- **Should Undo ask before it takes back a cut?** It doesn't here, even in Veneer, where no card is seen to move. The panel goes back on the cut list, and its leaf counts as uncut.
 
 ## What's proved
 
@@ -61,7 +60,7 @@ These hold for the changes that there are today.
 - That a repair is the cheapest, and is found whenever there is one. The order in which costs rank is proved, but the search isn't. It's compared with trying every run on 1,000 generated jobs, which have three flitches and a wall of up to six panels that may have lost several leaves.
 - Which runs are offered, which leaves a run takes and holds back, which panels a spare covers, what a repair takes from other walls, and what the stock says of each leaf. These are tried on generated jobs too.
 - That a drawing to fit is offered when there is one, and shares out the difference evenly.
-- A wall's next step, writing the cleared panels out as a cut list, saving, Undo, tabs, and what the page shows.
+- A wall's next step, writing the cleared panels out as a cut list, saving, Undo and its question, tabs, and what the page shows.
 
 ## Other rules
 
@@ -81,6 +80,7 @@ These hold for the changes that there are today.
 - A flitch can't be removed, shortened or given a smaller skip if that would break a wall's run. Its name can be corrected, unless another flitch has the new one. Only a spare leaf can be discarded.
 - A flitch's species and slicing may always be corrected. That changes the label and not the wood, so approvals stand.
 - Panels are added and removed at the right end. A cut panel can't be resized, rematched or removed, and nor can its wall be removed. A finished set can't gain a panel.
+- If the step being undone cut any panels, Undo asks first, by button or keyboard, and names them. Other steps, such as opening a job that has cut panels, don't ask, and nor does Redo.
 - The job outlasts a crash of the browser. If it can't be read, the page says so and opens the sample. The next change replaces it, and the page has no way to get it back.
 - On the cut list, a name that a spreadsheet would take for a number or a date has a ' before it.
 - Tabs of one browser share the job. A change in one clears Undo in the others. A press in a tab that has fallen behind only brings it up to date, and a form won't save over what another tab has changed since it was opened.

@@ -2,6 +2,7 @@
 import json { Json }
 import storage
 import extra/undo
+import widgets/dialog
 import widgets/toasts
 import ./rules/drawing { Drawing }
 import ./rules/easing { Easing }
@@ -17,14 +18,19 @@ import ./words
 
 data Saved is Json { job: Job }
 
-var history = undo.History<Saved>.new(max_steps: 100)
+// `just_cut` has the panels that were cut by the step that led to this job. Comparing two versions
+// wouldn't tell, since a job that's opened comes with its panels already cut.
+data Version { job: Job, just_cut: List<Place> }
+
+var history = undo.History<Version>.new(max_steps: 100)
+var just_cut = List<Place>()
 
 // Earlier builds saved here. Their job stands in until the first change, and is never written.
 live earlier = storage.slot("millwork", Saved { job: sample.lobby() })
 
 // Only :unsent keeps the last minute's work when a browser is killed.
 live store =
-  storage.slot("millwork", @earlier.value, area: :unsent, on.outside_change: @history.clear())
+  storage.slot("millwork", @earlier.value, area: :unsent, on.outside_change: forget_steps())
 
 pub live job = @store.value.job
 pub live cards = progress.cards(@job)
@@ -40,14 +46,21 @@ fn change(make: pure fn(edit Job) fails Refusal) {
     Saved { job: keep(edit saved.job, changed) }
   })
 
-  remember(before)
+  remember(before.job, progress.newly_cut(before.job, @job))
 }
 
 // Returns the job that was there. A claim in app.stet compares the two, for every change.
 fn keep(edit saved: Job, take changed: Job) -> Job { replace(edit saved, changed) }
 
-fn remember(take before: Saved) {
-  if before != @store.value { @history.record(before) }
+fn remember(take before: Job, take cut: List<Place>) {
+  if before == @job { return }
+  @history.record(Version { job: before, just_cut: @just_cut })
+  @just_cut = cut
+}
+
+fn forget_steps() {
+  @history.clear()
+  @just_cut.clear()
 }
 
 // A press is meant for the job that's shown. If another tab has saved a newer one, this shows that,
@@ -79,16 +92,35 @@ fn attempt(make: pure fn(edit Job) fails Refusal) -> ignorable Bool {
   true
 }
 
-pub fn step_back() {
+pub action step_back() {
+  skip if running
+
   if not is_up_to_date() { return }
-  var saved = copy @store.value
-  if @history.undo(edit saved) { @store.set(saved) }
+  if not @just_cut.is_empty() {
+    asked_about = copy @job
+    marks = words.series(@just_cut.map(place => words.panel_mark(place.wall, place.at)))
+    is_sure = await dialog.confirm(
+      "Undo the cutting of {marks}?",
+      detail: "That puts {words.panels(@just_cut.size)} back on the cut list, to be cut again.",
+      accept: "Undo the cut",
+      is_destructive: true,
+    )
+    if not (is_sure and is_up_to_date() and is_still(asked_about, @job)) { return }
+  }
+
+  var version = Version { job: @job, just_cut: @just_cut }
+  if @history.undo(edit version) { restore(version) }
 }
 
 pub fn step_forward() {
   if not is_up_to_date() { return }
-  var saved = copy @store.value
-  if @history.redo(edit saved) { @store.set(saved) }
+  var version = Version { job: @job, just_cut: @just_cut }
+  if @history.redo(edit version) { restore(version) }
+}
+
+fn restore(version: Version) {
+  @store.set(Saved { job: version.job })
+  @just_cut = version.just_cut
 }
 
 pub fn move(place: Place, to: Stage) { attempt(it => it.move(place.wall, place.at, to)) }
@@ -137,5 +169,5 @@ pub fn rename(name: Str) -> Bool { attempt(it => it.rename(name)) }
 // This isn't a change to the job but another in its place, so no rule compares the two.
 pub fn switch_to(other: Job) {
   if not is_up_to_date() { return }
-  remember(@store.change(saved => replace(edit saved, Saved { job: other })))
+  remember(@store.change(saved => replace(edit saved.job, other)), [])
 }

@@ -121,3 +121,27 @@ pub fn cleared(job: Job) -> List<Card> {
 spec fn is_for_the_saw(wall: Wall, at: Int) -> Bool {
   may_move(wall, at, :cut) and not wall.panels[at].is_cut()
 }
+
+// The panels that a change has cut.
+pub fn newly_cut(before: Job, after: Job) -> List<Place> {
+  claim every place: Place {
+    result.has(place) == (is_cut_at(after, place) and not is_cut_at(before, place))
+  }
+
+  all = cards(after)
+  places = all.map(card => card.place)
+  prove every card in all { places.has(card.place) }
+  prove every place: Place {
+    if is_cut_at(after, place) { lists(all, place.wall, place.at) }
+  }
+
+  prove every place: Place {
+    if is_cut_at(after, place) { places.has(place) }
+  }
+
+  places.filter(place => is_cut_at(after, place) and not is_cut_at(before, place))
+}
+
+fn is_cut_at(job: Job, place: Place) -> Bool {
+  job.walls.get(place.wall)?.panels.get(place.at) is some(panel) and panel.is_cut()
+}

@@ -41,6 +41,7 @@ test "a move can be undone and redone, and outlasts a reload" {
   expect tab.is_disabled("Undo")
   tab.click("Cut C6")
   tab.press("ctrl+z")
+  tab.click("Undo the cut")
   expect column(tab, :measured) == "C5 C6 C7"
   tab.click("Redo")
   tab.reload()
@@ -53,6 +54,7 @@ test "Undo goes back a change at a time, and a press that changed nothing isn't 
   tab.click("Cut C6")
   tab.click("Record")
   tab.click("Undo")
+  tab.click("Undo the cut")
   expect column(tab, :measured) == "C5 C6 C7" and column(tab, :drawn) == "D2 D3 D4"
   tab.press("ctrl+z")
   expect column(tab, :drawn) == "D1 D2 D3 D4" and tab.is_disabled("Undo")
