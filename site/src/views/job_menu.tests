@@ -50,3 +50,16 @@ test "replacing the job asks first, and can be undone" {
   tab.click("Undo")
   expect text(tab, "h1") == "Harbor Tower lobby"
 }
+
+test "a saved job that can't be read can be kept as a file" {
+  set_time_limit(120s)
+  broken = `{"job":{"name":"Café`
+  tab = open_tab("/")
+  tab.store(:unsent, "millwork", broken)
+  tab.reload()
+  expect text(tab, "h1") == "Harbor Tower lobby"
+  expect text(tab, ".alert").contains("The next change replaces it.")
+  tab.click("Save it as a file")
+  expect tab.downloads().map(file => file.text()) == [broken]
+  expect tab.stored(:unsent, "millwork") == broken
+}
