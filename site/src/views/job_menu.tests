@@ -63,3 +63,31 @@ test "a saved job that can't be read can be kept as a file" {
   expect tab.downloads().map(file => file.text()) == [broken]
   expect tab.stored(:unsent, "millwork") == broken
 }
+
+test "whatever is wrong with a saved job, and wherever it's kept, it can be mended and opened" {
+  set_time_limit(300s)
+  var job = sample.lobby()
+  job.rename("Café 🪵")
+  job.move(2, 5, :cut)
+  sound = " \{\"job\":\r\n{json.encode(job)}}\n"
+  broken = each(
+    "",
+    sound.first_bytes(200),
+    sound.replace(`"flitch":1`, `"flitch":0`),
+    sound.replace("walnut", "teak"),
+  )
+
+  // Earlier builds saved in :local, and what they left there counts only until :unsent has a job.
+  area = each(test_tabs.TabStorageArea.local, :unsent)
+  tab = open_tab("/")
+  tab.store(:local, "millwork", "sawdust")
+  tab.store(area, "millwork", broken)
+  tab.reload()
+  tab.click("Save it as a file")
+  expect tab.downloads()[0].text() == broken and tab.stored(area, "millwork") == broken
+
+  drop_file(tab, sound)
+  tab.click("Replace")
+  expect text(tab, "h1") == "Café 🪵" and column(tab, :measured) == "C5 C7"
+  expect not tab.is_visible("Save it as a file")
+}
