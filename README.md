@@ -81,7 +81,7 @@ These hold for the changes that there are today.
 - A flitch's species and slicing may always be corrected. That changes the label and not the wood, so approvals stand.
 - Panels are added and removed at the right end. A cut panel can't be resized, rematched or removed, and nor can its wall be removed. A finished set can't gain a panel.
 - If the step being undone cut any panels, Undo asks first, by button or keyboard, and names them. Other steps, such as opening a job that has cut panels, don't ask, and nor does Redo.
-- The job outlasts a crash of the browser. If it can't be read, the page says so and opens the sample. The next change replaces it, and the page has no way to get it back.
+- The job outlasts a crash of the browser. If it can't be read, the page says so and opens the sample. It warns that the next change replaces that job, and offers it as a file, exactly as it was stored. Once that's mended, it opens like any job's file.
 - On the cut list, a name that a spreadsheet would take for a number or a date has a ' before it.
 - Tabs of one browser share the job. A change in one clears Undo in the others. A press in a tab that has fallen behind only brings it up to date, and a form won't save over what another tab has changed since it was opened.
 

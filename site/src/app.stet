@@ -12,7 +12,7 @@ import ./views/board { Board }
 import ./views/drawing_dialog { DrawingDialog }
 import ./views/flitch_dialog { FlitchDialog }
 import ./views/flitches { Flitches }
-import ./views/job_menu { OpenFileDialog, RenameDialog }
+import ./views/job_menu { OpenFileDialog, RenameDialog, UnreadableWarning }
 import ./views/repair_dialog { RepairDialog }
 import ./views/run_dialog { RunDialog }
 import ./views/schedule { Schedule }
@@ -49,11 +49,7 @@ view Page() {
   <div on.keydown={press(event)}>
     <TopBar/>
     <main>
-      if shop.is_unreadable {
-        <p class="alert warning" role="alert">
-          "The job that was saved here is damaged or breaks a shop rule, so this is the sample."
-        </p>
-      }
+      if shop.is_unreadable { <UnreadableWarning/> }
       <tabs.Panel id="rooms" class="room">
         match screen.room {
           :shop => <ShopFloor/>

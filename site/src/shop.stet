@@ -16,7 +16,9 @@ import ./rules/run { Run }
 import ./sample
 import ./words
 
-data Saved is Json { job: Job }
+const storage_key = "millwork"
+
+pub data Saved is Json { job: Job }
 
 // `just_cut` has the panels that were cut by the step that led to this job. Comparing two versions
 // wouldn't tell, since a job that's opened comes with its panels already cut.
@@ -26,17 +28,23 @@ var history = undo.History<Version>.new(max_steps: 100)
 var just_cut = List<Place>()
 
 // Earlier builds saved here. Their job stands in until the first change, and is never written.
-live earlier = storage.slot("millwork", Saved { job: sample.lobby() })
+live earlier = storage.slot(storage_key, Saved { job: sample.lobby() })
 
 // Only :unsent keeps the last minute's work when a browser is killed.
 live store =
-  storage.slot("millwork", @earlier.value, area: :unsent, on.outside_change: forget_steps())
+  storage.slot(storage_key, @earlier.value, area: :unsent, on.outside_change: forget_steps())
 
 pub live job = @store.value.job
 pub live cards = progress.cards(@job)
 pub live can_undo = @history.can_undo()
 pub live can_redo = @history.can_redo()
 pub live is_unreadable = @store.is_unreadable or (@store.found is none and @earlier.is_unreadable)
+
+// The job that can't be read, exactly as it's stored. It's none once a change has replaced it.
+pub fn unreadable_text() -> Text? {
+  if not is_up_to_date() or not @is_unreadable { return none }
+  Storage.get(if @store.is_unreadable { :unsent } else { :local }, storage_key)
+}
 
 // Makes a change as one step of Undo. If any part of it is refused, none of it is kept.
 fn change(make: pure fn(edit Job) fails Refusal) {

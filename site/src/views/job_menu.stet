@@ -27,6 +27,21 @@ fn download() {
   Files.download(File([json.encode(shop.job)], "{shop.job.name}.json"))
 }
 
+pub view UnreadableWarning() {
+  <div class="alert warning row" role="alert">
+    <span>
+      "The job that was saved here is damaged or breaks a shop rule, so this is the sample. "
+      "The next change replaces it. A file of it can be mended, and then opened from the Job menu."
+    </span>
+    <button on.click={download_unreadable()}>"Save it as a file"</button>
+  </div>
+}
+
+fn download_unreadable() {
+  stored = shop.unreadable_text() else return
+  Files.download(File([stored], "unreadable-job.json"))
+}
+
 action switch_to(other: Job) {
   skip if running
 
@@ -43,12 +58,16 @@ action switch_to(other: Job) {
   }
 }
 
-// This is strict, or any JSON that had a name in it would open as an empty job.
+// This is strict, or any JSON that had a name in it would open as an empty job. A mended job's file
+// has the form that it was stored in.
 fn read_job(contents: Str) -> Job? {
-  json.decode_strict<Job>(contents) catch _ { return none }
+  json.decode_strict<Job>(contents) catch _ {
+    (json.decode_strict<shop.Saved>(contents) catch _ { return none }).job
+  }
 }
 
 expect read_job(`{"name":"left-pad","version":"1.3.0"}`) is none
+expect read_job(`{"job":{"name":"build","steps":[]}}`) is none
 expect read_job(json.encode(Job("Empty"))) == Job("Empty")
 
 action open_file(file: File) {
