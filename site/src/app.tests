@@ -1,5 +1,6 @@
 import json
 import test_tabs { css, open_tab, role }
+import ./rules/flitch { Flitch }
 import ./rules/helpers
 import ./views/reading { column, report_damage, text }
 
@@ -51,6 +52,31 @@ test "the longest wall is repaired from the deepest flitch" {
   tab.store(:unsent, "millwork", "\{\"job\":{json.encode(job)}}")
   report_damage(tab, "A38")
   expect text(tab, ".changes li") == "A38 leaf 138 → 141 | A39 leaf 139 → 142 | A40 leaf 140 → 143"
+}
+
+test "the longest wall is warned of a lost cut, another wall's spare and a new veneer" {
+  set_time_limit(300s)
+  var job = helpers.stocked(300, 9)
+  _ = job.add_flitch(Flitch { ..job.flitches[0], name: "C-1", species: :cherry })
+  helpers.add_faced_wall(edit job, List.filled_by(40, at => 1 + at), :measured)
+  helpers.add_faced_wall(edit job, List.filled_by(40, at => 41 + 2 * at), :cut)
+  tab = open_tab("/")
+  tab.store(:unsent, "millwork", "\{\"job\":{json.encode(job)}}")
+  tab.click(css("button.next"))
+  tab.press("ctrl+z")
+
+  // Keys that are held down don't get past the question.
+  tab.press("ctrl+z")
+  expect text(tab, "dialog h2").ends_with("A38, A39 and A40?")
+  tab.click("Undo the cut")
+  report_damage(tab, "A40")
+  expect text(tab, ".alert")
+    == "Leaf 42 is a spare in Wall's run. B1 will no longer have a spare near enough."
+  for label in ["Go ahead", "Change leaves…"] { tab.click(label) }
+  tab.type("Flitch", "C-1, Cherry")
+  expect text(tab, ".alert").contains("will need approving again")
+  tab.click("Assign")
+  expect text(tab, ".stage .count") == "40 | 0 | 0 | 40 | 0 | 0"
 }
 
 test "no run of random presses makes the page panic" {

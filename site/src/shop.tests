@@ -32,6 +32,19 @@ test "a job that an earlier build saved opens, and can be carried on" {
   expect text(tab, "h1") == "Pier 9" and column(tab, :cut) == "A1"
 }
 
+test "an earlier build's job opens as it was, even if it was cut beside a panel in Drawn" {
+  neighbors = `{"width":600,"stage":"cut","leaf":{"flitch":0,"number":3}},{"width":600,"stage":"drawn","leaf":{"flitch":0,"number":4}}`
+  stored = earlier_job
+    .replace(`"is_remake":false}`, `"is_remake":false},` + neighbors)
+    .replace(`"measured":600`, `"measured":1812`)
+    .replace(`"leaf_count":3`, `"leaf_count":4`)
+  tab = open_tab("/")
+  tab.store(each(test_tabs.TabStorageArea.local, :unsent), "millwork", stored)
+  tab.reload()
+  expect Stage.all.map(stage => column(tab, stage)) == ["A3", "", "A1", "A2", "", ""]
+  expect text(tab, "#stage-measured .hold") == "Wall not approved"
+}
+
 test "in an earlier build's job, a wall has its flitch's veneer, or none if it has no leaves" {
   (leaf, stage) = each((`{"flitch":0,"number":2}`, Stage.drawn), ("null", Stage.measured))
   var opened = json.decode<Saved>(earlier_job.replace(`{"flitch":0,"number":2}`, leaf)).job
