@@ -38,7 +38,7 @@ These hold for every job, and through every change that `Job` offers or the page
 
 These hold for the changes that there are today.
 
-- **Each change that `Job` offers does what was asked and no more.** [effects.stet](site/src/rules/effects.stet) says what becomes of every panel. Another log of the same veneer keeps the approvals, and so does a run for a wall that has no veneer yet. A change that's refused changes nothing.
+- **Each change that `Job` offers does what was asked and no more.** [effects.stet](site/src/rules/effects.stet) says what becomes of every panel. Another log of the same veneer keeps the approvals, and so does a wall's first run. A change that's refused changes nothing.
 - **Nothing else holds the work.** Each of those changes is proved to be accepted unless a rule on this page forbids it. So a panel in Measured can be cut once its wall has all its leaves and approvals, a size can be confirmed while a neighbor is in Drawn, and a set that's all cut can be finished.
 - **A change of several steps does what was asked, if it's accepted.** Moving several panels moves just those, or their whole set into finishing. A repair lays the leaves of its plan, and releasing a run leaves none.
 - **No leaf is written off without cause.** It was discarded, or reported damaged, or on a cut panel that was given another. Assigning or releasing a run writes off none.

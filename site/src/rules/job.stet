@@ -125,13 +125,16 @@ spec fn never_cuts_early(before: Job, after: Job) -> Bool {
 }
 
 // A wall that moves to a flitch of another veneer is all in Drawn. Giving up its leaves first is no
-// way around that, since a wall without any keeps the veneer that it had.
+// way around that, since a wall without any keeps the veneer that it had, or its lack of one.
 spec fn never_swaps_an_approved_veneer(before: Job, after: Job) -> Bool {
   every id, wall in after.walls {
-    if before.walls.get(id) is some(earlier) and earlier.veneer(before.flitches) is some(approved) {
+    if before.walls.get(id) is some(earlier) {
+      approved = earlier.veneer(before.flitches)
       wall.veneer(after.flitches) == approved
         or (wall.flitch_id() is some(log)
-          and (earlier.flitch_id() == log or every panel in wall.panels { panel.stage == :drawn }))
+          and (approved is none
+            or earlier.flitch_id() == log
+            or every panel in wall.panels { panel.stage == :drawn }))
     }
   }
 }

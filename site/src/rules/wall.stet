@@ -111,6 +111,7 @@ pub fn Wall.new(name: Str, drawing: Drawing) -> Wall {
   claim every panel in result.panels { panel.stage == :drawn and panel.leaf is none }
   claim result.name == name and result.layout == drawing.layout and result.measured is none
   claim result.panels.map(panel => panel.width) == drawing.widths
+  claim result.last_veneer is none
 
   Wall { name, layout: drawing.layout, panels: drawing.widths.map(width => Panel { width }) }
 }
