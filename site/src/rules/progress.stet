@@ -130,13 +130,8 @@ pub fn newly_cut(before: Job, after: Job) -> List<Place> {
 
   all = cards(after)
   places = all.map(card => card.place)
-  prove every card in all { places.has(card.place) }
   prove every place: Place {
     if is_cut_at(after, place) { lists(all, place.wall, place.at) }
-  }
-
-  prove every place: Place {
-    if is_cut_at(after, place) { places.has(place) }
   }
 
   places.filter(place => is_cut_at(after, place) and not is_cut_at(before, place))
