@@ -19,10 +19,6 @@ It opens on a sample lobby, where each wall has something to try.
 
 **Veneer** shows each flitch, the stack of leaves from one log. **Schedule** lists every panel, and has the cut list. **Job** starts a job of your own, or saves or opens a file. The grain is invented from each leaf's number, to show how a figure drifts. It isn't a picture of your veneer.
 
-## Open questions
-
-- **Should a correction reach a wall that has given up that flitch's leaves?** It doesn't here, since the wall remembers the veneer that it then had. Release Elevator hall's leaves, correct W-214 to cherry, and give it W-214 again: it goes back to Drawn, after a warning, though the wood is the same. A walnut log would keep its approvals. Otherwise it would remember the flitch too, and follow its label.
-
 ## What's proved
 
 The claims are in [wall.stet](site/src/rules/wall.stet), [job.stet](site/src/rules/job.stet) and the files beside them. Those about the page are in [app.stet](site/src/app.stet).
@@ -65,20 +61,26 @@ These hold for the changes that there are today.
 ## Other rules
 
 - Sizes are whole millimeters. A wall has up to 40 panels, and a flitch up to 300 leaves. A panel takes one leaf, which is assumed to be large enough.
-- One wall is one matched set. To match around a corner, give the next wall the next run. The two are then finished separately.
-- A finished set comes back whole for one remake. The rest of it returns to Cut, even from the wall, to be finished again with the remake. Those panels keep their leaves.
+- A matched set is a chain of walls, each joined by its right end to the next one's left, and never a ring. An unjoined wall is a set by itself. A set's walls are listed together, from left to right.
+- Joining is refused if either end is already joined, either set has a panel in Finished or Installed, or the leaves wouldn't come from one flitch, rise from left to right and stay within its skip. Panels without leaves are no obstacle.
+- A corner can be parted at any stage, after a question. Joining and parting move no leaf or card, and each is one step of Undo. Joins are saved with the job, and an older job has none.
+- Leaves belong to the set, and the two panels at a corner are neighbors like any others. A run is assigned or released for the whole set, only while none of it is cut. The count for holding back spares goes on around corners.
+- Drawings belong to the wall. Each has its own measurement, approvals and veneer, and a book match starts afresh on each. No panel is cut until every panel of its set has a leaf, but another wall that's unapproved or unmeasured doesn't hold it.
+- A set enters finishing whole, once all its walls are cut.
+- A redraw that would leave a corner's leaves too far apart is refused, and a joined wall can't be removed.
+- A finished set comes back whole for one remake. The rest of it returns to Cut, on every wall and even if it's installed, to be finished again with the remake. Those panels keep their leaves.
 - A spare is "nearby" if it's within its flitch's skip, which is how many leaves may be missing between neighbors. It also has to keep the order, so one from past the end of a run can't go in its middle.
-- A run steps over flawed leaves, also to hold back a spare. None is offered that lies among another wall's leaves.
-- A repair remakes as few cut panels as it can. After that it prefers the same log, then the fewest uncut panels changing leaves, then the fewest skipped leaves. It may move the whole wall to a flitch of the same species and slicing, but never takes another wall's leaves.
-- A repair may take a spare from between another wall's first and last leaves. The page first names each such leaf, that wall, and any of its panels that had a spare near enough and no longer will. Beside a gap in a run, a spare is near enough if the run could go on from it to the wall's next leaf.
+- A run steps over flawed leaves, also to hold back a spare. None is offered that lies among another set's leaves.
+- A repair plans over the whole set, and remakes as few cut panels as it can. After that it prefers the same log, then the fewest uncut panels changing leaves, then the fewest skipped leaves. It may move the whole set to a flitch of the same species and slicing, but never takes another set's leaves.
+- A repair may take a spare from between another set's first and last leaves. The page first names each such leaf, that set's walls, and any of its panels that had a spare near enough and no longer will. Beside a gap in a run, a spare is near enough if the run could go on from it to the set's next leaf.
 - A remake restarts at Measured, or at Approved if the wall no longer fits, or at Drawn if the reveal or tolerance has changed since it was cut.
-- A new measurement is always recorded. If it disagrees, panels in Measured go back to Approved. A set that no longer fits may still be finished and installed, with its wall flagged.
+- A new measurement is always recorded. If it disagrees, panels in Measured go back to Approved. A wall that no longer fits is flagged, and may still be finished and installed.
 - Changing a wall's reveal, tolerance or match sends its uncut panels back to Drawn.
-- The page warns before a run changes a wall's veneer. In a job from before walls remembered theirs, a wall without leaves counts as never having had any.
+- The page warns before a run or a repair changes a wall's veneer, and only that wall goes back to Drawn. In a job from before walls remembered theirs, a wall without leaves counts as never having had any.
 - A card says "Wall not approved" if all that holds it is another panel in Drawn. Panels that are already cut stay as they are.
 - A card can go back among Drawn, Approved and Measured, or from Installed to Finished. Cutting and finishing can't be taken back that way.
-- A flitch can't be removed, shortened or given a smaller skip if that would break a wall's run. Its name can be corrected, unless another flitch has the new one. Only a spare leaf can be discarded.
-- A flitch's species and slicing may always be corrected. That changes the label and not the wood, so approvals stand.
+- A flitch can't be removed, shortened or given a smaller skip if that would break a set's run, at a corner or anywhere else. Its name can be corrected, unless another flitch has the new one. Only a spare leaf can be discarded.
+- A flitch's species and slicing may always be corrected. That changes the label and not the wood, so approvals stand. It doesn't reach a wall that has given up that flitch's leaves, which remembers the veneer that it then had.
 - Panels are added and removed at the right end. A cut panel can't be resized, rematched or removed, and nor can its wall be removed. A finished set can't gain a panel.
 - If the step being undone cut any panels, Undo asks first, by button or keyboard, and names them. Other steps, such as opening a job that has cut panels, don't ask, and nor does Redo.
 - The job outlasts a crash of the browser. If it can't be read, the page says so and opens the sample. It warns that the next change replaces that job, and offers it as a file, exactly as it was stored. Once that's mended, it opens like any job's file.
