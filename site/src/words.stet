@@ -45,7 +45,7 @@ pub fn explain(refusal: Refusal) -> Text {
 pub fn hold(refusal: Refusal) -> Text {
   match refusal {
     :not_measured => "Wall not measured"
-    :misfit(excess) => "Set {misfit(excess)}"
+    :misfit(excess) => "Drawing {misfit(excess)}"
     :no_leaf => "Needs a leaf"
     :run_incomplete => "Gap in the run"
     :wall_not_approved => "Wall not approved"

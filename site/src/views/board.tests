@@ -11,7 +11,7 @@ test "each card is in its column, and says what holds it" {
   expect tab.texts(css("#stage-finished .leaf-number"))
     == ["leaf 8", "leaf 9", "leaf 10", "leaf 11"]
   expect tab.texts(css("#stage-cut small"))[0] == "600 × 2100"
-  expect tab.texts(css("#stage-approved .hold"))[0] == "Set 18 mm too wide"
+  expect tab.texts(css("#stage-approved .hold"))[0] == "Drawing 18 mm too wide"
   expect tab.texts(css("#stage-cut .hold"))[0] == "Waits for its set"
 }
 

@@ -22,7 +22,7 @@ test "a new wall is drawn, and its cards join the board" {
   expect column(tab, :drawn) == "D1 D2 D3 D4 E1 E2 E3"
   tab.type("Measured width (mm)", "1928")
   tab.click("Record")
-  expect text(tab, ".verdict") == "The set is 8 mm too narrow, which is within tolerance."
+  expect text(tab, ".verdict") == "The drawing is 8 mm too narrow, which is within tolerance."
 }
 
 test "a revision says which approvals it will cost" {

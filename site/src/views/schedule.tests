@@ -7,7 +7,7 @@ test "the schedule lists each panel with its size, leaf and hold" {
   tab = open_tab("/")
   tab.click(role(:tab, "Schedule"))
   expect text(tab, "tbody tr:nth-child(10) > *")
-    == "B2 | Elevator hall | 750 | 2400 | W-214 | 17 | Approved | Set 18 mm too wide"
+    == "B2 | Elevator hall | 750 | 2400 | W-214 | 17 | Approved | Drawing 18 mm too wide"
 }
 
 test "the cut list leaves off every panel that's held or already cut" {

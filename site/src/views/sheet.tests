@@ -6,7 +6,7 @@ with test_tabs
 test "each wall's tab says what it needs next" {
   tab = open_tab("/")
   expect text(tab, ".caption small")
-    == "Install 4 panels | Set 18 mm too wide | Cut 3 panels | Approve 4 drawings"
+    == "Install 4 panels | Drawing 18 mm too wide | Cut 3 panels | Approve 4 drawings"
 }
 
 test "the stack shows which panel has each leaf" {

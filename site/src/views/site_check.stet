@@ -24,7 +24,7 @@ pub view SiteCheck(id: Int, wall: Wall) {
 fn verdict(wall: Wall, excess: Int) -> Text {
   if excess == 0 { return "The drawing and the site agree exactly." }
   side = if wall.fits() { "within" } else { "beyond" }
-  "The set is {words.misfit(excess)}, which is {side} tolerance."
+  "The drawing is {words.misfit(excess)}, which is {side} tolerance."
 }
 
 view MeasureForm(id: Int, measured: Length?) {

@@ -6,7 +6,7 @@ with test_tabs
 test "a wall that doesn't fit is redrawn, approved again and released" {
   tab = open_tab("/")
   open_wall(tab, "B · Elevator hall")
-  expect text(tab, ".verdict") == "The set is 18 mm too wide, which is beyond tolerance."
+  expect text(tab, ".verdict") == "The drawing is 18 mm too wide, which is beyond tolerance."
   expect text(tab, ".next") == "Cutting is held"
   tab.click("Redraw the ends")
   expect text(tab, ".widths span") == "741 | 750 | 750 | 750 | 741"
@@ -41,12 +41,12 @@ test "a new measurement pulls panels back from the saw, and Undo restores the ol
   open_wall(tab, "C · Lounge")
   tab.type("Measured width (mm)", "4240")
   tab.click("Record")
-  expect text(tab, ".verdict") == "The set is 4 mm too narrow, which is beyond tolerance."
+  expect text(tab, ".verdict") == "The drawing is 4 mm too narrow, which is beyond tolerance."
   expect tab.attribute(css(".needle"), "style") == "left: 31%;"
   expect column(tab, :measured) == ""
   tab.click("Undo")
   expect tab.value("Measured width (mm)") == "4234"
-  expect text(tab, ".verdict") == "The set is 2 mm too wide, which is within tolerance."
+  expect text(tab, ".verdict") == "The drawing is 2 mm too wide, which is within tolerance."
 }
 
 test "a width that isn't one is never recorded, and doesn't follow to the next wall" {
@@ -67,7 +67,7 @@ test "a wall that's all cut can't be redrawn to fit" {
   tab.type("Measured width (mm)", "6400")
   tab.click("Record")
   expect tab.has_text(css("#site-check"), "No uncut panel can take that up.")
-  expect tab.texts(css(".caption small"))[0] == "Set 42 mm too wide"
+  expect tab.texts(css(".caption small"))[0] == "Drawing 42 mm too wide"
 }
 
 test "redrawing to fit keeps the wall's name" {
