@@ -32,12 +32,20 @@ pub fn explain(refusal: Refusal) -> Text {
     :already_cut(at) => "Panel {at + 1} is already cut. To make it again, report it as damaged."
     :already_finished =>
       "This set has already been finished together, so no panel can join or leave it."
-    :out_of_order => "A wall's leaves have to come from one log, in order."
+    :out_of_order => "A set's leaves have to come from one log, in order from left to right."
     :too_far_apart => "That skips more leaves between two panels than this flitch's figure allows."
     :no_such_leaf(number) => "The flitch runs out before leaf {number}."
     :leaf_taken(number) => "Leaf {number} is already taken."
     :flitch_in_use => "A wall's run depends on this flitch, and wouldn't survive that change."
     :name_taken => "Another flitch has that name, so the cut list couldn't tell their leaves apart."
+    :right_end_joined(id) => "The right end of wall {wall_mark(id)} is already joined."
+    :left_end_joined(id) => "The left end of wall {wall_mark(id)} is already joined."
+    :ring => "That would make a ring, and a set needs a first leaf and a last."
+    :wall_finished(id) => "Wall {wall_mark(id)} is already finished, and a set is finished together."
+    :two_flitches => "Their leaves come from two flitches, and a set's have to come from one."
+    :corner_skips(count) =>
+      "That skips {leaves(count)} at the corner, which is more than this flitch's figure allows."
+    :wall_joined => "A joined wall can't be removed. Part its corners first."
   }
 }
 

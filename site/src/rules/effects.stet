@@ -92,16 +92,31 @@ pub spec fn changes_only_panels(before: Wall, after: Wall) -> Bool {
     and after.panels.size == before.panels.size
 }
 
-// The other walls and the flitches stay as they were. This doesn't say which leaves are spent.
+// Everything else stays as it was, though this doesn't say which leaves are spent.
 pub spec fn changes_only_wall(before: Job, after: Job, id: Int) -> Bool {
-  after.name == before.name and identical(after.flitches, before.flitches) and every other: Int {
+  changes_only_walls(before, after) and every other: Int {
     other == id or after.walls.get(other) == before.walls.get(other)
   }
+}
+
+spec fn changes_only_walls(before: Job, after: Job) -> Bool {
+  after.name == before.name
+    and identical(after.flitches, before.flitches)
+    and identical(after.joins, before.joins)
+}
+
+// No leaf or card moves.
+pub spec fn changes_only_joins(before: Job, after: Job) -> Bool {
+  after.name == before.name
+    and identical(after.walls, before.walls)
+    and identical(after.flitches, before.flitches)
+    and spends_nothing(before, after)
 }
 
 pub spec fn changes_only_flitch(before: Job, after: Job, id: Int) -> Bool {
   after.name == before.name
     and identical(after.walls, before.walls)
+    and identical(after.joins, before.joins)
     and spends_nothing(before, after)
     and every other: Int {
       other == id or after.flitches.get(other) == before.flitches.get(other)

@@ -4,6 +4,7 @@ import unicode
 import ./drawing { Drawing }
 import ./effects { changes_only_flitch, changes_only_wall, spends_just, spends_nothing }
 import ./flitch { Flitch }
+import ./joins { Joins, is_linked, may_link }
 import ./panel { Leaf, Length, Stage }
 import ./refusal { Refusal }
 import ./wall { Wall, are_in_order, cuts_only_when_cleared, may_move, may_redraw }
@@ -15,6 +16,7 @@ pub type Job {
   pub readonly walls: Map<Int, Wall> = Map(),
   pub readonly flitches: Map<Int, Flitch> = Map(),
   pub readonly spent: Set<Leaf> = Set(),
+  pub readonly joins: Joins = Joins(),
   next_wall: Size = 0,
   next_flitch: Size = 0,
 }
@@ -29,12 +31,19 @@ pub type Job {
   claim every _, wall in @walls { has_sound_leaves(wall, @flitches, @spent) }
   // Neighbors are never further apart in their log than its figure allows.
   claim every _, wall in @walls { has_close_neighbors(wall, @flitches) }
+  claim every chain in @joins.chains { are_all_walls(chain, @walls) }
+  // What holds along a wall holds along its set, corners included.
+  // allow(slow-guard): A set's leaves fit in one flitch.
+  claim every chain in @joins.chains { keeps_its_order(chain, @walls) }
+  claim every chain in @joins.chains { has_close_corners(chain, @walls, @flitches) }
+  // allow(slow-guard): A job has some tens of walls at most.
+  claim every chain in @joins.chains { is_finished_together(chain, @walls) }
   claim every method { never_reuses_a_leaf(old self, self) }
   claim every method { never_cuts_early(old self, self) }
   claim every method { never_swaps_an_approved_veneer(old self, self) }
   claim every method { never_reuses_an_id(old self, self) }
   claim every method { never_repeats_a_log(old self, self) }
-  claim every method { changes_one_wall_at_most(old self, self) }
+  claim every method { changes_one_set_at_most(old self, self) }
   // Each of these three claims just which leaves it spends.
   claim every method except [discard, reface, scrap] { spends_nothing(old self, self) }
 
@@ -46,7 +55,27 @@ spec fn share_no_leaf(a: Wall, b: Wall) -> Bool {
   }
 }
 
-// The code shares the next four with the claims above, so one slip would change both. That's why
+spec fn are_all_walls(set: [Int], walls: Map<Int, Wall>) -> Bool {
+  every id in set { walls.has(id) }
+}
+
+spec fn keeps_its_order(set: [Int], walls: Map<Int, Wall>) -> Bool {
+  every right in 0..set.size {
+    every left in 0..right {
+      if walls.get(set[left]) is some(a) and walls.get(set[right]) is some(b) { comes_before(a, b) }
+    }
+  }
+}
+
+spec fn is_finished_together(set: [Int], walls: Map<Int, Wall>) -> Bool {
+  every a in set {
+    every b in set {
+      walls.get(a)?.leftmost().is_finished() == walls.get(b)?.leftmost().is_finished()
+    }
+  }
+}
+
+// The code shares the next six with the claims above, so one slip would change both. That's why
 // each has a claim of its own.
 fn has_sound_leaves(wall: Wall, flitches: Map<Int, Flitch>, spent: Set<Leaf>) -> Bool {
   claim result == every panel in wall.panels {
@@ -67,6 +96,30 @@ fn has_close_neighbors(wall: Wall, flitches: Map<Int, Flitch>) -> Bool {
   every at in 1..wall.panels.size {
     are_close(wall.panels[at - 1].leaf, wall.panels[at].leaf, flitches)
   }
+}
+
+fn has_close_corners(set: [Int], walls: Map<Int, Wall>, flitches: Map<Int, Flitch>) -> Bool {
+  claim result == every right in 1..set.size {
+    if walls.get(set[right - 1]) is some(a) and walls.get(set[right]) is some(b) {
+      shows_no_jump(a.panels[a.panels.size - 1].leaf, b.panels[0].leaf, flitches)
+    }
+  }
+
+  every at in 1..set.size {
+    are_close(
+      walls.get(set[at - 1])?.rightmost().leaf,
+      walls.get(set[at])?.leftmost().leaf,
+      flitches,
+    )
+  }
+}
+
+fn comes_before(left: Wall, right: Wall) -> Bool {
+  claim result == every a in left.panels {
+    every b in right.panels { are_in_order(a.leaf, b.leaf) }
+  }
+
+  left.panels.all(a => right.panels.all(b => are_in_order(a.leaf, b.leaf)))
 }
 
 fn exists(leaf: Leaf, flitches: Map<Int, Flitch>) -> Bool {
@@ -165,12 +218,22 @@ spec fn share_a_name(job: Job, a: Int, b: Int) -> Bool {
 
 spec fn is_same_name(a: Str, b: Str) -> Bool { unicode.name_key(a) == unicode.name_key(b) }
 
-spec fn changes_one_wall_at_most(before: Job, after: Job) -> Bool {
-  every a: Int {
-    every b: Int {
-      a == b
-        or after.walls.get(a) == before.walls.get(a)
-        or after.walls.get(b) == before.walls.get(b)
+// A change either stays within one set, or does nothing to any wall but join or part one corner.
+spec fn changes_one_set_at_most(before: Job, after: Job) -> Bool {
+  if identical(after.joins, before.joins) {
+    every a: Int {
+      every b: Int {
+        before.joins.set_of(a).has(b)
+          or after.walls.get(a) == before.walls.get(a)
+          or after.walls.get(b) == before.walls.get(b)
+      }
+    }
+  } else {
+    identical(after.walls, before.walls) and any left: Int {
+      any right: Int {
+        is_linked(before.joins, after.joins, left, right)
+          or is_linked(after.joins, before.joins, left, right)
+      }
     }
   }
 }
@@ -182,7 +245,7 @@ pub spec fn may_follow(before: Job, after: Job) -> Bool {
     and never_swaps_an_approved_veneer(before, after)
     and never_reuses_an_id(before, after)
     and never_repeats_a_log(before, after)
-    and changes_one_wall_at_most(before, after)
+    and changes_one_set_at_most(before, after)
 }
 
 // The shop never goes to face a panel and finds that its leaf is missing, spent or on another.
@@ -219,17 +282,97 @@ pub fn Job.add_wall(edit self, name: Str, drawing: Drawing) -> Int {
 
 pub fn Job.remove_wall(edit self, id: Int) {
   claim succeeds
-    == ((old @walls).get(id) is some(was) and every panel in was.panels { not panel.is_cut() })
+    == ((old @walls).get(id) is some(was)
+      and (old @joins).set_of(id).size == 1
+      and every panel in was.panels { not panel.is_cut() })
   claim if fails { identical(self, old self) } else { not @walls.has(id) }
   claim changes_only_wall(old self, self, id)
 
   wall = @walls.get(id) else fail Refusal.gone
   if wall.panels.find_where(panel => panel.is_cut()) is some(at) { fail Refusal.already_cut(at) }
+  if @joins.set_of(id).size > 1 { fail Refusal.wall_joined }
   @walls.retain((other, _) => other != id)
 }
 
+// Any two sets may be joined that aren't finished, if their leaves would make one run.
+spec fn may_join(job: Job, left: Int, right: Int) -> Bool {
+  job.walls.has(left)
+    and job.walls.has(right)
+    and may_link(job.joins, left, right)
+    and shows_no_jump(
+      job.walls[left].rightmost().leaf,
+      job.walls[right].leftmost().leaf,
+      job.flitches,
+    )
+    and every a in job.set_of(left) {
+      every b in job.set_of(right) {
+        comes_before(job.walls[a], job.walls[b])
+          and every panel in job.walls[a].panels + job.walls[b].panels { not panel.is_finished() }
+      }
+    }
+}
+
+// Joins one wall's right end to another's left end, which makes one set of their two.
+pub fn Job.join(edit self, left: Int, right: Int) {
+  claim succeeds == may_join(old self, left, right)
+  claim if fails { identical(self, old self) } else { is_linked(old @joins, @joins, left, right) }
+  claim effects.changes_only_joins(old self, self)
+
+  before = @walls.get(left) else fail Refusal.gone
+  after = @walls.get(right) else fail Refusal.gone
+  var joins = copy @joins
+  joins.link(left, right)
+  if before.leftmost().is_finished() { fail Refusal.wall_finished(left) }
+  if after.leftmost().is_finished() { fail Refusal.wall_finished(right) }
+  (lefts, rights) = (@set_of(left), @set_of(right))
+  if not lefts.all(a => rights.all(b => comes_before(@walls[a], @walls[b]))) {
+    is_one_log = @flitch_id_of_set(left) == @flitch_id_of_set(right)
+    fail if is_one_log { Refusal.out_of_order } else { Refusal.two_flitches }
+  }
+
+  check_corner(before, after, @flitches)
+  @joins = joins
+}
+
+pub fn Job.part(edit self, left: Int, right: Int) {
+  claim succeeds == ((old @joins).right_of(left) == right)
+  claim if fails { identical(self, old self) } else { is_linked(@joins, old @joins, left, right) }
+  claim effects.changes_only_joins(old self, self)
+
+  @joins.unlink(left, right)
+}
+
+fn check_corner(left: Wall, right: Wall, flitches: Map<Int, Flitch>) {
+  claim succeeds == shows_no_jump(left.rightmost().leaf, right.leftmost().leaf, flitches)
+
+  (some(a), some(b)) = (left.rightmost().leaf, right.leftmost().leaf) else return
+  if not are_close(a, b, flitches) { fail Refusal.corner_skips(b.number - a.number - 1) }
+}
+
+// The walls of this wall's set, from left to right. There are none if it has gone.
+pub fn Job.set_of(self, id: Int) -> List<Int> {
+  claim are_all_walls(result, @walls)
+
+  if @walls.has(id) { @joins.set_of(id) } else { [] }
+}
+
+pub fn Job.flitch_id_of_set(self, id: Int) -> Int? {
+  @set_of(id).filter_map(member => @walls[member].flitch_id()).first()
+}
+
+// Whether the wall's corner would still match, if it had this many panels.
+spec fn may_end_after(job: Job, id: Int, count: Int) -> Bool {
+  if job.joins.right_of(id) is some(next) {
+    last = job.walls.get(id)?.panels.get(count - 1)?.leaf
+    shows_no_jump(last, job.walls.get(next)?.leftmost().leaf, job.flitches)
+  }
+}
+
 pub fn Job.redraw(edit self, id: Int, name: Str, drawing: Drawing) {
-  claim succeeds == ((old @walls).get(id) is some(was) and may_redraw(was, drawing))
+  claim succeeds
+    == ((old @walls).get(id) is some(was)
+      and may_redraw(was, drawing)
+      and may_end_after(old self, id, drawing.widths.size))
   claim if fails { identical(self, old self) }
   claim if succeeds {
     effects.is_redrawn((old @walls)[id], @walls[id], name, drawing)
@@ -237,12 +380,14 @@ pub fn Job.redraw(edit self, id: Int, name: Str, drawing: Drawing) {
 
   claim changes_only_wall(old self, self, id)
 
-  edit wall = @walls.get(id) else fail Refusal.gone
+  var wall = copy (@walls.get(id) else fail Refusal.gone)
   had = wall.veneer(@flitches)
   wall.redraw(name, drawing)
+  if @joins.right_of(id) is some(next) { check_corner(wall, @walls[next], @flitches) }
 
   // The panels that were removed may have had the last of its leaves.
   wall.remember(had)
+  @walls[id] = wall
 }
 
 pub fn Job.measure(edit self, id: Int, width: Length) {
@@ -298,12 +443,25 @@ spec fn would_survive(wall: Wall, flitch_id: Int, details: Flitch?) -> Bool {
   }
 }
 
-// Replaces a flitch's details, or removes it if there are none, as long as no wall's run suffers.
+spec fn corners_would_survive(job: Job, flitch_id: Int, details: Flitch) -> Bool {
+  every chain in job.joins.chains {
+    every at in 1..chain.size {
+      if job.walls.get(chain[at - 1])?.rightmost().leaf is some(left)
+          and job.walls.get(chain[at])?.leftmost().leaf is some(right)
+          and left.flitch == flitch_id {
+        right.number - left.number - 1 <= details.max_skip
+      }
+    }
+  }
+}
+
+// Replaces a flitch's details, or removes it if there are none, as long as no set's run suffers.
 pub fn Job.revise_flitch(edit self, id: Int, details: Flitch?) {
   claim succeeds
     == ((old @flitches).get(id) is some(was)
       and (if details is some(new) {
-        is_same_name(was.name, new.name) or not (old self).has_flitch_named(new.name)
+        (is_same_name(was.name, new.name) or not (old self).has_flitch_named(new.name))
+          and corners_would_survive(old self, id, new)
       })
       and every _, wall in old @walls { would_survive(wall, id, details) })
   claim if fails { identical(self, old self) } else { @flitches.get(id) == details }
@@ -332,7 +490,8 @@ pub fn Job.revise_flitch(edit self, id: Int, details: Flitch?) {
     has_sound_leaves(wall, flitches, @spent) and has_close_neighbors(wall, flitches)
   })
 
-  if not is_harmless { fail Refusal.flitch_in_use }
+  are_corners_close = @joins.chains.all(chain => has_close_corners(chain, @walls, flitches))
+  if not (is_harmless and are_corners_close) { fail Refusal.flitch_in_use }
   @flitches = flitches
 }
 
@@ -358,6 +517,7 @@ pub fn Job.discard(edit self, leaf: Leaf) {
   claim succeeds == is_in_stack(old self, leaf)
   claim if fails { identical(self, old self) } else { spends_just(old self, self, leaf) }
   claim @name == old @name and identical(@walls, old @walls) and identical(@flitches, old @flitches)
+  claim identical(@joins, old @joins)
 
   if not @is_spare(leaf) { fail Refusal.leaf_taken(leaf.number) }
   @spent.add(leaf)

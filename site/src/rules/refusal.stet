@@ -1,6 +1,7 @@
 import ./panel { Stage }
 
-// Why a change wasn't made. A panel is named by its position on its wall, counting from 0.
+// Why a change wasn't made. A panel is named by its position on its wall, counting from 0, and
+// a wall by its id.
 pub type Refusal =
   | gone
   | skips(Stage)
@@ -18,3 +19,10 @@ pub type Refusal =
   | leaf_taken(number: Int)
   | flitch_in_use
   | name_taken
+  | right_end_joined(wall: Int)
+  | left_end_joined(wall: Int)
+  | ring
+  | wall_finished(wall: Int)
+  | two_flitches
+  | corner_skips(count: Int)
+  | wall_joined

@@ -1,4 +1,4 @@
-// A wall and its panels, from left to right. The panels of one wall are one matched set.
+// A wall and its panels, from left to right. It's a matched set, or part of one.
 import json { Json }
 import ./drawing { Drawing, Layout, max_panels }
 import ./effects
@@ -150,6 +150,10 @@ pub fn Wall.veneer(self, flitches: Map<Int, Flitch>) -> Veneer? {
 pub fn Wall.remember(edit self, veneer: Veneer?) {
   @last_veneer = if @flitch_id() is none { veneer } else { none }
 }
+
+pub fn Wall.leftmost(self) -> Panel { @panels[0] }
+
+pub fn Wall.rightmost(self) -> Panel { @panels[@panels.size - 1] }
 
 pub fn Wall.is_flipped(self, at: Int) -> Bool { @layout.matching == :book and at % 2 == 1 }
 
