@@ -26,7 +26,7 @@ pub fn explain(refusal: Refusal) -> Text {
     :not_measured => "Cutting is held until this wall has been measured on site."
     :misfit(excess) => "Cutting is held, since the drawing is {misfit(excess)} for the wall."
     :no_leaf => "A panel needs a leaf of veneer before it's cut."
-    :run_incomplete => "Cutting is held until every panel of this wall has a leaf."
+    :run_incomplete => "Cutting is held until every panel of this set has a leaf."
     :wall_not_approved => "Cutting is held until every panel of this wall is approved."
     :set_not_cut => "A matched set enters finishing together, and this one isn't all cut yet."
     :already_cut(at) => "Panel {at + 1} is already cut. To make it again, report it as damaged."
@@ -41,7 +41,8 @@ pub fn explain(refusal: Refusal) -> Text {
     :right_end_joined(id) => "The right end of wall {wall_mark(id)} is already joined."
     :left_end_joined(id) => "The left end of wall {wall_mark(id)} is already joined."
     :ring => "That would make a ring, and a set needs a first leaf and a last."
-    :wall_finished(id) => "Wall {wall_mark(id)} is already finished, and a set is finished together."
+    :wall_finished(id) =>
+      "Wall {wall_mark(id)} is already finished, and a set is finished together."
     :two_flitches => "Their leaves come from two flitches, and a set's have to come from one."
     :corner_skips(count) =>
       "That skips {leaves(count)} at the corner, which is more than this flitch's figure allows."

@@ -14,6 +14,19 @@ pub spec fn is_moved(before: Wall, after: Wall, moved: Int, to: Stage) -> Bool {
   }
 }
 
+// The set's other walls stay as they are, unless it's entering finishing, and then they all go.
+pub spec fn brings_its_set_along(before: Job, after: Job, id: Int, at: Int, to: Stage) -> Bool {
+  is_entering = to == :finished and before.walls.get(id)?.panels.get(at)?.stage == :cut
+  every other, was in before.walls {
+    after.walls.get(other) is some(now)
+      and if is_entering and before.joins.set_of(id).has(other) {
+        is_moved(was, now, 0, :finished)
+      } else {
+        other == id or now == was
+      }
+  }
+}
+
 // If the new width disagrees, the panels that were waiting at the saw go back to Approved.
 pub spec fn is_measured(before: Wall, after: Wall, width: Length) -> Bool {
   after.name == before.name
@@ -96,6 +109,12 @@ pub spec fn changes_only_panels(before: Wall, after: Wall) -> Bool {
 pub spec fn changes_only_wall(before: Job, after: Job, id: Int) -> Bool {
   changes_only_walls(before, after) and every other: Int {
     other == id or after.walls.get(other) == before.walls.get(other)
+  }
+}
+
+pub spec fn changes_only_set(before: Job, after: Job, id: Int) -> Bool {
+  changes_only_walls(before, after) and every other: Int {
+    before.joins.set_of(id).has(other) or after.walls.get(other) == before.walls.get(other)
   }
 }
 

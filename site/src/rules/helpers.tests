@@ -35,6 +35,11 @@ fn add_wall_of(edit job: Job, leaves: [Leaf?], stage: Stage) -> ignorable Int {
   id
 }
 
+// The stages of a wall's whole set, from left to right.
+pub fn stages(job: Job, id: Int) -> List<Stage> {
+  job.set_of(id).flat_map(member => job.walls[member].panels.map(panel => panel.stage))
+}
+
 pub fn spent_numbers(job: Job) -> List<Int> {
   var numbers = List<Int>()
   for spent in job.spent { numbers.push(spent.number) }

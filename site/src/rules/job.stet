@@ -2,7 +2,9 @@
 import json { Json }
 import unicode
 import ./drawing { Drawing }
-import ./effects { changes_only_flitch, changes_only_wall, spends_just, spends_nothing }
+import ./effects {
+  changes_only_flitch, changes_only_set, changes_only_wall, spends_just, spends_nothing,
+}
 import ./flitch { Flitch }
 import ./joins { Joins, is_linked, may_link }
 import ./panel { Leaf, Length, Stage }
@@ -40,6 +42,7 @@ pub type Job {
   claim every chain in @joins.chains { is_finished_together(chain, @walls) }
   claim every method { never_reuses_a_leaf(old self, self) }
   claim every method { never_cuts_early(old self, self) }
+  claim every method { never_cuts_beside_a_gap(old self, self) }
   claim every method { never_swaps_an_approved_veneer(old self, self) }
   claim every method { never_reuses_an_id(old self, self) }
   claim every method { never_repeats_a_log(old self, self) }
@@ -177,6 +180,17 @@ spec fn never_cuts_early(before: Job, after: Job) -> Bool {
   }
 }
 
+// Filling a gap anywhere in a set may shift its other leaves, which is only free while they're
+// uncut.
+spec fn never_cuts_beside_a_gap(before: Job, after: Job) -> Bool {
+  every id, wall in after.walls {
+    every at in 0..wall.panels.size {
+      was_cut = before.walls.get(id)?.panels.get(at) is some(was) and was.is_cut()
+      if wall.panels[at].is_cut() and not was_cut { is_set_faced(before, id) }
+    }
+  }
+}
+
 // A wall that moves to a flitch of another veneer is all in Drawn. Giving up its leaves first is no
 // way around that, since a wall without any keeps the veneer that it had, or its lack of one.
 spec fn never_swaps_an_approved_veneer(before: Job, after: Job) -> Bool {
@@ -242,6 +256,7 @@ spec fn changes_one_set_at_most(before: Job, after: Job) -> Bool {
 pub spec fn may_follow(before: Job, after: Job) -> Bool {
   never_reuses_a_leaf(before, after)
     and never_cuts_early(before, after)
+    and never_cuts_beside_a_gap(before, after)
     and never_swaps_an_approved_veneer(before, after)
     and never_reuses_an_id(before, after)
     and never_repeats_a_log(before, after)
@@ -400,14 +415,66 @@ pub fn Job.measure(edit self, id: Int, width: Length) {
   wall.measure(width)
 }
 
+pub spec fn is_set_faced(job: Job, id: Int) -> Bool {
+  every member in job.joins.set_of(id) {
+    job.walls.get(member) is some(wall) and every panel in wall.panels { panel.leaf is not none }
+  }
+}
+
+spec fn is_set_cut(job: Job, id: Int) -> Bool {
+  every member in job.joins.set_of(id) {
+    job.walls.get(member) is some(wall) and every panel in wall.panels { panel.is_cut() }
+  }
+}
+
+// A card needs what its own wall asks for. Its set only has a say at the saw and in finishing.
+pub spec fn may_move_in_set(job: Job, id: Int, at: Int, to: Stage) -> Bool {
+  job.walls.get(id) is some(wall) and may_move(wall, at, to) and match (wall.panels[at].stage, to) {
+    (:measured, :cut) => is_set_faced(job, id)
+    (:cut, :finished) => is_set_cut(job, id)
+    else => true
+  }
+}
+
+// Why this panel can't move to that stage, or none if it can.
+pub fn Job.hold(self, id: Int, at: Int, to: Stage) -> Refusal? {
+  claim (result is none) == may_move_in_set(self, id, at, to)
+
+  wall = @walls.get(id) else return :gone
+  panel = wall.panels.get(at) else return :gone
+  match (panel.stage, to) {
+    (:measured, :cut) if panel.leaf is not none and not @is_faced(id) => :run_incomplete
+    (:cut, :finished) if not @is_all_cut(id) => :set_not_cut
+    else => wall.hold(at, to)
+  }
+}
+
+fn Job.is_faced(self, id: Int) -> Bool {
+  @set_of(id).all(member => @walls[member].panels.all(panel => panel.leaf is not none))
+}
+
+fn Job.is_all_cut(self, id: Int) -> Bool {
+  @set_of(id).all(member => @walls[member].panels.all(panel => panel.is_cut()))
+}
+
+// A panel that enters finishing takes its whole set along.
 pub fn Job.move(edit self, id: Int, at: Int, to: Stage) {
-  claim succeeds == ((old @walls).get(id) is some(was) and may_move(was, at, to))
+  claim succeeds == may_move_in_set(old self, id, at, to)
   claim if fails { identical(self, old self) }
   claim if succeeds { effects.is_moved((old @walls)[id], @walls[id], at, to) }
-  claim changes_only_wall(old self, self, id)
+  claim if succeeds { effects.brings_its_set_along(old self, self, id, at, to) }
+  claim changes_only_set(old self, self, id)
 
-  edit wall = @walls.get(id) else fail Refusal.gone
-  wall.move(at, to)
+  if @hold(id, at, to) is some(refusal) { fail refusal }
+  if to == :finished and @walls[id].panels[at].stage == :cut {
+    finish(edit @walls, @set_of(id))
+  } else {
+    @walls[id].move(at, to)
+  }
+}
+
+fn finish(edit walls: Map<Int, Wall>, set: [Int]) {
+  for id in set { walls[id].move(0, :finished) }
 }
 
 fn Job.has_flitch_named(self, name: Str) -> Bool {

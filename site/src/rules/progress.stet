@@ -1,9 +1,9 @@
 // Where each panel of a job has got to.
-import ./effects { changes_only_wall, spends_nothing }
-import ./job { Job, may_follow }
+import ./effects { changes_only_set, changes_only_wall, spends_nothing }
+import ./job { Job, is_set_faced, may_follow, may_move_in_set }
 import ./panel { Panel, Stage }
 import ./refusal { Refusal }
-import ./wall { Wall, may_move }
+import ./wall { Wall }
 
 // A panel's wall, and its position on that wall.
 pub data Place { wall: Int, at: Int }
@@ -15,7 +15,7 @@ spec fn is_true_to(card: Card, job: Job) -> Bool {
   job.walls.get(card.place.wall) is some(wall)
     and wall.panels.get(card.place.at) == card.panel
     and if card.panel.stage.next() is some(next) {
-      (card.hold is none) == may_move(wall, card.place.at, next)
+      (card.hold is none) == may_move_in_set(job, card.place.wall, card.place.at, next)
     }
 }
 
@@ -43,7 +43,7 @@ pub fn cards(job: Job) -> List<Card> {
       invariant every card in earlier { all.has(card) }
       invariant every left in 0..at { lists(all, id, left) }
 
-      hold = if panel.stage.next() is some(next) { wall.hold(at, next) } else { none }
+      hold = if panel.stage.next() is some(next) { job.hold(id, at, next) } else { none }
       all.push(Card { place: Place { wall: id, at }, panel, hold })
     }
   }
@@ -53,14 +53,15 @@ pub fn cards(job: Job) -> List<Card> {
 
 pub type NextStep = advance(to: Stage, positions: List<Int>) | held(Refusal) | done
 
-// What the panels that are furthest behind need, since a set only gets anywhere together.
-pub fn next_step(wall: Wall) -> NextStep {
+// What a wall's panels that are furthest behind need, since a set only gets anywhere together.
+pub fn next_step(job: Job, id: Int) -> NextStep {
+  wall = job.walls.get(id) else return :held(:gone)
   slowest = wall.panels.min_by(panel => Int(panel.stage)) else return :done
   to = slowest.stage.next() else return :done
   var ready = List<Int>(), held: Refusal? = none
   for at, panel in wall.panels {
     if panel.stage != slowest.stage { continue }
-    if wall.hold(at, to) is some(refusal) { held = refusal } else { ready.push(at) }
+    if job.hold(id, at, to) is some(refusal) { held = refusal } else { ready.push(at) }
   }
 
   if ready.is_empty() and held is some(refusal) { :held(refusal) } else { :advance(to, ready) }
@@ -69,7 +70,8 @@ pub fn next_step(wall: Wall) -> NextStep {
 // Moves several panels of one wall. None of them gets further than one move could take it.
 pub fn move_all(edit job: Job, id: Int, positions: [Int], to: Stage) {
   claim may_follow(old job, job)
-  claim changes_only_wall(old job, job, id) and spends_nothing(old job, job)
+  claim changes_only_set(old job, job, id) and spends_nothing(old job, job)
+  claim to == :finished or changes_only_wall(old job, job, id)
   claim if succeeds {
     every at in positions { stage_of(job, id, at) == to }
   }
@@ -81,9 +83,10 @@ pub fn move_all(edit job: Job, id: Int, positions: [Int], to: Stage) {
 
   for at in positions {
     invariant may_follow(old job, job)
-    invariant changes_only_wall(old job, job, id) and spends_nothing(old job, job)
-    invariant job.walls.has(id) == (old job).walls.has(id)
-    invariant if job.walls.has(id) { only_moves_to((old job).walls[id], job.walls[id], to) }
+    invariant changes_only_set(old job, job, id) and spends_nothing(old job, job)
+    invariant to == :finished or changes_only_wall(old job, job, id)
+    invariant every other: Int { job.walls.has(other) == (old job).walls.has(other) }
+    invariant every other, wall in job.walls { only_moves_to((old job).walls[other], wall, to) }
 
     job.move(id, at, to)
   }
@@ -101,12 +104,12 @@ spec fn only_moves_to(before: Wall, after: Wall, stage: Stage) -> Bool {
 // The panels that may go to the saw now.
 pub fn cleared(job: Job) -> List<Card> {
   claim every card in result {
-    is_true_to(card, job) and is_for_the_saw(job.walls[card.place.wall], card.place.at)
+    is_true_to(card, job) and is_for_the_saw(job, card.place.wall, card.place.at)
   }
 
   claim every id, wall in job.walls {
     every at in 0..wall.panels.size {
-      if is_for_the_saw(wall, at) { lists(result, id, at) }
+      if is_for_the_saw(job, id, at) { lists(result, id, at) }
     }
   }
 
@@ -115,11 +118,14 @@ pub fn cleared(job: Job) -> List<Card> {
     every panel in job.walls[card.place.wall].panels { panel.has_reached(:approved) }
   }
 
+  // Nor does anything whose leaf may yet have to change, to fill a gap around a corner.
+  claim every card in result { is_set_faced(job, card.place.wall) }
+
   cards(job).filter(card => card.panel.stage == :measured and card.hold is none)
 }
 
-spec fn is_for_the_saw(wall: Wall, at: Int) -> Bool {
-  may_move(wall, at, :cut) and not wall.panels[at].is_cut()
+spec fn is_for_the_saw(job: Job, id: Int, at: Int) -> Bool {
+  may_move_in_set(job, id, at, :cut) and not job.walls[id].panels[at].is_cut()
 }
 
 // The panels that a change has cut.

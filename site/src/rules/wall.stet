@@ -26,7 +26,7 @@ pub type Wall {
   claim every panel in @panels {
     if panel.is_cut() { panel.leaf is not none }
   }
-  // The set is finished together or not at all.
+  // The wall is finished together or not at all.
   // allow(slow-guard): A wall has at most max_panels.
   claim every a in @panels {
     every b in @panels { a.is_finished() == b.is_finished() }
@@ -180,7 +180,7 @@ pub fn Wall.excess(self) -> Int? { @drawn_width() - (try @measured) }
 
 pub fn Wall.fits(self) -> Bool { agree(@panels, @layout, @measured) }
 
-// Every move that a card may make.
+// Every move that a card may make, as far as its own wall goes.
 pub spec fn may_move(wall: Wall, at: Int, to: Stage) -> Bool {
   0 <= at < wall.panels.size and match (wall.panels[at].stage, to) {
     (:drawn | :approved | :measured, :drawn | :approved) => true
@@ -193,7 +193,7 @@ pub spec fn may_move(wall: Wall, at: Int, to: Stage) -> Bool {
   }
 }
 
-// Why this panel can't move to that stage, or none if it can.
+// What on this wall keeps a panel from that stage. `Job.hold` looks at the rest of the set too.
 pub fn Wall.hold(self, at: Int, to: Stage) -> Refusal? {
   claim (result is none) == may_move(self, at, to)
 
@@ -225,7 +225,7 @@ pub fn Wall.hold(self, at: Int, to: Stage) -> Refusal? {
   }
 }
 
-// A panel that enters finishing takes the rest of its set along.
+// A panel that enters finishing takes the rest of its wall along.
 pub fn Wall.move(edit self, at: Int, to: Stage) {
   claim succeeds == (old @hold(at, to) is none)
   claim if fails { identical(self, old self) } else { @panels[at].stage == to }

@@ -13,7 +13,7 @@ pub view PanelMenu(place: Place, purpose: Str, children: view(), ...menus.Menu) 
   <menus.Menu aria-label="{purpose} {words.panel_mark(place.wall, place.at)}" ...>
     view label() { children() }
     for stage in Stage.all {
-      if stage == panel.stage or wall.hold(place.at, stage) is not none { continue }
+      if stage == panel.stage or shop.job.hold(place.wall, place.at, stage) is not none { continue }
       <menus.MenuItem on.click={shop.move(place, stage)}>
         {move_label(panel.stage, stage)}
       </menus.MenuItem>

@@ -23,7 +23,7 @@ pub view Sheet(id: Int, wall: Wall) {
         <button class="ghost" on.click={screen.open(:drawing(id))}>
           <Icon name={icons.pencil_ruler}/>"Edit drawing"
         </button>
-        <NextStepButton id={id} wall={wall}/>
+        <NextStepButton id={id}/>
       </header>
       <Spread job={shop.job} id={id}>
         view over(at) {
@@ -41,8 +41,8 @@ pub view Sheet(id: Int, wall: Wall) {
   </section>
 }
 
-view NextStepButton(id: Int, wall: Wall) {
-  step = progress.next_step(wall)
+view NextStepButton(id: Int) {
+  step = progress.next_step(shop.job, id)
   label = words.next_step(step)
 
   match step {
@@ -55,6 +55,7 @@ view NextStepButton(id: Int, wall: Wall) {
         {label}<Icon name={icons.arrow_right}/>
       </button>
     }
+    :held(:set_not_cut) => <span class="next wary"><Icon name={icons.lock}/>{label}</span>
     :held(_) => <span class="next wary"><Icon name={icons.lock}/>"Cutting is held"</span>
     :done => <span class="next good"><Icon name={icons.check}/>{label}</span>
   }

@@ -34,7 +34,7 @@ pub view Walls(id: Int) {
 
 view WallTab(id: Int) {
   wall = shop.job.walls.get(id) else return
-  step = progress.next_step(wall)
+  step = progress.next_step(shop.job, id)
 
   <div class="thumbnail"><Faces wall={wall} flitch={shop.job.flitch_of(wall)}/></div>
   <div class="caption">
