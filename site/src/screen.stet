@@ -1,5 +1,5 @@
 // What the person is looking at. None of this is saved.
-import ./rules/progress { Place }
+import ./rules/panel { Place }
 import ./shop
 
 pub table Room | label: Str {

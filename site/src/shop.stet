@@ -8,8 +8,8 @@ import ./rules/drawing { Drawing }
 import ./rules/easing { Easing }
 import ./rules/flitch { Flitch }
 import ./rules/job { Job }
-import ./rules/panel { Leaf, Length, Stage }
-import ./rules/progress { Place }
+import ./rules/panel { Leaf, Length, Place, Stage }
+import ./rules/progress
 import ./rules/refusal { Refusal }
 import ./rules/repair { Repair }
 import ./rules/run { Run }

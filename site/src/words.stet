@@ -30,6 +30,7 @@ pub fn explain(refusal: Refusal) -> Text {
     :wall_not_approved => "Cutting is held until every panel of this wall is approved."
     :set_not_cut => "A matched set enters finishing together, and this one isn't all cut yet."
     :already_cut(at) => "Panel {at + 1} is already cut. To make it again, report it as damaged."
+    :set_already_cut => "Part of this set is already cut, so only a repair can change its leaves."
     :already_finished =>
       "This set has already been finished together, so no panel can join or leave it."
     :out_of_order => "A set's leaves have to come from one log, in order from left to right."

@@ -2,7 +2,7 @@
 import ./drawing { Drawing }
 import ./flitch { Flitch }
 import ./job { Job }
-import ./panel { Leaf, Length, Panel, Stage }
+import ./panel { Facing, Leaf, Length, Panel, Place, Stage }
 import ./wall { Wall, agrees_with_site }
 
 // One panel changes its stage. The others only follow it into finishing.
@@ -58,35 +58,55 @@ pub spec fn is_redrawn(before: Wall, after: Wall, name: Str, drawing: Drawing) -
 }
 
 // Only a cut panel that loses its leaf is remade, and only then does the rest of its set come back.
-// Leaves of another veneer send every panel back to Drawn.
+// Leaves of another veneer send every panel of that wall back to Drawn.
 pub spec fn is_refaced(
   before: Wall,
   after: Wall,
-  leaves: [Leaf?],
   flitches: Map<Int, Flitch>,
+  set_has_remake: Bool,
 ) -> Bool {
   is_other_veneer = before.veneer(flitches) is some(had) and after.veneer(flitches) != had
-  changes_only_panels(before, after)
-    and leaves.size == before.panels.size
-    and every at in 0..leaves.size {
-      panel = once_refaced(before, leaves, at)
-      after.panels.get(at) == if is_other_veneer { Panel { ..panel, stage: :drawn } } else { panel }
-    }
+  changes_only_panels(before, after) and every at in 0..before.panels.size {
+    panel = once_refaced(before, after, at, set_has_remake)
+    after.panels[at] == if is_other_veneer { Panel { ..panel, stage: :drawn } } else { panel }
+  }
 }
 
-spec fn once_refaced(wall: Wall, leaves: [Leaf?], at: Int) -> Panel {
-  require 0 <= at < leaves.size and leaves.size == wall.panels.size
+pub spec fn is_set_refaced(before: Job, after: Job, id: Int, has_remake: Bool) -> Bool {
+  every member in before.joins.set_of(id) {
+    before.walls.get(member) is some(was)
+      and after.walls.get(member) is some(now)
+      and is_refaced(was, now, before.flitches, has_remake)
+  }
+}
 
-  (was, leaf) = (wall.panels[at], leaves[at])
-  has_remake = any other in 0..leaves.size { is_scrapped(wall.panels[other], leaves[other]) }
+spec fn once_refaced(before: Wall, after: Wall, at: Int, set_has_remake: Bool) -> Panel {
+  require 0 <= at < before.panels.size and after.panels.size == before.panels.size
+
+  (was, leaf) = (before.panels[at], after.panels[at].leaf)
+  has_remake = set_has_remake or any other in 0..before.panels.size {
+    is_scrapped(before.panels[other], after.panels[other].leaf)
+  }
+
   if is_scrapped(was, leaf) {
     stage = if was.is_outdated { Stage.drawn } else { Stage.measured }
-    rechecked(Panel { ..was, leaf, stage, is_remake: true, is_outdated: false }, wall)
+    rechecked(Panel { ..was, leaf, stage, is_remake: true, is_outdated: false }, before)
   } else if was.is_cut() and has_remake {
     Panel { ..was, stage: :cut }
   } else {
     Panel { ..was, leaf }
   }
+}
+
+// Each panel of the set has the leaf that it was to get, or none.
+pub spec fn is_faced_as(job: Job, id: Int, facing: Facing) -> Bool {
+  every member in job.joins.set_of(id) {
+    job.walls.get(member) is some(wall) and has_its_share(wall, member, facing)
+  }
+}
+
+pub spec fn has_its_share(wall: Wall, id: Int, facing: Facing) -> Bool {
+  every at in 0..wall.panels.size { wall.panels[at].leaf == facing.get(Place { wall: id, at }) }
 }
 
 spec fn is_scrapped(panel: Panel, new_leaf: Leaf?) -> Bool {

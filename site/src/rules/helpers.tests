@@ -3,6 +3,7 @@ import random
 import ./drawing { Drawing }
 import ./flitch { Flitch, LeafCount, Skip }
 import ./job { Job }
+import ./matched_set
 import ./panel { Leaf, Length, Stage }
 
 pub fn leaf(number: Int) -> Leaf { Leaf { flitch: 0, number } }
@@ -19,6 +20,16 @@ pub fn add_bare_wall(edit job: Job, panel_count: Size) -> Int {
   job.add_wall("Wall", Drawing { widths: List.filled(panel_count, Length(600)) })
 }
 
+// Gives a wall's set these leaves, from left to right.
+pub fn lay(edit job: Job, id: Int, leaves: [Leaf?]) {
+  job.reface(id, matched_set.of(job, id).facing(leaves))
+}
+
+// The numbers of a set's leaves, from left to right.
+pub fn numbers_along(job: Job, id: Int) -> List<Int> {
+  job.set_of(id).flat_map(member => job.walls[member].leaves().filter_map(it => it?.number))
+}
+
 // Adds a wall that fits and has these leaves, with every panel at this stage.
 pub fn add_faced_wall(edit job: Job, numbers: [Int], stage: Stage) -> ignorable Int {
   add_wall_of(edit job, run(numbers), stage)
@@ -27,7 +38,7 @@ pub fn add_faced_wall(edit job: Job, numbers: [Int], stage: Stage) -> ignorable 
 fn add_wall_of(edit job: Job, leaves: [Leaf?], stage: Stage) -> ignorable Int {
   id = add_bare_wall(edit job, leaves.size)
   job.measure(id, 606 * leaves.size - 6)
-  job.reface(id, leaves)
+  lay(edit job, id, leaves)
   for step in Stage.all[..Int(stage) + 1] {
     for at in 0..leaves.size { job.move(id, at, step) }
   }

@@ -7,7 +7,7 @@ import ./effects {
 }
 import ./flitch { Flitch }
 import ./joins { Joins, is_linked, may_link }
-import ./panel { Leaf, Length, Stage }
+import ./panel { Facing, Leaf, Length, Panel, Place, Stage }
 import ./refusal { Refusal }
 import ./wall { Wall, are_in_order, cuts_only_when_cleared, may_move, may_redraw }
 
@@ -562,6 +562,8 @@ pub fn Job.revise_flitch(edit self, id: Int, details: Flitch?) {
   @flitches = flitches
 }
 
+pub fn Job.panel(self, place: Place) -> Panel? { @walls.get(place.wall)?.panels.get(place.at) }
+
 pub fn Job.flitch_of(self, wall: Wall) -> Flitch? { @flitches.get(try wall.flitch_id()) }
 
 pub fn Job.is_spare(self, leaf: Leaf) -> Bool {
@@ -572,11 +574,13 @@ pub fn Job.is_spare(self, leaf: Leaf) -> Bool {
     and not @walls.any((_, wall) => wall.has_leaf(leaf))
 }
 
-// A wall may take any spare leaf, and may shuffle those of its own that it hasn't cut yet.
-pub fn Job.is_free_for(self, wall: Wall, leaf: Leaf) -> Bool {
-  claim result == may_take(self, wall, leaf)
+// A set may take any spare leaf, and may shuffle those of its own that it hasn't cut yet.
+pub fn Job.is_free_for(self, id: Int, leaf: Leaf) -> Bool {
+  claim result == may_take(self, id, leaf)
 
-  @is_spare(leaf) or (wall.has_leaf(leaf) and not wall.has_cut(leaf))
+  @is_spare(leaf) or @set_of(id).any(member => {
+    @walls[member].has_leaf(leaf) and not @walls[member].has_cut(leaf)
+  })
 }
 
 // Throws away a spare leaf that's split or stained.
@@ -590,87 +594,133 @@ pub fn Job.discard(edit self, leaf: Leaf) {
   @spent.add(leaf)
 }
 
-// A panel may keep its leaf, take a spare, or take one from an uncut panel of its own wall.
-spec fn may_reface(job: Job, wall: Wall, leaves: [Leaf?]) -> Bool {
-  leaves.size == wall.panels.size and every at in 0..leaves.size {
-    (every left in 0..at { are_in_order(leaves[left], leaves[at]) })
-      and (at == 0 or shows_no_jump(leaves[at - 1], leaves[at], job.flitches))
-      and if leaves[at] is some(leaf) { wall.panels[at].leaf == leaf or may_take(job, wall, leaf) }
+spec fn may_take(job: Job, id: Int, leaf: Leaf) -> Bool {
+  is_in_stack(job, leaf) or any member in job.set_of(id) {
+    any panel in job.walls[member].panels { panel.leaf == leaf and not panel.is_cut() }
   }
 }
 
-spec fn may_take(job: Job, wall: Wall, leaf: Leaf) -> Bool {
-  is_in_stack(job, leaf) or any panel in wall.panels { panel.leaf == leaf and not panel.is_cut() }
+// A panel may keep its leaf, take a spare, or take one from an uncut panel of its own set.
+spec fn may_reface_wall(job: Job, id: Int, wall: Wall, facing: Facing) -> Bool {
+  every at in 0..wall.panels.size {
+    wanted = leaf_for(facing, id, at)
+    (every left in 0..at { are_in_order(leaf_for(facing, id, left), wanted) })
+      and (at == 0 or shows_no_jump(leaf_for(facing, id, at - 1), wanted, job.flitches))
+      and if wanted is some(leaf) { wall.panels[at].leaf == leaf or may_take(job, id, leaf) }
+  }
 }
 
-// Gives each of a wall's panels a leaf, or none. A cut panel whose leaf changes is scrapped.
-pub fn Job.reface(edit self, id: Int, leaves: [Leaf?]) {
-  claim succeeds == ((old @walls).get(id) is some(was) and may_reface(old self, was, leaves))
-  claim if fails { identical(self, old self) }
-  claim if succeeds { @walls.get(id) is some(now) and now.leaves() == leaves }
+// The two panels at a corner are neighbors like any others.
+spec fn may_reface_corners(job: Job, set: [Int], facing: Facing) -> Bool {
+  require are_all_walls(set, job.walls)
+
+  (every right in 0..set.size {
+    every left in 0..right {
+      every a in 0..job.walls[set[left]].panels.size {
+        every b in 0..job.walls[set[right]].panels.size {
+          are_in_order(leaf_for(facing, set[left], a), leaf_for(facing, set[right], b))
+        }
+      }
+    }
+  })
+    and every right in 1..set.size {
+      last = leaf_for(facing, set[right - 1], job.walls[set[right - 1]].panels.size - 1)
+      shows_no_jump(last, leaf_for(facing, set[right], 0), job.flitches)
+    }
+}
+
+spec fn may_reface(job: Job, id: Int, facing: Facing) -> Bool {
+  set = job.set_of(id)
+  job.walls.has(id)
+    and (every place, _ in facing { set.has(place.wall) and job.panel(place) is not none })
+    and (every member in set { may_reface_wall(job, member, job.walls[member], facing) })
+    and may_reface_corners(job, set, facing)
+}
+
+fn leaf_for(facing: Facing, wall: Int, at: Int) -> Leaf? { facing.get(Place { wall, at }) }
+
+// Gives each panel of a wall's set a leaf, or none. A cut panel whose leaf changes is scrapped.
+pub fn Job.reface(edit self, id: Int, facing: Facing) {
+  claim succeeds == may_reface(old self, id, facing)
+  claim if fails { identical(self, old self) } else { effects.is_faced_as(self, id, facing) }
   claim if succeeds {
-    effects.is_refaced((old @walls)[id], @walls[id], leaves, @flitches)
+    effects.is_set_refaced(old self, self, id, any leaf: Leaf {
+      is_replaced(leaf, old self, id, facing)
+    })
   }
 
-  claim changes_only_wall(old self, self, id)
+  claim changes_only_set(old self, self, id)
   claim if succeeds {
     every leaf: Leaf {
-      @spent.has(leaf)
-        == ((old @spent).has(leaf) or is_replaced(leaf, (old @walls)[id], leaves, leaves.size))
+      @spent.has(leaf) == ((old @spent).has(leaf) or is_replaced(leaf, old self, id, facing))
     }
   }
 
-  var wall = copy (@walls.get(id) else fail Refusal.gone)
-  if leaves.size != wall.panels.size { fail Refusal.gone }
-  @check_leaves_are_free(wall, leaves)
+  set = @set_of(id)
+  is_all_here = facing.all((place, _) => set.has(place.wall) and @panel(place) is not none)
+  if set.is_empty() or not is_all_here { fail Refusal.gone }
+  replaced = @replaced_leaves(id, facing)
+  var walls = copy @walls
+  for member in set {
+    walls[member] = @refaced(member, facing, not replaced.is_empty())
+  }
+
+  is_ordered = every right in 0..set.size {
+    every left in 0..right { comes_before(walls[set[left]], walls[set[right]]) }
+  }
+
+  if not is_ordered { fail Refusal.out_of_order }
+  if not has_close_corners(set, walls, @flitches) { fail Refusal.too_far_apart }
+  @walls = walls
+  for leaf in replaced { @spent.add(leaf) }
+}
+
+// Whether this leaf is on a cut panel of the set that's to get another, or none.
+pub spec fn is_replaced(leaf: Leaf, job: Job, id: Int, facing: Facing) -> Bool {
+  any member in job.set_of(id) {
+    any at in 0..job.walls[member].panels.size {
+      panel = job.walls[member].panels[at]
+      panel.is_cut() and panel.leaf == leaf and leaf_for(facing, member, at) != leaf
+    }
+  }
+}
+
+fn Job.replaced_leaves(self, id: Int, facing: Facing) -> List<Leaf> {
+  claim every leaf: Leaf { result.has(leaf) == is_replaced(leaf, self, id, facing) }
+
+  var replaced = List<Leaf>()
+  for member in @set_of(id) {
+    for at, panel in @walls[member].panels {
+      if panel.is_cut() and panel.leaf is some(leaf) and leaf_for(facing, member, at) != leaf {
+        replaced.push(leaf)
+      }
+    }
+  }
+
+  replaced
+}
+
+// One wall of a set, with its share of the new leaves.
+fn Job.refaced(self, id: Int, facing: Facing, set_has_remake: Bool) -> Wall {
+  require @walls.has(id)
+
+  var wall = copy @walls[id]
+  leaves = List.filled_by(wall.panels.size, at => leaf_for(facing, id, at))
+  @check_leaves_are_free(id, wall, leaves)
   @check_leaves_match(leaves)
-  prove every other_id, other in @walls {
-    every at in 0..leaves.size {
-      if other_id != id and leaves[at] is some(leaf) { not other.has_leaf(leaf) }
-    }
-  }
-
-  spend_replaced(edit @spent, wall, leaves)
-  wall.reface(leaves, @flitches)
-  prove every other_id, other in @walls {
-    other_id == id or (share_no_leaf(wall, other) and share_no_leaf(other, wall))
-  }
-
-  @walls[id] = wall
+  wall.reface(leaves, @flitches, set_has_remake: set_has_remake)
+  wall
 }
 
-spec fn is_replaced(leaf: Leaf, wall: Wall, leaves: [Leaf?], up_to: Int) -> Bool {
-  any at in 0..up_to {
-    wall.panels[at].is_cut() and wall.panels[at].leaf == leaf and leaves[at] != leaf
-  }
-}
-
-fn spend_replaced(edit spent: Set<Leaf>, wall: Wall, leaves: [Leaf?]) {
+fn Job.check_leaves_are_free(self, id: Int, wall: Wall, leaves: [Leaf?]) {
   require leaves.size == wall.panels.size
-  claim every leaf: Leaf {
-    spent.has(leaf) == ((old spent).has(leaf) or is_replaced(leaf, wall, leaves, leaves.size))
-  }
-
-  for at, panel in wall.panels {
-    invariant every leaf: Leaf {
-      spent.has(leaf) == ((old spent).has(leaf) or is_replaced(leaf, wall, leaves, at))
-    }
-
-    if panel.is_cut() and panel.leaf is some(leaf) and leaves[at] != leaf { spent.add(leaf) }
-  }
-}
-
-fn Job.check_leaves_are_free(self, wall: Wall, leaves: [Leaf?]) {
-  require leaves.size == wall.panels.size
-  claim if succeeds {
-    every at in 0..leaves.size {
-      if leaves[at] is some(leaf) { wall.panels[at].leaf == leaf or @is_free_for(wall, leaf) }
-    }
+  claim succeeds == every at in 0..leaves.size {
+    if leaves[at] is some(leaf) { wall.panels[at].leaf == leaf or may_take(self, id, leaf) }
   }
 
   for at, wanted in leaves {
     leaf = wanted else continue
-    if wall.panels[at].leaf == leaf or @is_free_for(wall, leaf) { continue }
+    if wall.panels[at].leaf == leaf or @is_free_for(id, leaf) { continue }
     fail if exists(leaf, @flitches) {
       Refusal.leaf_taken(leaf.number)
     } else {
@@ -691,29 +741,41 @@ fn Job.check_leaves_match(self, leaves: [Leaf?]) {
 
 // Writes off a damaged panel and its leaf. The panel then waits for another.
 pub fn Job.scrap(edit self, id: Int, at: Int) {
-  spec damaged = (old @walls).get(id)?.panels.get(at)?.leaf
-  claim succeeds == (damaged is not none)
-  claim if fails { identical(self, old self) } else { spends_just(old self, self, damaged) }
-  claim changes_only_wall(old self, self, id)
+  spec damaged = (old self).panel(Place { wall: id, at })
+  claim succeeds == (damaged?.leaf is not none)
+  claim if fails { identical(self, old self) } else { spends_just(old self, self, damaged?.leaf) }
+  claim changes_only_set(old self, self, id)
   claim if succeeds {
-    effects.is_refaced((old @walls)[id], @walls[id], @walls[id].leaves(), @flitches)
+    effects.is_set_refaced(old self, self, id, damaged?.is_cut() == true)
   }
 
   claim if succeeds {
-    every other in 0..@walls[id].panels.size {
-      @walls[id].panels[other].leaf
-        == if other == at { none } else { (old @walls)[id].panels[other].leaf }
+    every place: Place {
+      @panel(place)?.leaf
+        == if place.wall == id and place.at == at { none } else { (old self).panel(place)?.leaf }
     }
   }
 
-  wall = @walls.get(id) else fail Refusal.gone
-  panel = wall.panels.get(at) else fail Refusal.gone
+  panel = @panel(Place { wall: id, at }) else fail Refusal.gone
   leaf = panel.leaf else fail Refusal.no_leaf
-  prove every other_id, other in @walls { other_id == id or not other.has_leaf(leaf) }
-
-  var leaves = wall.leaves()
-  leaves[at] = none
-  @reface(id, leaves)
-  prove not @walls[id].has_leaf(leaf)
+  var facing = @facing_of(id)
+  facing.swap_remove(Place { wall: id, at })
+  @reface(id, facing)
   if not @spent.has(leaf) { @discard(leaf) }
+}
+
+// The leaves that a wall's set has now.
+fn Job.facing_of(self, id: Int) -> Facing {
+  claim every place: Place {
+    result.get(place) == if @set_of(id).has(place.wall) { @panel(place)?.leaf } else { none }
+  }
+
+  var facing = Facing()
+  for wall in @set_of(id) {
+    for at, panel in @walls[wall].panels {
+      if panel.leaf is some(leaf) { facing[Place { wall, at }] = leaf }
+    }
+  }
+
+  facing
 }

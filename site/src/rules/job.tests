@@ -1,17 +1,17 @@
-import ./helpers { add_bare_wall, add_faced_wall, leaf, run, spent_numbers, stocked }
+import ./helpers { add_bare_wall, add_faced_wall, lay, leaf, run, spent_numbers, stages, stocked }
 
 test "a run has to be free, real, in order and close together" {
   var job = stocked(10, 1)
   add_faced_wall(edit job, [1, 2], :drawn)
   job.discard(leaf(4))
   id = add_bare_wall(edit job, 2)
-  expect job.reface(id, run([2, 3])) fails Refusal.leaf_taken(2)
-  expect job.reface(id, run([3, 4])) fails Refusal.leaf_taken(4)
-  expect job.reface(id, run([10, 11])) fails Refusal.no_such_leaf(11)
-  expect job.reface(id, run([6, 5])) fails Refusal.out_of_order
-  expect job.reface(id, run([5, 5])) fails Refusal.out_of_order
-  expect job.reface(id, run([5, 8])) fails Refusal.too_far_apart
-  job.reface(id, run([3, 5]))
+  expect lay(edit job, id, run([2, 3])) fails Refusal.leaf_taken(2)
+  expect lay(edit job, id, run([3, 4])) fails Refusal.leaf_taken(4)
+  expect lay(edit job, id, run([10, 11])) fails Refusal.no_such_leaf(11)
+  expect lay(edit job, id, run([6, 5])) fails Refusal.out_of_order
+  expect lay(edit job, id, run([5, 5])) fails Refusal.out_of_order
+  expect lay(edit job, id, run([5, 8])) fails Refusal.too_far_apart
+  lay(edit job, id, run([3, 5]))
 }
 
 test "a flitch's leaves run from 1 to its count" {
@@ -19,9 +19,9 @@ test "a flitch's leaves run from 1 to its count" {
   id = add_bare_wall(edit job, 1)
   missing = each(leaf(-1), leaf(0), leaf(11), Leaf { flitch: 1, number: 1 })
   expect not job.is_spare(missing)
-  expect job.reface(id, [some(missing)]) fails Refusal.no_such_leaf(_)
-  expect job.reface(id, run([1])) succeeds
-  expect job.reface(id, run([10])) succeeds
+  expect lay(edit job, id, [some(missing)]) fails Refusal.no_such_leaf(_)
+  expect lay(edit job, id, run([1])) succeeds
+  expect lay(edit job, id, run([10])) succeeds
 }
 
 test "one wall can't mix two logs" {
@@ -29,14 +29,14 @@ test "one wall can't mix two logs" {
   other = job.add_flitch(Flitch { name: "W-2", leaf_count: 10, max_skip: 1 })
   id = add_bare_wall(edit job, 2)
   mixed = [some(leaf(1)), some(Leaf { flitch: other, number: 2 })]
-  expect job.reface(id, mixed) fails Refusal.out_of_order
+  expect lay(edit job, id, mixed) fails Refusal.out_of_order
 }
 
 test "a leaf that's given up is spare again, unless it had been cut" {
   var job = stocked(10, 1)
   id = add_faced_wall(edit job, [1, 2], :measured)
   job.move(id, 0, :cut)
-  job.reface(id, run([5, 6]))
+  lay(edit job, id, run([5, 6]))
   expect spent_numbers(job) == [1]
   expect job.is_spare(leaf(2)) and not job.is_spare(leaf(1))
 }
@@ -44,7 +44,7 @@ test "a leaf that's given up is spare again, unless it had been cut" {
 test "a cut leaf can't slide over to its neighbor" {
   var job = stocked(10, 1)
   id = add_faced_wall(edit job, [1, 2], :cut)
-  expect job.reface(id, run([2, 3])) fails Refusal.leaf_taken(2)
+  expect lay(edit job, id, run([2, 3])) fails Refusal.leaf_taken(2)
 }
 
 test "a damaged leaf is spent whether or not it had been cut" {
@@ -117,7 +117,7 @@ test "however a wall loses its leaves, it remembers the veneer that it then had"
   var job = stocked(10, 1)
   loss = Loss.all[each(0..4)]
   id = add_faced_wall(edit job, [1, 2], if loss == :scrapped_once_cut { :cut } else { :approved })
-  if loss == :released { job.reface(id, [none, none]) } else { job.scrap(id, 0) }
+  if loss == :released { lay(edit job, id, [none, none]) } else { job.scrap(id, 0) }
   if loss is :scrapped | :scrapped_once_cut { job.scrap(id, 1) }
   if loss == :redrawn { job.redraw(id, "Wall", Drawing { widths: [600] }) }
 
@@ -130,7 +130,7 @@ test "however a wall loses its leaves, it remembers the veneer that it then had"
   species = each(walnut.species, :cherry)
   other = job.add_flitch(Flitch { ..walnut, name: "F-2", species })
   count = job.walls[id].panels.size
-  job.reface(id, walnut.leaves(other)[..count].map(it => some(it)))
+  lay(edit job, id, walnut.leaves(other)[..count].map(it => some(it)))
   expect job.walls[id].panels.all(panel => (panel.stage == :drawn) == (species == :cherry))
 }
 
@@ -139,7 +139,38 @@ test "cut panels that are remade in another veneer start again at Drawn" {
   id = add_faced_wall(edit job, [1, 2], :installed)
   oak = Flitch { name: "O-1", species: :oak, leaf_count: 2, max_skip: 0 }
   other = job.add_flitch(oak)
-  job.reface(id, oak.leaves(other).map(it => some(it)))
+  lay(edit job, id, oak.leaves(other).map(it => some(it)))
   expect job.walls[id].panels.all(panel => panel.stage == :drawn and panel.is_remake)
   expect spent_numbers(job) == [1, 2]
+}
+
+test "leaves are checked around a corner as they are along a wall" {
+  var job = stocked(10, 1)
+  for numbers in [[1, 2], [3, 4], [9, 10]] { add_faced_wall(edit job, numbers, :measured) }
+  job.join(0, 1)
+  before = copy job
+  id = each(0, 1)
+  expect lay(edit job, id, run([1, 2, 5, 6])) fails Refusal.too_far_apart
+  expect lay(edit job, id, run([3, 4, 1, 2])) fails Refusal.out_of_order
+  expect lay(edit job, id, run([1, 2, 2, 3])) fails Refusal.out_of_order
+  expect lay(edit job, id, run([6, 7, 8, 9])) fails Refusal.leaf_taken(9)
+  expect job.reface(id, Map.of_pairs([(Place { wall: 2, at: 0 }, leaf(8))])) fails Refusal.gone
+  expect job == before
+
+  // A leaf may slide around the corner until it's cut.
+  lay(edit job, id, run([2, 3, 4, 6]))
+  job.move(1, 0, :cut)
+  expect lay(edit job, id, run([3, 4, 5, 6])) fails Refusal.leaf_taken(4)
+}
+
+test "one remake brings a finished set back to Cut on every wall, and no other set" {
+  var job = stocked(10, 1)
+  for numbers in [[1, 2], [3, 4], [5, 6], [7, 8]] { add_faced_wall(edit job, numbers, :cut) }
+  job.join(0, 1)
+  job.join(1, 2)
+  for id in [0, 3] { job.move(id, 0, :finished) }
+  job.move(2, 1, :installed)
+  job.scrap(1, 0)
+  expect stages(job, 0) == [:cut, :cut, :measured, :cut, :cut, :cut]
+  expect stages(job, 3) == [:finished, :finished] and spent_numbers(job) == [3]
 }

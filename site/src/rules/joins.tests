@@ -1,6 +1,6 @@
 import ./drawing { Drawing }
 import ./flitch { Flitch }
-import ./helpers { add_bare_wall, add_faced_wall, stocked }
+import ./helpers { add_bare_wall, add_faced_wall, lay, stocked }
 import ./job { Job }
 import ./panel { Leaf, Stage }
 
@@ -66,7 +66,7 @@ test "a bare wall is no obstacle, but doesn't hide the leaves beyond it" {
   job.join(0, bare)
   other = job.add_flitch(Flitch { name: "W-2", leaf_count: 9, max_skip: 0 })
   elsewhere = add_bare_wall(edit job, 1)
-  job.reface(elsewhere, [some(Leaf { flitch: other, number: 7 })])
+  lay(edit job, elsewhere, [some(Leaf { flitch: other, number: 7 })])
   expect job.join(bare, elsewhere) fails Refusal.two_flitches
   expect job.join(bare, add_faced_wall(edit job, [4], :drawn)) fails Refusal.out_of_order
   expect job.join(bare, add_faced_wall(edit job, [20], :drawn)) succeeds

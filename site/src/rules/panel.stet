@@ -21,6 +21,12 @@ pub type Length = Int where 1 <= it <= 100_000, "Enter whole millimeters, from 1
 // A flitch is the stack of leaves from one log. They're numbered from 1, in the order of slicing.
 pub data Leaf is Json { flitch: Int, number: Int }
 
+// A panel's wall, and its position on that wall.
+pub data Place { wall: Int, at: Int }
+
+// The leaf for each panel of a set. A panel that's left out gets none.
+pub type Facing = Map<Place, Leaf>
+
 // A cut panel `is_outdated` once its wall's reveal or tolerance has changed. It can carry on, but
 // it has no approval to pass on to a remake.
 pub data Panel is Json {

@@ -1,12 +1,9 @@
 // Where each panel of a job has got to.
 import ./effects { changes_only_set, changes_only_wall, spends_nothing }
 import ./job { Job, is_set_faced, may_follow, may_move_in_set }
-import ./panel { Panel, Stage }
+import ./panel { Panel, Place, Stage }
 import ./refusal { Refusal }
 import ./wall { Wall }
-
-// A panel's wall, and its position on that wall.
-pub data Place { wall: Int, at: Int }
 
 // `hold` is what keeps the panel from its next stage.
 pub data Card { place: Place, panel: Panel, hold: Refusal? }
@@ -143,6 +140,4 @@ pub fn newly_cut(before: Job, after: Job) -> List<Place> {
   places.filter(place => is_cut_at(after, place) and not is_cut_at(before, place))
 }
 
-fn is_cut_at(job: Job, place: Place) -> Bool {
-  job.walls.get(place.wall)?.panels.get(place.at) is some(panel) and panel.is_cut()
-}
+fn is_cut_at(job: Job, place: Place) -> Bool { job.panel(place) is some(panel) and panel.is_cut() }

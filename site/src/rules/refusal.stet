@@ -12,6 +12,7 @@ pub type Refusal =
   | wall_not_approved
   | set_not_cut
   | already_cut(position: Int)
+  | set_already_cut
   | already_finished
   | out_of_order
   | too_far_apart

@@ -5,6 +5,7 @@
 import ./effects { changes_only_wall }
 import ./flitch { Flitch }
 import ./job { Job, may_follow }
+import ./matched_set
 import ./panel { Leaf, Panel }
 import ./wall { Wall }
 
@@ -36,7 +37,7 @@ pub fn for_damage(take job: Job, id: Int, at: Int) -> Repair? {
 
   lost = try (try job.walls.get(id)).panels.get(at)?.leaf
   job.scrap(id, at) catch _ { return none }
-  repair = try cheapest(job, try job.walls.get(id), lost.flitch)
+  repair = try cheapest(job, id, try job.walls.get(id), lost.flitch)
   Repair { ..repair, damaged: at }
 }
 
@@ -47,7 +48,7 @@ pub fn for_gaps(job: Job, id: Int) -> Repair? {
   }
 
   wall = try job.walls.get(id)
-  cheapest(job, wall, try wall.flitch_id())
+  cheapest(job, id, wall, try wall.flitch_id())
 }
 
 pub fn Repair.apply(self, edit job: Job, id: Int) {
@@ -60,7 +61,7 @@ pub fn Repair.apply(self, edit job: Job, id: Int) {
   }
 
   if @damaged is some(at) { job.scrap(id, at) }
-  job.reface(id, @leaves.map(leaf => some(leaf)))
+  job.reface(id, matched_set.of(job, id).facing(@leaves.map(leaf => some(leaf))))
 }
 
 // A repair writes off the damaged panel's leaf, and those of the cut panels that get another.
@@ -129,7 +130,7 @@ fn can_follow(left: Leaf?, right: Leaf?, panels_apart: Int, flitch: Flitch) -> B
   panels_apart <= b.number - a.number <= panels_apart * (flitch.max_skip + 1)
 }
 
-fn cheapest(job: Job, wall: Wall, own_id: Int) -> Repair? {
+fn cheapest(job: Job, wall_id: Int, wall: Wall, own_id: Int) -> Repair? {
   claim if result is some(found) { found.damaged is none and names_its_remakes(found, wall) }
 
   own = try job.flitches.get(own_id)
@@ -137,7 +138,7 @@ fn cheapest(job: Job, wall: Wall, own_id: Int) -> Repair? {
   for id, flitch in job.flitches {
     if flitch.veneer() != own.veneer() { continue }
     start = Path { cost: Cost { is_other_log: id != own_id } }
-    paths.append(paths_through(job, wall, id, flitch, start))
+    paths.append(paths_through(job, wall_id, id, flitch, start))
   }
 
   best = try paths.min_by(path => path.cost)
@@ -158,11 +159,11 @@ fn cheapest(job: Job, wall: Wall, own_id: Int) -> Repair? {
 }
 
 // Goes along the wall a panel at a time, keeping only the cheapest path that ends at each leaf.
-fn paths_through(job: Job, wall: Wall, id: Int, flitch: Flitch, start: Path) -> List<Path> {
+fn paths_through(job: Job, wall_id: Int, id: Int, flitch: Flitch, start: Path) -> List<Path> {
   leaves = flitch.leaves(id)
-  is_free = leaves.map(leaf => job.is_free_for(wall, leaf))
+  is_free = leaves.map(leaf => job.is_free_for(wall_id, leaf))
   var paths: List<Path> = [start]
-  for panel in wall.panels {
+  for panel in job.walls[wall_id].panels {
     usable = leaves.filter(leaf => panel.leaf == leaf or is_free[leaf.number - 1])
     paths = usable.filter_map(leaf => cheapest_to(leaf, panel, paths, flitch.max_skip))
   }

@@ -1,5 +1,5 @@
 import random
-import ./helpers { add_faced_wall, crowded, leaf, stocked }
+import ./helpers { add_faced_wall, crowded, lay, leaf, stocked }
 import ./panel { Stage }
 
 // The new leaves, the neighbors that are remade, and those that only change leaves.
@@ -85,7 +85,7 @@ fn rising_runs(chosen: [Leaf?], from: Int, count: Int) -> List<List<Leaf?>> {
 // asks the job's own rules, and shares nothing with the search.
 fn price(take job: Job, leaves: [Leaf?]) -> (Int, Int, Int)? {
   before = copy try job.walls.get(0)
-  job.reface(0, leaves) catch _ { return none }
+  lay(edit job, 0, leaves) catch _ { return none }
   after = try job.walls.get(0)
   lost = before.panels.count(it => it.is_cut()) - after.panels.count(it => it.is_cut())
   var changed = 0

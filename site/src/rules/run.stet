@@ -1,9 +1,9 @@
-// Lays a run of consecutive leaves along a wall.
-import ./effects { changes_only_wall, spends_nothing }
+// Lays a run of consecutive leaves along a set, around its corners.
+import ./effects { changes_only_set, spends_nothing }
 import ./job { Job, may_follow }
-import ./panel { Leaf }
+import ./matched_set
+import ./panel { Facing, Leaf }
 import ./refusal { Refusal }
-import ./wall { Wall }
 
 // With `spare_every`, one leaf is left in the stack after each so many panels. That's insurance,
 // since a panel in the middle of a run can only be replaced by a leaf between its neighbors'.
@@ -26,32 +26,40 @@ fn deal(edit top: Leaf, job: Job) -> Leaf {
   replace(edit top, Leaf { ..top, number: top.number + 1 })
 }
 
-// This never scraps a panel. Once one is cut, only a repair changes the wall's leaves.
+pub fn Run.facing(self, job: Job, id: Int) -> Facing {
+  set = matched_set.of(job, id)
+  set.facing(@leaves(job, set.places.size))
+}
+
+// This never scraps a panel. Once one is cut, only a repair changes the set's leaves.
 pub fn Run.assign(self, edit job: Job, id: Int) {
   claim may_follow(old job, job)
-  claim changes_only_wall(old job, job, id) and spends_nothing(old job, job)
-  claim if succeeds {
-    job.walls[id].leaves() == @leaves(old job, job.walls[id].panels.size)
-  }
+  claim changes_only_set(old job, job, id) and spends_nothing(old job, job)
+  claim if succeeds { effects.is_faced_as(job, id, @facing(old job, id)) }
 
-  job.reface(id, @leaves(job, uncut_panel_count(job, id)))
+  check_nothing_is_cut(job, id)
+  job.reface(id, @facing(job, id))
 }
 
-// Puts a wall's leaves back in the stack.
+// Puts a set's leaves back in the stack.
 pub fn release(edit job: Job, id: Int) {
   claim may_follow(old job, job)
-  claim changes_only_wall(old job, job, id) and spends_nothing(old job, job)
+  claim changes_only_set(old job, job, id) and spends_nothing(old job, job)
   claim if succeeds {
-    every panel in job.walls[id].panels { panel.leaf is none }
+    every member in job.set_of(id) {
+      every panel in job.walls[member].panels { panel.leaf is none }
+    }
   }
 
-  job.reface(id, List<Leaf?>.filled(uncut_panel_count(job, id), none))
+  check_nothing_is_cut(job, id)
+  job.reface(id, Facing())
 }
 
-fn uncut_panel_count(job: Job, id: Int) -> Size {
-  wall = job.walls.get(id) else fail Refusal.gone
-  if wall.panels.find_where(panel => panel.is_cut()) is some(at) { fail Refusal.already_cut(at) }
-  wall.panels.size
+fn check_nothing_is_cut(job: Job, id: Int) {
+  for member in job.set_of(id) {
+    at = job.walls[member].panels.find_where(panel => panel.is_cut()) else continue
+    fail if member == id { Refusal.already_cut(at) } else { Refusal.set_already_cut }
+  }
 }
 
 // The job as it would be with this run, or none if the rules refuse it.
@@ -62,18 +70,19 @@ pub fn Run.tried(self, take job: Job, id: Int) -> Job? {
 
 pub data Offer { run: Run, last: Leaf }
 
-// The runs in a flitch that the wall could have. None weaves between the leaves of another wall,
+// The runs in a flitch that a wall's set could have. None weaves between the leaves of another set,
 // since that would use up the other's spares.
 pub fn offers(job: Job, id: Int, flitch_id: Int, spare_every: Int?) -> List<Offer> {
-  wall = job.walls.get(id) else return []
+  rightmost = job.set_of(id).last() else return []
+  others = matched_set.all(job).filter(set => not set.walls.has(id))
   stack = (job.flitches.get(flitch_id) else return []).leaves(flitch_id)
-  stack.filter(leaf => job.is_free_for(wall, leaf)).filter_map(first => {
-    if job.walls.any((other_id, other) => other_id != id and other.surrounds(first)) { return none }
+  stack.filter(leaf => job.is_free_for(id, leaf)).filter_map(first => {
+    if others.any(other => other.surrounds(first)) { return none }
 
     run = Run { first, spare_every }
-    last = try (try run.tried(copy job, id)).walls[id].panels.last()?.leaf
+    last = try (try run.tried(copy job, id)).walls[rightmost].rightmost().leaf
     covered = stack[first.number - 1..last.number]
-    is_clear = covered.all(leaf => job.is_free_for(wall, leaf) or job.spent.has(leaf))
+    is_clear = covered.all(leaf => job.is_free_for(id, leaf) or job.spent.has(leaf))
     if is_clear { Offer { run, last } } else { none }
   })
 }

@@ -1,5 +1,5 @@
 import ./flitch { Flitch }
-import ./helpers { add_bare_wall, add_faced_wall, crowded, leaf, stocked }
+import ./helpers { add_bare_wall, add_faced_wall, crowded, leaf, numbers_along, stages, stocked }
 
 fn ranges(job: Job, id: Int, spare_every: Int?) -> List<(Int, Int)> {
   offers(job, id, 0, spare_every).map(offer => (offer.run.first.number, offer.last.number))
@@ -116,4 +116,48 @@ test "a new wall is offered just the runs that lie wholly before or after anothe
   })
 
   expect offers(job, id, low.flitch, none).map(offer => offer.run.first) == expected
+}
+
+test "a run and its count of spares go around corners, until any of the set is cut" {
+  var job = stocked(20, 1)
+  for numbers in [[1, 2], [4, 5], [3]] { add_faced_wall(edit job, numbers, :measured) }
+  job.join(2, 1)
+  job.join(0, 2)
+  id = each(0..3)
+  release(edit job, id)
+  expect numbers_along(job, 0).is_empty()
+  Run { first: leaf(11), spare_every: 2 }.assign(edit job, id)
+  expect numbers_along(job, 0) == [11, 12, 14, 15, 17]
+  expect ranges(job, id, 2).last() == (14, 20)
+  job.move(1, 1, :cut)
+  expect release(edit job, 0) fails Refusal.set_already_cut
+  expect Run { first: leaf(1) }.assign(edit job, 2) fails Refusal.set_already_cut
+  expect ranges(job, id, none).is_empty()
+}
+
+test "the spares at another set's corner aren't offered" {
+  var job = stocked(8, 2)
+  for numbers in [[1, 2], [5, 6]] { add_faced_wall(edit job, numbers, :drawn) }
+  id = add_bare_wall(edit job, 2)
+  expect ranges(job, id, none) == [(3, 4), (7, 8)]
+  job.join(0, 1)
+  expect ranges(job, id, none) == [(7, 8)]
+}
+
+test "a set's new run sends back just the walls whose veneer it changes" {
+  var job = stocked(9, 0)
+  cherry = job.add_flitch(Flitch { ..job.flitches[0], name: "C-1", species: :cherry })
+  run = Run { first: Leaf { flitch: cherry, number: 1 } }
+  (walnut, was_cherry, never_faced) = (
+    add_faced_wall(edit job, [1], :approved),
+    add_bare_wall(edit job, 1),
+    add_bare_wall(edit job, 1),
+  )
+  for id in [was_cherry, never_faced] { job.move(id, 0, :approved) }
+  run.assign(edit job, was_cherry)
+  release(edit job, was_cherry)
+  job.join(walnut, was_cherry)
+  job.join(was_cherry, never_faced)
+  run.assign(edit job, each(0..3))
+  expect stages(job, walnut) == [:drawn, :approved, :approved]
 }

@@ -1,7 +1,7 @@
 // What has become of each leaf of a flitch.
 import ./job { Job }
-import ./panel { Leaf }
-import ./progress { Place }
+import ./panel { Leaf, Place }
+import ./progress
 
 pub type Fate = spare | reserved | cut | spent
 

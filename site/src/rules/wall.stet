@@ -304,14 +304,20 @@ fn Wall.redrawn(self, at: Int, drawing: Drawing) -> Panel {
 }
 
 // Gives each panel a leaf, or none. A cut panel whose leaf changes has to be made again, and then
-// the rest of a finished set goes back to be finished with it. Another veneer needs a new approval.
-pub fn Wall.reface(edit self, leaves: [Leaf?], flitches: Map<Int, Flitch>) {
+// the rest of a finished set goes back to be finished with it, whichever wall that panel is on.
+// Another veneer needs a new approval.
+pub fn Wall.reface(
+  edit self,
+  leaves: [Leaf?],
+  flitches: Map<Int, Flitch>,
+  set_has_remake: Bool = false,
+) {
   require leaves.size == @panels.size
   proved require every right in 0..leaves.size {
     every left in 0..right { are_in_order(leaves[left], leaves[right]) }
   }
 
-  claim effects.is_refaced(old self, self, leaves, flitches)
+  claim effects.is_refaced(old self, self, flitches, set_has_remake)
   claim if @flitch_id() is none { @last_veneer == old @veneer(flitches) }
   claim @panels.size == leaves.size
   claim every at in 0..leaves.size { @panels[at].leaf == leaves[at] }
@@ -321,9 +327,8 @@ pub fn Wall.reface(edit self, leaves: [Leaf?], flitches: Map<Int, Flitch>) {
 
   had = @veneer(flitches)
   restart = if @fits() { Stage.measured } else { Stage.approved }
-  is_set_broken = any at in 0..leaves.size {
-    @panels[at].is_cut() and @panels[at].leaf != leaves[at]
-  }
+  is_set_broken = set_has_remake
+    or any at in 0..leaves.size { @panels[at].is_cut() and @panels[at].leaf != leaves[at] }
 
   @panels =
     List.filled_by(leaves.size, at => refaced(@panels[at], leaves[at], restart, is_set_broken))

@@ -1,8 +1,8 @@
 // A column for each stage, with a card for each panel.
 import icons { Icon }
 import extra/sortable
-import ../rules/panel { Stage }
-import ../rules/progress { Card, Place }
+import ../rules/panel { Place, Stage }
+import ../rules/progress { Card }
 import ../shop
 import ../words { panel_mark }
 import ./panel_menu { PanelMenu }

@@ -1,6 +1,5 @@
 import widgets/menus
-import ../rules/panel { Stage }
-import ../rules/progress { Place }
+import ../rules/panel { Place, Stage }
 import ../screen
 import ../shop
 import ../words

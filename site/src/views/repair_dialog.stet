@@ -1,8 +1,7 @@
 // Shows what a damaged panel or a gap in a run will cost, before anything is changed.
 import widgets/dialog
 import ../rules/job { Job }
-import ../rules/panel { Panel }
-import ../rules/progress { Place }
+import ../rules/panel { Panel, Place }
 import ../rules/repair { Inroad, Repair }
 import ../rules/wall { Wall }
 import ../screen

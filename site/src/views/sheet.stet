@@ -1,6 +1,7 @@
 // One wall: its elevation, the veneer that it draws on, and what it needs next.
 import icons { Icon }
-import ../rules/progress { Place }
+import ../rules/panel { Place }
+import ../rules/progress
 import ../rules/wall { Wall }
 import ../screen
 import ../shop
