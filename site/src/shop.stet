@@ -106,7 +106,7 @@ pub action step_back() {
   if not is_up_to_date() { return }
   if not @just_cut.is_empty() {
     asked_about = copy @job
-    marks = words.series(@just_cut.map(place => words.panel_mark(place.wall, place.at)))
+    marks = words.marks(@just_cut)
     is_sure = await dialog.confirm(
       "Undo the cutting of {marks}?",
       detail: "That puts {words.panels(@just_cut.size)} back on the cut list, to be cut again.",

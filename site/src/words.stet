@@ -1,5 +1,7 @@
 // How the page names things.
 import ./rules/flitch { Flitch, Veneer }
+import ./rules/job { Job }
+import ./rules/panel { Place }
 import ./rules/progress { NextStep }
 import ./rules/refusal { Refusal }
 
@@ -12,6 +14,8 @@ pub fn wall_mark(id: Int) -> Text {
 expect [0, 25, 26, 27, 702].map(wall_mark) == ["A", "Z", "AA", "AB", "AAA"]
 
 pub fn panel_mark(wall_id: Int, at: Int) -> Text { "{wall_mark(wall_id)}{at + 1}" }
+
+pub fn mark(place: Place) -> Text { panel_mark(place.wall, place.at) }
 
 pub fn mm(length: Int) -> Text { "{length.with_commas()} mm" }
 
@@ -91,9 +95,11 @@ pub fn skip_rule(flitch: Flitch) -> Text {
   "Neighbors still match with up to {leaves(flitch.max_skip)} skipped between them."
 }
 
-pub fn panel_marks(wall_id: Int, positions: [Int], conjunction: Str = "and") -> Text {
-  series(positions.map(at => panel_mark(wall_id, at)), conjunction: conjunction)
+pub fn marks(places: [Place], conjunction: Str = "and") -> Text {
+  series(places.map(mark), conjunction: conjunction)
 }
+
+pub fn wall_names(job: Job, ids: [Int]) -> Text { series(ids.map(id => job.walls[id].name)) }
 
 // As in "A1, A2 and A3".
 pub fn series(take items: List<Text>, conjunction: Str = "and") -> Text {

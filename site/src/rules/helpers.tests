@@ -4,7 +4,7 @@ import ./drawing { Drawing }
 import ./flitch { Flitch, LeafCount, Skip }
 import ./job { Job }
 import ./matched_set
-import ./panel { Leaf, Length, Stage }
+import ./panel { Leaf, Length, Panel, Place, Stage }
 
 pub fn leaf(number: Int) -> Leaf { Leaf { flitch: 0, number } }
 
@@ -25,9 +25,24 @@ pub fn lay(edit job: Job, id: Int, leaves: [Leaf?]) {
   job.reface(id, matched_set.of(job, id).facing(leaves))
 }
 
-// The numbers of a set's leaves, from left to right.
+// A wall's whole set from left to right, for the models, which share nothing with matched_set.
+pub fn panels_along(job: Job, id: Int) -> List<Panel> {
+  job.set_of(id).flat_map(member => job.walls[member].panels)
+}
+
+pub fn places_along(job: Job, id: Int) -> List<Place> {
+  var places = List<Place>()
+  for wall in job.set_of(id) {
+    for at in 0..job.walls[wall].panels.size { places.push(Place { wall, at }) }
+  }
+
+  places
+}
+
+pub fn leaves_along(job: Job, id: Int) -> List<Leaf?> { panels_along(job, id).map(it => it.leaf) }
+
 pub fn numbers_along(job: Job, id: Int) -> List<Int> {
-  job.set_of(id).flat_map(member => job.walls[member].leaves().filter_map(it => it?.number))
+  panels_along(job, id).filter_map(it => it.leaf?.number)
 }
 
 // Adds a wall that fits and has these leaves, with every panel at this stage.
@@ -46,9 +61,14 @@ fn add_wall_of(edit job: Job, leaves: [Leaf?], stage: Stage) -> ignorable Int {
   id
 }
 
-// The stages of a wall's whole set, from left to right.
-pub fn stages(job: Job, id: Int) -> List<Stage> {
-  job.set_of(id).flat_map(member => job.walls[member].panels.map(panel => panel.stage))
+pub fn stages(job: Job, id: Int) -> List<Stage> { panels_along(job, id).map(it => it.stage) }
+
+// Adds a set whose walls have `wall_size` panels, but for the last. They're drawn from right to
+// left, so that their ids don't give their order. Returns the first that was drawn.
+pub fn add_set_of(edit job: Job, leaves: [Leaf?], wall_size: Int, stage: Stage) -> ignorable Int {
+  ids = leaves.chunks(wall_size).list().reversed().map(share => add_wall_of(edit job, share, stage))
+  for at in 1..ids.size { job.join(ids[at], ids[at - 1]) }
+  ids[0]
 }
 
 pub fn spent_numbers(job: Job) -> List<Int> {
@@ -57,9 +77,10 @@ pub fn spent_numbers(job: Job) -> List<Int> {
   numbers.sorted()
 }
 
-// A job that's well under way, and short of veneer. Wall 0 has up to six panels, of which some are
-// cut and some have lost their leaves. Flaws and other walls take leaves from all three flitches.
-pub fn crowded(seed: u64) -> Job {
+// A job that's well under way, and short of veneer. Wall 0's set has up to six panels, of which
+// some are cut and some have lost their leaves. Flaws and other walls take leaves from all three
+// flitches.
+pub fn crowded(seed: u64, wall_size: Int = 6) -> Job {
   var dice = random.new(seed), job = Job("Crowded")
   own = dice.below(3)
   for id in 0..3 {
@@ -78,14 +99,14 @@ pub fn crowded(seed: u64) -> Job {
     number += 1 + if dice.below(3) == 0 { dice.below(job.flitches[own].max_skip + 1) } else { 0 }
   }
 
-  add_wall_of(edit job, leaves, :measured)
+  add_set_of(edit job, leaves, wall_size, :measured)
   cut_in_three = dice.below(4)
-  for at in 0..leaves.size {
-    if dice.below(3) < cut_in_three { job.move(0, at, :cut) }
+  for place in places_along(job, 0) {
+    if dice.below(3) < cut_in_three { job.move(place.wall, place.at, :cut) }
   }
 
-  for at in 0..leaves.size {
-    if dice.below(6) == 0 { job.scrap(0, at) }
+  for place in places_along(job, 0) {
+    if dice.below(6) == 0 { job.scrap(place.wall, place.at) }
   }
 
   for _ in 0..dice.below(9) {

@@ -564,6 +564,8 @@ pub fn Job.revise_flitch(edit self, id: Int, details: Flitch?) {
 
 pub fn Job.panel(self, place: Place) -> Panel? { @walls.get(place.wall)?.panels.get(place.at) }
 
+pub fn Job.is_cut_at(self, place: Place) -> Bool { @panel(place) is some(panel) and panel.is_cut() }
+
 pub fn Job.flitch_of(self, wall: Wall) -> Flitch? { @flitches.get(try wall.flitch_id()) }
 
 pub fn Job.is_spare(self, leaf: Leaf) -> Bool {

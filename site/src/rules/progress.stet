@@ -128,16 +128,14 @@ spec fn is_for_the_saw(job: Job, id: Int, at: Int) -> Bool {
 // The panels that a change has cut.
 pub fn newly_cut(before: Job, after: Job) -> List<Place> {
   claim every place: Place {
-    result.has(place) == (is_cut_at(after, place) and not is_cut_at(before, place))
+    result.has(place) == (after.is_cut_at(place) and not before.is_cut_at(place))
   }
 
   all = cards(after)
   places = all.map(card => card.place)
   prove every place: Place {
-    if is_cut_at(after, place) { lists(all, place.wall, place.at) }
+    if after.is_cut_at(place) { lists(all, place.wall, place.at) }
   }
 
-  places.filter(place => is_cut_at(after, place) and not is_cut_at(before, place))
+  places.filter(place => after.is_cut_at(place) and not before.is_cut_at(place))
 }
-
-fn is_cut_at(job: Job, place: Place) -> Bool { job.panel(place) is some(panel) and panel.is_cut() }

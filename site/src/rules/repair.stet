@@ -2,16 +2,16 @@
 //
 // This only proposes. `Job.reface` checks whatever it's given, so a mistake here could waste
 // veneer, but couldn't break a rule.
-import ./effects { changes_only_wall }
+import ./effects { changes_only_set }
 import ./flitch { Flitch }
-import ./job { Job, may_follow }
-import ./matched_set
-import ./panel { Leaf, Panel }
-import ./wall { Wall }
+import ./job { Job, is_replaced, may_follow }
+import ./matched_set { MatchedSet }
+import ./panel { Facing, Leaf, Panel, Place }
+import ./refusal { Refusal }
 
-// `remade` has the positions of the sound, cut panels that must be scrapped to keep the match, and
-// `moved` those of the uncut ones that only have to change leaves.
-pub data Repair { leaves: List<Leaf>, remade: List<Int>, moved: List<Int>, damaged: Int? = none }
+// A repair is planned over a whole set. `remade` has the sound, cut panels that must be scrapped to
+// keep the match, and `moved` the uncut ones that only have to change leaves.
+pub data Repair { leaves: Facing, remade: List<Place>, moved: List<Place>, damaged: Place? = none }
 
 // What a repair costs. Each field matters more than all those after it.
 data Cost { remade: Int = 0, is_other_log: Bool = false, moved: Int = 0, skipped: Int = 0 }
@@ -26,103 +26,117 @@ spec fn priorities(cost: Cost) -> (Int, Bool, Int, Int) {
   (cost.remade, cost.is_other_log, cost.moved, cost.skipped)
 }
 
-// The leaves for the first few panels of a wall.
+// The leaves for the first few panels of a set.
 data Path { cost: Cost, leaves: List<Leaf> = [] }
 
 // What it would take if this panel were damaged, or none if there isn't the veneer for it.
-pub fn for_damage(take job: Job, id: Int, at: Int) -> Repair? {
+pub fn for_damage(job: Job, id: Int, at: Int) -> Repair? {
   claim if result is some(found) {
-    found.damaged == at and names_its_remakes(found, job.walls[id])
+    found.damaged == Place { wall: id, at } and names_its_remakes(found, job, id)
   }
 
-  lost = try (try job.walls.get(id)).panels.get(at)?.leaf
-  job.scrap(id, at) catch _ { return none }
-  repair = try cheapest(job, id, try job.walls.get(id), lost.flitch)
-  Repair { ..repair, damaged: at }
+  damaged = Place { wall: id, at }
+  lost = try job.panel(damaged)?.leaf
+  var scrapped = copy job
+  scrapped.scrap(id, at) catch _ { return none }
+  planned(job, id, try cheapest(scrapped, id, lost.flitch), damaged)
 }
 
-// What it would take to complete a wall's run. It's none for a wall that has no run at all.
+// What it would take to complete the run of a wall's set. It's none if that has no run at all.
 pub fn for_gaps(job: Job, id: Int) -> Repair? {
-  claim if result is some(found) {
-    found.damaged is none and names_its_remakes(found, job.walls[id])
-  }
+  claim if result is some(found) { found.damaged is none and names_its_remakes(found, job, id) }
 
-  wall = try job.walls.get(id)
-  cheapest(job, id, wall, try wall.flitch_id())
+  planned(job, id, try cheapest(job, id, try job.flitch_id_of_set(id)), none)
+}
+
+fn planned(job: Job, id: Int, take leaves: Facing, damaged: Place?) -> Repair {
+  claim result.damaged == damaged and names_its_remakes(result, job, id)
+
+  changed = matched_set.of(job, id).places.filter(place => {
+    place != damaged and job.panel(place)?.leaf is some(leaf) and leaves.get(place) != leaf
+  })
+
+  remade = changed.filter(place => job.is_cut_at(place))
+  Repair { leaves, remade, moved: changed.filter(place => not job.is_cut_at(place)), damaged }
 }
 
 pub fn Repair.apply(self, edit job: Job, id: Int) {
-  claim may_follow(old job, job) and changes_only_wall(old job, job, id)
-  claim if succeeds { job.walls[id].leaves() == @leaves.map(leaf => some(leaf)) }
+  claim may_follow(old job, job) and changes_only_set(old job, job, id)
+  claim if succeeds { effects.is_faced_as(job, id, @leaves) }
+
+  // It writes off the damaged panel's leaf, and those of the cut panels that get another.
   claim if succeeds {
     every leaf: Leaf {
-      job.spent.has(leaf) == ((old job).spent.has(leaf) or is_lost(leaf, (old job).walls[id], self))
+      job.spent.has(leaf)
+        == ((old job).spent.has(leaf)
+          or (@damaged is some(place) and (old job).panel(place)?.leaf == leaf)
+          or is_replaced(leaf, old job, id, @leaves))
     }
   }
 
-  if @damaged is some(at) { job.scrap(id, at) }
-  job.reface(id, matched_set.of(job, id).facing(@leaves.map(leaf => some(leaf))))
-}
-
-// A repair writes off the damaged panel's leaf, and those of the cut panels that get another.
-spec fn is_lost(leaf: Leaf, wall: Wall, repair: Repair) -> Bool {
-  any at in 0..wall.panels.size {
-    wall.panels[at].leaf == leaf
-      and (repair.damaged == at or (wall.panels[at].is_cut() and repair.leaves.get(at) != leaf))
+  if @damaged is some(place) {
+    if not job.set_of(id).has(place.wall) { fail Refusal.gone }
+    job.scrap(place.wall, place.at)
   }
+
+  job.reface(id, @leaves)
 }
 
 // Nobody loses a sound, cut panel without being told, or is told so wrongly.
-spec fn names_its_remakes(repair: Repair, wall: Wall) -> Bool {
-  every at in 0..wall.panels.size {
-    is_replaced = wall.panels[at].is_cut() and wall.panels[at].leaf != repair.leaves.get(at)
-    repair.remade.has(at) == (is_replaced and repair.damaged != at)
+spec fn names_its_remakes(repair: Repair, job: Job, id: Int) -> Bool {
+  every place: Place {
+    repair.remade.has(place)
+      == (job.set_of(id).has(place.wall)
+        and job.panel(place) is some(panel)
+        and panel.is_cut()
+        and panel.leaf != repair.leaves.get(place)
+        and repair.damaged != place)
   }
 }
 
-// `leaves` are the spares that a repair takes from between another wall's first and last leaves,
-// and `uncovered` has the positions on that wall that had a spare near enough and no longer will.
-pub data Inroad { key wall: Int, leaves: List<Leaf>, uncovered: List<Int> }
+// `leaves` are the spares that a repair takes from between another set's first and last leaves,
+// and `uncovered` has the panels of that set that had a spare near enough and no longer will.
+pub data Inroad { key walls: List<Int>, leaves: List<Leaf>, uncovered: List<Place> }
 
-// What the other walls lose by a repair to wall `id`, given the job before it and after.
+// What the other sets lose by a repair to the set of wall `id`, given the job before it and after.
 pub fn inroads(before: Job, after: Job, id: Int) -> List<Inroad> {
-  taken =
-    after.walls[id].panels.filter_map(panel => panel.leaf).filter(leaf => before.is_spare(leaf))
+  taken = matched_set.of(after, id).taken().filter(leaf => before.is_spare(leaf))
   var found = List<Inroad>()
-  for other_id, other in before.walls {
+  for other in matched_set.all(before) {
     leaves = taken.filter(leaf => other.surrounds(leaf))
-    if other_id == id or leaves.is_empty() { continue }
+    if other.walls.has(id) or leaves.is_empty() { continue }
     still_covered = covered(after, other)
-    uncovered = covered(before, other).filter(at => not still_covered.has(at))
-    found.push(Inroad { wall: other_id, leaves, uncovered })
+    uncovered = covered(before, other).filter(place => not still_covered.has(place))
+    found.push(Inroad { walls: other.walls, leaves, uncovered })
   }
 
   found
 }
 
-// The panels that a spare leaf could replace without touching a neighbor.
-pub fn covered(job: Job, wall: Wall) -> List<Int> {
-  flitch = job.flitch_of(wall) else return []
-  spares = flitch.leaves(wall.flitch_id() else return []).filter(leaf => job.is_spare(leaf))
-  var positions = List<Int>()
-  for at in 0..wall.panels.size {
-    (left, to_left) = nearest_leaf(wall, at, -1)
-    (right, to_right) = nearest_leaf(wall, at, 1)
+// The panels that a spare leaf could replace without touching a neighbor, even around a corner.
+pub fn covered(job: Job, set: MatchedSet) -> List<Place> {
+  flitch_id = set.taken().first()?.flitch else return []
+  flitch = job.flitches.get(flitch_id) else return []
+  spares = flitch.leaves(flitch_id).filter(leaf => job.is_spare(leaf))
+  var places = List<Place>()
+  for at, place in set.places {
+    (left, to_left) = nearest_leaf(set.panels, at, -1)
+    (right, to_right) = nearest_leaf(set.panels, at, 1)
     is_covered = spares.any(spare => {
       can_follow(left, spare, to_left, flitch) and can_follow(spare, right, to_right, flitch)
     })
 
-    if is_covered { positions.push(at) }
+    if is_covered { places.push(place) }
   }
 
-  positions
+  places
 }
 
 // The next leaf to one side of a panel, across any gap in the run, and how many panels away it is.
-fn nearest_leaf(wall: Wall, at: Int, side: Int) -> (Leaf?, Int) {
+fn nearest_leaf(panels: [Panel], at: Int, side: Int) -> (Leaf?, Int) {
   var apart = 1
-  while wall.panels.get(at + side * apart) is some(panel) and panel.leaf is none { apart += 1 }
-  (wall.panels.get(at + side * apart)?.leaf, apart)
+  while panels.get(at + side * apart) is some(panel) and panel.leaf is none { apart += 1 }
+  (panels.get(at + side * apart)?.leaf, apart)
 }
 
 fn can_follow(left: Leaf?, right: Leaf?, panels_apart: Int, flitch: Flitch) -> Bool {
@@ -130,40 +144,26 @@ fn can_follow(left: Leaf?, right: Leaf?, panels_apart: Int, flitch: Flitch) -> B
   panels_apart <= b.number - a.number <= panels_apart * (flitch.max_skip + 1)
 }
 
-fn cheapest(job: Job, wall_id: Int, wall: Wall, own_id: Int) -> Repair? {
-  claim if result is some(found) { found.damaged is none and names_its_remakes(found, wall) }
-
+fn cheapest(job: Job, wall_id: Int, own_id: Int) -> Facing? {
   own = try job.flitches.get(own_id)
+  set = matched_set.of(job, wall_id)
   var paths = List<Path>()
   for id, flitch in job.flitches {
     if flitch.veneer() != own.veneer() { continue }
     start = Path { cost: Cost { is_other_log: id != own_id } }
-    paths.append(paths_through(job, wall_id, id, flitch, start))
+    paths.append(paths_through(job, set, id, flitch, start))
   }
 
   best = try paths.min_by(path => path.cost)
-  var repair = Repair { leaves: best.leaves, remade: [], moved: [] }
-  for at, panel in wall.panels {
-    invariant every other in 0..wall.panels.size {
-      repair.remade.has(other)
-        == (other < at
-          and wall.panels[other].is_cut()
-          and wall.panels[other].leaf != best.leaves.get(other))
-    }
-
-    if not gives_up_leaf(panel, best.leaves[at]) { continue }
-    if panel.is_cut() { repair.remade.push(at) } else { repair.moved.push(at) }
-  }
-
-  repair
+  set.facing(best.leaves.map(leaf => some(leaf)))
 }
 
-// Goes along the wall a panel at a time, keeping only the cheapest path that ends at each leaf.
-fn paths_through(job: Job, wall_id: Int, id: Int, flitch: Flitch, start: Path) -> List<Path> {
+// Goes along the set a panel at a time, keeping only the cheapest path that ends at each leaf.
+fn paths_through(job: Job, set: MatchedSet, id: Int, flitch: Flitch, start: Path) -> List<Path> {
   leaves = flitch.leaves(id)
-  is_free = leaves.map(leaf => job.is_free_for(wall_id, leaf))
+  is_free = leaves.map(leaf => job.is_free_for(set.walls[0], leaf))
   var paths: List<Path> = [start]
-  for panel in job.walls[wall_id].panels {
+  for panel in set.panels {
     usable = leaves.filter(leaf => panel.leaf == leaf or is_free[leaf.number - 1])
     paths = usable.filter_map(leaf => cheapest_to(leaf, panel, paths, flitch.max_skip))
   }

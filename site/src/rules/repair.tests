@@ -1,11 +1,14 @@
 import random
-import ./helpers { add_faced_wall, crowded, lay, leaf, stocked }
+import ./helpers {
+  add_faced_wall, add_set_of, crowded, lay, leaf, leaves_along, panels_along, places_along, stocked,
+}
 import ./panel { Stage }
 
 // The new leaves, the neighbors that are remade, and those that only change leaves.
 fn outcome(job: Job, damaged: Int) -> (List<Int>, List<Int>, List<Int>)? {
   repair = try for_damage(job, 0, damaged)
-  (repair.leaves.map(it => it.number), repair.remade, repair.moved)
+  numbers = repair.leaves.values().map(it => it.number)
+  (numbers, repair.remade.map(it => it.at), repair.moved.map(it => it.at))
 }
 
 test "a spare that was held inside the run will do" {
@@ -51,14 +54,14 @@ test "when the log runs out, only another of the same species and slicing will d
   _ = job.add_flitch(Flitch { ..walnut, name: "W-3", slicing: :quarter })
   expect for_damage(job, 0, 1) is none
   id = job.add_flitch(walnut)
-  expect for_damage(job, 0, 1)?.leaves == walnut.leaves(id)[..3]
+  expect for_damage(job, 0, 1)?.leaves.values() == walnut.leaves(id)[..3]
 }
 
 test "a wall stays with its own log while that has room" {
   var job = stocked(6, 0)
   add_faced_wall(edit job, [1, 2, 3], :cut)
   _ = job.add_flitch(Flitch { name: "W-2", leaf_count: 9, max_skip: 0 })
-  expect for_damage(job, 0, 1)?.leaves == [leaf(4), leaf(5), leaf(6)]
+  expect for_damage(job, 0, 1)?.leaves.values() == [leaf(4), leaf(5), leaf(6)]
 }
 
 test "a wall skips a leaf in its own log before it takes a perfect run from another" {
@@ -67,7 +70,7 @@ test "a wall skips a leaf in its own log before it takes a perfect run from anot
   job.discard(leaf(3))
   job.discard(leaf(5))
   _ = job.add_flitch(Flitch { name: "W-2", leaf_count: 9, max_skip: 0 })
-  expect for_damage(job, 0, 1)?.leaves == [leaf(4), leaf(6)]
+  expect for_damage(job, 0, 1)?.leaves.values() == [leaf(4), leaf(6)]
 }
 
 // Every way to pick `count` more leaves after those in `chosen`, in rising order.
@@ -81,15 +84,20 @@ fn rising_runs(chosen: [Leaf?], from: Int, count: Int) -> List<List<Leaf?>> {
   runs
 }
 
+// The leaves that a repair gives wall 0's set, from left to right.
+fn laid(job: Job, repair: Repair) -> List<Leaf?> {
+  places_along(job, 0).map(place => repair.leaves.get(place))
+}
+
 // The cut panels lost, the leaves changed and the length of the run, or none if it's refused. This
 // asks the job's own rules, and shares nothing with the search.
 fn price(take job: Job, leaves: [Leaf?]) -> (Int, Int, Int)? {
-  before = copy try job.walls.get(0)
+  before = panels_along(job, 0)
   lay(edit job, 0, leaves) catch _ { return none }
-  after = try job.walls.get(0)
-  lost = before.panels.count(it => it.is_cut()) - after.panels.count(it => it.is_cut())
+  after = panels_along(job, 0)
+  lost = before.count(it => it.is_cut()) - after.count(it => it.is_cut())
   var changed = 0
-  for at, panel in before.panels {
+  for at, panel in before {
     if panel.leaf != leaves[at] { changed += 1 }
   }
 
@@ -121,11 +129,12 @@ test "no run that the rules allow is cheaper than the repair" (
 
   repair = for_damage(job, 0, damaged % 4)
   is_spare_enough = repair is some(found) and found.remade.is_empty() and found.moved.is_empty()
-  expect covered(job, job.walls[0]).has(damaged % 4) == is_spare_enough
+  expect covered(job, matched_set.of(job, 0)).has(Place { wall: 0, at: damaged % 4 })
+    == is_spare_enough
   job.scrap(0, damaged % 4)
   least = rising_runs([], 1, 4).filter_map(leaves => price(job, leaves)).min()
   expect (repair is none) == (least is none)
-  if repair is some(found) { expect price(job, found.leaves.map(it => some(it))) == least }
+  if repair is some(found) { expect price(job, laid(job, found)) == least }
 }
 
 // Every way to pick `count` of these leaves, in their order.
@@ -144,93 +153,102 @@ fn rank(job: Job, own: Int, leaves: [Leaf?]) -> (Int, Bool, Int, Int)? {
 
 // `job` has already lost the damaged leaf.
 fn expect_best(job: Job, own: Int, repair: Repair?) {
-  wall = job.walls[0]
+  (panels, places) = (panels_along(job, 0), places_along(job, 0))
   var runs = List<List<Leaf?>>()
   for id, flitch in job.flitches {
     is_alike =
       (flitch.species, flitch.slicing) == (job.flitches[own].species, job.flitches[own].slicing)
-    if is_alike { runs.append(picks(flitch.leaves(id), wall.panels.size)) }
+    if is_alike { runs.append(picks(flitch.leaves(id), panels.size)) }
   }
 
   best = runs.filter_map(leaves => rank(job, own, leaves)).min()
   expect (repair is none) == (best is none)
   found = repair else return
-  expect rank(job, own, found.leaves.map(it => some(it))) == best
-  var remade = List<Int>(), moved = List<Int>()
-  for at, panel in wall.panels {
-    if panel.leaf is none or panel.leaf == found.leaves[at] { continue }
-    if panel.stage == :cut { remade.push(at) } else { moved.push(at) }
+  expect rank(job, own, laid(job, found)) == best
+  var remade = List<Place>(), moved = List<Place>()
+  for at, panel in panels {
+    if panel.leaf is none or panel.leaf == found.leaves[places[at]] { continue }
+    if panel.stage == :cut { remade.push(places[at]) } else { moved.push(places[at]) }
   }
 
   expect found.remade == remade and found.moved == moved
 }
 
+// Each seed is tried as one wall, and as a set of walls of one to three panels.
+fn crowded_either_way(seed: Int, has_corners: Bool) -> Job {
+  crowded(u64(seed), wall_size: if has_corners { 1 + seed % 3 } else { 6 })
+}
+
 test "damage gets the best run of any matching flitch, even on a wall that has gaps" {
-  job = crowded(u64(each(0..1000)))
-  for at, panel in job.walls[0].panels {
-    lost = panel.leaf else continue
-    repair = for_damage(job, 0, at)
+  job = crowded_either_way(each(0..1000), each(false, true))
+  for place in places_along(job, 0) {
+    lost = job.panel(place)?.leaf else continue
+    repair = for_damage(job, place.wall, place.at)
     var scrapped = copy job
-    scrapped.scrap(0, at)
+    scrapped.scrap(place.wall, place.at)
     expect_best(scrapped, lost.flitch, repair)
 
     found = repair else continue
     var repaired = copy job
-    found.apply(edit repaired, 0)
-    expect repaired.walls[0].leaves() == found.leaves.map(it => some(it))
+    found.apply(edit repaired, place.wall)
+    expect leaves_along(repaired, 0) == laid(job, found)
   }
 }
 
 test "completing a run gets the best of any matching flitch" {
-  job = crowded(u64(each(0..1000)))
-  match job.walls[0].panels.filter_map(panel => panel.leaf).last() {
+  job = crowded_either_way(each(0..1000), each(false, true))
+  match panels_along(job, 0).filter_map(panel => panel.leaf).last() {
     some(kept) => expect_best(job, kept.flitch, for_gaps(job, 0))
     none => expect for_gaps(job, 0) is none
   }
 }
 
-// Three walls share a flitch, with spares inside their runs. The runs may weave through each other,
-// and some have gaps. A repair may also move to a second flitch.
-fn woven(seed: u64) -> Job {
-  var dice = random.new(seed), job = stocked(18, 3)
+// Three sets share a flitch, with spares inside their runs. The runs may weave through each other,
+// and some have gaps. A repair may also move to a second flitch. Returns a wall of each set too.
+fn woven(seed: u64, wall_size: Int) -> (Job, List<Int>) {
+  var dice = random.new(seed), job = stocked(18, 3), ids = List<Int>()
   _ = job.add_flitch(Flitch { name: "W-2", leaf_count: 4, max_skip: 0 })
-  while job.walls.size < 3 {
+  while ids.size < 3 {
     var numbers: List<Int> = [1 + dice.below(18)]
     for at in 0..dice.below(5) { numbers.push(numbers[at] + 1 + dice.below(3)) }
     if not numbers.all(number => job.is_spare(leaf(number))) { continue }
-    id = add_faced_wall(edit job, numbers, if dice.below(2) == 0 { :cut } else { :measured })
-    for at in 0..numbers.size {
-      if dice.below(6) == 0 { job.scrap(id, at) }
+    stage = if dice.below(2) == 0 { Stage.cut } else { Stage.measured }
+    id = add_set_of(edit job, helpers.run(numbers), wall_size, stage)
+    ids.push(id)
+    for place in places_along(job, id) {
+      if dice.below(6) == 0 { job.scrap(place.wall, place.at) }
     }
   }
 
-  job
+  (job, ids)
 }
 
-// Whether a run could go on from this leaf, a panel at a time, to the next that the wall has.
-fn joins_up(wall: Wall, at: Int, number: Int, way: Int) -> Bool {
-  next = wall.panels.get(at + way) else return true
+// Whether a run could go on from this leaf, a panel at a time, to the next that the set has.
+fn joins_up(panels: [Panel], at: Int, number: Int, way: Int) -> Bool {
+  next = panels.get(at + way) else return true
   [1, 2, 3, 4].any(step => match next.leaf {
     some(had) => had.number == number + step * way
-    none => joins_up(wall, at + way, number + step * way, way)
+    none => joins_up(panels, at + way, number + step * way, way)
   })
 }
 
-fn has_cover(job: Job, wall: Wall, at: Int) -> Bool {
+fn has_cover(job: Job, panels: [Panel], at: Int) -> Bool {
   any number in 1..=18 {
-    job.is_spare(leaf(number)) and joins_up(wall, at, number, -1) and joins_up(wall, at, number, 1)
+    job.is_spare(leaf(number))
+      and joins_up(panels, at, number, -1)
+      and joins_up(panels, at, number, 1)
   }
 }
 
 test "a repair owns up to each spare and each panel's cover that it takes from another wall" {
-  before = woven(u64(each(0..1000)))
-  for damaged in 0..before.walls[0].panels.size {
+  (before, ids) = woven(u64(each(0..1000)), each(5, 2))
+  for damaged in places_along(before, 0) {
     var after = copy before, expected = List<Inroad>()
-    (for_damage(before, 0, damaged) else for_gaps(before, 0) else continue).apply(edit after, 0)
-    for id in [1, 2] {
-      wall = before.walls[id]
-      numbers = wall.leaves().filter_map(it => it?.number)
-      var inroad = Inroad { wall: id, leaves: [], uncovered: [] }
+    plan = for_damage(before, damaged.wall, damaged.at) else for_gaps(before, 0) else continue
+    plan.apply(edit after, 0)
+    for id in ids[1..] {
+      (panels, numbers) = (panels_along(before, id), helpers.numbers_along(before, id))
+      var inroad = Inroad { walls: before.set_of(id), leaves: [], uncovered: [] }
       (some(low), some(high)) = (numbers.min(), numbers.max()) else continue
       for number in low..high {
         if before.is_spare(leaf(number)) and not after.is_spare(leaf(number)) {
@@ -238,9 +256,9 @@ test "a repair owns up to each spare and each panel's cover that it takes from a
         }
       }
 
-      for at in 0..wall.panels.size {
-        if has_cover(before, wall, at) and not has_cover(after, wall, at) {
-          inroad.uncovered.push(at)
+      for at, place in places_along(before, id) {
+        if has_cover(before, panels, at) and not has_cover(after, panels, at) {
+          inroad.uncovered.push(place)
         }
       }
 

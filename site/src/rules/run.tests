@@ -1,5 +1,8 @@
 import ./flitch { Flitch }
-import ./helpers { add_bare_wall, add_faced_wall, crowded, leaf, numbers_along, stages, stocked }
+import ./helpers {
+  add_bare_wall, add_faced_wall, crowded, leaf, leaves_along, numbers_along, panels_along, stages,
+  stocked,
+}
 
 fn ranges(job: Job, id: Int, spare_every: Int?) -> List<(Int, Int)> {
   offers(job, id, 0, spare_every).map(offer => (offer.run.first.number, offer.last.number))
@@ -60,7 +63,10 @@ fn dealt(job: Job, id: Int, first: Leaf, spare_every: Int?) -> List<Leaf?>? {
   var leaves = List<Leaf?>(), skipped = 0, is_spare_due = false
   for number in first.number..=flitch.leaf_count {
     top = Leaf { ..first, number }
-    if job.walls.any((other, wall) => other != id and wall.has_leaf(top)) { return none }
+    if job.walls.any((other, wall) => not job.set_of(id).has(other) and wall.has_leaf(top)) {
+      return none
+    }
+
     if is_spare_due or job.spent.has(top) {
       (skipped, is_spare_due) = (skipped + 1, is_spare_due and job.spent.has(top))
       if leaves.is_empty() or skipped > flitch.max_skip { return none }
@@ -68,7 +74,7 @@ fn dealt(job: Job, id: Int, first: Leaf, spare_every: Int?) -> List<Leaf?>? {
     }
 
     leaves.push(top)
-    if leaves.size == job.walls[id].panels.size { return leaves }
+    if leaves.size == panels_along(job, id).size { return leaves }
     skipped = 0
     is_spare_due = spare_every is some(period) and leaves.size % period == 0
   }
@@ -77,26 +83,27 @@ fn dealt(job: Job, id: Int, first: Leaf, spare_every: Int?) -> List<Leaf?>? {
 }
 
 test "the runs on offer are those that could be dealt from the stack" {
-  (job, spare_every) = (crowded(u64(each(0..300))), each(none, some(1), some(2)))
+  job = crowded(u64(each(0..300)), wall_size: each(6, 2))
+  spare_every = each(none, some(1), some(2))
   for flitch_id, flitch in job.flitches {
     offered = offers(job, 0, flitch_id, spare_every)
-    if job.walls[0].panels.any(panel => panel.is_cut()) {
+    if panels_along(job, 0).any(panel => panel.is_cut()) {
       expect offered.is_empty()
       continue
     }
 
     expected = flitch.leaves(flitch_id).filter_map(first => dealt(job, 0, first, spare_every))
-    expect offered.filter_map(offer => offer.run.tried(job, 0)?.walls[0].leaves()) == expected
+    expect offered.filter_map(offer => leaves_along(try offer.run.tried(job, 0), 0)) == expected
     expect offered.map(offer => some(offer.last)) == expected.map(run => run[run.size - 1])
   }
 }
 
 test "wherever a spare was asked for, there's a sound leaf in the stack between the two panels" {
-  (job, period) = (crowded(u64(each(0..300))), each(1..=3))
+  (job, period) = (crowded(u64(each(0..300)), wall_size: each(6, 2)), each(1..=3))
   for flitch_id, flitch in job.flitches {
     for offer in offers(job, 0, flitch_id, period) {
       assigned = offer.run.tried(job, 0) else panic("it was offered")
-      numbers = assigned.walls[0].leaves().filter_map(it => it?.number)
+      numbers = numbers_along(assigned, 0)
       for right in period..numbers.size by period {
         between = flitch.leaves(flitch_id)[numbers[right - 1]..numbers[right] - 1]
         expect between.any(it => assigned.is_spare(it))
@@ -106,8 +113,8 @@ test "wherever a spare was asked for, there's a sound leaf in the stack between 
 }
 
 test "a new wall is offered just the runs that lie wholly before or after another wall's" {
-  var job = crowded(u64(each(0..300)))
-  taken = job.walls[0].panels.filter_map(panel => panel.leaf)
+  var job = crowded(u64(each(0..300)), wall_size: each(6, 2, 1))
+  taken = panels_along(job, 0).filter_map(panel => panel.leaf)
   (some(low), some(high)) = (taken.first(), taken.last()) else return
   id = add_bare_wall(edit job, each(1..=3))
   expected = job.flitches[low.flitch].leaves(low.flitch).filter(first => {

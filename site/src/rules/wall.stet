@@ -167,12 +167,6 @@ pub fn Wall.has_cut(self, leaf: Leaf) -> Bool {
   @panels.any(panel => panel.leaf == leaf and panel.is_cut())
 }
 
-pub fn Wall.surrounds(self, leaf: Leaf) -> Bool {
-  taken = @panels.filter_map(panel => panel.leaf)
-  (some(low), some(high)) = (taken.first(), taken.last()) else return false
-  low.flitch == leaf.flitch and low.number < leaf.number < high.number
-}
-
 pub fn Wall.drawn_width(self) -> Int { span(@panels, @layout) }
 
 // How much wider the drawing is than the site. It's negative if the panels fall short.

@@ -3,7 +3,7 @@ import unicode
 import widgets/dialog
 import ../dimensions
 import ../rules/drawing { Drawing, Gap, Layout, Matching, max_panels }
-import ../rules/panel { Length }
+import ../rules/panel { Length, Place }
 import ../rules/wall { Wall }
 import ../screen
 import ../shop
@@ -101,13 +101,15 @@ fn forecast(id: Int?, original: Wall?, draft: Drawing?) -> Text {
     )
   }
 
-  var lapsed = List<Int>()
+  var lapsed = List<Place>()
   for at, panel in before.panels {
-    if panel.stage != :drawn and after.panels.get(at)?.stage == :drawn { lapsed.push(at) }
+    if panel.stage != :drawn and after.panels.get(at)?.stage == :drawn {
+      lapsed.push(Place { wall: key, at })
+    }
   }
 
   if not lapsed.is_empty() {
-    sentences.push("{words.panel_marks(key, lapsed)} will need approving again.")
+    sentences.push("{words.marks(lapsed)} will need approving again.")
   }
 
   if after.layout != before.layout and after.panels.any(panel => panel.is_cut()) {

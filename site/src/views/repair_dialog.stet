@@ -3,10 +3,9 @@ import widgets/dialog
 import ../rules/job { Job }
 import ../rules/panel { Panel, Place }
 import ../rules/repair { Inroad, Repair }
-import ../rules/wall { Wall }
 import ../screen
 import ../shop
-import ../words { panel_mark, panel_marks }
+import ../words { marks, panel_mark }
 import ./spread { Spread }
 
 pub view RepairDialog(id: Int, damaged: Int?) {
@@ -34,13 +33,13 @@ pub view RepairDialog(id: Int, damaged: Int?) {
 
   <dialog.Dialog class="roomy" aria-label={@title} on.close={screen.close()}>
     <h2>{@title}</h2>
-    if @plan is some(found) and shop.job.walls.get(id) is some(wall) {
-      <Outcome id={id} wall={wall} plan={found}/>
+    if @plan is some(found) {
+      <Outcome id={id} plan={found}/>
     } else {
       <div class="outcome" data-weight="impossible">
         <h3>"There isn't the veneer for it"</h3>
         <p>
-          "No matching run is left. Add a flitch of the same species and slicing, or release another wall's leaves."
+          "No matching run is left. Add a flitch of the same species and slicing, or release another set's leaves."
         </p>
       </div>
     }
@@ -65,29 +64,29 @@ pub view RepairDialog(id: Int, damaged: Int?) {
   </dialog.Dialog>
 }
 
-view Outcome(id: Int, wall: Wall, plan: Repair) {
+view Outcome(id: Int, plan: Repair) {
   job = tried(shop.job, id, plan) else return
-  repaired = job.walls.get(id) else return
 
   <div class="outcome" data-weight={if plan.remade.is_empty() { "light" } else { "heavy" }}>
-    <h3>{headline(id, plan)}</h3>
-    <p>{reasons(job, wall, repaired).join(" ")}</p>
+    <h3>{headline(plan)}</h3>
+    <p>{reasons(shop.job, job, id).join(" ")}</p>
   </div>
   for inroad in repair.inroads(shop.job, job, id) {
     <p class="alert warning">{inroad_warning(job, inroad)}</p>
   }
   <Spread job={job} id={id} is_preview>
     view over(at) {
-      if wall.panels.get(at)?.leaf == plan.leaves.get(at) { return }
-      <div class="flag" class.damaged={plan.damaged == at}><span>{role(plan, at)}</span></div>
+      place = Place { wall: id, at }
+      if shop.job.panel(place)?.leaf == plan.leaves.get(place) { return }
+      <div class="flag" class.damaged={plan.damaged == place}><span>{role(plan, place)}</span></div>
     }
   </Spread>
   <ul class="changes">
-    for at, panel in wall.panels key at {
-      leaf = plan.leaves.get(at) else continue
-      if panel.leaf == leaf { continue }
-      was = panel.leaf.map(it => "leaf {it.number}") else "no leaf"
-      <li><strong>{panel_mark(id, at)}</strong>" {was} → {leaf.number}"</li>
+    for place, leaf in plan.leaves key place {
+      had = shop.job.panel(place)?.leaf
+      if had == leaf { continue }
+      was = had.map(it => "leaf {it.number}") else "no leaf"
+      <li><strong>{words.mark(place)}</strong>" {was} → {leaf.number}"</li>
     }
   </ul>
 }
@@ -99,24 +98,26 @@ fn tried(take job: Job, id: Int, plan: Repair) -> Job? {
   job
 }
 
-fn role(plan: Repair, at: Int) -> Text {
-  if plan.damaged == at { "Damaged" } else if plan.remade.has(at) { "Remake" } else { "New leaf" }
+fn role(plan: Repair, place: Place) -> Text {
+  if plan.damaged == place { return "Damaged" }
+  if plan.remade.has(place) { "Remake" } else { "New leaf" }
 }
 
-fn headline(id: Int, plan: Repair) -> Text {
-  if not plan.remade.is_empty() {
-    return "{panel_marks(id, plan.remade)} must go back and be remade too"
-  }
-
+fn headline(plan: Repair) -> Text {
+  if not plan.remade.is_empty() { return "{marks(plan.remade)} must go back and be remade too" }
   if plan.moved.is_empty() { return "A spare leaf will do" }
-  "No neighbor is lost, since {panel_marks(id, plan.moved)} can still change leaves"
+  "No neighbor is lost, since {marks(plan.moved)} can still change leaves"
 }
 
-fn reasons(job: Job, wall: Wall, repaired: Wall) -> List<Text> {
-  flitch = job.flitch_of(repaired) else return []
-  var sentences: List<Text> = ["Leaves keep their order along the wall.", words.skip_rule(flitch)]
-  if repaired.flitch_id() != wall.flitch_id() {
-    sentences.push("The whole wall moves to {flitch.name}.")
+fn reasons(before: Job, after: Job, id: Int) -> List<Text> {
+  flitch = after.flitches.get(after.flitch_id_of_set(id) else return []) else return []
+  whole = if after.set_of(id).size > 1 { "set" } else { "wall" }
+  var sentences: List<Text> = [
+    "Leaves keep their order along the {whole}.",
+    words.skip_rule(flitch),
+  ]
+  if after.flitch_id_of_set(id) != before.flitch_id_of_set(id) {
+    sentences.push("The whole {whole} moves to {flitch.name}.")
   }
 
   sentences
@@ -130,7 +131,9 @@ fn inroad_warning(job: Job, inroad: Inroad) -> Text {
     "Leaves {numbers} are spares"
   }
 
-  taken = "{spares} in {job.walls[inroad.wall].name}'s run."
+  names = words.wall_names(job, inroad.walls)
+  run = if inroad.walls.size == 1 { "{names}'s run" } else { "the run of {names}" }
+  taken = "{spares} in {run}."
   if inroad.uncovered.is_empty() { return taken }
-  "{taken} {panel_marks(inroad.wall, inroad.uncovered)} will no longer have a spare near enough."
+  "{taken} {marks(inroad.uncovered)} will no longer have a spare near enough."
 }

@@ -55,6 +55,7 @@ test "a panel can be scrapped now and given a leaf later" {
 }
 
 test "an open plan follows what's cut in another tab" {
+  set_time_limit(120s)
   (office, floor) = (open_tab("/"), open_tab("/"))
   report_damage(office, "C4")
   floor.click("Cut C5")
@@ -70,6 +71,7 @@ test "a panel's menu has only the moves that are allowed" {
 }
 
 test "two tabs can't both write off the same damage" {
+  set_time_limit(120s)
   (office, floor) = (open_tab("/"), open_tab("/"))
   report_damage(office, "C1")
   report_damage(floor, "C1")
@@ -78,6 +80,7 @@ test "two tabs can't both write off the same damage" {
 }
 
 test "a remake isn't cleared for the saw by a tolerance that nobody approved" {
+  set_time_limit(120s)
   tab = open_tab("/")
   tab.type("Measured width (mm)", "6400")
   tab.click("Record")

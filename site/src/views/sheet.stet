@@ -37,7 +37,7 @@ pub view Sheet(id: Int, wall: Wall) {
     </div>
     <aside>
       <SiteCheck id={id} wall={wall}/>
-      <VeneerCheck id={id} wall={wall}/>
+      <VeneerCheck id={id}/>
     </aside>
   </section>
 }
