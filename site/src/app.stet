@@ -9,6 +9,7 @@ import ./rules/job { may_follow }
 import ./screen
 import ./shop
 import ./views/board { Board }
+import ./views/corners { JoinDialog }
 import ./views/drawing_dialog { DrawingDialog }
 import ./views/flitch_dialog { FlitchDialog }
 import ./views/flitches { Flitches }
@@ -25,6 +26,9 @@ claim before shop.keep(saved, changed) { may_follow(saved, changed) }
 // Only Undo, Redo and opening another job can save without that, and the last has to ask first.
 claim never uses Storage.set except [shop.change, shop.step_back, shop.step_forward, shop.switch_to]
 claim before shop.switch_to(_) { dialog.confirm returned true }
+
+// A corner's match is only given up after a yes.
+claim before shop.part(_, _) { dialog.confirm returned true }
 
 // Whatever saves has first looked for a newer job than the one that's shown.
 claim before Storage.set(_, _, _) { shop.is_up_to_date returned true }
@@ -85,6 +89,7 @@ view OpenDialog(wanted: screen.Dialog) {
     :damage(place) => <RepairDialog id={place.wall} damaged={place.at}/>
     :gaps(id) => <RepairDialog id={id} damaged={none}/>
     :run(id) => <RunDialog id={id}/>
+    :join(id) => <JoinDialog id={id}/>
     :drawing(id) => <DrawingDialog id={id}/>
     :flitch(id) => <FlitchDialog id={id}/>
     :rename => <RenameDialog/>

@@ -13,6 +13,7 @@ pub type Dialog =
   | damage(Place)
   | gaps(Int)
   | run(Int)
+  | join(Int)
   | drawing(Int?)
   | flitch(Int?)
   | rename

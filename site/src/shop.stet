@@ -162,6 +162,10 @@ pub fn draw(id: Int?, name: Str, wanted: Drawing) -> Bool {
 
 pub fn remove_wall(id: Int) -> Bool { attempt(it => it.remove_wall(id)) }
 
+pub fn join(left: Int, right: Int) -> Bool { attempt(it => it.join(left, right)) }
+
+pub fn part(left: Int, right: Int) { attempt(it => it.part(left, right)) }
+
 // Revises the flitch that has this id, or adds one if there's none.
 pub fn save_flitch(id: Int?, details: Flitch) -> Bool {
   key = id else return attempt(it => _ = it.add_flitch(details))

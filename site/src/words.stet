@@ -13,6 +13,12 @@ pub fn wall_mark(id: Int) -> Text {
 
 expect [0, 25, 26, 27, 702].map(wall_mark) == ["A", "Z", "AA", "AB", "AAA"]
 
+// As in "C · Lounge".
+pub fn wall_title(job: Job, id: Int) -> Text {
+  wall = job.walls.get(id) else return wall_mark(id)
+  "{wall_mark(id)} · {wall.name}"
+}
+
 pub fn panel_mark(wall_id: Int, at: Int) -> Text { "{wall_mark(wall_id)}{at + 1}" }
 
 pub fn mark(place: Place) -> Text { panel_mark(place.wall, place.at) }

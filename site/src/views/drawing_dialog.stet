@@ -3,8 +3,8 @@ import unicode
 import widgets/dialog
 import ../dimensions
 import ../rules/drawing { Drawing, Gap, Layout, Matching, max_panels }
+import ../rules/job { Job }
 import ../rules/panel { Length, Place }
-import ../rules/wall { Wall }
 import ../screen
 import ../shop
 import ../words { mm }
@@ -56,7 +56,7 @@ pub view DrawingDialog(id: Int?) {
           "Tolerance (± mm)" <input inputmode="numeric" required value={edit @tolerance}/>
         </label>
       </div>
-      <p class="alert" role="status">{forecast(id, @original, @draft)}</p>
+      <p class="alert" role="status">{forecast(shop.job, id, @draft)}</p>
       <footer>
         if id is some(key) and @original is some(wall) and not wall.panels.any(it => it.is_cut()) {
           <button
@@ -86,13 +86,15 @@ fn read_drawing(
 }
 
 // What saving would do.
-fn forecast(id: Int?, original: Wall?, draft: Drawing?) -> Text {
+fn forecast(job: Job, id: Int?, draft: Drawing?) -> Text {
   wanted = draft
     else return "Give every size in whole millimeters, for up to {max_panels} panels. A reveal or a tolerance is at most 100."
   total = "With its reveals, that's {mm(wanted.width())}."
-  (some(key), some(before)) = (id, original) else return total
-  var after = copy before
-  after.redraw(before.name, wanted) catch refusal { return words.explain(refusal) }
+  key = id else return total
+  before = job.walls.get(key) else return total
+  var redrawn = copy job
+  redrawn.redraw(key, before.name, wanted) catch refusal { return words.explain(refusal) }
+  after = redrawn.walls[key]
 
   var sentences: List<Text> = [total]
   if after.excess() is some(excess) {

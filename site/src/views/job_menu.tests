@@ -1,5 +1,5 @@
 import test_tabs { BrowserTab, css, open_tab }
-import ./reading { column, text }
+import ./reading { column, open_job, text, with_corner_laid }
 
 with test_tabs
 
@@ -28,6 +28,21 @@ test "a job that's saved to a file opens as it was" {
   drop_file(tab, tab.downloads()[0].text())
   tab.click("Replace")
   expect text(tab, "h1") == "Pier 9" and column(tab, :measured) == "C5 C7"
+}
+
+test "a job's joins are kept in its file, unless they've been edited to break a rule" {
+  set_time_limit(120s)
+  tab = open_job(with_corner_laid())
+  choose(tab, "Save to a file")
+  choose(tab, "Open the sample lobby")
+  tab.click("Replace")
+  saved = tab.downloads()[0].text()
+  drop_file(tab, saved.replace("[[2,3]]", "[[3,2]]"))
+  expect text(tab, ".toast").contains("breaks a shop rule") and text(tab, ".neighbors") == ""
+  tab.click("Cancel")
+  drop_file(tab, saved)
+  tab.click("Replace")
+  expect text(tab, ".neighbors") == "Meets D | Meets C"
 }
 
 test "a file that uses a leaf twice is refused" {

@@ -1,6 +1,36 @@
-// Ways for the page tests to read the page back.
-import test_tabs { BrowserTab, css, role }
+// Ways for the page tests to set the page up and read it back.
+import json
+import test_tabs { BrowserTab, css, open_tab, role }
+import ../rules/job { Job }
 import ../rules/panel { Stage }
+import ../rules/repair
+import ../sample
+
+// The page takes this for another tab's save.
+pub fn store(tab: BrowserTab, job: Job) {
+  tab.store(:unsent, "millwork", "\{\"job\":{json.encode(job)}}")
+}
+
+pub fn open_job(job: Job) -> BrowserTab {
+  tab = open_tab("/")
+  store(tab, job)
+  tab
+}
+
+// The sample, with Lounge's run carried on to Mail alcove, which has leaves 9 to 12 of O-88.
+pub fn with_corner_laid() -> Job {
+  var job = sample.lobby()
+  job.join(2, 3)
+  (repair.for_gaps(job, 2) else panic("O-88 has room")).apply(edit job, 2)
+  job
+}
+
+pub fn join(tab: BrowserTab, left: Str, right: Str) {
+  open_wall(tab, left)
+  tab.click("Join its right end…")
+  tab.type("Wall on its right", right)
+  tab.click("Join")
+}
 
 // The marks of the cards in one column.
 pub fn column(tab: BrowserTab, stage: Stage) -> Text {

@@ -6,6 +6,7 @@ import ../rules/wall { Wall }
 import ../screen
 import ../shop
 import ../words { mm }
+import ./corners { Corners }
 import ./panel_menu { PanelMenu }
 import ./site_check { SiteCheck }
 import ./spread { Spread }
@@ -26,6 +27,7 @@ pub view Sheet(id: Int, wall: Wall) {
         </button>
         <NextStepButton id={id}/>
       </header>
+      <Corners id={id}/>
       <Spread job={shop.job} id={id}>
         view over(at) {
           panel = wall.panels.get(at) else return

@@ -16,6 +16,7 @@
 .caption { display: grid; min-width: 0; line-height: 1.35 }
 .caption > * { overflow: hidden; text-overflow: ellipsis }
 .caption small { font-size: 0.76rem; font-weight: normal }
+.neighbors { display: flex; align-items: center; gap: 0.25rem; color: var(--muted-foreground); font-size: 0.76rem; font-weight: normal }
 
 @media (width < 75rem) {
   .walls { grid-template-columns: minmax(0, 1fr) }

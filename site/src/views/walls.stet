@@ -1,6 +1,7 @@
 // The list of walls, and the sheet for the one that's chosen.
 import icons { Icon }
 import widgets/tabs
+import ../rules/matched_set
 import ../rules/progress
 import ../screen
 import ../shop
@@ -16,7 +17,7 @@ pub view Walls(id: Int) {
         class="wall-tabs"
         aria-label="Walls"
         is_vertical
-        items={shop.job.walls.keys()}
+        items={matched_set.all(shop.job).flat_map(set => set.walls)}
         selected={id}
         on.select={screen.choose_wall(value)}
       >
@@ -35,10 +36,11 @@ pub view Walls(id: Int) {
 view WallTab(id: Int) {
   wall = shop.job.walls.get(id) else return
   step = progress.next_step(shop.job, id)
+  neighbors = [shop.job.joins.left_of(id), shop.job.joins.right_of(id)].filter_map(it => it)
 
   <div class="thumbnail"><Faces wall={wall} flitch={shop.job.flitch_of(wall)}/></div>
   <div class="caption">
-    <strong>"{words.wall_mark(id)} · {wall.name}"</strong>
+    <strong>{words.wall_title(shop.job, id)}</strong>
     // A misfit matters more than the next step, even if it was found after the cutting.
     if wall.excess() is some(excess) and not wall.fits() {
       <small class="bad">{words.hold(:misfit(excess))}</small>
@@ -46,6 +48,11 @@ view WallTab(id: Int) {
       <small class.wary={step is :held(_)} class.good={step is :done}>
         {words.next_step(step)}
       </small>
+    }
+    if not neighbors.is_empty() {
+      <span class="neighbors">
+        <Icon name={icons.link}/>"Meets {words.series(neighbors.map(words.wall_mark))}"
+      </span>
     }
   </div>
 }

@@ -1,0 +1,94 @@
+// The walls that a wall meets, and joining and parting them.
+import icons { Icon }
+import widgets/dialog
+import ../rules/job { Job }
+import ../rules/refusal { Refusal }
+import ../screen
+import ../shop
+import ../words
+
+pub view Corners(id: Int) {
+  <div class="corners">
+    if shop.job.joins.left_of(id) is some(left) {
+      <Corner left={left} right={id}>"Left end meets {words.wall_title(shop.job, left)}"</Corner>
+    }
+    if shop.job.joins.right_of(id) is some(right) {
+      <Corner left={id} right={right}>"Right end meets {words.wall_title(shop.job, right)}"</Corner>
+    } else if shop.job.walls.size > 1 {
+      <button class="ghost small" on.click={screen.open(:join(id))}>
+        <Icon name={icons.link}/>"Join its right end…"
+      </button>
+    }
+  </div>
+}
+
+view Corner(left: Int, right: Int, children: view()) {
+  <p>
+    <span class="meets">children()</span>
+    <button
+      class="ghost small"
+      aria-label="Part {words.wall_mark(left)} from {words.wall_mark(right)}"
+      on.click={part(left, right)}
+    >
+      <Icon name={icons.unlink}/>"Part…"
+    </button>
+  </p>
+}
+
+action part(left: Int, right: Int) {
+  skip if running
+
+  asked_about = question(shop.job, left, right)
+  is_sure = await dialog.confirm(
+    asked_about,
+    detail: "The match at this corner will no longer be kept. No leaf or card moves.",
+    accept: "Part the corner",
+    is_destructive: true,
+  )
+  if is_sure and shop.is_still(asked_about, question(shop.job, left, right)) {
+    shop.part(left, right)
+  }
+}
+
+fn question(job: Job, left: Int, right: Int) -> Text {
+  "Part {words.wall_title(job, left)} from {words.wall_title(job, right)}?"
+}
+
+// Every other wall is listed, so that one that can't be joined comes with its reason.
+pub view JoinDialog(id: Int) {
+  live others = shop.job.walls.keys().filter(other => other != id)
+  var right =
+    @others.first_where(other => obstacle(shop.job, id, other) is none) else @others.first() else id
+
+  live refusal = obstacle(shop.job, id, @right)
+
+  <dialog.Dialog aria-label="Join two walls" on.close={screen.close()}>
+    <h2>"Join {words.wall_title(shop.job, id)} to the next wall"</h2>
+    <form on.submit={if shop.join(id, @right) { screen.close() }}>
+      <label>
+        "Wall on its right"
+        <select value={edit @right}>
+          for other in @others {
+            <option value={other}>{words.wall_title(shop.job, other)}</option>
+          }
+        </select>
+      </label>
+      <p class="alert" class.warning={@refusal is not none} role="status">
+        if @refusal is some(reason) {
+          {words.explain(reason)}
+        } else {
+          "They'll be one set, which shares a run of leaves and is finished together. No leaf or card moves."
+        }
+      </p>
+      <footer>
+        <button type="button" class="ghost" on.click={screen.close()}>"Cancel"</button>
+        <button class="primary" disabled={@refusal is not none}>"Join"</button>
+      </footer>
+    </form>
+  </dialog.Dialog>
+}
+
+fn obstacle(take job: Job, left: Int, right: Int) -> Refusal? {
+  job.join(left, right) catch refusal { return refusal }
+  none
+}
