@@ -22,10 +22,11 @@ pub fn of(job: Job, flitch_id: Int) -> List<Stocked> {
   stack
 }
 
-// The part of a stack around one wall's leaves. It's `room` leaves long, unless the run needs more.
-pub fn around(stack: [Stocked], wall_id: Int, room: Int) -> List<Stocked> {
-  first = stack.find_where(it => it.place?.wall == wall_id) else 0
-  last = stack.find_last_where(it => it.place?.wall == wall_id) else 0
+// The part of a stack around some walls' leaves. It's `room` leaves long, unless the run needs
+// more.
+pub fn around(stack: [Stocked], walls: [Int], room: Int) -> List<Stocked> {
+  first = stack.find_where(it => it.place is some(place) and walls.has(place.wall)) else 0
+  last = stack.find_last_where(it => it.place is some(place) and walls.has(place.wall)) else 0
   size = min(stack.size, max(room, last - first + 1))
   start = ((first + last + 1 - size) / 2).clamp(0, stack.size - size)
   stack[start..start + size]

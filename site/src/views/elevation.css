@@ -1,4 +1,18 @@
-.elevation { margin-inline: auto; font-variant-numeric: tabular-nums }
+.elevations { display: flex; align-items: end; justify-content: center; font-variant-numeric: tabular-nums }
+.elevations > * { flex: none }
+.joined .elevation { container: wall / inline-size }
+@container wall (width < 6.5rem) { .dimension span { display: none } }
+
+.wall-name {
+  position: sticky; inset-inline: 0; width: fit-content; max-width: 100%; margin: 0 auto; padding-inline: 0.3rem; overflow: hidden;
+  font-size: 0.82rem; font-weight: 650; text-overflow: ellipsis; white-space: nowrap;
+}
+
+.corner {
+  z-index: 1; display: flex; align-items: center; align-self: stretch; justify-content: center;
+  background: repeating-linear-gradient(var(--foreground) 0 5px, #0000 5px 9px) center / 1px 100% no-repeat;
+}
+.corner span { padding-inline: 0.3rem; background: var(--paper); font-size: 0.7rem; font-weight: 650; line-height: 1.2; writing-mode: vertical-rl }
 
 .dimension {
   display: flex; align-items: center; justify-content: center; gap: 0.5rem; height: 0.7rem;

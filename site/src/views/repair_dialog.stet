@@ -6,7 +6,8 @@ import ../rules/repair { Inroad, Repair }
 import ../screen
 import ../shop
 import ../words { marks, panel_mark }
-import ./spread { Spread }
+import ./spread { Preview }
+import ./veneer_warning { VeneerWarning }
 
 pub view RepairDialog(id: Int, damaged: Int?) {
   live plan = if damaged is some(at) {
@@ -71,16 +72,16 @@ view Outcome(id: Int, plan: Repair) {
     <h3>{headline(plan)}</h3>
     <p>{reasons(shop.job, job, id).join(" ")}</p>
   </div>
+  <VeneerWarning before={shop.job} after={job} id={id}/>
   for inroad in repair.inroads(shop.job, job, id) {
     <p class="alert warning">{inroad_warning(job, inroad)}</p>
   }
-  <Spread job={job} id={id} is_preview>
-    view over(at) {
-      place = Place { wall: id, at }
+  <Preview job={job} id={id}>
+    view over(place) {
       if shop.job.panel(place)?.leaf == plan.leaves.get(place) { return }
       <div class="flag" class.damaged={plan.damaged == place}><span>{role(plan, place)}</span></div>
     }
-  </Spread>
+  </Preview>
   <ul class="changes">
     for place, leaf in plan.leaves key place {
       had = shop.job.panel(place)?.leaf

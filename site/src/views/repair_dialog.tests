@@ -1,5 +1,10 @@
-import test_tabs { BrowserTab, open_tab }
-import ./reading { column, open_wall, report_damage, text }
+import test_tabs { BrowserTab, css, open_tab }
+import ../rules/helpers
+import ../rules/panel { Leaf, Stage }
+import ../rules/progress
+import ../rules/run { Run }
+import ../sample
+import ./reading { column, open_job, open_wall, report_damage, text, with_corner_laid }
 
 with test_tabs
 
@@ -130,4 +135,82 @@ test "completing a run names each spare that it takes from another wall" {
   expect text(tab, ".changes li") == "A7 no leaf → 13 | A8 leaf 11 → 15"
   expect text(tab, "dialog .alert")
     == "Leaves 13 and 15 are spares in Elevator hall's run. B1 and B2 will no longer have a spare near enough."
+}
+
+test "a repair moves leaves around a corner, and one Undo puts both walls back" {
+  set_time_limit(180s)
+  tab = open_job(with_corner_laid())
+  leaves = text(tab, ".leaf-number")
+  report_damage(tab, "C4")
+  expect text(tab, ".outcome h3")
+    == "No neighbor is lost, since C5, C6, C7, D1, D2, D3 and D4 can still change leaves"
+  d_moves = "D1 leaf 9 → 10 | D2 leaf 10 → 11 | D3 leaf 11 → 12 | D4 leaf 12 → 13"
+  expect text(tab, ".changes li")
+    == "C4 leaf 5 → 6 | C5 leaf 6 → 7 | C6 leaf 7 → 8 | C7 leaf 8 → 9 | {d_moves}"
+  expect text(tab, "dialog .face:has(.flag) .mark, dialog .corner")
+    == "C4 | C5 | C6 | C7 | Corner | D1 | D2 | D3 | D4"
+  tab.click("Go ahead")
+  expect text(tab, "#stage-drawn .leaf-number") == "leaf 10 | leaf 11 | leaf 12 | leaf 13"
+  tab.click("Undo")
+  expect text(tab, ".leaf-number") == leaves and column(tab, :cut) == "C1 C2 C3 C4"
+
+  tab.click("Edit drawing")
+  tab.type(css("#widths"), "8 x 600")
+  for label in ["Save", "Complete the run…"] { tab.click(label) }
+  expect text(tab, ".changes li") == "C8 no leaf → 9 | {d_moves}"
+}
+
+test "a remake on one wall of a finished set brings the other back to Cut" {
+  set_time_limit(180s)
+  var job = with_corner_laid()
+  job.measure(3, 2618)
+  for stage in [Stage.approved, :measured, :cut] {
+    progress.move_all(edit job, 3, [0, 1, 2, 3], stage)
+  }
+
+  progress.move_all(edit job, 2, [4, 5, 6], :cut)
+  job.move(2, 0, :finished)
+  tab = open_job(job)
+  report_damage(tab, "C7")
+  expect text(tab, ".outcome h3") == "There isn't the veneer for it"
+  tab.click("Cancel")
+  report_damage(tab, "D1")
+  expect text(tab, ".outcome h3") == "D2, D3 and D4 must go back and be remade too"
+  expect text(tab, ".changes li")
+    == "D1 leaf 9 → 13 | D2 leaf 10 → 14 | D3 leaf 11 → 15 | D4 leaf 12 → 16"
+  tab.click("Go ahead")
+  expect Stage.all[2..].map(stage => column(tab, stage))
+    == ["D1 D2 D3 D4", "C1 C2 C3 C4 C5 C6 C7", "A5 A6 A7 A8", "A1 A2 A3 A4"]
+}
+
+test "a repair that brings another veneer to a wall names it first" {
+  set_time_limit(180s)
+  var job = sample.lobby()
+  progress.move_all(edit job, 3, [0, 1, 2, 3], :approved)
+  Run { first: Leaf { flitch: 2, number: 1 } }.assign(edit job, 3)
+  run.release(edit job, 3)
+  job.join(2, 3)
+  tab = open_job(job)
+  open_wall(tab, "C · Lounge")
+  is_damaged = each(true, false)
+  if is_damaged { report_damage(tab, "C1") } else { tab.click("Complete the run…") }
+  expect text(tab, "dialog .alert")
+    == "This changes the veneer from plain sliced cherry to quarter sliced white oak. Mail alcove will need approving again, so all its panels go back to Drawn."
+  tab.click("Go ahead")
+  expect column(tab, :drawn) == "D1 D2 D3 D4"
+  expect text(tab, "#stage-drawn .leaf-number") == "leaf 9 | leaf 10 | leaf 11 | leaf 12"
+  expect column(tab, :measured) == if is_damaged { "C1 C5 C6 C7" } else { "C5 C6 C7" }
+  expect column(tab, :cut) == if is_damaged { "C2 C3 C4" } else { "C1 C2 C3 C4" }
+}
+
+test "a repair names the spare that it takes from another set's corner" {
+  set_time_limit(120s)
+  var job = helpers.stocked(9, 3)
+  for numbers in [[1, 2], [5, 6], [3]] { helpers.add_faced_wall(edit job, numbers, :cut) }
+  for (id, name) in [(0, "North"), (1, "East")] { job.redraw(id, name, job.walls[id].drawing()) }
+  job.join(0, 1)
+  tab = open_job(job)
+  report_damage(tab, "C1")
+  expect text(tab, "dialog .alert")
+    == "Leaf 4 is a spare in the run of North and East. A2 and B1 will no longer have a spare near enough."
 }

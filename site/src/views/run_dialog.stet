@@ -1,14 +1,17 @@
-// Picks a run of leaves for a wall, from among those that the rules allow.
+// Picks a run of leaves for a wall's set, from among those that the rules allow.
 import widgets/dialog
 import ../rules/job { Job }
+import ../rules/matched_set
 import ../rules/run
 import ../screen
 import ../shop
 import ../words
-import ./spread { Spread }
+import ./spread { Preview }
+import ./veneer_warning { VeneerWarning }
 
 pub view RunDialog(id: Int) {
-  live own_first = shop.job.walls.get(id)?.panels.filter_map(panel => panel.leaf).first()
+  live set = matched_set.of(shop.job, id)
+  live own_first = @set.taken().first()
   var flitch_id = @own_first?.flitch else first_with_room(shop.job, id)
   var first = @own_first?.number else 1
   var spare_every: Int? = none
@@ -18,7 +21,10 @@ pub view RunDialog(id: Int) {
   live chosen = @offers.min_by(offer => (offer.run.first.number - @first).abs())?.run
 
   <dialog.Dialog class="roomy" aria-label="Choose a run" on.close={screen.close()}>
-    <h2>"Choose a run for wall {words.wall_mark(id)}"</h2>
+    <h2>
+      "Choose a run for {if @set.walls.size > 1 { "walls" } else { "wall" }} "
+      {words.series(@set.walls.map(words.wall_mark))}
+    </h2>
     <div class="fields">
       <label>
         "Flitch"
@@ -49,10 +55,8 @@ pub view RunDialog(id: Int) {
       </label>
     </div>
     if @chosen?.tried(shop.job, id) is some(job) {
-      if veneer_warning(shop.job, job, id) is some(warning) {
-        <p class="alert warning" role="status">{warning}</p>
-      }
-      <Spread job={job} id={id} is_preview/>
+      <VeneerWarning before={shop.job} after={job} id={id}/>
+      <Preview job={job} id={id}/>
     } else {
       <p class="alert warning">
         "There's no run long enough here. Hold back fewer spares, pick another flitch, or add one under Veneer."
@@ -81,11 +85,4 @@ fn first_with_room(job: Job, id: Int) -> Int {
   ids.first_where(flitch_id => not run.offers(job, id, flitch_id, none).is_empty())
     else ids.first()
     else 0
-}
-
-fn veneer_warning(before: Job, after: Job, id: Int) -> Text? {
-  had = try (try before.walls.get(id)).veneer(before.flitches)
-  has = try (try after.walls.get(id)).veneer(after.flitches)
-  if had == has { return none }
-  "This changes the veneer from {words.veneer(had)} to {words.veneer(has)}. The wall will need approving again, so all its panels go back to Drawn."
 }

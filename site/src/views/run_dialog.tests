@@ -1,6 +1,9 @@
 import test_tabs { BrowserTab, css, open_tab, role }
-import ../rules/panel { Stage }
-import ./reading { column, marks_to_cut, open_wall, text }
+import ../rules/drawing { Drawing }
+import ../rules/panel { Leaf, Stage }
+import ../rules/progress
+import ../sample
+import ./reading { column, join, marks_to_cut, open_job, open_wall, text }
 
 with test_tabs
 
@@ -127,4 +130,53 @@ test "correcting a flitch moves no card, and its walls then have the corrected v
   expect assign(tab, "C-31, Cherry") == ""
   expect text(tab, "#veneer-check strong") == "C-31"
   expect Stage.all.map(stage => column(tab, stage)) == board
+}
+
+test "a set's run is chosen from either wall, and its corner's spares are left to it" {
+  set_time_limit(180s)
+  var job = sample.lobby()
+  run.Run { first: Leaf { flitch: 0, number: 24 } }.assign(edit job, 3)
+  job.join(1, 3)
+  _ = job.add_wall("Stair", Drawing { widths: [600, 600] })
+  tab = open_job(job)
+  open_wall(tab, "E · Stair")
+  tab.click("Assign leaves…")
+  expect text(tab, "dialog label:last-child option")
+    == "1 to 2 | 12 to 13 | 13 to 14 | 14 to 15 | 28 to 29 | 29 to 30"
+  expect text(tab, "dialog h2") == "Choose a run for wall E" and tab.count(css(".corner")) == 0
+  tab.click("Cancel")
+
+  open_wall(tab, each("B · Elevator hall", "D · Mail alcove"))
+  tab.click("Change leaves…")
+  expect text(tab, "dialog h2") == "Choose a run for walls B and D" and tab.value("Leaves") == "16"
+  tab.type("Hold back a spare", "After every 3 panels")
+  tab.type("Leaves", "12 to 22")
+  expect text(tab, "dialog .wall-name, dialog .corner")
+    == "B · Elevator hall | Corner | D · Mail alcove"
+
+  // The book match starts afresh after the five panels of B.
+  expect text(tab, "dialog .face:has(.flipped) .mark") == "B2 | B4 | D2 | D4"
+  expect tab.count(css("dialog .ribbons path")) == 9
+  tab.click("Assign")
+  expect text(tab, "#stage-approved .leaf-number")
+    == "leaf 12 | leaf 13 | leaf 14 | leaf 16 | leaf 17"
+  expect text(tab, "#stage-drawn .leaf-number") == "leaf 18 | leaf 20 | leaf 21 | leaf 22"
+  expect text(tab, ".cover") == "There's a spare near enough for B3, B4, D1, D2 or D4."
+}
+
+test "a set's run names just the walls whose veneer it changes" {
+  set_time_limit(180s)
+  var job = sample.lobby()
+  progress.move_all(edit job, 3, [0, 1, 2, 3], :approved)
+  tab = open_job(job)
+  join(tab, "B · Elevator hall", "D · Mail alcove")
+  open_wall(tab, "D · Mail alcove")
+  tab.click("Change leaves…")
+  tab.type("Flitch", "C-31, Cherry")
+  tab.type("Leaves", "1 to 9")
+  expect text(tab, "dialog .alert")
+    == "This changes the veneer from plain sliced walnut to plain sliced cherry. Elevator hall will need approving again, so all its panels go back to Drawn."
+  tab.click("Assign")
+  expect column(tab, :drawn) == "B1 B2 B3 B4 B5" and column(tab, :approved) == "D1 D2 D3 D4"
+  expect assign(tab, "W-214, Walnut").contains("Elevator hall and Mail alcove will need approving")
 }

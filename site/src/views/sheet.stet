@@ -1,6 +1,5 @@
 // One wall: its elevation, the veneer that it draws on, and what it needs next.
 import icons { Icon }
-import ../rules/panel { Place }
 import ../rules/progress
 import ../rules/wall { Wall }
 import ../screen
@@ -29,9 +28,9 @@ pub view Sheet(id: Int, wall: Wall) {
       </header>
       <Corners id={id}/>
       <Spread job={shop.job} id={id}>
-        view over(at) {
-          panel = wall.panels.get(at) else return
-          <PanelMenu class="plain face-button" purpose="Panel" place={Place { wall: id, at }}>
+        view over(place) {
+          panel = shop.job.panel(place) else return
+          <PanelMenu class="plain face-button" purpose="Panel" place={place}>
             <span class="stage-tag" data-stage={panel.stage}>{panel.stage.label}</span>
           </PanelMenu>
         }

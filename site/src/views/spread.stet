@@ -1,18 +1,37 @@
 import ../rules/job { Job }
-import ./elevation { Elevation }
+import ../rules/panel { Place }
+import ./elevation { Elevations }
 import ./stack { RunStack }
 
-// A wall above the leaves that it draws on. A long one scrolls sideways, so that its panels stay
-// wide enough to press.
-pub view Spread(job: Job, id: Int, is_preview: Bool = false, over: view(Int)) {
-  wall = job.walls.get(id) else return
+// Walls above the leaves that they draw on. A long row is wider than its parent, so that its panels
+// stay wide enough to press.
+view Row(job: Job, ids: List<Int>, over: view(Place)) {
+  panel_count = ids.sum(id => Int(job.walls[id].panels.size))
 
-  <div class="spread" class.preview={is_preview}>
-    <div style.min-width="{wall.panels.size * 36}px">
-      <Elevation id={id} wall={wall} flitch={job.flitch_of(wall)}>
-        view over(at) { over(at) }
-      </Elevation>
-      <RunStack job={job} id={id}/>
-    </div>
+  <div style.min-width="{panel_count * 36 + (ids.size - 1) * 18}px">
+    <Elevations job={job} ids={ids}>
+      view over(place) { over(place) }
+    </Elevations>
+    <RunStack job={job} ids={ids}/>
+  </div>
+}
+
+// One wall, as it is.
+pub view Spread(job: Job, id: Int, over: view(Place)) {
+  if not job.walls.has(id) { return }
+
+  <div class="spread">
+    <Row job={job} ids={[id]}>
+      view over(place) { over(place) }
+    </Row>
+  </div>
+}
+
+// A wall's whole set, as a run or a repair would leave it.
+pub view Preview(job: Job, id: Int, over: view(Place)) {
+  <div class="spread preview">
+    <Row job={job} ids={job.set_of(id)}>
+      view over(place) { over(place) }
+    </Row>
   </div>
 }

@@ -3,31 +3,32 @@ import ../rules/flitch { Flitch }
 import ../rules/job { Job }
 import ../rules/stock { Fate, Stocked }
 import ../words { panel_mark }
-import ./elevation { Span, panel_span }
+import ./elevation { Span, panel_span, wall_spans }
 import ./veneer { Veneer }
 
 // This many fit under an elevation with their numbers still legible.
 const leaves_shown = 32
 
-// The stack that a wall draws on, with a ribbon from each panel above down to its leaf.
-pub view RunStack(job: Job, id: Int) {
-  wall = job.walls.get(id) else return
-  flitch = job.flitch_of(wall) else return
-  shown = stock.around(stock.of(job, wall.flitch_id() else return), id, leaves_shown)
+// The stack that some walls of a set draw on, with a ribbon from each panel above down to its leaf.
+pub view RunStack(job: Job, ids: List<Int>) {
+  flitch_id = ids.filter_map(id => job.walls[id].flitch_id()).first() else return
+  flitch = job.flitches.get(flitch_id) else return
+  shown = stock.around(stock.of(job, flitch_id), ids, leaves_shown)
+  spans = wall_spans(job, ids)
   pitch = min(5.0, 100.0 / F64(shown.size))
   width = pitch * F64(shown.size)
 
   <svg class="ribbons" viewBox="0 0 100 10" preserveAspectRatio="none" aria-hidden="true">
     for index, stocked in shown {
-      if stocked.place is some(place) and place.wall == id {
+      if stocked.place is some(place) and spans.get(place.wall) is some(whole) {
         foot = Span { left: 50.0 - width / 2.0 + F64(index) * pitch, width: pitch }
-        <path d={ribbon(panel_span(wall, place.at), foot)}/>
+        <path d={ribbon(panel_span(job.walls[place.wall], whole, place.at), foot)}/>
       }
     }
   </svg>
   <ol class="run-stack" style.width="{width}%" aria-label="Leaves of {flitch.name}">
     for stocked in shown {
-      <li class.elsewhere={stocked.place is some(place) and place.wall != id}>
+      <li class.elsewhere={stocked.place is some(place) and not ids.has(place.wall)}>
         <LeafTile stocked={stocked} flitch={flitch}/>
       </li>
     }
