@@ -36,6 +36,10 @@ h2 { font-family: var(--font-heading); font-size: 1.3rem; overflow-wrap: anywher
 
 dialog.roomy { width: min(52rem, 100vw - 1rem); max-width: none; background: var(--paper) }
 dialog footer { display: flex; flex-wrap: wrap; justify-content: end; gap: 0.5rem }
+
+/* A long preview scrolls under its buttons, so that focusing one doesn't scroll the preview away. */
+dialog.roomy { padding-bottom: 0 }
+dialog.roomy footer { position: sticky; bottom: 0; z-index: 2; padding-block: 0.6rem 1rem; background: var(--paper) }
 :root:has(:modal) { overflow: hidden }
 
 .fields { display: grid; grid-template-columns: repeat(auto-fit, minmax(9rem, 1fr)); align-items: start; gap: 0.75rem }

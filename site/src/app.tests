@@ -1,8 +1,10 @@
 import json
-import test_tabs { css, open_tab, role }
+import test_tabs { BrowserTab, css, open_tab, role }
 import ./rules/flitch { Flitch }
 import ./rules/helpers
-import ./views/reading { column, report_damage, text }
+import ./rules/job { Job }
+import ./words
+import ./views/reading { column, open_job, report_damage, text }
 
 with test_tabs
 
@@ -52,6 +54,55 @@ test "the longest wall is repaired from the deepest flitch" {
   tab.store(:unsent, "millwork", "\{\"job\":{json.encode(job)}}")
   report_damage(tab, "A38")
   expect text(tab, ".changes li") == "A38 leaf 138 → 141 | A39 leaf 139 → 142 | A40 leaf 140 → 143"
+  expect is_in_view(tab, css("dialog .damaged"))
+  expect tab.is_visible("More to the left") and not tab.is_visible("More to the right")
+}
+
+// Whether all of it can be seen in the dialog's preview, without scrolling either way.
+fn is_in_view(tab: BrowserTab, target: Str) -> Bool {
+  box = tab.bounding_box(target)
+  window = tab.bounding_box(css("dialog .window"))
+  window.x <= box.x
+    and box.x + box.width <= window.x + window.width
+    and tab.bounding_box(css("dialog")).y <= box.y
+    and box.y + box.height <= tab.bounding_box(css("dialog footer")).y
+}
+
+// Four walls of 40 panels make one set, on leaves 1 to 160. The first two are cut.
+fn long_chain() -> Job {
+  var job = helpers.stocked(300, 9)
+  for id in 0..4 {
+    numbers = List.filled_by(40, at => 40 * id + at + 1)
+    helpers.add_faced_wall(edit job, numbers, if id < 2 { :cut } else { :drawn })
+    if id > 0 { job.join(id - 1, id) }
+  }
+
+  job
+}
+
+test "a repair of a long set opens on the damaged panel and its corner, on a phone too" {
+  set_time_limit(300s)
+  tab = open_job(long_chain())
+  (width, height) = each((1280, 800), (390, 800), (320, 568))
+  tab.resize(width, height)
+  report_damage(tab, "B40")
+  expect is_in_view(tab, css("dialog .damaged"))
+  expect is_in_view(tab, css("dialog .elevation:has(.damaged) + .corner span"))
+  if height == 800 {
+    expect tab.bounding_box(css("dialog h2")).y > tab.bounding_box(css("dialog")).y
+  }
+
+  expect tab.count(css("dialog .corner")) == 3 and tab.count(css("dialog .face")) == 160
+  expect text(tab, ".outcome h3")
+    == "No neighbor is lost, since C1 to C40 and D1 to D40 can still change leaves"
+  moves = List.filled_by(80, at => {
+    "{words.panel_mark(2 + at / 40, at % 40)} leaf {81 + at} → {82 + at}"
+  })
+
+  expect text(tab, ".changes li") == "B40 leaf 80 → 81 | {moves.join(" | ")}"
+  expect tab.is_visible("More to the left")
+  tab.click("More to the right")
+  expect not is_in_view(tab, css("dialog .damaged"))
 }
 
 test "the longest wall is warned of a lost cut, another wall's spare and a new veneer" {

@@ -105,6 +105,31 @@ pub fn marks(places: [Place], conjunction: Str = "and") -> Text {
   series(places.map(mark), conjunction: conjunction)
 }
 
+// More marks than this would push a preview off a phone's screen.
+const max_marks_in_full = 12
+
+// A long list has "C1 to C40" for each stretch of neighbors on a wall.
+pub fn marks_in_brief(places: [Place], conjunction: Str = "and") -> Text {
+  if places.size <= max_marks_in_full { return marks(places, conjunction: conjunction) }
+  var stretches = List<Text>(), start = 0
+  for end, place in places {
+    if places.get(end + 1) == Place { ..place, at: place.at + 1 } { continue }
+    stretches.push(
+      if start == end { mark(place) } else { "{mark(places[start])} to {mark(place)}" }
+    )
+    start = end + 1
+  }
+
+  series(stretches, conjunction: conjunction)
+}
+
+test "a long list of marks is shortened to its stretches, which stop at gaps and corners" {
+  places = List.filled_by(11, at => Place { wall: 0, at }) + [Place { wall: 1, at: 11 }]
+  expect marks_in_brief(places).ends_with("A9, A10, A11 and B12")
+  longer = places + [Place { wall: 1, at: 13 }, Place { wall: 1, at: 14 }]
+  expect marks_in_brief(longer) == "A1 to A11, B12 and B14 to B15"
+}
+
 pub fn wall_names(job: Job, ids: [Int]) -> Text { series(ids.map(id => job.walls[id].name)) }
 
 // As in "A1, A2 and A3".

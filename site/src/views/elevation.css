@@ -4,7 +4,7 @@
 @container wall (width < 6.5rem) { .dimension span { display: none } }
 
 .wall-name {
-  position: sticky; inset-inline: 0; width: fit-content; max-width: 100%; margin: 0 auto; padding-inline: 0.3rem; overflow: hidden;
+  position: sticky; inset-inline: var(--fade-left, 0) var(--fade-right, 0); width: fit-content; max-width: 100%; margin: 0 auto; padding-inline: 0.3rem; overflow: hidden;
   font-size: 0.82rem; font-weight: 650; text-overflow: ellipsis; white-space: nowrap;
 }
 
@@ -19,7 +19,7 @@
   margin-block: 0.25rem 0.4rem; border-inline: 1px solid; color: var(--muted-foreground);
   font-size: 0.78rem; white-space: nowrap;
 }
-.dimension span { position: sticky; inset-inline: 0; padding-inline: 0.2rem; background: var(--paper) }
+.dimension span { position: sticky; inset-inline: var(--fade-left, 0) var(--fade-right, 0); padding-inline: 0.2rem; background: var(--paper) }
 .dimension::before, .dimension::after { content: ""; flex: 1; border-top: 1px solid }
 
 .widths { display: flex; color: var(--muted-foreground); font-size: 0.7rem; text-align: center }

@@ -6,7 +6,7 @@
 [data-weight=impossible] { --tone: var(--bad) }
 
 .flag { --flag: #f2b544; position: absolute; inset: 0; display: grid; align-items: end; overflow: hidden; border: 3px solid var(--flag); color: #2a1c12 }
-.flag.damaged { --flag: #c93824; color: white }
+.flag.damaged { --flag: #c93824; color: white; scroll-margin-bottom: 7rem }
 .flag span { background: var(--flag); font-size: 0.68rem; font-weight: 650; text-align: center; white-space: nowrap }
 
 .changes { display: flex; flex-wrap: wrap; justify-content: center; gap: 0.4rem; padding: 0; list-style: none; font-size: 0.84rem }

@@ -5,7 +5,7 @@ import ../rules/panel { Panel, Place }
 import ../rules/repair { Inroad, Repair }
 import ../screen
 import ../shop
-import ../words { marks, panel_mark }
+import ../words { marks_in_brief, panel_mark }
 import ./spread { Preview }
 import ./veneer_warning { VeneerWarning }
 
@@ -49,6 +49,7 @@ pub view RepairDialog(id: Int, damaged: Int?) {
         "The rest of the set returns to Cut, even from the wall, so that it's all finished together."
       </p>
     }
+    if @plan is some(found) { <Changes plan={found}/> }
     <footer>
       <button class="ghost" autofocus on.click={screen.close()}>"Cancel"</button>
       if damaged is some(at) {
@@ -66,6 +67,12 @@ pub view RepairDialog(id: Int, damaged: Int?) {
 }
 
 view Outcome(id: Int, plan: Repair) {
+  // On a small phone, what's said above the preview can push it under the buttons.
+  task show_damage {
+    _ = await Window.next_frame()
+    Window.scroll_into_view("damaged-panel")
+  }
+
   job = tried(shop.job, id, plan) else return
 
   <div class="outcome" data-weight={if plan.remade.is_empty() { "light" } else { "heavy" }}>
@@ -76,12 +83,22 @@ view Outcome(id: Int, plan: Repair) {
   for inroad in repair.inroads(shop.job, job, id) {
     <p class="alert warning">{inroad_warning(job, inroad)}</p>
   }
-  <Preview job={job} id={id}>
+  <Preview job={job} focus={focus(shop.job, id, plan)}>
     view over(place) {
       if shop.job.panel(place)?.leaf == plan.leaves.get(place) { return }
-      <div class="flag" class.damaged={plan.damaged == place}><span>{role(plan, place)}</span></div>
+      is_damaged = plan.damaged == place
+      <div
+        class="flag"
+        class.damaged={is_damaged}
+        id={if is_damaged { "damaged-panel" } else { none }}
+      >
+        <span>{role(plan, place)}</span>
+      </div>
     }
   </Preview>
+}
+
+view Changes(plan: Repair) {
   <ul class="changes">
     for place, leaf in plan.leaves key place {
       had = shop.job.panel(place)?.leaf
@@ -99,15 +116,25 @@ fn tried(take job: Job, id: Int, plan: Repair) -> Job? {
   job
 }
 
+// The damaged panel, or else the first that's waiting for a leaf.
+fn focus(job: Job, id: Int, plan: Repair) -> Place {
+  plan.damaged
+    else plan.leaves.keys().first_where(place => job.panel(place)?.leaf is none)
+    else Place { wall: id, at: 0 }
+}
+
 fn role(plan: Repair, place: Place) -> Text {
   if plan.damaged == place { return "Damaged" }
   if plan.remade.has(place) { "Remake" } else { "New leaf" }
 }
 
 fn headline(plan: Repair) -> Text {
-  if not plan.remade.is_empty() { return "{marks(plan.remade)} must go back and be remade too" }
+  if not plan.remade.is_empty() {
+    return "{marks_in_brief(plan.remade)} must go back and be remade too"
+  }
+
   if plan.moved.is_empty() { return "A spare leaf will do" }
-  "No neighbor is lost, since {marks(plan.moved)} can still change leaves"
+  "No neighbor is lost, since {marks_in_brief(plan.moved)} can still change leaves"
 }
 
 fn reasons(before: Job, after: Job, id: Int) -> List<Text> {
@@ -136,5 +163,5 @@ fn inroad_warning(job: Job, inroad: Inroad) -> Text {
   run = if inroad.walls.size == 1 { "{names}'s run" } else { "the run of {names}" }
   taken = "{spares} in {run}."
   if inroad.uncovered.is_empty() { return taken }
-  "{taken} {marks(inroad.uncovered)} will no longer have a spare near enough."
+  "{taken} {marks_in_brief(inroad.uncovered)} will no longer have a spare near enough."
 }

@@ -2,6 +2,7 @@
 import widgets/dialog
 import ../rules/job { Job }
 import ../rules/matched_set
+import ../rules/panel { Place }
 import ../rules/run
 import ../screen
 import ../shop
@@ -56,7 +57,7 @@ pub view RunDialog(id: Int) {
     </div>
     if @chosen?.tried(shop.job, id) is some(job) {
       <VeneerWarning before={shop.job} after={job} id={id}/>
-      <Preview job={job} id={id}/>
+      <Preview job={job} focus={Place { wall: id, at: 0 }}/>
     } else {
       <p class="alert warning">
         "There's no run long enough here. Hold back fewer spares, pick another flitch, or add one under Veneer."

@@ -156,7 +156,7 @@ test "a set's run is chosen from either wall, and its corner's spares are left t
 
   // The book match starts afresh after the five panels of B.
   expect text(tab, "dialog .face:has(.flipped) .mark") == "B2 | B4 | D2 | D4"
-  expect tab.count(css("dialog .ribbons path")) == 9
+  expect tab.count(css("dialog .ribbons path")) == 9 and text(tab, "dialog .pages") == ""
   tab.click("Assign")
   expect text(tab, "#stage-approved .leaf-number")
     == "leaf 12 | leaf 13 | leaf 14 | leaf 16 | leaf 17"

@@ -17,11 +17,11 @@ test "the stack shows which panel has each leaf" {
 
   // A1 covers 8.4% to 18.7% of the sheet, and leaf 3 of 30 covers 6.7% to 10%.
   expect tab.attribute(css(".ribbons path:first-child"), "d")
-    == "M9.4 0C9.4 6 7.0 4 7.0 10H9.7C9.7 4 17.7 6 17.7 0Z"
+    == "M9.43 0C9.43 6 7.00 4 7.00 10H9.67C9.67 4 17.70 6 17.70 0Z"
 
   // A8 covers 81.3% to 91.6%, and leaf 11 covers 33.3% to 36.7%.
   expect tab.attribute(css(".ribbons path:last-child"), "d")
-    == "M82.3 0C82.3 6 33.7 4 33.7 10H36.3C36.3 4 90.6 6 90.6 0Z"
+    == "M82.30 0C82.30 6 33.67 4 33.67 10H36.33C36.33 4 90.57 6 90.57 0Z"
 }
 
 test "a wall is drawn with its width, and only a book match turns every other leaf" {

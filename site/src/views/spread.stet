@@ -1,6 +1,7 @@
 import ../rules/job { Job }
 import ../rules/panel { Place }
-import ./elevation { Elevations }
+import ./elevation { Elevations, panel_span, wall_spans }
+import ./scroller { Scroller }
 import ./stack { RunStack }
 
 // Walls above the leaves that they draw on. A long row is wider than its parent, so that its panels
@@ -27,11 +28,18 @@ pub view Spread(job: Job, id: Int, over: view(Place)) {
   </div>
 }
 
-// A wall's whole set, as a run or a repair would leave it.
-pub view Preview(job: Job, id: Int, over: view(Place)) {
-  <div class="spread preview">
-    <Row job={job} ids={job.set_of(id)}>
-      view over(place) { over(place) }
-    </Row>
-  </div>
+// The whole set of the panel in `focus`, as a run or a repair would leave it. It opens on that
+// panel.
+pub view Preview(job: Job, focus: Place, over: view(Place)) {
+  ids = job.set_of(focus.wall)
+  whole = wall_spans(job, ids).get(focus.wall) else return
+  span = panel_span(job.walls[focus.wall], whole, focus.at)
+
+  <Scroller middle={span.left + span.width / 2.0}>
+    <div class="preview">
+      <Row job={job} ids={ids}>
+        view over(place) { over(place) }
+      </Row>
+    </div>
+  </Scroller>
 }

@@ -42,7 +42,7 @@ fn ribbon(head: Span, foot: Span) -> Text {
 }
 
 fn inset_edges(span: Span) -> (Text, Text) {
-  ((span.left + span.width * 0.1).to_fixed(1), (span.left + span.width * 0.9).to_fixed(1))
+  ((span.left + span.width * 0.1).to_fixed(2), (span.left + span.width * 0.9).to_fixed(2))
 }
 
 pub view LeafTile(stocked: Stocked, flitch: Flitch) {

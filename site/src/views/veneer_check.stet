@@ -42,7 +42,7 @@ view Cover(id: Int, set: MatchedSet) {
       if @covered.is_empty() {
         "No spare is near enough to replace a panel by itself."
       } else {
-        "There's a spare near enough for {words.marks(@covered, conjunction: "or")}."
+        "There's a spare near enough for {words.marks_in_brief(@covered, conjunction: "or")}."
       }
     </p>
     <p class="muted">"Pick a panel on the wall to see what damage to it would cost."</p>

@@ -15,7 +15,7 @@
 .thumbnail :global(.faces) { height: 100% }
 .caption { display: grid; min-width: 0; line-height: 1.35 }
 .caption > * { overflow: hidden; text-overflow: ellipsis }
-.caption small { font-size: 0.76rem; font-weight: normal }
+.caption small { font-size: 0.76rem; font-weight: normal; white-space: normal }
 .neighbors { display: flex; align-items: center; gap: 0.25rem; color: var(--muted-foreground); font-size: 0.76rem; font-weight: normal }
 
 @media (width < 75rem) {
