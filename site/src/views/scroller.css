@@ -1,6 +1,7 @@
 .scroller { flex: none; min-width: 0 }
 .pages { display: flex; justify-content: space-between; gap: 0.4rem; margin-bottom: 0.4rem }
 .pages :disabled { visibility: hidden }
+@media (width < 23rem) { .pages button { gap: 0; padding-inline: 0.3rem } }
 
 /* The picture fades out on a side where it goes on. */
 .window {
