@@ -105,6 +105,13 @@ pub spec fn is_faced_as(job: Job, id: Int, facing: Facing) -> Bool {
   }
 }
 
+// Every panel has the leaf that it had, but for this one, which has none.
+pub spec fn loses_just(before: Job, after: Job, lost: Place) -> Bool {
+  every place: Place {
+    after.panel(place)?.leaf == if place == lost { none } else { before.panel(place)?.leaf }
+  }
+}
+
 pub spec fn has_its_share(wall: Wall, id: Int, facing: Facing) -> Bool {
   every at in 0..wall.panels.size { wall.panels[at].leaf == facing.get(Place { wall: id, at }) }
 }

@@ -1,15 +1,22 @@
 // A job is its walls and the veneer that they share. The rules that span walls are kept here.
 import json { Json }
 import unicode
+import ./corner {
+  are_all_walls, are_matched, check_corner, comes_before, has_close_corners, has_same_leaves,
+  is_matched, meets_closely, precedes,
+}
 import ./drawing { Drawing }
 import ./effects {
-  changes_only_flitch, changes_only_set, changes_only_wall, spends_just, spends_nothing,
+  changes_only_flitch, changes_only_set, changes_only_wall, loses_just, spends_just, spends_nothing,
 }
 import ./flitch { Flitch }
 import ./joins { Joins, is_linked, may_link }
 import ./panel { Facing, Leaf, Length, Panel, Place, Stage }
 import ./refusal { Refusal }
 import ./wall { Wall, are_in_order, cuts_only_when_cleared, may_move, may_redraw }
+
+part proofs/moving
+part proofs/refacing
 
 // `spent` has the leaves that are gone for good, because they were flawed or their panel was
 // scrapped. An id is never given out twice.
@@ -33,13 +40,9 @@ pub type Job {
   claim every _, wall in @walls { has_sound_leaves(wall, @flitches, @spent) }
   // Neighbors are never further apart in their log than its figure allows.
   claim every _, wall in @walls { has_close_neighbors(wall, @flitches) }
-  claim every chain in @joins.chains { are_all_walls(chain, @walls) }
-  // What holds along a wall holds along its set, corners included.
+  // Around its corners too, a set's leaves are in order and close, and it's finished together.
   // allow(slow-guard): A set's leaves fit in one flitch.
-  claim every chain in @joins.chains { keeps_its_order(chain, @walls) }
-  claim every chain in @joins.chains { has_close_corners(chain, @walls, @flitches) }
-  // allow(slow-guard): A job has some tens of walls at most.
-  claim every chain in @joins.chains { is_finished_together(chain, @walls) }
+  claim are_matched(@joins, @walls, @flitches)
   claim every method { never_reuses_a_leaf(old self, self) }
   claim every method { never_cuts_early(old self, self) }
   claim every method { never_cuts_beside_a_gap(old self, self) }
@@ -58,27 +61,7 @@ spec fn share_no_leaf(a: Wall, b: Wall) -> Bool {
   }
 }
 
-spec fn are_all_walls(set: [Int], walls: Map<Int, Wall>) -> Bool {
-  every id in set { walls.has(id) }
-}
-
-spec fn keeps_its_order(set: [Int], walls: Map<Int, Wall>) -> Bool {
-  every right in 0..set.size {
-    every left in 0..right {
-      if walls.get(set[left]) is some(a) and walls.get(set[right]) is some(b) { comes_before(a, b) }
-    }
-  }
-}
-
-spec fn is_finished_together(set: [Int], walls: Map<Int, Wall>) -> Bool {
-  every a in set {
-    every b in set {
-      walls.get(a)?.leftmost().is_finished() == walls.get(b)?.leftmost().is_finished()
-    }
-  }
-}
-
-// The code shares the next six with the claims above, so one slip would change both. That's why
+// The code shares the next four with the claims above, so one slip would change both. That's why
 // each has a claim of its own.
 fn has_sound_leaves(wall: Wall, flitches: Map<Int, Flitch>, spent: Set<Leaf>) -> Bool {
   claim result == every panel in wall.panels {
@@ -101,37 +84,13 @@ fn has_close_neighbors(wall: Wall, flitches: Map<Int, Flitch>) -> Bool {
   }
 }
 
-fn has_close_corners(set: [Int], walls: Map<Int, Wall>, flitches: Map<Int, Flitch>) -> Bool {
-  claim result == every right in 1..set.size {
-    if walls.get(set[right - 1]) is some(a) and walls.get(set[right]) is some(b) {
-      shows_no_jump(a.panels[a.panels.size - 1].leaf, b.panels[0].leaf, flitches)
-    }
-  }
-
-  every at in 1..set.size {
-    are_close(
-      walls.get(set[at - 1])?.rightmost().leaf,
-      walls.get(set[at])?.leftmost().leaf,
-      flitches,
-    )
-  }
-}
-
-fn comes_before(left: Wall, right: Wall) -> Bool {
-  claim result == every a in left.panels {
-    every b in right.panels { are_in_order(a.leaf, b.leaf) }
-  }
-
-  left.panels.all(a => right.panels.all(b => are_in_order(a.leaf, b.leaf)))
-}
-
 fn exists(leaf: Leaf, flitches: Map<Int, Flitch>) -> Bool {
   claim result == was_sliced(leaf, flitches)
 
   flitches.get(leaf.flitch) is some(flitch) and 1 <= leaf.number <= flitch.leaf_count
 }
 
-fn are_close(left: Leaf?, right: Leaf?, flitches: Map<Int, Flitch>) -> Bool {
+pub fn are_close(left: Leaf?, right: Leaf?, flitches: Map<Int, Flitch>) -> Bool {
   claim result == shows_no_jump(left, right, flitches)
 
   (some(a), some(b)) = (left, right) else return true
@@ -143,7 +102,7 @@ spec fn was_sliced(leaf: Leaf, flitches: Map<Int, Flitch>) -> Bool {
   flitches.has(leaf.flitch) and 0 <= sliced_before < flitches[leaf.flitch].leaf_count
 }
 
-spec fn shows_no_jump(left: Leaf?, right: Leaf?, flitches: Map<Int, Flitch>) -> Bool {
+pub spec fn shows_no_jump(left: Leaf?, right: Leaf?, flitches: Map<Int, Flitch>) -> Bool {
   if left is some(a) and right is some(b) {
     skipped = b.number - a.number - 1
     flitches.has(a.flitch) and skipped <= flitches[a.flitch].max_skip
@@ -196,14 +155,23 @@ spec fn never_cuts_beside_a_gap(before: Job, after: Job) -> Bool {
 spec fn never_swaps_an_approved_veneer(before: Job, after: Job) -> Bool {
   every id, wall in after.walls {
     if before.walls.get(id) is some(earlier) {
-      approved = earlier.veneer(before.flitches)
-      wall.veneer(after.flitches) == approved
-        or (wall.flitch_id() is some(log)
-          and (approved is none
-            or earlier.flitch_id() == log
-            or every panel in wall.panels { panel.stage == :drawn }))
+      keeps_its_veneer(earlier, wall, before.flitches, after.flitches)
     }
   }
+}
+
+spec fn keeps_its_veneer(
+  earlier: Wall,
+  wall: Wall,
+  before: Map<Int, Flitch>,
+  after: Map<Int, Flitch>,
+) -> Bool {
+  approved = earlier.veneer(before)
+  wall.veneer(after) == approved
+    or (wall.flitch_id() is some(log)
+      and (approved is none
+        or earlier.flitch_id() == log
+        or every panel in wall.panels { panel.stage == :drawn }))
 }
 
 // A wall's id is in its panels' marks, and a flitch's is in the record of its spent leaves.
@@ -292,6 +260,7 @@ pub fn Job.add_wall(edit self, name: Str, drawing: Drawing) -> Int {
 
   @walls[@next_wall] = Wall(name, drawing)
   @next_wall += 1
+  proof corner.a_new_wall_keeps_the_match(@joins, @next_wall - 1, old @walls, @walls, @flitches)
   @next_wall - 1
 }
 
@@ -307,6 +276,7 @@ pub fn Job.remove_wall(edit self, id: Int) {
   if wall.panels.find_where(panel => panel.is_cut()) is some(at) { fail Refusal.already_cut(at) }
   if @joins.set_of(id).size > 1 { fail Refusal.wall_joined }
   @walls.retain((other, _) => other != id)
+  proof corner.other_sets_stay_matched(@joins, id, old @walls, @walls, @flitches)
 }
 
 // Any two sets may be joined that aren't finished, if their leaves would make one run.
@@ -314,17 +284,18 @@ spec fn may_join(job: Job, left: Int, right: Int) -> Bool {
   job.walls.has(left)
     and job.walls.has(right)
     and may_link(job.joins, left, right)
-    and shows_no_jump(
-      job.walls[left].rightmost().leaf,
-      job.walls[right].leftmost().leaf,
-      job.flitches,
-    )
+    and meets_closely(job.walls[left], job.walls[right], job.flitches)
+    and is_unfinished(job, left)
+    and is_unfinished(job, right)
     and every a in job.set_of(left) {
-      every b in job.set_of(right) {
-        comes_before(job.walls[a], job.walls[b])
-          and every panel in job.walls[a].panels + job.walls[b].panels { not panel.is_finished() }
-      }
+      every b in job.set_of(right) { precedes(job.walls[a], job.walls[b]) }
     }
+}
+
+spec fn is_unfinished(job: Job, id: Int) -> Bool {
+  every member in job.set_of(id) {
+    every panel in job.walls[member].panels { not panel.is_finished() }
+  }
 }
 
 // Joins one wall's right end to another's left end, which makes one set of their two.
@@ -337,6 +308,8 @@ pub fn Job.join(edit self, left: Int, right: Int) {
   after = @walls.get(right) else fail Refusal.gone
   var joins = copy @joins
   joins.link(left, right)
+  proof corner.each_set_is_matched(@joins, @walls, @flitches, left)
+  proof corner.each_set_is_matched(@joins, @walls, @flitches, right)
   if before.leftmost().is_finished() { fail Refusal.wall_finished(left) }
   if after.leftmost().is_finished() { fail Refusal.wall_finished(right) }
   (lefts, rights) = (@set_of(left), @set_of(right))
@@ -346,6 +319,8 @@ pub fn Job.join(edit self, left: Int, right: Int) {
   }
 
   check_corner(before, after, @flitches)
+  proof corner.a_corner_changes_no_other_set(@joins, joins, left, right)
+  proof corner.two_sets_make_one(lefts, rights, @walls, @flitches)
   @joins = joins
 }
 
@@ -355,20 +330,50 @@ pub fn Job.part(edit self, left: Int, right: Int) {
   claim effects.changes_only_joins(old self, self)
 
   @joins.unlink(left, right)
-}
-
-fn check_corner(left: Wall, right: Wall, flitches: Map<Int, Flitch>) {
-  claim succeeds == shows_no_jump(left.rightmost().leaf, right.leftmost().leaf, flitches)
-
-  (some(a), some(b)) = (left.rightmost().leaf, right.leftmost().leaf) else return
-  if not are_close(a, b, flitches) { fail Refusal.corner_skips(b.number - a.number - 1) }
+  proof corner.a_corner_changes_no_other_set(@joins, old @joins, left, right)
+  proof corner.one_set_makes_two(
+    @joins.set_of(left),
+    @joins.set_of(right),
+    (old @joins).set_of(left),
+    @walls,
+    @flitches,
+  )
 }
 
 // The walls of this wall's set, from left to right. There are none if it has gone.
 pub fn Job.set_of(self, id: Int) -> List<Int> {
   claim are_all_walls(result, @walls)
+  claim if @walls.has(id) { result == @joins.set_of(id) } else { result.is_empty() }
 
+  proof if @walls.has(id) { corner.each_set_is_matched(@joins, @walls, @flitches, id) }
   if @walls.has(id) { @joins.set_of(id) } else { [] }
+}
+
+// The places of a set's panels, from left to right.
+pub fn Job.places(self, id: Int) -> List<Place> {
+  claim every place: Place {
+    result.has(place) == (@set_of(id).has(place.wall) and @panel(place) is not none)
+  }
+
+  set = @set_of(id)
+  var places = List<Place>()
+  for done, wall in set {
+    invariant every place: Place {
+      places.has(place) == (set[..done].has(place.wall) and @panel(place) is not none)
+    }
+
+    for at in 0..@walls[wall].panels.size {
+      invariant every place: Place {
+        places.has(place)
+          == ((set[..done].has(place.wall) and @panel(place) is not none)
+            or (place.wall == wall and 0 <= place.at < at))
+      }
+
+      places.push(Place { wall, at })
+    }
+  }
+
+  places
 }
 
 pub fn Job.flitch_id_of_set(self, id: Int) -> Int? {
@@ -398,11 +403,13 @@ pub fn Job.redraw(edit self, id: Int, name: Str, drawing: Drawing) {
   var wall = copy (@walls.get(id) else fail Refusal.gone)
   had = wall.veneer(@flitches)
   wall.redraw(name, drawing)
+  proof corner.each_set_is_matched(@joins, @walls, @flitches, id)
   if @joins.right_of(id) is some(next) { check_corner(wall, @walls[next], @flitches) }
 
   // The panels that were removed may have had the last of its leaves.
   wall.remember(had)
   @walls[id] = wall
+  proof corner.a_redraw_keeps_the_match(@joins, id, old @walls, @walls, @flitches)
 }
 
 pub fn Job.measure(edit self, id: Int, width: Length) {
@@ -413,6 +420,7 @@ pub fn Job.measure(edit self, id: Int, width: Length) {
 
   edit wall = @walls.get(id) else fail Refusal.gone
   wall.measure(width)
+  proof corner.one_walls_cards_keep_the_match(@joins, id, old @walls, @walls, @flitches)
 }
 
 pub spec fn is_set_faced(job: Job, id: Int) -> Bool {
@@ -466,15 +474,50 @@ pub fn Job.move(edit self, id: Int, at: Int, to: Stage) {
   claim changes_only_set(old self, self, id)
 
   if @hold(id, at, to) is some(refusal) { fail refusal }
+  proof corner.each_set_is_matched(@joins, @walls, @flitches, id)
   if to == :finished and @walls[id].panels[at].stage == :cut {
     finish(edit @walls, @set_of(id))
+    prove every member in @joins.set_of(id) {
+      @walls.has(member) and @walls[member].panels[0].is_finished()
+    }
+
+    proof corner.moving_cards_keeps_the_match(@joins, id, old @walls, @walls, @flitches)
   } else {
     @walls[id].move(at, to)
+    proof a_move_keeps_the_leaves((old @walls)[id], @walls[id], at, to)
+    proof corner.one_walls_cards_keep_the_match(@joins, id, old @walls, @walls, @flitches)
   }
+
+  prove every other: Int { @walls.has(other) == (old @walls).has(other) }
+  prove every other, wall in @walls { moves_only_cards((old @walls)[other], wall) }
+  proof moving_cards_keeps_the_leaves(old self, @walls)
 }
 
 fn finish(edit walls: Map<Int, Wall>, set: [Int]) {
-  for id in set { walls[id].move(0, :finished) }
+  proved require joins.has_no_repeats(set)
+  proved require every id in set {
+    walls.has(id) and every panel in walls[id].panels { panel.stage == :cut }
+  }
+
+  claim succeeds
+  claim every id in set {
+    walls.has(id) and (old walls).has(id) and is_just_finished((old walls)[id], walls[id])
+  }
+
+  claim every id: Int { set.has(id) or walls.get(id) == (old walls).get(id) }
+
+  for done, id in set {
+    invariant every earlier in set[..done] {
+      walls.has(earlier) and is_just_finished((old walls)[earlier], walls[earlier])
+    }
+
+    invariant every other: Int {
+      set[..done].has(other) or walls.get(other) == (old walls).get(other)
+    }
+
+    walls[id].move(0, :finished)
+    proof a_move_keeps_the_leaves((old walls)[id], walls[id], 0, :finished)
+  }
 }
 
 fn Job.has_flitch_named(self, name: Str) -> Bool {
@@ -495,6 +538,7 @@ pub fn Job.add_flitch(edit self, take flitch: Flitch) -> Int {
   if @has_flitch_named(flitch.name) { fail Refusal.name_taken }
   @flitches[@next_flitch] = flitch
   @next_flitch += 1
+  proof corner.close_corners_keep_the_match(@joins, @walls, old @flitches, @flitches)
   @next_flitch - 1
 }
 
@@ -557,6 +601,7 @@ pub fn Job.revise_flitch(edit self, id: Int, details: Flitch?) {
     has_sound_leaves(wall, flitches, @spent) and has_close_neighbors(wall, flitches)
   })
 
+  proof corner.close_corners_keep_the_match(@joins, @walls, @flitches, flitches)
   are_corners_close = @joins.chains.all(chain => has_close_corners(chain, @walls, flitches))
   if not (is_harmless and are_corners_close) { fail Refusal.flitch_in_use }
   @flitches = flitches
@@ -604,6 +649,7 @@ spec fn may_take(job: Job, id: Int, leaf: Leaf) -> Bool {
 
 // A panel may keep its leaf, take a spare, or take one from an uncut panel of its own set.
 spec fn may_reface_wall(job: Job, id: Int, wall: Wall, facing: Facing) -> Bool {
+  opaque
   every at in 0..wall.panels.size {
     wanted = leaf_for(facing, id, at)
     (every left in 0..at { are_in_order(leaf_for(facing, id, left), wanted) })
@@ -614,21 +660,27 @@ spec fn may_reface_wall(job: Job, id: Int, wall: Wall, facing: Facing) -> Bool {
 
 // The two panels at a corner are neighbors like any others.
 spec fn may_reface_corners(job: Job, set: [Int], facing: Facing) -> Bool {
-  require are_all_walls(set, job.walls)
-
   (every right in 0..set.size {
-    every left in 0..right {
-      every a in 0..job.walls[set[left]].panels.size {
-        every b in 0..job.walls[set[right]].panels.size {
-          are_in_order(leaf_for(facing, set[left], a), leaf_for(facing, set[right], b))
-        }
-      }
+    every left in 0..right { would_precede(job, set[left], set[right], facing) }
+  }) and every right in 1..set.size { would_meet(job, set[right - 1], set[right], facing) }
+}
+
+spec fn would_precede(job: Job, left: Int, right: Int, facing: Facing) -> Bool {
+  opaque
+  job.walls.has(left) and job.walls.has(right) and every a in 0..job.walls[left].panels.size {
+    every b in 0..job.walls[right].panels.size {
+      are_in_order(leaf_for(facing, left, a), leaf_for(facing, right, b))
     }
-  })
-    and every right in 1..set.size {
-      last = leaf_for(facing, set[right - 1], job.walls[set[right - 1]].panels.size - 1)
-      shows_no_jump(last, leaf_for(facing, set[right], 0), job.flitches)
-    }
+  }
+}
+
+spec fn would_meet(job: Job, left: Int, right: Int, facing: Facing) -> Bool {
+  job.walls.get(left) is some(wall)
+    and shows_no_jump(
+      leaf_for(facing, left, wall.panels.size - 1),
+      leaf_for(facing, right, 0),
+      job.flitches,
+    )
 }
 
 spec fn may_reface(job: Job, id: Int, facing: Facing) -> Bool {
@@ -646,9 +698,7 @@ pub fn Job.reface(edit self, id: Int, facing: Facing) {
   claim succeeds == may_reface(old self, id, facing)
   claim if fails { identical(self, old self) } else { effects.is_faced_as(self, id, facing) }
   claim if succeeds {
-    effects.is_set_refaced(old self, self, id, any leaf: Leaf {
-      is_replaced(leaf, old self, id, facing)
-    })
+    effects.is_set_refaced(old self, self, id, has_remake(old self, id, facing))
   }
 
   claim changes_only_set(old self, self, id)
@@ -660,21 +710,38 @@ pub fn Job.reface(edit self, id: Int, facing: Facing) {
 
   set = @set_of(id)
   is_all_here = facing.all((place, _) => set.has(place.wall) and @panel(place) is not none)
-  if set.is_empty() or not is_all_here { fail Refusal.gone }
+  if not (@walls.has(id) and is_all_here) { fail Refusal.gone }
   replaced = @replaced_leaves(id, facing)
-  var walls = copy @walls
-  for member in set {
-    walls[member] = @refaced(member, facing, not replaced.is_empty())
-  }
-
-  is_ordered = every right in 0..set.size {
-    every left in 0..right { comes_before(walls[set[left]], walls[set[right]]) }
-  }
-
-  if not is_ordered { fail Refusal.out_of_order }
-  if not has_close_corners(set, walls, @flitches) { fail Refusal.too_far_apart }
+  walls = @refaced_set(id, facing, not replaced.is_empty())
+  proof new_corners_are_as_planned(self, id, facing, walls)
+  corner.check_corners(set, walls, @flitches)
+  spent = with_spent(@spent, replaced)
+  proof a_new_run_is_matched(self, id, facing, walls)
+  proof a_new_run_shares_no_leaf(self, id, facing, walls)
+  proof a_new_run_is_sound(self, id, facing, walls, spent)
+  proof a_new_run_keeps_faith(self, id, facing, walls, spent)
   @walls = walls
-  for leaf in replaced { @spent.add(leaf) }
+  @spent = spent
+}
+
+fn with_spent(spent: Set<Leaf>, leaves: [Leaf]) -> Set<Leaf> {
+  claim every leaf: Leaf { result.has(leaf) == (spent.has(leaf) or leaves.has(leaf)) }
+
+  var all = copy spent
+  for done, lost in leaves {
+    invariant every leaf: Leaf {
+      all.has(leaf) == (spent.has(leaf) or leaves[..done].has(leaf))
+    }
+
+    all.add(lost)
+  }
+
+  all
+}
+
+pub spec fn has_remake(job: Job, id: Int, facing: Facing) -> Bool {
+  opaque
+  any leaf: Leaf { is_replaced(leaf, job, id, facing) }
 }
 
 // Whether this leaf is on a cut panel of the set that's to get another, or none.
@@ -689,6 +756,7 @@ pub spec fn is_replaced(leaf: Leaf, job: Job, id: Int, facing: Facing) -> Bool {
 
 fn Job.replaced_leaves(self, id: Int, facing: Facing) -> List<Leaf> {
   claim every leaf: Leaf { result.has(leaf) == is_replaced(leaf, self, id, facing) }
+  claim result.is_empty() == not has_remake(self, id, facing)
 
   var replaced = List<Leaf>()
   for member in @set_of(id) {
@@ -699,18 +767,55 @@ fn Job.replaced_leaves(self, id: Int, facing: Facing) -> List<Leaf> {
     }
   }
 
+  proof { unfold has_remake(self, id, facing) }
+  prove if not replaced.is_empty() { replaced.has(replaced[0]) }
   replaced
+}
+
+// The job's walls, with these leaves on one set. Its corners are still to be checked.
+fn Job.refaced_set(self, id: Int, facing: Facing, set_has_remake: Bool) -> Map<Int, Wall> {
+  proved require @walls.has(id) and set_has_remake == has_remake(self, id, facing)
+  claim succeeds
+    == every member in @set_of(id) { may_reface_wall(self, member, @walls[member], facing) }
+  claim if succeeds { is_laid(self, id, facing, result) }
+
+  var walls = copy @walls
+  set = @set_of(id)
+  for done, member in set {
+    invariant every other: Int {
+      set[..done].has(other) or walls.get(other) == @walls.get(other)
+    }
+
+    invariant every earlier in set[..done] {
+      may_reface_wall(self, earlier, @walls[earlier], facing)
+        and walls.has(earlier)
+        and is_wall_laid(self, earlier, facing, set_has_remake, walls[earlier])
+    }
+
+    walls[member] = @refaced(member, facing, set_has_remake)
+  }
+
+  walls
 }
 
 // One wall of a set, with its share of the new leaves.
 fn Job.refaced(self, id: Int, facing: Facing, set_has_remake: Bool) -> Wall {
   require @walls.has(id)
+  claim succeeds == may_reface_wall(self, id, @walls[id], facing)
+  claim if succeeds { is_wall_laid(self, id, facing, set_has_remake, result) }
 
   var wall = copy @walls[id]
   leaves = List.filled_by(wall.panels.size, at => leaf_for(facing, id, at))
+  prove every at in 0..leaves.size { leaves[at] == leaf_for(facing, id, at) }
+  proof { unfold may_reface_wall(self, id, @walls[id], facing) }
   @check_leaves_are_free(id, wall, leaves)
   @check_leaves_match(leaves)
   wall.reface(leaves, @flitches, set_has_remake: set_has_remake)
+  prove effects.has_its_share(wall, id, facing)
+  prove has_close_neighbors(wall, @flitches)
+  prove cuts_nothing(@walls[id], wall) and takes_only_its_own(self, id, @walls[id], wall)
+  prove keeps_its_veneer(@walls[id], wall, @flitches, @flitches)
+  proof { unfold is_wall_laid(self, id, facing, set_has_remake, wall) }
   wall
 }
 
@@ -732,6 +837,11 @@ fn Job.check_leaves_are_free(self, id: Int, wall: Wall, leaves: [Leaf?]) {
 }
 
 fn Job.check_leaves_match(self, leaves: [Leaf?]) {
+  claim succeeds == every right in 0..leaves.size {
+    (every left in 0..right { are_in_order(leaves[left], leaves[right]) })
+      and (right == 0 or shows_no_jump(leaves[right - 1], leaves[right], @flitches))
+  }
+
   is_ordered = every right in 0..leaves.size {
     every left in 0..right { are_in_order(leaves[left], leaves[right]) }
   }
@@ -743,26 +853,24 @@ fn Job.check_leaves_match(self, leaves: [Leaf?]) {
 
 // Writes off a damaged panel and its leaf. The panel then waits for another.
 pub fn Job.scrap(edit self, id: Int, at: Int) {
-  spec damaged = (old self).panel(Place { wall: id, at })
-  claim succeeds == (damaged?.leaf is not none)
-  claim if fails { identical(self, old self) } else { spends_just(old self, self, damaged?.leaf) }
+  spec damaged = Place { wall: id, at }
+  spec lost = (old self).panel(damaged)?.leaf
+  claim succeeds == (lost is not none)
+  claim if fails { identical(self, old self) } else { spends_just(old self, self, lost) }
   claim changes_only_set(old self, self, id)
   claim if succeeds {
-    effects.is_set_refaced(old self, self, id, damaged?.is_cut() == true)
+    effects.is_set_refaced(old self, self, id, (old self).is_cut_at(damaged))
   }
 
-  claim if succeeds {
-    every place: Place {
-      @panel(place)?.leaf
-        == if place.wall == id and place.at == at { none } else { (old self).panel(place)?.leaf }
-    }
-  }
+  claim if succeeds { loses_just(old self, self, damaged) }
 
   panel = @panel(Place { wall: id, at }) else fail Refusal.gone
   leaf = panel.leaf else fail Refusal.no_leaf
   var facing = @facing_of(id)
   facing.swap_remove(Place { wall: id, at })
+  proof a_leaf_may_be_taken_off(self, id, at, facing)
   @reface(id, facing)
+  proof just_that_leaf_comes_off(old self, self, id, at, facing)
   if not @spent.has(leaf) { @discard(leaf) }
 }
 
@@ -773,10 +881,13 @@ fn Job.facing_of(self, id: Int) -> Facing {
   }
 
   var facing = Facing()
-  for wall in @set_of(id) {
-    for at, panel in @walls[wall].panels {
-      if panel.leaf is some(leaf) { facing[Place { wall, at }] = leaf }
+  places = @places(id)
+  for done, next in places {
+    invariant every place: Place {
+      facing.get(place) == if places[..done].has(place) { @panel(place)?.leaf } else { none }
     }
+
+    if @panel(next)?.leaf is some(leaf) { facing[next] = leaf }
   }
 
   facing

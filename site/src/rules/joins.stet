@@ -45,6 +45,11 @@ pub fn Joins.left_of(self, id: Int) -> Int? {
 }
 
 pub fn Joins.right_of(self, id: Int) -> Int? {
+  spec walls = @set_of(id)
+  claim every at in 0..walls.size {
+    if walls[at] == id { result == walls.get(at + 1) }
+  }
+
   set = @set_of(id)
   set.get((try set.find(id)) + 1)
 }

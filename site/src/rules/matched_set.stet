@@ -7,10 +7,9 @@ pub data MatchedSet { walls: List<Int>, places: List<Place>, panels: List<Panel>
 
 // The set that a wall is in. It's empty if the wall has gone.
 pub fn of(job: Job, id: Int) -> MatchedSet {
-  walls = job.set_of(id)
-  places =
-    walls.flat_map(wall => List.filled_by(job.walls[wall].panels.size, at => Place { wall, at }))
-  MatchedSet { walls, places, panels: places.map(place => job.walls[place.wall].panels[place.at]) }
+  places = job.places(id)
+  panels = places.map(place => job.walls[place.wall].panels[place.at])
+  MatchedSet { walls: job.set_of(id), places, panels }
 }
 
 // Every set, in the order that their leftmost walls were drawn.

@@ -1,9 +1,8 @@
 // Where each panel of a job has got to.
 import ./effects { changes_only_set, changes_only_wall, spends_nothing }
-import ./job { Job, is_set_faced, may_follow, may_move_in_set }
+import ./job { Job, all_move_to, is_set_faced, may_follow, may_move_in_set, one_more_move }
 import ./panel { Panel, Place, Stage }
 import ./refusal { Refusal }
-import ./wall { Wall }
 
 // `hold` is what keeps the panel from its next stage.
 pub data Card { place: Place, panel: Panel, hold: Refusal? }
@@ -82,21 +81,15 @@ pub fn move_all(edit job: Job, id: Int, positions: [Int], to: Stage) {
     invariant may_follow(old job, job)
     invariant changes_only_set(old job, job, id) and spends_nothing(old job, job)
     invariant to == :finished or changes_only_wall(old job, job, id)
-    invariant every other: Int { job.walls.has(other) == (old job).walls.has(other) }
-    invariant every other, wall in job.walls { only_moves_to((old job).walls[other], wall, to) }
+    invariant all_move_to(old job, job, to)
 
+    spec before = job
     job.move(id, at, to)
+    proof one_more_move(old job, before, job, id, at, to)
   }
 }
 
 spec fn stage_of(job: Job, id: Int, at: Int) -> Stage? { job.walls.get(id)?.panels.get(at)?.stage }
-
-spec fn only_moves_to(before: Wall, after: Wall, stage: Stage) -> Bool {
-  effects.changes_only_panels(before, after) and every at in 0..before.panels.size {
-    after.panels[at] == before.panels[at]
-      or after.panels[at] == Panel { ..before.panels[at], stage }
-  }
-}
 
 // The panels that may go to the saw now.
 pub fn cleared(job: Job) -> List<Card> {

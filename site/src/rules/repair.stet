@@ -4,7 +4,7 @@
 // veneer, but couldn't break a rule.
 import ./effects { changes_only_set }
 import ./flitch { Flitch }
-import ./job { Job, is_replaced, may_follow }
+import ./job { Job, a_repair_is_one_change, is_replaced, may_follow, the_same_leaves_are_replaced }
 import ./matched_set { MatchedSet }
 import ./panel { Facing, Leaf, Panel, Place }
 import ./refusal { Refusal }
@@ -52,7 +52,7 @@ pub fn for_gaps(job: Job, id: Int) -> Repair? {
 fn planned(job: Job, id: Int, take leaves: Facing, damaged: Place?) -> Repair {
   claim result.damaged == damaged and names_its_remakes(result, job, id)
 
-  changed = matched_set.of(job, id).places.filter(place => {
+  changed = job.places(id).filter(place => {
     place != damaged and job.panel(place)?.leaf is some(leaf) and leaves.get(place) != leaf
   })
 
@@ -76,10 +76,16 @@ pub fn Repair.apply(self, edit job: Job, id: Int) {
 
   if @damaged is some(place) {
     if not job.set_of(id).has(place.wall) { fail Refusal.gone }
+    prove job.joins.set_of(place.wall) == job.joins.set_of(id)
     job.scrap(place.wall, place.at)
+    proof the_same_leaves_are_replaced(old job, job, id, place, @leaves)
   }
 
+  spec scrapped = job
   job.reface(id, @leaves)
+  proof if @damaged is some(place) {
+    a_repair_is_one_change(old job, scrapped, job, id, place, @leaves)
+  }
 }
 
 // Nobody loses a sound, cut panel without being told, or is told so wrongly.

@@ -56,6 +56,10 @@ pub fn release(edit job: Job, id: Int) {
 }
 
 fn check_nothing_is_cut(job: Job, id: Int) {
+  claim succeeds == every member in job.set_of(id) {
+    every panel in job.walls[member].panels { not panel.is_cut() }
+  }
+
   for member in job.set_of(id) {
     at = job.walls[member].panels.find_where(panel => panel.is_cut()) else continue
     fail if member == id { Refusal.already_cut(at) } else { Refusal.set_already_cut }
