@@ -246,6 +246,35 @@ pub proof fn each_panel_has_its_leaf_to_itself(job: Job, id: Int, at: Int) {
   }
 }
 
+// Nobody who looks around a corner sees the grain jump, run backward or change to another log.
+pub proof fn no_corner_shows(job: Job, left: Int, right: Int) {
+  require job.walls.has(left) and job.walls.has(right) and job.joins.right_of(left) == right
+
+  claim if job.walls[left].panels.last()?.leaf is some(a)
+      and job.walls[right].panels.first()?.leaf is some(b) {
+    a.flitch == b.flitch
+      and job.flitches.get(a.flitch) is some(flitch)
+      and a.number < b.number <= a.number + flitch.max_skip + 1
+  }
+
+  corner.each_set_is_matched(job.joins, job.walls, job.flitches, left)
+  unfold is_matched(job.joins.set_of(left), job.walls, job.flitches)
+  prove precedes(job.walls[left], job.walls[right])
+}
+
+// No panel is left behind by its set, to come out of finishing in another shade.
+pub proof fn no_panel_is_finished_apart(job: Job, one: Place, other: Place) {
+  require job.joins.set_of(one.wall).has(other.wall)
+
+  claim if job.panel(one) is some(a) and job.panel(other) is some(b) {
+    (a.stage is :finished | :installed) == (b.stage is :finished | :installed)
+  }
+
+  if job.walls.has(one.wall) {
+    corner.each_set_is_matched(job.joins, job.walls, job.flitches, one.wall)
+  }
+}
+
 pub fn Job.new(name: Str) -> Job { Job { name } }
 
 pub fn Job.rename(edit self, name: Str) {
