@@ -258,7 +258,6 @@ pub proof fn no_corner_shows(job: Job, left: Int, right: Int) {
   }
 
   corner.each_set_is_matched(job.joins, job.walls, job.flitches, left)
-  unfold is_matched(job.joins.set_of(left), job.walls, job.flitches)
   prove precedes(job.walls[left], job.walls[right])
 }
 
@@ -374,7 +373,6 @@ pub fn Job.set_of(self, id: Int) -> List<Int> {
   claim are_all_walls(result, @walls)
   claim if @walls.has(id) { result == @joins.set_of(id) } else { result.is_empty() }
 
-  proof if @walls.has(id) { corner.each_set_is_matched(@joins, @walls, @flitches, id) }
   if @walls.has(id) { @joins.set_of(id) } else { [] }
 }
 
@@ -517,8 +515,6 @@ pub fn Job.move(edit self, id: Int, at: Int, to: Stage) {
     proof corner.one_walls_cards_keep_the_match(@joins, id, old @walls, @walls, @flitches)
   }
 
-  prove every other: Int { @walls.has(other) == (old @walls).has(other) }
-  prove every other, wall in @walls { moves_only_cards((old @walls)[other], wall) }
   proof moving_cards_keeps_the_leaves(old self, @walls)
 }
 
@@ -536,10 +532,6 @@ fn finish(edit walls: Map<Int, Wall>, set: [Int]) {
   claim every id: Int { set.has(id) or walls.get(id) == (old walls).get(id) }
 
   for done, id in set {
-    invariant every earlier in set[..done] {
-      walls.has(earlier) and is_just_finished((old walls)[earlier], walls[earlier])
-    }
-
     invariant every other: Int {
       set[..done].has(other) or walls.get(other) == (old walls).get(other)
     }
@@ -757,13 +749,7 @@ fn with_spent(spent: Set<Leaf>, leaves: [Leaf]) -> Set<Leaf> {
   claim every leaf: Leaf { result.has(leaf) == (spent.has(leaf) or leaves.has(leaf)) }
 
   var all = copy spent
-  for done, lost in leaves {
-    invariant every leaf: Leaf {
-      all.has(leaf) == (spent.has(leaf) or leaves[..done].has(leaf))
-    }
-
-    all.add(lost)
-  }
+  for lost in leaves { all.add(lost) }
 
   all
 }

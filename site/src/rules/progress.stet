@@ -78,6 +78,7 @@ pub fn move_all(edit job: Job, id: Int, positions: [Int], to: Stage) {
   }
 
   for at in positions {
+    // The moves so far add up to one fair change, since they're all to the same stage.
     invariant may_follow(old job, job)
     invariant changes_only_set(old job, job, id) and spends_nothing(old job, job)
     invariant to == :finished or changes_only_wall(old job, job, id)

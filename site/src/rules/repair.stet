@@ -76,7 +76,6 @@ pub fn Repair.apply(self, edit job: Job, id: Int) {
 
   if @damaged is some(place) {
     if not job.set_of(id).has(place.wall) { fail Refusal.gone }
-    prove job.joins.set_of(place.wall) == job.joins.set_of(id)
     job.scrap(place.wall, place.at)
     proof the_same_leaves_are_replaced(old job, job, id, place, @leaves)
   }

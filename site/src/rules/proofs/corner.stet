@@ -16,8 +16,6 @@ pub proof fn each_set_is_matched(
   claim is_matched(joins.set_of(id), walls, flitches)
   claim are_all_walls(joins.set_of(id), walls)
   claim is_finished_together(joins.set_of(id), walls)
-
-  unfold is_matched(joins.set_of(id), walls, flitches)
 }
 
 pub proof fn same_leaves_stay_matched(
@@ -33,33 +31,11 @@ pub proof fn same_leaves_stay_matched(
 
   claim is_matched(set, after, flitches)
 
-  unfold is_matched(set, before, flitches)
-  unfold is_matched(set, after, flitches)
   prove every a in set {
     every b in set {
       if precedes(before[a], before[b]) { precedes(after[a], after[b]) }
     }
-  } by {
-    unfold precedes(before[a], before[b])
-    unfold precedes(after[a], after[b])
   }
-
-  prove keeps_its_order(set, after)
-  prove has_close_corners(set, after, flitches)
-}
-
-proof fn untouched_set_stays_matched(
-  set: [Int],
-  before: Map<Int, Wall>,
-  after: Map<Int, Wall>,
-  flitches: Map<Int, Flitch>,
-) {
-  require is_matched(set, before, flitches)
-  require every id in set { after.get(id) == before.get(id) }
-  claim is_matched(set, after, flitches)
-
-  unfold is_matched(set, before, flitches)
-  same_leaves_stay_matched(set, before, after, flitches)
 }
 
 // A change to one set only has to keep that set matched.
@@ -77,12 +53,6 @@ pub proof fn other_sets_stay_matched(
   }
 
   claim are_matched(joins, after, flitches)
-
-  prove every chain in joins.chains {
-    if not chain.has(id) { is_matched(chain, after, flitches) }
-  } by {
-    untouched_set_stays_matched(chain, before, after, flitches)
-  }
 }
 
 // Cards may move as they like, so long as their set is finished together.
@@ -105,7 +75,6 @@ pub proof fn moving_cards_keeps_the_match(
 
   claim are_matched(joins, after, flitches)
 
-  each_set_is_matched(joins, before, flitches, id)
   same_leaves_stay_matched(joins.set_of(id), before, after, flitches)
   other_sets_stay_matched(joins, id, before, after, flitches)
 }
@@ -137,12 +106,6 @@ pub proof fn a_new_wall_keeps_the_match(
   require are_matched(joins, before, flitches), not before.has(id)
   require every other: Int { other == id or after.get(other) == before.get(other) }
   claim are_matched(joins, after, flitches)
-
-  prove every chain in joins.chains { not chain.has(id) } by {
-    unfold is_matched(chain, before, flitches)
-  }
-
-  other_sets_stay_matched(joins, id, before, after, flitches)
 }
 
 // A redraw only adds bare panels at the right end, or takes panels away there.
@@ -168,21 +131,13 @@ pub proof fn a_redraw_keeps_the_match(
 
   set = joins.set_of(id)
   each_set_is_matched(joins, before, flitches, id)
-  unfold is_matched(set, before, flitches)
-  unfold is_matched(set, after, flitches)
   prove every a in set {
     every b in set {
       if precedes(before[a], before[b]) { precedes(after[a], after[b]) }
     }
-  } by {
-    unfold precedes(before[a], before[b])
-    unfold precedes(after[a], after[b])
   }
 
-  prove keeps_its_order(set, after)
-  prove every at in 1..set.size { meets_closely(after[set[at - 1]], after[set[at]], flitches) } by {
-    cases set[at - 1] == id, set[at] == id
-  }
+  prove every at in 1..set.size { meets_closely(after[set[at - 1]], after[set[at]], flitches) }
 
   prove is_finished_together(set, after)
   other_sets_stay_matched(joins, id, before, after, flitches)
@@ -204,21 +159,6 @@ pub proof fn close_corners_keep_the_match(
   claim if every chain in joins.chains { has_close_corners(chain, walls, after) } {
     are_matched(joins, walls, after)
   }
-
-  prove every chain in joins.chains {
-    are_all_walls(chain, walls)
-      and keeps_its_order(chain, walls)
-      and has_close_corners(chain, walls, before)
-  } by {
-    unfold is_matched(chain, walls, before)
-  }
-
-  prove every chain in joins.chains {
-    if has_close_corners(chain, walls, after) { is_matched(chain, walls, after) }
-  } by {
-    unfold is_matched(chain, walls, before)
-    unfold is_matched(chain, walls, after)
-  }
 }
 
 pub proof fn two_sets_make_one(
@@ -239,11 +179,6 @@ pub proof fn two_sets_make_one(
   require (lefts + rights).size <= Size.max_items()
   claim is_matched(lefts + rights, walls, flitches)
 
-  unfold is_matched(lefts, walls, flitches)
-  unfold is_matched(rights, walls, flitches)
-  unfold is_matched(lefts + rights, walls, flitches)
-  prove keeps_its_order(lefts + rights, walls)
-  prove has_close_corners(lefts + rights, walls, flitches)
   prove is_finished_together(lefts + rights, walls)
 }
 
@@ -257,12 +192,7 @@ pub proof fn one_set_makes_two(
   require both == lefts + rights, is_matched(both, walls, flitches)
   claim is_matched(lefts, walls, flitches) and is_matched(rights, walls, flitches)
 
-  unfold is_matched(lefts, walls, flitches)
-  unfold is_matched(rights, walls, flitches)
   unfold is_matched(both, walls, flitches)
-  prove every at in 0..lefts.size { lefts[at] == both[at] }
-  prove every at in 0..rights.size { rights[at] == both[lefts.size + at] }
-  prove keeps_its_order(lefts, walls) and keeps_its_order(rights, walls)
   prove has_close_corners(lefts, walls, flitches) and has_close_corners(rights, walls, flitches)
 }
 

@@ -103,10 +103,6 @@ proof fn two_cuts_beside_no_gap(a: Job, b: Job, c: Job) {
       every panel in a.walls[id].panels { panel.leaf is not none }
     }
   }
-
-  prove every id: Int {
-    if is_set_faced(b, id) { is_set_faced(a, id) }
-  }
 }
 
 // The rules that any two changes to one set keep together, if each keeps them.

@@ -44,13 +44,6 @@ proof fn laid_leaves(job: Job, id: Int, facing: Facing, walls: Map<Int, Wall>) {
     effects.has_its_share(walls[member], member, facing)
       and cuts_nothing(job.walls[member], walls[member])
   }
-
-  prove every member in job.joins.set_of(id) {
-    effects.has_its_share(walls[member], member, facing)
-      and cuts_nothing(job.walls[member], walls[member])
-  } by {
-    unfold is_wall_laid(job, member, facing, has_remake(job, id, facing), walls[member])
-  }
 }
 
 proof fn new_corners_are_as_planned(job: Job, id: Int, facing: Facing, walls: Map<Int, Wall>) {
@@ -100,7 +93,6 @@ proof fn a_new_run_is_matched(job: Job, id: Int, facing: Facing, walls: Map<Int,
   }
 
   prove corner.is_finished_together(set, walls)
-  unfold is_matched(set, walls, job.flitches)
   corner.other_sets_stay_matched(job.joins, id, job.walls, walls, job.flitches)
 }
 
@@ -198,9 +190,6 @@ proof fn a_new_run_shares_no_leaf(job: Job, id: Int, facing: Facing, walls: Map<
 
   prove every a in set {
     every b in set { a == b or share_no_leaf(walls[a], walls[b]) }
-  } by {
-    unfold precedes(walls[a], walls[b])
-    unfold precedes(walls[b], walls[a])
   }
 
   prove every a in set {
@@ -308,18 +297,13 @@ proof fn a_leaf_may_be_taken_off(job: Job, id: Int, at: Int, facing: Facing) {
 
   prove every member in set { may_reface_wall(job, member, job.walls[member], facing) } by {
     unfold may_reface_wall(job, member, job.walls[member], facing)
-    prove has_close_neighbors(job.walls[member], job.flitches)
   }
 
   corner.each_set_is_matched(job.joins, job.walls, job.flitches, id)
-  unfold is_matched(set, job.walls, job.flitches)
   prove every a in set {
     every b in set {
       if precedes(job.walls[a], job.walls[b]) { would_precede(job, a, b, facing) }
     }
-  } by {
-    unfold precedes(job.walls[a], job.walls[b])
-    unfold would_precede(job, a, b, facing)
   }
 
   prove every a in set {
@@ -328,9 +312,7 @@ proof fn a_leaf_may_be_taken_off(job: Job, id: Int, at: Int, facing: Facing) {
     }
   }
 
-  prove may_reface_corners(job, set, facing)
   prove if panel.is_cut() and panel.leaf is some(leaf) { is_replaced(leaf, job, id, facing) }
-  unfold has_remake(job, id, facing)
 }
 
 proof fn just_that_leaf_comes_off(before: Job, after: Job, id: Int, at: Int, facing: Facing) {
@@ -396,7 +378,6 @@ proof fn a_wall_refaced_twice(
 
   refacing_cuts_nothing(a, b, flitches, first)
   refacing_cuts_nothing(b, c, flitches, second)
-  prove b.flitch_id() is none or b.flitch_id() == a.flitch_id()
 }
 
 // Scrapping a panel and then refacing its set is as fair as either alone.
