@@ -750,7 +750,6 @@ fn with_spent(spent: Set<Leaf>, leaves: [Leaf]) -> Set<Leaf> {
 
   var all = copy spent
   for lost in leaves { all.add(lost) }
-
   all
 }
 
@@ -761,12 +760,28 @@ pub spec fn has_remake(job: Job, id: Int, facing: Facing) -> Bool {
 
 // Whether this leaf is on a cut panel of the set that's to get another, or none.
 pub spec fn is_replaced(leaf: Leaf, job: Job, id: Int, facing: Facing) -> Bool {
-  any member in job.set_of(id) {
-    any at in 0..job.walls[member].panels.size {
-      panel = job.walls[member].panels[at]
-      panel.is_cut() and panel.leaf == leaf and leaf_for(facing, member, at) != leaf
+  any member in job.set_of(id) { is_replaced_on(leaf, job, member, facing) }
+}
+
+spec fn is_replaced_on(leaf: Leaf, job: Job, id: Int, facing: Facing) -> Bool {
+  job.walls.has(id) and any at in 0..job.walls[id].panels.size {
+    panel = job.walls[id].panels[at]
+    panel.is_cut() and panel.leaf == leaf and leaf_for(facing, id, at) != leaf
+  }
+}
+
+fn Job.replaced_on(self, id: Int, facing: Facing) -> List<Leaf> {
+  require @walls.has(id)
+  claim every leaf: Leaf { result.has(leaf) == is_replaced_on(leaf, self, id, facing) }
+
+  var replaced = List<Leaf>()
+  for at, panel in @walls[id].panels {
+    if panel.is_cut() and panel.leaf is some(leaf) and leaf_for(facing, id, at) != leaf {
+      replaced.push(leaf)
     }
   }
+
+  replaced
 }
 
 fn Job.replaced_leaves(self, id: Int, facing: Facing) -> List<Leaf> {
@@ -774,12 +789,15 @@ fn Job.replaced_leaves(self, id: Int, facing: Facing) -> List<Leaf> {
   claim result.is_empty() == not has_remake(self, id, facing)
 
   var replaced = List<Leaf>()
-  for member in @set_of(id) {
-    for at, panel in @walls[member].panels {
-      if panel.is_cut() and panel.leaf is some(leaf) and leaf_for(facing, member, at) != leaf {
-        replaced.push(leaf)
-      }
+  set = @set_of(id)
+  for done, member in set {
+    // Without this, the proof needs a long search.
+    invariant every leaf: Leaf {
+      replaced.has(leaf)
+        == any earlier in set[..done] { is_replaced_on(leaf, self, earlier, facing) }
     }
+
+    replaced.append(@replaced_on(member, facing))
   }
 
   proof { unfold has_remake(self, id, facing) }
