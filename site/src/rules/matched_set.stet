@@ -29,6 +29,9 @@ pub fn MatchedSet.surrounds(self, leaf: Leaf) -> Bool {
 // Lays these leaves along the set, one to each panel.
 pub fn MatchedSet.facing(self, leaves: [Leaf?]) -> Facing {
   require leaves.size == @places.size
+  claim every index in 0..leaves.size {
+    if leaves[index] is not none { result.has(@places[index]) }
+  }
 
   var facing = Facing()
   for index, place in @places {

@@ -35,6 +35,8 @@ pub fn for_damage(job: Job, id: Int, at: Int) -> Repair? {
     found.damaged == Place { wall: id, at } and names_its_remakes(found, job, id)
   }
 
+  claim if result is some(found) { leaves_no_gap(found.leaves, job, id) }
+
   damaged = Place { wall: id, at }
   lost = try job.panel(damaged)?.leaf
   var scrapped = copy job
@@ -45,12 +47,15 @@ pub fn for_damage(job: Job, id: Int, at: Int) -> Repair? {
 // What it would take to complete the run of a wall's set. It's none if that has no run at all.
 pub fn for_gaps(job: Job, id: Int) -> Repair? {
   claim if result is some(found) { found.damaged is none and names_its_remakes(found, job, id) }
+  claim if result is some(found) { leaves_no_gap(found.leaves, job, id) }
 
   planned(job, id, try cheapest(job, id, try job.flitch_id_of_set(id)), none)
 }
 
 fn planned(job: Job, id: Int, take leaves: Facing, damaged: Place?) -> Repair {
-  claim result.damaged == damaged and names_its_remakes(result, job, id)
+  claim identical(result.leaves, old leaves)
+    and result.damaged == damaged
+    and names_its_remakes(result, job, id)
 
   changed = job.places(id).filter(place => {
     place != damaged and job.panel(place)?.leaf is some(leaf) and leaves.get(place) != leaf
@@ -84,6 +89,13 @@ pub fn Repair.apply(self, edit job: Job, id: Int) {
   job.reface(id, @leaves)
   proof if @damaged is some(place) {
     a_repair_is_one_change(old job, scrapped, job, id, place, @leaves)
+  }
+}
+
+// Once a repair is made, no panel of the set is still waiting for a leaf.
+spec fn leaves_no_gap(leaves: Facing, job: Job, id: Int) -> Bool {
+  every place: Place {
+    if job.set_of(id).has(place.wall) and job.panel(place) is not none { leaves.has(place) }
   }
 }
 
@@ -150,6 +162,8 @@ fn can_follow(left: Leaf?, right: Leaf?, panels_apart: Int, flitch: Flitch) -> B
 }
 
 fn cheapest(job: Job, wall_id: Int, own_id: Int) -> Facing? {
+  claim if result is some(found) { leaves_no_gap(found, job, wall_id) }
+
   own = try job.flitches.get(own_id)
   set = matched_set.of(job, wall_id)
   var paths = List<Path>()
