@@ -1,3 +1,4 @@
+import json
 import random
 import ./helpers {
   add_faced_wall, add_set_of, crowded, lay, leaf, leaves_along, panels_along, places_along, stocked,
@@ -267,4 +268,16 @@ test "a repair owns up to each spare and each panel's cover that it takes from a
 
     expect inroads(before, after, 0) == expected
   }
+}
+
+test "a set that fills all but one leaf of the deepest flitch is repaired with that leaf" {
+  var job = stocked(300, 9)
+  add_set_of(edit job, helpers.run(List.filled_by(299, at => at + 1)), each(40, 1), :measured)
+  first = places_along(job, 0)[0]
+  job.move(first.wall, first.at, :cut)
+  repair = for_damage(job, first.wall, first.at) else panic("every leaf can move along one")
+  expect repair.remade.is_empty() and repair.moved.size == 298
+  repair.apply(edit job, 0)
+  expect helpers.numbers_along(job, 0) == List.filled_by(299, at => at + 2)
+  expect json.try_decode<Job>(json.encode(job)) == job
 }

@@ -164,3 +164,21 @@ test "two tabs can't join one end twice, or part a corner that has changed" {
   expect text(floor, ".toast").contains("another tab")
   expect text(floor, ".meets") == "Right end meets D · Stair"
 }
+
+test "a dialog about a set outlasts another tab's parting it, or removing its walls" {
+  set_time_limit(180s)
+  var job = with_d_from(21)
+  job.join(1, 3)
+  tab = open_job(job)
+  open_wall(tab, "D · Mail alcove")
+  presses = each("Change leaves…", "More for D1 > Report damage…", "Join its right end…")
+  for label in presses.split_text(" > ") { tab.click(label) }
+  is_preview = presses != "Join its right end…"
+  expect tab.count(css("dialog .face")) == if is_preview { 9 } else { 0 }
+  job.part(1, 3)
+  job.remove_wall(1)
+  reading.store(tab, job)
+  expect tab.count(css("dialog .face")) == if is_preview { 4 } else { 0 }
+  reading.store(tab, Job("Empty"))
+  expect tab.count(css("dialog .face")) == 0 and text(tab, "h1") == "Empty"
+}
