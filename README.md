@@ -1,6 +1,6 @@
 # Matched Millwork Board
 
-A shop board for grain-matched wall panels. It keeps each wall's leaves of veneer in order, holds cutting until the drawing and the site agree, and works out what a damaged panel will cost. It runs in the browser with no server, and keeps its job in that browser.
+A shop board for grain-matched wall panels. It keeps leaves of veneer in order along each wall and around its corners, holds cutting until the drawing and the site agree, and works out what a damaged panel will cost. It runs in the browser with no server, and keeps its job in that browser.
 
 It's written in Stet, whose pages are experimental. This one has only been tried in Chromium.
 
@@ -15,28 +15,29 @@ It opens on a sample lobby, where each wall has something to try.
 - **Reception** is finished. Pick A4 on the wall and report damage, and a spare leaf will do. Pick A6, and two neighbors go with it. Nothing changes until you go ahead.
 - **Elevator hall** was drawn 18 mm too wide, so cutting is held. Redraw it to fit, and approve it again.
 - **Lounge** is partly cut. Drag its last cards to Cut, and the set can go to finishing.
-- **Mail alcove** needs an approval, a measurement and a run of leaves.
+- **Mail alcove** needs an approval, a measurement and a run of leaves. Or join Lounge's right end to it, and complete the run around the corner.
 
 **Veneer** shows each flitch, the stack of leaves from one log. **Schedule** lists every panel, and has the cut list. **Job** starts a job of your own, or saves or opens a file. The grain is invented from each leaf's number, to show how a figure drifts. It isn't a picture of your veneer.
 
 ## What's proved
 
-The claims are in [wall.stet](site/src/rules/wall.stet), [job.stet](site/src/rules/job.stet) and the files beside them. Those about the page are in [app.stet](site/src/app.stet).
+The claims are in [wall.stet](site/src/rules/wall.stet), [job.stet](site/src/rules/job.stet), [corner.stet](site/src/rules/corner.stet) and the files beside them. Those about the page are in [app.stet](site/src/app.stet).
 
 These hold for every job, and through every change that `Job` offers or the page makes, including any that's added later.
 
-- **No panel is cut early.** A panel never skips a stage. Until it's cut, it loses its approval if its width changes, or its wall's height, reveal, tolerance or match. If the reveal or tolerance changes after it's cut, its remake needs a new approval. It's cut, or cleared for the saw, only while no panel of its wall is in Drawn, the wall is measured, the panels and reveals add up to that width within the tolerance, and every panel of the wall has a leaf.
+- **No panel is cut early.** A panel never skips a stage. Until it's cut, it loses its approval if its width changes, or its wall's height, reveal, tolerance or match. If the reveal or tolerance changes after it's cut, its remake needs a new approval. It's cut, or cleared for the saw, only while no panel of its wall is in Drawn, the wall is measured, the panels and reveals add up to that width within the tolerance, and every panel of its set has a leaf.
 - **No approval survives a move to another veneer.** A wall's veneer is the species and slicing of its flitch. If it loses all its leaves, by any means, it remembers the veneer that it then had. When it's given leaves of another, all its panels go back to Drawn.
 - **Each leaf is used once.** A panel's leaf is one that its flitch has, counting from 1, and no two panels share one. A leaf that's been cut stays on its panel until it's written off, and is never on a panel again. No change gives two flitches one name, even in different capitals.
-- **Leaves keep their order.** A wall's leaves come from one flitch and rise from left to right, and no two neighbors skip more than that flitch allows.
-- **A set is finished together.** Either all of a wall's panels have been through finishing, or none has.
-- **A change touches one wall at most,** and never gives out the id of a wall or a flitch that was removed.
+- **Leaves keep their order.** Along a set, corners included, leaves come from one flitch and rise from left to right, and no two neighbors skip more than that flitch allows.
+- **A set is a chain.** Each end of a wall meets one other at most, and there's no ring.
+- **A set is finished together.** Either all the panels on all its walls have been through finishing, or none has.
+- **A change touches one set at most,** or else joins or parts one corner and moves no leaf or card. It never gives out the id of a wall or a flitch that was removed.
 
 These hold for the changes that there are today.
 
-- **Each change that `Job` offers does what was asked and no more.** [effects.stet](site/src/rules/effects.stet) says what becomes of every panel. Another log of the same veneer keeps the approvals, and so does a wall's first run. A change that's refused changes nothing.
-- **Nothing else holds the work.** Each of those changes is proved to be accepted unless a rule on this page forbids it. So a panel in Measured can be cut once its wall has all its leaves and approvals, a size can be confirmed while a neighbor is in Drawn, and a set that's all cut can be finished.
-- **A change of several steps does what was asked, if it's accepted.** Moving several panels moves just those, or their whole set into finishing. A repair lays the leaves of its plan, and releasing a run leaves none.
+- **Each change that `Job` offers does what was asked and no more.** [effects.stet](site/src/rules/effects.stet) says what becomes of every panel. Another log of the same veneer keeps the approvals, and so does a wall's first run, whatever happens to the other walls of its set. One remake brings a finished set back to Cut on every wall. A change that's refused changes nothing.
+- **Nothing else holds the work.** Each of those changes is proved to be accepted unless a rule on this page forbids it. So a panel in Measured can be cut once its wall has all its approvals and its set all its leaves, a size can be confirmed while a neighbor is in Drawn, a set that's all cut can be finished, and a corner can be parted at any stage.
+- **A change of several steps does what was asked, if it's accepted.** Moving several panels moves just those, or their whole set into finishing. A repair lays the leaves of its plan, which has one for every panel of the set, and releasing a run leaves none on any of its walls.
 - **No leaf is written off without cause.** It was discarded, or reported damaged, or on a cut panel that was given another. Assigning or releasing a run writes off none.
 - **A repair scraps just the panels that its plan names,** besides the damaged one, if it's made on the job that it was planned for.
 - **The panels that are cleared for the saw are those that may be cut now,** and none is left out.
@@ -44,7 +45,7 @@ These hold for the changes that there are today.
 
 ### Where the proofs stop
 
-- Undo, Redo and opening another job replace the whole job, so Undo can take back a cut that was entered by mistake. The compiler checks that nothing else saves except `change` in shop.stet, and it's proved that another job only opens after a yes.
+- Undo, Redo and opening another job replace the whole job, so Undo can take back a cut that was entered by mistake. The compiler checks that nothing else saves except `change` in shop.stet, and it's proved that another job only opens, and a corner is only parted, after a yes.
 - The page's proof is about each job that `change` keeps. That it's then stored is only tested, and so is that a control asks for the change on its label. The proof assumes that Stet's experimental pages behave as Stet says.
 - It's proved that the page looks for a newer job before it saves. That it notices one is only tested.
 - A veneer is known only by its flitch's label. Nothing can tell a true correction of that label from a false one.
@@ -53,15 +54,16 @@ These hold for the changes that there are today.
 
 ## What's only tested
 
-- That a repair is the cheapest, and is found whenever there is one. The order in which costs rank is proved, but the search isn't. It's compared with trying every run on 1,000 generated jobs, which have three flitches and a wall of up to six panels that may have lost several leaves.
-- Which runs are offered, which leaves a run takes and holds back, which panels a spare covers, what a repair takes from other walls, and what the stock says of each leaf. These are tried on generated jobs too.
+- That a repair is the cheapest, and is found whenever there is one. The order in which costs rank is proved, but the search isn't. It's compared with trying every run on 1,000 generated jobs, which have three flitches and a set of up to six panels that may have lost several leaves. Each is tried as one wall and as several.
+- Which runs are offered, which leaves a run takes and holds back, which panels a spare covers, what a repair takes from other sets, and what the stock says of each leaf. These are tried on generated jobs too.
 - That a drawing to fit is offered when there is one, and shares out the difference evenly.
+- Which reason a refusal gives, and which walls a warning of another veneer names.
 - A wall's next step, writing the cleared panels out as a cut list, saving, Undo and its question, tabs, and what the page shows.
 
 ## Other rules
 
 - Sizes are whole millimeters. A wall has up to 40 panels, and a flitch up to 300 leaves. A panel takes one leaf, which is assumed to be large enough.
-- A matched set is a chain of walls, each joined by its right end to the next one's left, and never a ring. An unjoined wall is a set by itself. A set's walls are listed together, from left to right.
+- A matched set is a chain of walls, each joined by its right end to the next one's left, and never a ring. An unjoined wall is a set by itself. The list of walls has a set's together, from left to right, in the place of its leftmost wall. Cards, the schedule and the cut list go by the walls' letters.
 - Joining is refused if either end is already joined, either set has a panel in Finished or Installed, or the leaves wouldn't come from one flitch, rise from left to right and stay within its skip. Panels without leaves are no obstacle.
 - A corner can be parted at any stage, after a question. Joining and parting move no leaf or card, and each is one step of Undo. Joins are saved with the job, and an older job has none.
 - Leaves belong to the set, and the two panels at a corner are neighbors like any others. A run is assigned or released for the whole set, only while none of it is cut. The count for holding back spares goes on around corners.
@@ -70,6 +72,7 @@ These hold for the changes that there are today.
 - A redraw that would leave a corner's leaves too far apart is refused, and a joined wall can't be removed.
 - A finished set comes back whole for one remake. The rest of it returns to Cut, on every wall and even if it's installed, to be finished again with the remake. Those panels keep their leaves.
 - A spare is "nearby" if it's within its flitch's skip, which is how many leaves may be missing between neighbors. It also has to keep the order, so one from past the end of a run can't go in its middle.
+- The run and repair previews show the whole set. A repair opens on the damaged panel, or else on the first gap. Where a repair or a spare's cover names more than 12 panels, they're given as stretches, such as C1 to C40.
 - A run steps over flawed leaves, also to hold back a spare. None is offered that lies among another set's leaves.
 - A repair plans over the whole set, and remakes as few cut panels as it can. After that it prefers the same log, then the fewest uncut panels changing leaves, then the fewest skipped leaves. It may move the whole set to a flitch of the same species and slicing, but never takes another set's leaves.
 - A repair may take a spare from between another set's first and last leaves. The page first names each such leaf, that set's walls, and any of its panels that had a spare near enough and no longer will. Beside a gap in a run, a spare is near enough if the run could go on from it to the set's next leaf.
@@ -89,10 +92,10 @@ These hold for the changes that there are today.
 
 ## The code
 
-In site/src, rules/ has the rules, with no page in them. shop.stet saves the job and changes it, screen.stet has what's open, and views/ draws it.
+In site/src, rules/ has the rules, with no page in them, and rules/proofs/ has the lemmas that they need. shop.stet saves the job and changes it, screen.stet has what's open, and views/ draws it.
 
 The page uses Stet's look, sortable, data_table, undo, uploads, icons, dialog, toasts, tabs, menus, tooltips and shortcuts. It leaves three parts that might fit:
 
-- zoomable, since a wall only grows sideways, and scrolls with its panels still large enough to press.
+- zoomable, since a set only grows sideways, and scrolls with its panels still large enough to press.
 - panes, since the board is read by scrolling the page, and not in a share of the window.
 - combobox, since a select already lists just the flitches and runs that can be chosen.
