@@ -8,6 +8,10 @@ It's written in Stet, whose pages are experimental. This one has only been tried
     stet test           # runs the tests
     stet prove          # proves the claims
 
+## Open question
+
+What should happen when a join, a parting or a redraw would turn over a wall that's already partly cut? For now the change is accepted, that wall stays as it was cut, and the page names any corner that then doesn't mirror. It could instead be refused, or turn the uncut walls on the left to suit.
+
 ## Using it
 
 It opens on a sample lobby, where each wall has something to try.
@@ -64,10 +68,15 @@ These hold for the changes that there are today.
 
 - Sizes are whole millimeters. A wall has up to 40 panels, and a flitch up to 300 leaves. A panel takes one leaf, which is assumed to be large enough.
 - A matched set is a chain of walls, each joined by its right end to the next one's left, and never a ring. An unjoined wall is a set by itself. The list of walls has a set's together, from left to right, in the place of its leftmost wall. Cards, the schedule and the cut list go by the walls' letters.
-- Joining is refused if either end is already joined, either set has a panel in Finished or Installed, or the leaves wouldn't come from one flitch, rise from left to right and stay within its skip. Panels without leaves are no obstacle.
+- Joining is refused if either end is already joined, either set has a panel in Finished or Installed, or the leaves wouldn't come from one flitch, rise from left to right and stay within its skip. Panels without leaves are no obstacle. Nor are another set's leaves: two walls may be joined around them, if the skip allows.
 - A corner can be parted at any stage, after a question. Joining and parting move no leaf or card, and each is one step of Undo. Joins are saved with the job, and an older job has none.
 - Leaves belong to the set, and the two panels at a corner are neighbors like any others. A run is assigned or released for the whole set, only while none of it is cut. The count for holding back spares goes on around corners.
-- Drawings belong to the wall. Each has its own measurement, approvals and veneer, and a book match starts afresh on each. No panel is cut until every panel of its set has a leaf, but another wall that's unapproved or unmeasured doesn't hold it.
+- Drawings belong to the wall. Each has its own measurement, approvals and veneer. No panel is cut until every panel of its set has a leaf, but another wall that's unapproved or unmeasured doesn't hold it.
+- A book match runs on around corners. Where two book-matched walls are joined, the first panel on the right faces the opposite way from the last on the left, and they alternate from there. It goes by panels, so a skipped leaf makes no difference, and a panel without a leaf still takes its turn.
+- A slip match is never turned over. A book match starts as sliced after one, or with nothing joined on its left.
+- A cut panel can't be turned over, which outranks those two rules for where a book match starts. While a wall has a cut panel, all its panels face as they did when the first was cut, whatever is joined, parted or redrawn on its left, and the walls on its right go on from it. If that leaves a corner unmirrored, the page says so. Walls that were cut before book matches ran on start as sliced, as they were cut.
+- A wall that's turned over by a change on its left keeps its approvals.
+- Every picture of a panel shows its face, and the schedule and the cut list have it as "As sliced" or "Turned over". The schedule leaves it empty for a panel without a leaf. A wall whose first panel is turned over says "Book match, starts turned over". The leaves in a flitch's stack are always drawn as sliced.
 - A set enters finishing whole, once all its walls are cut.
 - A redraw that would leave a corner's leaves too far apart is refused, and a joined wall can't be removed.
 - A finished set comes back whole for one remake. The rest of it returns to Cut, on every wall and even if it's installed, to be finished again with the remake. Those panels keep their leaves.
