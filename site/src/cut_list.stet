@@ -1,4 +1,5 @@
 import csv
+import ./rules/book_match
 import ./rules/job { Job }
 import ./rules/progress
 import ./words
@@ -18,7 +19,7 @@ pub fn as_csv(job: Job) -> Text {
       "{wall.layout.height}",
       job.flitches[leaf.flitch].name,
       "{leaf.number}",
-      if wall.is_flipped(card.place.at) { "Turned over" } else { "As sliced" },
+      if book_match.is_flipped(job, card.place) { "Turned over" } else { "As sliced" },
     ])
   }
 

@@ -155,7 +155,15 @@ pub fn Wall.leftmost(self) -> Panel { @panels[0] }
 
 pub fn Wall.rightmost(self) -> Panel { @panels[@panels.size - 1] }
 
-pub fn Wall.is_flipped(self, at: Int) -> Bool { @layout.matching == :book and at % 2 == 1 }
+pub fn Wall.is_book_matched(self) -> Bool { @layout.matching == :book }
+
+// Whether its first panel is turned over. `is_due` says whether that would mirror the corner on its
+// left.
+pub fn Wall.starts_turned(self, is_due: Bool) -> Bool { @is_book_matched() and is_due }
+
+pub fn Wall.is_flipped(self, at: Int, starts_turned: Bool) -> Bool {
+  @is_book_matched() and starts_turned != (at % 2 == 1)
+}
 
 pub fn Wall.has_leaf(self, leaf: Leaf) -> Bool {
   claim result == any panel in @panels { panel.leaf == leaf }

@@ -1,6 +1,7 @@
 // A column for each stage, with a card for each panel.
 import icons { Icon }
 import extra/sortable
+import ../rules/book_match
 import ../rules/panel { Place, Stage }
 import ../rules/progress { Card }
 import ../shop
@@ -53,7 +54,7 @@ view PanelCard(card: Card) {
   <article class="panel-card">
     <div class="swatch">
       if card.panel.leaf is some(leaf) and shop.job.flitch_of(wall) is some(flitch) {
-        <Veneer leaf={leaf} flitch={flitch} is_flipped={wall.is_flipped(card.place.at)}/>
+        <Veneer leaf={leaf} flitch={flitch} is_flipped={book_match.is_flipped(shop.job, card.place)}/>
       }
     </div>
     <div class="facts">

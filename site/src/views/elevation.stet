@@ -1,4 +1,5 @@
 // Walls as they're seen from the lobby, drawn to scale, with their corners opened out flat.
+import ../rules/book_match
 import ../rules/flitch { Flitch }
 import ../rules/job { Job }
 import ../rules/panel { Place }
@@ -58,7 +59,7 @@ pub view Elevations(job: Job, ids: List<Int>, over: view(Place)) {
             <span style.flex-grow={panel.width}>"{panel.width}"</span>
           }
         </div>
-        <Faces wall={wall} flitch={job.flitch_of(wall)} is_large>
+        <Faces wall={wall} flitch={job.flitch_of(wall)} starts_turned={book_match.starts_turned(job, id)} is_large>
           view over(at) {
             <span class="mark">{panel_mark(id, at)}</span>
             over(Place { wall: id, at })
@@ -70,7 +71,7 @@ pub view Elevations(job: Job, ids: List<Int>, over: view(Place)) {
 }
 
 // Just the panels, as wide as their parent.
-pub view Faces(wall: Wall, flitch: Flitch?, is_large: Bool = false, over: view(Int)) {
+pub view Faces(wall: Wall, flitch: Flitch?, starts_turned: Bool, is_large: Bool = false, over: view(Int)) {
   live width = F64(wall.drawn_width())
 
   <div class="faces" style.aspect-ratio={@width / F64(wall.layout.height)}>
@@ -82,7 +83,7 @@ pub view Faces(wall: Wall, flitch: Flitch?, is_large: Bool = false, over: view(I
               leaf={leaf}
               flitch={source}
               detail={if is_large { :full } else { :thumbnail }}
-              is_flipped={wall.is_flipped(at)}
+              is_flipped={wall.is_flipped(at, starts_turned)}
             />
           </div>
         }

@@ -154,8 +154,8 @@ test "a set's run is chosen from either wall, and its corner's spares are left t
   expect text(tab, "dialog .wall-name, dialog .corner")
     == "B · Elevator hall | Corner | D · Mail alcove"
 
-  // The book match starts afresh after the five panels of B.
-  expect text(tab, "dialog .face:has(.flipped) .mark") == "B2 | B4 | D2 | D4"
+  // The book match runs on from the five panels of B, whatever spares lie between.
+  expect text(tab, "dialog .face:has(.flipped) .mark") == "B2 | B4 | D1 | D3"
   expect tab.count(css("dialog .ribbons path")) == 9 and text(tab, "dialog .pages") == ""
   tab.click("Assign")
   expect text(tab, "#stage-approved .leaf-number")

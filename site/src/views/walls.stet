@@ -1,6 +1,7 @@
 // The list of walls, and the sheet for the one that's chosen.
 import icons { Icon }
 import widgets/tabs
+import ../rules/book_match
 import ../rules/matched_set
 import ../rules/progress
 import ../screen
@@ -38,7 +39,9 @@ view WallTab(id: Int) {
   step = progress.next_step(shop.job, id)
   neighbors = [shop.job.joins.left_of(id), shop.job.joins.right_of(id)].filter_map(it => it)
 
-  <div class="thumbnail"><Faces wall={wall} flitch={shop.job.flitch_of(wall)}/></div>
+  <div class="thumbnail">
+    <Faces wall={wall} flitch={shop.job.flitch_of(wall)} starts_turned={book_match.starts_turned(shop.job, id)}/>
+  </div>
   <div class="caption">
     <strong>{words.wall_title(shop.job, id)}</strong>
     // A misfit matters more than the next step, even if it was found after the cutting.
