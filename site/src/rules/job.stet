@@ -1,6 +1,7 @@
 // A job is its walls and the veneer that they share. The rules that span walls are kept here.
 import json { Json }
 import unicode
+import ./book_match
 import ./corner {
   are_all_walls, are_matched, check_corner, comes_before, has_close_corners, has_same_leaves,
   is_matched, meets_closely, precedes,
@@ -510,7 +511,8 @@ pub fn Job.move(edit self, id: Int, at: Int, to: Stage) {
 
     proof corner.moving_cards_keeps_the_match(@joins, id, old @walls, @walls, @flitches)
   } else {
-    @walls[id].move(at, to)
+    starts_turned = book_match.starts_turned(self, id)
+    @walls[id].move(at, to, starts_turned: starts_turned)
     proof a_move_keeps_the_leaves((old @walls)[id], @walls[id], at, to)
     proof corner.one_walls_cards_keep_the_match(@joins, id, old @walls, @walls, @flitches)
   }

@@ -6,13 +6,15 @@ import ./flitch { Flitch, Veneer }
 import ./panel { Leaf, Length, Panel, Stage }
 import ./refusal { Refusal }
 
-// While a wall has no leaves, `last_veneer` is the veneer that it had as it lost them.
+// While a wall has no leaves, `last_veneer` is the veneer that it had as it lost them. While it has
+// a cut panel, `was_cut_turned` says whether it started turned over when the first was cut.
 pub type Wall {
   pub readonly name: Text,
   pub readonly layout: Layout,
   pub readonly panels: List<Panel>,
   pub readonly measured: Length? = none,
   pub readonly last_veneer: Veneer? = none,
+  pub readonly was_cut_turned: Bool = false,
 }
   claim 1 <= @panels.size <= max_panels
   // No panel gets past Approved on a wall that hasn't been measured.
@@ -155,11 +157,15 @@ pub fn Wall.leftmost(self) -> Panel { @panels[0] }
 
 pub fn Wall.rightmost(self) -> Panel { @panels[@panels.size - 1] }
 
+pub fn Wall.has_cut_panel(self) -> Bool { @panels.any(panel => panel.is_cut()) }
+
 pub fn Wall.is_book_matched(self) -> Bool { @layout.matching == :book }
 
 // Whether its first panel is turned over. `is_due` says whether that would mirror the corner on its
-// left.
-pub fn Wall.starts_turned(self, is_due: Bool) -> Bool { @is_book_matched() and is_due }
+// left, which is too late to ask once a panel has been cut.
+pub fn Wall.starts_turned(self, is_due: Bool) -> Bool {
+  @is_book_matched() and if @has_cut_panel() { @was_cut_turned } else { is_due }
+}
 
 pub fn Wall.is_flipped(self, at: Int, starts_turned: Bool) -> Bool {
   @is_book_matched() and starts_turned != (at % 2 == 1)
@@ -227,13 +233,15 @@ pub fn Wall.hold(self, at: Int, to: Stage) -> Refusal? {
   }
 }
 
-// A panel that enters finishing takes the rest of its wall along.
-pub fn Wall.move(edit self, at: Int, to: Stage) {
+// A panel that enters finishing takes the rest of its wall along. The first to be cut settles which
+// way the wall starts.
+pub fn Wall.move(edit self, at: Int, to: Stage, starts_turned: Bool = false) {
   claim succeeds == (old @hold(at, to) is none)
   claim if fails { identical(self, old self) } else { @panels[at].stage == to }
   claim if succeeds { effects.is_moved(old self, self, at, to) }
 
   if @hold(at, to) is some(refusal) { fail refusal }
+  if to == :cut and not @has_cut_panel() { @was_cut_turned = starts_turned }
   if to == :finished and @panels[at].stage == :cut {
     @panels = @panels.map(panel => Panel { ..panel, stage: :finished })
   } else {
