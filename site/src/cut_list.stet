@@ -19,7 +19,7 @@ pub fn as_csv(job: Job) -> Text {
       "{wall.layout.height}",
       job.flitches[leaf.flitch].name,
       "{leaf.number}",
-      if book_match.is_flipped(job, card.place) { "Turned over" } else { "As sliced" },
+      words.face(book_match.is_flipped(job, card.place)),
     ])
   }
 

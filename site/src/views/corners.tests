@@ -1,9 +1,9 @@
 import json
 import test_tabs { BrowserTab, css, open_tab, role }
-import ../rules/panel { Leaf, Stage }
-import ../rules/run { Run }
-import ../sample
-import ./reading { column, join, marks_to_cut, open_job, open_wall, text, with_corner_laid }
+import ../rules/panel { Stage }
+import ./reading {
+  column, join, marks_to_cut, open_job, open_wall, text, with_corner_laid, with_d_from,
+}
 
 with test_tabs
 
@@ -14,13 +14,6 @@ fn board(tab: BrowserTab) -> List<Text> {
 
 fn wall_list(tab: BrowserTab) -> Text {
   tab.texts(css(".caption strong")).map(title => title.first_bytes(1)).join("")
-}
-
-// The sample, with Mail alcove on four leaves of W-214.
-fn with_d_from(number: Int) -> Job {
-  var job = sample.lobby()
-  Run { first: Leaf { flitch: 0, number } }.assign(edit job, 3)
-  job
 }
 
 test "Lounge is joined to Mail alcove, and its run is carried around the corner" {

@@ -2,8 +2,9 @@
 import json
 import test_tabs { BrowserTab, css, open_tab, role }
 import ../rules/job { Job }
-import ../rules/panel { Stage }
+import ../rules/panel { Leaf, Stage }
 import ../rules/repair
+import ../rules/run { Run }
 import ../sample
 
 // The page takes this for another tab's save.
@@ -22,6 +23,13 @@ pub fn with_corner_laid() -> Job {
   var job = sample.lobby()
   job.join(2, 3)
   (repair.for_gaps(job, 2) else panic("O-88 has room")).apply(edit job, 2)
+  job
+}
+
+// The sample, with Mail alcove on four leaves of W-214.
+pub fn with_d_from(number: Int) -> Job {
+  var job = sample.lobby()
+  Run { first: Leaf { flitch: 0, number } }.assign(edit job, 3)
   job
 }
 

@@ -4,6 +4,7 @@ import fields
 import icons { Icon }
 import extra/data_table { DataTable, column }
 import ../cut_list
+import ../rules/book_match
 import ../rules/job { Job }
 import ../rules/panel { Stage }
 import ../rules/progress { Card }
@@ -17,6 +18,7 @@ data Row {
   height: Int,
   flitch: Text,
   leaf: Int?,
+  face: Text,
   stage: Stage,
   hold: Text,
 }
@@ -32,6 +34,11 @@ fn row_for(job: Job, card: Card) -> Row {
     height: wall.layout.height,
     flitch: job.flitch_of(wall)?.name else "",
     leaf: card.panel.leaf?.number,
+    face: if card.panel.leaf is none {
+      ""
+    } else {
+      words.face(book_match.is_flipped(job, card.place))
+    },
     stage: card.panel.stage,
     hold: card.hold.map(words.hold) else "",
   }
@@ -45,6 +52,7 @@ pub view Schedule() {
     column("height", "Height (mm)"),
     column("flitch", "Flitch"),
     column("leaf", "Leaf"),
+    column("face", "Face"),
     column("stage", "Stage", filter: true),
     column("hold", "Hold"),
   ]

@@ -3,11 +3,11 @@ import ./reading { report_damage, text }
 
 with test_tabs
 
-test "the schedule lists each panel with its size, leaf and hold" {
+test "the schedule lists each panel with its size, leaf, face and hold" {
   tab = open_tab("/")
   tab.click(role(:tab, "Schedule"))
   expect text(tab, "tbody tr:nth-child(10) > *")
-    == "B2 | Elevator hall | 750 | 2400 | W-214 | 17 | Approved | Drawing 18 mm too wide"
+    == "B2 | Elevator hall | 750 | 2400 | W-214 | 17 | Turned over | Approved | Drawing 18 mm too wide"
 }
 
 test "the cut list leaves off every panel that's held or already cut" {

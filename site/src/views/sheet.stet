@@ -1,5 +1,6 @@
 // One wall: its elevation, the veneer that it draws on, and what it needs next.
 import icons { Icon }
+import ../rules/book_match
 import ../rules/progress
 import ../rules/wall { Wall }
 import ../screen
@@ -12,13 +13,15 @@ import ./spread { Spread }
 import ./veneer_check { VeneerCheck }
 
 pub view Sheet(id: Int, wall: Wall) {
+  start = if book_match.starts_turned(shop.job, id) { ", starts turned over" } else { "" }
+
   <section class="wall-sheet paper">
     <div class="drawing">
       <header>
         <hgroup>
           <h2>{wall.name}</h2>
           <p>
-            "{words.panels(wall.panels.size)} · {wall.layout.matching.label} · {mm(wall.layout.height)} high"
+            "{words.panels(wall.panels.size)} · {wall.layout.matching.label}{start} · {mm(wall.layout.height)} high"
           </p>
         </hgroup>
         <button class="ghost" on.click={screen.open(:drawing(id))}>

@@ -1,0 +1,165 @@
+// Which way the page says that each panel faces. S is as sliced, and T is turned over.
+import test_tabs { BrowserTab, css, open_tab, role }
+import ../rules/helpers
+import ./reading { join, open_job, open_wall, report_damage, text, with_d_from }
+
+with test_tabs
+
+table letter(face: Str) -> Str {
+  "As sliced"   => "S"
+  "Turned over" => "T"
+  ""            => "-"
+  else          => "?"
+}
+
+// The faces of the pictures that `pictures` selects, in order.
+fn drawn(tab: BrowserTab, pictures: Str, mark: Str) -> Text {
+  turned = tab.texts(css("{pictures}:has(.flipped) {mark}"))
+  marks = tab.texts(css("{pictures}:has(.veneer) {mark}"))
+  marks.map(it => if turned.has(it) { "T" } else { "S" }).join("")
+}
+
+// A wall's faces on the schedule. Its sheet, its thumbnail and its cards have to agree.
+fn faces(tab: BrowserTab, title: Str) -> Text {
+  tab.click(role(:tab, "Schedule"))
+  marks = tab.texts(css("tbody tr > :first-child"))
+  cells = tab.texts(css("tbody tr > :nth-child(7)"))
+  tab.click(role(:tab, "Shop"))
+  open_wall(tab, title)
+  turned_cards = tab.texts(css(".panel-card:has(.flipped) .title strong"))
+  var listed = ""
+  for row, mark in marks {
+    if not mark.starts_with(title.first_bytes(1)) { continue }
+    listed.add(letter(cells[row]))
+    is_turned = cells[row] == "Turned over"
+    thumbnail = "[aria-selected=true] .thumbnail .face:nth-child({listed.size}) .flipped"
+    expect turned_cards.has(mark) == is_turned and (tab.count(css(thumbnail)) == 1) == is_turned
+  }
+
+  expect drawn(tab, ".spread .face", ".mark") == listed.replace("-", "")
+  listed
+}
+
+fn previewed(tab: BrowserTab) -> Text { drawn(tab, "dialog .face", ".mark") }
+
+// What the line under the open wall's name says of its match.
+fn matching(tab: BrowserTab) -> Text { text(tab, ".drawing hgroup p").split_text(" · ").list()[1] }
+
+// Each row's panel, leaf and face.
+fn cut_list(tab: BrowserTab) -> Text {
+  for label in [role(:tab, "Schedule"), "Download cut list", role(:tab, "Shop")] {
+    tab.click(label)
+  }
+
+  sheet = tab.downloads().last()?.text() else panic("it was just downloaded")
+  sheet.lines()[1..]
+    .map(row => {
+      cells = row.split(',').list()
+      "{cells[0]} {cells[5]} {letter(cells[6])}"
+    })
+    .join(", ")
+}
+
+const b = "B · Elevator hall"
+const c = "C · Lounge"
+const d = "D · Mail alcove"
+
+test "Mail alcove mirrors Elevator hall at their corner, after a reload and from a file too" {
+  set_time_limit(300s)
+  tab = open_tab("/")
+  join(tab, b, d)
+  expect faces(tab, b) == "STSTS" and faces(tab, d) == "----"
+  expect matching(tab) == "Book match, starts turned over"
+  tab.click("Complete the run…")
+  expect previewed(tab) == "STSTSTSTS"
+  tab.click("Go ahead")
+  expect text(tab, "#stage-drawn .leaf-number") == "leaf 21 | leaf 22 | leaf 23 | leaf 24"
+  expect text(tab, "#veneer-check strong") == "W-214"
+  for since in ["the run", "a reload", "a file"] {
+    if since == "a reload" { tab.reload() }
+    if since == "a file" {
+      for label in ["Job", "Save to a file", "Job", "Start an empty job", "Replace"] {
+        tab.click(label)
+      }
+
+      for label in ["Job", "Open a file…"] { tab.click(label) }
+      tab.add_file("job.json", "application/json", tab.downloads()[0].text().bytes)
+      tab.drop_files(css(".drop-zone"), ["job.json"])
+      tab.click("Replace")
+    }
+
+    expect faces(tab, b) == "STSTS" and matching(tab) == "Book match"
+    expect faces(tab, d) == "TSTS" and matching(tab) == "Book match, starts turned over"
+  }
+}
+
+test "the cut list has the faces that run on around the corner, for remakes too" {
+  set_time_limit(300s)
+  var job = with_d_from(21)
+  job.join(1, 3)
+  tab = open_job(job)
+  open_wall(tab, d)
+  tab.click(css(".next", text: "Approve 4 drawings"))
+  tab.type("Measured width (mm)", "2618")
+  tab.click("Record")
+  tab.click(css(".next", text: "Confirm 4 sizes"))
+  expect cut_list(tab) == "C5 6 S, C6 7 S, C7 8 S, D1 21 T, D2 22 S, D3 23 T, D4 24 S"
+  tab.click(css(".next", text: "Cut 4 panels"))
+  report_damage(tab, "D3")
+  expect previewed(tab) == "STSTSTSTS"
+  tab.click("Go ahead")
+  expect cut_list(tab) == "C5 6 S, C6 7 S, C7 8 S, D3 25 T, D4 26 S"
+  expect faces(tab, d) == "TSTS"
+}
+
+test "spares that are held back don't change whose turn it is" {
+  set_time_limit(180s)
+  tab = open_tab("/")
+  join(tab, b, d)
+  tab.click("Change leaves…")
+  tab.type("Hold back a spare", "After every 3 panels")
+  tab.type("Leaves", "12 to 22")
+  tab.click("Assign")
+  expect text(tab, "#stage-approved .leaf-number")
+    == "leaf 12 | leaf 13 | leaf 14 | leaf 16 | leaf 17"
+  expect text(tab, "#stage-drawn .leaf-number") == "leaf 18 | leaf 20 | leaf 21 | leaf 22"
+  expect faces(tab, b) == "STSTS" and faces(tab, d) == "TSTS"
+}
+
+test "a wall that follows an even number of panels starts as sliced" {
+  set_time_limit(180s)
+  tab = open_job(with_d_from(12))
+  join(tab, d, b)
+  expect faces(tab, d) == "STST" and matching(tab) == "Book match"
+  expect faces(tab, b) == "STSTS" and matching(tab) == "Book match"
+}
+
+test "a slip match is never turned over, and a book match after it starts as sliced" {
+  set_time_limit(180s)
+  tab = open_tab("/")
+  join(tab, c, d)
+  for label in ["Complete the run…", "Go ahead"] { tab.click(label) }
+  expect faces(tab, c) == "SSSSSSS" and matching(tab) == "Slip match"
+  expect faces(tab, d) == "STST" and matching(tab) == "Book match"
+}
+
+test "making the middle wall a slip match turns the next one, and one Undo puts both back" {
+  set_time_limit(300s)
+  var job = helpers.stocked(20, 1)
+  for count in [3, 2, 4] { _ = helpers.add_bare_wall(edit job, count) }
+  tab = open_job(job)
+  walls: List<Text> = ["A · Wall", "B · Wall", "C · Wall"]
+  join(tab, walls[0], walls[1])
+  join(tab, walls[1], walls[2])
+  tab.click("Assign leaves…")
+  tab.type("Leaves", "1 to 9")
+  tab.click("Assign")
+  expect walls.map(wall => faces(tab, wall)) == ["STS", "TS", "TSTS"]
+  open_wall(tab, walls[1])
+  tab.click("Edit drawing")
+  tab.type("Match", "Slip match")
+  tab.click("Save")
+  expect walls.map(wall => faces(tab, wall)) == ["STS", "SS", "STST"]
+  tab.click("Undo")
+  expect walls.map(wall => faces(tab, wall)) == ["STS", "TS", "TSTS"]
+}
