@@ -25,7 +25,9 @@ pub fn mark(place: Place) -> Text { panel_mark(place.wall, place.at) }
 
 pub fn mm(length: Int) -> Text { "{length.with_commas()} mm" }
 
-pub fn face(is_flipped: Bool) -> Text { if is_flipped { "Turned over" } else { "As sliced" } }
+pub fn face(is_flipped: Bool) -> Text {
+  if is_flipped { "Turned over" } else { "As sliced" }
+}
 
 pub fn misfit(excess: Int) -> Text {
   if excess > 0 { "{mm(excess)} too wide" } else { "{mm(-excess)} too narrow" }

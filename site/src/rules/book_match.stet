@@ -16,6 +16,20 @@ pub fn starts_turned(job: Job, id: Int) -> Bool {
   wall.starts_turned(is_turn_due(job.walls, set[..position]))
 }
 
+// The walls of a set whose first panel faces the same way as the book match on their left.
+pub fn unmirrored(job: Job, id: Int) -> List<Int> {
+  set = job.set_of(id)
+  var found = List<Int>()
+  for at in 1..set.size {
+    (left, right) = (job.walls[set[at - 1]], job.walls[set[at]])
+    if not (left.is_book_matched() and right.is_book_matched()) { continue }
+    last = Place { wall: set[at - 1], at: left.panels.size - 1 }
+    if is_flipped(job, last) == starts_turned(job, set[at]) { found.push(set[at]) }
+  }
+
+  found
+}
+
 // Whether this row of walls ends in a book-matched panel that's as sliced.
 fn is_turn_due(walls: Map<Int, Wall>, row: [Int]) -> Bool {
   var is_due = false

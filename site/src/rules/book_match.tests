@@ -62,7 +62,7 @@ test "a wall that was cut before it was joined stays as it was cut, and the next
   job.join(1, 2)
   expect faces(job, 0) == "STS ST ST"
   for at in 0..2 { job.move(1, at, :cut) }
-  expect faces(job, 0) == "STS ST ST"
+  expect faces(job, 0) == "STS ST ST" and unmirrored(job, each(0..3)) == [1]
 }
 
 test "a wall that was cut turned over stays so, whatever becomes of the wall on its left" {
@@ -71,11 +71,11 @@ test "a wall that was cut turned over stays so, whatever becomes of the wall on 
   job.join(1, 2)
   job.move(1, 1, :cut)
   job = json.decode_strict<Job>(json.encode(job))
-  expect faces(job, 0) == "STS TS TS"
+  expect faces(job, 0) == "STS TS TS" and unmirrored(job, 0) == []
   redraw(edit job, 0, 2, :book)
-  expect faces(job, 0) == "ST TS TS"
+  expect faces(job, 0) == "ST TS TS" and unmirrored(job, 0) == [1]
   redraw(edit job, 0, 2, :slip)
-  expect faces(job, 0) == "SS TS TS"
+  expect faces(job, 0) == "SS TS TS" and unmirrored(job, 0) == []
   job.part(0, 1)
   expect faces(job, 1) == "TS TS"
 }

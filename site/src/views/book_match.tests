@@ -1,6 +1,9 @@
 // Which way the page says that each panel faces. S is as sliced, and T is turned over.
 import test_tabs { BrowserTab, css, open_tab, role }
 import ../rules/helpers
+import ../rules/job { Job }
+import ../rules/panel { Stage }
+import ../rules/progress
 import ./reading { join, open_job, open_wall, report_damage, text, with_d_from }
 
 with test_tabs
@@ -162,4 +165,40 @@ test "making the middle wall a slip match turns the next one, and one Undo puts 
   expect walls.map(wall => faces(tab, wall)) == ["STS", "SS", "STST"]
   tab.click("Undo")
   expect walls.map(wall => faces(tab, wall)) == ["STS", "TS", "TSTS"]
+}
+
+// The job, with all of Mail alcove in Measured but for D1, which is cut.
+fn with_d1_cut(take job: Job) -> Job {
+  job.measure(3, 2618)
+  for stage in [Stage.approved, :measured] { progress.move_all(edit job, 3, [0, 1, 2, 3], stage) }
+  job.move(3, 0, :cut)
+  job
+}
+
+test "a wall that's partly cut isn't turned by a join, and the page says so before and after" {
+  set_time_limit(180s)
+  warning = "The book match doesn't mirror at the left end of Mail alcove, since panels that are already cut can't be turned over."
+  tab = open_job(with_d1_cut(with_d_from(21)))
+  open_wall(tab, b)
+  tab.click("Join its right end…")
+  tab.type("Wall on its right", d)
+  expect text(tab, ".unmirrored") == warning and text(tab, "dialog .unmirrored") == warning
+  tab.click("Join")
+  expect faces(tab, b) == "STSTS" and text(tab, ".unmirrored") == warning
+  expect faces(tab, d) == "STST" and text(tab, ".unmirrored") == warning
+  expect matching(tab) == "Book match"
+  expect cut_list(tab) == "C5 6 S, C6 7 S, C7 8 S, D2 22 T, D3 23 S, D4 24 T"
+}
+
+test "a wall that was cut turned over stays so once it's parted, and after a reload" {
+  set_time_limit(180s)
+  var job = with_d_from(21)
+  job.join(1, 3)
+  tab = open_job(with_d1_cut(job))
+  open_wall(tab, d)
+  expect text(tab, ".unmirrored") == ""
+  for label in ["Part B from D", "Part the corner"] { tab.click(label) }
+  tab.reload()
+  expect faces(tab, d) == "TSTS" and matching(tab) == "Book match, starts turned over"
+  expect cut_list(tab) == "C5 6 S, C6 7 S, C7 8 S, D2 22 S, D3 23 T, D4 24 S"
 }

@@ -1,6 +1,7 @@
 // The walls that a wall meets, and joining and parting them.
 import icons { Icon }
 import widgets/dialog
+import ../rules/book_match
 import ../rules/job { Job }
 import ../rules/refusal { Refusal }
 import ../screen
@@ -20,6 +21,18 @@ pub view Corners(id: Int) {
       </button>
     }
   </div>
+  <MirrorWarning job={shop.job} id={id}/>
+}
+
+// Names the corners of a wall's set where the book match can't run on.
+view MirrorWarning(job: Job, id: Int) {
+  ids = book_match.unmirrored(job, id)
+
+  if ids.is_empty() { return }
+
+  <p class="alert warning unmirrored" role="status">
+    "The book match doesn't mirror at the left end of {words.wall_names(job, ids)}, since panels that are already cut can't be turned over."
+  </p>
 }
 
 view Corner(left: Int, right: Int, children: view()) {
@@ -80,6 +93,7 @@ pub view JoinDialog(id: Int) {
           "They'll be one set, which shares a run of leaves and is finished together. No leaf or card moves."
         }
       </p>
+      if joined(shop.job, id, @right) is some(job) { <MirrorWarning job={job} id={id}/> }
       <footer>
         <button type="button" class="ghost" on.click={screen.close()}>"Cancel"</button>
         <button class="primary" disabled={@refusal is not none}>"Join"</button>
@@ -91,4 +105,9 @@ pub view JoinDialog(id: Int) {
 fn obstacle(take job: Job, left: Int, right: Int) -> Refusal? {
   job.join(left, right) catch refusal { return refusal }
   none
+}
+
+fn joined(take job: Job, left: Int, right: Int) -> Job? {
+  job.join(left, right) catch _ { return none }
+  job
 }

@@ -59,7 +59,12 @@ pub view Elevations(job: Job, ids: List<Int>, over: view(Place)) {
             <span style.flex-grow={panel.width}>"{panel.width}"</span>
           }
         </div>
-        <Faces wall={wall} flitch={job.flitch_of(wall)} starts_turned={book_match.starts_turned(job, id)} is_large>
+        <Faces
+          wall={wall}
+          flitch={job.flitch_of(wall)}
+          starts_turned={book_match.starts_turned(job, id)}
+          is_large
+        >
           view over(at) {
             <span class="mark">{panel_mark(id, at)}</span>
             over(Place { wall: id, at })
@@ -71,7 +76,13 @@ pub view Elevations(job: Job, ids: List<Int>, over: view(Place)) {
 }
 
 // Just the panels, as wide as their parent.
-pub view Faces(wall: Wall, flitch: Flitch?, starts_turned: Bool, is_large: Bool = false, over: view(Int)) {
+pub view Faces(
+  wall: Wall,
+  flitch: Flitch?,
+  starts_turned: Bool,
+  is_large: Bool = false,
+  over: view(Int),
+) {
   live width = F64(wall.drawn_width())
 
   <div class="faces" style.aspect-ratio={@width / F64(wall.layout.height)}>

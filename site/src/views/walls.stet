@@ -40,7 +40,11 @@ view WallTab(id: Int) {
   neighbors = [shop.job.joins.left_of(id), shop.job.joins.right_of(id)].filter_map(it => it)
 
   <div class="thumbnail">
-    <Faces wall={wall} flitch={shop.job.flitch_of(wall)} starts_turned={book_match.starts_turned(shop.job, id)}/>
+    <Faces
+      wall={wall}
+      flitch={shop.job.flitch_of(wall)}
+      starts_turned={book_match.starts_turned(shop.job, id)}
+    />
   </div>
   <div class="caption">
     <strong>{words.wall_title(shop.job, id)}</strong>
