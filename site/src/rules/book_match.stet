@@ -1,7 +1,10 @@
 // Which way each panel faces. A book match turns every other one over, around corners too.
-import ./job { Job }
+import ./effects
+import ./job { Job, may_follow }
 import ./panel { Place }
 import ./wall { Wall }
+
+part proofs/book_match
 
 pub fn is_flipped(job: Job, place: Place) -> Bool {
   job.walls.get(place.wall) is some(wall)
@@ -10,6 +13,10 @@ pub fn is_flipped(job: Job, place: Place) -> Bool {
 
 // Whether a wall's first panel is turned over, or will be once it has a leaf.
 pub fn starts_turned(job: Job, id: Int) -> Bool {
+  claim if job.walls.get(id) is some(wall) and wall.has_cut_panel() {
+    result == (wall.layout.matching == :book and wall.was_cut_turned)
+  }
+
   wall = job.walls.get(id) else return false
   set = job.set_of(id)
   position = set.find(id) else panic("a wall is in its own set")
@@ -18,6 +25,13 @@ pub fn starts_turned(job: Job, id: Int) -> Bool {
 
 // The walls of a set whose first panel faces the same way as the book match on their left.
 pub fn unmirrored(job: Job, id: Int) -> List<Int> {
+  spec walls = job.set_of(id)
+  claim every right: Int {
+    result.has(right) == any at in 1..walls.size {
+      walls[at] == right and fails_to_mirror(job, walls[at - 1], right)
+    }
+  }
+
   set = job.set_of(id)
   var found = List<Int>()
   for at in 1..set.size {
@@ -32,11 +46,67 @@ pub fn unmirrored(job: Job, id: Int) -> List<Int> {
 
 // Whether this row of walls ends in a book-matched panel that's as sliced.
 fn is_turn_due(walls: Map<Int, Wall>, row: [Int]) -> Bool {
+  require every id in row { walls.has(id) }
+  claim result == ends_as_sliced(walls, row)
+
   var is_due = false
-  for id in row { is_due = passes_on_a_turn(walls[id], is_due) }
+  for done, id in row {
+    invariant is_due == ends_as_sliced(walls, row[..done])
+
+    is_due = passes_on_a_turn(walls[id], is_due)
+  }
+
   is_due
+}
+
+spec fn ends_as_sliced(walls: Map<Int, Wall>, row: [Int]) -> Bool {
+  last = row.last() else return false
+  walls.get(last) is some(wall)
+    and passes_on_a_turn(wall, ends_as_sliced(walls, row[..row.size - 1]))
 }
 
 fn passes_on_a_turn(wall: Wall, is_due: Bool) -> Bool {
   wall.is_book_matched() and not wall.is_flipped(wall.panels.size - 1, wall.starts_turned(is_due))
+}
+
+spec fn is_book(job: Job, id: Int) -> Bool { job.walls.get(id)?.layout.matching == :book }
+
+spec fn is_uncut(job: Job, id: Int) -> Bool {
+  job.walls.get(id) is some(wall) and every panel in wall.panels { not panel.is_cut() }
+}
+
+spec fn fails_to_mirror(job: Job, left: Int, right: Int) -> Bool {
+  is_book(job, left)
+    and is_book(job, right)
+    and is_flipped(job, Place { wall: left, at: job.walls[left].panels.size - 1 })
+      == is_flipped(job, Place { wall: right, at: 0 })
+}
+
+pub proof fn a_wall_keeps_its_match(job: Job, wall: Int, at: Int) {
+  require job.walls.has(wall) and 0 <= at < job.walls[wall].panels.size
+
+  spec is_turned = is_flipped(job, Place { wall, at })
+  claim if not is_book(job, wall) { not is_turned }
+  claim if is_book(job, wall) and at > 0 {
+    is_turned != is_flipped(job, Place { wall, at: at - 1 })
+  }
+
+  claim if at == 0 { is_turned == starts_turned(job, wall) }
+}
+
+pub proof fn a_set_starts_as_sliced(job: Job, id: Int) {
+  require is_uncut(job, id) and job.joins.set_of(id).first() == id
+  claim not is_flipped(job, Place { wall: id, at: 0 })
+}
+
+pub proof fn a_book_match_runs_on(job: Job, left: Int, right: Int) {
+  require job.walls.has(left) and is_uncut(job, right) and job.joins.right_of(left) == right
+  claim not fails_to_mirror(job, left, right)
+  claim if not is_book(job, left) { not is_flipped(job, Place { wall: right, at: 0 }) }
+}
+
+// A panel comes off the saw facing as the cut list had it, and is never shown the other way.
+pub proof fn a_cut_panel_keeps_its_face(before: Job, after: Job, place: Place) {
+  require may_follow(before, after) and after.is_cut_at(place)
+  claim is_flipped(after, place) == is_flipped(before, place)
 }

@@ -1,7 +1,7 @@
 // A job is its walls and the veneer that they share. The rules that span walls are kept here.
 import json { Json }
 import unicode
-import ./book_match
+import ./book_match { starts_turned, stays_as_cut }
 import ./corner {
   are_all_walls, are_matched, check_corner, comes_before, has_close_corners, has_same_leaves,
   is_matched, meets_closely, precedes,
@@ -47,6 +47,7 @@ pub type Job {
   claim every method { never_reuses_a_leaf(old self, self) }
   claim every method { never_cuts_early(old self, self) }
   claim every method { never_cuts_beside_a_gap(old self, self) }
+  claim every method { never_turns_a_cut_panel(old self, self) }
   claim every method { never_swaps_an_approved_veneer(old self, self) }
   claim every method { never_reuses_an_id(old self, self) }
   claim every method { never_repeats_a_log(old self, self) }
@@ -151,6 +152,13 @@ spec fn never_cuts_beside_a_gap(before: Job, after: Job) -> Bool {
   }
 }
 
+// A wall is cut facing the way that it was shown, and stays so while it has a cut panel.
+pub spec fn never_turns_a_cut_panel(before: Job, after: Job) -> Bool {
+  every id, wall in after.walls {
+    if wall.has_cut_panel() { starts_turned(after, id) == starts_turned(before, id) }
+  }
+}
+
 // A wall that moves to a flitch of another veneer is all in Drawn. Giving up its leaves first is no
 // way around that, since a wall without any keeps the veneer that it had, or its lack of one.
 spec fn never_swaps_an_approved_veneer(before: Job, after: Job) -> Bool {
@@ -226,6 +234,7 @@ pub spec fn may_follow(before: Job, after: Job) -> Bool {
   never_reuses_a_leaf(before, after)
     and never_cuts_early(before, after)
     and never_cuts_beside_a_gap(before, after)
+    and never_turns_a_cut_panel(before, after)
     and never_swaps_an_approved_veneer(before, after)
     and never_reuses_an_id(before, after)
     and never_repeats_a_log(before, after)
@@ -510,9 +519,10 @@ pub fn Job.move(edit self, id: Int, at: Int, to: Stage) {
     }
 
     proof corner.moving_cards_keeps_the_match(@joins, id, old @walls, @walls, @flitches)
+    prove every other, wall in @walls { stays_as_cut((old @walls)[other], wall) }
   } else {
-    starts_turned = book_match.starts_turned(self, id)
-    @walls[id].move(at, to, starts_turned: starts_turned)
+    is_turned = starts_turned(self, id)
+    @walls[id].move(at, to, starts_turned: is_turned)
     proof a_move_keeps_the_leaves((old @walls)[id], @walls[id], at, to)
     proof corner.one_walls_cards_keep_the_match(@joins, id, old @walls, @walls, @flitches)
   }

@@ -39,6 +39,7 @@ pub type Wall {
     every left in 0..right { are_in_order(@panels[left].leaf, @panels[right].leaf) }
   }
   claim every method { cuts_only_when_cleared(old self, self) }
+  claim every method except [move] { @was_cut_turned == old @was_cut_turned }
 
 pub Wall is Json
 
@@ -157,7 +158,11 @@ pub fn Wall.leftmost(self) -> Panel { @panels[0] }
 
 pub fn Wall.rightmost(self) -> Panel { @panels[@panels.size - 1] }
 
-pub fn Wall.has_cut_panel(self) -> Bool { @panels.any(panel => panel.is_cut()) }
+pub fn Wall.has_cut_panel(self) -> Bool {
+  claim result == any at in 0..@panels.size { @panels[at].is_cut() }
+
+  @panels.any(panel => panel.is_cut())
+}
 
 pub fn Wall.is_book_matched(self) -> Bool { @layout.matching == :book }
 
@@ -239,6 +244,12 @@ pub fn Wall.move(edit self, at: Int, to: Stage, starts_turned: Bool = false) {
   claim succeeds == (old @hold(at, to) is none)
   claim if fails { identical(self, old self) } else { @panels[at].stage == to }
   claim if succeeds { effects.is_moved(old self, self, at, to) }
+  claim @was_cut_turned
+    == if @has_cut_panel() and not old @has_cut_panel() {
+      starts_turned
+    } else {
+      old @was_cut_turned
+    }
 
   if @hold(at, to) is some(refusal) { fail refusal }
   if to == :cut and not @has_cut_panel() { @was_cut_turned = starts_turned }

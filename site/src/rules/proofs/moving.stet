@@ -2,7 +2,9 @@
 part of job
 
 spec fn is_just_finished(before: Wall, after: Wall) -> Bool {
-  effects.is_moved(before, after, 0, :finished) and moves_only_cards(before, after)
+  effects.is_moved(before, after, 0, :finished)
+    and moves_only_cards(before, after)
+    and stays_as_cut(before, after)
 }
 
 pub spec fn moves_only_cards(before: Wall, after: Wall) -> Bool {
@@ -70,6 +72,7 @@ proof fn two_moves_on_a_wall(a: Wall, b: Wall, c: Wall, to: Stage, flitches: Map
 pub proof fn one_more_move(a: Job, b: Job, c: Job, id: Int, at: Int, to: Stage) {
   require may_follow(a, b), may_follow(b, c), changes_only_set(a, b, id), changes_only_set(b, c, id)
   require all_move_to(a, b, to), b.walls.has(id), c.walls.has(id)
+  require to == :finished or changes_only_wall(a, b, id), may_move_in_set(b, id, at, to)
   require effects.is_moved(b.walls[id], c.walls[id], at, to),
     effects.brings_its_set_along(b, c, id, at, to)
   claim all_move_to(a, c, to)
@@ -90,7 +93,28 @@ pub proof fn one_more_move(a: Job, b: Job, c: Job, id: Int, at: Int, to: Stage) 
 
   prove every other, wall in b.walls { has_same_leaves(a.walls[other], wall) }
   two_cuts_beside_no_gap(a, b, c)
+  two_moves_turn_no_cut_panel(a, b, c, id, at, to)
   two_changes_to_a_set(a, b, c, id)
+}
+
+proof fn two_moves_turn_no_cut_panel(a: Job, b: Job, c: Job, id: Int, at: Int, to: Stage) {
+  require never_turns_a_cut_panel(a, b), never_turns_a_cut_panel(b, c)
+  require a.walls.has(id), b.walls.has(id), c.walls.has(id), changes_only_set(b, c, id)
+  require only_moves_to(a.walls[id], b.walls[id], to), may_move_in_set(b, id, at, to)
+  require to == :finished or changes_only_wall(a, b, id)
+  require effects.is_moved(b.walls[id], c.walls[id], at, to),
+    effects.brings_its_set_along(b, c, id, at, to)
+  require every other: Int { c.walls.has(other) == b.walls.has(other) }
+  claim never_turns_a_cut_panel(a, c)
+
+  // Only the first cut on this wall can give a wall a cut panel that had none.
+  prove every other, wall in c.walls {
+    if wall.has_cut_panel() and not b.walls[other].has_cut_panel() { other == id and to == :cut }
+  }
+
+  if to == :cut and not b.walls[id].has_cut_panel() {
+    book_match.an_uncut_wall_starts_as_it_did(a, b, id)
+  }
 }
 
 proof fn two_cuts_beside_no_gap(a: Job, b: Job, c: Job) {

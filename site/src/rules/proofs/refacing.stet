@@ -21,6 +21,7 @@ spec fn is_wall_laid(job: Job, id: Int, facing: Facing, set_has_remake: Bool, no
     and keeps_its_veneer(was, now, job.flitches, job.flitches)
     and has_close_neighbors(now, job.flitches)
     and cuts_nothing(was, now)
+    and stays_as_cut(was, now)
     and takes_only_its_own(job, id, was, now)
 }
 
@@ -252,6 +253,7 @@ proof fn a_new_run_keeps_faith(
       and cuts_only_when_cleared(was, now)
       and keeps_its_veneer(was, now, job.flitches, job.flitches)
       and cuts_nothing(was, now)
+      and stays_as_cut(was, now)
   } by {
     cases job.joins.set_of(id).has(other)
     unfold is_wall_laid(job, other, facing, has_remake(job, id, facing), now)
@@ -414,6 +416,15 @@ pub proof fn a_repair_is_one_change(a: Job, b: Job, c: Job, id: Int, lost: Place
 
   prove never_cuts_early(a, c)
   prove never_cuts_beside_a_gap(a, c)
+  prove every other, wall in c.walls {
+    if wall.has_cut_panel() { b.walls.has(other) and b.walls[other].has_cut_panel() }
+  } by {
+    if a.joins.set_of(id).has(other) {
+      refacing_cuts_nothing(b.walls[other], wall, a.flitches, has_remake(b, id, facing))
+    }
+  }
+
+  prove never_turns_a_cut_panel(a, c)
   prove never_swaps_an_approved_veneer(a, c)
 }
 
