@@ -50,12 +50,7 @@ fn is_turn_due(walls: Map<Int, Wall>, row: [Int]) -> Bool {
   claim result == ends_as_sliced(walls, row)
 
   var is_due = false
-  for done, id in row {
-    invariant is_due == ends_as_sliced(walls, row[..done])
-
-    is_due = passes_on_a_turn(walls[id], is_due)
-  }
-
+  for id in row { is_due = passes_on_a_turn(walls[id], is_due) }
   is_due
 }
 

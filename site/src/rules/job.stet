@@ -549,7 +549,7 @@ fn finish(edit walls: Map<Int, Wall>, set: [Int]) {
     }
 
     walls[id].move(0, :finished)
-    proof a_move_keeps_the_leaves((old walls)[id], walls[id], 0, :finished)
+    prove is_just_finished((old walls)[id], walls[id])
   }
 }
 
@@ -813,7 +813,6 @@ fn Job.replaced_leaves(self, id: Int, facing: Facing) -> List<Leaf> {
   }
 
   proof { unfold has_remake(self, id, facing) }
-  prove if not replaced.is_empty() { replaced.has(replaced[0]) }
   replaced
 }
 

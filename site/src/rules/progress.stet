@@ -80,8 +80,14 @@ pub fn move_all(edit job: Job, id: Int, positions: [Int], to: Stage) {
   for at in positions {
     // The moves so far add up to one fair change, since they're all to the same stage.
     invariant may_follow(old job, job)
+
+    // They stay within the set.
     invariant changes_only_set(old job, job, id) and spends_nothing(old job, job)
+
+    // Cutting changes no wall on its left, so each cut finds the wall starting the same way.
     invariant to == :finished or changes_only_wall(old job, job, id)
+
+    // No panel has changed but for its stage.
     invariant all_move_to(old job, job, to)
 
     spec before = job

@@ -193,7 +193,6 @@ pub proof fn one_set_makes_two(
   claim is_matched(lefts, walls, flitches) and is_matched(rights, walls, flitches)
 
   unfold is_matched(both, walls, flitches)
-  prove has_close_corners(lefts, walls, flitches) and has_close_corners(rights, walls, flitches)
 }
 
 // Joining and parting change no set but these two, and the one that they make.

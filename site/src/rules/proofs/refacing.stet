@@ -414,8 +414,6 @@ pub proof fn a_repair_is_one_change(a: Job, b: Job, c: Job, id: Int, lost: Place
     )
   }
 
-  prove never_cuts_early(a, c)
-  prove never_cuts_beside_a_gap(a, c)
   prove every other, wall in c.walls {
     if wall.has_cut_panel() { b.walls.has(other) and b.walls[other].has_cut_panel() }
   } by {
@@ -425,7 +423,6 @@ pub proof fn a_repair_is_one_change(a: Job, b: Job, c: Job, id: Int, lost: Place
   }
 
   prove never_turns_a_cut_panel(a, c)
-  prove never_swaps_an_approved_veneer(a, c)
 }
 
 // Scrapping one panel doesn't change which of the others a repair replaces.
