@@ -1,4 +1,5 @@
 import ./rules/flitch { Flitch }
+import ./rules/helpers
 import ./rules/repair
 import ./sample
 
@@ -25,4 +26,19 @@ test "a spreadsheet shows a wall's name and a log's number as they were typed" {
   sheet = as_csv(job)
   expect sheet.lines()[1].replace(`"`, "") == "C5,{cell},600,2100,{cell},6,As sliced"
   expect sheet.starts_with("\u{feff}Panel,")
+}
+
+test "a book match alternates along the longest set, however many corners it has" {
+  set_time_limit(120s)
+  var job = helpers.stocked(300, 0)
+  numbers = List.filled_by(300, at => at + 1)
+  helpers.add_set_of(edit job, helpers.run(numbers), each(3, 39), :measured)
+
+  // A row is in quotes if its mark, such as E1, could be taken for a number.
+  sheet = as_csv(job).replace(`"`, "")
+  expect sheet.lines().size == 301
+  for number in numbers {
+    face = if number % 2 == 1 { "As sliced" } else { "Turned over" }
+    expect sheet.contains("W-1,{number},{face}")
+  }
 }
