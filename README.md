@@ -25,7 +25,7 @@ It opens on a sample lobby, where each wall has something to try.
 
 ## What's proved
 
-The claims are in [wall.stet](site/src/rules/wall.stet), [job.stet](site/src/rules/job.stet), [corner.stet](site/src/rules/corner.stet) and the files beside them. Those about the page are in [app.stet](site/src/app.stet).
+The claims are in [wall.stet](site/src/rules/wall.stet), [job.stet](site/src/rules/job.stet), [corner.stet](site/src/rules/corner.stet), [book_match.stet](site/src/rules/book_match.stet) and the files beside them. Those about the page are in [app.stet](site/src/app.stet).
 
 These hold for every job, and through every change that `Job` offers or the page makes, including any that's added later.
 
@@ -33,6 +33,8 @@ These hold for every job, and through every change that `Job` offers or the page
 - **No approval survives a move to another veneer.** A wall's veneer is the species and slicing of its flitch. If it loses all its leaves, by any means, it remembers the veneer that it then had. When it's given leaves of another, all its panels go back to Drawn.
 - **Each leaf is used once.** A panel's leaf is one that its flitch has, counting from 1, and no two panels share one. A leaf that's been cut stays on its panel until it's written off, and is never on a panel again. No change gives two flitches one name, even in different capitals.
 - **Leaves keep their order.** Along a set, corners included, leaves come from one flitch and rise from left to right, and no two neighbors skip more than that flitch allows.
+- **A book match mirrors.** Along a book-matched wall, neighbors face opposite ways. So do the two panels at a corner of two such walls, if nothing on the right one is cut. A slip match is never turned over, and an uncut wall starts as sliced after one, or at the start of its set.
+- **A cut panel is never turned over.** It faces the way that it did just before it was cut, for as long as it stays cut.
 - **A set is a chain.** Each end of a wall meets one other at most, and there's no ring.
 - **A set is finished together.** Either all the panels on all its walls have been through finishing, or none has.
 - **A change touches one set at most,** or else joins or parts one corner and moves no leaf or card. It never gives out the id of a wall or a flitch that was removed.
@@ -45,6 +47,7 @@ These hold for the changes that there are today.
 - **No leaf is written off without cause.** It was discarded, or reported damaged, or on a cut panel that was given another. Assigning or releasing a run writes off none.
 - **A repair scraps just the panels that its plan names,** besides the damaged one, if it's made on the job that it was planned for.
 - **The panels that are cleared for the saw are those that may be cut now,** and none is left out.
+- **The corners that are found not to mirror are just those** where two book-matched panels of the set face the same way.
 - **A drawing that's offered to fit a wall fills its measured width exactly.** It leaves the cut panels alone, and the middle ones too if only the ends are redrawn.
 
 ### Where the proofs stop
@@ -61,6 +64,8 @@ These hold for the changes that there are today.
 - That a repair is the cheapest, and is found whenever there is one. The order in which costs rank is proved, but the search isn't. It's compared with trying every run on 1,000 generated jobs, which have three flitches and a set of up to six panels that may have lost several leaves. Each is tried as one wall and as several.
 - Which runs are offered, which leaves a run takes and holds back, which panels a spare covers, what a repair takes from other sets, and what the stock says of each leaf. These are tried on generated jobs too.
 - That a drawing to fit is offered when there is one, and shares out the difference evenly.
+- That the pictures, the schedule and the cut list agree on each panel's face. They all ask the same proved rule, and the tests read them back against each other.
+- That walls which an earlier build cut open facing as they were cut.
 - Which reason a refusal gives, and which walls a warning of another veneer names.
 - A wall's next step, writing the cleared panels out as a cut list, saving, Undo and its question, tabs, and what the page shows.
 
@@ -74,7 +79,8 @@ These hold for the changes that there are today.
 - Drawings belong to the wall. Each has its own measurement, approvals and veneer. No panel is cut until every panel of its set has a leaf, but another wall that's unapproved or unmeasured doesn't hold it.
 - A book match runs on around corners. Where two book-matched walls are joined, the first panel on the right faces the opposite way from the last on the left, and they alternate from there. It goes by panels, so a skipped leaf makes no difference, and a panel without a leaf still takes its turn.
 - A slip match is never turned over. A book match starts as sliced after one, or with nothing joined on its left.
-- A cut panel can't be turned over, which outranks those two rules for where a book match starts. While a wall has a cut panel, all its panels face as they did when the first was cut, whatever is joined, parted or redrawn on its left, and the walls on its right go on from it. If that leaves a corner unmirrored, the page says so. Walls that were cut before book matches ran on start as sliced, as they were cut.
+- A cut panel can't be turned over, which outranks the last two rules. While a wall has a cut panel, all its panels and remakes face as they did when the first was cut, whatever is joined, parted or redrawn on its left, and the walls on its right go on from it. Once it has none left, it follows those rules again. A wall that was cut before book matches ran on starts as sliced, as it was cut.
+- If a cut wall leaves a corner unmirrored, each sheet of its set names that corner, and so does the dialog before a join. Nothing is held for it.
 - A wall that's turned over by a change on its left keeps its approvals.
 - Every picture of a panel shows its face, and the schedule and the cut list have it as "As sliced" or "Turned over". The schedule leaves it empty for a panel without a leaf. A wall whose first panel is turned over says "Book match, starts turned over". The leaves in a flitch's stack are always drawn as sliced.
 - A set enters finishing whole, once all its walls are cut.
