@@ -79,7 +79,7 @@ These hold for the changes that there are today.
 - Drawings belong to the wall. Each has its own measurement, approvals and veneer. No panel is cut until every panel of its set has a leaf, but another wall that's unapproved or unmeasured doesn't hold it.
 - A book match runs on around corners. Where two book-matched walls are joined, the first panel on the right faces the opposite way from the last on the left, and they alternate from there. It goes by panels, so a skipped leaf makes no difference, and a panel without a leaf still takes its turn.
 - A slip match is never turned over. A book match starts as sliced after one, or with nothing joined on its left.
-- A cut panel can't be turned over, which outranks the last two rules. While a wall has a cut panel, all its panels and remakes face as they did when the first was cut, whatever is joined, parted or redrawn on its left, and the walls on its right go on from it. Once it has none left, it follows those rules again. A wall that was cut before book matches ran on starts as sliced, as it was cut.
+- A cut panel can't be turned over, which outranks the two rules above. While a wall has a cut panel, all its panels and remakes face as they did when the first was cut, whatever is joined, parted or redrawn on its left, and the walls on its right go on from it. Once it has none left, it follows those rules again. A wall that was cut before book matches ran on starts as sliced, as it was cut.
 - If a cut wall leaves a corner unmirrored, each sheet of its set names that corner, and so does the dialog before a join. Nothing is held for it.
 - A wall that's turned over by a change on its left keeps its approvals.
 - Every picture of a panel shows its face, and the schedule and the cut list have it as "As sliced" or "Turned over". The schedule leaves it empty for a panel without a leaf. A wall whose first panel is turned over says "Book match, starts turned over". The leaves in a flitch's stack are always drawn as sliced.
