@@ -27,42 +27,46 @@ It opens on a sample lobby, where each wall has something to try.
 
 The claims are in [wall.stet](site/src/rules/wall.stet), [job.stet](site/src/rules/job.stet), [corner.stet](site/src/rules/corner.stet), [book_match.stet](site/src/rules/book_match.stet) and the files beside them. Those about the page are in [app.stet](site/src/app.stet).
 
-These hold for every job, and through every change that `Job` offers or the page makes, including any that's added later.
+These hold for every job and through every change to it, including any kind that's added later.
 
-- **No panel is cut early.** A panel never skips a stage. Until it's cut, it loses its approval if its width changes, or its wall's height, reveal, tolerance or match. If the reveal or tolerance changes after it's cut, its remake needs a new approval. It's cut, or cleared for the saw, only while no panel of its wall is in Drawn, the wall is measured, the panels and reveals add up to that width within the tolerance, and every panel of its set has a leaf.
+- **No panel is cut early.** A panel never skips a stage. It's cut only while no panel of its wall is in Drawn, the wall is measured, the panels and reveals add up to that width within the tolerance, and every panel of its set has a leaf.
+- **An approval is for one size and layout.** An uncut panel loses it if its width changes, or its wall's height, reveal, tolerance or match. If the reveal or tolerance changes after it's cut, its remake needs a new approval. An approval doesn't cover how many panels the wall has, or which way they face.
 - **No approval survives a move to another veneer.** A wall's veneer is the species and slicing of its flitch. If it loses all its leaves, by any means, it remembers the veneer that it then had. When it's given leaves of another, all its panels go back to Drawn.
-- **Each leaf is used once.** A panel's leaf is one that its flitch has, counting from 1, and no two panels share one. A leaf that's been cut stays on its panel until it's written off, and is never on a panel again. No change gives two flitches one name, even in different capitals.
+- **Each leaf is used once.** A panel's leaf is one that its flitch has, counting from 1, and no two panels share one. A leaf that's been cut stays on its panel until it's written off, and is never on a panel again. No change gives two flitches one name, even in different capitals. But a log that's removed and entered again counts as a new one, with all its leaves spare.
 - **Leaves keep their order.** Along a set, corners included, leaves come from one flitch and rise from left to right, and no two neighbors skip more than that flitch allows.
 - **A book match mirrors.** Along a book-matched wall, neighbors face opposite ways. So do the two panels at a corner of two such walls, if nothing on the right one is cut. A slip match is never turned over, and an uncut wall starts as sliced after one, or at the start of its set.
 - **A cut panel is never turned over.** It faces the way that it did just before it was cut, for as long as it stays cut.
 - **A set is a chain.** Each end of a wall meets one other at most, and there's no ring.
 - **A set is finished together.** Either all the panels on all its walls have been through finishing, or none has.
-- **A change touches one set at most,** or else joins or parts one corner and moves no leaf or card. It never gives out the id of a wall or a flitch that was removed.
+- **A change alters the walls of one set at most,** or else joins or parts one corner and moves no leaf or card. A new wall never gets a removed wall's letter, and a new flitch is never taken for a removed one.
 
-These hold for the changes that there are today.
+These hold for the changes that there are today. A single step is one such as moving a card, measuring, redrawing, joining or laying leaves. Runs and repairs are built from such steps.
 
-- **Each change that `Job` offers does what was asked and no more.** [effects.stet](site/src/rules/effects.stet) says what becomes of every panel. Another log of the same veneer keeps the approvals, and so does a wall's first run, whatever happens to the other walls of its set. One remake brings a finished set back to Cut on every wall. A change that's refused changes nothing.
-- **Nothing else holds the work.** Each of those changes is proved to be accepted unless a rule on this page forbids it. So a panel in Measured can be cut once its wall has all its approvals and its set all its leaves, a size can be confirmed while a neighbor is in Drawn, a set that's all cut can be finished, and a corner can be parted at any stage.
-- **A change of several steps does what was asked, if it's accepted.** Moving several panels moves just those, or their whole set into finishing. A repair lays the leaves of its plan, which has one for every panel of the set, and releasing a run leaves none on any of its walls.
+- **A single step does what was asked and no more.** [effects.stet](site/src/rules/effects.stet) says what becomes of every panel. Another log of the same veneer keeps the approvals, and so does a wall's first run, whatever happens to the other walls of its set. One remake brings a finished set back to Cut on every wall. A change that's refused changes nothing.
+- **Nothing else holds the work.** A single step is accepted unless a rule in this README forbids it. So a panel in Measured can be cut once its wall has all its approvals and its set all its leaves, a size can be confirmed while a neighbor is in Drawn, a set that's all cut can be finished, and a corner can be parted at any stage.
+- **Moving several panels moves just those,** or their whole set into finishing.
+- **A run or a repair lays the leaves of its plan, if it's accepted.** A repair's plan has a leaf for every panel of the set. Releasing a run leaves none on any of its walls.
 - **No leaf is written off without cause.** It was discarded, or reported damaged, or on a cut panel that was given another. Assigning or releasing a run writes off none.
 - **A repair scraps just the panels that its plan names,** besides the damaged one, if it's made on the job that it was planned for.
 - **The panels that are cleared for the saw are those that may be cut now,** and none is left out.
-- **The corners that are found not to mirror are just those** where two book-matched panels of the set face the same way.
+- **A corner is found not to mirror** if its two panels are book-matched and face the same way, and never otherwise.
 - **A drawing that's offered to fit a wall fills its measured width exactly.** It leaves the cut panels alone, and the middle ones too if only the ends are redrawn.
 
 ### Where the proofs stop
 
-- Undo, Redo and opening another job replace the whole job, so Undo can take back a cut that was entered by mistake. The compiler checks that nothing else saves except `change` in shop.stet, and it's proved that another job only opens, and a corner is only parted, after a yes.
-- The page's proof is about each job that `change` keeps. That it's then stored is only tested, and so is that a control asks for the change on its label. The proof assumes that Stet's experimental pages behave as Stet says.
-- It's proved that the page looks for a newer job before it saves. That it notices one is only tested.
+- A cut list that's been downloaded can go out of date without a warning. Until a panel is marked Cut, its size, leaf or face can change, and a change to another wall can turn it over. So download the list just before cutting.
+- Undo, Redo and opening another job replace the whole job, so the rules about changes don't cover them. That's how Undo can take back a cut that was entered by mistake. Apart from Undo and Redo, it's proved that another job only opens, and a corner is only parted, after a yes.
+- Every other save goes through `change` in shop.stet, which is proved to keep the rules. That the job is then stored is only tested, and so is that each control does what its label says. The proof assumes that Stet's experimental pages behave as Stet says.
+- It's proved that the page looks for another tab's newer job before it saves. That it notices one is only tested. No proof stops a form that was left open from saving over that tab's change, and the form for a run does so today (see [REVIEWS.md](REVIEWS.md)).
 - A veneer is known only by its flitch's label. Nothing can tell a true correction of that label from a false one.
-- A saved job is checked at run time, as it's read, and refused if it breaks a rule as it stands. Its history can't be checked.
+- A saved job is checked each time it's read, and refused if its leaves, joins or stages break a rule. The changes that led to it can't be checked.
 - A browser doesn't lock its storage, so if two tabs save within a few milliseconds, one change may be lost.
 
 ## What's only tested
 
 - That a repair is the cheapest, and is found whenever there is one. The order in which costs rank is proved, but the search isn't. It's compared with trying every run on 1,000 generated jobs, which have three flitches and a set of up to six panels that may have lost several leaves. Each is tried as one wall and as several.
 - Which runs are offered, which leaves a run takes and holds back, which panels a spare covers, what a repair takes from other sets, and what the stock says of each leaf. These are tried on generated jobs too.
+- That a run or a repair that's offered is then accepted, and sends no card back without cause.
 - That a drawing to fit is offered when there is one, and shares out the difference evenly.
 - That the pictures, the schedule and the cut list agree on each panel's face. They all ask the same proved rule, and the tests read them back against each other.
 - That walls which an earlier build cut open facing as they were cut.
