@@ -2,9 +2,8 @@
 import test_tabs { BrowserTab, css, open_tab, role }
 import ../rules/helpers
 import ../rules/job { Job }
-import ../rules/panel { Stage }
 import ../rules/progress
-import ./reading { join, open_job, open_wall, report_damage, text, with_d_from }
+import ./reading { join, open_job, open_wall, report_damage, text, with_d_cleared, with_d_from }
 
 with test_tabs
 
@@ -169,8 +168,7 @@ test "making the middle wall a slip match turns the next one, and one Undo puts 
 
 // The job, with all of Mail alcove in Measured but for D1, which is cut.
 fn with_d1_cut(take job: Job) -> Job {
-  job.measure(3, 2618)
-  for stage in [Stage.approved, :measured] { progress.move_all(edit job, 3, [0, 1, 2, 3], stage) }
+  job = with_d_cleared(job)
   job.move(3, 0, :cut)
   job
 }
@@ -201,4 +199,79 @@ test "a wall that was cut turned over stays so once it's parted, and after a rel
   tab.reload()
   expect faces(tab, d) == "TSTS" and matching(tab) == "Book match, starts turned over"
   expect cut_list(tab) == "C5 6 S, C6 7 S, C7 8 S, D2 22 S, D3 23 T, D4 24 S"
+}
+
+// The sample, with Elevator hall's run carried on to Mail alcove, which is cleared as T S T S.
+fn with_d_after_b() -> Job {
+  var job = with_d_cleared(with_d_from(21))
+  job.join(1, 3)
+  job
+}
+
+fn turning(marks: Str) -> Text {
+  "{marks} will be turned over, and stay in Measured. A cut list that's already been downloaded will be out of date."
+}
+
+fn warning(tab: BrowserTab) -> Text { text(tab, "dialog .warning") }
+
+test "a redraw or a parting names the cleared panels that it will turn over" {
+  set_time_limit(300s)
+  tab = open_job(with_d_after_b())
+  open_wall(tab, b)
+  tab.click("Part B from D")
+  expect text(tab, "dialog p").ends_with(turning("D1, D2, D3 and D4"))
+  for label in ["Cancel", "Edit drawing"] { tab.click(label) }
+  tab.type("Match", "Slip match")
+  expect warning(tab) == turning("D1, D2, D3 and D4")
+  tab.type("Match", "Book match")
+  tab.type(css("#widths"), "5 x 746")
+  expect warning(tab) == ""
+  tab.type(css("#widths"), "4 x 934")
+  expect warning(tab) == turning("D1, D2, D3 and D4")
+  tab.click("Save")
+  expect cut_list(tab) == "C5 6 S, C6 7 S, C7 8 S, D1 21 S, D2 22 T, D3 23 S, D4 24 T"
+}
+
+test "a join names the panels that it will turn over, if they're in Measured" {
+  set_time_limit(180s)
+  is_cleared = each(true, false)
+  tab = open_job(if is_cleared { with_d_cleared(with_d_from(21)) } else { with_d_from(21) })
+  open_wall(tab, b)
+  tab.click("Join its right end…")
+  tab.type("Wall on its right", d)
+  expect warning(tab) == if is_cleared { turning("D1, D2, D3 and D4") } else { "" }
+}
+
+test "a redraw names the corner that it will keep from mirroring" {
+  set_time_limit(180s)
+  var job = with_d_after_b()
+  progress.move_all(edit job, 3, [0, 1, 2, 3], :cut)
+  tab = open_job(job)
+  open_wall(tab, b)
+  tab.click("Edit drawing")
+  tab.type(css("#widths"), "4 x 934")
+  expect warning(tab)
+    == "The book match won't mirror at the left end of Mail alcove, since panels that are already cut can't be turned over."
+  tab.click("Save")
+  expect faces(tab, b) == "STST" and faces(tab, d) == "TSTS"
+
+  // It isn't said again of a change that leaves the corner as it is.
+  tab.click("Edit drawing")
+  expect warning(tab) == ""
+}
+
+test "damage to a wall's last cut panel names the others that it will turn over" {
+  set_time_limit(300s)
+  var job = with_d_after_b()
+  job.move(3, 0, :cut)
+  tab = open_job(job)
+  open_wall(tab, d)
+  tab.click("Part B from D")
+  expect text(tab, "dialog p").ends_with("No leaf or card moves.")
+  tab.click("Part the corner")
+  report_damage(tab, "D1")
+  expect warning(tab) == turning("D2, D3 and D4")
+  (press, expected) = each(("Go ahead", "STST"), ("Scrap it and decide later", "-TST"))
+  tab.click(press)
+  expect faces(tab, d) == expected
 }

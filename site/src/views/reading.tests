@@ -3,6 +3,7 @@ import json
 import test_tabs { BrowserTab, css, open_tab, role }
 import ../rules/job { Job }
 import ../rules/panel { Leaf, Stage }
+import ../rules/progress
 import ../rules/repair
 import ../rules/run { Run }
 import ../sample
@@ -30,6 +31,13 @@ pub fn with_corner_laid() -> Job {
 pub fn with_d_from(number: Int) -> Job {
   var job = sample.lobby()
   Run { first: Leaf { flitch: 0, number } }.assign(edit job, 3)
+  job
+}
+
+// The job, with Mail alcove approved, measured and confirmed.
+pub fn with_d_cleared(take job: Job) -> Job {
+  job.measure(3, 2618)
+  for stage in [Stage.approved, :measured] { progress.move_all(edit job, 3, [0, 1, 2, 3], stage) }
   job
 }
 
