@@ -8,10 +8,6 @@ It's written in Stet, whose pages are experimental. This one has only been tried
     stet test           # runs the tests
     stet prove          # proves the claims
 
-## Open question
-
-What should happen when a join, a parting or a redraw would turn over a wall that's already partly cut? For now the change is accepted, that wall stays as it was cut, and the page names any corner that then doesn't mirror. It could instead be refused, or turn the uncut walls on the left to suit.
-
 ## Using it
 
 It opens on a sample lobby, where each wall has something to try.
@@ -54,7 +50,7 @@ These hold for the changes that there are today. A single step is one such as mo
 
 ### Where the proofs stop
 
-- A cut list that's been downloaded can go out of date without a warning. Until a panel is marked Cut, its size, leaf or face can change, and a change to another wall can turn it over. So download the list just before cutting.
+- A cut list that's been downloaded can still go out of date. The page says so when a panel in Measured is turned over, but not when its size or leaf changes, or when Undo or Redo turns it. So download the list just before cutting.
 - Undo, Redo and opening another job replace the whole job, so the rules about changes don't cover them. That's how Undo can take back a cut that was entered by mistake. Apart from Undo and Redo, it's proved that another job only opens, and a corner is only parted, after a yes.
 - Every other save goes through `change` in shop.stet, which is proved to keep the rules. That the job is then stored is only tested, and so is that each control does what its label says. The proof assumes that Stet's experimental pages behave as Stet says.
 - It's proved that the page looks for another tab's newer job before it saves. That it notices one is only tested. No proof stops a form that was left open from saving over that tab's change, and the form for a run does so today (see [REVIEWS.md](REVIEWS.md)).
@@ -69,6 +65,7 @@ These hold for the changes that there are today. A single step is one such as mo
 - That a run or a repair that's offered is then accepted, and sends no card back without cause.
 - That a drawing to fit is offered when there is one, and shares out the difference evenly.
 - That the pictures, the schedule and the cut list agree on each panel's face. They all ask the same proved rule, and the tests read them back against each other.
+- That each form shows its warning of panels that turn over and corners that stop mirroring. On generated jobs, what it named is compared with what the press then did.
 - That walls which an earlier build cut open facing as they were cut.
 - Which reason a refusal gives, and which walls a warning of another veneer names.
 - A wall's next step, writing the cleared panels out as a cut list, saving, Undo and its question, tabs, and what the page shows.
@@ -86,12 +83,14 @@ These hold for the changes that there are today. A single step is one such as mo
 - A cut panel can't be turned over, which outranks the two rules above. While a wall has a cut panel, all its panels and remakes face as they did when the first was cut, whatever is joined, parted or redrawn on its left, and the walls on its right go on from it. Once it has none left, it follows those rules again. A wall that was cut before book matches ran on starts as sliced, as it was cut.
 - If a cut wall leaves a corner unmirrored, each sheet of its set names that corner, and so does the dialog before a join. Nothing is held for it.
 - A wall that's turned over by a change on its left keeps its approvals.
+- Before a redraw, a join, a parting, a repair or a scrapping, the page names the panels that will be turned over while they stay in Measured, and says that a downloaded cut list will be out of date. A panel is named only if it has a leaf both before and after. The change is still accepted.
+- It also names each corner of two book-matched walls that will then fail to mirror. A corner that's being parted, or where a wall is becoming a slip match, isn't meant to mirror, and isn't named. If a damage report's two buttons would differ, it says which does what.
 - Every picture of a panel shows its face, and the schedule and the cut list have it as "As sliced" or "Turned over". The schedule leaves it empty for a panel without a leaf. A wall whose first panel is turned over says "Book match, starts turned over". The leaves in a flitch's stack are always drawn as sliced.
 - A set enters finishing whole, once all its walls are cut.
 - A redraw that would leave a corner's leaves too far apart is refused, and a joined wall can't be removed.
 - A finished set comes back whole for one remake. The rest of it returns to Cut, on every wall and even if it's installed, to be finished again with the remake. Those panels keep their leaves.
 - A spare is "nearby" if it's within its flitch's skip, which is how many leaves may be missing between neighbors. It also has to keep the order, so one from past the end of a run can't go in its middle.
-- The run and repair previews show the whole set. A repair opens on the damaged panel, or else on the first gap. Where a repair or a spare's cover names more than 12 panels, they're given as stretches, such as C1 to C40.
+- The run and repair previews show the whole set. A repair opens on the damaged panel, or else on the first gap. Where a repair, a spare's cover or a warning of panels that turn over names more than 12 panels, they're given as stretches, such as C1 to C40.
 - A run steps over flawed leaves, also to hold back a spare. None is offered that lies among another set's leaves.
 - A repair plans over the whole set, and remakes as few cut panels as it can. After that it prefers the same log, then the fewest uncut panels changing leaves, then the fewest skipped leaves. It may move the whole set to a flitch of the same species and slicing, but never takes another set's leaves.
 - A repair may take a spare from between another set's first and last leaves. The page first names each such leaf, that set's walls, and any of its panels that had a spare near enough and no longer will. Beside a gap in a run, a spare is near enough if the run could go on from it to the set's next leaf.

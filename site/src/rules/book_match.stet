@@ -44,6 +44,32 @@ pub fn unmirrored(job: Job, id: Int) -> List<Int> {
   found
 }
 
+// The panels that a change turns over, while they stay in Measured and have a leaf.
+pub fn newly_turned(before: Job, after: Job) -> List<Place> {
+  before.walls
+    .keys()
+    .flat_map(wall => List.filled_by(before.walls[wall].panels.size, at => Place { wall, at }))
+    .filter(place => {
+      is_waiting(before, place)
+        and is_waiting(after, place)
+        and is_flipped(before, place) != is_flipped(after, place)
+    })
+}
+
+fn is_waiting(job: Job, place: Place) -> Bool {
+  job.panel(place) is some(panel) and panel.stage == :measured and panel.leaf is not none
+}
+
+// The walls whose left corner fails to mirror after a change, and didn't before it.
+pub fn newly_unmirrored(before: Job, after: Job) -> List<Int> {
+  known = all_unmirrored(before)
+  all_unmirrored(after).filter(id => not known.has(id))
+}
+
+fn all_unmirrored(job: Job) -> List<Int> {
+  job.joins.chains.flat_map(chain => unmirrored(job, chain[0]))
+}
+
 // Whether this row of walls ends in a book-matched panel that's as sliced.
 fn is_turn_due(walls: Map<Int, Wall>, row: [Int]) -> Bool {
   require every id in row { walls.has(id) }

@@ -275,3 +275,24 @@ test "damage to a wall's last cut panel names the others that it will turn over"
   tab.click(press)
   expect faces(tab, d) == expected
 }
+
+test "a damage report says which button turns panels over, if only one does or is there" {
+  set_time_limit(180s)
+  (leaf_count, is_repairable) = each((9, true), (4, false))
+  var job = helpers.stocked(leaf_count, 0)
+  for numbers in [[1], [2, 3, 4]] { helpers.add_faced_wall(edit job, numbers, :measured) }
+  job.join(0, 1)
+  progress.move_all(edit job, 1, if is_repairable { [0, 1] } else { [0] }, :cut)
+  job.part(0, 1)
+  tab = open_job(job)
+  report_damage(tab, "B1")
+  expect warning(tab)
+    == if is_repairable {
+      "If you go ahead: {turning("B3")}"
+    } else {
+      "If you scrap it and decide later: {turning("B2 and B3")}"
+    }
+
+  tab.click("Scrap it and decide later")
+  expect faces(tab, "B · Wall") == if is_repairable { "-ST" } else { "-TS" }
+}

@@ -7,6 +7,7 @@ import ../rules/refusal { Refusal }
 import ../screen
 import ../shop
 import ../words
+import ./face_warning { FaceWarning }
 
 pub view Corners(id: Int) {
   <div class="corners">
@@ -51,20 +52,28 @@ view Corner(left: Int, right: Int, children: view()) {
 action part(left: Int, right: Int) {
   skip if running
 
-  asked_about = question(shop.job, left, right)
-  is_sure = await dialog.confirm(
-    asked_about,
-    detail: "The match at this corner will no longer be kept. No leaf or card moves.",
-    accept: "Part the corner",
-    is_destructive: true,
-  )
-  if is_sure and shop.is_still(asked_about, question(shop.job, left, right)) {
+  (title, detail) = question(shop.job, left, right)
+  is_sure =
+    await dialog.confirm(title, detail: detail, accept: "Part the corner", is_destructive: true)
+  if is_sure and shop.is_still((title, detail), question(shop.job, left, right)) {
     shop.part(left, right)
   }
 }
 
-fn question(job: Job, left: Int, right: Int) -> Text {
-  "Part {words.wall_title(job, left)} from {words.wall_title(job, right)}?"
+// The question's title, and its detail.
+fn question(job: Job, left: Int, right: Int) -> (Text, Text) {
+  var detail = "The match at this corner will no longer be kept. No leaf or card moves."
+  if parted(job, left, right) is some(after)
+      and face_warning.of_change(job, after) is some(warning) {
+    detail.add(" {warning}")
+  }
+
+  ("Part {words.wall_title(job, left)} from {words.wall_title(job, right)}?", detail)
+}
+
+fn parted(take job: Job, left: Int, right: Int) -> Job? {
+  job.part(left, right) catch _ { return none }
+  job
 }
 
 // Every other wall is listed, so that one that can't be joined comes with its reason.
@@ -93,7 +102,10 @@ pub view JoinDialog(id: Int) {
           "They'll be one set, which shares a run of leaves and is finished together. No leaf or card moves."
         }
       </p>
-      if joined(shop.job, id, @right) is some(job) { <MirrorWarning job={job} id={id}/> }
+      if joined(shop.job, id, @right) is some(job) {
+        <FaceWarning warning={face_warning.of_panels(shop.job, job)}/>
+        <MirrorWarning job={job} id={id}/>
+      }
       <footer>
         <button type="button" class="ghost" on.click={screen.close()}>"Cancel"</button>
         <button class="primary" disabled={@refusal is not none}>"Join"</button>

@@ -8,6 +8,7 @@ import ../rules/panel { Length, Place }
 import ../screen
 import ../shop
 import ../words { mm }
+import ./face_warning { FaceWarning }
 
 // `id` is none for a new wall.
 pub view DrawingDialog(id: Int?) {
@@ -21,6 +22,7 @@ pub view DrawingDialog(id: Int?) {
   var tolerance: Gap? = @start.layout.tolerance
   var matching = @start.layout.matching
   live draft = read_drawing(@widths, @height, @reveal_width, @tolerance, @matching)
+  live outcome = redrawn(shop.job, id, unicode.trim(@name), @draft)
   live title = if id is some(key) { "Drawing of wall {words.wall_mark(key)}" } else { "New wall" }
 
   fn is_current() -> Bool { shop.is_still(@opened_on, (@original?.name, @start)) }
@@ -57,6 +59,9 @@ pub view DrawingDialog(id: Int?) {
         </label>
       </div>
       <p class="alert" role="status">{forecast(shop.job, id, @draft)}</p>
+      if @outcome is some(job) {
+        <FaceWarning warning={face_warning.of_change(shop.job, job)}/>
+      }
       <footer>
         if id is some(key) and @original is some(wall) and not wall.panels.any(it => it.is_cut()) {
           <button
@@ -85,16 +90,22 @@ fn read_drawing(
   Drawing { layout, widths: try dimensions.parse(widths) }
 }
 
-// What saving would do.
+// The job once this is saved. It's none for a new wall, or a drawing that would be refused.
+fn redrawn(take job: Job, id: Int?, name: Str, draft: Drawing?) -> Job? {
+  job.redraw(try id, name, try draft) catch _ { return none }
+  job
+}
+
+// What saving would do to the wall itself.
 fn forecast(job: Job, id: Int?, draft: Drawing?) -> Text {
   wanted = draft
     else return "Give every size in whole millimeters, for up to {max_panels} panels. A reveal or a tolerance is at most 100."
   total = "With its reveals, that's {mm(wanted.width())}."
   key = id else return total
   before = job.walls.get(key) else return total
-  var redrawn = copy job
-  redrawn.redraw(key, before.name, wanted) catch refusal { return words.explain(refusal) }
-  after = redrawn.walls[key]
+  var changed = copy job
+  changed.redraw(key, before.name, wanted) catch refusal { return words.explain(refusal) }
+  after = changed.walls[key]
 
   var sentences: List<Text> = [total]
   if after.excess() is some(excess) {

@@ -6,6 +6,7 @@ import ../rules/repair { Inroad, Repair }
 import ../screen
 import ../shop
 import ../words { marks_in_brief, panel_mark }
+import ./face_warning { FaceWarning }
 import ./spread { Preview }
 import ./veneer_warning { VeneerWarning }
 
@@ -43,6 +44,9 @@ pub view RepairDialog(id: Int, damaged: Int?) {
           "No matching run is left. Add a flitch of the same species and slicing, or release another set's leaves."
         </p>
       </div>
+      if damaged is some(at) {
+        <FaceWarning warning={if_scrapped(scrap_warning(shop.job, Place { wall: id, at }))}/>
+      }
     }
     if @panel is some(it) and it.is_finished() {
       <p class="recall muted">
@@ -80,6 +84,7 @@ view Outcome(id: Int, plan: Repair) {
     <p>{reasons(shop.job, job, id).join(" ")}</p>
   </div>
   <VeneerWarning before={shop.job} after={job} id={id}/>
+  <FaceWarnings repaired={job} damaged={plan.damaged}/>
   for inroad in repair.inroads(shop.job, job, id) {
     <p class="alert warning">{inroad_warning(job, inroad)}</p>
   }
@@ -96,6 +101,29 @@ view Outcome(id: Int, plan: Repair) {
       </div>
     }
   </Preview>
+}
+
+// A repair may remake more than the damaged panel, so the two buttons can turn different ones.
+view FaceWarnings(repaired: Job, damaged: Place?) {
+  of_repair = face_warning.of_change(shop.job, repaired)
+  of_scrap = if damaged is some(place) { scrap_warning(shop.job, place) } else { of_repair }
+
+  if of_repair == of_scrap {
+    <FaceWarning warning={of_repair}/>
+  } else {
+    <FaceWarning warning={of_repair.map(text => "If you go ahead: {text}")}/>
+    <FaceWarning warning={if_scrapped(of_scrap)}/>
+  }
+}
+
+fn scrap_warning(job: Job, damaged: Place) -> Text? {
+  var scrapped = copy job
+  scrapped.scrap(damaged.wall, damaged.at) catch _ { return none }
+  face_warning.of_change(job, scrapped)
+}
+
+fn if_scrapped(warning: Text?) -> Text? {
+  warning.map(text => "If you scrap it and decide later: {text}")
 }
 
 view Changes(plan: Repair) {
