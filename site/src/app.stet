@@ -33,6 +33,18 @@ claim before shop.part(_, _) { dialog.confirm returned true }
 // Whatever saves has first looked for a newer job than the one that's shown.
 claim before Storage.set(_, _, _) { shop.is_up_to_date returned true }
 
+// A form or a question only saves once it has checked that what it was opened on is still there.
+// The presses that are let off are on the sheet or the board, which show the job as it is now.
+claim before shop.submit(_) { shop.is_still returned true }
+
+claim never uses shop.attempt except [
+  shop.submit,
+  shop.move,
+  shop.move_all,
+  shop.measure,
+  shop.ease,
+]
+
 type Shortcut = undo | redo
 
 const commands = [

@@ -146,37 +146,40 @@ pub fn ease(id: Int, way: Easing) {
   })
 }
 
-pub fn make_repair(id: Int, plan: Repair) -> Bool { attempt(it => plan.apply(edit it, id)) }
+// Makes the change that a form or a question asks for. A claim in app.stet says when it may.
+fn submit(make: pure fn(edit Job) fails Refusal) -> ignorable Bool { attempt(make) }
 
-pub fn scrap(place: Place) -> Bool { attempt(it => it.scrap(place.wall, place.at)) }
+pub fn make_repair(id: Int, plan: Repair) -> Bool { submit(it => plan.apply(edit it, id)) }
 
-pub fn assign(id: Int, chosen: Run) -> Bool { attempt(it => chosen.assign(edit it, id)) }
+pub fn scrap(place: Place) -> Bool { submit(it => it.scrap(place.wall, place.at)) }
 
-pub fn release(id: Int) -> Bool { attempt(it => run.release(edit it, id)) }
+pub fn assign(id: Int, chosen: Run) -> Bool { submit(it => chosen.assign(edit it, id)) }
+
+pub fn release(id: Int) -> Bool { submit(it => run.release(edit it, id)) }
 
 // Revises the wall that has this id, or adds one if there's none.
 pub fn draw(id: Int?, name: Str, wanted: Drawing) -> Bool {
-  key = id else return attempt(it => _ = it.add_wall(name, wanted))
-  attempt(it => it.redraw(key, name, wanted))
+  key = id else return submit(it => _ = it.add_wall(name, wanted))
+  submit(it => it.redraw(key, name, wanted))
 }
 
-pub fn remove_wall(id: Int) -> Bool { attempt(it => it.remove_wall(id)) }
+pub fn remove_wall(id: Int) -> Bool { submit(it => it.remove_wall(id)) }
 
-pub fn join(left: Int, right: Int) -> Bool { attempt(it => it.join(left, right)) }
+pub fn join(left: Int, right: Int) -> Bool { submit(it => it.join(left, right)) }
 
-pub fn part(left: Int, right: Int) { attempt(it => it.part(left, right)) }
+pub fn part(left: Int, right: Int) { submit(it => it.part(left, right)) }
 
 // Revises the flitch that has this id, or adds one if there's none.
 pub fn save_flitch(id: Int?, details: Flitch) -> Bool {
-  key = id else return attempt(it => _ = it.add_flitch(details))
-  attempt(it => it.revise_flitch(key, details))
+  key = id else return submit(it => _ = it.add_flitch(details))
+  submit(it => it.revise_flitch(key, details))
 }
 
-pub fn remove_flitch(id: Int) -> Bool { attempt(it => it.revise_flitch(id, none)) }
+pub fn remove_flitch(id: Int) -> Bool { submit(it => it.revise_flitch(id, none)) }
 
-pub fn discard(leaf: Leaf) { attempt(it => it.discard(leaf)) }
+pub fn discard(leaf: Leaf) { submit(it => it.discard(leaf)) }
 
-pub fn rename(name: Str) -> Bool { attempt(it => it.rename(name)) }
+pub fn rename(name: Str) -> Bool { submit(it => it.rename(name)) }
 
 // This isn't a change to the job but another in its place, so no rule compares the two.
 pub fn switch_to(other: Job) {

@@ -46,8 +46,7 @@ pub fn unmirrored(job: Job, id: Int) -> List<Int> {
 
 // The panels that a change turns over, while they stay in Measured and have a leaf.
 pub fn newly_turned(before: Job, after: Job) -> List<Place> {
-  before.walls
-    .keys()
+  before.walls.keys()
     .flat_map(wall => List.filled_by(before.walls[wall].panels.size, at => Place { wall, at }))
     .filter(place => {
       is_waiting(before, place)

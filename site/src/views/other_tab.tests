@@ -1,6 +1,7 @@
 // Forms that are left open while another tab changes the job, or replaces it.
 import json
 import test_tabs { BrowserTab, css, open_tab }
+import ../rules/drawing { Drawing }
 import ../rules/job { Job }
 import ../rules/panel { Leaf }
 import ../rules/run { Run }
@@ -61,4 +62,100 @@ test "a damage report scraps nothing in a job that another tab has opened since"
   office.click(each("Go ahead", "Scrap it and decide later"))
   expect stored(floor) == other and has_refused(office)
   expect column(floor, :installed) == "A1 A2 A3 A4" and column(floor, :finished) == "A5 A6 A7 A8"
+}
+
+// Mail alcove has leaves 21 to 23 and a gap, and is joined to Stair, so that every form can open.
+fn busy_job() -> Job {
+  var job = with_d_from(21)
+  job.scrap(3, 3)
+  job.join(3, job.add_wall("Stair", Drawing { widths: [600] }))
+  job
+}
+
+// Makes all these presses but the last, on Mail alcove's sheet, and returns the last.
+fn leave_open(tab: BrowserTab, job: Job, presses: Str) -> Text {
+  store(tab, job)
+  tab.reload()
+  open_wall(tab, "D · Mail alcove")
+  labels = presses.split_text(" > ").list()
+  for label in labels[..labels.size - 1] {
+    if label.contains(" · ") { open_wall(tab, label) } else { tab.click(label) }
+  }
+
+  labels[labels.size - 1]
+}
+
+const forms_for_a_set: List<Text> = [
+  "Change leaves… > Assign",
+  "Change leaves… > Release its leaves",
+  "Complete the run… > Go ahead",
+  "More for D1 > Report damage… > Go ahead",
+  "More for D1 > Report damage… > Scrap it and decide later",
+  "Edit drawing > Remove wall",
+]
+
+table Work    | is_on_the_set: Bool {
+  approval    | true
+  measurement | true
+  wall_name   | true
+  last_leaf   | true
+  corner      | true
+  other_wall  | true
+  other_cut   | false
+  other_run   | false
+  job_name    | false
+}
+
+fn Work.do(self, edit job: Job) {
+  match self {
+    :approval => job.move(3, 1, :approved)
+    :measurement => job.measure(3, 2618)
+    :wall_name => job.redraw(3, "Post room", job.walls[3].drawing())
+    :last_leaf => job.scrap(3, 2)
+    :corner => job.join(1, 3)
+    :other_wall => {
+      if job.joins.right_of(3) is none { job.join(3, 4) }
+      job.move(4, 0, :approved)
+    }
+    :other_cut => job.move(2, 4, :cut)
+    :other_run => Run { first: Leaf { flitch: 0, number: 12 } }.assign(edit job, 1)
+    :job_name => job.rename("Pier 9")
+  }
+}
+
+test "a form that acts on a set refuses after any work on that set, and after no other" {
+  set_time_limit(300s)
+  presses = each(forms_for_a_set)
+  var start = busy_job()
+  if presses.ends_with("Remove wall") { start.part(3, 4) }
+  tab = open_tab("/")
+  for work in Work.all {
+    button = leave_open(tab, start, presses)
+    var other = copy start
+    work.do(edit other)
+    store(tab, other)
+    tab.click(button)
+    expect (work, stored(tab) == other) == (work, work.is_on_the_set)
+    expect has_refused(tab) == work.is_on_the_set
+  }
+}
+
+const other_forms: List<Text> = [
+  "Edit drawing > Save",
+  "Part D from E > Part the corner",
+  "B · Elevator hall > Join its right end… > Join",
+  "Veneer > Edit C-31 > Save",
+  "Veneer > Edit C-31 > Remove flitch",
+  "Veneer > C-31 leaf 7, spare > Discard it",
+  "Job > Rename… > Save",
+  "Job > Start an empty job > Replace",
+]
+
+test "no form acts on a job that another tab has opened since, however like the last it is" {
+  set_time_limit(180s)
+  (office, floor) = (open_tab("/"), open_tab("/"))
+  button = leave_open(office, busy_job(), each(forms_for_a_set + other_forms))
+  open_file(floor, busy_job())
+  office.click(button)
+  expect stored(office) == busy_job() and has_refused(office)
 }
