@@ -18,11 +18,12 @@ import ./words
 
 const storage_key = "millwork"
 
-pub data Saved is Json { job: Job }
+// `opening` is drawn anew whenever a job is opened, since it may look just like the one before.
+pub data Saved is Json { job: Job, opening: Int = 0 }
 
 // `just_cut` has the panels that were cut by the step that led to this job. Comparing two versions
 // wouldn't tell, since a job that's opened comes with its panels already cut.
-data Version { job: Job, just_cut: List<Place> }
+data Version { saved: Saved, just_cut: List<Place> }
 
 var history = undo.History<Version>.new(max_steps: 100)
 var just_cut = List<Place>()
@@ -34,7 +35,8 @@ live earlier = storage.slot(storage_key, Saved { job: sample.lobby() })
 live store =
   storage.slot(storage_key, @earlier.value, area: :unsent, on.outside_change: forget_steps())
 
-pub live job = @store.value.job
+pub live current = @store.value
+pub live job = @current.job
 pub live cards = progress.cards(@job)
 pub live can_undo = @history.can_undo()
 pub live can_redo = @history.can_redo()
@@ -51,18 +53,18 @@ fn change(make: pure fn(edit Job) fails Refusal) {
   before = @store.change(saved => {
     var changed = copy saved.job
     make(edit changed)
-    Saved { job: keep(edit saved.job, changed) }
+    Saved { job: keep(edit saved.job, changed), opening: saved.opening }
   })
 
-  remember(before.job, progress.newly_cut(before.job, @job))
+  remember(before, progress.newly_cut(before.job, @job))
 }
 
 // Returns the job that was there. A claim in app.stet compares the two, for every change.
 fn keep(edit saved: Job, take changed: Job) -> Job { replace(edit saved, changed) }
 
-fn remember(take before: Job, take cut: List<Place>) {
-  if before == @job { return }
-  @history.record(Version { job: before, just_cut: @just_cut })
+fn remember(take before: Saved, take cut: List<Place>) {
+  if before.job == @job { return }
+  @history.record(Version { saved: before, just_cut: @just_cut })
   @just_cut = cut
 }
 
@@ -74,13 +76,24 @@ fn forget_steps() {
 // A press is meant for the job that's shown. If another tab has saved a newer one, this shows that,
 // and says so.
 fn is_up_to_date() -> Bool {
-  shown = copy @job
+  shown = copy @current
   @store.read_again()
-  is_still(shown, @job)
+  is_unchanged(shown, @current)
 }
 
-// Whether something is still as the person saw it. If it isn't, they're told.
-pub fn is_still<T: Equal>(seen: T, now: T) -> Bool {
+// Whether the job is the one that a form or a question was opened on, and the part that it's about
+// is as it was then.
+pub fn is_still<T: Equal>(opened_on: Saved, part_of: fn(Job) -> T) -> Bool {
+  is_unchanged((opened_on.opening, part_of(opened_on.job)), (@current.opening, part_of(@job)))
+}
+
+// The same, for a form that's about everything on a wall's set.
+pub fn is_set_still(opened_on: Saved, id: Int) -> Bool {
+  is_still(opened_on, it => it.set_of(id).map(member => (member, it.walls[member])))
+}
+
+// If they differ, the person is told.
+fn is_unchanged<T: Equal>(seen: T, now: T) -> Bool {
   if seen == now { return true }
   toasts.show(
     "Nothing was saved, since that has changed in another tab. Close any form, and start again.",
@@ -105,7 +118,7 @@ pub action step_back() {
 
   if not is_up_to_date() { return }
   if not @just_cut.is_empty() {
-    asked_about = copy @job
+    asked_about = copy @current
     marks = words.marks(@just_cut)
     is_sure = await dialog.confirm(
       "Undo the cutting of {marks}?",
@@ -113,21 +126,21 @@ pub action step_back() {
       accept: "Undo the cut",
       is_destructive: true,
     )
-    if not (is_sure and is_up_to_date() and is_still(asked_about, @job)) { return }
+    if not (is_sure and is_up_to_date() and is_unchanged(asked_about, @current)) { return }
   }
 
-  var version = Version { job: @job, just_cut: @just_cut }
+  var version = Version { saved: @current, just_cut: @just_cut }
   if @history.undo(edit version) { restore(version) }
 }
 
 pub fn step_forward() {
   if not is_up_to_date() { return }
-  var version = Version { job: @job, just_cut: @just_cut }
+  var version = Version { saved: @current, just_cut: @just_cut }
   if @history.redo(edit version) { restore(version) }
 }
 
 fn restore(version: Version) {
-  @store.set(Saved { job: version.job })
+  @store.set(version.saved)
   @just_cut = version.just_cut
 }
 
@@ -184,5 +197,6 @@ pub fn rename(name: Str) -> Bool { submit(it => it.rename(name)) }
 // This isn't a change to the job but another in its place, so no rule compares the two.
 pub fn switch_to(other: Job) {
   if not is_up_to_date() { return }
-  remember(@store.change(saved => replace(edit saved.job, other)), [])
+  opened = Saved { job: other, opening: Random.below(1 << 48) }
+  remember(@store.change(saved => replace(edit saved, opened)), [])
 }

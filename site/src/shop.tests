@@ -145,11 +145,12 @@ test "a form or a question acts only if what it was opened on hasn't changed" {
   open_wall(tab, "D · Mail alcove")
   for label in presses[..presses.size - 1] { tab.click(label) }
 
-  // A card that moves meanwhile is no reason to refuse.
+  // A card that moves meanwhile is no reason to refuse, unless the press would throw it away.
   var other = sample.lobby()
   other.move(3, 0, :approved)
-  is_overtaken = each(true, false)
-  if is_overtaken {
+  is_revised = each(true, false)
+  is_overtaken = is_revised or presses[presses.size - 1] is "Remove wall" | "Replace"
+  if is_revised {
     other.rename("Pier 9")
     other.redraw(3, "Stair", Drawing { widths: [900] })
     other.revise_flitch(2, Flitch { name: "M-5", leaf_count: 40, max_skip: 1 })

@@ -52,10 +52,11 @@ view Corner(left: Int, right: Int, children: view()) {
 action part(left: Int, right: Int) {
   skip if running
 
+  asked_about = copy shop.current
   (title, detail) = question(shop.job, left, right)
   is_sure =
     await dialog.confirm(title, detail: detail, accept: "Part the corner", is_destructive: true)
-  if is_sure and shop.is_still((title, detail), question(shop.job, left, right)) {
+  if is_sure and shop.is_still(asked_about, job => question(job, left, right)) {
     shop.part(left, right)
   }
 }
@@ -78,15 +79,22 @@ fn parted(take job: Job, left: Int, right: Int) -> Job? {
 
 // Every other wall is listed, so that one that can't be joined comes with its reason.
 pub view JoinDialog(id: Int) {
+  var opened_on = shop.current
   live others = shop.job.walls.keys().filter(other => other != id)
   var right =
     @others.first_where(other => obstacle(shop.job, id, other) is none) else @others.first() else id
 
   live refusal = obstacle(shop.job, id, @right)
 
+  // A join undoes no work, and its warnings follow the job, so only another job is a reason to
+  // refuse.
+  fn join() {
+    if shop.is_still(@opened_on, _ => true) and shop.join(id, @right) { screen.close() }
+  }
+
   <dialog.Dialog aria-label="Join two walls" on.close={screen.close()}>
     <h2>"Join {words.wall_title(shop.job, id)} to the next wall"</h2>
-    <form on.submit={if shop.join(id, @right) { screen.close() }}>
+    <form on.submit={join()}>
       <label>
         "Wall on its right"
         <select value={edit @right}>

@@ -4,7 +4,7 @@ import widgets/dialog
 import ../dimensions
 import ../rules/drawing { Drawing, Gap, Layout, Matching, max_panels }
 import ../rules/job { Job }
-import ../rules/panel { Length, Place }
+import ../rules/panel { Length, Panel, Place }
 import ../screen
 import ../shop
 import ../words { mm }
@@ -14,7 +14,7 @@ import ./face_warning { FaceWarning }
 pub view DrawingDialog(id: Int?) {
   live original = if id is some(key) { shop.job.walls.get(key) } else { none }
   live start = @original?.drawing() else Drawing { widths: [600, 600, 600, 600] }
-  var opened_on = (@original?.name, @start)
+  var opened_on = shop.current
   var name: Text = @original?.name else ""
   var widths = dimensions.write(@start.widths)
   var height: Length? = @start.layout.height
@@ -25,11 +25,11 @@ pub view DrawingDialog(id: Int?) {
   live outcome = redrawn(shop.job, id, unicode.trim(@name), @draft)
   live title = if id is some(key) { "Drawing of wall {words.wall_mark(key)}" } else { "New wall" }
 
-  fn is_current() -> Bool { shop.is_still(@opened_on, (@original?.name, @start)) }
-
   fn save() {
     wanted = @draft else return
-    if not is_current() or not shop.draw(id, unicode.trim(@name), wanted) { return }
+    losing = set_back(shop.job, @outcome, id)
+    if not shop.is_still(@opened_on, job => at_stake(job, id, losing)) { return }
+    if not shop.draw(id, unicode.trim(@name), wanted) { return }
     screen.choose_wall(id else shop.job.walls.keys().max() else 0)
     screen.close()
   }
@@ -67,7 +67,9 @@ pub view DrawingDialog(id: Int?) {
           <button
             type="button"
             class="ghost danger"
-            on.click={if is_current() and shop.remove_wall(key) { screen.close() }}
+            on.click={
+              if shop.is_set_still(@opened_on, key) and shop.remove_wall(key) { screen.close() }
+            }
           >
             "Remove wall"
           </button>
@@ -94,6 +96,19 @@ fn read_drawing(
 fn redrawn(take job: Job, id: Int?, name: Str, draft: Drawing?) -> Job? {
   job.redraw(try id, name, try draft) catch _ { return none }
   job
+}
+
+// The panels that a redraw removes, or sends back a stage.
+fn set_back(before: Job, after: Job?, id: Int?) -> List<Place> {
+  before.places(id else return []).filter(place => {
+    after is some(job) and job.panel(place)?.stage != before.panel(place)?.stage
+  })
+}
+
+// What saving would replace. Other cards may have moved since the form was opened, and will stay.
+fn at_stake(job: Job, id: Int?, losing: [Place]) -> (Text, Drawing, List<Panel?>)? {
+  wall = try job.walls.get(try id)
+  (wall.name, wall.drawing(), losing.map(place => job.panel(place)))
 }
 
 // What saving would do to the wall itself.

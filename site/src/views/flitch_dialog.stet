@@ -1,6 +1,8 @@
 import unicode
 import widgets/dialog
 import ../rules/flitch { Flitch, LeafCount, Skip, Slicing, Species }
+import ../rules/job { Job }
+import ../rules/stock
 import ../screen
 import ../shop
 
@@ -8,16 +10,14 @@ const blank = Flitch { name: "", leaf_count: 24, max_skip: 2 }
 
 // `id` is none for a new flitch.
 pub view FlitchDialog(id: Int?) {
-  live start = if id is some(key) { shop.job.flitches.get(key) else blank } else { blank }
+  live start = details_in(shop.job, id)
   live title = if id is none { "New flitch" } else { "Edit flitch" }
-  var opened_on = @start
+  var opened_on = shop.current
   var name = @start.name
   var species = @start.species
   var slicing = @start.slicing
   var leaf_count: LeafCount? = @start.leaf_count
   var max_skip: Skip? = @start.max_skip
-
-  fn is_current() -> Bool { shop.is_still(@opened_on, @start) }
 
   fn save() {
     details = Flitch {
@@ -28,7 +28,14 @@ pub view FlitchDialog(id: Int?) {
       max_skip: @max_skip else return,
     }
 
-    if is_current() and shop.save_flitch(id, details) { screen.close() }
+    is_current = shop.is_still(@opened_on, job => details_in(job, id))
+    if is_current and shop.save_flitch(id, details) { screen.close() }
+  }
+
+  // The record of its flawed leaves goes with it.
+  fn remove(key: Int) {
+    is_current = shop.is_still(@opened_on, job => (details_in(job, id), stock.of(job, key)))
+    if is_current and shop.remove_flitch(key) { screen.close() }
   }
 
   <dialog.AlertDialog aria-label={@title} on.close={screen.close()}>
@@ -56,13 +63,7 @@ pub view FlitchDialog(id: Int?) {
       </p>
       <footer>
         if id is some(key) {
-          <button
-            type="button"
-            class="ghost danger"
-            on.click={if is_current() and shop.remove_flitch(key) { screen.close() }}
-          >
-            "Remove flitch"
-          </button>
+          <button type="button" class="ghost danger" on.click={remove(key)}>"Remove flitch"</button>
         }
         <button type="button" class="ghost" on.click={screen.close()}>"Cancel"</button>
         <button class="primary">"Save"</button>
@@ -70,3 +71,5 @@ pub view FlitchDialog(id: Int?) {
     </form>
   </dialog.AlertDialog>
 }
+
+fn details_in(job: Job, id: Int?) -> Flitch { job.flitches.get(id else return blank) else blank }

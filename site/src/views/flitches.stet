@@ -31,14 +31,14 @@ view FlitchCard(id: Int, flitch: Flitch) {
     skip if running
 
     if stocked.place is some(place) { return screen.choose_wall(place.wall) }
-    asked_about = some(flitch)
+    asked_about = copy shop.current
     is_sure = await dialog.confirm(
       "Is leaf {stocked.leaf.number} flawed?",
       detail: "It will never be used, and runs will step over it.",
       accept: "Discard it",
       is_destructive: true,
     )
-    if is_sure and shop.is_still(asked_about, shop.job.flitches.get(id)) {
+    if is_sure and shop.is_still(asked_about, job => job.flitches.get(id)) {
       shop.discard(stocked.leaf)
     }
   }

@@ -45,14 +45,14 @@ fn download_unreadable() {
 action switch_to(other: Job) {
   skip if running
 
-  name = copy shop.job.name
+  asked_about = copy shop.current
   is_sure = await dialog.confirm(
-    "Replace {name}?",
+    "Replace {shop.job.name}?",
     detail: "This browser holds one job at a time. To keep this one, save it to a file first.",
     accept: "Replace",
     is_destructive: true,
   )
-  if is_sure and shop.is_still(name, shop.job.name) {
+  if is_sure and shop.is_still(asked_about, job => job) {
     shop.switch_to(other)
     screen.choose_wall(0)
   }
@@ -103,11 +103,11 @@ pub view OpenFileDialog() {
 }
 
 pub view RenameDialog() {
-  var opened_on = shop.job.name
+  var opened_on = shop.current
   var name = shop.job.name
 
   fn save() {
-    if not shop.is_still(@opened_on, shop.job.name) { return }
+    if not shop.is_still(@opened_on, job => job.name) { return }
     if shop.rename(unicode.trim(@name)) { screen.close() }
   }
 

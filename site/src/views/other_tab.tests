@@ -159,3 +159,56 @@ test "no form acts on a job that another tab has opened since, however like the 
   office.click(button)
   expect stored(office) == busy_job() and has_refused(office)
 }
+
+test "Undo in another tab counts as opening a job just if it brings back the one before" {
+  set_time_limit(180s)
+  (office, floor) = (open_tab("/"), open_tab("/"))
+  open_file(floor, with_d_from(21))
+  is_same_job = each(true, false)
+  if is_same_job { floor.click("Approve D1") }
+  report_damage(office, "A4")
+  floor.click("Undo")
+  office.click("Go ahead")
+  expect column(floor, :measured).contains("A4") == is_same_job
+  expect has_refused(office) == not is_same_job
+}
+
+test "a drawing isn't saved over an approval or a leaf that another tab has given since" {
+  set_time_limit(180s)
+  var approved = sample.lobby()
+  approved.move(3, 0, :approved)
+  (other, widths, is_lost) = each(
+    (approved, "640 + 3 x 650", true),
+    (approved, "3 x 650 + 640", false),
+    (with_d_from(21), "3 x 650", true),
+    (with_d_from(21), "4 x 640", false),
+  )
+  tab = open_tab("/")
+  button = leave_open(tab, sample.lobby(), "Edit drawing > Save")
+  tab.type(css("#widths"), widths)
+  store(tab, other)
+  tab.click(button)
+  expect (stored(tab) == other) == is_lost and has_refused(tab) == is_lost
+}
+
+test "a flitch isn't removed once another tab has found a flaw in it" {
+  set_time_limit(120s)
+  tab = open_tab("/")
+  button = leave_open(tab, sample.lobby(), "Veneer > Edit C-31 > Remove flitch")
+  var other = sample.lobby()
+  other.discard(Leaf { flitch: 2, number: 7 })
+  store(tab, other)
+  tab.click(button)
+  expect stored(tab) == other and has_refused(tab)
+}
+
+test "a corner isn't parted if that would now turn over panels that its question didn't name" {
+  set_time_limit(120s)
+  var job = with_d_from(21)
+  job.join(1, 3)
+  tab = open_tab("/")
+  button = leave_open(tab, job, "Part B from D > Part the corner")
+  store(tab, with_d_cleared(job))
+  tab.click(button)
+  expect stored(tab) == with_d_cleared(job) and has_refused(tab)
+}

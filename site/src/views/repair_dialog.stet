@@ -24,13 +24,15 @@ pub view RepairDialog(id: Int, damaged: Int?) {
   }
 
   live panel = panel_at(shop.job, id, damaged)
-  var reported_leaf = @panel?.leaf
+  var opened_on = shop.current
 
-  // If another tab deals with this damage first, going ahead here would scrap the replacement.
+  fn is_current() -> Bool { shop.is_set_still(@opened_on, id) }
+
+  // If another tab deals with this damage first, the plan here would be for its replacement.
   task close_if_overtaken {
-    run while @panel?.leaf != @reported_leaf
+    run while @panel?.leaf != panel_at(@opened_on.job, id, damaged)?.leaf
 
-    screen.close()
+    if not is_current() { screen.close() }
   }
 
   <dialog.Dialog class="roomy" aria-label={@title} on.close={screen.close()}>
@@ -57,12 +59,17 @@ pub view RepairDialog(id: Int, damaged: Int?) {
     <footer>
       <button class="ghost" autofocus on.click={screen.close()}>"Cancel"</button>
       if damaged is some(at) {
-        <button on.click={if shop.scrap(Place { wall: id, at }) { screen.close() }}>
+        <button
+          on.click={if is_current() and shop.scrap(Place { wall: id, at }) { screen.close() }}
+        >
           "Scrap it and decide later"
         </button>
       }
       if @plan is some(found) {
-        <button class="primary" on.click={if shop.make_repair(id, found) { screen.close() }}>
+        <button
+          class="primary"
+          on.click={if is_current() and shop.make_repair(id, found) { screen.close() }}
+        >
           "Go ahead"
         </button>
       }

@@ -81,7 +81,8 @@ test "two tabs can't both write off the same damage" {
   report_damage(office, "C1")
   report_damage(floor, "C1")
   floor.click("Go ahead")
-  expect text(office, ".outcome h3") == ""
+  expect text(office, ".outcome h3") == "" and text(office, ".toast").contains("another tab")
+  expect text(floor, ".toast") == ""
 }
 
 test "a remake isn't cleared for the saw by a tolerance that nobody approved" {

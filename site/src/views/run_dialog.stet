@@ -11,6 +11,7 @@ import ./spread { Preview }
 import ./veneer_warning { VeneerWarning }
 
 pub view RunDialog(id: Int) {
+  var opened_on = shop.current
   live set = matched_set.of(shop.job, id)
   live own_first = @set.taken().first()
   var flitch_id = @own_first?.flitch else first_with_room(shop.job, id)
@@ -20,6 +21,8 @@ pub view RunDialog(id: Int) {
 
   // Another flitch or spacing may rule out the run that was picked, and then the nearest stands in.
   live chosen = @offers.min_by(offer => (offer.run.first.number - @first).abs())?.run
+
+  fn is_current() -> Bool { shop.is_set_still(@opened_on, id) }
 
   <dialog.Dialog class="roomy" aria-label="Choose a run" on.close={screen.close()}>
     <h2>
@@ -66,14 +69,14 @@ pub view RunDialog(id: Int) {
     <footer>
       <button class="ghost" on.click={screen.close()}>"Cancel"</button>
       if @own_first is not none {
-        <button on.click={if shop.release(id) { screen.close() }}>
+        <button on.click={if is_current() and shop.release(id) { screen.close() }}>
           "Release its leaves"
         </button>
       }
       <button
         class="primary"
         disabled={@chosen is none}
-        on.click={if shop.assign(id, @chosen else return) { screen.close() }}
+        on.click={if is_current() and shop.assign(id, @chosen else return) { screen.close() }}
       >
         "Assign"
       </button>
