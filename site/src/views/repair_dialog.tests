@@ -215,3 +215,15 @@ test "a repair names the spare that it takes from another set's corner" {
   expect text(tab, "dialog .alert")
     == "Leaf 4 is a spare in the run of North and East. A2 and B1 will no longer have a spare near enough."
 }
+
+test "a repair names a panel whose last spare it takes from beyond the end of that run" {
+  set_time_limit(120s)
+  var job = sample.lobby()
+  is_flawed = each(true, false)
+  if is_flawed { job.discard(Leaf { flitch: 0, number: 15 }) }
+  tab = open_job(job)
+  report_damage(tab, "A6")
+  expect text(tab, ".changes li") == "A6 leaf 9 → 12 | A7 leaf 10 → 13 | A8 leaf 11 → 14"
+  expect text(tab, "dialog .alert")
+    == if is_flawed { "B1 will no longer have a spare near enough." } else { "" }
+}

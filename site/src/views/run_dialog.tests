@@ -180,3 +180,22 @@ test "a set's run names just the walls whose veneer it changes" {
   expect column(tab, :drawn) == "B1 B2 B3 B4 B5" and column(tab, :approved) == "D1 D2 D3 D4"
   expect assign(tab, "W-214, Walnut").contains("Elevator hall and Mail alcove will need approving")
 }
+
+test "a run names the panels of other sets that it leaves without a spare, and may still be taken" {
+  set_time_limit(120s)
+  tab = open_tab("/")
+  open_wall(tab, "D · Mail alcove")
+  tab.click("Assign leaves…")
+  for (leaves, warning) in [
+    ("21 to 24", "B5 will no longer have a spare near enough."),
+    ("22 to 25", ""),
+    ("12 to 15", "A8 and B1 will no longer have a spare near enough."),
+  ] {
+    tab.type("Leaves", leaves)
+    expect text(tab, "dialog .alert") == warning
+  }
+
+  tab.click("Assign")
+  open_wall(tab, "A · Reception")
+  expect text(tab, ".cover") == "There's a spare near enough for A1, A4 or A5."
+}
