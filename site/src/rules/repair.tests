@@ -4,6 +4,7 @@ import ./helpers {
   add_faced_wall, add_set_of, crowded, lay, leaf, leaves_along, panels_along, places_along, stocked,
 }
 import ./panel { Stage }
+import ./run
 
 // The new leaves, the neighbors that are remade, and those that only change leaves.
 fn outcome(job: Job, damaged: Int) -> (List<Int>, List<Int>, List<Int>)? {
@@ -241,32 +242,46 @@ fn has_cover(job: Job, panels: [Panel], at: Int) -> Bool {
   }
 }
 
+// What the sets of these walls have lost, wherever their spares lay.
+fn losses(before: Job, after: Job, ids: [Int]) -> List<Inroad> {
+  var expected = List<Inroad>()
+  for id in ids {
+    (panels, numbers) = (panels_along(before, id), helpers.numbers_along(before, id))
+    var inroad = Inroad { walls: before.set_of(id), leaves: [], uncovered: [] }
+    (some(low), some(high)) = (numbers.min(), numbers.max()) else continue
+    for number in low..high {
+      if before.is_spare(leaf(number)) and not after.is_spare(leaf(number)) {
+        inroad.leaves.push(leaf(number))
+      }
+    }
+
+    for at, place in places_along(before, id) {
+      if has_cover(before, panels, at) and not has_cover(after, panels, at) {
+        inroad.uncovered.push(place)
+      }
+    }
+
+    if not (inroad.leaves.is_empty() and inroad.uncovered.is_empty()) { expected.push(inroad) }
+  }
+
+  expected
+}
+
 test "a repair owns up to each spare and each panel's cover that it takes from another wall" {
   (before, ids) = woven(u64(each(0..1000)), each(5, 2))
   for damaged in places_along(before, 0) {
-    var after = copy before, expected = List<Inroad>()
+    var after = copy before
     plan = for_damage(before, damaged.wall, damaged.at) else for_gaps(before, 0) else continue
     plan.apply(edit after, 0)
-    for id in ids[1..] {
-      (panels, numbers) = (panels_along(before, id), helpers.numbers_along(before, id))
-      var inroad = Inroad { walls: before.set_of(id), leaves: [], uncovered: [] }
-      (some(low), some(high)) = (numbers.min(), numbers.max()) else continue
-      for number in low..high {
-        if before.is_spare(leaf(number)) and not after.is_spare(leaf(number)) {
-          inroad.leaves.push(leaf(number))
-        }
-      }
+    expect inroads(before, after, 0) == losses(before, after, ids[1..])
+  }
+}
 
-      for at, place in places_along(before, id) {
-        if has_cover(before, panels, at) and not has_cover(after, panels, at) {
-          inroad.uncovered.push(place)
-        }
-      }
-
-      if not inroad.leaves.is_empty() { expected.push(inroad) }
-    }
-
-    expect inroads(before, after, 0) == expected
+test "every run that's offered owns up to the cover that it takes from another wall" {
+  (before, ids) = woven(u64(each(0..300)), each(5, 2))
+  for offer in run.offers(before, 0, 0, none) + run.offers(before, 0, 0, 1) {
+    after = offer.run.tried(before, 0) else panic("it was offered")
+    expect inroads(before, after, 0) == losses(before, after, ids[1..])
   }
 }
 
