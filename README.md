@@ -61,7 +61,7 @@ These hold for the changes that there are today. A single step is one such as mo
 ## What's only tested
 
 - That a repair is the cheapest, and is found whenever there is one. The order in which costs rank is proved, but the search isn't. It's compared with trying every run on 1,000 generated jobs, which have three flitches and a set of up to six panels that may have lost several leaves. Each is tried as one wall and as several.
-- Which runs are offered, which leaves a run takes and holds back, which panels a spare covers, what a repair takes from other sets, and what the stock says of each leaf. These are tried on generated jobs too.
+- Which runs are offered, which leaves a run takes and holds back, which panels a spare covers, what a run or a repair takes from other sets, and what the stock says of each leaf. These are tried on generated jobs too.
 - That a run or a repair that's offered is then accepted, and sends no card back without cause.
 - That a drawing to fit is offered when there is one, and shares out the difference evenly.
 - That the pictures, the schedule and the cut list agree on each panel's face. They all ask the same proved rule, and the tests read them back against each other.
@@ -90,10 +90,11 @@ These hold for the changes that there are today. A single step is one such as mo
 - A redraw that would leave a corner's leaves too far apart is refused, and a joined wall can't be removed.
 - A finished set comes back whole for one remake. The rest of it returns to Cut, on every wall and even if it's installed, to be finished again with the remake. Those panels keep their leaves.
 - A spare is "nearby" if it's within its flitch's skip, which is how many leaves may be missing between neighbors. It also has to keep the order, so one from past the end of a run can't go in its middle.
-- The run and repair previews show the whole set. A repair opens on the damaged panel, or else on the first gap. Where a repair, a spare's cover or a warning of panels that turn over names more than 12 panels, they're given as stretches, such as C1 to C40.
+- The run and repair previews show the whole set. A repair opens on the damaged panel, or else on the first gap. Where a repair, a spare's cover or a warning of turned panels or lost spares names more than 12 panels, they're given as stretches, such as C1 to C40.
 - A run steps over flawed leaves, also to hold back a spare. None is offered that lies among another set's leaves.
 - A repair plans over the whole set, and remakes as few cut panels as it can. After that it prefers the same log, then the fewest uncut panels changing leaves, then the fewest skipped leaves. It may move the whole set to a flitch of the same species and slicing, but never takes another set's leaves.
-- A repair may take a spare from between another set's first and last leaves. The page first names each such leaf, that set's walls, and any of its panels that had a spare near enough and no longer will. Beside a gap in a run, a spare is near enough if the run could go on from it to the set's next leaf.
+- A repair may take a spare from between another set's first and last leaves. The page first names each such leaf, and that set's walls.
+- Before a run or a repair, the page names every panel of another set that has a spare near enough and no longer will, wherever that spare lies. The same runs and repairs are offered regardless. Beside a gap in a run, a spare is near enough if the run could go on from it to the set's next leaf.
 - A remake restarts at Measured, or at Approved if the wall no longer fits, or at Drawn if the reveal or tolerance has changed since it was cut.
 - A new measurement is always recorded. If it disagrees, panels in Measured go back to Approved. A wall that no longer fits is flagged, and may still be finished and installed.
 - Changing a wall's reveal, tolerance or match sends its uncut panels back to Drawn.

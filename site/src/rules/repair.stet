@@ -111,19 +111,23 @@ spec fn names_its_remakes(repair: Repair, job: Job, id: Int) -> Bool {
   }
 }
 
-// `leaves` are the spares that a repair takes from between another set's first and last leaves,
-// and `uncovered` has the panels of that set that had a spare near enough and no longer will.
+// `leaves` are the spares that are taken from between another set's first and last leaves.
+// `uncovered` has that set's panels that had a spare near enough, anywhere, and no longer will.
 pub data Inroad { key walls: List<Int>, leaves: List<Leaf>, uncovered: List<Place> }
 
-// What the other sets lose by a repair to the set of wall `id`, given the job before it and after.
+// What the other sets lose by a run or a repair for wall `id`'s, given the job before it and after.
 pub fn inroads(before: Job, after: Job, id: Int) -> List<Inroad> {
   taken = matched_set.of(after, id).taken().filter(leaf => before.is_spare(leaf))
+  flitch_id = taken.first()?.flitch else return []
+  flitch = before.flitches[flitch_id]
+  (spares_before, spares_after) = (spares_in(before, flitch_id), spares_in(after, flitch_id))
   var found = List<Inroad>()
   for other in matched_set.all(before) {
+    if other.walls.has(id) or other.taken().first()?.flitch != flitch_id { continue }
     leaves = taken.filter(leaf => other.surrounds(leaf))
-    if other.walls.has(id) or leaves.is_empty() { continue }
-    still_covered = covered(after, other)
-    uncovered = covered(before, other).filter(place => not still_covered.has(place))
+    still_covered = covered_by(spares_after, other, flitch)
+    uncovered = covered_by(spares_before, other, flitch).filter(it => not still_covered.has(it))
+    if leaves.is_empty() and uncovered.is_empty() { continue }
     found.push(Inroad { walls: other.walls, leaves, uncovered })
   }
 
@@ -134,7 +138,14 @@ pub fn inroads(before: Job, after: Job, id: Int) -> List<Inroad> {
 pub fn covered(job: Job, set: MatchedSet) -> List<Place> {
   flitch_id = set.taken().first()?.flitch else return []
   flitch = job.flitches.get(flitch_id) else return []
-  spares = flitch.leaves(flitch_id).filter(leaf => job.is_spare(leaf))
+  covered_by(spares_in(job, flitch_id), set, flitch)
+}
+
+fn spares_in(job: Job, flitch_id: Int) -> List<Leaf> {
+  job.flitches[flitch_id].leaves(flitch_id).filter(leaf => job.is_spare(leaf))
+}
+
+fn covered_by(spares: [Leaf], set: MatchedSet, flitch: Flitch) -> List<Place> {
   var places = List<Place>()
   for at, place in set.places {
     (left, to_left) = nearest_leaf(set.panels, at, -1)

@@ -2,11 +2,12 @@
 import widgets/dialog
 import ../rules/job { Job }
 import ../rules/panel { Panel, Place }
-import ../rules/repair { Inroad, Repair }
+import ../rules/repair { Repair }
 import ../screen
 import ../shop
 import ../words { marks_in_brief, panel_mark }
 import ./face_warning { FaceWarning }
+import ./spare_warning { SpareWarning }
 import ./spread { Preview }
 import ./veneer_warning { VeneerWarning }
 
@@ -92,9 +93,7 @@ view Outcome(id: Int, plan: Repair) {
   </div>
   <VeneerWarning before={shop.job} after={job} id={id}/>
   <FaceWarnings repaired={job} damaged={plan.damaged}/>
-  for inroad in repair.inroads(shop.job, job, id) {
-    <p class="alert warning">{inroad_warning(job, inroad)}</p>
-  }
+  <SpareWarning before={shop.job} after={job} id={id}/>
   <Preview job={job} focus={focus(shop.job, id, plan)}>
     view over(place) {
       if shop.job.panel(place)?.leaf == plan.leaves.get(place) { return }
@@ -184,19 +183,4 @@ fn reasons(before: Job, after: Job, id: Int) -> List<Text> {
   }
 
   sentences
-}
-
-fn inroad_warning(job: Job, inroad: Inroad) -> Text {
-  numbers = words.series(inroad.leaves.map(leaf => "{leaf.number}"))
-  spares = if inroad.leaves.size == 1 {
-    "Leaf {numbers} is a spare"
-  } else {
-    "Leaves {numbers} are spares"
-  }
-
-  names = words.wall_names(job, inroad.walls)
-  run = if inroad.walls.size == 1 { "{names}'s run" } else { "the run of {names}" }
-  taken = "{spares} in {run}."
-  if inroad.uncovered.is_empty() { return taken }
-  "{taken} {marks_in_brief(inroad.uncovered)} will no longer have a spare near enough."
 }

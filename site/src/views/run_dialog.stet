@@ -7,6 +7,7 @@ import ../rules/run
 import ../screen
 import ../shop
 import ../words
+import ./spare_warning { SpareWarning }
 import ./spread { Preview }
 import ./veneer_warning { VeneerWarning }
 
@@ -60,6 +61,7 @@ pub view RunDialog(id: Int) {
     </div>
     if @chosen?.tried(shop.job, id) is some(job) {
       <VeneerWarning before={shop.job} after={job} id={id}/>
+      <SpareWarning before={shop.job} after={job} id={id}/>
       <Preview job={job} focus={Place { wall: id, at: 0 }}/>
     } else {
       <p class="alert warning">
