@@ -1,3 +1,4 @@
+import csv
 import ./rules/flitch { Flitch }
 import ./rules/helpers
 import ./rules/repair
@@ -41,4 +42,32 @@ test "a book match alternates along the longest set, however many corners it has
     face = if number % 2 == 1 { "As sliced" } else { "Turned over" }
     expect sheet.contains("W-1,{number},{face}")
   }
+}
+
+// The cut list's rows below its heading, as a spreadsheet would read them.
+fn rows(job: Job) -> List<List<Text>> { csv.rows(as_csv(job), ',')[1..] }
+
+test "wall E's marks are as they are on its cards" {
+  var job = sample.lobby()
+  helpers.add_faced_wall(edit job, [21, 22, 23, 24], :measured)
+  expect rows(job).map(row => row[0]) == ["C5", "C6", "C7", "E1", "E2", "E3", "E4"]
+}
+
+// The cell that a wall of this name gets, which has to be the same as a flitch's.
+fn cell_for(name: Str) -> Text {
+  var job = helpers.stocked(1, 0)
+  id = helpers.add_faced_wall(edit job, [1], :measured)
+  job.redraw(id, name, job.walls[id].drawing())
+  job.revise_flitch(0, Flitch { ..job.flitches[0], name })
+  row = rows(job)[0]
+  expect row[1] == row[4]
+  row[1]
+}
+
+test "a name that reads as a date by its month has a ' before it" {
+  for name in ["Mar-12", "OCT-14", "12-Mar", "MAR12", "Sept 4", "3-14", "May 3"] {
+    expect cell_for(name) == "'{name}"
+  }
+
+  for name in ["O-88", "March", "Marble-12"] { expect cell_for(name) == name }
 }
