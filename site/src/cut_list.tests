@@ -71,3 +71,45 @@ test "a name that reads as a date by its month has a ' before it" {
 
   for name in ["O-88", "March", "Marble-12"] { expect cell_for(name) == name }
 }
+
+test "no mark has a ', whatever its wall's letters spell" {
+  var job = helpers.stocked(12, 0)
+  last = 9_000
+  for id in 0..last {
+    // These are the walls with one or two letters, and MAR and its neighbors.
+    if id < 702 or words.wall_mark(id).starts_with("MA") {
+      helpers.add_faced_wall(edit job, [1, 2], :measured)
+      expect rows(job).map(row => row[0]) == [0, 1].map(at => words.panel_mark(id, at))
+    } else {
+      _ = helpers.add_bare_wall(edit job, 1)
+    }
+
+    job.remove_wall(id)
+  }
+}
+
+const month_names = "January Jan February Feb March Mar April Apr May June Jun July Jul August Aug September Sept Sep October Oct November Nov December Dec"
+
+test "any month and number have a ', in either order, and nothing longer or shorter does" {
+  month = each(month_names.words().list())
+  for word in [Text(month), month.upper_ascii(), month.lower_ascii()] {
+    for between in [" ", "-", "/", ""] {
+      for number in ["4", "07", "2027"] {
+        for name in ["{word}{between}{number}", "{number}{between}{word}"] {
+          expect cell_for(name) == "'{name}"
+        }
+      }
+
+      near_misses = [
+        "{word}{between}",
+        "{word}x{between}4",
+        "{word}{between}4 West",
+        "West {word}{between}4",
+        "{word[..2]}{between}4",
+        "{word}{between}{between}_4",
+        "4{between}{word}{between}4",
+      ]
+      for name in near_misses { expect cell_for(name) == name }
+    }
+  }
+}
