@@ -106,7 +106,7 @@ These hold for the changes that there are today. A single step is one such as mo
 - Panels are added and removed at the right end. A cut panel can't be resized, rematched or removed, and nor can its wall be removed. A finished set can't gain a panel.
 - If the step being undone cut any panels, Undo asks first, by button or keyboard, and names them. Other steps, such as opening a job that has cut panels, don't ask, and nor does Redo.
 - The job outlasts a crash of the browser. If it can't be read, the page says so and opens the sample. It warns that the next change replaces that job, and offers it as a file, exactly as it was stored. Once that's mended, it opens like any job's file.
-- On the cut list, a name that a spreadsheet would take for a number or a date has a ' before it.
+- On the cut list, a wall's or flitch's name has a ' before it if a spreadsheet would change it as a number, like 007 or 3-14, or run it as a formula. So does one that's just a whole number and an English month, in either order and any capitals. The month may be whole, its first three letters or "Sept", with a space, a hyphen, a slash or nothing between them. Other names that a spreadsheet may take for dates, such as "3 May 2027" or "Okt-14", get none. A panel's mark never has one.
 - Tabs of one browser share the job. A change in one clears Undo in the others. A press in a tab that has fallen behind only brings it up to date.
 - A form or a question that was left open saves nothing, and says why, if another tab has opened a job since. That goes for one that looks just the same, and for an Undo or Redo of opening one. Renaming the job isn't opening another.
 - Nor does it save over another tab's work. A run, a release, a repair, a scrapping and "Remove wall" are refused after any change to a wall or corner of their set, and go through after a change to another set. A damage report closes if its panel's leaf has changed.

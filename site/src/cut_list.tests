@@ -35,8 +35,7 @@ test "a book match alternates along the longest set, however many corners it has
   numbers = List.filled_by(300, at => at + 1)
   helpers.add_set_of(edit job, helpers.run(numbers), each(3, 39), :measured)
 
-  // A row is in quotes if its mark, such as E1, could be taken for a number.
-  sheet = as_csv(job).replace(`"`, "")
+  sheet = as_csv(job)
   expect sheet.lines().size == 301
   for number in numbers {
     face = if number % 2 == 1 { "As sliced" } else { "Turned over" }
@@ -74,8 +73,7 @@ test "a name that reads as a date by its month has a ' before it" {
 
 test "no mark has a ', whatever its wall's letters spell" {
   var job = helpers.stocked(12, 0)
-  last = 9_000
-  for id in 0..last {
+  for id in 0..9_000 {
     // These are the walls with one or two letters, and MAR and its neighbors.
     if id < 702 or words.wall_mark(id).starts_with("MA") {
       helpers.add_faced_wall(edit job, [1, 2], :measured)
