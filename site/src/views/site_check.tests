@@ -1,4 +1,4 @@
-import test_tabs { css, open_tab }
+import test_tabs { BrowserTab, css, open_tab }
 import ./reading { column, marks_to_cut, open_wall, text }
 
 with test_tabs
@@ -75,4 +75,36 @@ test "redrawing to fit keeps the wall's name" {
   open_wall(tab, "B · Elevator hall")
   tab.click("Redraw evenly")
   expect text(tab, ".wall-sheet h2") == "Elevator hall"
+}
+
+// Mail alcove is open, with these widths and this measurement.
+fn open_misfit(widths: Str, measured: Str) -> BrowserTab {
+  tab = open_tab("/")
+  open_wall(tab, "D · Mail alcove")
+  tab.click("Edit drawing")
+  tab.type(css("#widths"), widths)
+  tab.click("Save")
+  tab.type("Measured width (mm)", measured)
+  tab.click("Record")
+  tab
+}
+
+test "redrawing evenly leaves a narrow panel alone" {
+  set_time_limit(120s)
+  (widths, measured, expected) = each(
+    ("2 x 900 + 25", "1757", "860 | 860 | 25"),
+    ("20 + 4 x 900 + 20", "3550", "20 | 870 | 870 | 870 | 870 | 20"),
+  )
+  tab = open_misfit(widths, measured)
+  expect text(tab, ".remedies button") == "Redraw evenly"
+  tab.click("Redraw evenly")
+  expect text(tab, ".widths span") == expected
+}
+
+test "an uncut wall that can't be redrawn to fit is sent to its drawing" {
+  set_time_limit(120s)
+  tab = open_misfit("4 x 650", "10")
+  expect text(tab, ".remedies button") == ""
+  expect text(tab, "#site-check .muted")
+    == "That's too much to share among the uncut panels. Edit the drawing, or measure again."
 }
