@@ -63,7 +63,7 @@ These hold for the changes that there are today. A single step is one such as mo
 - That a repair is the cheapest, and is found whenever there is one. The order in which costs rank is proved, but the search isn't. It's compared with trying every run on 1,000 generated jobs, which have three flitches and a set of up to six panels that may have lost several leaves. Each is tried as one wall and as several.
 - Which runs are offered, which leaves a run takes and holds back, which panels a spare covers, what a run or a repair takes from other sets, and what the stock says of each leaf. These are tried on generated jobs too.
 - That a run or a repair that's offered is then accepted, and sends no card back without cause.
-- That a drawing to fit is offered when there is one, and shares out the difference evenly.
+- That a drawing to fit is offered whenever some of the uncut panels can share the difference evenly, and that as many share it as can.
 - That the pictures, the schedule and the cut list agree on each panel's face. They all ask the same proved rule, and the tests read them back against each other.
 - That each form shows its warning of panels that turn over and corners that stop mirroring. On generated jobs, what it named is compared with what the press then did.
 - That walls which an earlier build cut open facing as they were cut.
@@ -97,6 +97,7 @@ These hold for the changes that there are today. A single step is one such as mo
 - Before a run or a repair, the page names every panel of another set that has a spare near enough and no longer will, wherever that spare lies. The same runs and repairs are offered regardless. Beside a gap in a run, a spare is near enough if the run could go on from it to the set's next leaf.
 - A remake restarts at Measured, or at Approved if the wall no longer fits, or at Drawn if the reveal or tolerance has changed since it was cut.
 - A new measurement is always recorded. If it disagrees, panels in Measured go back to Approved. A wall that no longer fits is flagged, and may still be finished and installed.
+- "Redraw evenly" shares a misfit among the uncut panels, and leaves alone any that its share would use up. "Redraw the ends" isn't offered if it would use one up. If neither can be offered on a wall with uncut panels, the page advises editing the drawing.
 - Changing a wall's reveal, tolerance or match sends its uncut panels back to Drawn.
 - The page warns before a run or a repair changes a wall's veneer, and only that wall goes back to Drawn. In a job from before walls remembered theirs, a wall without leaves counts as never having had any.
 - A card says "Wall not approved" if all that holds it is another panel in Drawn. Panels that are already cut stay as they are.

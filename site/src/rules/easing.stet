@@ -5,7 +5,7 @@ import ./wall { Wall }
 
 pub type Easing = evenly | at_ends
 
-// Only uncut panels can change. Returns none if there are none to, or if one would vanish.
+// Only uncut panels can change. Returns none if they can't take up the difference.
 pub fn eased(wall: Wall, easing: Easing) -> Drawing? {
   claim if result is some(new) { new.layout == wall.layout and fills_exactly(new, wall) }
   claim if result is some(new) {
@@ -24,7 +24,7 @@ pub fn eased(wall: Wall, easing: Easing) -> Drawing? {
 
   Drawing {
     layout: wall.layout,
-    widths: try trimmed(wall.drawing().widths, positions, try wall.excess()),
+    widths: try trimmed(wall.drawing().widths, positions, try wall.excess(), easing),
   }
 }
 
@@ -39,19 +39,26 @@ spec fn may_ease(wall: Wall, at: Int, easing: Easing) -> Bool {
     and not (easing == :at_ends and 0 < at < wall.panels.size - 1)
 }
 
-fn trimmed(widths: [Length], positions: [Int], excess: Int) -> List<Length>? {
+// Easing evenly starts again without any panel that its share would use up.
+fn trimmed(widths: [Length], positions: [Int], excess: Int, easing: Easing) -> List<Length>? {
   // Not a millimeter is lost to rounding.
   claim if result is some(new) { total(new) == total(widths) - excess }
   claim if result is some(new) { differ_only_at(positions, widths, new) }
 
   if positions.is_empty() { return none }
+
+  // allow(repeated-copy): A wall has at most max_panels.
   var new: List<Length> = widths, left = excess
   for done, at in positions {
     invariant total(new) - left == total(widths) - excess
     invariant done < positions.size or left == 0
 
     share = left / (positions.size - done)
-    new[at] = try Length.of(new[at] - share)
+    new[at] = Length.of(new[at] - share) else {
+      if easing == :at_ends { return none }
+      return trimmed(widths, positions.filter(other => other != at), excess, easing)
+    }
+
     left -= share
   }
 

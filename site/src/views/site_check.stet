@@ -52,7 +52,11 @@ view Remedies(id: Int, wall: Wall) {
 
   if @choices.is_empty() {
     <p class="muted">
-      "No uncut panel can take that up. Measure again, change the reveal, or remake a panel."
+      if wall.panels.all(panel => panel.is_cut()) {
+        "No uncut panel can take that up. Measure again, change the reveal, or remake a panel."
+      } else {
+        "That's too much to share among the uncut panels. Edit the drawing, or measure again."
+      }
     </p>
   } else {
     <div class="remedies" role="group" aria-label="Redraw to fit">
