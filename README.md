@@ -46,6 +46,8 @@ These hold for the changes that there are today. A single step is one such as mo
 - **A repair scraps just the panels that its plan names,** besides the damaged one, if it's made on the job that it was planned for.
 - **The panels that are cleared for the saw are those that may be cut now,** and none is left out.
 - **A corner is found not to mirror** if its two panels are book-matched and face the same way, and never otherwise.
+- **Only five kinds of change can turn a panel over:** saving a drawing, a join, a parting, a repair and a scrapping. Moving cards, measuring, redrawing to fit, assigning or releasing a run, removing a wall and changing a flitch never do.
+- **The panels that are found to turn over are just those that do,** among those that have a leaf and are in Measured both before a change and after it. So none is missed that's cleared for the saw and stays so. The corners that are found to be spoiled are just those that then fail to mirror, and didn't before. That the page shows them first is only tested.
 - **A drawing that's offered to fit a wall fills its measured width exactly.** It leaves the cut panels alone, and the middle ones too if only the ends are redrawn.
 
 ### Where the proofs stop

@@ -152,12 +152,7 @@ pub fn move_all(id: Int, positions: [Int], to: Stage) {
 
 pub fn measure(id: Int, width: Length) { attempt(it => it.measure(id, width)) }
 
-pub fn ease(id: Int, way: Easing) {
-  attempt(it => {
-    wall = copy (it.walls.get(id) else fail Refusal.gone)
-    if easing.eased(wall, way) is some(drawing) { it.redraw(id, wall.name, drawing) }
-  })
-}
+pub fn ease(id: Int, way: Easing) { attempt(it => easing.ease(edit it, id, way)) }
 
 // Makes the change that a form or a question asks for. A claim in app.stet says when it may.
 fn submit(make: pure fn(edit Job) fails Refusal) -> ignorable Bool { attempt(make) }

@@ -2,6 +2,7 @@
 import ./effects
 import ./job { Job, may_follow }
 import ./panel { Place }
+import ./progress { is_for_the_saw }
 import ./wall { Wall }
 
 part proofs/book_match
@@ -46,13 +47,51 @@ pub fn unmirrored(job: Job, id: Int) -> List<Int> {
 
 // The panels that a change turns over, while they stay in Measured and have a leaf.
 pub fn newly_turned(before: Job, after: Job) -> List<Place> {
-  before.walls.keys()
-    .flat_map(wall => List.filled_by(before.walls[wall].panels.size, at => Place { wall, at }))
-    .filter(place => {
-      is_waiting(before, place)
-        and is_waiting(after, place)
-        and is_flipped(before, place) != is_flipped(after, place)
-    })
+  claim every place: Place {
+    result.has(place)
+      == (before.panel(place) is some(was)
+        and after.panel(place) is some(now)
+        and (was.stage, now.stage) == (:measured, :measured)
+        and was.leaf is not none
+        and now.leaf is not none
+        and is_flipped(before, place) != is_flipped(after, place))
+  }
+
+  // No panel is on two cut lists with two faces, unless it's named.
+  claim every place: Place {
+    if is_for_the_saw(before, place.wall, place.at)
+        and is_for_the_saw(after, place.wall, place.at) {
+      result.has(place) or is_flipped(before, place) == is_flipped(after, place)
+    }
+  }
+
+  all_places(before).filter(place => {
+    is_waiting(before, place)
+      and is_waiting(after, place)
+      and is_flipped(before, place) != is_flipped(after, place)
+  })
+}
+
+fn all_places(job: Job) -> List<Place> {
+  claim every place: Place { result.has(place) == (job.panel(place) is not none) }
+
+  var places = List<Place>()
+  for id, wall in job.walls {
+    invariant every place: Place {
+      places.has(place) == (job.panel(place) is not none and not _rest.has(place.wall))
+    }
+
+    spec earlier = places
+    for at in 0..wall.panels.size {
+      invariant every place: Place {
+        places.has(place) == (earlier.has(place) or (place.wall == id and 0 <= place.at < at))
+      }
+
+      places.push(Place { wall: id, at })
+    }
+  }
+
+  places
 }
 
 fn is_waiting(job: Job, place: Place) -> Bool {
@@ -61,11 +100,17 @@ fn is_waiting(job: Job, place: Place) -> Bool {
 
 // The walls whose left corner fails to mirror after a change, and didn't before it.
 pub fn newly_unmirrored(before: Job, after: Job) -> List<Int> {
+  claim every id: Int {
+    result.has(id) == (starts_unmirrored(after, id) and not starts_unmirrored(before, id))
+  }
+
   known = all_unmirrored(before)
   all_unmirrored(after).filter(id => not known.has(id))
 }
 
 fn all_unmirrored(job: Job) -> List<Int> {
+  claim every id: Int { result.has(id) == starts_unmirrored(job, id) }
+
   job.joins.chains.flat_map(chain => unmirrored(job, chain[0]))
 }
 
@@ -102,6 +147,12 @@ spec fn fails_to_mirror(job: Job, left: Int, right: Int) -> Bool {
       == is_flipped(job, Place { wall: right, at: 0 })
 }
 
+spec fn starts_unmirrored(job: Job, id: Int) -> Bool {
+  any chain in job.joins.chains {
+    any at in 1..chain.size { chain[at] == id and fails_to_mirror(job, chain[at - 1], id) }
+  }
+}
+
 pub proof fn a_wall_keeps_its_match(job: Job, wall: Int, at: Int) {
   require job.walls.has(wall) and 0 <= at < job.walls[wall].panels.size
 
@@ -129,4 +180,26 @@ pub proof fn a_book_match_runs_on(job: Job, left: Int, right: Int) {
 pub proof fn a_cut_panel_keeps_its_face(before: Job, after: Job, place: Place) {
   require may_follow(before, after) and after.is_cut_at(place)
   claim is_flipped(after, place) == is_flipped(before, place)
+}
+
+// No corner changes, and no wall gains or loses a panel, changes its match or loses its last cut.
+pub spec fn keeps_what_faces_go_by(before: Job, after: Job) -> Bool {
+  identical(after.joins, before.joins) and every id, was in before.walls {
+    if after.walls.get(id) is some(now) {
+      now.panels.size == was.panels.size
+        and now.layout.matching == was.layout.matching
+        and if was.has_cut_panel() { now.has_cut_panel() }
+    }
+  }
+}
+
+pub proof fn nothing_else_turns_a_panel(before: Job, after: Job, place: Place) {
+  require may_follow(before, after), keeps_what_faces_go_by(before, after)
+  require before.walls.has(place.wall), after.walls.has(place.wall)
+  claim is_flipped(after, place) == is_flipped(before, place)
+
+  set = before.set_of(place.wall)
+  if set.find(place.wall) is some(position) {
+    a_kept_row_ends_alike(before, after, place.wall, position)
+  }
 }

@@ -1,9 +1,20 @@
 // Redraws a wall to the width that was measured, by sharing out the difference.
+import ./book_match { keeps_what_faces_go_by }
 import ./drawing { Drawing }
+import ./job { Job, may_follow }
 import ./panel { Length }
+import ./refusal { Refusal }
 import ./wall { Wall }
 
 pub type Easing = evenly | at_ends
+
+// This is the one redraw that has no form to warn in, so it mustn't turn a panel over.
+pub fn ease(edit job: Job, id: Int, easing: Easing) {
+  claim may_follow(old job, job) and keeps_what_faces_go_by(old job, job)
+
+  wall = copy (job.walls.get(id) else fail Refusal.gone)
+  if eased(wall, easing) is some(drawing) { job.redraw(id, wall.name, drawing) }
+}
 
 // Only uncut panels can change. Returns none if they can't take up the difference.
 pub fn eased(wall: Wall, easing: Easing) -> Drawing? {

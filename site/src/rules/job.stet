@@ -1,7 +1,7 @@
 // A job is its walls and the veneer that they share. The rules that span walls are kept here.
 import json { Json }
 import unicode
-import ./book_match { starts_turned, stays_as_cut }
+import ./book_match { keeps_what_faces_go_by, starts_turned, stays_as_cut }
 import ./corner {
   are_all_walls, are_matched, check_corner, comes_before, has_close_corners, has_same_leaves,
   is_matched, meets_closely, precedes,
@@ -52,6 +52,10 @@ pub type Job {
   claim every method { never_reuses_an_id(old self, self) }
   claim every method { never_repeats_a_log(old self, self) }
   claim every method { changes_one_set_at_most(old self, self) }
+  // Only these can turn a panel over, so only they have to be warned of.
+  claim every method except [redraw, join, part, reface, scrap] {
+    keeps_what_faces_go_by(old self, self)
+  }
   // Each of these three claims just which leaves it spends.
   claim every method except [discard, reface, scrap] { spends_nothing(old self, self) }
 

@@ -1,4 +1,5 @@
 // Where each panel of a job has got to.
+import ./book_match { keeps_what_faces_go_by }
 import ./effects { changes_only_set, changes_only_wall, spends_nothing }
 import ./job { Job, all_move_to, is_set_faced, may_follow, may_move_in_set, one_more_move }
 import ./panel { Panel, Place, Stage }
@@ -65,7 +66,7 @@ pub fn next_step(job: Job, id: Int) -> NextStep {
 
 // Moves several panels of one wall. None of them gets further than one move could take it.
 pub fn move_all(edit job: Job, id: Int, positions: [Int], to: Stage) {
-  claim may_follow(old job, job)
+  claim may_follow(old job, job) and keeps_what_faces_go_by(old job, job)
   claim changes_only_set(old job, job, id) and spends_nothing(old job, job)
   claim to == :finished or changes_only_wall(old job, job, id)
   claim if succeeds {
@@ -121,7 +122,7 @@ pub fn cleared(job: Job) -> List<Card> {
   cards(job).filter(card => card.panel.stage == :measured and card.hold is none)
 }
 
-spec fn is_for_the_saw(job: Job, id: Int, at: Int) -> Bool {
+pub spec fn is_for_the_saw(job: Job, id: Int, at: Int) -> Bool {
   may_move_in_set(job, id, at, :cut) and not job.walls[id].panels[at].is_cut()
 }
 

@@ -1,4 +1,5 @@
 // Lays a run of consecutive leaves along a set, around its corners.
+import ./book_match { keeps_what_faces_go_by }
 import ./effects { changes_only_set, spends_nothing }
 import ./job { Job, may_follow }
 import ./matched_set
@@ -35,6 +36,7 @@ pub fn Run.facing(self, job: Job, id: Int) -> Facing {
 pub fn Run.assign(self, edit job: Job, id: Int) {
   claim may_follow(old job, job)
   claim changes_only_set(old job, job, id) and spends_nothing(old job, job)
+  claim keeps_what_faces_go_by(old job, job)
   claim if succeeds { effects.is_faced_as(job, id, @facing(old job, id)) }
 
   check_nothing_is_cut(job, id)
@@ -45,6 +47,7 @@ pub fn Run.assign(self, edit job: Job, id: Int) {
 pub fn release(edit job: Job, id: Int) {
   claim may_follow(old job, job)
   claim changes_only_set(old job, job, id) and spends_nothing(old job, job)
+  claim keeps_what_faces_go_by(old job, job)
   claim if succeeds {
     every member in job.set_of(id) {
       every panel in job.walls[member].panels { panel.leaf is none }

@@ -29,3 +29,13 @@ proof fn the_same_row_ends_alike(a: Map<Int, Wall>, b: Map<Int, Wall>, row: [Int
 
   if row.size > 0 { the_same_row_ends_alike(a, b, row[..row.size - 1]) }
 }
+
+proof fn a_kept_row_ends_alike(before: Job, after: Job, id: Int, count: Int) {
+  require job.never_turns_a_cut_panel(before, after), keeps_what_faces_go_by(before, after)
+  require before.walls.has(id), after.walls.has(id), 0 <= count <= before.set_of(id).size
+
+  spec row = before.set_of(id)[..count]
+  claim ends_as_sliced(before.walls, row) == ends_as_sliced(after.walls, row)
+
+  if count > 0 { a_kept_row_ends_alike(before, after, id, count - 1) }
+}
