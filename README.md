@@ -52,10 +52,10 @@ These hold for the changes that there are today. A single step is one such as mo
 
 ### Where the proofs stop
 
-- A cut list that's been downloaded can still go out of date. The page says so when a panel in Measured is turned over, but not when its size or leaf changes, or when Undo or Redo turns it. So download the list just before cutting.
+- A cut list that's been downloaded can still go out of date. The page says so when a panel will be turned over and stay in Measured. It doesn't when its size, leaf or stage changes, or when Undo or Redo turns it. So download the list just before cutting.
 - Undo, Redo and opening another job replace the whole job, so the rules about changes don't cover them. That's how Undo can take back a cut that was entered by mistake. Apart from Undo and Redo, it's proved that another job only opens, and a corner is only parted, after a yes.
 - Every other save goes through `change` in shop.stet, which is proved to keep the rules. That the job is then stored is only tested, and so is that each control does what its label says. The proof assumes that Stet's experimental pages behave as Stet says.
-- It's proved that the page looks for another tab's newer job before it saves. That it notices one is only tested. It's also proved that a form only changes the job after a check of what it was opened on. That each one checks the right things is only tested.
+- It's proved that the page looks for another tab's newer job before it saves. That it notices one is only tested. It's also proved that a dialog only changes or replaces the job after a check of what it was opened on. That each one checks the right things is only tested.
 - A veneer is known only by its flitch's label. Nothing can tell a true correction of that label from a false one.
 - A saved job is checked each time it's read, and refused if its leaves, joins or stages break a rule. The changes that led to it can't be checked.
 - A browser doesn't lock its storage, so if two tabs save within a few milliseconds, one change may be lost.
@@ -111,7 +111,7 @@ These hold for the changes that there are today. A single step is one such as mo
 - The job outlasts a crash of the browser. If it can't be read, the page says so and opens the sample. It warns that the next change replaces that job, and offers it as a file, exactly as it was stored. Once that's mended, it opens like any job's file.
 - On the cut list, a wall's or flitch's name has a ' before it if a spreadsheet would change it as a number, like 007 or 3-14, or run it as a formula. So does one that's just a whole number and an English month, in either order and any capitals. The month may be whole, its first three letters or "Sept", with a space, a hyphen, a slash or nothing between them. Other names that a spreadsheet may take for dates, such as "3 May 2027" or "Okt-14", get none. A panel's mark never has one.
 - Tabs of one browser share the job. A change in one clears Undo in the others. A press in a tab that has fallen behind only brings it up to date.
-- A form or a question that was left open saves nothing, and says why, if another tab has opened a job since. That goes for one that looks just the same, and for an Undo or Redo of opening one. Renaming the job isn't opening another.
+- A form or a question that was left open saves nothing, and says why, if another tab has opened a job since. That goes for one that looks just the same, and for an Undo or Redo of opening one. Renaming the job isn't opening another. A width that's been typed on a sheet, and not recorded, is cleared.
 - Nor does it save over another tab's work. A run, a release, a repair, a scrapping and "Remove wall" are refused after any change to a wall or corner of their set, and go through after a change to another set. A damage report closes if its panel's leaf has changed.
 - Saving a drawing is refused if another tab has changed that drawing, or a panel that it would remove or send back. Removing a flitch is refused after a change to it or its leaves, parting a corner if its question is no longer right, and replacing the job after any change at all.
 

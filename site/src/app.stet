@@ -36,6 +36,7 @@ claim before Storage.set(_, _, _) { shop.is_up_to_date returned true }
 // A form or a question only saves once it has checked that what it was opened on is still there.
 // The presses that are let off are on the sheet or the board, which show the job as it is now.
 claim before shop.submit(_) { shop.is_still returned true }
+claim before shop.switch_to(_) { shop.is_still returned true }
 
 claim never uses shop.attempt except [
   shop.submit,

@@ -212,3 +212,12 @@ test "a corner isn't parted if that would now turn over panels that its question
   tab.click(button)
   expect stored(tab) == with_d_cleared(job) and has_refused(tab)
 }
+
+test "a width that was typed for one job isn't recorded in the next" {
+  set_time_limit(120s)
+  (office, floor) = (open_tab("/"), open_tab("/"))
+  office.type("Measured width (mm)", "6400")
+  open_file(floor, with_d_from(21))
+  office.click("Record")
+  expect stored(office) == with_d_from(21)
+}

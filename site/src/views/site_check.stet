@@ -8,7 +8,11 @@ import ../words
 pub view SiteCheck(id: Int, wall: Wall) {
   <section class="check" id="site-check">
     <h3>"Site check"</h3>
-    <MeasureForm key={wall.measured else 0} id={id} measured={wall.measured}/>
+    <MeasureForm
+      key={(shop.current.opening, wall.measured else 0)}
+      id={id}
+      measured={wall.measured}
+    />
     if wall.excess() is some(excess) {
       <Gauge excess={excess} tolerance={wall.layout.tolerance}/>
       <p class="verdict" class.good={wall.fits()} class.bad={not wall.fits()}>
