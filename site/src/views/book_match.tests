@@ -270,7 +270,10 @@ test "damage to a wall's last cut panel names the others that it will turn over"
   expect text(tab, "dialog p").ends_with("No leaf or card moves.")
   tab.click("Part the corner")
   report_damage(tab, "D1")
-  expect warning(tab) == turning("D2, D3 and D4")
+
+  // The repair moves the wall to leaves 12 to 15.
+  expect warning(tab)
+    == "{turning("D2, D3 and D4")} | A8 and B1 will no longer have a spare near enough."
   (press, expected) = each(("Go ahead", "STST"), ("Scrap it and decide later", "-TST"))
   tab.click(press)
   expect faces(tab, d) == expected
