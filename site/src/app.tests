@@ -4,7 +4,7 @@ import ./rules/flitch { Flitch }
 import ./rules/helpers
 import ./rules/job { Job }
 import ./words
-import ./views/reading { column, open_job, report_damage, text }
+import ./views/reading { column, marks_to_cut, open_job, open_wall, report_damage, text }
 
 with test_tabs
 
@@ -17,6 +17,22 @@ test "every room fits a phone" {
     tab.click(role(:tab, room.label))
     expect not tab.overflows_horizontally(css("html"))
   }
+}
+
+test "README.md's example takes Elevator hall from a misfit to the cut list" {
+  set_time_limit(120s)
+  tab = open_tab("/")
+  open_wall(tab, "B · Elevator hall")
+  tab.click("Redraw evenly")
+  expect text(tab, ".widths span") == "747 | 747 | 746 | 746 | 746"
+  for step in ["Approve 5 drawings", "Confirm 5 sizes"] { tab.click(css(".next", text: step)) }
+  expect marks_to_cut(tab) == "B1 B2 B3 B4 B5 C5 C6 C7"
+  file = tab.downloads()[0]
+  expect file.name == "cut-list.csv"
+  expect file.text().lines()[1..3] == [
+    "B1,Elevator hall,747,2400,W-214,16,As sliced",
+    "B2,Elevator hall,747,2400,W-214,17,Turned over",
+  ]
 }
 
 test "an empty job is taken all the way to the wall" {

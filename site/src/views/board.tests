@@ -1,5 +1,5 @@
 import test_tabs { css, open_tab, role }
-import ./reading { column, open_wall, text }
+import ./reading { column, open_wall, report_damage, text }
 
 with test_tabs
 
@@ -25,6 +25,19 @@ test "one press sends a whole set to finishing, once its last panel is cut" {
   expect column(tab, :finished) == "A5 A6 A7 A8 C1 C2 C3 C4 C5 C6 C7"
 }
 
+test "an installed card can go back to Finished, and only a remake's card says Remake" {
+  set_time_limit(120s)
+  tab = open_tab("/")
+  tab.click("More for A1")
+  expect text(tab, "[role=menuitem]") == "Back to Finished | Report damage…"
+  tab.click("Back to Finished")
+  expect column(tab, :finished) == "A1 A5 A6 A7 A8"
+  report_damage(tab, "A4")
+  tab.click("Go ahead")
+  expect text(tab, ".panel-card:has(small b) strong") == "A4"
+  expect text(tab, ".panel-card small b") == "Remake"
+}
+
 test "a dragged card moves on, or goes back with a reason" {
   set_time_limit(120s)
   tab = open_tab("/")
@@ -46,6 +59,23 @@ test "a move can be undone and redone, and outlasts a reload" {
   tab.click("Redo")
   tab.reload()
   expect column(tab, :measured) == "C5 C7"
+}
+
+test "Undo and Redo have keys, and a reload clears them both" {
+  set_time_limit(120s)
+  tab = open_tab("/")
+  tab.click("Approve D1")
+  tab.press("ctrl+z")
+  expect column(tab, :drawn) == "D1 D2 D3 D4"
+  tab.press("ctrl+shift+z")
+  expect column(tab, :approved) == "B1 B2 B3 B4 B5 D1"
+  tab.click("Cut C5")
+  tab.reload()
+  expect tab.is_disabled("Undo") and tab.is_disabled("Redo")
+  tab.press("ctrl+z")
+  expect tab.count(css("dialog")) == 0 and column(tab, :cut) == "C1 C2 C3 C4 C5"
+  tab.click("More for C5")
+  expect text(tab, "[role=menuitem]") == "Report damage…"
 }
 
 test "Undo goes back a change at a time, and a press that changed nothing isn't one" {

@@ -25,6 +25,27 @@ test "a new wall is drawn, and its cards join the board" {
   expect text(tab, ".verdict") == "The drawing is 8 mm too narrow, which is within tolerance."
 }
 
+test "a new wall has up to 40 panels, and never gets a removed wall's letter" {
+  set_time_limit(120s)
+  tab = open_tab("/")
+  open_wall(tab, "D · Mail alcove")
+  for label in ["Edit drawing", "Remove wall", "Add a wall"] { tab.click(label) }
+  tab.type("Name", "Stair")
+  for (widths, gap) in [("41 x 600", "6"), ("40 x 600", "101")] {
+    tab.type(css("#widths"), widths)
+    tab.type("Reveal (mm)", gap)
+    expect tab.is_disabled("Save")
+    expect text(tab, "dialog .alert")
+      == "Give every size in whole millimeters, for up to 40 panels. A reveal or a tolerance is at most 100."
+  }
+
+  tab.type("Reveal (mm)", "6")
+  expect text(tab, "dialog .alert") == "With its reveals, that's 24,234 mm."
+  tab.type(css("#widths"), "2 x 600")
+  tab.click("Save")
+  expect tab.texts(css(".caption strong")).last() == "E · Stair" and column(tab, :drawn) == "E1 E2"
+}
+
 test "a revision says which approvals it will cost" {
   tab = open_tab("/")
   open_wall(tab, "B · Elevator hall")

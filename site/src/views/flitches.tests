@@ -77,3 +77,19 @@ test "a log can't be entered twice" {
   expect tab.count(css(".flitch")) == 3
   expect text(tab, ".toast").contains("Another flitch has that name")
 }
+
+test "an empty job has no veneer and no cut list, and its first flitch may allow no skip" {
+  set_time_limit(120s)
+  tab = open_tab("/")
+  for label in ["Job", "Start an empty job", "Replace"] { tab.click(label) }
+  tab.click(role(:tab, "Veneer"))
+  expect text(tab, ".empty") == "There's no veneer on this job yet."
+  tab.click("Add a flitch")
+  tab.type("Name or log number", "M-1")
+  tab.type("Longest skip", "0")
+  tab.click("Save")
+  expect text(tab, ".flitch hgroup p") == "No leaf may be skipped between neighbors."
+  tab.click(role(:tab, "Schedule"))
+  expect text(tab, ".heading p").starts_with("Cleared for the saw: 0 panels.")
+  expect tab.is_disabled("Download cut list")
+}

@@ -227,3 +227,19 @@ test "a repair names a panel whose last spare it takes from beyond the end of th
   expect text(tab, "dialog .alert")
     == if is_flawed { "B1 will no longer have a spare near enough." } else { "" }
 }
+
+test "a run that's laid right against another leaves it a whole wall to remake" {
+  set_time_limit(120s)
+  tab = open_tab("/")
+  open_wall(tab, "D · Mail alcove")
+  for label in ["Assign leaves…", "Assign"] { tab.click(label) }
+  expect text(tab, "#stage-drawn .leaf-number") == "leaf 12 | leaf 13 | leaf 14 | leaf 15"
+  expect text(tab, ".cover") == "No spare is near enough to replace a panel by itself."
+  report_damage(tab, "A8")
+  expect text(tab, ".outcome h3") == "A1, A2, A3, A4, A5, A6 and A7 must go back and be remade too"
+  expect tab.texts(css(".changes li")) == [
+    "A1 leaf 3 → 21", "A2 leaf 4 → 22", "A3 leaf 5 → 23", "A4 leaf 6 → 24",
+    "A5 leaf 8 → 25", "A6 leaf 9 → 26", "A7 leaf 10 → 27", "A8 leaf 11 → 28",
+  ]
+  expect text(tab, "dialog .alert") == "B5 will no longer have a spare near enough."
+}

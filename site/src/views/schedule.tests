@@ -1,5 +1,6 @@
+import csv
 import test_tabs { open_tab, role }
-import ./reading { report_damage, text }
+import ./reading { open_wall, report_damage, text }
 
 with test_tabs
 
@@ -25,4 +26,23 @@ test "the cut list leaves off every panel that's held or already cut" {
     "A7,Reception,800,2400,W-214,13,As sliced",
     "A8,Reception,800,2400,W-214,14,Turned over",
   ]
+}
+
+test "a name with a comma, quotes or a formula keeps its own cell, and a job's file has its name" {
+  set_time_limit(120s)
+  tab = open_tab("/")
+  open_wall(tab, "C · Lounge")
+  tab.click("Edit drawing")
+  tab.type("Name", `Lounge, "east"`)
+  tab.click("Save")
+  tab.click(role(:tab, "Veneer"))
+  tab.click("Edit O-88")
+  tab.type("Name or log number", "=1+1")
+  tab.click("Save")
+  tab.click(role(:tab, "Schedule"))
+  tab.click("Download cut list")
+  expect csv.rows(tab.downloads()[0].text(), ',')[1]
+    == ["C5", `Lounge, "east"`, "600", "2100", "'=1+1", "6", "As sliced"]
+  for label in ["Job", "Save to a file"] { tab.click(label) }
+  expect tab.downloads()[1].name == "Harbor Tower lobby.json"
 }
