@@ -136,6 +136,13 @@ test "a long list of marks is shortened to its stretches, which stop at gaps and
 
 pub fn wall_names(job: Job, ids: [Int]) -> Text { series(ids.map(id => job.walls[id].name)) }
 
+// It's none if there's no wall to name. `verb` is "doesn't" for a job as it is, or "won't" for one
+// that a change would make.
+pub fn unmirrored(job: Job, ids: [Int], verb: Str) -> Text? {
+  if ids.is_empty() { return none }
+  "The book match {verb} mirror at the left end of {wall_names(job, ids)}, since panels that are already cut can't be turned over."
+}
+
 // As in "A1, A2 and A3".
 pub fn series(take items: List<Text>, conjunction: Str = "and") -> Text {
   last = items.pop() else return ""

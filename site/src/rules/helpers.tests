@@ -5,6 +5,7 @@ import ./flitch { Flitch, LeafCount, Skip }
 import ./job { Job }
 import ./matched_set
 import ./panel { Leaf, Length, Panel, Place, Stage }
+import ./run { Run }
 
 pub fn leaf(number: Int) -> Leaf { Leaf { flitch: 0, number } }
 
@@ -23,6 +24,12 @@ pub fn add_bare_wall(edit job: Job, panel_count: Size) -> Int {
 // Gives a wall's set these leaves, from left to right.
 pub fn lay(edit job: Job, id: Int, leaves: [Leaf?]) {
   job.reface(id, matched_set.of(job, id).facing(leaves))
+}
+
+// The job, once wall 0's set has this run.
+pub fn with_run(take job: Job, chosen: Run) -> Job {
+  chosen.assign(edit job, 0)
+  job
 }
 
 // A wall's whole set from left to right, for the models, which share nothing with matched_set.

@@ -280,7 +280,7 @@ test "a repair owns up to each spare and each panel's cover that it takes from a
 test "every run that's offered owns up to the cover that it takes from another wall" {
   (before, ids) = woven(u64(each(0..300)), each(5, 2))
   for offer in run.offers(before, 0, 0, none) + run.offers(before, 0, 0, 1) {
-    after = offer.run.tried(before, 0) else panic("it was offered")
+    after = helpers.with_run(before, offer.run)
     expect inroads(before, after, 0) == losses(before, after, ids[1..])
   }
 }

@@ -5,6 +5,7 @@ import ./job { Job, may_follow }
 import ./matched_set
 import ./panel { Facing, Leaf }
 import ./refusal { Refusal }
+import ./trial
 
 // With `spare_every`, one leaf is left in the stack after each so many panels. That's insurance,
 // since a panel in the middle of a run can only be replaced by a leaf between its neighbors'.
@@ -69,12 +70,6 @@ fn check_nothing_is_cut(job: Job, id: Int) {
   }
 }
 
-// The job as it would be with this run, or none if the rules refuse it.
-pub fn Run.tried(self, take job: Job, id: Int) -> Job? {
-  @assign(edit job, id) catch _ { return none }
-  job
-}
-
 pub data Offer { run: Run, last: Leaf }
 
 // The runs in a flitch that a wall's set could have. None weaves between the leaves of another set,
@@ -87,7 +82,8 @@ pub fn offers(job: Job, id: Int, flitch_id: Int, spare_every: Int?) -> List<Offe
     if others.any(other => other.surrounds(first)) { return none }
 
     run = Run { first, spare_every }
-    last = try (try run.tried(copy job, id)).walls[rightmost].rightmost().leaf
+    assigned = try trial.of(copy job, it => run.assign(edit it, id)).job()
+    last = try assigned.walls[rightmost].rightmost().leaf
     covered = stack[first.number - 1..last.number]
     is_clear = covered.all(leaf => job.is_free_for(id, leaf) or job.spent.has(leaf))
     if is_clear { Offer { run, last } } else { none }

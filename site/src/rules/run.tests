@@ -1,7 +1,7 @@
 import ./flitch { Flitch }
 import ./helpers {
   add_bare_wall, add_faced_wall, crowded, leaf, leaves_along, numbers_along, panels_along, stages,
-  stocked,
+  stocked, with_run,
 }
 
 fn ranges(job: Job, id: Int, spare_every: Int?) -> List<(Int, Int)> {
@@ -93,7 +93,7 @@ test "the runs on offer are those that could be dealt from the stack" {
     }
 
     expected = flitch.leaves(flitch_id).filter_map(first => dealt(job, 0, first, spare_every))
-    expect offered.filter_map(offer => leaves_along(try offer.run.tried(job, 0), 0)) == expected
+    expect offered.map(offer => leaves_along(with_run(job, offer.run), 0)) == expected
     expect offered.map(offer => some(offer.last)) == expected.map(run => run[run.size - 1])
   }
 }
@@ -102,7 +102,7 @@ test "wherever a spare was asked for, there's a sound leaf in the stack between 
   (job, period) = (crowded(u64(each(0..300)), wall_size: each(6, 2)), each(1..=3))
   for flitch_id, flitch in job.flitches {
     for offer in offers(job, 0, flitch_id, period) {
-      assigned = offer.run.tried(job, 0) else panic("it was offered")
+      assigned = with_run(job, offer.run)
       numbers = numbers_along(assigned, 0)
       for right in period..numbers.size by period {
         between = flitch.leaves(flitch_id)[numbers[right - 1]..numbers[right] - 1]

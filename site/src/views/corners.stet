@@ -3,7 +3,7 @@ import icons { Icon }
 import widgets/dialog
 import ../rules/book_match
 import ../rules/job { Job }
-import ../rules/refusal { Refusal }
+import ../rules/trial { Trial }
 import ../screen
 import ../shop
 import ../words
@@ -27,13 +27,9 @@ pub view Corners(id: Int) {
 
 // Names the corners of a wall's set where the book match can't run on.
 view MirrorWarning(job: Job, id: Int) {
-  ids = book_match.unmirrored(job, id)
+  warning = words.unmirrored(job, book_match.unmirrored(job, id), "doesn't") else return
 
-  if ids.is_empty() { return }
-
-  <p class="alert warning unmirrored" role="status">
-    "The book match doesn't mirror at the left end of {words.wall_names(job, ids)}, since panels that are already cut can't be turned over."
-  </p>
+  <p class="alert warning unmirrored" role="status">{warning}</p>
 }
 
 view Corner(left: Int, right: Int, children: view()) {
@@ -64,27 +60,21 @@ action part(left: Int, right: Int) {
 // The question's title, and its detail.
 fn question(job: Job, left: Int, right: Int) -> (Text, Text) {
   var detail = "The match at this corner will no longer be kept. No leaf or card moves."
-  if parted(job, left, right) is some(after)
-      and face_warning.of_change(job, after) is some(warning) {
+  if face_warning.of_trying(job, it => it.part(left, right)) is some(warning) {
     detail.add(" {warning}")
   }
 
   ("Part {words.wall_title(job, left)} from {words.wall_title(job, right)}?", detail)
 }
 
-fn parted(take job: Job, left: Int, right: Int) -> Job? {
-  job.part(left, right) catch _ { return none }
-  job
-}
-
 // Every other wall is listed, so that one that can't be joined comes with its reason.
 pub view JoinDialog(id: Int) {
   var opened_on = shop.current
   live others = shop.job.walls.keys().filter(other => other != id)
-  var right =
-    @others.first_where(other => obstacle(shop.job, id, other) is none) else @others.first() else id
-
-  live refusal = obstacle(shop.job, id, @right)
+  var right = @others.first_where(other => try_join(shop.job, id, other) is :accepted(_))
+    else @others.first()
+    else id
+  live outcome = try_join(shop.job, id, @right)
 
   // A join undoes no work, and its warnings follow the job, so only another job is a reason to
   // refuse.
@@ -103,31 +93,23 @@ pub view JoinDialog(id: Int) {
           }
         </select>
       </label>
-      <p class="alert" class.warning={@refusal is not none} role="status">
-        if @refusal is some(reason) {
+      <p class="alert" class.warning={@outcome is :refused(_)} role="status">
+        if @outcome is :refused(reason) {
           {words.explain(reason)}
         } else {
           "They'll be one set, which shares a run of leaves and is finished together. No leaf or card moves."
         }
       </p>
-      if joined(shop.job, id, @right) is some(job) {
+      if @outcome is :accepted(job) {
         <FaceWarning warning={face_warning.of_panels(shop.job, job)}/>
         <MirrorWarning job={job} id={id}/>
       }
       <footer>
         <button type="button" class="ghost" on.click={screen.close()}>"Cancel"</button>
-        <button class="primary" disabled={@refusal is not none}>"Join"</button>
+        <button class="primary" disabled={@outcome is :refused(_)}>"Join"</button>
       </footer>
     </form>
   </dialog.Dialog>
 }
 
-fn obstacle(take job: Job, left: Int, right: Int) -> Refusal? {
-  job.join(left, right) catch refusal { return refusal }
-  none
-}
-
-fn joined(take job: Job, left: Int, right: Int) -> Job? {
-  job.join(left, right) catch _ { return none }
-  job
-}
+fn try_join(job: Job, left: Int, right: Int) -> Trial { trial.of(job, it => it.join(left, right)) }

@@ -5,6 +5,7 @@ import ../dimensions
 import ../rules/drawing { Drawing, Gap, Layout, Matching, max_panels }
 import ../rules/job { Job }
 import ../rules/panel { Length, Panel, Place }
+import ../rules/trial { Trial }
 import ../screen
 import ../shop
 import ../words { mm }
@@ -22,7 +23,7 @@ pub view DrawingDialog(id: Int?) {
   var tolerance: Gap? = @start.layout.tolerance
   var matching = @start.layout.matching
   live draft = read_drawing(@widths, @height, @reveal_width, @tolerance, @matching)
-  live outcome = redrawn(shop.job, id, unicode.trim(@name), @draft)
+  live outcome = try_redraw(shop.job, id, unicode.trim(@name), @draft)
   live title = if id is some(key) { "Drawing of wall {words.wall_mark(key)}" } else { "New wall" }
 
   fn save() {
@@ -58,8 +59,8 @@ pub view DrawingDialog(id: Int?) {
           "Tolerance (± mm)" <input inputmode="numeric" required value={edit @tolerance}/>
         </label>
       </div>
-      <p class="alert" role="status">{forecast(shop.job, id, @draft)}</p>
-      if @outcome is some(job) {
+      <p class="alert" role="status">{forecast(shop.job, id, @draft, @outcome)}</p>
+      if @outcome is some(:accepted(job)) {
         <FaceWarning warning={face_warning.of_change(shop.job, job)}/>
       }
       <footer>
@@ -92,16 +93,17 @@ fn read_drawing(
   Drawing { layout, widths: try dimensions.parse(widths) }
 }
 
-// The job once this is saved. It's none for a new wall, or a drawing that would be refused.
-fn redrawn(take job: Job, id: Int?, name: Str, draft: Drawing?) -> Job? {
-  job.redraw(try id, name, try draft) catch _ { return none }
-  job
+// It's none for a wall that's new or has gone, and until the form has a drawing in it.
+fn try_redraw(job: Job, id: Int?, name: Str, draft: Drawing?) -> Trial? {
+  (key, wanted) = (try id, try draft)
+  if not job.walls.has(key) { return none }
+  trial.of(job, it => it.redraw(key, name, wanted))
 }
 
 // The panels that a redraw removes, or sends back a stage.
-fn set_back(before: Job, after: Job?, id: Int?) -> List<Place> {
+fn set_back(before: Job, outcome: Trial?, id: Int?) -> List<Place> {
   before.places(id else return []).filter(place => {
-    after is some(job) and job.panel(place)?.stage != before.panel(place)?.stage
+    outcome is some(:accepted(after)) and after.panel(place)?.stage != before.panel(place)?.stage
   })
 }
 
@@ -112,15 +114,13 @@ fn at_stake(job: Job, id: Int?, losing: [Place]) -> (Text, Drawing, List<Panel?>
 }
 
 // What saving would do to the wall itself.
-fn forecast(job: Job, id: Int?, draft: Drawing?) -> Text {
+fn forecast(job: Job, id: Int?, draft: Drawing?, outcome: Trial?) -> Text {
   wanted = draft
     else return "Give every size in whole millimeters, for up to {max_panels} panels. A reveal or a tolerance is at most 100."
   total = "With its reveals, that's {mm(wanted.width())}."
-  key = id else return total
-  before = job.walls.get(key) else return total
-  var changed = copy job
-  changed.redraw(key, before.name, wanted) catch refusal { return words.explain(refusal) }
-  after = changed.walls[key]
+  if outcome is some(:refused(refusal)) { return words.explain(refusal) }
+  (some(key), some(:accepted(changed))) = (id, outcome) else return total
+  (before, after) = (job.walls[key], changed.walls[key])
 
   var sentences: List<Text> = [total]
   if after.excess() is some(excess) {

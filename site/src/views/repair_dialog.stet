@@ -3,6 +3,7 @@ import widgets/dialog
 import ../rules/job { Job }
 import ../rules/panel { Panel, Place }
 import ../rules/repair { Repair }
+import ../rules/trial
 import ../screen
 import ../shop
 import ../words { marks_in_brief, panel_mark }
@@ -85,7 +86,7 @@ view Outcome(id: Int, plan: Repair) {
     Window.scroll_into_view("damaged-panel")
   }
 
-  job = tried(shop.job, id, plan) else return
+  job = trial.of(shop.job, it => plan.apply(edit it, id)).job() else return
 
   <div class="outcome" data-weight={if plan.remade.is_empty() { "light" } else { "heavy" }}>
     <h3>{headline(plan)}</h3>
@@ -123,9 +124,7 @@ view FaceWarnings(repaired: Job, damaged: Place?) {
 }
 
 fn scrap_warning(job: Job, damaged: Place) -> Text? {
-  var scrapped = copy job
-  scrapped.scrap(damaged.wall, damaged.at) catch _ { return none }
-  face_warning.of_change(job, scrapped)
+  face_warning.of_trying(job, it => it.scrap(damaged.wall, damaged.at))
 }
 
 fn if_scrapped(warning: Text?) -> Text? {
@@ -144,11 +143,6 @@ view Changes(plan: Repair) {
 }
 
 fn panel_at(job: Job, id: Int, at: Int?) -> Panel? { (try job.walls.get(id)).panels.get(try at) }
-
-fn tried(take job: Job, id: Int, plan: Repair) -> Job? {
-  plan.apply(edit job, id) catch _ { return none }
-  job
-}
 
 // The damaged panel, or else the first that's waiting for a leaf.
 fn focus(job: Job, id: Int, plan: Repair) -> Place {

@@ -4,6 +4,7 @@ import ../rules/job { Job }
 import ../rules/matched_set
 import ../rules/panel { Place }
 import ../rules/run
+import ../rules/trial
 import ../screen
 import ../shop
 import ../words
@@ -59,7 +60,8 @@ pub view RunDialog(id: Int) {
         </select>
       </label>
     </div>
-    if @chosen?.tried(shop.job, id) is some(job) {
+    if @chosen is some(picked)
+        and trial.of(shop.job, it => picked.assign(edit it, id)) is :accepted(job) {
       <VeneerWarning before={shop.job} after={job} id={id}/>
       <SpareWarning before={shop.job} after={job} id={id}/>
       <Preview job={job} focus={Place { wall: id, at: 0 }}/>
