@@ -5,6 +5,7 @@ import widgets/shortcuts
 import widgets/tabs
 import widgets/toasts
 import widgets/tooltips
+import ./other_tab
 import ./rules/job { may_follow }
 import ./screen
 import ./shop
@@ -31,12 +32,12 @@ claim before shop.switch_to(_) { dialog.confirm returned true }
 claim before shop.part(_, _) { dialog.confirm returned true }
 
 // Whatever saves has first looked for a newer job than the one that's shown.
-claim before Storage.set(_, _, _) { shop.is_up_to_date returned true }
+claim before Storage.set(_, _, _) { other_tab.check_storage_or_warn returned true }
 
 // A form or a question only saves once it has checked that what it was opened on is still there.
 // The presses that are let off are on the sheet or the board, which show the job as it is now.
-claim before shop.submit(_) { shop.is_still returned true }
-claim before shop.switch_to(_) { shop.is_still returned true }
+claim before shop.submit(_) { other_tab.check_stake_or_warn returned true }
+claim before shop.switch_to(_) { other_tab.check_stake_or_warn returned true }
 
 claim never uses shop.attempt except [
   shop.submit,

@@ -4,6 +4,7 @@ import storage
 import extra/undo
 import widgets/dialog
 import widgets/toasts
+import ./other_tab { check_stake_or_warn, check_storage_or_warn }
 import ./rules/drawing { Drawing }
 import ./rules/easing { Easing }
 import ./rules/flitch { Flitch }
@@ -44,7 +45,7 @@ pub live is_unreadable = @store.is_unreadable or (@store.found is none and @earl
 
 // The job that can't be read, exactly as it's stored. It's none once a change has replaced it.
 pub fn unreadable_text() -> Text? {
-  if not is_up_to_date() or not @is_unreadable { return none }
+  if not check_storage_or_warn() or not @is_unreadable { return none }
   Storage.get(if @store.is_unreadable { :unsent } else { :local }, storage_key)
 }
 
@@ -73,38 +74,11 @@ fn forget_steps() {
   @just_cut.clear()
 }
 
-// A press is meant for the job that's shown. If another tab has saved a newer one, this shows that,
-// and says so.
-fn is_up_to_date() -> Bool {
-  shown = copy @current
-  @store.read_again()
-  is_unchanged(shown, @current)
-}
-
-// Whether the job is the one that a form or a question was opened on, and the part that it's about
-// is as it was then.
-pub fn is_still<T: Equal>(opened_on: Saved, part_of: fn(Job) -> T) -> Bool {
-  is_unchanged((opened_on.opening, part_of(opened_on.job)), (@current.opening, part_of(@job)))
-}
-
-// The same, for a form that's about everything on a wall's set.
-pub fn is_set_still(opened_on: Saved, id: Int) -> Bool {
-  is_still(opened_on, it => it.set_of(id).map(member => (member, it.walls[member])))
-}
-
-// If they differ, the person is told.
-fn is_unchanged<T: Equal>(seen: T, now: T) -> Bool {
-  if seen == now { return true }
-  toasts.show(
-    "Nothing was saved, since that has changed in another tab. Close any form, and start again.",
-    kind: :warning,
-  )
-  false
-}
+pub fn reread() { @store.read_again() }
 
 // Returns whether the change was made. If it wasn't, the person is told why.
 fn attempt(make: pure fn(edit Job) fails Refusal) -> ignorable Bool {
-  if not is_up_to_date() { return false }
+  if not check_storage_or_warn() { return false }
   change(make) catch refusal {
     toasts.show(words.explain(refusal), kind: :warning)
     return false
@@ -116,9 +90,9 @@ fn attempt(make: pure fn(edit Job) fails Refusal) -> ignorable Bool {
 pub action step_back() {
   skip if running
 
-  if not is_up_to_date() { return }
+  if not check_storage_or_warn() { return }
   if not @just_cut.is_empty() {
-    asked_about = copy @current
+    opened_on = copy @current
     marks = words.marks(@just_cut)
     is_sure = await dialog.confirm(
       "Undo the cutting of {marks}?",
@@ -126,7 +100,8 @@ pub action step_back() {
       accept: "Undo the cut",
       is_destructive: true,
     )
-    if not (is_sure and is_up_to_date() and is_unchanged(asked_about, @current)) { return }
+    if not (is_sure and check_storage_or_warn()) { return }
+    if not check_stake_or_warn(opened_on, other_tab.whole_job) { return }
   }
 
   var version = Version { saved: @current, just_cut: @just_cut }
@@ -134,7 +109,7 @@ pub action step_back() {
 }
 
 pub fn step_forward() {
-  if not is_up_to_date() { return }
+  if not check_storage_or_warn() { return }
   var version = Version { saved: @current, just_cut: @just_cut }
   if @history.redo(edit version) { restore(version) }
 }
@@ -154,7 +129,7 @@ pub fn measure(id: Int, width: Length) { attempt(it => it.measure(id, width)) }
 
 pub fn ease(id: Int, way: Easing) { attempt(it => easing.ease(edit it, id, way)) }
 
-// Makes the change that a form or a question asks for. A claim in app.stet says when it may.
+// Makes the change that a form or a question asks for. other_tab.stet says how to do that safely.
 fn submit(make: pure fn(edit Job) fails Refusal) -> ignorable Bool { attempt(make) }
 
 pub fn make_repair(id: Int, plan: Repair) -> Bool { submit(it => plan.apply(edit it, id)) }
@@ -191,7 +166,7 @@ pub fn rename(name: Str) -> Bool { submit(it => it.rename(name)) }
 
 // This isn't a change to the job but another in its place, so no rule compares the two.
 pub fn switch_to(other: Job) {
-  if not is_up_to_date() { return }
+  if not check_storage_or_warn() { return }
   opened = Saved { job: other, opening: Random.below(1 << 48) }
   remember(@store.change(saved => replace(edit saved, opened)), [])
 }

@@ -1,6 +1,7 @@
 // The walls that a wall meets, and joining and parting them.
 import icons { Icon }
 import widgets/dialog
+import ../other_tab { check_stake_or_warn }
 import ../rules/book_match
 import ../rules/job { Job }
 import ../rules/trial { Trial }
@@ -48,11 +49,14 @@ view Corner(left: Int, right: Int, children: view()) {
 action part(left: Int, right: Int) {
   skip if running
 
-  asked_about = copy shop.current
+  opened_on = copy shop.current
   (title, detail) = question(shop.job, left, right)
   is_sure =
     await dialog.confirm(title, detail: detail, accept: "Part the corner", is_destructive: true)
-  if is_sure and shop.is_still(asked_about, job => question(job, left, right)) {
+
+  // Parting undoes no work, but its question can't follow the job once it's shown. So the stake is
+  // the wording, and a yes only counts if the same walls, panels and corners would be named now.
+  if is_sure and check_stake_or_warn(opened_on, job => question(job, left, right)) {
     shop.part(left, right)
   }
 }
@@ -76,10 +80,11 @@ pub view JoinDialog(id: Int) {
     else id
   live outcome = try_join(shop.job, id, @right)
 
-  // A join undoes no work, and its warnings follow the job, so only another job is a reason to
-  // refuse.
+  // Nothing is at stake, since a join moves no leaf or card, and its warnings follow the job.
   fn join() {
-    if shop.is_still(@opened_on, _ => true) and shop.join(id, @right) { screen.close() }
+    if check_stake_or_warn(@opened_on, other_tab.nothing) and shop.join(id, @right) {
+      screen.close()
+    }
   }
 
   <dialog.Dialog aria-label="Join two walls" on.close={screen.close()}>

@@ -2,6 +2,7 @@
 import unicode
 import widgets/dialog
 import ../dimensions
+import ../other_tab { check_stake_or_warn, whole_set }
 import ../rules/drawing { Drawing, Gap, Layout, Matching, max_panels }
 import ../rules/job { Job }
 import ../rules/panel { Length, Panel, Place }
@@ -29,10 +30,15 @@ pub view DrawingDialog(id: Int?) {
   fn save() {
     wanted = @draft else return
     losing = set_back(shop.job, @outcome, id)
-    if not shop.is_still(@opened_on, job => at_stake(job, id, losing)) { return }
+    if not check_stake_or_warn(@opened_on, job => at_stake(job, id, losing)) { return }
     if not shop.draw(id, unicode.trim(@name), wanted) { return }
     screen.choose_wall(id else shop.job.walls.keys().max() else 0)
     screen.close()
+  }
+
+  fn remove(key: Int) {
+    if not check_stake_or_warn(@opened_on, job => whole_set(job, key)) { return }
+    if shop.remove_wall(key) { screen.close() }
   }
 
   <dialog.AlertDialog aria-label={@title} on.close={screen.close()}>
@@ -65,15 +71,7 @@ pub view DrawingDialog(id: Int?) {
       }
       <footer>
         if id is some(key) and @original is some(wall) and not wall.panels.any(it => it.is_cut()) {
-          <button
-            type="button"
-            class="ghost danger"
-            on.click={
-              if shop.is_set_still(@opened_on, key) and shop.remove_wall(key) { screen.close() }
-            }
-          >
-            "Remove wall"
-          </button>
+          <button type="button" class="ghost danger" on.click={remove(key)}>"Remove wall"</button>
         }
         <button type="button" class="ghost" on.click={screen.close()}>"Cancel"</button>
         <button class="primary" disabled={@draft is none}>"Save"</button>

@@ -1,5 +1,6 @@
 import unicode
 import widgets/dialog
+import ../other_tab { check_stake_or_warn }
 import ../rules/flitch { Flitch, LeafCount, Skip, Slicing, Species }
 import ../rules/job { Job }
 import ../rules/stock
@@ -28,14 +29,14 @@ pub view FlitchDialog(id: Int?) {
       max_skip: @max_skip else return,
     }
 
-    is_current = shop.is_still(@opened_on, job => details_in(job, id))
-    if is_current and shop.save_flitch(id, details) { screen.close() }
+    if not check_stake_or_warn(@opened_on, job => details_in(job, id)) { return }
+    if shop.save_flitch(id, details) { screen.close() }
   }
 
   // The record of its flawed leaves goes with it.
   fn remove(key: Int) {
-    is_current = shop.is_still(@opened_on, job => (details_in(job, id), stock.of(job, key)))
-    if is_current and shop.remove_flitch(key) { screen.close() }
+    is_safe = check_stake_or_warn(@opened_on, job => (details_in(job, id), stock.of(job, key)))
+    if is_safe and shop.remove_flitch(key) { screen.close() }
   }
 
   <dialog.AlertDialog aria-label={@title} on.close={screen.close()}>

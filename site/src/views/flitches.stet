@@ -1,6 +1,7 @@
 // Every flitch on the job, leaf by leaf.
 import icons { Icon }
 import widgets/dialog
+import ../other_tab { check_stake_or_warn }
 import ../rules/flitch { Flitch }
 import ../rules/stock { Stocked }
 import ../screen
@@ -31,14 +32,14 @@ view FlitchCard(id: Int, flitch: Flitch) {
     skip if running
 
     if stocked.place is some(place) { return screen.choose_wall(place.wall) }
-    asked_about = copy shop.current
+    opened_on = copy shop.current
     is_sure = await dialog.confirm(
       "Is leaf {stocked.leaf.number} flawed?",
       detail: "It will never be used, and runs will step over it.",
       accept: "Discard it",
       is_destructive: true,
     )
-    if is_sure and shop.is_still(asked_about, job => job.flitches.get(id)) {
+    if is_sure and check_stake_or_warn(opened_on, job => job.flitches.get(id)) {
       shop.discard(stocked.leaf)
     }
   }

@@ -7,6 +7,7 @@ import uploads
 import widgets/dialog
 import widgets/menus
 import widgets/toasts
+import ../other_tab { check_stake_or_warn }
 import ../rules/job { Job }
 import ../sample
 import ../screen
@@ -45,14 +46,14 @@ fn download_unreadable() {
 action switch_to(other: Job) {
   skip if running
 
-  asked_about = copy shop.current
+  opened_on = copy shop.current
   is_sure = await dialog.confirm(
     "Replace {shop.job.name}?",
     detail: "This browser holds one job at a time. To keep this one, save it to a file first.",
     accept: "Replace",
     is_destructive: true,
   )
-  if is_sure and shop.is_still(asked_about, job => job) {
+  if is_sure and check_stake_or_warn(opened_on, other_tab.whole_job) {
     shop.switch_to(other)
     screen.choose_wall(0)
   }
@@ -107,7 +108,7 @@ pub view RenameDialog() {
   var name = shop.job.name
 
   fn save() {
-    if not shop.is_still(@opened_on, job => job.name) { return }
+    if not check_stake_or_warn(@opened_on, job => job.name) { return }
     if shop.rename(unicode.trim(@name)) { screen.close() }
   }
 

@@ -1,5 +1,6 @@
 // Shows what a damaged panel or a gap in a run will cost, before anything is changed.
 import widgets/dialog
+import ../other_tab { check_stake_or_warn, whole_set }
 import ../rules/job { Job }
 import ../rules/panel { Panel, Place }
 import ../rules/repair { Repair }
@@ -28,13 +29,13 @@ pub view RepairDialog(id: Int, damaged: Int?) {
   live panel = panel_at(shop.job, id, damaged)
   var opened_on = shop.current
 
-  fn is_current() -> Bool { shop.is_set_still(@opened_on, id) }
+  fn check_set_or_warn() -> Bool { check_stake_or_warn(@opened_on, job => whole_set(job, id)) }
 
   // If another tab deals with this damage first, the plan here would be for its replacement.
   task close_if_overtaken {
     run while @panel?.leaf != panel_at(@opened_on.job, id, damaged)?.leaf
 
-    if not is_current() { screen.close() }
+    if not check_set_or_warn() { screen.close() }
   }
 
   <dialog.Dialog class="roomy" aria-label={@title} on.close={screen.close()}>
@@ -62,7 +63,9 @@ pub view RepairDialog(id: Int, damaged: Int?) {
       <button class="ghost" autofocus on.click={screen.close()}>"Cancel"</button>
       if damaged is some(at) {
         <button
-          on.click={if is_current() and shop.scrap(Place { wall: id, at }) { screen.close() }}
+          on.click={
+            if check_set_or_warn() and shop.scrap(Place { wall: id, at }) { screen.close() }
+          }
         >
           "Scrap it and decide later"
         </button>
@@ -70,7 +73,7 @@ pub view RepairDialog(id: Int, damaged: Int?) {
       if @plan is some(found) {
         <button
           class="primary"
-          on.click={if is_current() and shop.make_repair(id, found) { screen.close() }}
+          on.click={if check_set_or_warn() and shop.make_repair(id, found) { screen.close() }}
         >
           "Go ahead"
         </button>

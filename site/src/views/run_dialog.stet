@@ -1,5 +1,6 @@
 // Picks a run of leaves for a wall's set, from among those that the rules allow.
 import widgets/dialog
+import ../other_tab { check_stake_or_warn, whole_set }
 import ../rules/job { Job }
 import ../rules/matched_set
 import ../rules/panel { Place }
@@ -24,7 +25,7 @@ pub view RunDialog(id: Int) {
   // Another flitch or spacing may rule out the run that was picked, and then the nearest stands in.
   live chosen = @offers.min_by(offer => (offer.run.first.number - @first).abs())?.run
 
-  fn is_current() -> Bool { shop.is_set_still(@opened_on, id) }
+  fn check_set_or_warn() -> Bool { check_stake_or_warn(@opened_on, job => whole_set(job, id)) }
 
   <dialog.Dialog class="roomy" aria-label="Choose a run" on.close={screen.close()}>
     <h2>
@@ -73,14 +74,16 @@ pub view RunDialog(id: Int) {
     <footer>
       <button class="ghost" on.click={screen.close()}>"Cancel"</button>
       if @own_first is not none {
-        <button on.click={if is_current() and shop.release(id) { screen.close() }}>
+        <button on.click={if check_set_or_warn() and shop.release(id) { screen.close() }}>
           "Release its leaves"
         </button>
       }
       <button
         class="primary"
         disabled={@chosen is none}
-        on.click={if is_current() and shop.assign(id, @chosen else return) { screen.close() }}
+        on.click={
+          if check_set_or_warn() and shop.assign(id, @chosen else return) { screen.close() }
+        }
       >
         "Assign"
       </button>

@@ -8,6 +8,8 @@ import ../words
 pub view SiteCheck(id: Int, wall: Wall) {
   <section class="check" id="site-check">
     <h3>"Site check"</h3>
+    // A new key starts the form afresh, so that it shows a width that was recorded elsewhere, and
+    // one that was typed for this job can't be recorded in the next.
     <MeasureForm
       key={(shop.current.opening, wall.measured else 0)}
       id={id}
