@@ -1,10 +1,10 @@
-import json
 import test_tabs { BrowserTab, css, open_tab, role }
 import ./rules/flitch { Flitch }
 import ./rules/helpers
 import ./rules/job { Job }
 import ./words
-import ./views/reading { column, marks_to_cut, open_job, open_wall, report_damage, text }
+import ./views/driving { open_job, open_wall, report_damage }
+import ./views/reading { column, marks_to_cut, text }
 
 with test_tabs
 
@@ -66,8 +66,7 @@ test "the longest wall is repaired from the deepest flitch" {
   set_time_limit(120s)
   var job = helpers.stocked(300, 9)
   helpers.add_faced_wall(edit job, List.filled_by(40, at => 101 + at), :cut)
-  tab = open_tab("/")
-  tab.store(:unsent, "millwork", "\{\"job\":{json.encode(job)}}")
+  tab = open_job(job)
   report_damage(tab, "A38")
   expect text(tab, ".changes li") == "A38 leaf 138 → 141 | A39 leaf 139 → 142 | A40 leaf 140 → 143"
   expect is_in_view(tab, css("dialog .damaged"))
@@ -127,8 +126,7 @@ test "the longest wall is warned of a lost cut, another wall's spare and a new v
   _ = job.add_flitch(Flitch { ..job.flitches[0], name: "C-1", species: :cherry })
   helpers.add_faced_wall(edit job, List.filled_by(40, at => 1 + at), :measured)
   helpers.add_faced_wall(edit job, List.filled_by(40, at => 41 + 2 * at), :cut)
-  tab = open_tab("/")
-  tab.store(:unsent, "millwork", "\{\"job\":{json.encode(job)}}")
+  tab = open_job(job)
   tab.click(css("button.next"))
   tab.press("ctrl+z")
 

@@ -1,5 +1,6 @@
-import test_tabs { BrowserTab, css, open_blank_tab, open_tab }
-import ./views/reading { column, open_wall, report_damage, text }
+import test_tabs { css, open_blank_tab, open_tab }
+import ./views/driving { open_wall, press_all, press_all_but_last, report_damage, store }
+import ./views/reading { column, stored_job, text }
 
 with test_tabs
 
@@ -75,18 +76,13 @@ test "while storage is full the page says so, and its changes are saved once the
   expect column(tab, :measured) == "C6" and column(tab, :finished) == "A6 A7 A8"
 }
 
-// As another tab's save is to this one, for a moment, or for as long as it's frozen.
-fn save_unheard(tab: BrowserTab, other: Job) {
-  tab.store(:unsent, "millwork", json.encode(Saved { job: other }), is_heard: false)
-}
-
 test "damage that another tab has dealt with doesn't scrap its replacement" {
   tab = open_tab("/")
   report_damage(tab, "A8")
   var other = sample.lobby()
   (repair.for_damage(other, 0, 7) else panic("A8 has a spare")).apply(edit other, 0)
   other.move(0, 7, :cut)
-  save_unheard(tab, other)
+  store(tab, other, is_heard: false)
   tab.click("Scrap it and decide later")
   expect text(tab, "[data-fate=spent] .ordinal") == "11"
 }
@@ -96,7 +92,7 @@ test "Undo doesn't erase a cut that this tab hasn't heard of" {
   tab.click("Approve D1")
   var other = sample.lobby()
   other.move(2, 4, :cut)
-  save_unheard(tab, other)
+  store(tab, other, is_heard: false)
   tab.press("ctrl+z")
   expect column(tab, :measured) == "C6 C7" and tab.is_disabled("Undo")
 }
@@ -114,17 +110,15 @@ test "no press changes a job that the page hasn't shown" {
     "Veneer > Edit C-31 > Remove flitch",
     "Job > Start an empty job > Replace",
   )
-    .split_text(" > ")
-    .list()
   tab = open_tab("/")
   tab.click("Approve D1")
-  for label in presses[..presses.size - 1] { tab.click(label) }
+  button = press_all_but_last(tab, presses)
 
   var other = sample.lobby()
   other.measure(3, 2618)
-  save_unheard(tab, other)
-  tab.click(presses[presses.size - 1])
-  expect json.try_decode<Saved>(tab.stored(:unsent, "millwork") else "")?.job == other
+  store(tab, other, is_heard: false)
+  tab.click(button)
+  expect stored_job(tab) == other
   expect text(tab, ".toast").contains("another tab")
 }
 
@@ -139,28 +133,24 @@ test "a form or a question acts only if what it was opened on hasn't changed" {
     "Job > Rename… > Save",
     "Job > Start an empty job > Replace",
   )
-    .split_text(" > ")
-    .list()
   tab = open_tab("/")
   open_wall(tab, "D · Mail alcove")
-  for label in presses[..presses.size - 1] { tab.click(label) }
+  button = press_all_but_last(tab, presses)
 
   // A card that moves meanwhile is no reason to refuse, unless the press would throw it away.
   var other = sample.lobby()
   other.move(3, 0, :approved)
   is_revised = each(true, false)
-  is_overtaken = is_revised or presses[presses.size - 1] is "Remove wall" | "Replace"
+  is_overtaken = is_revised or button is "Remove wall" | "Replace"
   if is_revised {
     other.rename("Pier 9")
     other.redraw(3, "Stair", Drawing { widths: [900] })
     other.revise_flitch(2, Flitch { name: "M-5", leaf_count: 40, max_skip: 1 })
   }
 
-  tab.store(:unsent, "millwork", json.encode(Saved { job: other }))
-  tab.click(presses[presses.size - 1])
-  if is_overtaken {
-    expect json.try_decode<Saved>(tab.stored(:unsent, "millwork") else "")?.job == other
-  }
+  store(tab, other)
+  tab.click(button)
+  if is_overtaken { expect stored_job(tab) == other }
 
   expect text(tab, ".toast").contains("another tab") == is_overtaken
 }
@@ -188,7 +178,7 @@ test "Undo asks just if the step that it takes back cut panels, however that ste
   set_time_limit(300s)
   (presses, marks) = undone_cuts[each(0..undone_cuts.size)]
   tab = open_tab("/")
-  for label in presses.split_text(" > ") { tab.click(label) }
+  press_all(tab, presses)
 
   saved = tab.stored(:unsent, "millwork")
   if each(true, false) { tab.click("Undo") } else { tab.press("ctrl+z") }
@@ -208,7 +198,7 @@ test "a yes to Undo doesn't erase what another tab saved while it was asking" {
   tab.click("Undo")
   var other = sample.lobby()
   progress.move_all(edit other, 2, [4, 5], :cut)
-  tab.store(:unsent, "millwork", json.encode(Saved { job: other }), is_heard: each(true, false))
+  store(tab, other, is_heard: each(true, false))
   tab.click("Undo the cut")
   expect column(tab, :measured) == "C7" and text(tab, ".toast").contains("another tab")
   tab.press("ctrl+z")

@@ -1,5 +1,6 @@
 import test_tabs { css, open_tab, role }
-import ./reading { column, open_wall, report_damage, text }
+import ./driving { open_wall, report_damage }
+import ./reading { column, text }
 
 with test_tabs
 

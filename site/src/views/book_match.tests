@@ -3,7 +3,9 @@ import test_tabs { BrowserTab, css, open_tab, role }
 import ../rules/helpers
 import ../rules/job { Job }
 import ../rules/progress
-import ./reading { join, open_job, open_wall, report_damage, text, with_d_cleared, with_d_from }
+import ./driving { join, open_file, open_job, open_wall, press_all, report_damage }
+import ./jobs { with_d_cleared, with_d_from }
+import ./reading { download_cut_list, text }
 
 with test_tabs
 
@@ -47,19 +49,14 @@ fn previewed(tab: BrowserTab) -> Text { drawn(tab, "dialog .face", ".mark") }
 // What the line under the open wall's name says of its match.
 fn matching(tab: BrowserTab) -> Text { text(tab, ".drawing hgroup p").split_text(" · ").list()[1] }
 
-// Each row's panel, leaf and face.
-fn cut_list(tab: BrowserTab) -> Text {
-  for label in [role(:tab, "Schedule"), "Download cut list", role(:tab, "Shop")] {
-    tab.click(label)
-  }
+// The panel, leaf and face in each row of the cut list.
+fn faces_to_cut(tab: BrowserTab) -> Text {
+  rows = download_cut_list(tab).map(row => {
+    cells = row.split(',').list()
+    "{cells[0]} {cells[5]} {letter(cells[6])}"
+  })
 
-  sheet = tab.downloads().last()?.text() else panic("it was just downloaded")
-  sheet.lines()[1..]
-    .map(row => {
-      cells = row.split(',').list()
-      "{cells[0]} {cells[5]} {letter(cells[6])}"
-    })
-    .join(", ")
+  rows.join(", ")
 }
 
 const b = "B · Elevator hall"
@@ -80,14 +77,8 @@ test "Mail alcove mirrors Elevator hall at their corner, after a reload and from
   for since in ["the run", "a reload", "a file"] {
     if since == "a reload" { tab.reload() }
     if since == "a file" {
-      for label in ["Job", "Save to a file", "Job", "Start an empty job", "Replace"] {
-        tab.click(label)
-      }
-
-      for label in ["Job", "Open a file…"] { tab.click(label) }
-      tab.add_file("job.json", "application/json", tab.downloads()[0].text().bytes)
-      tab.drop_files(css(".drop-zone"), ["job.json"])
-      tab.click("Replace")
+      press_all(tab, "Job > Save to a file > Job > Start an empty job > Replace")
+      open_file(tab, tab.downloads()[0].text())
     }
 
     expect faces(tab, b) == "STSTS" and matching(tab) == "Book match"
@@ -105,12 +96,12 @@ test "the cut list has the faces that run on around the corner, for remakes too"
   tab.type("Measured width (mm)", "2618")
   tab.click("Record")
   tab.click(css(".next", text: "Confirm 4 sizes"))
-  expect cut_list(tab) == "C5 6 S, C6 7 S, C7 8 S, D1 21 T, D2 22 S, D3 23 T, D4 24 S"
+  expect faces_to_cut(tab) == "C5 6 S, C6 7 S, C7 8 S, D1 21 T, D2 22 S, D3 23 T, D4 24 S"
   tab.click(css(".next", text: "Cut 4 panels"))
   report_damage(tab, "D3")
   expect previewed(tab) == "STSTSTSTS"
   tab.click("Go ahead")
-  expect cut_list(tab) == "C5 6 S, C6 7 S, C7 8 S, D3 25 T, D4 26 S"
+  expect faces_to_cut(tab) == "C5 6 S, C6 7 S, C7 8 S, D3 25 T, D4 26 S"
   expect faces(tab, d) == "TSTS"
 }
 
@@ -185,7 +176,7 @@ test "a wall that's partly cut isn't turned by a join, and the page says so befo
   expect faces(tab, b) == "STSTS" and text(tab, ".unmirrored") == warning
   expect faces(tab, d) == "STST" and text(tab, ".unmirrored") == warning
   expect matching(tab) == "Book match"
-  expect cut_list(tab) == "C5 6 S, C6 7 S, C7 8 S, D2 22 T, D3 23 S, D4 24 T"
+  expect faces_to_cut(tab) == "C5 6 S, C6 7 S, C7 8 S, D2 22 T, D3 23 S, D4 24 T"
 }
 
 test "a wall that was cut turned over stays so once it's parted, and after a reload" {
@@ -198,7 +189,7 @@ test "a wall that was cut turned over stays so once it's parted, and after a rel
   for label in ["Part B from D", "Part the corner"] { tab.click(label) }
   tab.reload()
   expect faces(tab, d) == "TSTS" and matching(tab) == "Book match, starts turned over"
-  expect cut_list(tab) == "C5 6 S, C6 7 S, C7 8 S, D2 22 S, D3 23 T, D4 24 S"
+  expect faces_to_cut(tab) == "C5 6 S, C6 7 S, C7 8 S, D2 22 S, D3 23 T, D4 24 S"
 }
 
 // The sample, with Elevator hall's run carried on to Mail alcove, which is cleared as T S T S.
@@ -229,7 +220,7 @@ test "a redraw or a parting names the cleared panels that it will turn over" {
   tab.type(css("#widths"), "4 x 934")
   expect warning(tab) == turning("D1, D2, D3 and D4")
   tab.click("Save")
-  expect cut_list(tab) == "C5 6 S, C6 7 S, C7 8 S, D1 21 S, D2 22 T, D3 23 S, D4 24 T"
+  expect faces_to_cut(tab) == "C5 6 S, C6 7 S, C7 8 S, D1 21 S, D2 22 T, D3 23 S, D4 24 T"
 }
 
 test "a join names the panels that it will turn over, if they're in Measured" {

@@ -1,9 +1,8 @@
-import json
 import test_tabs { BrowserTab, css, open_tab, role }
 import ../rules/panel { Stage }
-import ./reading {
-  column, join, marks_to_cut, open_job, open_wall, text, with_corner_laid, with_d_from,
-}
+import ./driving { join, open_job, open_wall, press_all, store }
+import ./jobs { with_corner_laid, with_d_from }
+import ./reading { column, marks_to_cut, stored_job, text }
 
 with test_tabs
 
@@ -76,7 +75,7 @@ test "a join is refused for two flitches, a finished wall or a long skip" {
   tab = open_tab("/")
   expect refusal(tab, "B · Elevator hall", "C · Lounge").contains("two flitches")
   expect refusal(tab, "A · Reception", "D · Mail alcove").starts_with("Wall A is already finished")
-  reading.store(tab, with_d_from(25))
+  store(tab, with_d_from(25))
   expect refusal(tab, "B · Elevator hall", "D · Mail alcove").starts_with("That skips 4 leaves")
 }
 
@@ -115,7 +114,7 @@ test "a corner isn't lost to a redraw, a smaller skip or a removed wall" {
   tab.type("Longest skip", "2")
   tab.click("Save")
   expect text(tab, ".toast").contains("depends on this flitch")
-  expect json.try_decode<shop.Saved>(tab.stored(:unsent, "millwork") else "")?.job == job
+  expect stored_job(tab) == job
 }
 
 test "a corner is parted after a question, and its walls then go their own ways" {
@@ -152,7 +151,7 @@ test "two tabs can't join one end twice, or part a corner that has changed" {
   floor.click("Part C from D")
   var other = with_corner_laid()
   other.redraw(3, "Stair", other.walls[3].drawing())
-  reading.store(floor, other)
+  store(floor, other)
   floor.click("Part the corner")
   expect text(floor, ".toast").contains("another tab")
   expect text(floor, ".meets") == "Right end meets D · Stair"
@@ -165,13 +164,13 @@ test "a dialog about a set outlasts another tab's parting it, or removing its wa
   tab = open_job(job)
   open_wall(tab, "D · Mail alcove")
   presses = each("Change leaves…", "More for D1 > Report damage…", "Join its right end…")
-  for label in presses.split_text(" > ") { tab.click(label) }
+  press_all(tab, presses)
   is_preview = presses != "Join its right end…"
   expect tab.count(css("dialog .face")) == if is_preview { 9 } else { 0 }
   job.part(1, 3)
   job.remove_wall(1)
-  reading.store(tab, job)
+  store(tab, job)
   expect tab.count(css("dialog .face")) == if is_preview { 4 } else { 0 }
-  reading.store(tab, Job("Empty"))
+  store(tab, Job("Empty"))
   expect tab.count(css("dialog .face")) == 0 and text(tab, "h1") == "Empty"
 }

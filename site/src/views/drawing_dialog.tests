@@ -1,5 +1,6 @@
 import test_tabs { css, open_tab }
-import ./reading { column, open_wall, text }
+import ./driving { open_wall }
+import ./reading { column, text }
 
 with test_tabs
 

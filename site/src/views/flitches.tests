@@ -1,5 +1,6 @@
 import test_tabs { css, open_tab, role }
-import ./reading { open_wall, report_damage, text }
+import ./driving { open_wall, report_damage }
+import ./reading { text }
 
 with test_tabs
 

@@ -1,47 +1,36 @@
-import test_tabs { BrowserTab, css, open_tab }
-import ./reading { column, open_job, text, with_corner_laid }
+import test_tabs { open_tab }
+import ./driving { drop_file, open_file, open_job, press_all }
+import ./jobs { with_corner_laid }
+import ./reading { column, text }
 
 with test_tabs
-
-fn choose(tab: BrowserTab, item: Str) {
-  tab.click("Job")
-  tab.click(item)
-}
-
-fn drop_file(tab: BrowserTab, contents: Str) {
-  choose(tab, "Open a file…")
-  tab.add_file("job.json", "application/json", contents.bytes)
-  tab.drop_files(css(".drop-zone"), ["job.json"])
-}
 
 test "a job that's saved to a file opens as it was" {
   set_time_limit(120s)
   tab = open_tab("/")
   tab.click("Cut C6")
-  choose(tab, "Rename…")
+  press_all(tab, "Job > Rename…")
   tab.type("Name", "Pier 9")
   tab.click("Save")
-  choose(tab, "Save to a file")
-  choose(tab, "Open the sample lobby")
+  press_all(tab, "Job > Save to a file")
+  press_all(tab, "Job > Open the sample lobby")
   tab.click("Replace")
   expect column(tab, :measured) == "C5 C6 C7"
-  drop_file(tab, tab.downloads()[0].text())
-  tab.click("Replace")
+  open_file(tab, tab.downloads()[0].text())
   expect text(tab, "h1") == "Pier 9" and column(tab, :measured) == "C5 C7"
 }
 
 test "a job's joins are kept in its file, unless they've been edited to break a rule" {
   set_time_limit(120s)
   tab = open_job(with_corner_laid())
-  choose(tab, "Save to a file")
-  choose(tab, "Open the sample lobby")
+  press_all(tab, "Job > Save to a file")
+  press_all(tab, "Job > Open the sample lobby")
   tab.click("Replace")
   saved = tab.downloads()[0].text()
   drop_file(tab, saved.replace("[[2,3]]", "[[3,2]]"))
   expect text(tab, ".toast").contains("breaks a shop rule") and text(tab, ".neighbors") == ""
   tab.click("Cancel")
-  drop_file(tab, saved)
-  tab.click("Replace")
+  open_file(tab, saved)
   expect text(tab, ".neighbors") == "Meets D | Meets C"
 }
 
@@ -56,10 +45,10 @@ test "a file that uses a leaf twice is refused" {
 
 test "replacing the job asks first, and can be undone" {
   tab = open_tab("/")
-  choose(tab, "Start an empty job")
+  press_all(tab, "Job > Start an empty job")
   tab.click("Cancel")
   expect text(tab, "h1") == "Harbor Tower lobby"
-  choose(tab, "Start an empty job")
+  press_all(tab, "Job > Start an empty job")
   tab.click("Replace")
   expect text(tab, "h1") == "New job" and text(tab, "h2") == "Start with a wall"
   tab.click("Undo")
@@ -101,8 +90,7 @@ test "whatever is wrong with a saved job, and wherever it's kept, it can be mend
   tab.click("Save it as a file")
   expect tab.downloads()[0].text() == broken and tab.stored(area, "millwork") == broken
 
-  drop_file(tab, sound)
-  tab.click("Replace")
+  open_file(tab, sound)
   expect text(tab, "h1") == "Café 🪵" and column(tab, :measured) == "C5 C7"
   expect not tab.is_visible("Save it as a file")
 }

@@ -6,23 +6,13 @@ import ../rules/job { Job }
 import ../rules/panel { Leaf }
 import ../rules/run { Run }
 import ../sample
-import ../shop
-import ./reading { column, open_wall, report_damage, store, text, with_d_cleared, with_d_from }
+import ./driving { open_file, open_wall, press_all_but_last, report_damage, store }
+import ./jobs { with_d_cleared, with_d_from }
+import ./reading { column, stored_job, text }
 
 with test_tabs
 
-fn stored(tab: BrowserTab) -> Job? {
-  json.try_decode<shop.Saved>(tab.stored(:unsent, "millwork") else "")?.job
-}
-
 fn has_refused(tab: BrowserTab) -> Bool { text(tab, ".toast").contains("another tab") }
-
-fn open_file(tab: BrowserTab, job: Job) {
-  for label in ["Job", "Open a file…"] { tab.click(label) }
-  tab.add_file("job.json", "application/json", json.encode(job).bytes)
-  tab.drop_files(css(".drop-zone"), ["job.json"])
-  tab.click("Replace")
-}
 
 test "a run, a release or a removal keeps what another tab did to that wall, and ignores the rest" {
   set_time_limit(180s)
@@ -47,7 +37,7 @@ test "a run, a release or a removal keeps what another tab did to that wall, and
 
   store(tab, other)
   tab.click(button)
-  expect (stored(tab) == other) == is_overtaken and has_refused(tab) == is_overtaken
+  expect (stored_job(tab) == other) == is_overtaken and has_refused(tab) == is_overtaken
   expect column(tab, :cut).contains("C5") == not is_overtaken
 }
 
@@ -58,9 +48,9 @@ test "a damage report scraps nothing in a job that another tab has opened since"
   other.redraw(0, "Boardroom", other.walls[0].drawing())
   (office, floor) = (open_tab("/"), open_tab("/"))
   report_damage(office, "A6")
-  open_file(floor, other)
+  open_file(floor, json.encode(other))
   office.click(each("Go ahead", "Scrap it and decide later"))
-  expect stored(floor) == other and has_refused(office)
+  expect stored_job(floor) == other and has_refused(office)
   expect column(floor, :installed) == "A1 A2 A3 A4" and column(floor, :finished) == "A5 A6 A7 A8"
 }
 
@@ -77,12 +67,7 @@ fn leave_open(tab: BrowserTab, job: Job, presses: Str) -> Text {
   store(tab, job)
   tab.reload()
   open_wall(tab, "D · Mail alcove")
-  labels = presses.split_text(" > ").list()
-  for label in labels[..labels.size - 1] {
-    if label.contains(" · ") { open_wall(tab, label) } else { tab.click(label) }
-  }
-
-  labels[labels.size - 1]
+  press_all_but_last(tab, presses)
 }
 
 const forms_for_a_set: List<Text> = [
@@ -135,7 +120,7 @@ test "a form that acts on a set refuses after any work on that set, and after no
     work.do(edit other)
     store(tab, other)
     tab.click(button)
-    expect (work, stored(tab) == other) == (work, work.is_on_the_set)
+    expect (work, stored_job(tab) == other) == (work, work.is_on_the_set)
     expect has_refused(tab) == work.is_on_the_set
   }
 }
@@ -155,15 +140,15 @@ test "no form acts on a job that another tab has opened since, however like the 
   set_time_limit(180s)
   (office, floor) = (open_tab("/"), open_tab("/"))
   button = leave_open(office, busy_job(), each(forms_for_a_set + other_forms))
-  open_file(floor, busy_job())
+  open_file(floor, json.encode(busy_job()))
   office.click(button)
-  expect stored(office) == busy_job() and has_refused(office)
+  expect stored_job(office) == busy_job() and has_refused(office)
 }
 
 test "Undo in another tab counts as opening a job just if it brings back the one before" {
   set_time_limit(180s)
   (office, floor) = (open_tab("/"), open_tab("/"))
-  open_file(floor, with_d_from(21))
+  open_file(floor, json.encode(with_d_from(21)))
   is_same_job = each(true, false)
   if is_same_job { floor.click("Approve D1") }
   report_damage(office, "A4")
@@ -188,7 +173,7 @@ test "a drawing isn't saved over an approval or a leaf that another tab has give
   tab.type(css("#widths"), widths)
   store(tab, other)
   tab.click(button)
-  expect (stored(tab) == other) == is_lost and has_refused(tab) == is_lost
+  expect (stored_job(tab) == other) == is_lost and has_refused(tab) == is_lost
 }
 
 test "a flitch isn't removed once another tab has found a flaw in it" {
@@ -199,7 +184,7 @@ test "a flitch isn't removed once another tab has found a flaw in it" {
   other.discard(Leaf { flitch: 2, number: 7 })
   store(tab, other)
   tab.click(button)
-  expect stored(tab) == other and has_refused(tab)
+  expect stored_job(tab) == other and has_refused(tab)
 }
 
 test "a corner isn't parted if that would now turn over panels that its question didn't name" {
@@ -210,14 +195,14 @@ test "a corner isn't parted if that would now turn over panels that its question
   button = leave_open(tab, job, "Part B from D > Part the corner")
   store(tab, with_d_cleared(job))
   tab.click(button)
-  expect stored(tab) == with_d_cleared(job) and has_refused(tab)
+  expect stored_job(tab) == with_d_cleared(job) and has_refused(tab)
 }
 
 test "a width that was typed for one job isn't recorded in the next" {
   set_time_limit(120s)
   (office, floor) = (open_tab("/"), open_tab("/"))
   office.type("Measured width (mm)", "6400")
-  open_file(floor, with_d_from(21))
+  open_file(floor, json.encode(with_d_from(21)))
   office.click("Record")
-  expect stored(office) == with_d_from(21)
+  expect stored_job(office) == with_d_from(21)
 }

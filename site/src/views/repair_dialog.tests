@@ -4,7 +4,9 @@ import ../rules/panel { Leaf, Stage }
 import ../rules/progress
 import ../rules/run { Run }
 import ../sample
-import ./reading { column, open_job, open_wall, report_damage, text, with_corner_laid }
+import ./driving { open_job, open_wall, report_damage }
+import ./jobs { with_corner_laid }
+import ./reading { column, text }
 
 with test_tabs
 

@@ -3,7 +3,8 @@ import ../rules/drawing { Drawing }
 import ../rules/panel { Leaf, Stage }
 import ../rules/progress
 import ../sample
-import ./reading { column, join, marks_to_cut, open_job, open_wall, text }
+import ./driving { join, open_job, open_wall }
+import ./reading { column, marks_to_cut, text }
 
 with test_tabs
 

@@ -1,6 +1,7 @@
 import csv
 import test_tabs { open_tab, role }
-import ./reading { open_wall, report_damage, text }
+import ./driving { open_wall, report_damage }
+import ./reading { download_cut_list, text }
 
 with test_tabs
 
@@ -20,8 +21,7 @@ test "the cut list leaves off every panel that's held or already cut" {
   tab.click("Scrap it and decide later")
   tab.click(role(:tab, "Schedule"))
   expect text(tab, ".heading p").starts_with("Cleared for the saw: 3 panels.")
-  tab.click("Download cut list")
-  expect tab.downloads()[0].text().lines()[1..] == [
+  expect download_cut_list(tab) == [
     "A6,Reception,800,2400,W-214,12,Turned over",
     "A7,Reception,800,2400,W-214,13,As sliced",
     "A8,Reception,800,2400,W-214,14,Turned over",
@@ -39,9 +39,7 @@ test "a name with a comma, quotes or a formula keeps its own cell, and a job's f
   tab.click("Edit O-88")
   tab.type("Name or log number", "=1+1")
   tab.click("Save")
-  tab.click(role(:tab, "Schedule"))
-  tab.click("Download cut list")
-  expect csv.rows(tab.downloads()[0].text(), ',')[1]
+  expect csv.rows(download_cut_list(tab)[0], ',')[0]
     == ["C5", `Lounge, "east"`, "600", "2100", "'=1+1", "6", "As sliced"]
   for label in ["Job", "Save to a file"] { tab.click(label) }
   expect tab.downloads()[1].name == "Harbor Tower lobby.json"

@@ -1,5 +1,6 @@
 import test_tabs { BrowserTab, css, open_tab }
-import ./reading { column, marks_to_cut, open_wall, text }
+import ./driving { open_wall }
+import ./reading { column, marks_to_cut, text }
 
 with test_tabs
 

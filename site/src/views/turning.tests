@@ -1,5 +1,4 @@
 // Whatever a press does to faces and corners, the page has said just that beforehand.
-import json
 import random
 import test_tabs { BrowserTab, css, open_tab }
 import ../rules/book_match { is_flipped, unmirrored }
@@ -9,9 +8,9 @@ import ../rules/job { Job }
 import ../rules/panel { Length, Place }
 import ../rules/progress
 import ../rules/repair
-import ../shop
 import ../words { wall_mark, wall_title }
-import ./reading { open_wall, report_damage, store }
+import ./driving { open_wall, report_damage, store }
+import ./reading { stored_job }
 
 with test_tabs
 
@@ -167,7 +166,7 @@ test "a press turns just the waiting panels that the page named, and spoils just
     (before, step) = draw_case(press, kind, edit dice)
     store(tab, before)
     said = press_through(tab, before, step)
-    after = json.decode<shop.Saved>(tab.stored(:unsent, "millwork") else "").job
+    after = stored_job(tab) else panic("the press saved a job")
     expect after == taken(before, step)
 
     waiting = turned(before, after).filter(it => is_waiting(before, it) and is_waiting(after, it))
