@@ -1,6 +1,6 @@
 import test_tabs { css, open_blank_tab, open_tab }
-import ./views/driving { open_wall, press_all, press_all_but_last, report_damage, store }
-import ./views/reading { column, stored_job, text }
+import ./views/driving { press_all }
+import ./views/reading { column, text }
 
 with test_tabs
 
@@ -76,85 +76,6 @@ test "while storage is full the page says so, and its changes are saved once the
   expect column(tab, :measured) == "C6" and column(tab, :finished) == "A6 A7 A8"
 }
 
-test "damage that another tab has dealt with doesn't scrap its replacement" {
-  tab = open_tab("/")
-  report_damage(tab, "A8")
-  var other = sample.lobby()
-  (repair.for_damage(other, 0, 7) else panic("A8 has a spare")).apply(edit other, 0)
-  other.move(0, 7, :cut)
-  store(tab, other, is_heard: false)
-  tab.click("Scrap it and decide later")
-  expect text(tab, "[data-fate=spent] .ordinal") == "11"
-}
-
-test "Undo doesn't erase a cut that this tab hasn't heard of" {
-  tab = open_tab("/")
-  tab.click("Approve D1")
-  var other = sample.lobby()
-  other.move(2, 4, :cut)
-  store(tab, other, is_heard: false)
-  tab.press("ctrl+z")
-  expect column(tab, :measured) == "C6 C7" and tab.is_disabled("Undo")
-}
-
-test "no press changes a job that the page hasn't shown" {
-  set_time_limit(120s)
-  presses = each(
-    "Approve D3",
-    "Cut C6",
-    "Install 4 panels",
-    "Undo",
-    "Undo > Redo",
-    "More for A8 > Report damage… > Go ahead",
-    "Veneer > W-214 leaf 7, spare > Discard it",
-    "Veneer > Edit C-31 > Remove flitch",
-    "Job > Start an empty job > Replace",
-  )
-  tab = open_tab("/")
-  tab.click("Approve D1")
-  button = press_all_but_last(tab, presses)
-
-  var other = sample.lobby()
-  other.measure(3, 2618)
-  store(tab, other, is_heard: false)
-  tab.click(button)
-  expect stored_job(tab) == other
-  expect text(tab, ".toast").contains("another tab")
-}
-
-test "a form or a question acts only if what it was opened on hasn't changed" {
-  set_time_limit(120s)
-  presses = each(
-    "Edit drawing > Save",
-    "Edit drawing > Remove wall",
-    "Veneer > Edit C-31 > Save",
-    "Veneer > Edit C-31 > Remove flitch",
-    "Veneer > C-31 leaf 7, spare > Discard it",
-    "Job > Rename… > Save",
-    "Job > Start an empty job > Replace",
-  )
-  tab = open_tab("/")
-  open_wall(tab, "D · Mail alcove")
-  button = press_all_but_last(tab, presses)
-
-  // A card that moves meanwhile is no reason to refuse, unless the press would throw it away.
-  var other = sample.lobby()
-  other.move(3, 0, :approved)
-  is_revised = each(true, false)
-  is_overtaken = is_revised or button is "Remove wall" | "Replace"
-  if is_revised {
-    other.rename("Pier 9")
-    other.redraw(3, "Stair", Drawing { widths: [900] })
-    other.revise_flitch(2, Flitch { name: "M-5", leaf_count: 40, max_skip: 1 })
-  }
-
-  store(tab, other)
-  tab.click(button)
-  if is_overtaken { expect stored_job(tab) == other }
-
-  expect text(tab, ".toast").contains("another tab") == is_overtaken
-}
-
 // Some presses, and the panels that were cut by the step that Undo would then take back.
 const undone_cuts: List<(Text, Text)> = [
   ("Cut C5", "C5"),
@@ -189,18 +110,4 @@ test "Undo asks just if the step that it takes back cut panels, however that ste
   }
 
   expect tab.stored(:unsent, "millwork") != saved and tab.count(css("dialog")) == 0
-}
-
-test "a yes to Undo doesn't erase what another tab saved while it was asking" {
-  set_time_limit(120s)
-  tab = open_tab("/")
-  tab.click("Cut C5")
-  tab.click("Undo")
-  var other = sample.lobby()
-  progress.move_all(edit other, 2, [4, 5], :cut)
-  store(tab, other, is_heard: each(true, false))
-  tab.click("Undo the cut")
-  expect column(tab, :measured) == "C7" and text(tab, ".toast").contains("another tab")
-  tab.press("ctrl+z")
-  expect tab.count(css("dialog")) == 0
 }

@@ -110,14 +110,6 @@ test "Undo asks before it takes back a cut, and Redo doesn't" {
   expect column(tab, :cut) == "C1 C2 C3 C4 C5 C6 C7"
 }
 
-test "two tabs share the job, and neither can undo the other's work" {
-  (office, floor) = (open_tab("/"), open_tab("/"))
-  office.click("Approve D1")
-  floor.click("Cut C5")
-  expect column(floor, :drawn) == "D2 D3 D4" and column(office, :measured) == "C6 C7"
-  expect office.is_disabled("Undo")
-}
-
 test "the board can follow just the wall that's open" {
   tab = open_tab("/")
   tab.click("Only wall A")

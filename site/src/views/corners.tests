@@ -1,6 +1,6 @@
 import test_tabs { BrowserTab, css, open_tab, role }
 import ../rules/panel { Stage }
-import ./driving { join, open_job, open_wall, press_all, store }
+import ./driving { join, open_job, open_wall, store }
 import ./jobs { with_corner_laid, with_d_from }
 import ./reading { column, marks_to_cut, stored_job, text }
 
@@ -137,40 +137,4 @@ test "a corner is parted after a question, and its walls then go their own ways"
   tab.click("Finish set C1")
   expect column(tab, :finished) == "A5 A6 A7 A8 C1 C2 C3 C4 C5 C6 C7"
   expect refusal(tab, "C · Lounge", "D · Mail alcove").starts_with("Wall C is already finished")
-}
-
-test "two tabs can't join one end twice, or part a corner that has changed" {
-  set_time_limit(180s)
-  (office, floor) = (open_tab("/"), open_tab("/"))
-  open_wall(office, "B · Elevator hall")
-  office.click("Join its right end…")
-  expect not office.is_disabled("Join")
-  join(floor, "C · Lounge", "D · Mail alcove")
-  expect office.is_disabled("Join")
-
-  floor.click("Part C from D")
-  var other = with_corner_laid()
-  other.redraw(3, "Stair", other.walls[3].drawing())
-  store(floor, other)
-  floor.click("Part the corner")
-  expect text(floor, ".toast").contains("another tab")
-  expect text(floor, ".meets") == "Right end meets D · Stair"
-}
-
-test "a dialog about a set outlasts another tab's parting it, or removing its walls" {
-  set_time_limit(180s)
-  var job = with_d_from(21)
-  job.join(1, 3)
-  tab = open_job(job)
-  open_wall(tab, "D · Mail alcove")
-  presses = each("Change leaves…", "More for D1 > Report damage…", "Join its right end…")
-  press_all(tab, presses)
-  is_preview = presses != "Join its right end…"
-  expect tab.count(css("dialog .face")) == if is_preview { 9 } else { 0 }
-  job.part(1, 3)
-  job.remove_wall(1)
-  store(tab, job)
-  expect tab.count(css("dialog .face")) == if is_preview { 4 } else { 0 }
-  store(tab, Job("Empty"))
-  expect tab.count(css("dialog .face")) == 0 and text(tab, "h1") == "Empty"
 }

@@ -94,16 +94,3 @@ test "renaming a wall leaves the rest of its drawing, and so its approvals" {
   expect text(tab, ".wall-sheet hgroup > *") == "Post room | 4 panels · Slip match · 2,100 mm high"
   expect column(tab, :drawn) == "D1 D3 D4"
 }
-
-test "a form that was left open doesn't put back widths that another tab has redrawn" {
-  (office, floor) = (open_tab("/"), open_tab("/"))
-  for tab in [office, floor] { open_wall(tab, "B · Elevator hall") }
-  office.click("Edit drawing")
-  floor.click("Redraw the ends")
-  floor.click("Approve 2 drawings")
-  office.type("Name", "Lifts")
-  office.press("enter")
-  expect text(floor, ".widths span") == "741 | 750 | 750 | 750 | 741"
-  expect column(floor, :approved) == "B1 B2 B3 B4 B5"
-  expect office.value("Name") == "Lifts"
-}

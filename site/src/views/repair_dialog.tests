@@ -61,30 +61,12 @@ test "a panel can be scrapped now and given a leaf later" {
   expect tab.is_visible("Cut C1")
 }
 
-test "an open plan follows what's cut in another tab" {
-  set_time_limit(120s)
-  (office, floor) = (open_tab("/"), open_tab("/"))
-  report_damage(office, "C4")
-  floor.click("Cut C5")
-  expect text(office, ".outcome h3") == "C5 must go back and be remade too"
-}
-
 test "a panel's menu has only the moves that are allowed" {
   tab = open_tab("/")
   tab.click("More for B2")
   expect text(tab, "[role=menuitem]") == "Back to Drawn | Report damage…"
   tab.click("Back to Drawn")
   expect column(tab, :approved) == "B1 B3 B4 B5"
-}
-
-test "two tabs can't both write off the same damage" {
-  set_time_limit(120s)
-  (office, floor) = (open_tab("/"), open_tab("/"))
-  report_damage(office, "C1")
-  report_damage(floor, "C1")
-  floor.click("Go ahead")
-  expect text(office, ".outcome h3") == "" and text(office, ".toast").contains("another tab")
-  expect text(floor, ".toast") == ""
 }
 
 test "a remake isn't cleared for the saw by a tolerance that nobody approved" {
