@@ -104,7 +104,8 @@ test "an earlier build's joined walls were cut starting as sliced, and only the 
   expect faces(json.decode_strict<Job>(earlier), 0) == expected
 }
 
-// Walks a set a panel at a time, as the ticket does. `sawn` has the face of each cut panel.
+// Walks a set a panel at a time, by README.md's rules for book matches. `sawn` has the face of each
+// cut panel.
 fn expected_faces(job: Job, id: Int, sawn: Map<Place, Bool>) -> List<Bool> {
   var all = List<Bool>(), last_in_book: Bool? = none
   for place in places_along(job, id) {
@@ -144,7 +145,7 @@ fn try_a_change(edit job: Job, edit dice: random.Rng) {
   }
 }
 
-test "through any changes, each panel faces as the ticket says, or as it was cut" {
+test "through any changes, each panel faces as a walk along its set says, or as it was cut" {
   set_time_limit(120s)
   for seed in 0..200 {
     var dice = random.new(u64(seed)), job = stocked(30, 4), sawn = Map<Place, Bool>()

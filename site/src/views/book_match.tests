@@ -1,63 +1,17 @@
 // Which way the page says that each panel faces. S is as sliced, and T is turned over.
-import test_tabs { BrowserTab, css, open_tab, role }
+import test_tabs { BrowserTab, css, open_tab }
 import ../rules/helpers
 import ../rules/job { Job }
-import ../rules/progress
 import ./driving { join, open_file, open_job, open_wall, press_all, report_damage }
 import ./jobs { with_d_cleared, with_d_from }
-import ./reading { download_cut_list, text }
+import ./reading { faces, faces_drawn, faces_to_cut, text }
 
 with test_tabs
 
-table letter(face: Str) -> Str {
-  "As sliced"   => "S"
-  "Turned over" => "T"
-  ""            => "-"
-  else          => "?"
-}
-
-// The faces of the pictures that `pictures` selects, in order.
-fn drawn(tab: BrowserTab, pictures: Str, mark: Str) -> Text {
-  turned = tab.texts(css("{pictures}:has(.flipped) {mark}"))
-  marks = tab.texts(css("{pictures}:has(.veneer) {mark}"))
-  marks.map(it => if turned.has(it) { "T" } else { "S" }).join("")
-}
-
-// A wall's faces on the schedule. Its sheet, its thumbnail and its cards have to agree.
-fn faces(tab: BrowserTab, title: Str) -> Text {
-  tab.click(role(:tab, "Schedule"))
-  marks = tab.texts(css("tbody tr > :first-child"))
-  cells = tab.texts(css("tbody tr > :nth-child(7)"))
-  tab.click(role(:tab, "Shop"))
-  open_wall(tab, title)
-  turned_cards = tab.texts(css(".panel-card:has(.flipped) .title strong"))
-  var listed = ""
-  for row, mark in marks {
-    if not mark.starts_with(title.first_bytes(1)) { continue }
-    listed.add(letter(cells[row]))
-    is_turned = cells[row] == "Turned over"
-    thumbnail = "[aria-selected=true] .thumbnail .face:nth-child({listed.size}) .flipped"
-    expect turned_cards.has(mark) == is_turned and (tab.count(css(thumbnail)) == 1) == is_turned
-  }
-
-  expect drawn(tab, ".spread .face", ".mark") == listed.replace("-", "")
-  listed
-}
-
-fn previewed(tab: BrowserTab) -> Text { drawn(tab, "dialog .face", ".mark") }
+fn previewed(tab: BrowserTab) -> Text { faces_drawn(tab, "dialog .face", ".mark") }
 
 // What the line under the open wall's name says of its match.
 fn matching(tab: BrowserTab) -> Text { text(tab, ".drawing hgroup p").split_text(" · ").list()[1] }
-
-// The panel, leaf and face in each row of the cut list.
-fn faces_to_cut(tab: BrowserTab) -> Text {
-  rows = download_cut_list(tab).map(row => {
-    cells = row.split(',').list()
-    "{cells[0]} {cells[5]} {letter(cells[6])}"
-  })
-
-  rows.join(", ")
-}
 
 const b = "B · Elevator hall"
 const c = "C · Lounge"
@@ -190,103 +144,4 @@ test "a wall that was cut turned over stays so once it's parted, and after a rel
   tab.reload()
   expect faces(tab, d) == "TSTS" and matching(tab) == "Book match, starts turned over"
   expect faces_to_cut(tab) == "C5 6 S, C6 7 S, C7 8 S, D2 22 S, D3 23 T, D4 24 S"
-}
-
-// The sample, with Elevator hall's run carried on to Mail alcove, which is cleared as T S T S.
-fn with_d_after_b() -> Job {
-  var job = with_d_cleared(with_d_from(21))
-  job.join(1, 3)
-  job
-}
-
-fn turning(marks: Str) -> Text {
-  "{marks} will be turned over, and stay in Measured. A cut list that's already been downloaded will be out of date."
-}
-
-fn warning(tab: BrowserTab) -> Text { text(tab, "dialog .warning") }
-
-test "a redraw or a parting names the cleared panels that it will turn over" {
-  set_time_limit(300s)
-  tab = open_job(with_d_after_b())
-  open_wall(tab, b)
-  tab.click("Part B from D")
-  expect text(tab, "dialog p").ends_with(turning("D1, D2, D3 and D4"))
-  for label in ["Cancel", "Edit drawing"] { tab.click(label) }
-  tab.type("Match", "Slip match")
-  expect warning(tab) == turning("D1, D2, D3 and D4")
-  tab.type("Match", "Book match")
-  tab.type(css("#widths"), "5 x 746")
-  expect warning(tab) == ""
-  tab.type(css("#widths"), "4 x 934")
-  expect warning(tab) == turning("D1, D2, D3 and D4")
-  tab.click("Save")
-  expect faces_to_cut(tab) == "C5 6 S, C6 7 S, C7 8 S, D1 21 S, D2 22 T, D3 23 S, D4 24 T"
-}
-
-test "a join names the panels that it will turn over, if they're in Measured" {
-  set_time_limit(180s)
-  is_cleared = each(true, false)
-  tab = open_job(if is_cleared { with_d_cleared(with_d_from(21)) } else { with_d_from(21) })
-  open_wall(tab, b)
-  tab.click("Join its right end…")
-  tab.type("Wall on its right", d)
-  expect warning(tab) == if is_cleared { turning("D1, D2, D3 and D4") } else { "" }
-}
-
-test "a redraw names the corner that it will keep from mirroring" {
-  set_time_limit(180s)
-  var job = with_d_after_b()
-  progress.move_all(edit job, 3, [0, 1, 2, 3], :cut)
-  tab = open_job(job)
-  open_wall(tab, b)
-  tab.click("Edit drawing")
-  tab.type(css("#widths"), "4 x 934")
-  expect warning(tab)
-    == "The book match won't mirror at the left end of Mail alcove, since panels that are already cut can't be turned over."
-  tab.click("Save")
-  expect faces(tab, b) == "STST" and faces(tab, d) == "TSTS"
-
-  // It isn't said again of a change that leaves the corner as it is.
-  tab.click("Edit drawing")
-  expect warning(tab) == ""
-}
-
-test "damage to a wall's last cut panel names the others that it will turn over" {
-  set_time_limit(300s)
-  var job = with_d_after_b()
-  job.move(3, 0, :cut)
-  tab = open_job(job)
-  open_wall(tab, d)
-  tab.click("Part B from D")
-  expect text(tab, "dialog p").ends_with("No leaf or card moves.")
-  tab.click("Part the corner")
-  report_damage(tab, "D1")
-
-  // The repair moves the wall to leaves 12 to 15.
-  expect warning(tab)
-    == "{turning("D2, D3 and D4")} | A8 and B1 will no longer have a spare near enough."
-  (press, expected) = each(("Go ahead", "STST"), ("Scrap it and decide later", "-TST"))
-  tab.click(press)
-  expect faces(tab, d) == expected
-}
-
-test "a damage report says which button turns panels over, if only one does or is there" {
-  set_time_limit(180s)
-  (leaf_count, is_repairable) = each((9, true), (4, false))
-  var job = helpers.stocked(leaf_count, 0)
-  for numbers in [[1], [2, 3, 4]] { helpers.add_faced_wall(edit job, numbers, :measured) }
-  job.join(0, 1)
-  progress.move_all(edit job, 1, if is_repairable { [0, 1] } else { [0] }, :cut)
-  job.part(0, 1)
-  tab = open_job(job)
-  report_damage(tab, "B1")
-  expect warning(tab)
-    == if is_repairable {
-      "If you go ahead: {turning("B3")}"
-    } else {
-      "If you scrap it and decide later: {turning("B2 and B3")}"
-    }
-
-  tab.click("Scrap it and decide later")
-  expect faces(tab, "B · Wall") == if is_repairable { "-ST" } else { "-TS" }
 }

@@ -27,3 +27,10 @@ pub fn with_d_cleared(take job: Job) -> Job {
   for stage in [Stage.approved, :measured] { progress.move_all(edit job, 3, [0, 1, 2, 3], stage) }
   job
 }
+
+// The sample, with Elevator hall's run carried on to Mail alcove, which is cleared as T S T S.
+pub fn with_d_after_b() -> Job {
+  var job = with_d_cleared(with_d_from(21))
+  job.join(1, 3)
+  job
+}

@@ -4,6 +4,7 @@ import test_tabs { BrowserTab, css, role }
 import ../rules/job { Job }
 import ../rules/panel { Stage }
 import ../shop { Saved }
+import ./driving { open_wall }
 
 pub fn text(tab: BrowserTab, selector: Str) -> Text { tab.texts(css(selector)).join(" | ") }
 
@@ -28,4 +29,50 @@ pub fn download_cut_list(tab: BrowserTab) -> List<Text> {
 
 pub fn marks_to_cut(tab: BrowserTab) -> Text {
   download_cut_list(tab).map(row => row.cut(',').0).join(" ")
+}
+
+// S is as sliced, and T is turned over.
+table letter(face: Str) -> Str {
+  "As sliced"   => "S"
+  "Turned over" => "T"
+  ""            => "-"
+  else          => "?"
+}
+
+// The faces of the pictures that `pictures` selects, in order.
+pub fn faces_drawn(tab: BrowserTab, pictures: Str, mark: Str) -> Text {
+  turned = tab.texts(css("{pictures}:has(.flipped) {mark}"))
+  marks = tab.texts(css("{pictures}:has(.veneer) {mark}"))
+  marks.map(it => if turned.has(it) { "T" } else { "S" }).join("")
+}
+
+// A wall's faces on the schedule. Its sheet, its thumbnail and its cards have to agree.
+pub fn faces(tab: BrowserTab, title: Str) -> Text {
+  tab.click(role(:tab, "Schedule"))
+  marks = tab.texts(css("tbody tr > :first-child"))
+  cells = tab.texts(css("tbody tr > :nth-child(7)"))
+  tab.click(role(:tab, "Shop"))
+  open_wall(tab, title)
+  turned_cards = tab.texts(css(".panel-card:has(.flipped) .title strong"))
+  var listed = ""
+  for row, mark in marks {
+    if not mark.starts_with(title.first_bytes(1)) { continue }
+    listed.add(letter(cells[row]))
+    is_turned = cells[row] == "Turned over"
+    thumbnail = "[aria-selected=true] .thumbnail .face:nth-child({listed.size}) .flipped"
+    expect turned_cards.has(mark) == is_turned and (tab.count(css(thumbnail)) == 1) == is_turned
+  }
+
+  expect faces_drawn(tab, ".spread .face", ".mark") == listed.replace("-", "")
+  listed
+}
+
+// The panel, leaf and face in each row of the cut list.
+pub fn faces_to_cut(tab: BrowserTab) -> Text {
+  rows = download_cut_list(tab).map(row => {
+    cells = row.split(',').list()
+    "{cells[0]} {cells[5]} {letter(cells[6])}"
+  })
+
+  rows.join(", ")
 }

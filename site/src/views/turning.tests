@@ -9,10 +9,108 @@ import ../rules/panel { Length, Place }
 import ../rules/progress
 import ../rules/repair
 import ../words { wall_mark, wall_title }
-import ./driving { open_wall, report_damage, store }
-import ./reading { stored_job }
+import ./driving { open_job, open_wall, report_damage, store }
+import ./jobs { with_d_after_b, with_d_cleared, with_d_from }
+import ./reading { faces, faces_to_cut, stored_job, text }
 
 with test_tabs
+
+const b = "B · Elevator hall"
+const d = "D · Mail alcove"
+
+fn turning(marks: Str) -> Text {
+  "{marks} will be turned over, and stay in Measured. A cut list that's already been downloaded will be out of date."
+}
+
+fn warning(tab: BrowserTab) -> Text { text(tab, "dialog .warning") }
+
+test "a redraw or a parting names the cleared panels that it will turn over" {
+  set_time_limit(300s)
+  tab = open_job(with_d_after_b())
+  open_wall(tab, b)
+  tab.click("Part B from D")
+  expect text(tab, "dialog p").ends_with(turning("D1, D2, D3 and D4"))
+  for label in ["Cancel", "Edit drawing"] { tab.click(label) }
+  tab.type("Match", "Slip match")
+  expect warning(tab) == turning("D1, D2, D3 and D4")
+  tab.type("Match", "Book match")
+  tab.type(css("#widths"), "5 x 746")
+  expect warning(tab) == ""
+  tab.type(css("#widths"), "4 x 934")
+  expect warning(tab) == turning("D1, D2, D3 and D4")
+  tab.click("Save")
+  expect faces_to_cut(tab) == "C5 6 S, C6 7 S, C7 8 S, D1 21 S, D2 22 T, D3 23 S, D4 24 T"
+}
+
+test "a join names the panels that it will turn over, if they're in Measured" {
+  set_time_limit(180s)
+  is_cleared = each(true, false)
+  tab = open_job(if is_cleared { with_d_cleared(with_d_from(21)) } else { with_d_from(21) })
+  open_wall(tab, b)
+  tab.click("Join its right end…")
+  tab.type("Wall on its right", d)
+  expect warning(tab) == if is_cleared { turning("D1, D2, D3 and D4") } else { "" }
+}
+
+test "a redraw names the corner that it will keep from mirroring" {
+  set_time_limit(180s)
+  var job = with_d_after_b()
+  progress.move_all(edit job, 3, [0, 1, 2, 3], :cut)
+  tab = open_job(job)
+  open_wall(tab, b)
+  tab.click("Edit drawing")
+  tab.type(css("#widths"), "4 x 934")
+  expect warning(tab)
+    == "The book match won't mirror at the left end of Mail alcove, since panels that are already cut can't be turned over."
+  tab.click("Save")
+  expect faces(tab, b) == "STST" and faces(tab, d) == "TSTS"
+
+  // It isn't said again of a change that leaves the corner as it is.
+  tab.click("Edit drawing")
+  expect warning(tab) == ""
+}
+
+test "damage to a wall's last cut panel names the others that it will turn over" {
+  set_time_limit(300s)
+  var job = with_d_after_b()
+  job.move(3, 0, :cut)
+  tab = open_job(job)
+  open_wall(tab, d)
+  tab.click("Part B from D")
+  expect text(tab, "dialog p").ends_with("No leaf or card moves.")
+  tab.click("Part the corner")
+  report_damage(tab, "D1")
+
+  // The repair moves the wall to leaves 12 to 15.
+  expect warning(tab)
+    == "{turning("D2, D3 and D4")} | A8 and B1 will no longer have a spare near enough."
+  (press, expected) = each(("Go ahead", "STST"), ("Scrap it and decide later", "-TST"))
+  tab.click(press)
+  expect faces(tab, d) == expected
+}
+
+test "a damage report says which button turns panels over, if only one does or is there" {
+  set_time_limit(180s)
+  (leaf_count, is_repairable) = each((9, true), (4, false))
+  var job = helpers.stocked(leaf_count, 0)
+  for numbers in [[1], [2, 3, 4]] { helpers.add_faced_wall(edit job, numbers, :measured) }
+  job.join(0, 1)
+  progress.move_all(edit job, 1, if is_repairable { [0, 1] } else { [0] }, :cut)
+  job.part(0, 1)
+  tab = open_job(job)
+  report_damage(tab, "B1")
+  expect warning(tab)
+    == if is_repairable {
+      "If you go ahead: {turning("B3")}"
+    } else {
+      "If you scrap it and decide later: {turning("B2 and B3")}"
+    }
+
+  tab.click("Scrap it and decide later")
+  expect faces(tab, "B · Wall") == if is_repairable { "-ST" } else { "-TS" }
+}
+
+// The rest of this file checks the same of every kind of press, on generated jobs.
 
 type Press = redraw | join | part | repair | scrap | complete
 
