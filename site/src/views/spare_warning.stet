@@ -1,10 +1,10 @@
 // Names what a run or a repair takes from other sets: their spares, and their panels' cover.
 import ../rules/job { Job }
-import ../rules/repair { Inroad }
+import ../rules/spares { Inroad }
 import ../words
 
 pub view SpareWarning(before: Job, after: Job, id: Int) {
-  inroads = repair.inroads(before, after, id)
+  inroads = spares.inroads(before, after, id)
 
   if inroads.is_empty() { return }
 

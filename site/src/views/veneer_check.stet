@@ -1,6 +1,6 @@
 // Where a set's leaves come from, and how well it's insured against damage.
 import ../rules/matched_set { MatchedSet }
-import ../rules/repair
+import ../rules/spares
 import ../rules/stock
 import ../screen
 import ../shop
@@ -32,7 +32,7 @@ pub view VeneerCheck(id: Int) {
 
 view Cover(id: Int, set: MatchedSet) {
   live bare_count = set.panels.count(panel => panel.leaf is none)
-  live covered = repair.covered(shop.job, set)
+  live covered = spares.covered(shop.job, set)
 
   if @bare_count > 0 {
     <p class="cover wary">"The run is short of {words.leaves(@bare_count)}."</p>
