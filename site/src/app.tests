@@ -65,7 +65,7 @@ test "an empty job is taken all the way to the wall" {
 test "the longest wall is repaired from the deepest flitch" {
   set_time_limit(120s)
   var job = helpers.stocked(300, 9)
-  helpers.add_faced_wall(edit job, List.filled_by(40, at => 101 + at), :cut)
+  helpers.add_laid_wall(edit job, List.filled_by(40, at => 101 + at), :cut)
   tab = open_job(job)
   report_damage(tab, "A38")
   expect text(tab, ".changes li") == "A38 leaf 138 → 141 | A39 leaf 139 → 142 | A40 leaf 140 → 143"
@@ -88,7 +88,7 @@ fn long_chain() -> Job {
   var job = helpers.stocked(300, 9)
   for id in 0..4 {
     numbers = List.filled_by(40, at => 40 * id + at + 1)
-    helpers.add_faced_wall(edit job, numbers, if id < 2 { :cut } else { :drawn })
+    helpers.add_laid_wall(edit job, numbers, if id < 2 { :cut } else { :drawn })
     if id > 0 { job.join(id - 1, id) }
   }
 
@@ -124,8 +124,8 @@ test "the longest wall is warned of a lost cut, another wall's spare and a new v
   set_time_limit(300s)
   var job = helpers.stocked(300, 9)
   _ = job.add_flitch(Flitch { ..job.flitches[0], name: "C-1", species: :cherry })
-  helpers.add_faced_wall(edit job, List.filled_by(40, at => 1 + at), :measured)
-  helpers.add_faced_wall(edit job, List.filled_by(40, at => 41 + 2 * at), :cut)
+  helpers.add_laid_wall(edit job, List.filled_by(40, at => 1 + at), :measured)
+  helpers.add_laid_wall(edit job, List.filled_by(40, at => 41 + 2 * at), :cut)
   tab = open_job(job)
   tab.click(css("button.next"))
   tab.press("ctrl+z")

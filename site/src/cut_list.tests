@@ -48,14 +48,14 @@ fn rows(job: Job) -> List<List<Text>> { csv.rows(as_csv(job), ',')[1..] }
 
 test "wall E's marks are as they are on its cards" {
   var job = sample.lobby()
-  helpers.add_faced_wall(edit job, [21, 22, 23, 24], :measured)
+  helpers.add_laid_wall(edit job, [21, 22, 23, 24], :measured)
   expect rows(job).map(row => row[0]) == ["C5", "C6", "C7", "E1", "E2", "E3", "E4"]
 }
 
 // The cell that a wall of this name gets, which has to be the same as a flitch's.
 fn cell_for(name: Str) -> Text {
   var job = helpers.stocked(1, 0)
-  id = helpers.add_faced_wall(edit job, [1], :measured)
+  id = helpers.add_laid_wall(edit job, [1], :measured)
   job.redraw(id, name, job.walls[id].drawing())
   job.revise_flitch(0, Flitch { ..job.flitches[0], name })
   row = rows(job)[0]
@@ -76,7 +76,7 @@ test "no mark has a ', whatever its wall's letters spell" {
   for id in 0..9_000 {
     // These are the walls with one or two letters, and MAR and its neighbors.
     if id < 702 or words.wall_mark(id).starts_with("MA") {
-      helpers.add_faced_wall(edit job, [1, 2], :measured)
+      helpers.add_laid_wall(edit job, [1, 2], :measured)
       expect rows(job).map(row => row[0]) == [0, 1].map(at => words.panel_mark(id, at))
     } else {
       _ = helpers.add_bare_wall(edit job, 1)

@@ -1,7 +1,7 @@
 import json
 import random
 import ./drawing { Drawing, Layout, Matching }
-import ./helpers { add_bare_wall, add_faced_wall, places_along, stocked }
+import ./helpers { add_bare_wall, add_laid_wall, places_along, stocked }
 import ./panel { Length, Stage }
 import ./progress
 import ./repair
@@ -37,7 +37,7 @@ test "a book match runs on through any number of corners, and starts afresh afte
 
 test "a skipped leaf or a missing one makes no difference, and a parted wall starts as sliced" {
   var job = stocked(20, 2)
-  for numbers in [[1, 3, 4], [6, 9]] { add_faced_wall(edit job, numbers, :measured) }
+  for numbers in [[1, 3, 4], [6, 9]] { add_laid_wall(edit job, numbers, :measured) }
   job.discard(helpers.leaf(5))
   job.join(0, 1)
   expect faces(job, 0) == "STS TS"
@@ -51,7 +51,7 @@ test "a skipped leaf or a missing one makes no difference, and a parted wall sta
 // A wall of three panels and two of two, all in Measured and not yet joined.
 fn ready() -> Job {
   var job = stocked(20, 3)
-  for numbers in [[1, 2, 3], [5, 6], [8, 9]] { add_faced_wall(edit job, numbers, :measured) }
+  for numbers in [[1, 2, 3], [5, 6], [8, 9]] { add_laid_wall(edit job, numbers, :measured) }
   job
 }
 
@@ -150,7 +150,7 @@ test "through any changes, each panel faces as a walk along its set says, or as 
   for seed in 0..200 {
     var dice = random.new(u64(seed)), job = stocked(30, 4), sawn = Map<Place, Bool>()
     for id in 0..4 {
-      add_faced_wall(edit job, List.filled_by(1 + dice.below(3), at => 4 * id + at + 1), :measured)
+      add_laid_wall(edit job, List.filled_by(1 + dice.below(3), at => 4 * id + at + 1), :measured)
     }
 
     for _ in 0..25 {

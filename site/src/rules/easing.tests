@@ -1,10 +1,10 @@
-import ./helpers { add_faced_wall, stocked }
+import ./helpers { add_laid_wall, stocked }
 import ./panel { Stage }
 import ./progress
 
 test "the difference goes to the uncut panels, to the last millimeter" {
   var job = stocked(9, 0)
-  id = add_faced_wall(edit job, [1, 2, 3, 4], :measured)
+  id = add_laid_wall(edit job, [1, 2, 3, 4], :measured)
   job.move(id, 1, :cut)
   job.measure(id, 2418 + 11)
   expect eased(job.walls[id], :evenly)?.widths == [603, 600, 604, 604]
@@ -16,7 +16,7 @@ test "the difference goes to the uncut panels, to the last millimeter" {
 
 test "the shares differ by a millimeter at most" {
   var job = stocked(9, 0)
-  id = add_faced_wall(edit job, List.filled_by(each(1..=7), at => at + 1), :approved)
+  id = add_laid_wall(edit job, List.filled_by(each(1..=7), at => at + 1), :approved)
   job.measure(id, job.walls[id].drawn_width() + each(-15..=15))
   widths = eased(job.walls[id], :evenly)?.widths.sorted() else panic("it can be eased")
   expect widths[widths.size - 1] - widths[0] <= 1
@@ -44,7 +44,7 @@ test "the difference is shared among as many uncut panels as can bear it, whenev
   drawn = List.filled_by(4, _ => Length(each(1, 2, 4, 9)))
   cut = each(none, some(0), some(2))
   var job = stocked(9, 0)
-  id = add_faced_wall(edit job, [1, 2, 3, 4], :drawn)
+  id = add_laid_wall(edit job, [1, 2, 3, 4], :drawn)
   job.redraw(id, "Wall", Drawing { widths: drawn })
   job.measure(id, job.walls[id].drawn_width())
   for stage in [Stage.approved, :measured] { progress.move_all(edit job, id, [0, 1, 2, 3], stage) }

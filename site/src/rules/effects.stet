@@ -2,7 +2,7 @@
 import ./drawing { Drawing }
 import ./flitch { Flitch }
 import ./job { Job }
-import ./panel { Facing, Leaf, Length, Panel, Place, Stage }
+import ./panel { LeafPlan, Leaf, Length, Panel, Place, Stage }
 import ./wall { Wall, agrees_with_site }
 
 // One panel changes its stage. The others only follow it into finishing.
@@ -59,7 +59,7 @@ pub spec fn is_redrawn(before: Wall, after: Wall, name: Str, drawing: Drawing) -
 
 // Only a cut panel that loses its leaf is remade, and only then does the rest of its set come back.
 // Leaves of another veneer send every panel of that wall back to Drawn.
-pub spec fn is_refaced(
+pub spec fn is_relaid(
   before: Wall,
   after: Wall,
   flitches: Map<Int, Flitch>,
@@ -67,20 +67,20 @@ pub spec fn is_refaced(
 ) -> Bool {
   is_other_veneer = before.veneer(flitches) is some(had) and after.veneer(flitches) != had
   changes_only_panels(before, after) and every at in 0..before.panels.size {
-    panel = once_refaced(before, after, at, set_has_remake)
+    panel = once_relaid(before, after, at, set_has_remake)
     after.panels[at] == if is_other_veneer { Panel { ..panel, stage: :drawn } } else { panel }
   }
 }
 
-pub spec fn is_set_refaced(before: Job, after: Job, id: Int, has_remake: Bool) -> Bool {
+pub spec fn is_set_relaid(before: Job, after: Job, id: Int, has_remake: Bool) -> Bool {
   every member in before.joins.set_of(id) {
     before.walls.get(member) is some(was)
       and after.walls.get(member) is some(now)
-      and is_refaced(was, now, before.flitches, has_remake)
+      and is_relaid(was, now, before.flitches, has_remake)
   }
 }
 
-spec fn once_refaced(before: Wall, after: Wall, at: Int, set_has_remake: Bool) -> Panel {
+spec fn once_relaid(before: Wall, after: Wall, at: Int, set_has_remake: Bool) -> Panel {
   require 0 <= at < before.panels.size and after.panels.size == before.panels.size
 
   (was, leaf) = (before.panels[at], after.panels[at].leaf)
@@ -99,9 +99,9 @@ spec fn once_refaced(before: Wall, after: Wall, at: Int, set_has_remake: Bool) -
 }
 
 // Each panel of the set has the leaf that it was to get, or none.
-pub spec fn is_faced_as(job: Job, id: Int, facing: Facing) -> Bool {
+pub spec fn is_laid_as(job: Job, id: Int, plan: LeafPlan) -> Bool {
   every member in job.joins.set_of(id) {
-    job.walls.get(member) is some(wall) and has_its_share(wall, member, facing)
+    job.walls.get(member) is some(wall) and has_its_share(wall, member, plan)
   }
 }
 
@@ -112,8 +112,8 @@ pub spec fn loses_just(before: Job, after: Job, lost: Place) -> Bool {
   }
 }
 
-pub spec fn has_its_share(wall: Wall, id: Int, facing: Facing) -> Bool {
-  every at in 0..wall.panels.size { wall.panels[at].leaf == facing.get(Place { wall: id, at }) }
+pub spec fn has_its_share(wall: Wall, id: Int, plan: LeafPlan) -> Bool {
+  every at in 0..wall.panels.size { wall.panels[at].leaf == plan.get(Place { wall: id, at }) }
 }
 
 spec fn is_scrapped(panel: Panel, new_leaf: Leaf?) -> Bool {

@@ -23,7 +23,7 @@ pub fn add_bare_wall(edit job: Job, panel_count: Size) -> Int {
 
 // Gives a wall's set these leaves, from left to right.
 pub fn lay(edit job: Job, id: Int, leaves: [Leaf?]) {
-  job.reface(id, matched_set.of(job, id).facing(leaves))
+  job.lay_leaves(id, matched_set.of(job, id).plan(leaves))
 }
 
 // The job, once wall 0's set has this run.
@@ -53,7 +53,7 @@ pub fn numbers_along(job: Job, id: Int) -> List<Int> {
 }
 
 // Adds a wall that fits and has these leaves, with every panel at this stage.
-pub fn add_faced_wall(edit job: Job, numbers: [Int], stage: Stage) -> ignorable Int {
+pub fn add_laid_wall(edit job: Job, numbers: [Int], stage: Stage) -> ignorable Int {
   add_wall_of(edit job, run(numbers), stage)
 }
 

@@ -13,7 +13,7 @@ import ./effects {
 }
 import ./flitch { Flitch }
 import ./joins { Joins, is_linked, may_link }
-import ./panel { Facing, Leaf, Length, Panel, Place, Stage }
+import ./panel { LeafPlan, Leaf, Length, Panel, Place, Stage }
 import ./refusal { Refusal }
 import ./wall { Wall, are_in_order, cuts_only_when_cleared, may_move, may_redraw }
 
@@ -29,7 +29,7 @@ part job/laying
 
 // Lemmas that only the prover needs.
 part proofs/moving
-part proofs/refacing
+part proofs/laying
 
 // `spent` has the leaves that are gone for good, because they were flawed or their panel was
 // scrapped. An id is never given out twice.
@@ -65,11 +65,11 @@ pub type Job {
   claim every method { never_repeats_a_log(old self, self) }
   claim every method { changes_one_set_at_most(old self, self) }
   // Only these can turn a panel over, so only they have to be warned of.
-  claim every method except [redraw, join, part, reface, scrap] {
+  claim every method except [redraw, join, part, lay_leaves, scrap] {
     keeps_what_faces_go_by(old self, self)
   }
   // Each of these three claims just which leaves it spends.
-  claim every method except [discard, reface, scrap] { spends_nothing(old self, self) }
+  claim every method except [discard, lay_leaves, scrap] { spends_nothing(old self, self) }
 
 pub Job is Json
 

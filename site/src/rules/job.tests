@@ -1,8 +1,8 @@
-import ./helpers { add_bare_wall, add_faced_wall, lay, leaf, run, spent_numbers, stages, stocked }
+import ./helpers { add_bare_wall, add_laid_wall, lay, leaf, run, spent_numbers, stages, stocked }
 
 test "a run has to be free, real, in order and close together" {
   var job = stocked(10, 1)
-  add_faced_wall(edit job, [1, 2], :drawn)
+  add_laid_wall(edit job, [1, 2], :drawn)
   job.discard(leaf(4))
   id = add_bare_wall(edit job, 2)
   expect lay(edit job, id, run([2, 3])) fails Refusal.leaf_taken(2)
@@ -34,7 +34,7 @@ test "one wall can't mix two logs" {
 
 test "a leaf that's given up is spare again, unless it had been cut" {
   var job = stocked(10, 1)
-  id = add_faced_wall(edit job, [1, 2], :measured)
+  id = add_laid_wall(edit job, [1, 2], :measured)
   job.move(id, 0, :cut)
   lay(edit job, id, run([5, 6]))
   expect spent_numbers(job) == [1]
@@ -43,13 +43,13 @@ test "a leaf that's given up is spare again, unless it had been cut" {
 
 test "a cut leaf can't slide over to its neighbor" {
   var job = stocked(10, 1)
-  id = add_faced_wall(edit job, [1, 2], :cut)
+  id = add_laid_wall(edit job, [1, 2], :cut)
   expect lay(edit job, id, run([2, 3])) fails Refusal.leaf_taken(2)
 }
 
 test "a damaged leaf is spent whether or not it had been cut" {
   var job = stocked(10, 1)
-  id = add_faced_wall(edit job, [1, 2, 3], each(Stage.drawn, :installed))
+  id = add_laid_wall(edit job, [1, 2, 3], each(Stage.drawn, :installed))
   job.scrap(id, 1)
   expect spent_numbers(job) == [2]
   expect job.scrap(id, 1) fails Refusal.no_leaf
@@ -57,8 +57,8 @@ test "a damaged leaf is spent whether or not it had been cut" {
 
 test "removing a wall frees its leaves, and is refused once one is cut" {
   var job = stocked(10, 1)
-  planned = add_faced_wall(edit job, [1, 2], :measured)
-  made = add_faced_wall(edit job, [3, 4], :cut)
+  planned = add_laid_wall(edit job, [1, 2], :measured)
+  made = add_laid_wall(edit job, [3, 4], :cut)
   job.remove_wall(planned)
   expect job.is_spare(leaf(1))
   expect job.remove_wall(made) fails Refusal.already_cut(0)
@@ -66,7 +66,7 @@ test "removing a wall frees its leaves, and is refused once one is cut" {
 
 test "a flitch can't be changed from under a wall" {
   var job = stocked(10, 1)
-  add_faced_wall(edit job, [4, 6], :drawn)
+  add_laid_wall(edit job, [4, 6], :drawn)
   just_enough = Flitch { name: "W-9", leaf_count: 6, max_skip: 1 }
   expect job.revise_flitch(0, none) fails Refusal.flitch_in_use
   expect job.revise_flitch(0, Flitch { ..just_enough, leaf_count: 5 }) fails Refusal.flitch_in_use
@@ -87,8 +87,8 @@ test "a flitch can't take another's name, but a saved pair that share one can st
 
 test "a saved job reads back, unless it has been edited to break a rule" {
   var job = stocked(10, 1)
-  add_faced_wall(edit job, [1, 2], :cut)
-  add_faced_wall(edit job, [3, 4], :drawn)
+  add_laid_wall(edit job, [1, 2], :cut)
+  add_laid_wall(edit job, [3, 4], :drawn)
   saved = json.encode(job)
   expect json.try_decode<Job>(saved) == job
   (sound, broken) = each(
@@ -116,7 +116,7 @@ type Loss = released | scrapped | scrapped_once_cut | redrawn
 test "however a wall loses its leaves, it remembers the veneer that it then had" {
   var job = stocked(10, 1)
   loss = Loss.all[each(0..4)]
-  id = add_faced_wall(edit job, [1, 2], if loss == :scrapped_once_cut { :cut } else { :approved })
+  id = add_laid_wall(edit job, [1, 2], if loss == :scrapped_once_cut { :cut } else { :approved })
   if loss == :released { lay(edit job, id, [none, none]) } else { job.scrap(id, 0) }
   if loss is :scrapped | :scrapped_once_cut { job.scrap(id, 1) }
   if loss == :redrawn { job.redraw(id, "Wall", Drawing { widths: [600] }) }
@@ -136,7 +136,7 @@ test "however a wall loses its leaves, it remembers the veneer that it then had"
 
 test "cut panels that are remade in another veneer start again at Drawn" {
   var job = stocked(2, 0)
-  id = add_faced_wall(edit job, [1, 2], :installed)
+  id = add_laid_wall(edit job, [1, 2], :installed)
   oak = Flitch { name: "O-1", species: :oak, leaf_count: 2, max_skip: 0 }
   other = job.add_flitch(oak)
   lay(edit job, id, oak.leaves(other).map(it => some(it)))
@@ -146,7 +146,7 @@ test "cut panels that are remade in another veneer start again at Drawn" {
 
 test "leaves are checked around a corner as they are along a wall" {
   var job = stocked(10, 1)
-  for numbers in [[1, 2], [3, 4], [9, 10]] { add_faced_wall(edit job, numbers, :measured) }
+  for numbers in [[1, 2], [3, 4], [9, 10]] { add_laid_wall(edit job, numbers, :measured) }
   job.join(0, 1)
   before = copy job
   id = each(0, 1)
@@ -154,7 +154,7 @@ test "leaves are checked around a corner as they are along a wall" {
   expect lay(edit job, id, run([3, 4, 1, 2])) fails Refusal.out_of_order
   expect lay(edit job, id, run([1, 2, 2, 3])) fails Refusal.out_of_order
   expect lay(edit job, id, run([6, 7, 8, 9])) fails Refusal.leaf_taken(9)
-  expect job.reface(id, Map.of_pairs([(Place { wall: 2, at: 0 }, leaf(8))])) fails Refusal.gone
+  expect job.lay_leaves(id, Map.of_pairs([(Place { wall: 2, at: 0 }, leaf(8))])) fails Refusal.gone
   expect job == before
 
   // A leaf may slide around the corner until it's cut.
@@ -165,7 +165,7 @@ test "leaves are checked around a corner as they are along a wall" {
 
 test "one remake brings a finished set back to Cut on every wall, and no other set" {
   var job = stocked(10, 1)
-  for numbers in [[1, 2], [3, 4], [5, 6], [7, 8]] { add_faced_wall(edit job, numbers, :cut) }
+  for numbers in [[1, 2], [3, 4], [5, 6], [7, 8]] { add_laid_wall(edit job, numbers, :cut) }
   job.join(0, 1)
   job.join(1, 2)
   for id in [0, 3] { job.move(id, 0, :finished) }

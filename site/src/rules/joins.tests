@@ -1,6 +1,6 @@
 import ./drawing { Drawing }
 import ./flitch { Flitch }
-import ./helpers { add_bare_wall, add_faced_wall, lay, stocked }
+import ./helpers { add_bare_wall, add_laid_wall, lay, stocked }
 import ./job { Job }
 import ./panel { Leaf, Stage }
 
@@ -49,7 +49,7 @@ test "an end is joined once, and never to its own set" {
 
 test "a corner may skip as many leaves as its flitch allows, in order" {
   var job = stocked(20, 2)
-  for numbers in [[3, 4], [7, 9], [8, 10], [1, 2]] { add_faced_wall(edit job, numbers, :cut) }
+  for numbers in [[3, 4], [7, 9], [8, 10], [1, 2]] { add_laid_wall(edit job, numbers, :cut) }
   expect job.join(0, 2) fails Refusal.corner_skips(3)
   expect job.join(1, 2) fails Refusal.out_of_order
   expect job.join(0, 3) fails Refusal.out_of_order
@@ -61,20 +61,20 @@ test "a corner may skip as many leaves as its flitch allows, in order" {
 
 test "a bare wall is no obstacle, but doesn't hide the leaves beyond it" {
   var job = stocked(20, 0)
-  add_faced_wall(edit job, [5], :drawn)
+  add_laid_wall(edit job, [5], :drawn)
   bare = add_bare_wall(edit job, 1)
   job.join(0, bare)
   other = job.add_flitch(Flitch { name: "W-2", leaf_count: 9, max_skip: 0 })
   elsewhere = add_bare_wall(edit job, 1)
   lay(edit job, elsewhere, [some(Leaf { flitch: other, number: 7 })])
   expect job.join(bare, elsewhere) fails Refusal.two_flitches
-  expect job.join(bare, add_faced_wall(edit job, [4], :drawn)) fails Refusal.out_of_order
-  expect job.join(bare, add_faced_wall(edit job, [20], :drawn)) succeeds
+  expect job.join(bare, add_laid_wall(edit job, [4], :drawn)) fails Refusal.out_of_order
+  expect job.join(bare, add_laid_wall(edit job, [20], :drawn)) succeeds
 }
 
 test "a finished wall is joined at neither end" {
   var job = stocked(20, 0)
-  finished = add_faced_wall(edit job, [5], each(Stage.finished, :installed))
+  finished = add_laid_wall(edit job, [5], each(Stage.finished, :installed))
   bare = add_bare_wall(edit job, 1)
   expect job.join(finished, bare) fails Refusal.wall_finished(finished)
   expect job.join(bare, finished) fails Refusal.wall_finished(finished)
@@ -83,9 +83,9 @@ test "a finished wall is joined at neither end" {
 // The corner skips two leaves, which is the most that it may.
 fn cornered() -> Job {
   var job = stocked(10, 2)
-  add_faced_wall(edit job, [1, 2], :cut)
-  add_faced_wall(edit job, [3, 4], :drawn)
-  add_faced_wall(edit job, [7, 8], :drawn)
+  add_laid_wall(edit job, [1, 2], :cut)
+  add_laid_wall(edit job, [3, 4], :drawn)
+  add_laid_wall(edit job, [7, 8], :drawn)
   job.join(0, 1)
   job.join(1, 2)
   job

@@ -1,6 +1,6 @@
 // A set's panels in one row, from left to right and around its corners.
 import ./job { Job }
-import ./panel { Facing, Leaf, Panel, Place }
+import ./panel { LeafPlan, Leaf, Panel, Place }
 
 // The panel at each position of `panels` has the place at that position of `places`.
 pub data MatchedSet { walls: List<Int>, places: List<Place>, panels: List<Panel> }
@@ -27,16 +27,16 @@ pub fn MatchedSet.surrounds(self, leaf: Leaf) -> Bool {
 }
 
 // Lays these leaves along the set, one to each panel.
-pub fn MatchedSet.facing(self, leaves: [Leaf?]) -> Facing {
+pub fn MatchedSet.plan(self, leaves: [Leaf?]) -> LeafPlan {
   require leaves.size == @places.size
   claim every index in 0..leaves.size {
     if leaves[index] is not none { result.has(@places[index]) }
   }
 
-  var facing = Facing()
+  var plan = LeafPlan()
   for index, place in @places {
-    if leaves[index] is some(leaf) { facing[place] = leaf }
+    if leaves[index] is some(leaf) { plan[place] = leaf }
   }
 
-  facing
+  plan
 }

@@ -1,4 +1,4 @@
-// A panel, the stages that it goes through, and the leaf of veneer on its face.
+// A panel, the stages that it goes through, and its leaf of veneer.
 import json { Json }
 
 pub table Stage | label: Str  | verb: Str {
@@ -25,7 +25,7 @@ pub data Leaf is Json { flitch: Int, number: Int }
 pub data Place { wall: Int, at: Int }
 
 // The leaf for each panel of a set. A panel that's left out gets none.
-pub type Facing = Map<Place, Leaf>
+pub type LeafPlan = Map<Place, Leaf>
 
 // A cut panel `is_outdated` once its wall's reveal or tolerance has changed. It can carry on, but
 // it has no approval to pass on to a remake.

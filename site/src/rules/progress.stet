@@ -1,7 +1,7 @@
 // Where each panel of a job has got to.
 import ./book_match { keeps_what_faces_go_by }
 import ./effects { changes_only_set, changes_only_wall, spends_nothing }
-import ./job { Job, all_move_to, is_set_faced, may_follow, may_move_in_set, one_more_move }
+import ./job { Job, all_move_to, set_has_every_leaf, may_follow, may_move_in_set, one_more_move }
 import ./panel { Panel, Place, Stage }
 import ./refusal { Refusal }
 
@@ -117,7 +117,7 @@ pub fn cleared(job: Job) -> List<Card> {
   }
 
   // Nor does anything whose leaf may yet have to change, to fill a gap around a corner.
-  claim every card in result { is_set_faced(job, card.place.wall) }
+  claim every card in result { set_has_every_leaf(job, card.place.wall) }
 
   cards(job).filter(card => card.panel.stage == :measured and card.hold is none)
 }

@@ -1,8 +1,8 @@
-import ./helpers { add_bare_wall, add_faced_wall, stages, stocked }
+import ./helpers { add_bare_wall, add_laid_wall, stages, stocked }
 
 test "the next step brings on just the panels that are furthest behind" {
   var job = stocked(9, 0)
-  id = add_faced_wall(edit job, [1, 2, 3, 4], :approved)
+  id = add_laid_wall(edit job, [1, 2, 3, 4], :approved)
   job.move(id, 1, :measured)
   expect next_step(job, id) == :advance(:measured, [0, 2, 3])
   move_all(edit job, id, [3, 0, 3], :measured)
@@ -13,8 +13,8 @@ test "the next step brings on just the panels that are furthest behind" {
 
 test "cutting waits for a leaf on every wall of the set, but not for their drawings" {
   var job = stocked(9, 0)
-  ready = add_faced_wall(edit job, [1, 2], :measured)
-  job.join(ready, add_faced_wall(edit job, [3], :drawn))
+  ready = add_laid_wall(edit job, [1, 2], :measured)
+  job.join(ready, add_laid_wall(edit job, [3], :drawn))
   job.measure(1, 9000)
   expect cleared(job).size == 2
   job.join(1, add_bare_wall(edit job, 1))
@@ -26,7 +26,7 @@ test "cutting waits for a leaf on every wall of the set, but not for their drawi
 
 test "a set is finished from any of its walls, once they're all cut" {
   var job = stocked(9, 0)
-  for numbers in [[1, 2], [3, 4], [5, 6], [7, 8]] { add_faced_wall(edit job, numbers, :measured) }
+  for numbers in [[1, 2], [3, 4], [5, 6], [7, 8]] { add_laid_wall(edit job, numbers, :measured) }
   job.join(0, 1)
   job.join(1, 2)
   for id in [0, 1, 3] { move_all(edit job, id, [0, 1], :cut) }

@@ -1,17 +1,22 @@
 // Works out the cheapest way to give a leaf to each panel that has lost or never had one.
 //
-// This only proposes. `Job.reface` checks whatever it's given, so a mistake here could waste
+// This only proposes. `Job.lay_leaves` checks whatever it's given, so a mistake here could waste
 // veneer, but couldn't break a rule.
 import ./effects { changes_only_set }
 import ./flitch { Flitch }
 import ./job { Job, a_repair_is_one_change, is_replaced, may_follow, the_same_leaves_are_replaced }
 import ./matched_set { MatchedSet }
-import ./panel { Facing, Leaf, Panel, Place }
+import ./panel { LeafPlan, Leaf, Panel, Place }
 import ./refusal { Refusal }
 
 // A repair is planned over a whole set. `remade` has the sound, cut panels that must be scrapped to
 // keep the match, and `moved` the uncut ones that only have to change leaves.
-pub data Repair { leaves: Facing, remade: List<Place>, moved: List<Place>, damaged: Place? = none }
+pub data Repair {
+  leaves: LeafPlan,
+  remade: List<Place>,
+  moved: List<Place>,
+  damaged: Place? = none,
+}
 
 // What a repair costs. Each field matters more than all those after it.
 data Cost { remade: Int = 0, is_other_log: Bool = false, moved: Int = 0, skipped: Int = 0 }
@@ -52,7 +57,7 @@ pub fn for_gaps(job: Job, id: Int) -> Repair? {
   planned(job, id, try cheapest(job, id, try job.flitch_id_of_set(id)), none)
 }
 
-fn planned(job: Job, id: Int, take leaves: Facing, damaged: Place?) -> Repair {
+fn planned(job: Job, id: Int, take leaves: LeafPlan, damaged: Place?) -> Repair {
   claim identical(result.leaves, old leaves)
     and result.damaged == damaged
     and names_its_remakes(result, job, id)
@@ -67,7 +72,7 @@ fn planned(job: Job, id: Int, take leaves: Facing, damaged: Place?) -> Repair {
 
 pub fn Repair.apply(self, edit job: Job, id: Int) {
   claim may_follow(old job, job) and changes_only_set(old job, job, id)
-  claim if succeeds { effects.is_faced_as(job, id, @leaves) }
+  claim if succeeds { effects.is_laid_as(job, id, @leaves) }
 
   // It writes off the damaged panel's leaf, and those of the cut panels that get another.
   claim if succeeds {
@@ -86,14 +91,14 @@ pub fn Repair.apply(self, edit job: Job, id: Int) {
   }
 
   spec scrapped = job
-  job.reface(id, @leaves)
+  job.lay_leaves(id, @leaves)
   proof if @damaged is some(place) {
     a_repair_is_one_change(old job, scrapped, job, id, place, @leaves)
   }
 }
 
 // Once a repair is made, no panel of the set is still waiting for a leaf.
-spec fn leaves_no_gap(leaves: Facing, job: Job, id: Int) -> Bool {
+spec fn leaves_no_gap(leaves: LeafPlan, job: Job, id: Int) -> Bool {
   every place: Place {
     if job.set_of(id).has(place.wall) and job.panel(place) is not none { leaves.has(place) }
   }
@@ -111,7 +116,7 @@ spec fn names_its_remakes(repair: Repair, job: Job, id: Int) -> Bool {
   }
 }
 
-fn cheapest(job: Job, wall_id: Int, own_id: Int) -> Facing? {
+fn cheapest(job: Job, wall_id: Int, own_id: Int) -> LeafPlan? {
   claim if result is some(found) { leaves_no_gap(found, job, wall_id) }
 
   own = try job.flitches.get(own_id)
@@ -124,7 +129,7 @@ fn cheapest(job: Job, wall_id: Int, own_id: Int) -> Facing? {
   }
 
   best = try paths.min_by(path => path.cost)
-  set.facing(best.leaves.map(leaf => some(leaf)))
+  set.plan(best.leaves.map(leaf => some(leaf)))
 }
 
 // Goes along the set a panel at a time, keeping only the cheapest path that ends at each leaf.

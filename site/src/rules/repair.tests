@@ -1,6 +1,6 @@
 import json
 import ./helpers {
-  add_faced_wall, add_set_of, crowded, lay, leaf, leaves_along, panels_along, places_along, stocked,
+  add_laid_wall, add_set_of, crowded, lay, leaf, leaves_along, panels_along, places_along, stocked,
 }
 import ./panel { Stage }
 import ./spares
@@ -14,28 +14,28 @@ fn outcome(job: Job, damaged: Int) -> (List<Int>, List<Int>, List<Int>)? {
 
 test "a spare that was held inside the run will do" {
   var job = stocked(20, 2)
-  add_faced_wall(edit job, [1, 2, 4, 5], :installed)
+  add_laid_wall(edit job, [1, 2, 4, 5], :installed)
   expect outcome(job, 1) == ([1, 3, 4, 5], [], [])
   expect outcome(job, 2) == ([1, 2, 3, 5], [], [])
 }
 
 test "an end panel takes the nearest spare beyond the run" {
   var job = stocked(20, 3)
-  add_faced_wall(edit job, [5, 6, 7], :cut)
+  add_laid_wall(edit job, [5, 6, 7], :cut)
   expect outcome(job, 0) == ([4, 6, 7], [], [])
   expect outcome(job, 2) == ([5, 6, 8], [], [])
 }
 
 test "with no spare between its neighbors, the shorter side is remade" {
   var job = stocked(20, 3)
-  add_faced_wall(edit job, [6, 7, 8, 9, 10], :cut)
+  add_laid_wall(edit job, [6, 7, 8, 9, 10], :cut)
   expect outcome(job, 1) == ([4, 5, 8, 9, 10], [0], [])
   expect outcome(job, 3) == ([6, 7, 8, 11, 12], [4], [])
 }
 
 test "any number of uncut panels change leaves before one cut panel is lost" {
   var job = stocked(20, 3)
-  add_faced_wall(edit job, [6, 7, 8, 9, 10], :measured)
+  add_laid_wall(edit job, [6, 7, 8, 9, 10], :measured)
   job.move(0, 0, :cut)
   job.move(0, 1, :cut)
   expect outcome(job, 1) == ([6, 8, 9, 10, 11], [], [2, 3, 4])
@@ -43,13 +43,13 @@ test "any number of uncut panels change leaves before one cut panel is lost" {
 
 test "if the jump would show, the whole wall is remade" {
   var job = stocked(6, 0)
-  add_faced_wall(edit job, [1, 2, 3], :cut)
+  add_laid_wall(edit job, [1, 2, 3], :cut)
   expect outcome(job, 2) == ([4, 5, 6], [0, 1], [])
 }
 
 test "when the log runs out, only another of the same species and slicing will do" {
   var job = stocked(3, 2)
-  add_faced_wall(edit job, [1, 2, 3], :cut)
+  add_laid_wall(edit job, [1, 2, 3], :cut)
   walnut = Flitch { name: "W-2", leaf_count: 9, max_skip: 2 }
   _ = job.add_flitch(Flitch { ..walnut, name: "O-1", species: :oak })
   _ = job.add_flitch(Flitch { ..walnut, name: "W-3", slicing: :quarter })
@@ -60,14 +60,14 @@ test "when the log runs out, only another of the same species and slicing will d
 
 test "a wall stays with its own log while that has room" {
   var job = stocked(6, 0)
-  add_faced_wall(edit job, [1, 2, 3], :cut)
+  add_laid_wall(edit job, [1, 2, 3], :cut)
   _ = job.add_flitch(Flitch { name: "W-2", leaf_count: 9, max_skip: 0 })
   expect for_damage(job, 0, 1)?.leaves.values() == [leaf(4), leaf(5), leaf(6)]
 }
 
 test "a wall skips a leaf in its own log before it takes a perfect run from another" {
   var job = stocked(6, 1)
-  add_faced_wall(edit job, [1, 2], each(Stage.measured, :cut))
+  add_laid_wall(edit job, [1, 2], each(Stage.measured, :cut))
   job.discard(leaf(3))
   job.discard(leaf(5))
   _ = job.add_flitch(Flitch { name: "W-2", leaf_count: 9, max_skip: 0 })
@@ -119,14 +119,14 @@ test "no run that the rules allow is cheaper than the repair" (
     numbers.push(numbers[at - 1] + 1 + min(Int(gaps[at] % 2), max_skip))
   }
 
-  add_faced_wall(edit job, numbers, :measured)
+  add_laid_wall(edit job, numbers, :measured)
   for at in 0..4 {
     if is_cut[at] { job.move(0, at, :cut) }
   }
 
   (flawed, elsewhere) = (leaf(1 + flaws[0] % 12), leaf(1 + flaws[1] % 12))
   if job.is_spare(flawed) { job.discard(flawed) }
-  if job.is_spare(elsewhere) { add_faced_wall(edit job, [elsewhere.number], :drawn) }
+  if job.is_spare(elsewhere) { add_laid_wall(edit job, [elsewhere.number], :drawn) }
 
   repair = for_damage(job, 0, damaged % 4)
   is_spare_enough = repair is some(found) and found.remade.is_empty() and found.moved.is_empty()

@@ -3,7 +3,7 @@ import ./book_match { keeps_what_faces_go_by }
 import ./effects { changes_only_set, spends_nothing }
 import ./job { Job, may_follow }
 import ./matched_set
-import ./panel { Facing, Leaf }
+import ./panel { LeafPlan, Leaf }
 import ./refusal { Refusal }
 import ./trial
 
@@ -14,9 +14,9 @@ pub data Run { first: Leaf, spare_every: Int? = none }
 // A run steps over the leaves that are spent, for its spares as well as its panels.
 pub fn Run.leaves(self, job: Job, panel_count: Int) -> List<Leaf?> {
   var leaves = List<Leaf?>(), top = copy @first
-  for faced in 1..=panel_count {
+  for dealt in 1..=panel_count {
     leaves.push(deal(edit top, job))
-    if @spare_every is some(period) and faced % period == 0 { _ = deal(edit top, job) }
+    if @spare_every is some(period) and dealt % period == 0 { _ = deal(edit top, job) }
   }
 
   leaves
@@ -28,9 +28,9 @@ fn deal(edit top: Leaf, job: Job) -> Leaf {
   replace(edit top, Leaf { ..top, number: top.number + 1 })
 }
 
-pub fn Run.facing(self, job: Job, id: Int) -> Facing {
+pub fn Run.plan(self, job: Job, id: Int) -> LeafPlan {
   set = matched_set.of(job, id)
-  set.facing(@leaves(job, set.places.size))
+  set.plan(@leaves(job, set.places.size))
 }
 
 // This never scraps a panel. Once one is cut, only a repair changes the set's leaves.
@@ -38,10 +38,10 @@ pub fn Run.assign(self, edit job: Job, id: Int) {
   claim may_follow(old job, job)
   claim changes_only_set(old job, job, id) and spends_nothing(old job, job)
   claim keeps_what_faces_go_by(old job, job)
-  claim if succeeds { effects.is_faced_as(job, id, @facing(old job, id)) }
+  claim if succeeds { effects.is_laid_as(job, id, @plan(old job, id)) }
 
   check_nothing_is_cut(job, id)
-  job.reface(id, @facing(job, id))
+  job.lay_leaves(id, @plan(job, id))
 }
 
 // Puts a set's leaves back in the stack.
@@ -56,7 +56,7 @@ pub fn release(edit job: Job, id: Int) {
   }
 
   check_nothing_is_cut(job, id)
-  job.reface(id, Facing())
+  job.lay_leaves(id, LeafPlan())
 }
 
 fn check_nothing_is_cut(job: Job, id: Int) {

@@ -1,6 +1,6 @@
 import ./flitch { Flitch }
 import ./helpers {
-  add_bare_wall, add_faced_wall, crowded, leaf, leaves_along, numbers_along, panels_along, stages,
+  add_bare_wall, add_laid_wall, crowded, leaf, leaves_along, numbers_along, panels_along, stages,
   stocked, with_run,
 }
 
@@ -22,7 +22,7 @@ test "a flawed leaf doesn't count as the spare that's held back" {
 
 test "an offered run avoids a gap that's too short, and a flaw that would show" {
   var job = stocked(10, 0)
-  add_faced_wall(edit job, [3, 4], :drawn)
+  add_laid_wall(edit job, [3, 4], :drawn)
   job.discard(leaf(7))
   id = add_bare_wall(edit job, 3)
   expect ranges(job, id, none) == [(8, 10)]
@@ -30,7 +30,7 @@ test "an offered run avoids a gap that's too short, and a flaw that would show" 
 
 test "an offered run leaves another wall's spares alone" {
   var job = stocked(8, 1)
-  add_faced_wall(edit job, [1, 3, 5], :drawn)
+  add_laid_wall(edit job, [1, 3, 5], :drawn)
   (short, long) = (add_bare_wall(edit job, 2), add_bare_wall(edit job, 3))
   expect ranges(job, short, 1) == [(6, 8)]
   expect ranges(job, long, 1).is_empty()
@@ -38,7 +38,7 @@ test "an offered run leaves another wall's spares alone" {
 
 test "a wall of one panel isn't offered the spare inside another wall's run" {
   var job = stocked(6, 1)
-  add_faced_wall(edit job, [1, 2, 4, 5], :cut)
+  add_laid_wall(edit job, [1, 2, 4, 5], :cut)
   id = add_bare_wall(edit job, 1)
   expect ranges(job, id, none) == [(6, 6)]
   untouched = job.add_flitch(Flitch { name: "W-2", leaf_count: 6, max_skip: 1 })
@@ -47,7 +47,7 @@ test "a wall of one panel isn't offered the spare inside another wall's run" {
 
 test "a run can be changed or released until a panel is cut" {
   var job = stocked(10, 1)
-  id = add_faced_wall(edit job, [1, 2], :measured)
+  id = add_laid_wall(edit job, [1, 2], :measured)
   release(edit job, id)
   expect job.is_spare(leaf(1))
   Run { first: leaf(4) }.assign(edit job, id)
@@ -127,7 +127,7 @@ test "a new wall is offered just the runs that lie wholly before or after anothe
 
 test "a run and its count of spares go around corners, until any of the set is cut" {
   var job = stocked(20, 1)
-  for numbers in [[1, 2], [4, 5], [3]] { add_faced_wall(edit job, numbers, :measured) }
+  for numbers in [[1, 2], [4, 5], [3]] { add_laid_wall(edit job, numbers, :measured) }
   job.join(2, 1)
   job.join(0, 2)
   id = each(0..3)
@@ -144,7 +144,7 @@ test "a run and its count of spares go around corners, until any of the set is c
 
 test "the spares at another set's corner aren't offered" {
   var job = stocked(8, 2)
-  for numbers in [[1, 2], [5, 6]] { add_faced_wall(edit job, numbers, :drawn) }
+  for numbers in [[1, 2], [5, 6]] { add_laid_wall(edit job, numbers, :drawn) }
   id = add_bare_wall(edit job, 2)
   expect ranges(job, id, none) == [(3, 4), (7, 8)]
   job.join(0, 1)
@@ -155,16 +155,16 @@ test "a set's new run sends back just the walls whose veneer it changes" {
   var job = stocked(9, 0)
   cherry = job.add_flitch(Flitch { ..job.flitches[0], name: "C-1", species: :cherry })
   run = Run { first: Leaf { flitch: cherry, number: 1 } }
-  (walnut, was_cherry, never_faced) = (
-    add_faced_wall(edit job, [1], :approved),
+  (walnut, was_cherry, never_laid) = (
+    add_laid_wall(edit job, [1], :approved),
     add_bare_wall(edit job, 1),
     add_bare_wall(edit job, 1),
   )
-  for id in [was_cherry, never_faced] { job.move(id, 0, :approved) }
+  for id in [was_cherry, never_laid] { job.move(id, 0, :approved) }
   run.assign(edit job, was_cherry)
   release(edit job, was_cherry)
   job.join(walnut, was_cherry)
-  job.join(was_cherry, never_faced)
+  job.join(was_cherry, never_laid)
   run.assign(edit job, each(0..3))
   expect stages(job, walnut) == [:drawn, :approved, :approved]
 }

@@ -297,10 +297,10 @@ pub fn Wall.redraw(edit self, name: Str, drawing: Drawing) {
     every at in 0..@panels.size { @panels[at].width == drawing.widths[at] }
   }
 
-  is_same_face =
+  keeps_height_and_match =
     drawing.layout.height == @layout.height and drawing.layout.matching == @layout.matching
   for at, panel in @panels {
-    is_kept = is_same_face and drawing.widths.get(at) == panel.width
+    is_kept = keeps_height_and_match and drawing.widths.get(at) == panel.width
     if panel.is_cut() and not is_kept { fail Refusal.already_cut(at) }
   }
 
@@ -327,7 +327,7 @@ fn Wall.redrawn(self, at: Int, drawing: Drawing) -> Panel {
 // Gives each panel a leaf, or none. A cut panel whose leaf changes has to be made again, and then
 // the rest of a finished set goes back to be finished with it, whichever wall that panel is on.
 // Another veneer needs a new approval.
-pub fn Wall.reface(
+pub fn Wall.lay_leaves(
   edit self,
   leaves: [Leaf?],
   flitches: Map<Int, Flitch>,
@@ -338,7 +338,7 @@ pub fn Wall.reface(
     every left in 0..right { are_in_order(leaves[left], leaves[right]) }
   }
 
-  claim effects.is_refaced(old self, self, flitches, set_has_remake)
+  claim effects.is_relaid(old self, self, flitches, set_has_remake)
   claim if @flitch_id() is none { @last_veneer == old @veneer(flitches) }
   claim @panels.size == leaves.size
   claim every at in 0..leaves.size { @panels[at].leaf == leaves[at] }
@@ -352,14 +352,14 @@ pub fn Wall.reface(
     or any at in 0..leaves.size { @panels[at].is_cut() and @panels[at].leaf != leaves[at] }
 
   @panels =
-    List.filled_by(leaves.size, at => refaced(@panels[at], leaves[at], restart, is_set_broken))
+    List.filled_by(leaves.size, at => relaid(@panels[at], leaves[at], restart, is_set_broken))
   @remember(had)
   if had is not none and @veneer(flitches) != had {
     @panels = @panels.map(panel => Panel { ..panel, stage: :drawn })
   }
 }
 
-fn refaced(panel: Panel, leaf: Leaf?, restart: Stage, is_set_broken: Bool) -> Panel {
+fn relaid(panel: Panel, leaf: Leaf?, restart: Stage, is_set_broken: Bool) -> Panel {
   if not panel.is_cut() { return Panel { ..panel, leaf } }
   if panel.leaf != leaf {
     stage = if panel.is_outdated { Stage.drawn } else { restart }

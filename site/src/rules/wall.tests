@@ -10,7 +10,7 @@ fn flitches() -> Map<Int, Flitch> { helpers.stocked(9, 9).flitches }
 fn wall_at(stage: Stage) -> Wall {
   var wall = drawn_wall()
   wall.measure(1812)
-  wall.reface(leaves([2, 3, 4]), flitches())
+  wall.lay_leaves(leaves([2, 3, 4]), flitches())
   for step in Stage.all[..Int(stage) + 1] {
     for at in 0..3 { wall.move(at, step) }
   }
@@ -31,7 +31,7 @@ test "cutting waits for every approval, a measurement that agrees, and a leaf" {
   wall.measure(1812)
   wall.move(0, :measured)
   expect wall.move(0, :cut) fails Refusal.no_leaf
-  wall.reface(leaves([1, 2, 3]), flitches())
+  wall.lay_leaves(leaves([1, 2, 3]), flitches())
   for other in [1, 2] {
     expect wall.move(0, :cut) fails Refusal.wall_not_approved
     wall.move(other, :approved)
@@ -120,7 +120,7 @@ test "a cut panel can't be resized or removed, though the reveals around it can 
 
 test "a remake brings its set back, to be finished with it" {
   var wall = wall_at(:installed)
-  wall.reface(leaves([2, 3, 5]), flitches())
+  wall.lay_leaves(leaves([2, 3, 5]), flitches())
   expect stages(wall) == [:cut, :cut, :measured]
   expect wall.panels.map(panel => panel.is_remake) == [false, false, true]
 }
@@ -128,7 +128,7 @@ test "a remake brings its set back, to be finished with it" {
 test "a remake is held if the wall no longer agrees with its drawing" {
   var wall = wall_at(:cut)
   wall.measure(1700)
-  wall.reface(leaves([1, 3, 4]), flitches())
+  wall.lay_leaves(leaves([1, 3, 4]), flitches())
   expect stages(wall) == [:approved, :cut, :cut]
 }
 
@@ -137,10 +137,10 @@ test "a remake of an outdated panel needs one new approval, which the next remak
   revised = Drawing { layout: Layout { reveal: 7 }, widths: [500, 600, 700] }
   wall.redraw("North", revised)
   wall.redraw("South", revised)
-  wall.reface(leaves([2, 3, 5]), flitches())
+  wall.lay_leaves(leaves([2, 3, 5]), flitches())
   expect stages(wall) == [:cut, :cut, :drawn]
   for stage in [Stage.approved, :measured, :cut] { wall.move(2, stage) }
-  wall.reface(leaves([2, 3, 6]), flitches())
+  wall.lay_leaves(leaves([2, 3, 6]), flitches())
   expect stages(wall) == [:cut, :cut, :measured]
 }
 
@@ -151,7 +151,7 @@ test "a finished set can't gain a panel" {
 
 test "nothing is cut while the run has a gap" {
   var wall = wall_at(:measured)
-  wall.reface(leaves([2, 3]) + [none], flitches())
+  wall.lay_leaves(leaves([2, 3]) + [none], flitches())
   expect wall.move(0, :cut) fails Refusal.run_incomplete
 
   // A missing approval is only named if nothing else holds the panel.

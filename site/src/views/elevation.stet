@@ -17,9 +17,9 @@ pub data Span { left: F64, width: F64 }
 pub fn wall_spans(job: Job, ids: [Int]) -> Map<Int, Span> {
   walls = ids.map(id => job.walls[id])
   tallest = walls.map(wall => wall.layout.height).max() else return Map()
-  faced = F64(walls.sum(wall => wall.drawn_width()))
-  corner = faced / F64(walls.sum(wall => Int(wall.panels.size))) / 2.0
-  length = faced + corner * F64(ids.size - 1)
+  drawn = F64(walls.sum(wall => wall.drawn_width()))
+  corner = drawn / F64(walls.sum(wall => Int(wall.panels.size))) / 2.0
+  length = drawn + corner * F64(ids.size - 1)
   whole = min(100.0, max_height * length / F64(tallest))
   var spans = Map<Int, Span>(), left = (100.0 - whole) / 2.0
   for index, wall in walls {

@@ -191,7 +191,7 @@ test "a repair that brings another veneer to a wall names it first" {
 test "a repair names the spare that it takes from another set's corner" {
   set_time_limit(120s)
   var job = helpers.stocked(9, 3)
-  for numbers in [[1, 2], [5, 6], [3]] { helpers.add_faced_wall(edit job, numbers, :cut) }
+  for numbers in [[1, 2], [5, 6], [3]] { helpers.add_laid_wall(edit job, numbers, :cut) }
   for (id, name) in [(0, "North"), (1, "East")] { job.redraw(id, name, job.walls[id].drawing()) }
   job.join(0, 1)
   tab = open_job(job)

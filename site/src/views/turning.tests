@@ -93,7 +93,7 @@ test "a damage report says which button turns panels over, if only one does or i
   set_time_limit(180s)
   (leaf_count, is_repairable) = each((9, true), (4, false))
   var job = helpers.stocked(leaf_count, 0)
-  for numbers in [[1], [2, 3, 4]] { helpers.add_faced_wall(edit job, numbers, :measured) }
+  for numbers in [[1], [2, 3, 4]] { helpers.add_laid_wall(edit job, numbers, :measured) }
   job.join(0, 1)
   progress.move_all(edit job, 1, if is_repairable { [0, 1] } else { [0] }, :cut)
   job.part(0, 1)
@@ -153,7 +153,7 @@ fn any_job(edit dice: random.Rng) -> Job {
   var job = helpers.stocked(20, 3)
   for id, name in ["North", "East", "South"] {
     numbers = List.filled_by(1 + dice.below(3), at => 3 * id + at + 1)
-    helpers.add_faced_wall(edit job, numbers, :measured)
+    helpers.add_laid_wall(edit job, numbers, :measured)
     job.redraw(id, name, job.walls[id].drawing())
   }
 

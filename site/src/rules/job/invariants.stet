@@ -86,7 +86,7 @@ spec fn never_cuts_beside_a_gap(before: Job, after: Job) -> Bool {
   every id, wall in after.walls {
     every at in 0..wall.panels.size {
       was_cut = before.walls.get(id)?.panels.get(at) is some(was) and was.is_cut()
-      if wall.panels[at].is_cut() and not was_cut { is_set_faced(before, id) }
+      if wall.panels[at].is_cut() and not was_cut { set_has_every_leaf(before, id) }
     }
   }
 }
@@ -180,7 +180,7 @@ pub spec fn may_follow(before: Job, after: Job) -> Bool {
     and changes_one_set_at_most(before, after)
 }
 
-// The shop never goes to face a panel and finds that its leaf is missing, spent or on another.
+// The shop never goes to veneer a panel and finds that its leaf is missing, spent or on another.
 pub proof fn each_panel_has_its_leaf_to_itself(job: Job, id: Int, at: Int) {
   require job.walls.has(id) and 0 <= at < job.walls[id].panels.size
 

@@ -17,78 +17,78 @@ spec fn may_take(job: Job, id: Int, leaf: Leaf) -> Bool {
 }
 
 // A panel may keep its leaf, take a spare, or take one from an uncut panel of its own set.
-spec fn may_reface_wall(job: Job, id: Int, wall: Wall, facing: Facing) -> Bool {
+spec fn may_lay_wall(job: Job, id: Int, wall: Wall, plan: LeafPlan) -> Bool {
   opaque
   every at in 0..wall.panels.size {
-    wanted = leaf_for(facing, id, at)
-    (every left in 0..at { are_in_order(leaf_for(facing, id, left), wanted) })
-      and (at == 0 or shows_no_jump(leaf_for(facing, id, at - 1), wanted, job.flitches))
+    wanted = leaf_for(plan, id, at)
+    (every left in 0..at { are_in_order(leaf_for(plan, id, left), wanted) })
+      and (at == 0 or shows_no_jump(leaf_for(plan, id, at - 1), wanted, job.flitches))
       and if wanted is some(leaf) { wall.panels[at].leaf == leaf or may_take(job, id, leaf) }
   }
 }
 
 // The two panels at a corner are neighbors like any others.
-spec fn may_reface_corners(job: Job, set: [Int], facing: Facing) -> Bool {
+spec fn may_lay_corners(job: Job, set: [Int], plan: LeafPlan) -> Bool {
   (every right in 0..set.size {
-    every left in 0..right { would_precede(job, set[left], set[right], facing) }
-  }) and every right in 1..set.size { would_meet(job, set[right - 1], set[right], facing) }
+    every left in 0..right { would_precede(job, set[left], set[right], plan) }
+  }) and every right in 1..set.size { would_meet(job, set[right - 1], set[right], plan) }
 }
 
-spec fn would_precede(job: Job, left: Int, right: Int, facing: Facing) -> Bool {
+spec fn would_precede(job: Job, left: Int, right: Int, plan: LeafPlan) -> Bool {
   opaque
   job.walls.has(left) and job.walls.has(right) and every a in 0..job.walls[left].panels.size {
     every b in 0..job.walls[right].panels.size {
-      are_in_order(leaf_for(facing, left, a), leaf_for(facing, right, b))
+      are_in_order(leaf_for(plan, left, a), leaf_for(plan, right, b))
     }
   }
 }
 
-spec fn would_meet(job: Job, left: Int, right: Int, facing: Facing) -> Bool {
+spec fn would_meet(job: Job, left: Int, right: Int, plan: LeafPlan) -> Bool {
   job.walls.get(left) is some(wall)
     and shows_no_jump(
-      leaf_for(facing, left, wall.panels.size - 1),
-      leaf_for(facing, right, 0),
+      leaf_for(plan, left, wall.panels.size - 1),
+      leaf_for(plan, right, 0),
       job.flitches,
     )
 }
 
-spec fn may_reface(job: Job, id: Int, facing: Facing) -> Bool {
+spec fn may_lay(job: Job, id: Int, plan: LeafPlan) -> Bool {
   set = job.set_of(id)
   job.walls.has(id)
-    and (every place, _ in facing { set.has(place.wall) and job.panel(place) is not none })
-    and (every member in set { may_reface_wall(job, member, job.walls[member], facing) })
-    and may_reface_corners(job, set, facing)
+    and (every place, _ in plan { set.has(place.wall) and job.panel(place) is not none })
+    and (every member in set { may_lay_wall(job, member, job.walls[member], plan) })
+    and may_lay_corners(job, set, plan)
 }
 
-fn leaf_for(facing: Facing, wall: Int, at: Int) -> Leaf? { facing.get(Place { wall, at }) }
+fn leaf_for(plan: LeafPlan, wall: Int, at: Int) -> Leaf? { plan.get(Place { wall, at }) }
 
 // Gives each panel of a wall's set a leaf, or none. A cut panel whose leaf changes is scrapped.
-pub fn Job.reface(edit self, id: Int, facing: Facing) {
-  claim succeeds == may_reface(old self, id, facing)
-  claim if fails { identical(self, old self) } else { effects.is_faced_as(self, id, facing) }
+pub fn Job.lay_leaves(edit self, id: Int, plan: LeafPlan) {
+  claim succeeds == may_lay(old self, id, plan)
+  claim if fails { identical(self, old self) } else { effects.is_laid_as(self, id, plan) }
   claim if succeeds {
-    effects.is_set_refaced(old self, self, id, has_remake(old self, id, facing))
+    effects.is_set_relaid(old self, self, id, has_remake(old self, id, plan))
   }
 
   claim changes_only_set(old self, self, id)
   claim if succeeds {
     every leaf: Leaf {
-      @spent.has(leaf) == ((old @spent).has(leaf) or is_replaced(leaf, old self, id, facing))
+      @spent.has(leaf) == ((old @spent).has(leaf) or is_replaced(leaf, old self, id, plan))
     }
   }
 
   set = @set_of(id)
-  is_all_here = facing.all((place, _) => set.has(place.wall) and @panel(place) is not none)
+  is_all_here = plan.all((place, _) => set.has(place.wall) and @panel(place) is not none)
   if not (@walls.has(id) and is_all_here) { fail Refusal.gone }
-  replaced = @replaced_leaves(id, facing)
-  walls = @refaced_set(id, facing, not replaced.is_empty())
-  proof new_corners_are_as_planned(self, id, facing, walls)
+  replaced = @replaced_leaves(id, plan)
+  walls = @relaid_set(id, plan, not replaced.is_empty())
+  proof new_corners_are_as_planned(self, id, plan, walls)
   corner.check_corners(set, walls, @flitches)
   spent = with_spent(@spent, replaced)
-  proof a_new_run_is_matched(self, id, facing, walls)
-  proof a_new_run_shares_no_leaf(self, id, facing, walls)
-  proof a_new_run_is_sound(self, id, facing, walls, spent)
-  proof a_new_run_keeps_faith(self, id, facing, walls, spent)
+  proof a_new_run_is_matched(self, id, plan, walls)
+  proof a_new_run_shares_no_leaf(self, id, plan, walls)
+  proof a_new_run_is_sound(self, id, plan, walls, spent)
+  proof a_new_run_keeps_faith(self, id, plan, walls, spent)
   @walls = walls
   @spent = spent
 }
@@ -101,30 +101,30 @@ fn with_spent(spent: Set<Leaf>, leaves: [Leaf]) -> Set<Leaf> {
   all
 }
 
-pub spec fn has_remake(job: Job, id: Int, facing: Facing) -> Bool {
+pub spec fn has_remake(job: Job, id: Int, plan: LeafPlan) -> Bool {
   opaque
-  any leaf: Leaf { is_replaced(leaf, job, id, facing) }
+  any leaf: Leaf { is_replaced(leaf, job, id, plan) }
 }
 
 // Whether this leaf is on a cut panel of the set that's to get another, or none.
-pub spec fn is_replaced(leaf: Leaf, job: Job, id: Int, facing: Facing) -> Bool {
-  any member in job.set_of(id) { is_replaced_on(leaf, job, member, facing) }
+pub spec fn is_replaced(leaf: Leaf, job: Job, id: Int, plan: LeafPlan) -> Bool {
+  any member in job.set_of(id) { is_replaced_on(leaf, job, member, plan) }
 }
 
-spec fn is_replaced_on(leaf: Leaf, job: Job, id: Int, facing: Facing) -> Bool {
+spec fn is_replaced_on(leaf: Leaf, job: Job, id: Int, plan: LeafPlan) -> Bool {
   job.walls.has(id) and any at in 0..job.walls[id].panels.size {
     panel = job.walls[id].panels[at]
-    panel.is_cut() and panel.leaf == leaf and leaf_for(facing, id, at) != leaf
+    panel.is_cut() and panel.leaf == leaf and leaf_for(plan, id, at) != leaf
   }
 }
 
-fn Job.replaced_on(self, id: Int, facing: Facing) -> List<Leaf> {
+fn Job.replaced_on(self, id: Int, plan: LeafPlan) -> List<Leaf> {
   require @walls.has(id)
-  claim every leaf: Leaf { result.has(leaf) == is_replaced_on(leaf, self, id, facing) }
+  claim every leaf: Leaf { result.has(leaf) == is_replaced_on(leaf, self, id, plan) }
 
   var replaced = List<Leaf>()
   for at, panel in @walls[id].panels {
-    if panel.is_cut() and panel.leaf is some(leaf) and leaf_for(facing, id, at) != leaf {
+    if panel.is_cut() and panel.leaf is some(leaf) and leaf_for(plan, id, at) != leaf {
       replaced.push(leaf)
     }
   }
@@ -132,32 +132,30 @@ fn Job.replaced_on(self, id: Int, facing: Facing) -> List<Leaf> {
   replaced
 }
 
-fn Job.replaced_leaves(self, id: Int, facing: Facing) -> List<Leaf> {
-  claim every leaf: Leaf { result.has(leaf) == is_replaced(leaf, self, id, facing) }
-  claim result.is_empty() == not has_remake(self, id, facing)
+fn Job.replaced_leaves(self, id: Int, plan: LeafPlan) -> List<Leaf> {
+  claim every leaf: Leaf { result.has(leaf) == is_replaced(leaf, self, id, plan) }
+  claim result.is_empty() == not has_remake(self, id, plan)
 
   var replaced = List<Leaf>()
   set = @set_of(id)
   for done, member in set {
     // Without this, the proof needs a long search.
     invariant every leaf: Leaf {
-      replaced.has(leaf)
-        == any earlier in set[..done] { is_replaced_on(leaf, self, earlier, facing) }
+      replaced.has(leaf) == any earlier in set[..done] { is_replaced_on(leaf, self, earlier, plan) }
     }
 
-    replaced.append(@replaced_on(member, facing))
+    replaced.append(@replaced_on(member, plan))
   }
 
-  proof { unfold has_remake(self, id, facing) }
+  proof { unfold has_remake(self, id, plan) }
   replaced
 }
 
 // The job's walls, with these leaves on one set. Its corners are still to be checked.
-fn Job.refaced_set(self, id: Int, facing: Facing, set_has_remake: Bool) -> Map<Int, Wall> {
-  proved require @walls.has(id) and set_has_remake == has_remake(self, id, facing)
-  claim succeeds
-    == every member in @set_of(id) { may_reface_wall(self, member, @walls[member], facing) }
-  claim if succeeds { is_laid(self, id, facing, result) }
+fn Job.relaid_set(self, id: Int, plan: LeafPlan, set_has_remake: Bool) -> Map<Int, Wall> {
+  proved require @walls.has(id) and set_has_remake == has_remake(self, id, plan)
+  claim succeeds == every member in @set_of(id) { may_lay_wall(self, member, @walls[member], plan) }
+  claim if succeeds { is_laid(self, id, plan, result) }
 
   var walls = copy @walls
   set = @set_of(id)
@@ -167,35 +165,35 @@ fn Job.refaced_set(self, id: Int, facing: Facing, set_has_remake: Bool) -> Map<I
     }
 
     invariant every earlier in set[..done] {
-      may_reface_wall(self, earlier, @walls[earlier], facing)
+      may_lay_wall(self, earlier, @walls[earlier], plan)
         and walls.has(earlier)
-        and is_wall_laid(self, earlier, facing, set_has_remake, walls[earlier])
+        and is_wall_laid(self, earlier, plan, set_has_remake, walls[earlier])
     }
 
-    walls[member] = @refaced(member, facing, set_has_remake)
+    walls[member] = @relaid(member, plan, set_has_remake)
   }
 
   walls
 }
 
 // One wall of a set, with its share of the new leaves.
-fn Job.refaced(self, id: Int, facing: Facing, set_has_remake: Bool) -> Wall {
+fn Job.relaid(self, id: Int, plan: LeafPlan, set_has_remake: Bool) -> Wall {
   require @walls.has(id)
-  claim succeeds == may_reface_wall(self, id, @walls[id], facing)
-  claim if succeeds { is_wall_laid(self, id, facing, set_has_remake, result) }
+  claim succeeds == may_lay_wall(self, id, @walls[id], plan)
+  claim if succeeds { is_wall_laid(self, id, plan, set_has_remake, result) }
 
   var wall = copy @walls[id]
-  leaves = List.filled_by(wall.panels.size, at => leaf_for(facing, id, at))
-  prove every at in 0..leaves.size { leaves[at] == leaf_for(facing, id, at) }
-  proof { unfold may_reface_wall(self, id, @walls[id], facing) }
+  leaves = List.filled_by(wall.panels.size, at => leaf_for(plan, id, at))
+  prove every at in 0..leaves.size { leaves[at] == leaf_for(plan, id, at) }
+  proof { unfold may_lay_wall(self, id, @walls[id], plan) }
   @check_leaves_are_free(id, wall, leaves)
   @check_leaves_match(leaves)
-  wall.reface(leaves, @flitches, set_has_remake: set_has_remake)
-  prove effects.has_its_share(wall, id, facing)
+  wall.lay_leaves(leaves, @flitches, set_has_remake: set_has_remake)
+  prove effects.has_its_share(wall, id, plan)
   prove has_close_neighbors(wall, @flitches)
   prove cuts_nothing(@walls[id], wall) and takes_only_its_own(self, id, @walls[id], wall)
   prove keeps_its_veneer(@walls[id], wall, @flitches, @flitches)
-  proof { unfold is_wall_laid(self, id, facing, set_has_remake, wall) }
+  proof { unfold is_wall_laid(self, id, plan, set_has_remake, wall) }
   wall
 }
 
@@ -239,36 +237,36 @@ pub fn Job.scrap(edit self, id: Int, at: Int) {
   claim if fails { identical(self, old self) } else { spends_just(old self, self, lost) }
   claim changes_only_set(old self, self, id)
   claim if succeeds {
-    effects.is_set_refaced(old self, self, id, (old self).is_cut_at(damaged))
+    effects.is_set_relaid(old self, self, id, (old self).is_cut_at(damaged))
   }
 
   claim if succeeds { loses_just(old self, self, damaged) }
 
   panel = @panel(Place { wall: id, at }) else fail Refusal.gone
   leaf = panel.leaf else fail Refusal.no_leaf
-  var facing = @facing_of(id)
-  facing.swap_remove(Place { wall: id, at })
-  proof a_leaf_may_be_taken_off(self, id, at, facing)
-  @reface(id, facing)
-  proof just_that_leaf_comes_off(old self, self, id, at, facing)
+  var plan = @current_plan(id)
+  plan.swap_remove(Place { wall: id, at })
+  proof a_leaf_may_be_taken_off(self, id, at, plan)
+  @lay_leaves(id, plan)
+  proof just_that_leaf_comes_off(old self, self, id, at, plan)
   if not @spent.has(leaf) { @discard(leaf) }
 }
 
 // The leaves that a wall's set has now.
-fn Job.facing_of(self, id: Int) -> Facing {
+fn Job.current_plan(self, id: Int) -> LeafPlan {
   claim every place: Place {
     result.get(place) == if @set_of(id).has(place.wall) { @panel(place)?.leaf } else { none }
   }
 
-  var facing = Facing()
+  var plan = LeafPlan()
   places = @places(id)
   for done, next in places {
     invariant every place: Place {
-      facing.get(place) == if places[..done].has(place) { @panel(place)?.leaf } else { none }
+      plan.get(place) == if places[..done].has(place) { @panel(place)?.leaf } else { none }
     }
 
-    if @panel(next)?.leaf is some(leaf) { facing[next] = leaf }
+    if @panel(next)?.leaf is some(leaf) { plan[next] = leaf }
   }
 
-  facing
+  plan
 }

@@ -1,7 +1,7 @@
 // Moving a card to another stage, and what holds one back.
 part of job
 
-pub spec fn is_set_faced(job: Job, id: Int) -> Bool {
+pub spec fn set_has_every_leaf(job: Job, id: Int) -> Bool {
   every member in job.joins.set_of(id) {
     job.walls.get(member) is some(wall) and every panel in wall.panels { panel.leaf is not none }
   }
@@ -16,7 +16,7 @@ spec fn is_set_cut(job: Job, id: Int) -> Bool {
 // A card needs what its own wall asks for. Its set only has a say at the saw and in finishing.
 pub spec fn may_move_in_set(job: Job, id: Int, at: Int, to: Stage) -> Bool {
   job.walls.get(id) is some(wall) and may_move(wall, at, to) and match (wall.panels[at].stage, to) {
-    (:measured, :cut) => is_set_faced(job, id)
+    (:measured, :cut) => set_has_every_leaf(job, id)
     (:cut, :finished) => is_set_cut(job, id)
     else => true
   }
@@ -29,13 +29,13 @@ pub fn Job.hold(self, id: Int, at: Int, to: Stage) -> Refusal? {
   wall = @walls.get(id) else return :gone
   panel = wall.panels.get(at) else return :gone
   match (panel.stage, to) {
-    (:measured, :cut) if panel.leaf is not none and not @is_faced(id) => :run_incomplete
+    (:measured, :cut) if panel.leaf is not none and not @has_every_leaf(id) => :run_incomplete
     (:cut, :finished) if not @is_all_cut(id) => :set_not_cut
     else => wall.hold(at, to)
   }
 }
 
-fn Job.is_faced(self, id: Int) -> Bool {
+fn Job.has_every_leaf(self, id: Int) -> Bool {
   @set_of(id).all(member => @walls[member].panels.all(panel => panel.leaf is not none))
 }
 

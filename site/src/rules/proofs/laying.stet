@@ -1,22 +1,22 @@
 // Why a new run of leaves keeps a job's rules, by itself or after a panel has been scrapped.
 part of job
 
-spec fn is_laid(job: Job, id: Int, facing: Facing, walls: Map<Int, Wall>) -> Bool {
+spec fn is_laid(job: Job, id: Int, plan: LeafPlan, walls: Map<Int, Wall>) -> Bool {
   set = job.joins.set_of(id)
   job.walls.has(id)
     and (every other: Int { set.has(other) or walls.get(other) == job.walls.get(other) })
     and every member in set {
       job.walls.has(member)
         and walls.has(member)
-        and is_wall_laid(job, member, facing, has_remake(job, id, facing), walls[member])
+        and is_wall_laid(job, member, plan, has_remake(job, id, plan), walls[member])
     }
 }
 
-spec fn is_wall_laid(job: Job, id: Int, facing: Facing, set_has_remake: Bool, now: Wall) -> Bool {
+spec fn is_wall_laid(job: Job, id: Int, plan: LeafPlan, set_has_remake: Bool, now: Wall) -> Bool {
   opaque
   job.walls.get(id) is some(was)
-    and effects.has_its_share(now, id, facing)
-    and effects.is_refaced(was, now, job.flitches, set_has_remake)
+    and effects.has_its_share(now, id, plan)
+    and effects.is_relaid(was, now, job.flitches, set_has_remake)
     and cuts_only_when_cleared(was, now)
     and keeps_its_veneer(was, now, job.flitches, job.flitches)
     and has_close_neighbors(now, job.flitches)
@@ -38,48 +38,44 @@ spec fn takes_only_its_own(job: Job, id: Int, was: Wall, now: Wall) -> Bool {
   }
 }
 
-proof fn laid_leaves(job: Job, id: Int, facing: Facing, walls: Map<Int, Wall>) {
-  require is_laid(job, id, facing, walls)
+proof fn laid_leaves(job: Job, id: Int, plan: LeafPlan, walls: Map<Int, Wall>) {
+  require is_laid(job, id, plan, walls)
   claim every other: Int { walls.has(other) == job.walls.has(other) }
   claim every member in job.joins.set_of(id) {
-    effects.has_its_share(walls[member], member, facing)
+    effects.has_its_share(walls[member], member, plan)
       and cuts_nothing(job.walls[member], walls[member])
   }
 }
 
-proof fn new_corners_are_as_planned(job: Job, id: Int, facing: Facing, walls: Map<Int, Wall>) {
-  require is_laid(job, id, facing, walls)
+proof fn new_corners_are_as_planned(job: Job, id: Int, plan: LeafPlan, walls: Map<Int, Wall>) {
+  require is_laid(job, id, plan, walls)
 
   spec set = job.joins.set_of(id)
-  claim may_reface_corners(job, set, facing)
+  claim may_lay_corners(job, set, plan)
     == (corner.keeps_its_order(set, walls) and has_close_corners(set, walls, job.flitches))
 
-  laid_leaves(job, id, facing, walls)
+  laid_leaves(job, id, plan, walls)
   prove every a in set {
     every b in set {
-      precedes(walls[a], walls[b]) == would_precede(job, a, b, facing)
+      precedes(walls[a], walls[b]) == would_precede(job, a, b, plan)
     }
   } by {
     unfold precedes(walls[a], walls[b])
-    unfold would_precede(job, a, b, facing)
-    prove every at in 0..walls[a].panels.size {
-      walls[a].panels[at].leaf == leaf_for(facing, a, at)
-    }
+    unfold would_precede(job, a, b, plan)
+    prove every at in 0..walls[a].panels.size { walls[a].panels[at].leaf == leaf_for(plan, a, at) }
 
-    prove every at in 0..walls[b].panels.size {
-      walls[b].panels[at].leaf == leaf_for(facing, b, at)
-    }
+    prove every at in 0..walls[b].panels.size { walls[b].panels[at].leaf == leaf_for(plan, b, at) }
   }
 
   prove every a in set {
     every b in set {
-      meets_closely(walls[a], walls[b], job.flitches) == would_meet(job, a, b, facing)
+      meets_closely(walls[a], walls[b], job.flitches) == would_meet(job, a, b, plan)
     }
   }
 }
 
-proof fn a_new_run_is_matched(job: Job, id: Int, facing: Facing, walls: Map<Int, Wall>) {
-  require is_laid(job, id, facing, walls)
+proof fn a_new_run_is_matched(job: Job, id: Int, plan: LeafPlan, walls: Map<Int, Wall>) {
+  require is_laid(job, id, plan, walls)
   require corner.keeps_its_order(job.joins.set_of(id), walls),
     has_close_corners(job.joins.set_of(id), walls, job.flitches)
   claim are_matched(job.joins, walls, job.flitches)
@@ -88,33 +84,33 @@ proof fn a_new_run_is_matched(job: Job, id: Int, facing: Facing, walls: Map<Int,
   corner.each_set_is_matched(job.joins, job.walls, job.flitches, id)
   prove every member in set {
     walls[member].panels[0].is_finished()
-      == (job.walls[member].panels[0].is_finished() and not has_remake(job, id, facing))
+      == (job.walls[member].panels[0].is_finished() and not has_remake(job, id, plan))
   } by {
-    only_a_remake_unfinishes(job, id, facing, member, walls[member])
+    only_a_remake_unfinishes(job, id, plan, member, walls[member])
   }
 
   prove corner.is_finished_together(set, walls)
   corner.other_sets_stay_matched(job.joins, id, job.walls, walls, job.flitches)
 }
 
-proof fn only_a_remake_unfinishes(job: Job, id: Int, facing: Facing, member: Int, now: Wall) {
+proof fn only_a_remake_unfinishes(job: Job, id: Int, plan: LeafPlan, member: Int, now: Wall) {
   require job.walls.has(member), job.set_of(id).has(member)
-  require is_wall_laid(job, member, facing, has_remake(job, id, facing), now)
+  require is_wall_laid(job, member, plan, has_remake(job, id, plan), now)
   claim now.panels[0].is_finished()
-    == (job.walls[member].panels[0].is_finished() and not has_remake(job, id, facing))
+    == (job.walls[member].panels[0].is_finished() and not has_remake(job, id, plan))
 
   was = job.walls[member]
-  unfold is_wall_laid(job, member, facing, has_remake(job, id, facing), now)
-  unfold has_remake(job, id, facing)
+  unfold is_wall_laid(job, member, plan, has_remake(job, id, plan), now)
+  unfold has_remake(job, id, plan)
   prove every at in 0..was.panels.size {
     if was.panels[at].is_cut()
         and was.panels[at].leaf is some(leaf)
         and now.panels[at].leaf != leaf {
-      is_replaced(leaf, job, id, facing)
+      is_replaced(leaf, job, id, plan)
     }
   }
 
-  prove has_remake(job, id, facing)
+  prove has_remake(job, id, plan)
     or every at in 0..was.panels.size { now.panels[at].is_cut() == was.panels[at].is_cut() }
 }
 
@@ -129,21 +125,21 @@ spec fn was_within_reach(job: Job, id: Int, leaf: Leaf) -> Bool {
 proof fn a_new_leaf_was_free(
   job: Job,
   id: Int,
-  facing: Facing,
+  plan: LeafPlan,
   member: Int,
   now: Wall,
   at: Int,
   leaf: Leaf,
 ) {
   require job.walls.has(id), job.walls.has(member), job.joins.set_of(id).has(member)
-  require is_wall_laid(job, member, facing, has_remake(job, id, facing), now)
+  require is_wall_laid(job, member, plan, has_remake(job, id, plan), now)
   require 0 <= at < now.panels.size, now.panels[at].leaf == leaf
   claim was_within_reach(job, id, leaf)
-  claim not is_replaced(leaf, job, id, facing)
+  claim not is_replaced(leaf, job, id, plan)
 
-  prove effects.has_its_share(now, member, facing)
+  prove effects.has_its_share(now, member, plan)
       and takes_only_its_own(job, member, job.walls[member], now) by {
-    unfold is_wall_laid(job, member, facing, has_remake(job, id, facing), now)
+    unfold is_wall_laid(job, member, plan, has_remake(job, id, plan), now)
   }
 
   unfold was_within_reach(job, id, leaf)
@@ -151,8 +147,8 @@ proof fn a_new_leaf_was_free(
   prove every other in job.set_of(id) {
     every other_at in 0..job.walls[other].panels.size {
       panel = job.walls[other].panels[other_at]
-      if panel.leaf == leaf and (not panel.is_cut() or leaf_for(facing, other, other_at) == leaf) {
-        was_within_reach(job, id, leaf) and not is_replaced(leaf, job, id, facing)
+      if panel.leaf == leaf and (not panel.is_cut() or leaf_for(plan, other, other_at) == leaf) {
+        was_within_reach(job, id, leaf) and not is_replaced(leaf, job, id, plan)
       }
     }
   } by {
@@ -160,29 +156,29 @@ proof fn a_new_leaf_was_free(
   }
 }
 
-proof fn new_leaves_were_free(job: Job, id: Int, facing: Facing, walls: Map<Int, Wall>) {
-  require is_laid(job, id, facing, walls)
+proof fn new_leaves_were_free(job: Job, id: Int, plan: LeafPlan, walls: Map<Int, Wall>) {
+  require is_laid(job, id, plan, walls)
   claim every member in job.joins.set_of(id) {
     every at in 0..walls[member].panels.size {
       if walls[member].panels[at].leaf is some(leaf) {
-        was_within_reach(job, id, leaf) and not is_replaced(leaf, job, id, facing)
+        was_within_reach(job, id, leaf) and not is_replaced(leaf, job, id, plan)
       }
     }
   } by {
     if walls[member].panels[at].leaf is some(taken) {
-      a_new_leaf_was_free(job, id, facing, member, walls[member], at, taken)
+      a_new_leaf_was_free(job, id, plan, member, walls[member], at, taken)
     }
   }
 }
 
-proof fn a_new_run_shares_no_leaf(job: Job, id: Int, facing: Facing, walls: Map<Int, Wall>) {
-  require is_laid(job, id, facing, walls), corner.keeps_its_order(job.joins.set_of(id), walls)
+proof fn a_new_run_shares_no_leaf(job: Job, id: Int, plan: LeafPlan, walls: Map<Int, Wall>) {
+  require is_laid(job, id, plan, walls), corner.keeps_its_order(job.joins.set_of(id), walls)
   claim every i, a in walls {
     every j, b in walls { i == j or share_no_leaf(a, b) }
   }
 
   set = job.joins.set_of(id)
-  new_leaves_were_free(job, id, facing, walls)
+  new_leaves_were_free(job, id, plan, walls)
   prove every a in set {
     every b in set {
       a == b or precedes(walls[a], walls[b]) or precedes(walls[b], walls[a])
@@ -203,19 +199,19 @@ proof fn a_new_run_shares_no_leaf(job: Job, id: Int, facing: Facing, walls: Map<
 proof fn a_new_run_is_sound(
   job: Job,
   id: Int,
-  facing: Facing,
+  plan: LeafPlan,
   walls: Map<Int, Wall>,
   spent: Set<Leaf>,
 ) {
-  require is_laid(job, id, facing, walls)
+  require is_laid(job, id, plan, walls)
   require every leaf: Leaf {
-    spent.has(leaf) == (job.spent.has(leaf) or is_replaced(leaf, job, id, facing))
+    spent.has(leaf) == (job.spent.has(leaf) or is_replaced(leaf, job, id, plan))
   }
 
   claim every _, wall in walls { has_sound_leaves(wall, job.flitches, spent) }
 
   set = job.joins.set_of(id)
-  new_leaves_were_free(job, id, facing, walls)
+  new_leaves_were_free(job, id, plan, walls)
   prove every member in set { has_sound_leaves(walls[member], job.flitches, spent) }
   prove every other, wall in job.walls {
     set.has(other) or has_sound_leaves(wall, job.flitches, spent)
@@ -225,26 +221,26 @@ proof fn a_new_run_is_sound(
 proof fn a_new_run_keeps_faith(
   job: Job,
   id: Int,
-  facing: Facing,
+  plan: LeafPlan,
   walls: Map<Int, Wall>,
   spent: Set<Leaf>,
 ) {
-  require is_laid(job, id, facing, walls)
+  require is_laid(job, id, plan, walls)
   require every leaf: Leaf {
-    spent.has(leaf) == (job.spent.has(leaf) or is_replaced(leaf, job, id, facing))
+    spent.has(leaf) == (job.spent.has(leaf) or is_replaced(leaf, job, id, plan))
   }
 
   claim every other: Int { walls.has(other) == job.walls.has(other) }
   claim every member in job.joins.set_of(id) {
-    effects.has_its_share(walls[member], member, facing)
-      and effects.is_refaced(
+    effects.has_its_share(walls[member], member, plan)
+      and effects.is_relaid(
         job.walls[member],
         walls[member],
         job.flitches,
-        has_remake(job, id, facing),
+        has_remake(job, id, plan),
       )
   } by {
-    unfold is_wall_laid(job, member, facing, has_remake(job, id, facing), walls[member])
+    unfold is_wall_laid(job, member, plan, has_remake(job, id, plan), walls[member])
   }
 
   claim every other, now in walls {
@@ -256,7 +252,7 @@ proof fn a_new_run_keeps_faith(
       and stays_as_cut(was, now)
   } by {
     cases job.joins.set_of(id).has(other)
-    unfold is_wall_laid(job, other, facing, has_remake(job, id, facing), now)
+    unfold is_wall_laid(job, other, plan, has_remake(job, id, plan), now)
   }
 
   claim every other, was in job.walls {
@@ -267,60 +263,60 @@ proof fn a_new_run_keeps_faith(
     }
   }
 
-  laid_leaves(job, id, facing, walls)
+  laid_leaves(job, id, plan, walls)
 }
 
 // The leaves that a set has, but for one panel's.
-spec fn lacks_just(job: Job, id: Int, at: Int, facing: Facing) -> Bool {
+spec fn lacks_just(job: Job, id: Int, at: Int, plan: LeafPlan) -> Bool {
   every place: Place {
     is_kept = job.set_of(id).has(place.wall) and not (place.wall == id and place.at == at)
-    facing.get(place) == if is_kept { job.panel(place)?.leaf } else { none }
+    plan.get(place) == if is_kept { job.panel(place)?.leaf } else { none }
   }
 }
 
-proof fn a_leaf_may_be_taken_off(job: Job, id: Int, at: Int, facing: Facing) {
-  require job.walls.has(id), 0 <= at < job.walls[id].panels.size, lacks_just(job, id, at, facing)
+proof fn a_leaf_may_be_taken_off(job: Job, id: Int, at: Int, plan: LeafPlan) {
+  require job.walls.has(id), 0 <= at < job.walls[id].panels.size, lacks_just(job, id, at, plan)
 
   spec panel = job.walls[id].panels[at]
-  claim may_reface(job, id, facing)
+  claim may_lay(job, id, plan)
   claim every leaf: Leaf {
-    is_replaced(leaf, job, id, facing) == (panel.is_cut() and panel.leaf == leaf)
+    is_replaced(leaf, job, id, plan) == (panel.is_cut() and panel.leaf == leaf)
   }
 
-  claim has_remake(job, id, facing) == panel.is_cut()
+  claim has_remake(job, id, plan) == panel.is_cut()
 
   set = job.set_of(id)
   prove every member in set {
     every other in 0..job.walls[member].panels.size {
-      leaf_for(facing, member, other)
+      leaf_for(plan, member, other)
         == if member == id and other == at { none } else { job.walls[member].panels[other].leaf }
     }
   }
 
-  prove every member in set { may_reface_wall(job, member, job.walls[member], facing) } by {
-    unfold may_reface_wall(job, member, job.walls[member], facing)
+  prove every member in set { may_lay_wall(job, member, job.walls[member], plan) } by {
+    unfold may_lay_wall(job, member, job.walls[member], plan)
   }
 
   corner.each_set_is_matched(job.joins, job.walls, job.flitches, id)
   prove every a in set {
     every b in set {
-      if precedes(job.walls[a], job.walls[b]) { would_precede(job, a, b, facing) }
+      if precedes(job.walls[a], job.walls[b]) { would_precede(job, a, b, plan) }
     }
   }
 
   prove every a in set {
     every b in set {
-      if meets_closely(job.walls[a], job.walls[b], job.flitches) { would_meet(job, a, b, facing) }
+      if meets_closely(job.walls[a], job.walls[b], job.flitches) { would_meet(job, a, b, plan) }
     }
   }
 
-  prove if panel.is_cut() and panel.leaf is some(leaf) { is_replaced(leaf, job, id, facing) }
+  prove if panel.is_cut() and panel.leaf is some(leaf) { is_replaced(leaf, job, id, plan) }
 }
 
-proof fn just_that_leaf_comes_off(before: Job, after: Job, id: Int, at: Int, facing: Facing) {
-  require before.walls.has(id), lacks_just(before, id, at, facing)
-  require effects.is_faced_as(after, id, facing), changes_only_set(before, after, id)
-  require effects.is_set_refaced(before, after, id, has_remake(before, id, facing))
+proof fn just_that_leaf_comes_off(before: Job, after: Job, id: Int, at: Int, plan: LeafPlan) {
+  require before.walls.has(id), lacks_just(before, id, at, plan)
+  require effects.is_laid_as(after, id, plan), changes_only_set(before, after, id)
+  require effects.is_set_relaid(before, after, id, has_remake(before, id, plan))
   claim loses_just(before, after, Place { wall: id, at })
   claim if before.panel(Place { wall: id, at })?.leaf is some(leaf) {
     every _, wall in after.walls { not wall.has_leaf(leaf) }
@@ -343,20 +339,20 @@ proof fn just_that_leaf_comes_off(before: Job, after: Job, id: Int, at: Int, fac
   }
 }
 
-proof fn refacing_cuts_nothing(
+proof fn laying_cuts_nothing(
   was: Wall,
   now: Wall,
   flitches: Map<Int, Flitch>,
   set_has_remake: Bool,
 ) {
-  require effects.is_refaced(was, now, flitches, set_has_remake)
+  require effects.is_relaid(was, now, flitches, set_has_remake)
   claim now.panels.size == was.panels.size
   claim every at in 0..now.panels.size {
     if now.panels[at].is_cut() { was.panels[at].is_cut() }
   }
 }
 
-proof fn a_wall_refaced_twice(
+proof fn a_wall_relaid_twice(
   a: Wall,
   b: Wall,
   c: Wall,
@@ -364,7 +360,7 @@ proof fn a_wall_refaced_twice(
   first: Bool,
   second: Bool,
 ) {
-  require effects.is_refaced(a, b, flitches, first), effects.is_refaced(b, c, flitches, second)
+  require effects.is_relaid(a, b, flitches, first), effects.is_relaid(b, c, flitches, second)
   require cuts_only_when_cleared(a, b), cuts_only_when_cleared(b, c)
   require keeps_its_veneer(a, b, flitches, flitches), keeps_its_veneer(b, c, flitches, flitches)
   require every at in 0..b.panels.size {
@@ -378,15 +374,15 @@ proof fn a_wall_refaced_twice(
     if c.panels[at].is_cut() { a.panels[at].is_cut() }
   }
 
-  refacing_cuts_nothing(a, b, flitches, first)
-  refacing_cuts_nothing(b, c, flitches, second)
+  laying_cuts_nothing(a, b, flitches, first)
+  laying_cuts_nothing(b, c, flitches, second)
 }
 
-// Scrapping a panel and then refacing its set is as fair as either alone.
-pub proof fn a_repair_is_one_change(a: Job, b: Job, c: Job, id: Int, lost: Place, facing: Facing) {
+// Scrapping a panel and then laying its set's leaves is as fair as either alone.
+pub proof fn a_repair_is_one_change(a: Job, b: Job, c: Job, id: Int, lost: Place, plan: LeafPlan) {
   require may_follow(a, b), may_follow(b, c), changes_only_set(a, b, id), changes_only_set(b, c, id)
-  require effects.is_set_refaced(a, b, id, a.is_cut_at(lost)), loses_just(a, b, lost)
-  require effects.is_set_refaced(b, c, id, has_remake(b, id, facing))
+  require effects.is_set_relaid(a, b, id, a.is_cut_at(lost)), loses_just(a, b, lost)
+  require effects.is_set_relaid(b, c, id, has_remake(b, id, plan))
   claim may_follow(a, c) and changes_only_set(a, c, id)
 
   two_changes_to_a_set(a, b, c, id)
@@ -404,13 +400,13 @@ pub proof fn a_repair_is_one_change(a: Job, b: Job, c: Job, id: Int, lost: Place
       b.walls[wall].panels[at].leaf == b.panel(Place { wall, at })?.leaf
     }
 
-    a_wall_refaced_twice(
+    a_wall_relaid_twice(
       a.walls[wall],
       b.walls[wall],
       c.walls[wall],
       a.flitches,
       a.is_cut_at(lost),
-      has_remake(b, id, facing),
+      has_remake(b, id, plan),
     )
   }
 
@@ -418,7 +414,7 @@ pub proof fn a_repair_is_one_change(a: Job, b: Job, c: Job, id: Int, lost: Place
     if wall.has_cut_panel() { b.walls.has(other) and b.walls[other].has_cut_panel() }
   } by {
     if a.joins.set_of(id).has(other) {
-      refacing_cuts_nothing(b.walls[other], wall, a.flitches, has_remake(b, id, facing))
+      laying_cuts_nothing(b.walls[other], wall, a.flitches, has_remake(b, id, plan))
     }
   }
 
@@ -426,15 +422,14 @@ pub proof fn a_repair_is_one_change(a: Job, b: Job, c: Job, id: Int, lost: Place
 }
 
 // Scrapping one panel doesn't change which of the others a repair replaces.
-pub proof fn the_same_leaves_are_replaced(a: Job, b: Job, id: Int, lost: Place, facing: Facing) {
+pub proof fn the_same_leaves_are_replaced(a: Job, b: Job, id: Int, lost: Place, plan: LeafPlan) {
   require a.walls.has(id),
     changes_only_set(a, b, id),
     may_follow(a, b),
     spends_just(a, b, a.panel(lost)?.leaf)
-  require effects.is_set_refaced(a, b, id, a.is_cut_at(lost)), loses_just(a, b, lost)
+  require effects.is_set_relaid(a, b, id, a.is_cut_at(lost)), loses_just(a, b, lost)
   claim every leaf: Leaf {
-    a.panel(lost)?.leaf == leaf
-      or is_replaced(leaf, a, id, facing) == is_replaced(leaf, b, id, facing)
+    a.panel(lost)?.leaf == leaf or is_replaced(leaf, a, id, plan) == is_replaced(leaf, b, id, plan)
   }
 
   prove b.set_of(id) == a.set_of(id)
@@ -449,7 +444,7 @@ pub proof fn the_same_leaves_are_replaced(a: Job, b: Job, id: Int, lost: Place, 
         }
       }
   } by {
-    refacing_cuts_nothing(a.walls[wall], b.walls[wall], a.flitches, a.is_cut_at(lost))
+    laying_cuts_nothing(a.walls[wall], b.walls[wall], a.flitches, a.is_cut_at(lost))
     prove every at in 0..b.walls[wall].panels.size {
       b.walls[wall].panels[at].leaf == b.panel(Place { wall, at })?.leaf
     }
