@@ -19,7 +19,7 @@ pub fn as_csv(job: Job) -> Text {
       "{wall.layout.height}",
       flitch.name,
       "{leaf.number}",
-      words.face(book_match.is_flipped(job, card.place)),
+      words.face(book_match.is_turned(job, card.place)),
     ]
 
     // Only this way of writing a row takes a format for each cell. It has no nulls.

@@ -25,8 +25,8 @@ pub fn mark(place: Place) -> Text { panel_mark(place.wall, place.at) }
 
 pub fn mm(length: Int) -> Text { "{length.with_commas()} mm" }
 
-pub fn face(is_flipped: Bool) -> Text {
-  if is_flipped { "Turned over" } else { "As sliced" }
+pub fn face(is_turned: Bool) -> Text {
+  if is_turned { "Turned over" } else { "As sliced" }
 }
 
 pub fn misfit(excess: Int) -> Text {

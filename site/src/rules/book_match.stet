@@ -1,4 +1,5 @@
-// Which way each panel faces. A book match turns every other one over, around corners too.
+// Each panel's face, which is the side of its leaf that's up: as sliced, or turned over. A book
+// match turns every other one over, around corners too.
 import ./effects
 import ./job { Job, may_follow }
 import ./panel { Place }
@@ -7,9 +8,9 @@ import ./wall { Wall }
 
 part proofs/book_match
 
-pub fn is_flipped(job: Job, place: Place) -> Bool {
+pub fn is_turned(job: Job, place: Place) -> Bool {
   job.walls.get(place.wall) is some(wall)
-    and wall.is_flipped(place.at, starts_turned(job, place.wall))
+    and wall.is_turned(place.at, starts_turned(job, place.wall))
 }
 
 // Whether a wall's first panel is turned over, or will be once it has a leaf.
@@ -39,7 +40,7 @@ pub fn unmirrored(job: Job, id: Int) -> List<Int> {
     (left, right) = (job.walls[set[at - 1]], job.walls[set[at]])
     if not (left.is_book_matched() and right.is_book_matched()) { continue }
     last = Place { wall: set[at - 1], at: left.panels.size - 1 }
-    if is_flipped(job, last) == starts_turned(job, set[at]) { found.push(set[at]) }
+    if is_turned(job, last) == starts_turned(job, set[at]) { found.push(set[at]) }
   }
 
   found
@@ -54,21 +55,21 @@ pub fn newly_turned(before: Job, after: Job) -> List<Place> {
         and (was.stage, now.stage) == (:measured, :measured)
         and was.leaf is not none
         and now.leaf is not none
-        and is_flipped(before, place) != is_flipped(after, place))
+        and is_turned(before, place) != is_turned(after, place))
   }
 
   // No panel is on two cut lists with two faces, unless it's named.
   claim every place: Place {
     if is_for_the_saw(before, place.wall, place.at)
         and is_for_the_saw(after, place.wall, place.at) {
-      result.has(place) or is_flipped(before, place) == is_flipped(after, place)
+      result.has(place) or is_turned(before, place) == is_turned(after, place)
     }
   }
 
   all_places(before).filter(place => {
     is_waiting(before, place)
       and is_waiting(after, place)
-      and is_flipped(before, place) != is_flipped(after, place)
+      and is_turned(before, place) != is_turned(after, place)
   })
 }
 
@@ -131,7 +132,7 @@ spec fn ends_as_sliced(walls: Map<Int, Wall>, row: [Int]) -> Bool {
 }
 
 fn passes_on_a_turn(wall: Wall, is_due: Bool) -> Bool {
-  wall.is_book_matched() and not wall.is_flipped(wall.panels.size - 1, wall.starts_turned(is_due))
+  wall.is_book_matched() and not wall.is_turned(wall.panels.size - 1, wall.starts_turned(is_due))
 }
 
 spec fn is_book(job: Job, id: Int) -> Bool { job.walls.get(id)?.layout.matching == :book }
@@ -143,8 +144,8 @@ spec fn is_uncut(job: Job, id: Int) -> Bool {
 spec fn fails_to_mirror(job: Job, left: Int, right: Int) -> Bool {
   is_book(job, left)
     and is_book(job, right)
-    and is_flipped(job, Place { wall: left, at: job.walls[left].panels.size - 1 })
-      == is_flipped(job, Place { wall: right, at: 0 })
+    and is_turned(job, Place { wall: left, at: job.walls[left].panels.size - 1 })
+      == is_turned(job, Place { wall: right, at: 0 })
 }
 
 spec fn starts_unmirrored(job: Job, id: Int) -> Bool {
@@ -156,30 +157,30 @@ spec fn starts_unmirrored(job: Job, id: Int) -> Bool {
 pub proof fn a_wall_keeps_its_match(job: Job, wall: Int, at: Int) {
   require job.walls.has(wall) and 0 <= at < job.walls[wall].panels.size
 
-  spec is_turned = is_flipped(job, Place { wall, at })
-  claim if not is_book(job, wall) { not is_turned }
+  spec is_this_turned = is_turned(job, Place { wall, at })
+  claim if not is_book(job, wall) { not is_this_turned }
   claim if is_book(job, wall) and at > 0 {
-    is_turned != is_flipped(job, Place { wall, at: at - 1 })
+    is_this_turned != is_turned(job, Place { wall, at: at - 1 })
   }
 
-  claim if at == 0 { is_turned == starts_turned(job, wall) }
+  claim if at == 0 { is_this_turned == starts_turned(job, wall) }
 }
 
 pub proof fn a_set_starts_as_sliced(job: Job, id: Int) {
   require is_uncut(job, id) and job.joins.set_of(id).first() == id
-  claim not is_flipped(job, Place { wall: id, at: 0 })
+  claim not is_turned(job, Place { wall: id, at: 0 })
 }
 
 pub proof fn a_book_match_runs_on(job: Job, left: Int, right: Int) {
   require job.walls.has(left) and is_uncut(job, right) and job.joins.right_of(left) == right
   claim not fails_to_mirror(job, left, right)
-  claim if not is_book(job, left) { not is_flipped(job, Place { wall: right, at: 0 }) }
+  claim if not is_book(job, left) { not is_turned(job, Place { wall: right, at: 0 }) }
 }
 
 // A panel comes off the saw facing as the cut list had it, and is never shown the other way.
 pub proof fn a_cut_panel_keeps_its_face(before: Job, after: Job, place: Place) {
   require may_follow(before, after) and after.is_cut_at(place)
-  claim is_flipped(after, place) == is_flipped(before, place)
+  claim is_turned(after, place) == is_turned(before, place)
 }
 
 // No corner changes, and no wall gains or loses a panel, changes its match or loses its last cut.
@@ -196,7 +197,7 @@ pub spec fn keeps_what_faces_go_by(before: Job, after: Job) -> Bool {
 pub proof fn nothing_else_turns_a_panel(before: Job, after: Job, place: Place) {
   require may_follow(before, after), keeps_what_faces_go_by(before, after)
   require before.walls.has(place.wall), after.walls.has(place.wall)
-  claim is_flipped(after, place) == is_flipped(before, place)
+  claim is_turned(after, place) == is_turned(before, place)
 
   set = before.set_of(place.wall)
   if set.find(place.wall) is some(position) {

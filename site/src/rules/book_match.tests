@@ -11,7 +11,7 @@ fn faces(job: Job, id: Int) -> Text {
   var letters = ""
   for index, place in places_along(job, id) {
     if index > 0 and place.at == 0 { letters.add(" ") }
-    letters.add(if is_flipped(job, place) { "T" } else { "S" })
+    letters.add(if is_turned(job, place) { "T" } else { "S" })
   }
 
   letters
@@ -156,14 +156,14 @@ test "through any changes, each panel faces as a walk along its set says, or as 
     for _ in 0..25 {
       before = copy job
       try_a_change(edit job, edit dice) catch _ { continue }
-      for place in progress.newly_cut(before, job) { sawn[place] = is_flipped(before, place) }
+      for place in progress.newly_cut(before, job) { sawn[place] = is_turned(before, place) }
       sawn.retain((place, _) => job.is_cut_at(place))
       for id in 0..4 {
-        shown = places_along(job, id).map(place => is_flipped(job, place))
+        shown = places_along(job, id).map(place => is_turned(job, place))
         expect shown == expected_faces(job, id, sawn)
       }
 
-      for place, face in sawn { expect is_flipped(job, place) == face }
+      for place, face in sawn { expect is_turned(job, place) == face }
     }
   }
 }

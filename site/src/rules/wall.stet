@@ -172,7 +172,7 @@ pub fn Wall.starts_turned(self, is_due: Bool) -> Bool {
   @is_book_matched() and if @has_cut_panel() { @was_cut_turned } else { is_due }
 }
 
-pub fn Wall.is_flipped(self, at: Int, starts_turned: Bool) -> Bool {
+pub fn Wall.is_turned(self, at: Int, starts_turned: Bool) -> Bool {
   @is_book_matched() and starts_turned != (at % 2 == 1)
 }
 

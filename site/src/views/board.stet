@@ -54,11 +54,7 @@ view PanelCard(card: Card) {
   <article class="panel-card">
     <div class="swatch">
       if card.panel.leaf is some(leaf) and shop.job.flitch_of(wall) is some(flitch) {
-        <Veneer
-          leaf={leaf}
-          flitch={flitch}
-          is_flipped={book_match.is_flipped(shop.job, card.place)}
-        />
+        <Veneer leaf={leaf} flitch={flitch} is_turned={book_match.is_turned(shop.job, card.place)}/>
       }
     </div>
     <div class="facts">

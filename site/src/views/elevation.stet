@@ -94,7 +94,7 @@ pub view Faces(
               leaf={leaf}
               flitch={source}
               detail={if is_large { :full } else { :thumbnail }}
-              is_flipped={wall.is_flipped(at, starts_turned)}
+              is_turned={wall.is_turned(at, starts_turned)}
             />
           </div>
         }

@@ -41,7 +41,7 @@ table letter(face: Str) -> Str {
 
 // The faces of the pictures that `pictures` selects, in order.
 pub fn faces_drawn(tab: BrowserTab, pictures: Str, mark: Str) -> Text {
-  turned = tab.texts(css("{pictures}:has(.flipped) {mark}"))
+  turned = tab.texts(css("{pictures}:has(.turned) {mark}"))
   marks = tab.texts(css("{pictures}:has(.veneer) {mark}"))
   marks.map(it => if turned.has(it) { "T" } else { "S" }).join("")
 }
@@ -53,13 +53,13 @@ pub fn faces(tab: BrowserTab, title: Str) -> Text {
   cells = tab.texts(css("tbody tr > :nth-child(7)"))
   tab.click(role(:tab, "Shop"))
   open_wall(tab, title)
-  turned_cards = tab.texts(css(".panel-card:has(.flipped) .title strong"))
+  turned_cards = tab.texts(css(".panel-card:has(.turned) .title strong"))
   var listed = ""
   for row, mark in marks {
     if not mark.starts_with(title.first_bytes(1)) { continue }
     listed.add(letter(cells[row]))
     is_turned = cells[row] == "Turned over"
-    thumbnail = "[aria-selected=true] .thumbnail .face:nth-child({listed.size}) .flipped"
+    thumbnail = "[aria-selected=true] .thumbnail .face:nth-child({listed.size}) .turned"
     expect turned_cards.has(mark) == is_turned and (tab.count(css(thumbnail)) == 1) == is_turned
   }
 

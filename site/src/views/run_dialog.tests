@@ -156,7 +156,7 @@ test "a set's run is chosen from either wall, and its corner's spares are left t
     == "B · Elevator hall | Corner | D · Mail alcove"
 
   // The book match runs on from the five panels of B, whatever spares lie between.
-  expect text(tab, "dialog .face:has(.flipped) .mark") == "B2 | B4 | D1 | D3"
+  expect text(tab, "dialog .face:has(.turned) .mark") == "B2 | B4 | D1 | D3"
   expect tab.count(css("dialog .ribbons path")) == 9 and text(tab, "dialog .pages") == ""
   tab.click("Assign")
   expect text(tab, "#stage-approved .leaf-number")

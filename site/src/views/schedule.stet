@@ -37,7 +37,7 @@ fn row_for(job: Job, card: Card) -> Row {
     face: if card.panel.leaf is none {
       ""
     } else {
-      words.face(book_match.is_flipped(job, card.place))
+      words.face(book_match.is_turned(job, card.place))
     },
     stage: card.panel.stage,
     hold: card.hold.map(words.hold) else "",

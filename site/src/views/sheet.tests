@@ -28,9 +28,9 @@ test "the stack shows which panel has each leaf" {
 test "a wall is drawn with its width, and only a book match turns every other leaf" {
   tab = open_tab("/")
   expect text(tab, ".dimension") == "6,442 mm drawn"
-  expect text(tab, ".elevation .face:has(.flipped) .mark") == "A2 | A4 | A6 | A8"
+  expect text(tab, ".elevation .face:has(.turned) .mark") == "A2 | A4 | A6 | A8"
   open_wall(tab, "C · Lounge")
-  expect tab.count(css(".elevation .flipped")) == 0
+  expect tab.count(css(".elevation .turned")) == 0
 }
 
 test "the wall's button takes its set to the end" {

@@ -1,7 +1,7 @@
 // Whatever a press does to faces and corners, the page has said just that beforehand.
 import random
 import test_tabs { BrowserTab, css, open_tab }
-import ../rules/book_match { is_flipped, unmirrored }
+import ../rules/book_match { is_turned, unmirrored }
 import ../rules/drawing { Drawing, Layout, Matching }
 import ../rules/helpers
 import ../rules/job { Job }
@@ -172,7 +172,7 @@ fn any_job(edit dice: random.Rng) -> Job {
 
 fn turned(before: Job, after: Job) -> List<Place> {
   progress.cards(before).map(card => card.place).filter(place => {
-    after.panel(place) is not none and is_flipped(before, place) != is_flipped(after, place)
+    after.panel(place) is not none and is_turned(before, place) != is_turned(after, place)
   })
 }
 

@@ -1,5 +1,5 @@
 .veneer { position: absolute; inset: 0; width: 100%; height: 100%; fill: none; stroke-linejoin: round }
-.flipped { scale: -1 1 }
+.turned { scale: -1 1 }
 
 .walnut { background: linear-gradient(90deg, #7a5236, #946843 40%, #7c5335 78%, #a37a50); stroke: #2e190c }
 .oak { background: linear-gradient(90deg, #c8a46e, #d8b985 55%, #c39c64); stroke: #75501f }

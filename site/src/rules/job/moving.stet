@@ -62,8 +62,8 @@ pub fn Job.move(edit self, id: Int, at: Int, to: Stage) {
     proof corner.moving_cards_keeps_the_match(@joins, id, old @walls, @walls, @flitches)
     prove every other, wall in @walls { stays_as_cut((old @walls)[other], wall) }
   } else {
-    is_turned = starts_turned(self, id)
-    @walls[id].move(at, to, starts_turned: is_turned)
+    is_first_turned = starts_turned(self, id)
+    @walls[id].move(at, to, starts_turned: is_first_turned)
     proof a_move_keeps_the_leaves((old @walls)[id], @walls[id], at, to)
     proof corner.one_walls_cards_keep_the_match(@joins, id, old @walls, @walls, @flitches)
   }
