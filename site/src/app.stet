@@ -100,7 +100,7 @@ view ShopFloor() {
 
 view OpenDialog(wanted: screen.Dialog) {
   match wanted {
-    :damage(place) => <RepairDialog id={place.wall} damaged={place.at}/>
+    :damage(place) => <RepairDialog id={place.wall} damaged={place}/>
     :gaps(id) => <RepairDialog id={id} damaged={none}/>
     :run(id) => <RunDialog id={id}/>
     :join(id) => <JoinDialog id={id}/>

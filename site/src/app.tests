@@ -2,6 +2,7 @@ import test_tabs { BrowserTab, css, open_tab, role }
 import ./rules/flitch { Flitch }
 import ./rules/helpers
 import ./rules/job { Job }
+import ./rules/panel { Place }
 import ./words
 import ./views/driving { open_job, open_wall, report_damage }
 import ./views/reading { column, marks_to_cut, text }
@@ -111,7 +112,7 @@ test "a repair of a long set opens on the damaged panel and its corner, on a pho
   expect text(tab, ".outcome h3")
     == "No neighbor is lost, since C1 to C40 and D1 to D40 can still change leaves"
   moves = List.filled_by(80, at => {
-    "{words.panel_mark(2 + at / 40, at % 40)} leaf {81 + at} → {82 + at}"
+    "{words.mark(Place { wall: 2 + at / 40, at: at % 40 })} leaf {81 + at} → {82 + at}"
   })
 
   expect text(tab, ".changes li") == "B40 leaf 80 → 81 | {moves.join(" | ")}"

@@ -13,7 +13,7 @@ pub fn as_csv(job: Job) -> Text {
     leaf = card.panel.leaf else panic("a panel that's cleared has a leaf")
     flitch = job.flitches[leaf.flitch]
     cells: List<Text> = [
-      words.panel_mark(card.place.wall, card.place.at),
+      words.mark(card.place),
       wall.name,
       "{card.panel.width}",
       "{wall.layout.height}",

@@ -1,6 +1,7 @@
 import csv
 import ./rules/flitch { Flitch }
 import ./rules/helpers
+import ./rules/panel { Place }
 import ./rules/repair
 import ./sample
 
@@ -77,7 +78,7 @@ test "no mark has a ', whatever its wall's letters spell" {
     // These are the walls with one or two letters, and MAR and its neighbors.
     if id < 702 or words.wall_mark(id).starts_with("MA") {
       helpers.add_laid_wall(edit job, [1, 2], :measured)
-      expect rows(job).map(row => row[0]) == [0, 1].map(at => words.panel_mark(id, at))
+      expect rows(job).map(row => row[0]) == [0, 1].map(at => words.mark(Place { wall: id, at }))
     } else {
       _ = helpers.add_bare_wall(edit job, 1)
     }

@@ -19,9 +19,8 @@ pub fn wall_title(job: Job, id: Int) -> Text {
   "{wall_mark(id)} · {wall.name}"
 }
 
-pub fn panel_mark(wall_id: Int, at: Int) -> Text { "{wall_mark(wall_id)}{at + 1}" }
-
-pub fn mark(place: Place) -> Text { panel_mark(place.wall, place.at) }
+// As in "C5".
+pub fn mark(place: Place) -> Text { "{wall_mark(place.wall)}{place.at + 1}" }
 
 pub fn mm(length: Int) -> Text { "{length.with_commas()} mm" }
 

@@ -5,7 +5,7 @@ import ../rules/book_match
 import ../rules/panel { Place, Stage }
 import ../rules/progress { Card }
 import ../shop
-import ../words { panel_mark }
+import ../words
 import ./panel_menu { PanelMenu }
 import ./veneer { Veneer }
 
@@ -16,7 +16,7 @@ pub view Board(wall_id: Int) {
   live board = sortable.board(
     @columns,
     card => card.place,
-    card => panel_mark(card.place.wall, card.place.at),
+    card => words.mark(card.place),
     on.move: drop(value),
   )
 
@@ -49,7 +49,7 @@ fn drop(move: sortable.Move<Place>) {
 
 view PanelCard(card: Card) {
   wall = shop.job.walls.get(card.place.wall) else return
-  mark = panel_mark(card.place.wall, card.place.at)
+  mark = words.mark(card.place)
 
   <article class="panel-card">
     <div class="swatch">

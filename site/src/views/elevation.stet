@@ -4,7 +4,7 @@ import ../rules/flitch { Flitch }
 import ../rules/job { Job }
 import ../rules/panel { Place }
 import ../rules/wall { Wall }
-import ../words { mm, panel_mark }
+import ../words { mm }
 import ./veneer { Veneer }
 
 // The tallest that a wall is drawn, as a percentage of the sheet's width.
@@ -66,8 +66,9 @@ pub view Elevations(job: Job, ids: List<Int>, over: view(Place)) {
           is_large
         >
           view over(at) {
-            <span class="mark">{panel_mark(id, at)}</span>
-            over(Place { wall: id, at })
+            place = Place { wall: id, at }
+            <span class="mark">{words.mark(place)}</span>
+            over(place)
           }
         </Faces>
       </div>

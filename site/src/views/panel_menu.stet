@@ -9,7 +9,7 @@ pub view PanelMenu(place: Place, purpose: Str, children: view(), ...menus.Menu) 
   wall = shop.job.walls.get(place.wall) else return
   panel = wall.panels.get(place.at) else return
 
-  <menus.Menu aria-label="{purpose} {words.panel_mark(place.wall, place.at)}" ...>
+  <menus.Menu aria-label="{purpose} {words.mark(place)}" ...>
     view label() { children() }
     for stage in Stage.all {
       if stage == panel.stage or shop.job.hold(place.wall, place.at, stage) is not none { continue }

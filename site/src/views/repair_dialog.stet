@@ -2,38 +2,39 @@
 import widgets/dialog
 import ../other_tab { check_stake_or_warn, whole_set }
 import ../rules/job { Job }
-import ../rules/panel { Panel, Place }
+import ../rules/panel { Place }
 import ../rules/repair { Repair }
 import ../rules/trial
 import ../screen
 import ../shop
-import ../words { marks_in_brief, panel_mark }
+import ../words { marks_in_brief }
 import ./face_warning { FaceWarning }
 import ./spare_warning { SpareWarning }
 import ./spread { Preview }
 import ./veneer_warning { VeneerWarning }
 
-pub view RepairDialog(id: Int, damaged: Int?) {
-  live plan = if damaged is some(at) {
-    repair.for_damage(shop.job, id, at)
+// `id` is a wall of the set. Without a `damaged` panel, this completes the set's run.
+pub view RepairDialog(id: Int, damaged: Place?) {
+  live plan = if damaged is some(place) {
+    repair.for_damage(shop.job, place.wall, place.at)
   } else {
     repair.for_gaps(shop.job, id)
   }
 
-  live title = if damaged is some(at) {
-    "Damage to {panel_mark(id, at)}"
+  live title = if damaged is some(place) {
+    "Damage to {words.mark(place)}"
   } else {
     "Complete the run"
   }
 
-  live panel = panel_at(shop.job, id, damaged)
+  live panel = if damaged is some(place) { shop.job.panel(place) } else { none }
   var opened_on = shop.current
 
   fn check_set_or_warn() -> Bool { check_stake_or_warn(@opened_on, job => whole_set(job, id)) }
 
   // If another tab deals with this damage first, the plan here would be for its replacement.
   task close_if_overtaken {
-    run while @panel?.leaf != panel_at(@opened_on.job, id, damaged)?.leaf
+    run while damaged is some(place) and @panel?.leaf != @opened_on.job.panel(place)?.leaf
 
     if not check_set_or_warn() { screen.close() }
   }
@@ -49,8 +50,8 @@ pub view RepairDialog(id: Int, damaged: Int?) {
           "No matching run is left. Add a flitch of the same species and slicing, or release another set's leaves."
         </p>
       </div>
-      if damaged is some(at) {
-        <FaceWarning warning={if_scrapped(scrap_warning(shop.job, Place { wall: id, at }))}/>
+      if damaged is some(place) {
+        <FaceWarning warning={if_scrapped(scrap_warning(shop.job, place))}/>
       }
     }
     if @panel is some(it) and it.is_finished() {
@@ -61,12 +62,8 @@ pub view RepairDialog(id: Int, damaged: Int?) {
     if @plan is some(found) { <Changes plan={found}/> }
     <footer>
       <button class="ghost" autofocus on.click={screen.close()}>"Cancel"</button>
-      if damaged is some(at) {
-        <button
-          on.click={
-            if check_set_or_warn() and shop.scrap(Place { wall: id, at }) { screen.close() }
-          }
-        >
+      if damaged is some(place) {
+        <button on.click={if check_set_or_warn() and shop.scrap(place) { screen.close() }}>
           "Scrap it and decide later"
         </button>
       }
@@ -144,8 +141,6 @@ view Changes(plan: Repair) {
     }
   </ul>
 }
-
-fn panel_at(job: Job, id: Int, at: Int?) -> Panel? { (try job.walls.get(id)).panels.get(try at) }
 
 // The damaged panel, or else the first that's waiting for a leaf.
 fn focus(job: Job, id: Int, plan: Repair) -> Place {

@@ -28,7 +28,7 @@ Row is fields.Fields
 fn row_for(job: Job, card: Card) -> Row {
   wall = job.walls[card.place.wall]
   Row {
-    mark: words.panel_mark(card.place.wall, card.place.at),
+    mark: words.mark(card.place),
     wall: wall.name,
     width: card.panel.width,
     height: wall.layout.height,

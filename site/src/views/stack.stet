@@ -2,7 +2,7 @@
 import ../rules/flitch { Flitch }
 import ../rules/job { Job }
 import ../rules/stock { Fate, Stocked }
-import ../words { panel_mark }
+import ../words
 import ./elevation { Span, panel_span, wall_spans }
 import ./veneer { Veneer }
 
@@ -51,7 +51,7 @@ pub view LeafTile(stocked: Stocked, flitch: Flitch) {
     <span class="ordinal">"{stocked.leaf.number}"</span>
     <span class="sr-only">" {stocked.fate.name} "</span>
     <b class="owner">
-      if stocked.place is some(place) { {panel_mark(place.wall, place.at)} }
+      if stocked.place is some(place) { {words.mark(place)} }
     </b>
   </span>
 }
