@@ -25,6 +25,7 @@ pub data Layout is Json {
 pub data Drawing { layout: Layout = Layout {}, widths: List<Length> }
   where 1 <= widths.size <= max_panels
 
-pub fn Drawing.width(self) -> Int {
-  @widths.sum(width => Int(width)) + @layout.reveal * (@widths.size - 1)
+// How much wall these panels take up, with the reveals between them.
+pub fn Layout.span(self, widths: [Length]) -> Int {
+  widths.sum(width => Int(width)) + @reveal * (widths.size - 1)
 }

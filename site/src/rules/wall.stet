@@ -100,14 +100,13 @@ spec fn is_within_tolerance(panels: [Panel], layout: Layout, measured: Length?) 
   measured is some(site) and site - layout.tolerance <= drawn <= site + layout.tolerance
 }
 
-fn span(panels: [Panel], layout: Layout) -> Int {
-  panels.map(panel => Int(panel.width)).sum() + layout.reveal * (panels.size - 1)
-}
+// The claims keep to their own `widths` and their own sum, so that a slip in the code's would show.
+fn widths_of(panels: [Panel]) -> List<Length> { panels.map(panel => panel.width) }
 
 fn agree(panels: [Panel], layout: Layout, measured: Length?) -> Bool {
   claim result == is_within_tolerance(panels, layout, measured)
 
-  measured is some(width) and (span(panels, layout) - width).abs() <= layout.tolerance
+  measured is some(width) and (layout.span(widths_of(panels)) - width).abs() <= layout.tolerance
 }
 
 pub fn Wall.new(name: Str, drawing: Drawing) -> Wall {
@@ -119,16 +118,7 @@ pub fn Wall.new(name: Str, drawing: Drawing) -> Wall {
   Wall { name, layout: drawing.layout, panels: drawing.widths.map(width => Panel { width }) }
 }
 
-pub fn Wall.drawing(self) -> Drawing {
-  Drawing { layout: @layout, widths: @panels.map(panel => panel.width) }
-}
-
-pub fn Wall.leaves(self) -> List<Leaf?> {
-  claim result.size == @panels.size
-  claim every at in 0..result.size { result[at] == @panels[at].leaf }
-
-  @panels.map(panel => panel.leaf)
-}
+pub fn Wall.drawing(self) -> Drawing { Drawing { layout: @layout, widths: widths_of(@panels) } }
 
 pub fn Wall.flitch_id(self) -> Int? {
   claim (result is none) == every panel in @panels { panel.leaf is none }
@@ -186,7 +176,7 @@ pub fn Wall.has_cut(self, leaf: Leaf) -> Bool {
   @panels.any(panel => panel.leaf == leaf and panel.is_cut())
 }
 
-pub fn Wall.drawn_width(self) -> Int { span(@panels, @layout) }
+pub fn Wall.drawn_width(self) -> Int { @layout.span(widths_of(@panels)) }
 
 // How much wider the drawing is than the site. It's negative if the panels fall short.
 pub fn Wall.excess(self) -> Int? { @drawn_width() - (try @measured) }

@@ -70,7 +70,7 @@ pub view DrawingDialog(id: Int?) {
         <FaceWarning warning={face_warning.of_change(shop.job, job)}/>
       }
       <footer>
-        if id is some(key) and @original is some(wall) and not wall.panels.any(it => it.is_cut()) {
+        if id is some(key) and @original is some(wall) and not wall.has_cut_panel() {
           <button type="button" class="ghost danger" on.click={remove(key)}>"Remove wall"</button>
         }
         <button type="button" class="ghost" on.click={screen.close()}>"Cancel"</button>
@@ -115,7 +115,7 @@ fn at_stake(job: Job, id: Int?, losing: [Place]) -> (Text, Drawing, List<Panel?>
 fn forecast(job: Job, id: Int?, draft: Drawing?, outcome: Trial?) -> Text {
   wanted = draft
     else return "Give every size in whole millimeters, for up to {max_panels} panels. A reveal or a tolerance is at most 100."
-  total = "With its reveals, that's {mm(wanted.width())}."
+  total = "With its reveals, that's {mm(wanted.layout.span(wanted.widths))}."
   if outcome is some(:refused(refusal)) { return words.explain(refusal) }
   (some(key), some(:accepted(changed))) = (id, outcome) else return total
   (before, after) = (job.walls[key], changed.walls[key])
@@ -138,7 +138,7 @@ fn forecast(job: Job, id: Int?, draft: Drawing?, outcome: Trial?) -> Text {
     sentences.push("{words.marks(lapsed)} will need approving again.")
   }
 
-  if after.layout != before.layout and after.panels.any(panel => panel.is_cut()) {
+  if after.layout != before.layout and after.has_cut_panel() {
     sentences.push("If a cut panel is remade, it will need approving again.")
   }
 
