@@ -5,7 +5,7 @@ import ./rules/job { Job }
 import ./rules/panel { Place }
 import ./words
 import ./views/driving { open_job, open_wall, report_damage }
-import ./views/reading { column, marks_to_cut, text }
+import ./views/reading { column, download_cut_list, text }
 
 with test_tabs
 
@@ -27,13 +27,17 @@ test "README.md's example takes Elevator hall from a misfit to the cut list" {
   tab.click("Redraw evenly")
   expect text(tab, ".widths span") == "747 | 747 | 746 | 746 | 746"
   for step in ["Approve 5 drawings", "Confirm 5 sizes"] { tab.click(css(".next", text: step)) }
-  expect marks_to_cut(tab) == "B1 B2 B3 B4 B5 C5 C6 C7"
-  file = tab.downloads()[0]
-  expect file.name == "cut-list.csv"
-  expect file.text().lines()[1..3] == [
+  expect download_cut_list(tab) == [
     "B1,Elevator hall,747,2400,W-214,16,As sliced",
     "B2,Elevator hall,747,2400,W-214,17,Turned over",
+    "B3,Elevator hall,746,2400,W-214,18,As sliced",
+    "B4,Elevator hall,746,2400,W-214,19,Turned over",
+    "B5,Elevator hall,746,2400,W-214,20,As sliced",
+    "C5,Lounge,600,2100,O-88,6,As sliced",
+    "C6,Lounge,600,2100,O-88,7,As sliced",
+    "C7,Lounge,600,2100,O-88,8,As sliced",
   ]
+  expect tab.downloads()[0].name == "cut-list.csv"
 }
 
 test "an empty job is taken all the way to the wall" {

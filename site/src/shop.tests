@@ -1,5 +1,5 @@
 import test_tabs { css, open_blank_tab, open_tab }
-import ./views/driving { press_all }
+import ./views/driving { open_job, press_all }
 import ./views/reading { column, text }
 
 with test_tabs
@@ -110,4 +110,19 @@ test "Undo asks just if the step that it takes back cut panels, however that ste
   }
 
   expect tab.stored(:unsent, "millwork") != saved and tab.count(css("dialog")) == 0
+}
+
+test "Undo keeps the last 100 steps" {
+  set_time_limit(300s)
+  tab = open_job(Job("Pier 9"))
+  tab.click("Add a wall")
+  tab.type("Name", "North")
+  tab.click("Save")
+  for width in 1..=101 {
+    tab.type("Measured width (mm)", "{width}")
+    tab.click("Record")
+  }
+
+  for _ in 0..100 { tab.click("Undo") }
+  expect tab.is_disabled("Undo") and tab.value("Measured width (mm)") == "1"
 }

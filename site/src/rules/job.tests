@@ -85,6 +85,12 @@ test "a flitch can't take another's name, but a saved pair that share one can st
   expect job.revise_flitch(id, second) succeeds
 }
 
+test "flitch names that only look alike count as two logs" {
+  var job = stocked(10, 1)
+  name = each("W 1", "W–1")
+  expect job.add_flitch(Flitch { ..job.flitches[0], name }) == 1
+}
+
 test "a saved job reads back, unless it has been edited to break a rule" {
   var job = stocked(10, 1)
   add_laid_wall(edit job, [1, 2], :cut)

@@ -20,6 +20,13 @@ test "a flawed leaf doesn't count as the spare that's held back" {
   expect Run { first: leaf(1), spare_every: 2 }.leaves(job, 4) == helpers.run([1, 2, 5, 6])
 }
 
+test "no spare is held back after a set's last panel" {
+  var job = stocked(4, 1)
+  add_laid_wall(edit job, [3, 4], :drawn)
+  id = add_bare_wall(edit job, 2)
+  expect ranges(job, id, 2) == [(1, 2)]
+}
+
 test "an offered run avoids a gap that's too short, and a flaw that would show" {
   var job = stocked(10, 0)
   add_laid_wall(edit job, [3, 4], :drawn)
